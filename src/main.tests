@@ -15,6 +15,48 @@ fn log_in(name: Str) -> TestClient {
   as_user(name).with_login(try_log_in(name, "{name} password"))
 }
 
+// ## Accounts
+
+fn add_buyer(manager: TestClient, name: Str) -> TestClient {
+  form = json.object().put("name", name).put("password", "{name} password").finish()
+  expect manager.post("/buyers", form).status() == 201
+  log_in(name)
+}
+
+test "a buyer can't add buyers or change a line" with scenarios {
+  with_server(() => {
+    ann = add_buyer(log_in("manager"), "ann")
+    expect ann.post("/buyers", `{"name":"bo","password":"bo password"}`).status() == 403
+    expect ann.get("/buyers").status() == 403
+    expect ann.put("/lines/large", line_form(20, 40)).status() == 403
+  })
+}
+
+test "a disabled buyer is shut out until the manager gives them a new password" with scenarios {
+  with_server(() => {
+    manager = log_in("manager")
+    ann = add_buyer(manager, "ann")
+    id = manager.get("/buyers").text_at("buyers.0.id")
+    expect manager.delete("/buyers/{id}").status() == 204
+    expect manager.get("/buyers").json_at("buyers.0.is_disabled") == "true"
+    expect ann.post("/logout", "").status() == 401
+    expect try_log_in("ann", "ann password").status() == 403
+
+    expect manager.put("/buyers/{id}/password", `{"password":"another secret"}`).status() == 204
+    expect try_log_in("ann", "another secret").status() == 200
+  })
+}
+
+test "a buyer changes their own password" with scenarios {
+  with_server(() => {
+    ann = add_buyer(log_in("manager"), "ann")
+    change = `{"password":"ann password","new_password":"another secret"}`
+    expect ann.post("/password", change).status() == 200
+    expect try_log_in("ann", "ann password").status() == 401
+    expect try_log_in("ann", "another secret").status() == 200
+  })
+}
+
 // ## Lines
 
 // A line that runs all day at one rate, and allows six hours on ice.
