@@ -1,4 +1,5 @@
 // A processing line, as the plant manager describes it.
+import ./plant_time { Hour }
 
 // The trade's measure of size: how many shrimp make a kilogram. A lower count is a larger shrimp.
 pub type CountPerKg = Int where 1 <= it <= 1_000
@@ -16,9 +17,14 @@ pub data Line {
   max_count: CountPerKg,
   max_ice_minutes: IceMinutes,
   usual_day: UsualDay,
+  special_hours: Map<Hour, KgPerHour> = Map(),  // such as a breakdown, a holiday or overtime
 } where min_count <= max_count
 
 pub fn Line.takes(self, count: CountPerKg) -> Bool { @min_count <= count <= @max_count }
+
+pub fn Line.capacity_in(self, hour: Hour) -> KgPerHour {
+  @special_hours.get(hour) else @usual_day[plant_time.hour_of_day(hour)]
+}
 
 pub fn Line.shares_a_size_with(self, other: Line) -> Bool {
   claim result == any count: CountPerKg { @takes(count) and other.takes(count) }

@@ -15,6 +15,9 @@ fn log_in(name: Str) -> TestClient {
   as_user(name).with_login(try_log_in(name, "{name} password"))
 }
 
+// A scene begins just after 16:00 on 1 March 2027, by the plant's clock.
+fn march(day: Int, clock: Str) -> Text { "2027-03-{day.zero_pad(2)}T{clock}:00+07:00" }
+
 // ## Accounts
 
 fn add_buyer(manager: TestClient, name: Str) -> TestClient {
@@ -87,5 +90,29 @@ test "a line that makes no sense is refused" with scenarios {
     for form in [line_form(40, 20), line_form(0, 20), line_form(20, 40, -1), short_day] {
       expect manager.put("/lines/large", form).status() == 400
     }
+  })
+}
+
+fn set_hours(manager: TestClient, line: Str, from: Str, kg_per_hour: [Int?]) -> Reply {
+  form = json.object().put("from", from).put("kg_per_hour", kg_per_hour).finish()
+  manager.put("/lines/{line}/hours", form)
+}
+
+test "special hours last until they're cleared, even if the line is edited" with scenarios {
+  with_server(() => {
+    manager = log_in("manager")
+    _ = manager.put("/lines/large", line_form(20, 40))
+    expect set_hours(manager, "large", march(1, "16:00"), [0, 500]).status() == 200
+    expect set_hours(manager, "large", march(1, "16:00"), [none]).status() == 200
+    _ = manager.put("/lines/large", line_form(20, 50))
+    expect manager.get("/lines").json_at("lines.0.special_hours")
+      == `[{"from":"2027-03-01T17:00:00+07:00","kg_per_hour":500}]`
+
+    for from in [march(1, "15:00"), march(1, "17:30"), "9999-01-01T00:00:00Z"] {
+      expect set_hours(manager, "large", from, [0]).status() == 400
+    }
+
+    expect manager.delete("/lines/large").status() == 204
+    expect set_hours(manager, "large", march(1, "17:00"), [0]).status() == 404
   })
 }
