@@ -1,0 +1,61 @@
+// A line's capacity from this hour on, as a running total. That turns any time into an amount of
+// work, so a queue can be worked out by adding and comparing, whatever the shifts are.
+import ./line { KgPerHour }
+import ./plant_time { Hour, Minute }
+
+// In sixtieths of a kilogram. A line that processes n kg an hour does n of these each minute, so
+// nothing is ever rounded.
+pub type Work = Int
+
+pub fn work_for(kg: Int) -> Work { kg * 60 }
+
+pub type Calendar {
+  pub readonly start: Minute,
+  pub readonly hours: List<KgPerHour>,
+  work_before: List<Work>,  // for each hour, and then for the end of the last
+}
+  claim @work_before.size == @hours.size + 1 and @work_before[0] == 0
+  claim every i in 0..@hours.size { @work_before[i + 1] == @work_before[i] + 60 * @hours[i] }
+
+pub fn Calendar.new(first_hour: Hour, take hours: List<KgPerHour>) -> Calendar {
+  claim result.start == first_hour * 60 and result.hours == old hours
+
+  var work_before: List<Work> = [0]
+  for done, kg in hours {
+    invariant work_before.size == done + 1 and work_before[0] == 0
+    invariant every i in 0..done { work_before[i + 1] == work_before[i] + 60 * hours[i] }
+
+    work_before.push(work_before[done] + work_for(kg))
+  }
+
+  Calendar { start: first_hour * 60, hours, work_before }
+}
+
+// The most that the line can do before that minute begins.
+pub fn Calendar.work_by(self, minute: Minute) -> Work {
+  if minute <= @start { return 0 }
+  elapsed = minute - @start
+  hour = elapsed / 60
+  if hour >= @hours.size { return @work_before[@hours.size] }
+  @work_before[hour] + @hours[hour] * (elapsed % 60)
+}
+
+// Each minute adds its own hour's capacity. Outside the calendar, the line does nothing.
+pub proof fn each_minute_adds_its_capacity(calendar: Calendar, minute: Minute) {
+  require minute < Int.max_value()
+  claim calendar.work_by(calendar.start) == 0
+  claim calendar.work_by(minute + 1) - calendar.work_by(minute)
+    == if calendar.start <= minute < calendar.start + 60 * calendar.hours.size {
+      calendar.hours[(minute - calendar.start) / 60]
+    } else {
+      0
+    }
+}
+
+// The first minute by which the line can have done that much, or none if the calendar ends first.
+pub fn Calendar.minute_when(self, work: Work) -> Minute? {
+  if work <= 0 { return @start }
+  hour = @work_before.partition_point(done => done < work) - 1
+  if hour == @hours.size { return none }
+  @start + hour * 60 + (work - @work_before[hour]).ceil_div(@hours[hour])
+}
