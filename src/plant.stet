@@ -1,0 +1,85 @@
+// Projects the plant's queues. Each load goes to the line that takes its size, and each line takes
+// its loads in order of arrival.
+import ./calendar { Calendar }
+import ./line { CountPerKg, Line }
+import ./plant_time { Minute }
+import ./queue { Job }
+
+pub type Kg = Int where 0 <= it <= 1_000_000
+
+// One size of shrimp from one harvest.
+pub data Load {
+  harvest: Size,  // its position in the caller's list of harvests
+  number: Size,   // its position in that harvest
+  count_per_kg: CountPerKg,
+  kg: Kg,  // what's still to be processed, at most
+  iced: Minute,
+  arrives: Minute,
+} where kg > 0
+
+// A line, with its capacity from this hour on.
+pub data Station { name: Text, line: Line, calendar: Calendar }
+
+pub type Plant { pub readonly now: Minute, pub readonly stations: List<Station> }
+
+pub fn Plant.new(lines: [(Text, Line)], now: Minute) -> Plant {
+  first_hour = plant_time.hour_of(now)
+  stations = lines.map(((name, line)) => {
+    hours = List.filled_by(plant_time.planning_days * 24, i => line.capacity_in(first_hour + i))
+    Station { name, line, calendar: Calendar(first_hour, hours) }
+  })
+
+  Plant { now, stations }
+}
+
+pub fn Plant.takes(self, load: Load) -> Bool {
+  @stations.any(station => station.line.takes(load.count_per_kg))
+}
+
+// Of loads that arrive together, the one that's been on ice longest goes first.
+pub fn Station.queue_of(self, loads: [Load]) -> List<Load> {
+  var mine = loads.filter(load => @line.takes(load.count_per_kg))
+  mine.sort_by(load => (load.arrives, load.iced))
+  mine
+}
+
+pub fn Station.deadline(self, load: Load) -> Minute { load.iced + @line.max_ice_minutes }
+
+// Capacity that's already gone by is of no use to a load that's still waiting.
+pub fn Station.job_for(self, load: Load, now: Minute) -> Job {
+  Job {
+    ready: @calendar.work_by(max(load.arrives, now)),
+    size: calendar.work_for(load.kg),
+    due: @calendar.work_by(@deadline(load)),
+  }
+}
+
+fn Station.jobs_for(self, loads: [Load], now: Minute) -> List<Job> {
+  @queue_of(loads).map(load => @job_for(load, now))
+}
+
+// Whether every load is processed within its freshness limit.
+pub fn Plant.keeps_fresh(self, loads: [Load]) -> Bool {
+  claim result
+    == (every load in loads { @takes(load) }
+      and every station in @stations { queue.is_in_time(station.jobs_for(loads, @now)) })
+
+  loads.all(load => @takes(load))
+    and @stations.all(station => queue.all_in_time(station.jobs_for(loads, @now)))
+}
+
+// `finishes` is none if the line never gets to the end of it, as far as its capacity is known.
+pub data Forecast { load: Load, finishes: Minute?, deadline: Minute }
+
+pub fn Forecast.is_fresh(self) -> Bool { @finishes is some(finish) and finish <= @deadline }
+
+// The station's queue, in order.
+pub fn Station.forecast(self, loads: [Load], now: Minute) -> List<Forecast> {
+  in_order = @queue_of(loads)
+  finishes = queue.finishes(in_order.map(load => @job_for(load, now)))
+  List.filled_by(in_order.size, i => Forecast {
+    load: in_order[i],
+    finishes: @calendar.minute_when(finishes[i]),
+    deadline: @deadline(in_order[i]),
+  })
+}
