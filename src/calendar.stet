@@ -33,23 +33,42 @@ pub fn Calendar.new(first_hour: Hour, take hours: List<KgPerHour>) -> Calendar {
 
 // The most that the line can do before that minute begins.
 pub fn Calendar.work_by(self, minute: Minute) -> Work {
+  claim result == @total_by(minute)
+
   if minute <= @start { return 0 }
   elapsed = minute - @start
+  proof total_is_tabulated(self, elapsed)
   hour = elapsed / 60
   if hour >= @hours.size { return @work_before[@hours.size] }
   @work_before[hour] + @hours[hour] * (elapsed % 60)
 }
 
-// Each minute adds its own hour's capacity. Outside the calendar, the line does nothing.
-pub proof fn each_minute_adds_its_capacity(calendar: Calendar, minute: Minute) {
-  require minute < Int.max_value()
-  claim calendar.work_by(calendar.start) == 0
-  claim calendar.work_by(minute + 1) - calendar.work_by(minute)
-    == if calendar.start <= minute < calendar.start + 60 * calendar.hours.size {
-      calendar.hours[(minute - calendar.start) / 60]
+// What `work_by` has to return: each minute adds its own hour's capacity.
+pub spec fn Calendar.total_by(self, minute: Int) -> Int {
+  decreases minute - @start
+
+  if minute <= @start { return 0 }
+  @total_by(minute - 1) + (@hours.get((minute - 1 - @start) / 60) else 0)
+}
+
+pub proof fn total_never_falls(calendar: Calendar, earlier: Int, later: Int) {
+  require earlier <= later
+  decreases later - earlier
+  claim calendar.total_by(earlier) <= calendar.total_by(later)
+
+  if earlier < later { total_never_falls(calendar, earlier, later - 1) }
+}
+
+proof fn total_is_tabulated(calendar: Calendar, elapsed: Int) {
+  require elapsed >= 0
+  claim calendar.total_by(calendar.start + elapsed)
+    == if elapsed / 60 >= calendar.hours.size {
+      calendar.work_before[calendar.hours.size]
     } else {
-      0
+      calendar.work_before[elapsed / 60] + calendar.hours[elapsed / 60] * (elapsed % 60)
     }
+
+  if elapsed > 0 { total_is_tabulated(calendar, elapsed - 1) }
 }
 
 // The first minute by which the line can have done that much, or none if the calendar ends first.

@@ -58,14 +58,92 @@ fn Station.jobs_for(self, loads: [Load], now: Minute) -> List<Job> {
   @queue_of(loads).map(load => @job_for(load, now))
 }
 
+// The kilograms for this line that can't be begun before `from`, and have to be done by `to`.
+pub spec fn Station.kg_due(self, loads: [Load], now: Int, from: Int, to: Int) -> Int {
+  loads.sum(load => if @is_due(load, now, from, to) { Int(load.kg) } else { 0 })
+}
+
+pub spec fn Station.is_due(self, load: Load, now: Int, from: Int, to: Int) -> Bool {
+  @line.min_count <= load.count_per_kg <= @line.max_count
+    and from <= max(load.arrives, now)
+    and load.iced + @line.max_ice_minutes <= to
+}
+
+// In no stretch of time is the line promised more than its capacity.
+pub spec fn Station.is_never_overbooked(self, loads: [Load], now: Int) -> Bool {
+  every from: Int, to: Int {
+    if from <= to {
+      60 * @kg_due(loads, now, from, to) <= @calendar.total_by(to) - @calendar.total_by(from)
+    }
+  }
+}
+
+fn Station.keeps_fresh(self, loads: [Load], now: Minute) -> Bool {
+  claim result == queue.is_in_time(@jobs_for(loads, now))
+  claim if result { @is_never_overbooked(loads, now) }
+
+  jobs = @jobs_for(loads, now)
+  spec in_order = @queue_of(loads)
+  prove every from: Int, to: Int {
+    if from <= to and queue.is_in_time(jobs) {
+      60 * @kg_due(loads, now, from, to) <= @calendar.total_by(to) - @calendar.total_by(from)
+    }
+  } by {
+    if from <= to and queue.is_in_time(jobs) {
+      prove @kg_due(loads, now, from, to) == @kg_due(in_order, now, from, to)
+      due_loads_are_due_jobs(self, in_order, jobs, now, from, to)
+    }
+  }
+
+  queue.all_in_time(jobs)
+}
+
+proof fn due_loads_are_due_jobs(
+  station: Station,
+  loads: [Load],
+  jobs: [Job],
+  now: Int,
+  from: Int,
+  to: Int,
+) {
+  require from <= to and jobs.size == loads.size and queue.is_in_time(jobs)
+  require every i in 0..jobs.size {
+    jobs[i].ready == station.calendar.total_by(max(loads[i].arrives, now))
+      and jobs[i].size == 60 * loads[i].kg
+      and jobs[i].due == station.calendar.total_by(loads[i].iced + station.line.max_ice_minutes)
+  }
+
+  claim 60 * station.kg_due(loads, now, from, to)
+    <= station.calendar.total_by(to) - station.calendar.total_by(from)
+
+  first = station.calendar.total_by(from)
+  last = station.calendar.total_by(to)
+  calendar.total_never_falls(station.calendar, from, to)
+  queue.capacity_is_never_promised_twice(jobs, first, last)
+  prove every i in 0..jobs.size {
+    if station.is_due(loads[i], now, from, to) { first <= jobs[i].ready and jobs[i].due <= last }
+  } by {
+    if station.is_due(loads[i], now, from, to) {
+      calendar.total_never_falls(station.calendar, from, max(loads[i].arrives, now))
+      calendar.total_never_falls(station.calendar, loads[i].iced + station.line.max_ice_minutes, to)
+    }
+  }
+
+  prove 60 * station.kg_due(loads, now, from, to) <= queue.demand(jobs, first, last)
+}
+
 // Whether every load is processed within its freshness limit.
 pub fn Plant.keeps_fresh(self, loads: [Load]) -> Bool {
   claim result
-    == (every load in loads { @takes(load) }
-      and every station in @stations { queue.is_in_time(station.jobs_for(loads, @now)) })
+    == (every load in loads {
+      any station in @stations { station.line.takes(load.count_per_kg) }
+    } and every station in @stations { queue.is_in_time(station.jobs_for(loads, @now)) })
 
-  loads.all(load => @takes(load))
-    and @stations.all(station => queue.all_in_time(station.jobs_for(loads, @now)))
+  claim if result {
+    every station in @stations { station.is_never_overbooked(loads, @now) }
+  }
+
+  loads.all(load => @takes(load)) and @stations.all(station => station.keeps_fresh(loads, @now))
 }
 
 // `finishes` is none if the line never gets to the end of it, as far as its capacity is known.
