@@ -1,5 +1,7 @@
 // These tests run the real server on a simulated network, disk and clock.
 import json
+import server/access_test { Customer }
+import server/request_search
 import server/scenarios { Reply, TestClient, anonymous, as_user }
 
 fn with_server(scene: fn()) {
@@ -115,4 +117,84 @@ test "special hours last until they're cleared, even if the line is edited" with
     expect manager.delete("/lines/large").status() == 204
     expect set_hours(manager, "large", march(1, "17:00"), [0]).status() == 404
   })
+}
+
+// ## Harvests
+
+data Team { manager: TestClient, ann: TestClient, bo: TestClient }
+
+// A plant with two lines, of 1,000 kg an hour each, and two buyers.
+fn with_plant(scene: fn(Team)) {
+  with_server(() => {
+    manager = log_in("manager")
+    _ = manager.put("/lines/large", line_form(20, 40))
+    _ = manager.put("/lines/small", line_form(41, 100))
+    scene(Team { manager, ann: add_buyer(manager, "ann"), bo: add_buyer(manager, "bo") })
+  })
+}
+
+const all_large = `[{"count_per_kg":30,"percent":100}]`
+
+// The pond is an hour away, so a line has five hours for it.
+fn estimate_form(max_kg: Int, sizes: Str = all_large) -> Text {
+  `{"pond":"Ao Cà Mau","min_kg":100,"max_kg":MAX,"sizes":SIZES,"travel_minutes":60}`
+    .replace("MAX", "{max_kg}")
+    .replace("SIZES", sizes)
+}
+
+// Returns the new harvest's path.
+fn propose(buyer: TestClient, max_kg: Int, sizes: Str = all_large) -> Text {
+  id = buyer.post("/harvests", estimate_form(max_kg, sizes)).text_at("id")
+  "/harvests/{id}"
+}
+
+test "a buyer sees only their own harvests, and the manager sees them all" with scenarios {
+  with_plant((Team { manager, ann, bo }) => {
+    (first, _, _) = (propose(ann, 1_000), propose(ann, 2_000), propose(bo, 3_000))
+    expect ann.get(first).text_at("status") == "proposed"
+    expect bo.get(first).status() == 404
+    expect manager.get(first).text_at("pond") == "Ao Cà Mau"
+    expect bo.get("/harvests").int_at("harvests.size") == 1
+    expect manager.get("/harvests?status=proposed").int_at("harvests.size") == 3
+
+    page = ann.get("/harvests?limit=1")
+    expect page.int_at("harvests.0.max_kg") == 2_000
+    expect ann.get("/harvests?from={page.text_at("next")}").int_at("harvests.0.max_kg") == 1_000
+  })
+}
+
+test "an estimate that makes no sense is refused" with scenarios {
+  with_plant(team => {
+    forms = [
+      estimate_form(99),
+      estimate_form(1_000_001),
+      estimate_form(1_000, "[]"),
+      estimate_form(1_000, `[{"count_per_kg":30,"percent":99}]`),
+      estimate_form(1_000).replace(":60", ":-1"),
+    ]
+
+    for form in forms { expect team.ann.post("/harvests", form).status() == 400 }
+  })
+}
+
+// Creates one customer, which here is a single buyer. The tests below find each route by
+// themselves.
+fn set_up_buyer(name: Str) -> Customer {
+  manager = log_in("manager")
+  _ = manager.put("/lines/large", line_form(20, 40))
+  _ = set_hours(manager, "large", march(9, "00:00"), [0])
+  buyer = add_buyer(manager, name)
+  _ = buyer.post("/harvests", estimate_form(3_000).replace("Cà Mau", name))
+  Customer { people: [buyer], staff: [manager], staff_only: ["/buyers/*", "/lines/:name/*"] }
+}
+
+test "each route keeps buyers apart" with scenarios {
+  set_time_limit(5m)
+  access_test.run(with_server, set_up_buyer, [:shared_reply("GET /lines")])
+}
+
+// This sends thousands of generated requests, and fails if one breaks a rule in state.stet, causes
+// a panic or gets a 500.
+test "no sequence of requests breaks a rule" (seed: request_search.Seed) with scenarios {
+  request_search.run(with_server, seed, set_up_buyer)
 }

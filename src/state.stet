@@ -1,13 +1,32 @@
 // The stored data, and the rules that every change to it has to follow.
 import server/saved_state { Tx }
 import server/store
+import ./harvest { Harvest }
 import ./line { Line }
 
 // Buyers have role 0.
 pub const manager_role = 1
 
+// In a key of `HarvestIndexes.listed`, this stands for every buyer or every status.
+pub const unfiltered: Str = ""
+
+pub data HarvestIndexes {
+  listed: store.Index<(Text, Text)>,  // by buyer and status
+}
+
+pub HarvestIndexes is store.Indexes<Text, Harvest> {
+  fn add_keys(edit self, _id: Text, harvest: Harvest) {
+    status = harvest.status().name
+    @listed.add((harvest.buyer_id, status))
+    @listed.add((harvest.buyer_id, unfiltered))
+    @listed.add((unfiltered, status))
+    @listed.add((unfiltered, unfiltered))
+  }
+}
+
 pub type State {
   pub lines: store.Table<Text, Line> = store.Table(),  // by name
+  pub harvests: store.Table<Text, Harvest, store.InMemory, HarvestIndexes> = store.Table(),
 }
 
 pub State is store.Tables
@@ -19,11 +38,12 @@ pub State is saved_state.Stored {
 
   // This runs after every change, whichever route made it. If a rule is broken, nothing is saved.
   fn rules(before: State, after: State, edit tx: Tx) {
-    State { lines } = after  // A new table won't compile until it's listed here.
+    State { lines, harvests } = after  // A new table won't compile until it's listed here.
     by_manager = tx.role >= manager_role
 
     manager_sets_lines = lines.all_changes(before.lines, (_, _, _) => by_manager)
-    tx.guard_rule("only the manager changes a line", manager_sets_lines)
+    kept_manager_sets_lines = tx.keeps_rule("only the manager changes a line", manager_sets_lines)
+    proved require kept_manager_sets_lines
 
     one_line_per_size = lines.all_changes(before.lines, (name, _, changed) => {
       line = changed else return true
@@ -42,6 +62,30 @@ pub State is saved_state.Stored {
       "the plant has at most 32 lines",
       lines.size() <= 32,
       message: "The plant can't have more than 32 lines.",
+    )
+
+    only_own_harvests = harvests.all_changes(before.harvests, (_, was, changed) => {
+      harvest = changed else return false
+      (by_manager or harvest.buyer_id == tx.user_id)
+        and (was is none or was?.buyer_id == harvest.buyer_id)
+    })
+
+    kept_only_own_harvests = tx.keeps_rule(
+      "a harvest stays its buyer's, and only they or the manager change it",
+      only_own_harvests,
+    )
+    proved require kept_only_own_harvests
+
+    tx.guard_rule(
+      "a buyer has at most 100,000 harvests",
+      harvests.all_new_values(
+        before.harvests,
+        harvest => harvest.buyer_id,
+        id => {
+          harvests.count_by(it => it.listed, (id, unfiltered)) <= 100_000
+        },
+      ),
+      message: "You can't enter more than 100,000 harvests.",
     )
   }
 }

@@ -1,5 +1,7 @@
 // These tests break each rule in `State.rules` on purpose. The routes never do, so nothing else
 // would notice if a rule were weakened or removed.
+import ./estimate { Estimate, PositiveKg, Share }
+import ./harvest { Stage }
 
 const now = Moment.epoch()
 
@@ -30,4 +32,45 @@ test "no two lines take the same size" {
 test "the plant has at most 32 lines" {
   expect is_allowed(State {}, "manager", state => for i in 1..=32 { add_line(edit state, i) })
   expect not is_allowed(State {}, "manager", state => for i in 1..=33 { add_line(edit state, i) })
+}
+
+fn harvest_of(buyer_id: Str, kg: PositiveKg, take stage: Stage) -> Harvest {
+  sizes: List<Share> = [Share { count_per_kg: 30, percent: 100 }]
+  estimate = Estimate { pond: "A", min_kg: 1, max_kg: kg, sizes, travel_minutes: 60 }
+  Harvest { buyer_id, estimate, stage }
+}
+
+// The line has room for 5,000 kg from harvests that start together. Ann's harvest "a" is 3,000 kg.
+fn state_with(take stage: Stage) -> State {
+  var state = State {}
+  add_line(edit state, 30)
+  state.harvests.put("a", harvest_of("ann", 3_000, stage))
+  state
+}
+
+test "a harvest stays its buyer's, and only they or the manager change it" {
+  before = state_with(:proposed)
+  for user_id in ["ann", "manager", "bo"] {
+    expect is_allowed(
+      before,
+      user_id,
+      state => state.harvests.put("a", harvest_of("ann", 1, :proposed)),
+    ) == (user_id != "bo")
+    expect not is_allowed(
+      before,
+      user_id,
+      state => state.harvests.put("a", harvest_of("bo", 1, :proposed)),
+    )
+    expect not is_allowed(before, user_id, state => state.harvests.remove("a"))
+  }
+}
+
+test "a buyer has at most 100,000 harvests" {
+  set_time_limit(120s)
+  var before = State {}
+  harvest = harvest_of("ann", 1, :proposed)
+  for i in 1..100_000 { before.harvests.put("{i}", harvest) }
+  expect is_allowed(before, "ann", state => state.harvests.put("a", harvest))
+  before.harvests.put("a", harvest)
+  expect not is_allowed(before, "ann", state => state.harvests.put("b", harvest))
 }

@@ -1,0 +1,36 @@
+// What a buyer expects from a pond. Each size becomes one load, with its own weight range.
+import json { Json }
+import ./line { CountPerKg, longest_ice_minutes }
+import ./plant { Kg }
+
+pub type PondName = Text
+  where not it.is_blank() and it.char_count() <= 200, "needs 1 to 200 characters"
+
+pub type PositiveKg = Kg where it > 0
+pub type Percent = Int where 1 <= it <= 100
+
+// From the start of draining until the truck is at the dock.
+pub type TravelMinutes = Int where 0 <= it <= longest_ice_minutes
+
+pub const max_sizes = 10
+
+pub data Share is Json { count_per_kg: CountPerKg, percent: Percent }
+
+pub type Shares = List<Share>
+  where it.size <= max_sizes and it.sum(share => Int(share.percent)) == 100,
+    "needs 1 to 10 sizes, whose percents add up to 100"
+
+pub data Estimate is Json {
+  pond: PondName,
+  min_kg: PositiveKg,
+  max_kg: PositiveKg,
+  sizes: Shares,
+  travel_minutes: TravelMinutes,
+} where min_kg <= max_kg, "min_kg can't be more than max_kg"
+
+// The top of that size's weight range, rounded up so that no kilogram goes unplanned.
+pub fn Estimate.top_kg(self, share: Share) -> PositiveKg {
+  claim (result - 1) * 100 < @max_kg * share.percent <= result * 100
+
+  (@max_kg * share.percent).ceil_div(100)
+}

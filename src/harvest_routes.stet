@@ -1,0 +1,45 @@
+// The routes that take a harvest from a buyer's estimate to the start of draining.
+import json { Json }
+import server/http { Created, Reply, Request, Response, SignedIn }
+import server/verbs { Verbs }
+import ./access
+import ./estimate { Estimate }
+import ./harvest { Harvest, Status }
+import ./harvest_view { HarvestView }
+import ./state { database, unfiltered }
+
+pub fn add_routes(edit router: http.Router<Text>) {
+  router.write("POST /harvests", propose)
+  router.read("GET /harvests", list)
+  router.read("GET /harvests/:id", show)
+}
+
+fn propose(caller: SignedIn<Text>, request: Request, estimate: Estimate) -> Response {
+  database.write(request, caller, (state, tx) => {
+    id = tx.new_id()
+    harvest = Harvest { buyer_id: tx.user_id, estimate }
+    state.harvests.insert(id, harvest)
+    Created(HarvestView(id, harvest)).respond()
+  })
+}
+
+type PageSize = Int where 1 <= it <= 200
+data Wanted is http.Query { status: Status?, from: Text = "", limit: PageSize = 50 }
+
+data HarvestPage { harvests: List<HarvestView>, next: Text? }
+HarvestPage is Json { writes_null = true }
+
+fn list(caller: SignedIn<Text>, request: Request, wanted: Wanted) -> HarvestPage {
+  database.read(request, state => {
+    viewer = access.viewer_for(caller)
+    buyer_id = if viewer.is_manager { unfiltered } else { viewer.id[..] }
+    status = if wanted.status is some(only) { only.name } else { unfiltered }
+    newest_first = state.harvests.all_with_key(it => it.listed, (buyer_id, status)).reversed()
+    page = newest_first.page(wanted.from, wanted.limit, (id, harvest) => HarvestView(id, harvest))
+    HarvestPage { harvests: page.items, next: page.next }
+  })
+}
+
+fn show(caller: SignedIn<Text>, id: Str) -> HarvestView {
+  HarvestView(id, access.find(database.state(), access.viewer_for(caller), id))
+}
