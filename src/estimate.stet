@@ -1,7 +1,8 @@
 // What a buyer expects from a pond. Each size becomes one load, with its own weight range.
 import json { Json }
 import ./line { CountPerKg, longest_ice_minutes }
-import ./plant { Kg }
+import ./plant { Kg, Load }
+import ./plant_time { Minute }
 
 pub type PondName = Text
   where not it.is_blank() and it.char_count() <= 200, "needs 1 to 200 characters"
@@ -33,4 +34,24 @@ pub fn Estimate.top_kg(self, share: Share) -> PositiveKg {
   claim (result - 1) * 100 < @max_kg * share.percent <= result * 100
 
   (@max_kg * share.percent).ceil_div(100)
+}
+
+// The loads to expect if draining starts then. A truck that's overdue could come at any moment.
+pub fn Estimate.loads(self, harvest: Size, start: Minute, now: Minute) -> List<Load> {
+  claim result.size == @sizes.size
+  claim every i, load in result {
+    load.count_per_kg == @sizes[i].count_per_kg
+      and load.kg * 100 >= @max_kg * @sizes[i].percent
+      and load.iced == start
+      and load.arrives == max(start + @travel_minutes, now)
+  }
+
+  List.filled_by(@sizes.size, number => Load {
+    harvest,
+    number,
+    count_per_kg: @sizes[number].count_per_kg,
+    kg: @top_kg(@sizes[number]),
+    iced: start,
+    arrives: max(start + @travel_minutes, now),
+  })
 }

@@ -3,15 +3,18 @@ import json { Json }
 import server/http { Created, Reply, Request, Response, SignedIn }
 import server/verbs { Verbs }
 import ./access
+import ./booking
 import ./estimate { Estimate }
 import ./harvest { Harvest, Status }
 import ./harvest_view { HarvestView }
+import ./plant_time
 import ./state { database, unfiltered }
 
 pub fn add_routes(edit router: http.Router<Text>) {
   router.write("POST /harvests", propose)
   router.read("GET /harvests", list)
   router.read("GET /harvests/:id", show)
+  router.write("POST /harvests/:id/confirm", confirm)
 }
 
 fn propose(caller: SignedIn<Text>, request: Request, estimate: Estimate) -> Response {
@@ -42,4 +45,14 @@ fn list(caller: SignedIn<Text>, request: Request, wanted: Wanted) -> HarvestPage
 
 fn show(caller: SignedIn<Text>, id: Str) -> HarvestView {
   HarvestView(id, access.find(database.state(), access.viewer_for(caller), id))
+}
+
+data Chosen is Json { start: Moment }
+
+fn confirm(caller: SignedIn<Text>, request: Request, id: Str, chosen: Chosen) -> Response {
+  database.write(request, caller, (state, tx) => {
+    start = plant_time.minute_of(chosen.start)
+    harvest = booking.confirm(edit state, access.writer_for(tx), id, start, tx.now)
+    http.json_of(200, HarvestView(id, harvest))
+  })
 }

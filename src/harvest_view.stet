@@ -2,6 +2,7 @@
 import json { Json }
 import ./estimate { Share }
 import ./harvest { Harvest, Status }
+import ./plant_time
 
 pub data HarvestView is Json {
   id: Text,
@@ -12,6 +13,7 @@ pub data HarvestView is Json {
   sizes: List<Share>,
   travel_minutes: Int,
   status: Status,
+  start: Text?,
 }
 
 pub fn HarvestView.new(id: Str, harvest: Harvest) -> HarvestView {
@@ -25,5 +27,6 @@ pub fn HarvestView.new(id: Str, harvest: Harvest) -> HarvestView {
     sizes: estimate.sizes,
     travel_minutes: estimate.travel_minutes,
     status: harvest.status(),
+    start: harvest.start().map(minute => plant_time.format(minute)),
   }
 }

@@ -1,5 +1,6 @@
 // These tests run the real server on a simulated network, disk and clock.
 import json
+import tasks
 import server/access_test { Customer }
 import server/request_search
 import server/scenarios { Reply, TestClient, anonymous, as_user }
@@ -177,6 +178,94 @@ test "an estimate that makes no sense is refused" with scenarios {
   })
 }
 
+// ## Confirming
+
+fn confirm(client: TestClient, harvest: Str, start: Str) -> Reply {
+  client.post("{harvest}/confirm", json.object().put("start", start).finish())
+}
+
+// The new status of a harvest, or the code that it was refused with.
+fn outcome(reply: Reply) -> Text {
+  reply.text_at(if reply.status() == 200 { "status" } else { "error" })
+}
+
+// Proposes and confirms a harvest, and returns its path.
+fn book(buyer: TestClient, max_kg: Int, start: Str) -> Text {
+  harvest = propose(buyer, max_kg)
+  expect outcome(confirm(buyer, harvest, start)) == "confirmed"
+  harvest
+}
+
+test "a harvest is confirmed only if it's fresh at the top of its range" with scenarios {
+  with_plant((Team { ann, bo, .. }) => {
+    _ = book(ann, 3_000, march(2, "06:00"))
+    too_heavy = propose(bo, 2_001)
+    expect outcome(confirm(bo, too_heavy, march(2, "06:00"))) == "too_long_on_ice"
+    expect bo.get(too_heavy).text_at("status") == "proposed"
+    expect bo.get(book(bo, 2_000, march(2, "06:00"))).text_at("start") == march(2, "06:00")
+  })
+}
+
+test "a harvest is refused if it would make someone else's load late" with scenarios {
+  with_plant((Team { ann, bo, .. }) => {
+    _ = book(ann, 5_000, march(2, "06:00"))
+    ahead = propose(bo, 1_000)
+    expect outcome(confirm(bo, ahead, march(2, "05:01"))) == "too_long_on_ice"
+    expect outcome(confirm(bo, ahead, march(2, "05:00"))) == "confirmed"
+  })
+}
+
+test "each size queues at its own line" with scenarios {
+  with_plant((Team { ann, .. }) => {
+    halves = `[{"count_per_kg":40,"percent":50},{"count_per_kg":41,"percent":50}]`
+    expect outcome(confirm(ann, propose(ann, 10_001, halves), march(2, "06:00")))
+      == "too_long_on_ice"
+    expect outcome(confirm(ann, propose(ann, 10_000, halves), march(2, "06:00"))) == "confirmed"
+    tiny = propose(ann, 100, `[{"count_per_kg":101,"percent":100}]`)
+    expect outcome(confirm(ann, tiny, march(5, "06:00"))) == "no_line"
+  })
+}
+
+test "a harvest that can't be moved keeps its time" with scenarios {
+  with_plant((Team { ann, bo, .. }) => {
+    harvest = book(ann, 5_000, march(2, "06:00"))
+    _ = book(bo, 5_000, march(2, "12:00"))
+    expect outcome(confirm(ann, harvest, march(2, "07:00"))) == "confirmed"
+    expect outcome(confirm(ann, harvest, march(2, "08:00"))) == "too_long_on_ice"
+    for start in [march(1, "15:59"), "2027-05-30T16:01:00+07:00", "9999-12-31T00:00:00Z"] {
+      expect confirm(ann, harvest, start).status() == 400
+    }
+
+    expect ann.get(harvest).text_at("start") == march(2, "07:00")
+    expect outcome(confirm(ann, harvest, "2027-05-30T16:00:00+07:00")) == "confirmed"
+  })
+}
+
+test "nothing is confirmed while a load on any line is projected to be late" with scenarios {
+  with_plant((Team { manager, ann, bo }) => {
+    _ = book(ann, 5_000, march(2, "06:00"))
+    _ = set_hours(manager, "large", march(2, "09:00"), [999])
+    later = propose(bo, 100, `[{"count_per_kg":60,"percent":100}]`)
+    expect outcome(confirm(bo, later, march(9, "06:00"))) == "plant_behind"
+    _ = set_hours(manager, "large", march(2, "10:00"), [1_001])
+    expect outcome(confirm(bo, later, march(9, "06:00"))) == "confirmed"
+  })
+}
+
+test "of buyers who ask for the same room at once, only those that fit get it" with scenarios {
+  with_plant((Team { ann, bo, .. }) => {
+    asks = [ann, bo, ann, bo].map(buyer => (buyer, propose(buyer, 2_500)))
+    replies = simulate(only: [], () => {
+      tasks.map_index(4, i => confirm(asks[i].0, asks[i].1, march(2, "06:00")))
+    })
+
+    expect replies.map(outcome).sorted()
+      == ["confirmed", "confirmed", "too_long_on_ice", "too_long_on_ice"]
+  })
+}
+
+// ## Every route
+
 // Creates one customer, which here is a single buyer. The tests below find each route by
 // themselves.
 fn set_up_buyer(name: Str) -> Customer {
@@ -184,7 +273,8 @@ fn set_up_buyer(name: Str) -> Customer {
   _ = manager.put("/lines/large", line_form(20, 40))
   _ = set_hours(manager, "large", march(9, "00:00"), [0])
   buyer = add_buyer(manager, name)
-  _ = buyer.post("/harvests", estimate_form(3_000).replace("Cà Mau", name))
+  id = buyer.post("/harvests", estimate_form(1_000).replace("Cà Mau", name)).text_at("id")
+  _ = confirm(buyer, "/harvests/{id}", march(2, "06:00"))
   Customer { people: [buyer], staff: [manager], staff_only: ["/buyers/*", "/lines/:name/*"] }
 }
 

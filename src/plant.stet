@@ -32,8 +32,8 @@ pub fn Plant.new(lines: [(Text, Line)], now: Minute) -> Plant {
   Plant { now, stations }
 }
 
-pub fn Plant.takes(self, load: Load) -> Bool {
-  @stations.any(station => station.line.takes(load.count_per_kg))
+pub fn Plant.takes(self, count: CountPerKg) -> Bool {
+  @stations.any(station => station.line.takes(count))
 }
 
 // Of loads that arrive together, the one that's been on ice longest goes first.
@@ -143,7 +143,8 @@ pub fn Plant.keeps_fresh(self, loads: [Load]) -> Bool {
     every station in @stations { station.is_never_overbooked(loads, @now) }
   }
 
-  loads.all(load => @takes(load)) and @stations.all(station => station.keeps_fresh(loads, @now))
+  loads.all(load => @takes(load.count_per_kg))
+    and @stations.all(station => station.keeps_fresh(loads, @now))
 }
 
 // `finishes` is none if the line never gets to the end of it, as far as its capacity is known.

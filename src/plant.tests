@@ -9,7 +9,7 @@ test "the projection agrees with a minute-by-minute model" (sketch: Sketch) {
   expect plant.keeps_fresh(loads) == late.is_empty()
 
   forecasts = plant.stations.flat_map(station => station.forecast(loads, now))
-  expect forecasts.size == loads.count(load => plant.takes(load))
+  expect forecasts.size == loads.count(load => plant.takes(load.count_per_kg))
   for forecast in forecasts {
     expect forecast.finishes == finishes.get(forecast.load.number)
     expect forecast.is_fresh() == not late.has(forecast.load.number)

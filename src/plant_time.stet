@@ -13,6 +13,10 @@ pub const booking_days = 90
 // How far ahead capacity is known. It covers the last booking and the longest time on ice.
 pub const planning_days = booking_days + 8
 
+pub fn can_be_booked(start: Minute, now: Minute) -> Bool {
+  now <= start <= now + booking_days * 24 * 60
+}
+
 pub fn minute_of(moment: Moment) -> Minute { moment.seconds().floor_div(60) }
 
 pub fn hour_of(minute: Minute) -> Hour { minute.floor_div(60) }

@@ -3,6 +3,8 @@ import server/saved_state { Tx }
 import server/store
 import ./harvest { Harvest }
 import ./line { Line }
+import ./plant_time
+import ./schedule
 
 // Buyers have role 0.
 pub const manager_role = 1
@@ -12,10 +14,12 @@ pub const unfiltered: Str = ""
 
 pub data HarvestIndexes {
   listed: store.Index<(Text, Text)>,  // by buyer and status
+  open: store.Index<Text>,            // those that the plant has to plan for, by id
 }
 
 pub HarvestIndexes is store.Indexes<Text, Harvest> {
-  fn add_keys(edit self, _id: Text, harvest: Harvest) {
+  fn add_keys(edit self, id: Text, harvest: Harvest) {
+    if harvest.is_open() { @open.add(id) }
     status = harvest.status().name
     @listed.add((harvest.buyer_id, status))
     @listed.add((harvest.buyer_id, unfiltered))
@@ -75,6 +79,16 @@ pub State is saved_state.Stored {
       only_own_harvests,
     )
     proved require kept_only_own_harvests
+
+    confirms_nothing = harvests.all_changes(before.harvests, (_, _, changed) => {
+      changed?.stage is not some(:confirmed(_))
+    })
+
+    kept_fresh = tx.keeps_rule(
+      "a harvest is confirmed only if every load stays fresh",
+      confirms_nothing or schedule.is_all_fresh(after, plant_time.minute_of(tx.now)),
+    )
+    proved require kept_fresh
 
     tx.guard_rule(
       "a buyer has at most 100,000 harvests",

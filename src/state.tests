@@ -1,7 +1,7 @@
 // These tests break each rule in `State.rules` on purpose. The routes never do, so nothing else
 // would notice if a rule were weakened or removed.
 import ./estimate { Estimate, PositiveKg, Share }
-import ./harvest { Stage }
+import ./harvest { Booking, Stage }
 
 const now = Moment.epoch()
 
@@ -63,6 +63,27 @@ test "a harvest stays its buyer's, and only they or the manager change it" {
     )
     expect not is_allowed(before, user_id, state => state.harvests.remove("a"))
   }
+}
+
+const confirmed: Stage = :confirmed(Booking { start: 60, made: now })
+
+test "a harvest is confirmed only if every load stays fresh" {
+  before = state_with(confirmed)
+  expect is_allowed(
+    before,
+    "bo",
+    state => state.harvests.put("b", harvest_of("bo", 2_000, confirmed)),
+  )
+  expect not is_allowed(
+    before,
+    "bo",
+    state => state.harvests.put("b", harvest_of("bo", 2_001, confirmed)),
+  )
+  expect not is_allowed(
+    before,
+    "ann",
+    state => state.harvests.put("a", harvest_of("ann", 5_001, confirmed)),
+  )
 }
 
 test "a buyer has at most 100,000 harvests" {
