@@ -12,12 +12,14 @@ import server/saved_state
 import ./accounts
 import ./harvest_routes
 import ./line_routes
+import ./offer_routes
 import ./state { database, manager_role }
 
 fn add_routes(edit router: http.Router<Text>) {
   accounts.add_routes(edit router)
   line_routes.add_routes(edit router)
   harvest_routes.add_routes(edit router)
+  offer_routes.add_routes(edit router)
   router.health("/healthz", () => true)
 }
 

@@ -264,6 +264,57 @@ test "of buyers who ask for the same room at once, only those that fit get it" w
   })
 }
 
+// ## Offers
+
+fn offered_starts(reply: Reply) -> List<Text> {
+  List.filled_by(reply.int_at("offers.size"), i => reply.text_at("offers.{i}.start"))
+}
+
+test "the times that are offered are exactly those that can be confirmed" with scenarios {
+  with_plant((Team { manager, ann, bo }) => {
+    _ = set_hours(manager, "large", march(2, "18:00"), [0, 0, 0, 500, 500])
+    _ = book(ann, 4_000, march(2, "06:00"))
+    harvest = book(bo, 3_000, march(3, "06:00"))
+    reply = bo.get("{harvest}/offers?from={march(2, "00:00").percent_encode()}")
+    expect reply.text_at("offers.0.arrives") == march(2, "01:00")
+    expect reply.text_at("next") == march(4, "00:00")
+
+    offered = offered_starts(reply)
+    expect offered.has(march(2, "04:00")) and not offered.has(march(2, "04:30"))
+    for half_hour in 0..96 {
+      clock = "{(half_hour / 2 % 24).zero_pad(2)}:{(half_hour % 2 * 30).zero_pad(2)}"
+      start = march(2 + half_hour / 48, clock)
+      expect (confirm(bo, harvest, start).status() == 200) == offered.has(start)
+    }
+  })
+}
+
+test "offers run from the next half hour to the last bookable one" with scenarios {
+  with_plant((Team { ann, .. }) => {
+    harvest = propose(ann, 1_000)
+    for query in ["", "?from=2020-01-01T00:00:00Z"] {
+      expect ann.get("{harvest}/offers{query}").text_at("offers.0.start") == march(1, "16:30")
+    }
+
+    last_page = ann.get("{harvest}/offers?from=2027-05-30T08:10:00Z")
+    expect offered_starts(last_page) == ["2027-05-30T15:30:00+07:00", "2027-05-30T16:00:00+07:00"]
+    expect last_page.json_at("next") == "null"
+    expect ann.get("{harvest}/offers?from=2027-05-31T00:00:00Z").status() == 400
+  })
+}
+
+test "a buyer is told if no time could do" with scenarios {
+  with_plant((Team { manager, ann, bo }) => {
+    _ = book(ann, 1_000, march(2, "06:00"))
+    tiny = propose(bo, 100, `[{"count_per_kg":101,"percent":100}]`)
+    expect bo.get("{tiny}/offers").text_at("obstacle") == "no_line"
+
+    _ = manager.put("/lines/large", line_form(20, 40, 100))
+    reply = bo.get("{propose(bo, 100)}/offers")
+    expect reply.text_at("obstacle") == "plant_behind" and offered_starts(reply).is_empty()
+  })
+}
+
 // ## Every route
 
 // Creates one customer, which here is a single buyer. The tests below find each route by

@@ -1,4 +1,5 @@
 // Gathers the loads that the plant has to plan for, from the stored harvests.
+import json { Json }
 import ./estimate { Estimate }
 import ./harvest { Harvest }
 import ./plant { Load, Plant }
@@ -27,10 +28,24 @@ pub fn Schedule.loads_apart_from(self, id: Str) -> List<Load> {
 }
 
 pub type Obstacle = no_line | plant_behind
+pub Obstacle is Json
 
 // What rules out every time for this harvest, if anything does.
 pub fn Schedule.obstacle_to(self, id: Str, estimate: Estimate) -> Obstacle? {
   if not estimate.sizes.all(share => @plant.takes(share.count_per_kg)) { return :no_line }
   if not @plant.keeps_fresh(@loads_apart_from(id)) { return :plant_behind }
   none
+}
+
+// Those of the start times at which the harvest could be confirmed now.
+pub fn Schedule.offers(self, id: Str, estimate: Estimate, starts: [Minute]) -> List<Minute> {
+  var loads = @loads_apart_from(id), offers = List<Minute>()
+  other_count = loads.size
+  for start in starts {
+    loads.append(estimate.loads(@harvests.size, start, @plant.now))
+    if @plant.keeps_fresh(loads) { offers.push(start) }
+    loads.truncate(other_count)
+  }
+
+  offers
 }

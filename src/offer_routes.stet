@@ -1,0 +1,56 @@
+// Offers a buyer the times at which a harvest would fit. An offer holds nothing for them.
+import error
+import json { Json }
+import server/http { Request, SignedIn }
+import server/verbs { Verbs }
+import ./access
+import ./plant_time { Minute }
+import ./schedule { Obstacle, Schedule }
+import ./state { database }
+
+pub fn add_routes(edit router: http.Router<Text>) {
+  router.read("GET /harvests/:id/offers", list_offers)
+}
+
+const minutes_between_offers = 30
+const minutes_per_page = 48 * 60
+
+data Wanted is http.Query { from: Moment? }
+data Offer is Json { start: Text, arrives: Text }
+
+// `next` is the `from` for the following page.
+data Offers { offers: List<Offer>, obstacle: Obstacle?, next: Text? }
+Offers is Json { writes_null = true }
+
+fn list_offers(caller: SignedIn<Text>, request: Request, id: Str, wanted: Wanted) -> Offers {
+  now = plant_time.minute_of(Clock.now())
+
+  // A start in this very minute would be in the past before the buyer could take it.
+  from = max(plant_time.minute_of(wanted.from else Moment.epoch()), now + 1)
+  error.check(
+    plant_time.can_be_booked(from, now),
+    "from can be at most {plant_time.booking_days} days from now",
+  )
+
+  first = from.round_up(minutes_between_offers)
+  next = first + minutes_per_page
+  var starts = List<Minute>()
+  for start in first..next by minutes_between_offers {
+    if plant_time.can_be_booked(start, now) { starts.push(start) }
+  }
+
+  database.read(request, state => {
+    estimate = access.find(state, access.viewer_for(caller), id).estimate
+    schedule = Schedule(state, now)
+    offers = schedule.offers(id, estimate, starts).map(start => Offer {
+      start: plant_time.format(start),
+      arrives: plant_time.format(start + estimate.travel_minutes),
+    })
+
+    Offers {
+      offers,
+      obstacle: schedule.obstacle_to(id, estimate),
+      next: if plant_time.can_be_booked(next, now) { plant_time.format(next) } else { none },
+    }
+  })
+}
