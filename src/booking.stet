@@ -3,6 +3,7 @@
 import error
 import ./access { Viewer }
 import ./harvest { Booking, Harvest }
+import ./line { longest_ice_minutes }
 import ./plant_time { Minute }
 import ./schedule { Schedule }
 import ./state { State }
@@ -13,6 +14,7 @@ const max_open_harvests = 2_000
 // Books the harvest to start then. One that's already confirmed is moved, or else keeps its time.
 pub fn confirm(edit state: State, viewer: Viewer, id: Str, start: Minute, now: Moment) -> Harvest {
   var harvest = access.find(state, viewer, id)
+  if harvest.has_started() or harvest.stage is :canceled { fail harvest.wrong_status() }
   minute = plant_time.minute_of(now)
   error.check(
     plant_time.can_be_booked(start, minute),
@@ -29,6 +31,48 @@ pub fn confirm(edit state: State, viewer: Viewer, id: Str, start: Minute, now: M
   harvest.stage = :confirmed(Booking { start, made: now })
   state.harvests.put(id, harvest)
   if not schedule.is_all_fresh(state, minute) { fail no_room(state, id, harvest, minute) }
+  harvest
+}
+
+pub fn postpone(edit state: State, viewer: Viewer, id: Str) -> Harvest {
+  var harvest = access.find(state, viewer, id)
+  if harvest.stage is not :confirmed(_) { fail harvest.wrong_status() }
+  harvest.stage = :postponed
+  state.harvests.put(id, harvest)
+  harvest
+}
+
+pub fn cancel(edit state: State, viewer: Viewer, id: Str) -> Harvest {
+  var harvest = access.find(state, viewer, id)
+  if harvest.has_started() { fail harvest.wrong_status() }
+  harvest.stage = :canceled
+  state.harvests.put(id, harvest)
+  harvest
+}
+
+// Records that draining began at `started`. A buyer who starts early is in effect booking another
+// time, so that has to fit. The manager can record any start, since a pond that's being drained has
+// to be in the projection whether or not it should have been.
+pub fn start_draining(
+  edit state: State,
+  viewer: Viewer,
+  id: Str,
+  started: Minute,
+  now: Minute,
+) -> Harvest {
+  var harvest = access.find(state, viewer, id)
+  if harvest.has_started() { fail harvest.wrong_status() }
+  error.check(now - longest_ice_minutes <= started <= now, "at has to be within the last week")
+
+  var has_to_fit = false
+  if not viewer.is_manager {
+    :confirmed(booking) = harvest.stage else fail harvest.wrong_status()
+    has_to_fit = started < booking.start
+  }
+
+  harvest.stage = :draining(started)
+  state.harvests.put(id, harvest)
+  if has_to_fit and not schedule.is_all_fresh(state, now) { fail no_room(state, id, harvest, now) }
   harvest
 }
 

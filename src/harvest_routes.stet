@@ -15,6 +15,9 @@ pub fn add_routes(edit router: http.Router<Text>) {
   router.read("GET /harvests", list)
   router.read("GET /harvests/:id", show)
   router.write("POST /harvests/:id/confirm", confirm)
+  router.write("POST /harvests/:id/postpone", postpone)
+  router.write("POST /harvests/:id/cancel", cancel)
+  router.write("POST /harvests/:id/start", start_draining)
 }
 
 fn propose(caller: SignedIn<Text>, request: Request, estimate: Estimate) -> Response {
@@ -53,6 +56,36 @@ fn confirm(caller: SignedIn<Text>, request: Request, id: Str, chosen: Chosen) ->
   database.write(request, caller, (state, tx) => {
     start = plant_time.minute_of(chosen.start)
     harvest = booking.confirm(edit state, access.writer_for(tx), id, start, tx.now)
+    http.json_of(200, HarvestView(id, harvest))
+  })
+}
+
+fn postpone(caller: SignedIn<Text>, request: Request, id: Str) -> Response {
+  database.write(request, caller, (state, tx) => {
+    http.json_of(200, HarvestView(id, booking.postpone(edit state, access.writer_for(tx), id)))
+  })
+}
+
+fn cancel(caller: SignedIn<Text>, request: Request, id: Str) -> Response {
+  database.write(request, caller, (state, tx) => {
+    http.json_of(200, HarvestView(id, booking.cancel(edit state, access.writer_for(tx), id)))
+  })
+}
+
+// Without a body or its `at`, draining starts now.
+data Started is Json { at: Moment? }
+
+fn start_draining(
+  caller: SignedIn<Text>,
+  request: Request,
+  id: Str,
+  form: http.Later<Started>,
+) -> Response {
+  at = if request.has_body() { form.read().at } else { none }
+  database.write(request, caller, (state, tx) => {
+    now = plant_time.minute_of(tx.now)
+    started = plant_time.minute_of(at else tx.now)
+    harvest = booking.start_draining(edit state, access.writer_for(tx), id, started, now)
     http.json_of(200, HarvestView(id, harvest))
   })
 }

@@ -3,7 +3,7 @@ import json
 import tasks
 import server/access_test { Customer }
 import server/request_search
-import server/scenarios { Reply, TestClient, anonymous, as_user }
+import server/scenarios { Reply, TestClient, anonymous, as_user, wait }
 
 fn with_server(scene: fn()) {
   settings = ["MANAGER_NAME=manager", "MANAGER_PASSWORD=manager password"]
@@ -315,6 +315,76 @@ test "a buyer is told if no time could do" with scenarios {
   })
 }
 
+// ## Postponing, canceling and starting
+
+fn act(client: TestClient, harvest: Str, action: Str) -> Text {
+  outcome(client.post("{harvest}/{action}", ""))
+}
+
+test "a postponed or canceled harvest gives up its time" with scenarios {
+  with_plant((Team { manager, ann, bo }) => {
+    first = book(ann, 5_000, march(2, "06:00"))
+    expect act(bo, first, "postpone") == "not_found"
+    expect act(manager, first, "postpone") == "postponed"
+    expect act(ann, first, "start") == "wrong_status"
+    second = book(bo, 5_000, march(2, "06:00"))
+    expect outcome(confirm(ann, first, march(2, "06:00"))) == "too_long_on_ice"
+
+    expect act(bo, second, "cancel") == "canceled"
+    expect outcome(confirm(bo, second, march(5, "06:00"))) == "wrong_status"
+    expect outcome(confirm(ann, first, march(2, "06:00"))) == "confirmed"
+  })
+}
+
+test "nobody can postpone, move or cancel a pond that's being drained" with scenarios {
+  with_plant((Team { manager, ann, .. }) => {
+    harvest = book(ann, 5_000, march(1, "16:00"))
+    expect act(ann, harvest, "start") == "draining"
+    for client in [ann, manager] {
+      for action in ["postpone", "cancel", "start"] {
+        expect act(client, harvest, action) == "wrong_status"
+      }
+
+      expect outcome(confirm(client, harvest, march(5, "06:00"))) == "wrong_status"
+    }
+  })
+}
+
+test "when a start and a postponement race, only one of them happens" with scenarios {
+  with_plant((Team { manager, ann, .. }) => {
+    harvest = book(ann, 5_000, march(1, "16:00"))
+    outcomes = simulate(only: [], () => tasks.map_index(2, i => {
+      if i == 0 { act(ann, harvest, "start") } else { act(manager, harvest, "postpone") }
+    }))
+
+    expect outcomes == ["draining", "wrong_status"] or outcomes == ["wrong_status", "postponed"]
+    expect outcomes.has(ann.get(harvest).text_at("status"))
+  })
+}
+
+test "a buyer starts early only if it fits, but the manager can record any start" with scenarios {
+  with_plant((Team { manager, ann, bo }) => {
+    _ = book(ann, 4_000, march(1, "16:00"))
+    (light, heavy) = (book(bo, 1_000, march(2, "06:00")), book(bo, 1_001, march(2, "06:00")))
+    expect act(bo, heavy, "start") == "too_long_on_ice"
+    expect act(bo, light, "start") == "draining"
+    expect act(manager, heavy, "start") == "draining"
+    expect act(manager, propose(bo, 100), "start") == "draining"
+  })
+}
+
+test "a start can be recorded afterward, even when the plant is behind" with scenarios {
+  with_plant((Team { manager, ann, .. }) => {
+    harvest = book(ann, 5_000, march(1, "16:00"))
+    _ = manager.put("/lines/large", line_form(20, 40, 0))
+    wait(1h)
+    start_at = json.object().put("at", march(1, "17:01")).finish()
+    expect ann.post("{harvest}/start", start_at).status() == 400
+    expect ann.post("{harvest}/start", start_at.replace("17:01", "16:20")).text_at("start")
+      == march(1, "16:20")
+  })
+}
+
 // ## Every route
 
 // Creates one customer, which here is a single buyer. The tests below find each route by
@@ -326,6 +396,8 @@ fn set_up_buyer(name: Str) -> Customer {
   buyer = add_buyer(manager, name)
   id = buyer.post("/harvests", estimate_form(1_000).replace("Cà Mau", name)).text_at("id")
   _ = confirm(buyer, "/harvests/{id}", march(2, "06:00"))
+  started = book(buyer, 100, march(1, "18:00"))
+  _ = buyer.post("{started}/start", json.object().put("at", march(1, "16:00")).finish())
   Customer { people: [buyer], staff: [manager], staff_only: ["/buyers/*", "/lines/:name/*"] }
 }
 

@@ -80,8 +80,14 @@ pub State is saved_state.Stored {
     )
     proved require kept_only_own_harvests
 
-    confirms_nothing = harvests.all_changes(before.harvests, (_, _, changed) => {
-      changed?.stage is not some(:confirmed(_))
+    // A buyer who starts without a booking for that time would be confirming their own harvest.
+    confirms_nothing = harvests.all_changes(before.harvests, (_, was, changed) => {
+      match changed?.stage {
+        some(:confirmed(_)) => false
+        some(:draining(started)) =>
+          by_manager or (was?.stage is some(:confirmed(booking)) and booking.start <= started)
+        else => true
+      }
     })
 
     kept_fresh = tx.keeps_rule(
@@ -89,6 +95,18 @@ pub State is saved_state.Stored {
       confirms_nothing or schedule.is_all_fresh(after, plant_time.minute_of(tx.now)),
     )
     proved require kept_fresh
+
+    starts_are_final = harvests.all_changes(before.harvests, (_, was, changed) => {
+      match (was?.stage, changed?.stage) {
+        (some(:draining(started)), some(:draining(still))) => still == started
+        (some(:draining(_)), _) => false
+        else => true
+      }
+    })
+
+    kept_starts_are_final =
+      tx.keeps_rule("a pond that's being drained is never postponed", starts_are_final)
+    proved require kept_starts_are_final
 
     tx.guard_rule(
       "a buyer has at most 100,000 harvests",

@@ -86,6 +86,29 @@ test "a harvest is confirmed only if every load stays fresh" {
   )
 }
 
+test "a buyer can't get around confirming by starting early" {
+  var before = state_with(confirmed)
+  before.harvests.put("b", harvest_of("bo", 3_000, confirmed))
+  for started in [59, 60] {
+    draining = harvest_of("ann", 3_000, :draining(started))
+    expect is_allowed(before, "ann", state => state.harvests.put("a", draining)) == (started == 60)
+    expect is_allowed(before, "manager", state => state.harvests.put("a", draining))
+  }
+}
+
+test "a pond that's being drained is never postponed" {
+  stages: List<Stage> = [:proposed, confirmed, :postponed, :canceled, :draining(1)]
+  for stage in stages {
+    changed = harvest_of("ann", 3_000, stage)
+    expect is_allowed(state_with(confirmed), "manager", state => state.harvests.put("a", changed))
+    expect not is_allowed(
+      state_with(:draining(0)),
+      "manager",
+      state => state.harvests.put("a", changed),
+    )
+  }
+}
+
 test "a buyer has at most 100,000 harvests" {
   set_time_limit(120s)
   var before = State {}
