@@ -2,10 +2,17 @@
 import error
 import json { Json }
 import ./estimate { Estimate }
+import ./line { CountPerKg }
 import ./plant { Load }
 import ./plant_time { Minute }
+import ./tally { Tally }
 
 pub data Booking { start: Minute, made: Moment }
+
+pub data WeighedLoad { count_per_kg: CountPerKg, tally: Tally }
+
+// These loads replace the estimate's, even if their sizes differ from it.
+pub data Arrival { started: Minute, at: Minute, loads: List<WeighedLoad> }
 
 pub type Stage =
   | proposed
@@ -13,9 +20,10 @@ pub type Stage =
   | postponed  // It has given up its time, and needs a new one.
   | canceled
   | draining(started: Minute)  // This lasts until the truck is at the dock.
+  | arrived(Arrival)
 
 // A stage without its details, as callers see it.
-pub type Status = proposed | confirmed | postponed | canceled | draining
+pub type Status = proposed | confirmed | postponed | canceled | draining | arrived
 pub Status is Json
 
 pub data Harvest { buyer_id: Text, estimate: Estimate, stage: Stage = :proposed }
@@ -27,6 +35,7 @@ pub fn Harvest.status(self) -> Status {
     :postponed => :postponed
     :canceled => :canceled
     :draining(_) => :draining
+    :arrived(_) => :arrived
   }
 }
 
@@ -36,16 +45,18 @@ pub fn Harvest.start(self) -> Minute? {
     :proposed | :postponed | :canceled => none
     :confirmed(booking) => booking.start
     :draining(started) => started
+    :arrived(arrival) => arrival.started
   }
 }
 
-pub fn Harvest.has_started(self) -> Bool { @stage is :draining(_) }
+pub fn Harvest.has_started(self) -> Bool { @stage is :draining(_) | :arrived(_) }
 
 // Whether the plant has to plan for any of its shrimp.
 pub fn Harvest.is_open(self) -> Bool {
   match @stage {
     :proposed | :postponed | :canceled => false
     :confirmed(_) | :draining(_) => true
+    :arrived(arrival) => arrival.loads.any(load => load.tally.waiting_kg > 0)
   }
 }
 
@@ -59,7 +70,28 @@ pub fn Harvest.loads(self, position: Size, now: Minute) -> List<Load> {
     // One that's overdue could start at any moment.
     :confirmed(booking) => @estimate.loads(position, max(booking.start, now), now)
     :draining(started) => @estimate.loads(position, started, now)
+    :arrived(arrival) => arrival.waiting_loads(position)
   }
+}
+
+fn Arrival.waiting_loads(self, harvest: Size) -> List<Load> {
+  claim result.sum(load => Int(load.kg)) == @loads.sum(load => Int(load.tally.waiting_kg))
+
+  var waiting = List<Load>()
+  for number, load in @loads {
+    kg = load.tally.waiting_kg
+    if kg == 0 { continue }
+    waiting.push(Load {
+      harvest,
+      number,
+      count_per_kg: load.count_per_kg,
+      kg,
+      iced: @started,
+      arrives: @at,
+    })
+  }
+
+  waiting
 }
 
 pub fn Harvest.wrong_status(self) -> error.Error {

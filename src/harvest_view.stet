@@ -1,8 +1,12 @@
 // A harvest, as the routes send it.
+import format
 import json { Json }
 import ./estimate { Share }
 import ./harvest { Harvest, Status }
 import ./plant_time
+import ./tally { Tally }
+
+pub data LoadView is Json { number: Int, count_per_kg: Int, tally: format.Flat<Tally> }
 
 pub data HarvestView is Json {
   id: Text,
@@ -14,11 +18,13 @@ pub data HarvestView is Json {
   travel_minutes: Int,
   status: Status,
   start: Text?,
+  arrived: Text? = none,
+  loads: List<LoadView>? = none,
 }
 
 pub fn HarvestView.new(id: Str, harvest: Harvest) -> HarvestView {
   estimate = harvest.estimate
-  HarvestView {
+  var view = HarvestView {
     id,
     buyer_id: harvest.buyer_id,
     pond: estimate.pond,
@@ -29,4 +35,14 @@ pub fn HarvestView.new(id: Str, harvest: Harvest) -> HarvestView {
     status: harvest.status(),
     start: harvest.start().map(minute => plant_time.format(minute)),
   }
+
+  if harvest.stage is :arrived(arrival) {
+    view.arrived = plant_time.format(arrival.at)
+    view.loads = List.filled_by(arrival.loads.size, number => {
+      load = arrival.loads[number]
+      LoadView { number, count_per_kg: load.count_per_kg, tally: format.Flat(load.tally) }
+    })
+  }
+
+  view
 }

@@ -10,6 +10,7 @@ import server/http
 import server/members
 import server/saved_state
 import ./accounts
+import ./dock_routes
 import ./harvest_routes
 import ./line_routes
 import ./offer_routes
@@ -20,6 +21,7 @@ fn add_routes(edit router: http.Router<Text>) {
   line_routes.add_routes(edit router)
   harvest_routes.add_routes(edit router)
   offer_routes.add_routes(edit router)
+  dock_routes.add_routes(edit router)
   router.health("/healthz", () => true)
 }
 

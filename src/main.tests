@@ -385,6 +385,100 @@ test "a start can be recorded afterward, even when the plant is behind" with sce
   })
 }
 
+// ## The dock
+
+fn weigh_in(manager: TestClient, harvest: Str, kg: Int, count_per_kg: Int = 30) -> Reply {
+  manager.post("{harvest}/arrival", "\{\"loads\":[\{\"count_per_kg\":{count_per_kg},\"kg\":{kg}}]}")
+}
+
+// Returns the path of a harvest that has just come in at that weight.
+fn deliver(team: Team, kg: Int) -> Text {
+  harvest = propose(team.ann, 1_000)
+  _ = act(team.manager, harvest, "start")
+  expect outcome(weigh_in(team.manager, harvest, kg)) == "arrived"
+  harvest
+}
+
+// The kilograms received, processed, waiting and rejected.
+fn ledger(manager: TestClient) -> List<Int> {
+  reply = manager.get("/ledger")
+  ["received", "processed", "waiting", "rejected"].map(name => reply.int_at("{name}_kg"))
+}
+
+test "every kilogram received is processed, waiting or rejected" with scenarios {
+  with_plant(team => {
+    Team { manager, ann, .. } = team
+    expect ledger(manager) == [0, 0, 0, 0]
+    (harvest, _) = (deliver(team, 1_200), deliver(team, 300))
+    expect manager.post("{harvest}/loads/0/processed", `{"kg":700}`).status() == 200
+    expect manager.post("{harvest}/loads/0/rejected", `{"kg":50}`).status() == 200
+    expect outcome(manager.post("{harvest}/loads/0/processed", `{"kg":451}`)) == "too_much"
+    expect manager.post("{harvest}/loads/1/processed", `{"kg":1}`).status() == 404
+    expect ann.post("{harvest}/loads/0/processed", `{"kg":1}`).status() == 403
+    expect outcome(weigh_in(manager, harvest, 1_200)) == "wrong_status"
+    expect outcome(weigh_in(manager, propose(ann, 100), 100)) == "wrong_status"
+
+    expect ann.get(harvest).int_at("loads.0.waiting_kg") == 450
+    expect ledger(manager) == [1_500, 700, 750, 50]
+  })
+}
+
+const correction = `{"count_per_kg":30,"received_kg":900,"processed_kg":800,"rejected_kg":100}`
+
+test "a mistyped or forgotten load can be put right" with scenarios {
+  with_plant(team => {
+    manager = team.manager
+    harvest = deliver(team, 9_000)
+    expect manager.put("{harvest}/loads/0", correction.replace("900", "899")).status() == 400
+    expect manager.put("{harvest}/loads/0", correction).status() == 200
+    expect ledger(manager) == [900, 800, 0, 100]
+    expect manager.put("{harvest}/loads/2", correction).status() == 404
+    expect manager.put("{harvest}/loads/1", correction.replace("900", "950")).status() == 200
+    expect ledger(manager) == [1_850, 1_600, 50, 200]
+  })
+}
+
+test "a light load, and work that's done, leave room for others" with scenarios {
+  with_plant((Team { manager, ann, bo }) => {
+    harvest = book(ann, 5_000, march(1, "16:00"))
+    _ = act(ann, harvest, "start")
+    wait(1h)
+    (light, heavy) = (propose(bo, 2_000), propose(bo, 1_000))
+    expect outcome(confirm(bo, light, march(1, "17:00"))) == "too_long_on_ice"
+    _ = weigh_in(manager, harvest, 4_000)
+    expect outcome(confirm(bo, light, march(1, "17:00"))) == "confirmed"
+    expect outcome(confirm(bo, heavy, march(1, "17:00"))) == "too_long_on_ice"
+    _ = manager.post("{harvest}/loads/0/rejected", `{"kg":1000}`)
+    expect outcome(confirm(bo, heavy, march(1, "17:00"))) == "confirmed"
+  })
+}
+
+test "two reports at once can't process the same kilograms" with scenarios {
+  with_plant(team => {
+    load = "{deliver(team, 1_000)}/loads/0"
+    replies = simulate(only: [], () => {
+      tasks.map_index(3, _ => team.manager.post("{load}/processed", `{"kg":400}`))
+    })
+
+    expect replies.map(reply => reply.status()).sorted() == [200, 200, 409]
+    expect ledger(team.manager) == [1_000, 800, 200, 0]
+  })
+}
+
+// This runs many times, each with a crash, a power loss or a disk fault at a different point.
+test "whatever fails, a report that's acknowledged is kept, and a retry counts once"
+    with scenarios {
+  with_plant(team => {
+    path = "{deliver(team, 1_000)}/loads/0/processed"
+    senders = ["a", "b"].map(key => team.manager.with_header("idempotency-key", key))
+    replies = simulate(() => tasks.map_index(2, i => senders[i].post(path, `{"kg":100}`)))
+    expect ledger(team.manager)[1] >= 100 * replies.count(reply => reply.end is :status(200))
+
+    for sender in senders { expect sender.post(path, `{"kg":100}`).status() == 200 }
+    expect ledger(team.manager) == [1_000, 200, 800, 0]
+  })
+}
+
 // ## Every route
 
 // Creates one customer, which here is a single buyer. The tests below find each route by
@@ -398,7 +492,17 @@ fn set_up_buyer(name: Str) -> Customer {
   _ = confirm(buyer, "/harvests/{id}", march(2, "06:00"))
   started = book(buyer, 100, march(1, "18:00"))
   _ = buyer.post("{started}/start", json.object().put("at", march(1, "16:00")).finish())
-  Customer { people: [buyer], staff: [manager], staff_only: ["/buyers/*", "/lines/:name/*"] }
+  _ = weigh_in(manager, started, 120)
+  _ = manager.post("{started}/loads/0/processed", `{"kg":2}`)
+  _ = manager.post("{started}/loads/0/rejected", `{"kg":1}`)
+  _ = manager.put("{started}/loads/0", correction.replace("900", "950"))
+  Customer {
+    people: [buyer],
+    staff: [manager],
+    staff_only: [
+      "/buyers/*", "/lines/:name/*", "/harvests/:id/arrival", "/harvests/:id/loads/*", "/ledger",
+    ],
+  }
 }
 
 test "each route keeps buyers apart" with scenarios {

@@ -99,7 +99,9 @@ pub State is saved_state.Stored {
     starts_are_final = harvests.all_changes(before.harvests, (_, was, changed) => {
       match (was?.stage, changed?.stage) {
         (some(:draining(started)), some(:draining(still))) => still == started
-        (some(:draining(_)), _) => false
+        (some(:draining(started)), some(:arrived(arrival))) => arrival.started == started
+        (some(:arrived(first)), some(:arrived(arrival))) => arrival.started == first.started
+        (some(:draining(_) | :arrived(_)), _) => false
         else => true
       }
     })
@@ -107,6 +109,13 @@ pub State is saved_state.Stored {
     kept_starts_are_final =
       tx.keeps_rule("a pond that's being drained is never postponed", starts_are_final)
     proved require kept_starts_are_final
+
+    manager_weighs = harvests.all_changes(before.harvests, (_, _, changed) => {
+      by_manager or changed?.stage is not some(:arrived(_))
+    })
+
+    kept_manager_weighs = tx.keeps_rule("only the manager records weights", manager_weighs)
+    proved require kept_manager_weighs
 
     tx.guard_rule(
       "a buyer has at most 100,000 harvests",

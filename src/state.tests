@@ -1,7 +1,7 @@
 // These tests break each rule in `State.rules` on purpose. The routes never do, so nothing else
 // would notice if a rule were weakened or removed.
 import ./estimate { Estimate, PositiveKg, Share }
-import ./harvest { Booking, Stage }
+import ./harvest { Arrival, Booking, Stage }
 
 const now = Moment.epoch()
 
@@ -106,6 +106,17 @@ test "a pond that's being drained is never postponed" {
       "manager",
       state => state.harvests.put("a", changed),
     )
+  }
+}
+
+test "only the manager records weights, and a harvest that has arrived stays so" {
+  arrived: Stage = :arrived(Arrival { started: 0, at: 60, loads: [] })
+  for user_id in ["manager", "ann"] {
+    weighed = harvest_of("ann", 3_000, arrived)
+    expect is_allowed(state_with(:draining(0)), user_id, state => state.harvests.put("a", weighed))
+      == (user_id == "manager")
+    postponed = harvest_of("ann", 3_000, :postponed)
+    expect not is_allowed(state_with(arrived), user_id, state => state.harvests.put("a", postponed))
   }
 }
 
