@@ -4,6 +4,7 @@ import ./estimate { Estimate }
 import ./harvest { Harvest }
 import ./plant { Load, Plant }
 import ./plant_time { Minute }
+import ./postponing
 import ./state { State }
 
 // A load's `harvest` is a position in `harvests`, which has each one's id too.
@@ -48,4 +49,19 @@ pub fn Schedule.offers(self, id: Str, estimate: Estimate, starts: [Minute]) -> L
   }
 
   offers
+}
+
+// The positions of the harvests that should be postponed. Whoever confirmed first keeps their time.
+pub fn Schedule.to_postpone(self) -> List<Size> {
+  claim every position in result {
+    position < @harvests.size and @harvests[position].1.stage is :confirmed(_)
+  }
+
+  var bookings = List<(Moment, Size)>()
+  for position, (_, harvest) in @harvests {
+    if harvest.stage is :confirmed(booking) { bookings.push((booking.made, position)) }
+  }
+
+  bookings.sort()
+  postponing.choose(@plant, @loads, bookings.map(((_, position)) => position))
 }
