@@ -14,6 +14,7 @@ import ./dock_routes
 import ./harvest_routes
 import ./line_routes
 import ./offer_routes
+import ./projection_routes
 import ./state { database, manager_role }
 
 fn add_routes(edit router: http.Router<Text>) {
@@ -22,6 +23,7 @@ fn add_routes(edit router: http.Router<Text>) {
   harvest_routes.add_routes(edit router)
   offer_routes.add_routes(edit router)
   dock_routes.add_routes(edit router)
+  projection_routes.add_routes(edit router)
   router.health("/healthz", () => true)
 }
 

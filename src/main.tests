@@ -479,6 +479,98 @@ test "whatever fails, a report that's acknowledged is kept, and a retry counts o
   })
 }
 
+// ## The projection
+
+// The paths of the harvests that this client is told should be postponed.
+fn advice(client: TestClient) -> List<Text> {
+  reply = client.get("/projection")
+  List.filled_by(reply.int_at("should_postpone.size"), i => {
+    "/harvests/{reply.text_at("should_postpone.{i}.id")}"
+  })
+}
+
+test "the projection shows each queue in order, and a buyer's own part of it" with scenarios {
+  with_plant((Team { manager, ann, bo }) => {
+    (_, _) = (book(bo, 1_500, march(2, "06:30")), book(ann, 2_000, march(2, "06:00")))
+    whole = manager.get("/projection")
+    expect whole.json_at("is_all_fresh") == "true" and advice(manager).is_empty()
+    expect whole.text_at("queues.0.loads.0.finishes") == march(2, "09:00")
+    expect whole.text_at("queues.0.loads.1.arrives") == march(2, "07:30")
+    expect whole.text_at("queues.0.loads.1.finishes") == march(2, "10:30")
+    expect whole.text_at("queues.0.loads.1.deadline") == march(2, "12:30")
+    expect whole.int_at("queues.1.loads.size") == 0
+    expect bo.get("/projection").json_at("queues.0.loads")
+      == "[{whole.json_at("queues.0.loads.1")}]"
+  })
+}
+
+test "a heavy load postpones the harvest that was confirmed last" with scenarios {
+  with_plant((Team { manager, ann, bo }) => {
+    heavy = book(ann, 2_000, march(1, "16:00"))
+    last_confirmed = propose(bo, 2_000)
+    _ = book(ann, 2_000, march(1, "18:00"))
+    wait(1m)
+    expect outcome(confirm(bo, last_confirmed, march(1, "17:30"))) == "confirmed"
+    _ = ann.post("{heavy}/start", json.object().put("at", march(1, "16:00")).finish())
+    wait(59m)
+    _ = weigh_in(manager, heavy, 3_001)
+    expect advice(manager) == [last_confirmed] and advice(bo) == [last_confirmed]
+    expect advice(ann).is_empty()
+
+    expect act(bo, last_confirmed, "postpone") == "postponed"
+    expect manager.get("/projection").json_at("is_all_fresh") == "true"
+    new_start = bo.get("{last_confirmed}/offers").text_at("offers.0.start")
+    expect new_start == march(1, "18:30")
+    expect outcome(confirm(bo, last_confirmed, new_start)) == "confirmed"
+  })
+}
+
+test "a pond that's being drained is kept, even at an earlier booking's cost" with scenarios {
+  with_plant((Team { manager, ann, bo }) => {
+    (first, second) = (book(ann, 2_500, march(1, "16:00")), book(bo, 2_500, march(1, "16:00")))
+    _ = manager.put("/lines/large", line_form(20, 40, 500))
+    expect advice(manager) == [second]
+    _ = act(bo, second, "start")
+    expect advice(manager) == [first]
+    _ = act(ann, first, "start")
+    expect advice(manager).is_empty()
+    expect manager.get("/projection").json_at("queues.0.loads.1.is_fresh") == "false"
+  })
+}
+
+test "an overdue harvest or truck is expected at any moment" with scenarios {
+  with_plant((Team { manager, ann, .. }) => {
+    (_, late_truck) = (book(ann, 100, march(1, "16:00")), book(ann, 200, march(1, "16:00")))
+    _ = act(ann, late_truck, "start")
+    wait(3h)
+    reply = manager.get("/projection")
+    expect reply.text_at("queues.0.loads.0.arrives") == march(1, "19:00")
+    expect reply.text_at("queues.0.loads.0.deadline") == march(1, "22:00")
+    expect reply.text_at("queues.0.loads.1.arrives") == march(1, "20:00")
+    expect reply.text_at("queues.0.loads.1.deadline") == march(2, "01:00")
+  })
+}
+
+test "shrimp that no line takes is received, and is late until it's rejected" with scenarios {
+  with_plant((Team { manager, ann, .. }) => {
+    harvest = book(ann, 1_000, march(1, "16:00"))
+    _ = act(ann, harvest, "start")
+    _ = weigh_in(manager, harvest, 800, count_per_kg: 150)
+    reply = manager.get("/projection")
+    expect reply.int_at("without_line.0.kg") == 800 and reply.json_at("is_all_fresh") == "false"
+    _ = manager.post("{harvest}/loads/0/rejected", `{"kg":800}`)
+    expect manager.get("/projection").json_at("is_all_fresh") == "true"
+  })
+}
+
+test "harvests for a line that's removed should be postponed" with scenarios {
+  with_plant((Team { manager, ann, .. }) => {
+    harvest = book(ann, 1_000, march(2, "06:00"))
+    _ = manager.delete("/lines/large")
+    expect advice(ann) == [harvest]
+  })
+}
+
 // ## Every route
 
 // Creates one customer, which here is a single buyer. The tests below find each route by
