@@ -1,0 +1,122 @@
+// Runs the built server with the largest plant that its limits allow: 32 lines with every hour set,
+// and 2,000 open harvests of 10 sizes each. They all share one line, which is the slowest case.
+import exec
+import json
+import settings
+import tasks
+import web
+
+const harvest_count = 2_000
+
+// Starts the server, and waits until it says that it's ready.
+fn start() -> exec.Child {
+  program = settings.program("PROGRAM") else panic("PROGRAM isn't set")
+  options = exec.Start {
+    output: :pipe,
+    settings: [
+      exec.EnvVar { name: "MANAGER_NAME", value: "manager" },
+      exec.EnvVar { name: "MANAGER_PASSWORD", value: "a long password" },
+    ],
+    overrides: exec.any_environment(),
+  }
+
+  :started(server) = exec.start(program, options) else panic("the server didn't start")
+  if Exec.stream(server, :output)?.next() is none { panic("the server didn't start") }
+  server
+}
+
+fn request_for(method: Str, body: Str) -> web.Request {
+  web.Request { method, body: :bytes("application/json", body.bytes) }
+}
+
+// This and `get` fail unless the status is 2xx.
+fn send(api: web.Client, method: Str, path: Url, body: Str) -> json.Doc {
+  json.parse(api.request(path, request_for(method, body)).body)
+}
+
+fn get(api: web.Client, path: Url) -> json.Doc {
+  began = Clock.monotonic()
+  reply = api.request(path, web.Request { max_body: 64 << 20 })
+  Console.print("GET {Str(path)}: {reply.body.size} bytes in {Clock.monotonic() - began}")
+  json.parse(reply.body)
+}
+
+fn set_line(api: web.Client, number: Int, kg_per_hour: Int) {
+  line = json.object()
+    .put("min_count", number * 10 + 1)
+    .put("max_count", number * 10 + 10)
+    .put("max_ice_minutes", 360)
+    .put("kg_per_hour", List.filled(24, kg_per_hour))
+  _ = send(api, "PUT", "/lines/{number}", line.finish())
+  hours = json.object()
+    .put("from", Clock.now().round_up(1h))
+    .put("kg_per_hour", List.filled(98 * 24 - 1, kg_per_hour))
+  _ = send(api, "PUT", "/lines/{number}/hours", hours.finish())
+}
+
+fn propose(api: web.Client) -> Text {
+  sizes = List.filled_by(10, i => "\{\"count_per_kg\":{i + 1},\"percent\":10}").join(",")
+  estimate = `{"pond":"POND","min_kg":500,"max_kg":1000,"sizes":[SIZES],"travel_minutes":60}`
+    .replace("POND", "ạ".repeat(200))
+    .replace("SIZES", sizes)
+  send(api, "POST", "/harvests", estimate).at("id").text()
+}
+
+// The hours are booked out of order, so that the queue has to be sorted.
+fn booking(number: Int) -> Text {
+  json.object().put("start", Clock.now() + 1h * (1 + number * 7_919 % harvest_count)).finish()
+}
+
+fn check(holds: Bool, what: Literal) {
+  if not holds { panic(what) }
+}
+
+fn main() {
+  url = settings.url("URL") else panic("URL isn't set")
+  var api = web.Client { site: web.site(url) }, server = start()
+  login = send(api, "POST", "/login", `{"name":"manager","password":"a long password"}`)
+  api.auth = web.bearer_from_secret(copy login.at("token").text(), url)
+
+  set_line(api, 0, 1_000)
+
+  began = Clock.monotonic()
+  for number in 0..harvest_count {
+    // The other lines only have to be there for the last and largest confirmation.
+    if number == harvest_count - 1 {
+      for other in 1..32 { set_line(api, other, 1_000) }
+    }
+
+    _ = send(api, "POST", "/harvests/{propose(api)}/confirm", booking(number))
+  }
+
+  Console.print("booked {harvest_count} harvests in {Clock.monotonic() - began}")
+  extra = propose(api)
+  one_too_many = api.send("/harvests/{extra}/confirm", request_for("POST", booking(0)))
+  was_refused = one_too_many is :response(reply) and reply.body.contains("too_many")
+  check(was_refused, "the limit on open harvests didn't hold")
+
+  _ = get(api, "/lines")
+  _ = get(api, "/harvests?limit=200")
+  check(
+    get(api, "/harvests/{extra}/offers").at("offers").items().count() == 96,
+    "offers are missing",
+  )
+  check(get(api, "/projection").at("is_all_fresh").bool(), "a confirmed load is late")
+
+  // Many buyers look for times at once.
+  _ = tasks.map_index(16, _ => get(api, "/harvests/{extra}/offers").at("offers").items().count())
+
+  // With a tenth less capacity, about a tenth of the harvests no longer fit.
+  set_line(api, 0, 900)
+  postponed = get(api, "/projection").at("should_postpone").items().count()
+  check(150 <= postponed <= 300, "the wrong number of harvests should be postponed")
+
+  _ = send(api, "POST", "/harvests/{extra}/start", "\{}")
+  _ = send(api, "POST", "/harvests/{extra}/arrival", `{"loads":[{"count_per_kg":1,"kg":1000000}]}`)
+
+  // The weight is really on the disk.
+  _ = exec.stop(server, :kill, 0s)
+  server = start()
+  check(get(api, "/ledger").at("waiting_kg").int() == 1_000_000, "the weight was lost")
+  check(exec.stop(server, :term, 10s) is :exited(0), "the server didn't stop cleanly")
+}
