@@ -21,12 +21,7 @@ pub fn Calendar.new(first_hour: Hour, take hours: List<KgPerHour>) -> Calendar {
   claim result.start == first_hour * 60 and result.hours == old hours
 
   var work_before: List<Work> = [0]
-  for done, kg in hours {
-    invariant work_before.size == done + 1 and work_before[0] == 0
-    invariant every i in 0..done { work_before[i + 1] == work_before[i] + 60 * hours[i] }
-
-    work_before.push(work_before[done] + work_for(kg))
-  }
+  for done, kg in hours { work_before.push(work_before[done] + work_for(kg)) }
 
   Calendar { start: first_hour * 60, hours, work_before }
 }

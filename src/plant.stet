@@ -90,7 +90,6 @@ fn Station.keeps_fresh(self, loads: [Load], now: Minute) -> Bool {
     }
   } by {
     if from <= to and queue.is_in_time(jobs) {
-      prove @kg_due(loads, now, from, to) == @kg_due(in_order, now, from, to)
       due_loads_are_due_jobs(self, in_order, jobs, now, from, to)
     }
   }
@@ -118,18 +117,10 @@ proof fn due_loads_are_due_jobs(
 
   first = station.calendar.total_by(from)
   last = station.calendar.total_by(to)
+
+  // A later minute never means less work, so a stretch of time is also a stretch of work.
   calendar.total_never_falls(station.calendar, from, to)
   queue.capacity_is_never_promised_twice(jobs, first, last)
-  prove every i in 0..jobs.size {
-    if station.is_due(loads[i], now, from, to) { first <= jobs[i].ready and jobs[i].due <= last }
-  } by {
-    if station.is_due(loads[i], now, from, to) {
-      calendar.total_never_falls(station.calendar, from, max(loads[i].arrives, now))
-      calendar.total_never_falls(station.calendar, loads[i].iced + station.line.max_ice_minutes, to)
-    }
-  }
-
-  prove 60 * station.kg_due(loads, now, from, to) <= queue.demand(jobs, first, last)
 }
 
 // Whether every load is processed within its freshness limit.

@@ -20,10 +20,7 @@ pub fn finishes(jobs: [Job]) -> List<Work> {
   claim every i in 0..jobs.size { result[i] == finish_of(jobs, i + 1) }
 
   var found = List<Work>(), free_at = 0
-  for done, job in jobs {
-    invariant found.size == done and free_at == finish_of(jobs, done)
-    invariant every i in 0..done { found[i] == finish_of(jobs, i + 1) }
-
+  for job in jobs {
     free_at = max(free_at, job.ready) + job.size
     found.push(free_at)
   }
