@@ -15,12 +15,41 @@ SPEC.md leaves these open. Each has the answer that the service uses today.
    so a plant that reports late looks further behind than it is.
 5. **Does the service postpone harvests itself?** No. It shows which ones should be postponed, and
    the manager or the buyer does it, since someone has to tell the farmer.
+6. **Is a pond being drained once its booked time comes?** Only once its start is recorded. Until
+   then it can be postponed, so a buyer should record the start before the sluice is opened.
 
 ## Rules that must always hold
 1. My harvest is confirmed only if every load, mine and everyone else's, is processed within its
    freshness limit at the top of its weight range.
-2. A load that comes in lighter than the top of its range never makes another load late.
+2. A load that comes on time, and lighter than the top of its range, never makes another load late.
 3. Once my pond is being drained, nobody postpones, moves or cancels the harvest, or advises that.
 4. Kilograms received always equal those processed, waiting and rejected.
 5. No other buyer sees or changes my harvests.
 6. Only the manager sets capacity and records weights.
+
+## Other rules
+- Times are cut to the whole minute. A load that finishes exactly at its deadline is fresh.
+- A load's top weight is its percent of the pond's `max_kg`, rounded up. `min_kg` is only shown.
+- A line takes loads in order of arrival. Of those that arrive together, the longest on ice is first.
+- A confirmed harvest that's overdue is projected as starting now, and an overdue truck as arriving
+  now. Neither expires by itself.
+- An offer holds nothing. Any minute that fits can be confirmed, whether or not it was offered.
+- A confirmed harvest that can't be moved to a new time keeps its old one.
+- When not everything fits, harvests keep their times in the order that they were last confirmed.
+- A started load that's late whatever is done postpones only the harvests that would delay it
+  further, or be late behind it.
+- A buyer can start a confirmed harvest at any time from the booked one on, and earlier only if
+  every load stays fresh. The manager can record any start, even of an unbooked or canceled harvest.
+- A start can be recorded up to a week afterward, and can't be changed. A weigh-in needs one first.
+- A harvest is weighed in once, and that replaces its whole estimate. A weigh-in with no loads closes
+  one that brought nothing.
+- A weight or a change of capacity is never refused for making a load late.
+- A load whose size no line takes is late until it's processed, rejected or given a line. Changing a
+  line's sizes or limit applies at once to the loads that are already booked.
+- An estimate can't be edited, so cancel the harvest and enter another. Ponds' names aren't compared.
+- A disabled buyer's harvests stay booked. A new password from the manager lets the buyer back in.
+- Bookings reach 90 days ahead and special hours 98. A load that would finish later than that has a
+  null `finishes`.
+- The limits are 32 lines, 2,000 open harvests, 100,000 harvests for each buyer, 10 sizes and
+  1,000,000 kg for an estimate, 1,000,000 kg an hour, and a week for travel or on ice. A harvest is
+  open while it's confirmed, draining or has kilograms waiting.

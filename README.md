@@ -1,4 +1,97 @@
 # Shrimp Harvest Intake
 
 An HTTP service that books pond harvests by projecting the queues at a processing plant, so that no
-load waits too long on ice.
+load waits too long on ice. Buyers enter what they expect from a pond, and are offered the times at
+which it fits. The manager enters each line's capacity and the actual weights, and sees which
+unstarted harvests should be postponed. NOTES.md has the open questions and the finer rules.
+
+## Running it
+
+    stet build
+    MANAGER_NAME=manager MANAGER_PASSWORD='a long password' tmp/main
+
+It listens on `HOST` and `PORT` (127.0.0.1:8080), and keeps its data in the folder `DATA` (data/).
+The first start creates the manager's account. Then, with curl and jq:
+
+```sh
+api=127.0.0.1:8080
+log_in() { curl -s $api/login --json "{\"name\":\"$1\",\"password\":\"a long password\"}" | jq -r .token; }
+
+# The manager enters a line that does 1,000 kg an hour from 06:00 to 22:00, and adds a buyer.
+manager="Authorization: Bearer $(log_in manager)"
+curl -s -H "$manager" -X PUT $api/lines/large --json '{
+  "min_count": 20, "max_count": 60, "max_ice_minutes": 900,
+  "kg_per_hour": [0,0,0,0,0,0, 1000,1000,1000,1000,1000,1000,1000,1000,
+                  1000,1000,1000,1000,1000,1000,1000,1000, 0,0]}'
+curl -s -H "$manager" $api/buyers --json '{"name": "lan", "password": "a long password"}'
+
+# The buyer enters a pond, takes the first time that's offered, and starts draining.
+lan="Authorization: Bearer $(log_in lan)"
+harvest=$api/harvests/$(curl -s -H "$lan" $api/harvests --json '{
+  "pond": "Cà Mau 7", "min_kg": 2000, "max_kg": 3000, "travel_minutes": 120,
+  "sizes": [{"count_per_kg": 30, "percent": 60}, {"count_per_kg": 50, "percent": 40}]}' | jq -r .id)
+curl -s -H "$lan" $harvest/confirm --json "$(curl -s -H "$lan" $harvest/offers | jq '{start: .offers[0].start}')"
+curl -s -H "$lan" -X POST $harvest/start
+
+# The manager weighs it in, records some as processed, and looks at the plant.
+curl -s -H "$manager" $harvest/arrival --json '{"loads": [{"count_per_kg": 30, "kg": 1900}, {"count_per_kg": 50, "kg": 1400}]}'
+curl -s -H "$manager" $harvest/loads/0/processed --json '{"kg": 500}'
+curl -s -H "$manager" $api/projection | jq
+curl -s -H "$manager" $api/ledger
+```
+
+## Routes
+A size is a count of shrimp per kilogram, and a *load* is one size from one harvest.
+`travel_minutes` runs from the start of draining until the truck is at the dock. Times are RFC 3339,
+and replies give them in Vietnam's time. In a query, write a `+` as `%2B`.
+
+A harvest goes from `proposed` to `confirmed`, `draining` and `arrived`. Until it's draining, it can
+be `postponed` and confirmed again, or `canceled`.
+
+| For a buyer's own harvests, or the manager | |
+|-|-|
+| `POST /harvests` | Enters an estimate, as above |
+| `GET /harvests?status=&limit=&from=`, `GET /harvests/:id` | Newest first. Pass a page's `next` as `from` |
+| `GET /harvests/:id/offers?from=` | The half hours that fit, 48 hours at a time, and any `obstacle` that rules them all out |
+| `POST /harvests/:id/confirm` `{start}` | Books or moves it |
+| `POST /harvests/:id/postpone`, `…/cancel` | Gives up its time |
+| `POST /harvests/:id/start` | Records that draining starts now, or started `{at}` an earlier time |
+| `GET /projection` | Each line's queue, with finishing times and deadlines, and `should_postpone` |
+| `GET /lines` | The lines and their capacity |
+| `POST /login` `{name, password}`, `POST /logout`, `POST /password` `{password, new_password}` | |
+
+| For the manager only | |
+|-|-|
+| `PUT /lines/:name`, `DELETE /lines/:name` | A line's sizes, freshness limit and usual 24 hours, from midnight |
+| `PUT /lines/:name/hours` `{from, kg_per_hour: […]}` | Overrides a run of hours, as for a breakdown. A `null` restores the usual hour |
+| `POST /harvests/:id/arrival` `{loads}` | The actual sizes and weights |
+| `POST /harvests/:id/loads/:number/processed`, `…/rejected` `{kg}` | Takes kilograms out of the queue. Loads are numbered from 0 |
+| `PUT /harvests/:id/loads/:number` `{count_per_kg, received_kg, processed_kg, rejected_kg}` | Corrects a load, or with the next number adds one |
+| `GET /ledger` | All the kilograms received, processed, waiting and rejected |
+| `POST /buyers`, `GET /buyers`, `DELETE /buyers/:id`, `PUT /buyers/:id/password` `{password}` | Adds, lists, disables and resets buyers |
+
+A refusal looks like `{"error": "too_long_on_ice", "message": "…"}`. A booking can also get 409 with
+`plant_behind`, `no_line`, `wrong_status` or `too_many`. Send an `idempotency-key` header to make a
+retry safe, above all when you record kilograms.
+
+## What's proved, and what's tested
+**Proved,** taking the server library's word for how it stores rows and who is signed in:
+- No route confirms a harvest without passing the freshness check, which runs on every confirmation.
+  The check passes a set of loads only if each has a line, and no line is promised more than its
+  capacity between any arrival and any deadline.
+- An estimate's loads are at the top of their weight ranges.
+- A queue that's in time stays in time if its loads are lighter, and come at the same times.
+- Once a harvest is recorded as draining, no route postpones, moves or cancels it. The advice picks
+  only from harvests that are confirmed and haven't started.
+- Kilograms received equal those processed, waiting and rejected, in each load and in the ledger.
+- Only a harvest's buyer or the manager changes it, and only the manager changes a line or a weight.
+
+**Checked on every change:** no two lines take the same size, and the limits on lines and harvests.
+
+**Only tested:**
+- Finishing times, that a harvest which fits is accepted, and that the advice postpones enough and
+  no more. These are compared with a minute-by-minute model on generated plants.
+- Gathering the stored harvests and hours for the check, and the loads for the ledger.
+- That the times offered are exactly those that can be confirmed.
+- That a buyer sees nothing of another's harvests, apart from their effect on the queues.
+- Requests that race, crashes and disk faults, and the largest plant that the limits allow.
