@@ -71,8 +71,8 @@ be `postponed` and confirmed again, or `canceled`.
 | `POST /buyers`, `GET /buyers`, `DELETE /buyers/:id`, `PUT /buyers/:id/password` `{password}` | Adds, lists, disables and resets buyers |
 
 A refusal looks like `{"error": "too_long_on_ice", "message": "…"}`. A booking can also get 409 with
-`plant_behind`, `no_line`, `wrong_status` or `too_many`. Send an `idempotency-key` header to make a
-retry safe, above all when you record kilograms.
+`plant_behind`, `no_line`, `wrong_status` or `too_many`, and those four are also the `obstacle`s to
+an offer. Send an `idempotency-key` header to make a retry safe, above all when you record kilograms.
 
 ## What's proved, and what's tested
 **Proved,** taking the server library's word for how it stores rows and who is signed in:

@@ -1,7 +1,9 @@
 // The decisions about a harvest that hasn't started. Each of these fails to refuse, and the store
 // then discards whatever it had edited.
 import error
+import json { Json }
 import ./access { Viewer }
+import ./estimate { Estimate }
 import ./harvest { Booking, Harvest }
 import ./line { longest_ice_minutes }
 import ./plant_time { Minute }
@@ -11,17 +13,47 @@ import ./state { State }
 // This bounds the work that one projection takes.
 const max_open_harvests = 2_000
 
+fn is_one_too_many(state: State, harvest: Harvest) -> Bool {
+  not harvest.is_open() and state.harvests.all_by(it => it.open).count() >= max_open_harvests
+}
+
+// What rules out every time for a harvest. Each is also the code that confirming it would get.
+pub type Obstacle = wrong_status | too_many | no_line | plant_behind
+pub Obstacle is Json
+
+pub data Offers { starts: List<Minute> = [], obstacle: Obstacle? }
+
+// Those of the start times at which the harvest could be confirmed now.
+pub fn offers(state: State, viewer: Viewer, id: Str, starts: [Minute], now: Minute) -> Offers {
+  harvest = access.find(state, viewer, id)
+  if not harvest.can_be_booked() { return Offers { obstacle: :wrong_status } }
+  if is_one_too_many(state, harvest) { return Offers { obstacle: :too_many } }
+
+  others = Schedule(state, now, apart_from: id)
+  bookable = starts.filter(start => plant_time.can_be_booked(start, now))
+  Offers {
+    starts: others.starts_that_fit(harvest.estimate, bookable),
+    obstacle: obstacle_in(others, harvest.estimate),
+  }
+}
+
+fn obstacle_in(others: Schedule, estimate: Estimate) -> Obstacle? {
+  if not estimate.sizes.all(share => others.plant.takes(share.count_per_kg)) { return :no_line }
+  if not others.plant.keeps_fresh(others.loads) { return :plant_behind }
+  none
+}
+
 // Books the harvest to start then. One that's already confirmed is moved, or else keeps its time.
 pub fn confirm(edit state: State, viewer: Viewer, id: Str, start: Minute, now: Moment) -> Harvest {
   var harvest = access.find(state, viewer, id)
-  if harvest.has_started() or harvest.stage is :canceled { fail harvest.wrong_status() }
+  if not harvest.can_be_booked() { fail harvest.wrong_status() }
   minute = plant_time.minute_of(now)
   error.check(
     plant_time.can_be_booked(start, minute),
     "start has to be between now and {plant_time.booking_days} days from now",
   )
 
-  if not harvest.is_open() and state.harvests.all_by(it => it.open).count() >= max_open_harvests {
+  if is_one_too_many(state, harvest) {
     fail error.conflict(
       "The plant has {max_open_harvests} open harvests already.",
       code: "too_many",
@@ -77,12 +109,12 @@ pub fn start_draining(
 }
 
 fn no_room(state: State, id: Str, harvest: Harvest, now: Minute) -> error.Error {
-  match Schedule(state, now).obstacle_to(id, harvest.estimate) {
+  match obstacle_in(Schedule(state, now, apart_from: id), harvest.estimate) {
     some(:no_line) => error.conflict("No line takes one of those sizes.", code: "no_line")
     some(:plant_behind) => error.conflict(
       "Some loads are already projected to be late, and the manager has to deal with those first.",
       code: "plant_behind",
     )
-    none => error.conflict("A load would wait too long on ice.", code: "too_long_on_ice")
+    else => error.conflict("A load would wait too long on ice.", code: "too_long_on_ice")
   }
 }

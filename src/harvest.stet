@@ -51,6 +51,8 @@ pub fn Harvest.start(self) -> Minute? {
 
 pub fn Harvest.has_started(self) -> Bool { @stage is :draining(_) | :arrived(_) }
 
+pub fn Harvest.can_be_booked(self) -> Bool { @stage is :proposed | :confirmed(_) | :postponed }
+
 // Whether the plant has to plan for any of its shrimp.
 pub fn Harvest.is_open(self) -> Bool {
   match @stage {

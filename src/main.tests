@@ -315,6 +315,21 @@ test "a buyer is told if no time could do" with scenarios {
   })
 }
 
+test "a harvest that's canceled, draining or arrived is offered no times" with scenarios {
+  with_plant(team => {
+    Team { manager, ann, .. } = team
+    (canceled, draining) = (propose(ann, 100), book(ann, 100, march(1, "16:00")))
+    _ = (act(ann, canceled, "cancel"), act(ann, draining, "start"))
+    for harvest in [canceled, draining, deliver(team, 100)] {
+      for client in [ann, manager] {
+        reply = client.get("{harvest}/offers")
+        expect reply.text_at("obstacle") == "wrong_status" and offered_starts(reply).is_empty()
+        expect outcome(confirm(client, harvest, march(5, "06:00"))) == "wrong_status"
+      }
+    }
+  })
+}
+
 // ## Postponing, canceling and starting
 
 fn act(client: TestClient, harvest: Str, action: Str) -> Text {

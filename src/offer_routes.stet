@@ -4,8 +4,8 @@ import json { Json }
 import server/http { Request, SignedIn }
 import server/verbs { Verbs }
 import ./access
-import ./plant_time { Minute }
-import ./schedule { Obstacle, Schedule }
+import ./booking { Obstacle }
+import ./plant_time
 import ./state { database }
 
 pub fn add_routes(edit router: http.Router<Text>) {
@@ -13,7 +13,7 @@ pub fn add_routes(edit router: http.Router<Text>) {
 }
 
 const minutes_between_offers = 30
-const minutes_per_page = 48 * 60
+const offers_per_page = 96
 
 data Wanted is http.Query { from: Moment? }
 data Offer is Json { start: Text, arrives: Text }
@@ -33,23 +33,19 @@ fn list_offers(caller: SignedIn<Text>, request: Request, id: Str, wanted: Wanted
   )
 
   first = from.round_up(minutes_between_offers)
-  next = first + minutes_per_page
-  var starts = List<Minute>()
-  for start in first..next by minutes_between_offers {
-    if plant_time.can_be_booked(start, now) { starts.push(start) }
-  }
+  next = first + offers_per_page * minutes_between_offers
+  starts = List.filled_by(offers_per_page, i => first + i * minutes_between_offers)
 
   database.read(request, state => {
-    estimate = access.find(state, access.viewer_for(caller), id).estimate
-    schedule = Schedule(state, now)
-    offers = schedule.offers(id, estimate, starts).map(start => Offer {
-      start: plant_time.format(start),
-      arrives: plant_time.format(start + estimate.travel_minutes),
-    })
-
+    viewer = access.viewer_for(caller)
+    travel_minutes = access.find(state, viewer, id).estimate.travel_minutes
+    found = booking.offers(state, viewer, id, starts, now)
     Offers {
-      offers,
-      obstacle: schedule.obstacle_to(id, estimate),
+      offers: found.starts.map(start => Offer {
+        start: plant_time.format(start),
+        arrives: plant_time.format(start + travel_minutes),
+      }),
+      obstacle: found.obstacle,
       next: if plant_time.can_be_booked(next, now) { plant_time.format(next) } else { none },
     }
   })

@@ -1,5 +1,4 @@
 // Gathers the loads that the plant has to plan for, from the stored harvests.
-import json { Json }
 import ./estimate { Estimate }
 import ./harvest { Harvest }
 import ./plant { Load, Plant }
@@ -10,8 +9,10 @@ import ./state { State }
 // A load's `harvest` is a position in `harvests`, which has each one's id too.
 pub data Schedule { plant: Plant, harvests: List<(Text, Harvest)>, loads: List<Load> }
 
-pub fn Schedule.new(state: State, now: Minute) -> Schedule {
-  harvests = state.harvests.all_by(it => it.open).to_list()
+// A harvest that's being moved is left out, so that it doesn't compete with its own old time.
+pub fn Schedule.new(state: State, now: Minute, apart_from: Str? = none) -> Schedule {
+  var harvests = state.harvests.all_by(it => it.open).to_list()
+  if apart_from is some(moved) { harvests.retain(((id, _)) => id != moved) }
   var loads = List<Load>()
   for position, (_, harvest) in harvests { loads.append(harvest.loads(position, now)) }
   Schedule { plant: Plant(state.lines.all().to_list(), now), harvests, loads }
@@ -23,32 +24,16 @@ pub fn is_all_fresh(state: State, now: Minute) -> Bool {
   schedule.plant.keeps_fresh(schedule.loads)
 }
 
-// The loads of every other harvest. One that's being moved mustn't compete with its own old time.
-pub fn Schedule.loads_apart_from(self, id: Str) -> List<Load> {
-  @loads.filter(load => @harvests[load.harvest].0 != id)
-}
-
-pub type Obstacle = no_line | plant_behind
-pub Obstacle is Json
-
-// What rules out every time for this harvest, if anything does.
-pub fn Schedule.obstacle_to(self, id: Str, estimate: Estimate) -> Obstacle? {
-  if not estimate.sizes.all(share => @plant.takes(share.count_per_kg)) { return :no_line }
-  if not @plant.keeps_fresh(@loads_apart_from(id)) { return :plant_behind }
-  none
-}
-
-// Those of the start times at which the harvest could be confirmed now.
-pub fn Schedule.offers(self, id: Str, estimate: Estimate, starts: [Minute]) -> List<Minute> {
-  var loads = @loads_apart_from(id), offers = List<Minute>()
-  other_count = loads.size
+// Those of the start times at which one more harvest would leave every load fresh.
+pub fn Schedule.starts_that_fit(self, estimate: Estimate, starts: [Minute]) -> List<Minute> {
+  var loads = copy @loads, fitting = List<Minute>()
   for start in starts {
     loads.append(estimate.loads(@harvests.size, start, @plant.now))
-    if @plant.keeps_fresh(loads) { offers.push(start) }
-    loads.truncate(other_count)
+    if @plant.keeps_fresh(loads) { fitting.push(start) }
+    loads.truncate(@loads.size)
   }
 
-  offers
+  fitting
 }
 
 // The positions of the harvests that should be postponed. Whoever confirmed first keeps their time.

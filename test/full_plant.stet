@@ -80,13 +80,15 @@ fn main() {
   set_line(api, 0, 1_000)
 
   began = Clock.monotonic()
+  var booked = ""
   for number in 0..harvest_count {
     // The other lines only have to be there for the last and largest confirmation.
     if number == harvest_count - 1 {
       for other in 1..32 { set_line(api, other, 1_000) }
     }
 
-    _ = send(api, "POST", "/harvests/{propose(api)}/confirm", booking(number))
+    booked = propose(api)
+    _ = send(api, "POST", "/harvests/{booked}/confirm", booking(number))
   }
 
   Console.print("booked {harvest_count} harvests in {Clock.monotonic() - began}")
@@ -94,17 +96,22 @@ fn main() {
   one_too_many = api.send("/harvests/{extra}/confirm", request_for("POST", booking(0)))
   was_refused = one_too_many is :response(reply) and reply.body.contains("too_many")
   check(was_refused, "the limit on open harvests didn't hold")
+  no_times = get(api, "/harvests/{extra}/offers")
+  check(no_times.at("offers").items().count() == 0, "a harvest over the limit was offered times")
+  check(no_times.at("obstacle").text() == "too_many", "the limit wasn't given as the obstacle")
 
   _ = get(api, "/lines")
   _ = get(api, "/harvests?limit=200")
+
+  // A harvest that's already open can still be moved.
   check(
-    get(api, "/harvests/{extra}/offers").at("offers").items().count() == 96,
+    get(api, "/harvests/{booked}/offers").at("offers").items().count() == 96,
     "offers are missing",
   )
   check(get(api, "/projection").at("is_all_fresh").bool(), "a confirmed load is late")
 
   // Many buyers look for times at once.
-  _ = tasks.map_index(16, _ => get(api, "/harvests/{extra}/offers").at("offers").items().count())
+  _ = tasks.map_index(16, _ => get(api, "/harvests/{booked}/offers").at("offers").items().count())
 
   // With a tenth less capacity, about a tenth of the harvests no longer fit.
   set_line(api, 0, 900)
