@@ -22,8 +22,51 @@ pub data Line {
 
 pub fn Line.takes(self, count: CountPerKg) -> Bool { @min_count <= count <= @max_count }
 
+// What the manager entered for that hour. The plant's clock is seven hours ahead of UTC.
+pub spec fn Line.entered_for(self, hour: Int) -> Int {
+  claim result >= 0
+
+  if Int.min_value() <= hour <= Int.max_value() and @special_hours.get(hour) is some(kg) {
+    return kg
+  }
+
+  @usual_day[(hour + 7).floor_mod(24)]
+}
+
+// What the line can process between those minutes, in sixtieths of a kilogram.
+pub spec fn Line.work_between(self, from: Int, to: Int) -> Int {
+  decreases to - from
+  claim result >= 0
+
+  if to <= from { return 0 }
+  @work_between(from, to - 1) + @entered_for((to - 1).floor_div(60))
+}
+
 pub fn Line.capacity_in(self, hour: Hour) -> KgPerHour {
+  claim result == @entered_for(hour)
+
   @special_hours.get(hour) else @usual_day[plant_time.hour_of_day(hour)]
+}
+
+// Sets a run of hours from `first`. A none puts that hour back to the usual day's. Hours that have
+// gone by are forgotten.
+pub fn Line.set_hours(edit self, first: Hour, kg_per_hour: [KgPerHour?], this_hour: Hour) {
+  claim identical(self, Line { ..old self, special_hours: @special_hours })
+  claim every hour: Hour {
+    if first <= hour < first + kg_per_hour.size {
+      @special_hours.get(hour) == kg_per_hour[hour - first]
+    } else {
+      hour < this_hour or @special_hours.get(hour) == (old @special_hours).get(hour)
+    }
+  }
+
+  @special_hours.retain((hour, _) => hour >= this_hour)
+  for i, capacity in kg_per_hour {
+    match capacity {
+      some(kg) => @special_hours[first + i] = kg
+      none => _ = @special_hours.swap_remove(first + i)
+    }
+  }
 }
 
 pub fn Line.shares_a_size_with(self, other: Line) -> Bool {

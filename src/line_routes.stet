@@ -86,14 +86,7 @@ fn set_hours(manager: Staff<Text>, request: Request, name: Str, form: HoursForm)
       "the hours have to be between this one and {plant_time.planning_days} days from now",
     )
 
-    line.special_hours.retain((hour, _) => hour >= this_hour)
-    for i, capacity in form.kg_per_hour {
-      match capacity {
-        some(kg) => line.special_hours[first + i] = kg
-        none => _ = line.special_hours.swap_remove(first + i)
-      }
-    }
-
+    line.set_hours(first, form.kg_per_hour, this_hour)
     state.lines.put(name, line)
     http.json_of(200, view_of(name, line))
   })

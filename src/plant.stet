@@ -20,16 +20,40 @@ pub data Load {
 // A line, with its capacity from this hour on.
 pub data Station { name: Text, line: Line, calendar: Calendar }
 
+// Its calendar has just the hours that the manager entered, from this one to the horizon.
+spec fn Station.has_entered_hours(self, now: Int) -> Bool {
+  @calendar.start == now.floor_div(60) * 60
+    and @calendar.start + @calendar.hours.size * 60 == plant_time.horizon(now)
+    and every i, kg in @calendar.hours { kg == @line.entered_for(now.floor_div(60) + i) }
+}
+
+fn Station.new(name: Str, line: Line, now: Minute) -> Station {
+  claim result.name == name and identical(result.line, line) and result.has_entered_hours(now)
+
+  first_hour = plant_time.hour_of(now)
+  hours = List.filled_by(plant_time.planning_days * 24, i => line.capacity_in(first_hour + i))
+  Station { name, line, calendar: Calendar(first_hour, hours) }
+}
+
 pub type Plant { pub readonly now: Minute, pub readonly stations: List<Station> }
+  claim every station in @stations { station.has_entered_hours(@now) }
+
+pub spec fn Plant.lines(self) -> [Line] { @stations.map(station => station.line) }
 
 pub fn Plant.new(lines: [(Text, Line)], now: Minute) -> Plant {
-  first_hour = plant_time.hour_of(now)
-  stations = lines.map(((name, line)) => {
-    hours = List.filled_by(plant_time.planning_days * 24, i => line.capacity_in(first_hour + i))
-    Station { name, line, calendar: Calendar(first_hour, hours) }
-  })
+  claim result.now == now and identical(result.lines(), lines.map(((_, line)) => line))
 
-  Plant { now, stations }
+  Plant { now, stations: lines.map(((name, line)) => Station(name, line, now)) }
+}
+
+// The running total gives the line's own capacity for any stretch of time from now on.
+pub proof fn calendar_is_the_lines(station: Station, now: Int, from: Int, to: Int) {
+  require station.has_entered_hours(now) and now <= from <= to
+  decreases to - from
+  claim station.calendar.total_by(to) - station.calendar.total_by(from)
+    == station.line.work_between(from, min(to, plant_time.horizon(now)))
+
+  if from < to { calendar_is_the_lines(station, now, from, to - 1) }
 }
 
 pub fn Plant.takes(self, count: CountPerKg) -> Bool {

@@ -13,6 +13,9 @@ pub const booking_days = 90
 // How far ahead capacity is known. It covers the last booking and the longest time on ice.
 pub const planning_days = booking_days + 8
 
+// The minute at which the known capacity ends.
+pub spec fn horizon(now: Int) -> Int { (now.floor_div(60) + planning_days * 24) * 60 }
+
 pub fn can_be_booked(start: Minute, now: Minute) -> Bool {
   now <= start <= now + booking_days * 24 * 60
 }
