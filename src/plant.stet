@@ -1,6 +1,9 @@
 // Projects the plant's queues. Each load goes to the line that takes its size, and each line takes
 // its loads in order of arrival.
+part proofs/plant
+
 import ./calendar { Calendar }
+import ./freshness { Lot }
 import ./line { CountPerKg, Line }
 import ./plant_time { Minute }
 import ./queue { Job }
@@ -16,6 +19,12 @@ pub data Load {
   iced: Minute,
   arrives: Minute,
 } where kg > 0
+
+pub spec fn Load.lot(self) -> Lot {
+  Lot { count_per_kg: @count_per_kg, kg: @kg, iced: @iced, arrives: @arrives }
+}
+
+pub spec fn lots_of(loads: [Load]) -> [Lot] { loads.map(load => load.lot()) }
 
 // A line, with its capacity from this hour on.
 pub data Station { name: Text, line: Line, calendar: Calendar }
@@ -44,16 +53,6 @@ pub fn Plant.new(lines: [(Text, Line)], now: Minute) -> Plant {
   claim result.now == now and identical(result.lines(), lines.map(((_, line)) => line))
 
   Plant { now, stations: lines.map(((name, line)) => Station(name, line, now)) }
-}
-
-// The running total gives the line's own capacity for any stretch of time from now on.
-pub proof fn calendar_is_the_lines(station: Station, now: Int, from: Int, to: Int) {
-  require station.has_entered_hours(now) and now <= from <= to
-  decreases to - from
-  claim station.calendar.total_by(to) - station.calendar.total_by(from)
-    == station.line.work_between(from, min(to, plant_time.horizon(now)))
-
-  if from < to { calendar_is_the_lines(station, now, from, to - 1) }
 }
 
 pub fn Plant.takes(self, count: CountPerKg) -> Bool {
@@ -103,11 +102,15 @@ pub spec fn Station.is_never_overbooked(self, loads: [Load], now: Int) -> Bool {
 }
 
 fn Station.keeps_fresh(self, loads: [Load], now: Minute) -> Bool {
+  proved require @has_entered_hours(now)
   claim result == queue.is_in_time(@jobs_for(loads, now))
+  claim result == freshness.line_keeps_up(@line, lots_of(loads), now)
   claim if result { @is_never_overbooked(loads, now) }
 
   jobs = @jobs_for(loads, now)
   spec in_order = @queue_of(loads)
+  proof queue_decides(self, lots_of(in_order), jobs, now)
+  proof same_for_the_queue(@line, loads, in_order, now)
   prove every from: Int, to: Int {
     if from <= to and queue.is_in_time(jobs) {
       60 * @kg_due(loads, now, from, to) <= @calendar.total_by(to) - @calendar.total_by(from)
@@ -121,34 +124,9 @@ fn Station.keeps_fresh(self, loads: [Load], now: Minute) -> Bool {
   queue.all_in_time(jobs)
 }
 
-proof fn due_loads_are_due_jobs(
-  station: Station,
-  loads: [Load],
-  jobs: [Job],
-  now: Int,
-  from: Int,
-  to: Int,
-) {
-  require from <= to and jobs.size == loads.size and queue.is_in_time(jobs)
-  require every i in 0..jobs.size {
-    jobs[i].ready == station.calendar.total_by(max(loads[i].arrives, now))
-      and jobs[i].size == 60 * loads[i].kg
-      and jobs[i].due == station.calendar.total_by(loads[i].iced + station.line.max_ice_minutes)
-  }
-
-  claim 60 * station.kg_due(loads, now, from, to)
-    <= station.calendar.total_by(to) - station.calendar.total_by(from)
-
-  first = station.calendar.total_by(from)
-  last = station.calendar.total_by(to)
-
-  // A later minute never means less work, so a stretch of time is also a stretch of work.
-  calendar.total_never_falls(station.calendar, from, to)
-  queue.capacity_is_never_promised_twice(jobs, first, last)
-}
-
 // Whether every load is processed within its freshness limit.
 pub fn Plant.keeps_fresh(self, loads: [Load]) -> Bool {
+  claim result == freshness.are_fresh(@lines(), lots_of(loads), @now)
   claim result
     == (every load in loads {
       any station in @stations { station.line.takes(load.count_per_kg) }

@@ -1,0 +1,55 @@
+// What "every load meets its freshness limit" means, for claims to use. It doesn't work out a
+// queue, and it's the same for any order of the loads. Nothing here is ever run.
+import ./line { Line }
+import ./plant_time
+
+// A load, without the labels that say where it came from.
+pub spec data Lot { count_per_kg: Int, kg: Int, iced: Int, arrives: Int }
+
+pub spec fn Lot.is_for(self, line: Line) -> Bool {
+  line.min_count <= @count_per_kg <= line.max_count
+}
+
+// Lots that tie have the same deadline too, so each is counted as ahead of the other.
+pub spec fn Lot.is_ahead_of(self, other: Lot) -> Bool {
+  @arrives < other.arrives or (@arrives == other.arrives and @iced <= other.iced)
+}
+
+// The kilograms that come to the line from that minute on, up to and including `last`.
+pub spec fn kg_ahead(line: Line, lots: [Lot], from: Int, last: Lot) -> Int {
+  lots.sum(lot => {
+    if lot.is_for(line) and from <= lot.arrives and lot.is_ahead_of(last) { lot.kg } else { 0 }
+  })
+}
+
+// The line's capacity from that minute until the lot's deadline, leaving out what has gone by and
+// what isn't known yet.
+pub spec fn work_in_time_for(line: Line, lot: Lot, from: Int, now: Int) -> Int {
+  line.work_between(max(from, now), min(lot.iced + line.max_ice_minutes, plant_time.horizon(now)))
+}
+
+// From any minute up to the lot's arrival, the line can get through it and all that comes ahead of
+// it by its deadline.
+pub spec fn is_in_time(line: Line, lots: [Lot], lot: Lot, now: Int) -> Bool {
+  every from: Int {
+    if from <= lot.arrives {
+      60 * kg_ahead(line, lots, from, lot) <= work_in_time_for(line, lot, from, now)
+    }
+  }
+}
+
+pub spec fn line_keeps_up(line: Line, lots: [Lot], now: Int) -> Bool {
+  every lot in lots {
+    if lot.is_for(line) { is_in_time(line, lots, lot, now) }
+  }
+}
+
+pub spec fn all_have_lines(lines: [Line], lots: [Lot]) -> Bool {
+  every lot in lots {
+    any line in lines { lot.is_for(line) }
+  }
+}
+
+pub spec fn are_fresh(lines: [Line], lots: [Lot], now: Int) -> Bool {
+  all_have_lines(lines, lots) and every line in lines { line_keeps_up(line, lots, now) }
+}
