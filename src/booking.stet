@@ -8,13 +8,13 @@ import ./harvest { Booking, Harvest }
 import ./line { longest_ice_minutes }
 import ./plant_time { Minute }
 import ./schedule { Schedule }
-import ./state { State }
+import ./state { State, unfiltered }
 
 // This bounds the work that one projection takes.
 const max_open_harvests = 2_000
 
 fn is_one_too_many(state: State, harvest: Harvest) -> Bool {
-  not harvest.is_open() and state.harvests.all_by(it => it.open).count() >= max_open_harvests
+  not harvest.is_open() and state.harvests.count_by(it => it.open, unfiltered) >= max_open_harvests
 }
 
 // What rules out every time for a harvest. Each is also the code that confirming it would get.

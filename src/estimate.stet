@@ -1,5 +1,6 @@
 // What a buyer expects from a pond. Each size becomes one load, with its own weight range.
 import json { Json }
+import ./freshness { Lot }
 import ./line { CountPerKg, longest_ice_minutes }
 import ./plant { Kg, Load }
 import ./plant_time { Minute }
@@ -36,8 +37,19 @@ pub fn Estimate.top_kg(self, share: Share) -> PositiveKg {
   (@max_kg * share.percent).ceil_div(100)
 }
 
-// The loads to expect if draining starts then. A truck that's overdue could come at any moment.
+// What to expect if draining starts then. A truck that's overdue could come at any moment.
+pub spec fn Estimate.lots(self, start: Int, now: Int) -> [Lot] {
+  @sizes.map(share => Lot {
+    count_per_kg: share.count_per_kg,
+    kg: (@max_kg * share.percent + 99) / 100,
+    iced: start,
+    arrives: max(start + @travel_minutes, now),
+  })
+}
+
 pub fn Estimate.loads(self, harvest: Size, start: Minute, now: Minute) -> List<Load> {
+  claim plant.lots_of(result) == @lots(start, now)
+  claim every load in result { load.harvest == harvest }
   claim result.size == @sizes.size
   claim every i, load in result {
     load.count_per_kg == @sizes[i].count_per_kg

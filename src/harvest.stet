@@ -2,6 +2,7 @@
 import error
 import json { Json }
 import ./estimate { Estimate }
+import ./freshness { Lot }
 import ./line { CountPerKg }
 import ./plant { Load }
 import ./plant_time { Minute }
@@ -62,8 +63,28 @@ pub fn Harvest.is_open(self) -> Bool {
   }
 }
 
-// What the plant has to plan for. `position` is only a label for the loads.
+// What the plant has to plan for: the top of each range, until there are actual weights.
+pub spec fn Harvest.lots(self, now: Int) -> [Lot] {
+  claim every lot in result { lot.kg > 0 }
+
+  match @stage {
+    :proposed | :postponed | :canceled => []
+    :confirmed(booking) => @estimate.lots(max(booking.start, now), now)
+    :draining(started) => @estimate.lots(started, now)
+    :arrived(arrival) => arrival.lots(arrival.loads)
+  }
+}
+
+spec fn Arrival.lots(self, loads: [WeighedLoad]) -> [Lot] {
+  loads.filter(load => load.tally.waiting_kg > 0).map(load => {
+    Lot { count_per_kg: load.count_per_kg, kg: load.tally.waiting_kg, iced: @started, arrives: @at }
+  })
+}
+
+// `position` is only a label for the loads.
 pub fn Harvest.loads(self, position: Size, now: Minute) -> List<Load> {
+  claim plant.lots_of(result) == @lots(now)
+  claim every load in result { load.harvest == position }
   claim result.is_empty() == not @is_open()
 
   match @stage {
@@ -78,9 +99,13 @@ pub fn Harvest.loads(self, position: Size, now: Minute) -> List<Load> {
 
 fn Arrival.waiting_loads(self, harvest: Size) -> List<Load> {
   claim result.sum(load => Int(load.kg)) == @loads.sum(load => Int(load.tally.waiting_kg))
+  claim plant.lots_of(result) == @lots(@loads)
+  claim every load in result { load.harvest == harvest }
 
   var waiting = List<Load>()
   for number, load in @loads {
+    invariant plant.lots_of(waiting) == @lots(@loads[..number])
+
     kg = load.tally.waiting_kg
     if kg == 0 { continue }
     waiting.push(Load {

@@ -1,25 +1,90 @@
 // Gathers the loads that the plant has to plan for, from the stored harvests.
+part proofs/schedule
+
 import ./estimate { Estimate }
+import ./freshness { Lot }
 import ./harvest { Harvest }
+import ./line { Line }
 import ./plant { Load, Plant }
 import ./plant_time { Minute }
 import ./postponing
-import ./state { State }
+import ./state { State, unfiltered }
+
+pub spec fn lines_in(state: State) -> [Line] { state.lines.entries().map(((_, line)) => line) }
+
+pub spec fn lots_in(harvests: [(Text, Harvest)], now: Int) -> [Lot] {
+  harvests.flat_map(((_, harvest)) => harvest.lots(now))
+}
+
+// Every load of every stored harvest meets its freshness limit at the top of its weight range.
+pub spec fn is_fresh(state: State, now: Int) -> Bool {
+  freshness.are_fresh(lines_in(state), lots_in(state.harvests.entries(), now), now)
+}
+
+// The stored harvests, apart from that one.
+pub spec fn others(state: State, id: Str) -> [(Text, Harvest)] {
+  state.harvests.entries().filter(((other, _)) => other != id)
+}
+
+pub spec fn open_in(harvests: [(Text, Harvest)]) -> [(Text, Harvest)] {
+  harvests.filter(((_, harvest)) => harvest.is_open())
+}
 
 // A load's `harvest` is a position in `harvests`, which has each one's id too.
 pub data Schedule { plant: Plant, harvests: List<(Text, Harvest)>, loads: List<Load> }
 
 // A harvest that's being moved is left out, so that it doesn't compete with its own old time.
 pub fn Schedule.new(state: State, now: Minute, apart_from: Str? = none) -> Schedule {
-  var harvests = state.harvests.all_by(it => it.open).to_list()
-  if apart_from is some(moved) { harvests.retain(((id, _)) => id != moved) }
-  var loads = List<Load>()
-  for position, (_, harvest) in harvests { loads.append(harvest.loads(position, now)) }
+  spec wanted = if apart_from is some(id) { others(state, id) } else { state.harvests.entries() }
+  claim result.plant.now == now and identical(result.plant.lines(), lines_in(state))
+  claim identical(result.harvests, open_in(wanted))
+  claim plant.lots_of(result.loads) == lots_in(wanted, now)
+
+  var harvests = open_harvests(state)
+  if apart_from is some(moved) {
+    harvests.retain(((id, _)) => id != moved)
+    proof filters_swap(state.harvests.entries(), moved)
+  }
+
+  proof closed_harvests_have_no_lots(wanted, now)
+  loads = loads_of(harvests, now)
   Schedule { plant: Plant(state.lines.all().to_list(), now), harvests, loads }
 }
 
-// Whether every load meets its freshness limit at the top of its weight range.
+fn open_harvests(state: State) -> List<(Text, Harvest)> {
+  spec open = open_in(state.harvests.entries())
+  claim identical(result, open)
+
+  found = state.harvests.all_with_key(it => it.open, unfiltered).to_list()
+  prove every (id, harvest) in found { identical(state.harvests.row(id), some(harvest)) }
+  prove every entry in found {
+    any other in open { identical(entry, other) }
+  }
+
+  prove every entry in open {
+    any other in found { identical(entry, other) }
+  }
+
+  proof same_members_sorted(found, open, (a, b) => a.0 < b.0)
+  found
+}
+
+fn loads_of(harvests: [(Text, Harvest)], now: Minute) -> List<Load> {
+  claim plant.lots_of(result) == lots_in(harvests, now)
+
+  var loads = List<Load>()
+  for position, (_, harvest) in harvests {
+    invariant plant.lots_of(loads) == lots_in(harvests[..position], now)
+
+    loads.append(harvest.loads(position, now))
+  }
+
+  loads
+}
+
 pub fn is_all_fresh(state: State, now: Minute) -> Bool {
+  claim result == is_fresh(state, now)
+
   schedule = Schedule(state, now)
   schedule.plant.keeps_fresh(schedule.loads)
 }

@@ -9,17 +9,18 @@ import ./schedule
 // Buyers have role 0.
 pub const manager_role = 1
 
-// In a key of `HarvestIndexes.listed`, this stands for every buyer or every status.
+// In a key of `HarvestIndexes`, this stands for every buyer or every status.
 pub const unfiltered: Str = ""
 
 pub data HarvestIndexes {
   listed: store.Index<(Text, Text)>,  // by buyer and status
-  open: store.Index<Text>,            // those that the plant has to plan for, by id
+  open: store.Index<Text>,            // those that the plant has to plan for
 }
 
 pub HarvestIndexes is store.Indexes<Text, Harvest> {
-  fn add_keys(edit self, id: Text, harvest: Harvest) {
-    if harvest.is_open() { @open.add(id) }
+  fn add_keys(edit self, _id: Text, harvest: Harvest) {
+    // They share one key, since a proof then knows that a walk finds each of them once.
+    if harvest.is_open() { @open.add(unfiltered) }
     status = harvest.status().name
     @listed.add((harvest.buyer_id, status))
     @listed.add((harvest.buyer_id, unfiltered))
