@@ -22,6 +22,10 @@ pub fn Viewer.may_see(self, harvest: Harvest) -> Bool { @is_manager or harvest.b
 // Another buyer's harvest gets 404, as if it didn't exist.
 pub fn find(state: State, viewer: Viewer, id: Str) -> Harvest {
   claim if succeeds { viewer.is_manager or result.buyer_id == viewer.id }
+  claim if succeeds { identical(state.harvests.row(id), some(result)) }
+  claim if state.harvests.row(id) is some(harvest) {
+    if viewer.is_manager or harvest.buyer_id == viewer.id { succeeds }
+  }
 
   if state.harvests.get(id) is some(harvest) and viewer.may_see(harvest) { return harvest }
   fail error.not_found()

@@ -9,12 +9,25 @@ import ./line { longest_ice_minutes }
 import ./plant_time { Minute }
 import ./schedule { Schedule }
 import ./state { State, unfiltered }
+import ./freshness
+import ./plant
 
 // This bounds the work that one projection takes.
 const max_open_harvests = 2_000
 
 fn is_one_too_many(state: State, harvest: Harvest) -> Bool {
   not harvest.is_open() and state.harvests.count_by(it => it.open, unfiltered) >= max_open_harvests
+}
+
+// When a booking has to be accepted. `confirm` and `offers` are each proved to follow this.
+pub spec fn can_confirm(state: State, viewer: Viewer, id: Str, start: Int, now: Int) -> Bool {
+  harvest = state.harvests.row(id) else return false
+  open_count = state.harvests.rows_with(it => it.open, unfiltered).size()
+  (viewer.is_manager or harvest.buyer_id == viewer.id)
+    and harvest.stage is :proposed | :confirmed(_) | :postponed
+    and now <= start <= now + 90 * 24 * 60
+    and (harvest.stage is :confirmed(_) or open_count < 2_000)
+    and schedule.is_fresh_with(state, id, harvest.estimate.lots(start, now), now)
 }
 
 // What rules out every time for a harvest. Each is also the code that confirming it would get.
@@ -25,6 +38,15 @@ pub data Offers { starts: List<Minute> = [], obstacle: Obstacle? }
 
 // Those of the start times at which the harvest could be confirmed now.
 pub fn offers(state: State, viewer: Viewer, id: Str, starts: [Minute], now: Minute) -> Offers {
+  claim every start: Minute {
+    (succeeds and result.starts.has(start))
+      == (starts.has(start) and can_confirm(state, viewer, id, start, now))
+  }
+
+  claim if succeeds and result.obstacle is not none {
+    every start: Minute { not can_confirm(state, viewer, id, start, now) }
+  }
+
   harvest = access.find(state, viewer, id)
   if not harvest.can_be_booked() { return Offers { obstacle: :wrong_status } }
   if is_one_too_many(state, harvest) { return Offers { obstacle: :too_many } }
@@ -38,6 +60,29 @@ pub fn offers(state: State, viewer: Viewer, id: Str, starts: [Minute], now: Minu
 }
 
 fn obstacle_in(others: Schedule, estimate: Estimate) -> Obstacle? {
+  claim if result is not none {
+    every start: Minute { not others.has_room_for(estimate, start) }
+  }
+
+  prove every start: Minute {
+    if others.has_room_for(estimate, start) {
+      freshness.are_fresh(others.plant.lines(), plant.lots_of(others.loads), others.plant.now)
+        and estimate.sizes.all(share => others.plant.takes(share.count_per_kg))
+    }
+  } by {
+    more = estimate.lots(start, others.plant.now)
+    freshness.fewer_lots_are_fresh(
+      others.plant.lines(),
+      plant.lots_of(others.loads),
+      more,
+      others.plant.now,
+    )
+    prove freshness.all_have_lines(others.plant.lines(), more)
+    prove every i in 0..more.size { others.plant.takes(estimate.sizes[i].count_per_kg) } by {
+      prove any line in others.plant.lines() { more[i].is_for(line) }
+    }
+  }
+
   if not estimate.sizes.all(share => others.plant.takes(share.count_per_kg)) { return :no_line }
   if not others.plant.keeps_fresh(others.loads) { return :plant_behind }
   none
@@ -45,6 +90,15 @@ fn obstacle_in(others: Schedule, estimate: Estimate) -> Obstacle? {
 
 // Books the harvest to start then. One that's already confirmed is moved, or else keeps its time.
 pub fn confirm(edit state: State, viewer: Viewer, id: Str, start: Minute, now: Moment) -> Harvest {
+  claim succeeds == can_confirm(old state, viewer, id, start, plant_time.minute_of(now))
+  claim if succeeds { schedule.is_fresh(state, plant_time.minute_of(now)) }
+  claim if succeeds {
+    state.harvests.differs_only_at(old state.harvests, id)
+      and identical(state.harvests.row(id), some(result))
+      and identical(some(result.estimate), (old state.harvests).row(id)?.estimate)
+      and result.stage == :confirmed(Booking { start, made: now })
+  }
+
   var harvest = access.find(state, viewer, id)
   if not harvest.can_be_booked() { fail harvest.wrong_status() }
   minute = plant_time.minute_of(now)
@@ -62,6 +116,8 @@ pub fn confirm(edit state: State, viewer: Viewer, id: Str, start: Minute, now: M
 
   harvest.stage = :confirmed(Booking { start, made: now })
   state.harvests.put(id, harvest)
+  prove identical(schedule.others(state, id), schedule.others(old state, id))
+  proof schedule.set_apart(state, id, harvest, minute)
   if not schedule.is_all_fresh(state, minute) { fail no_room(state, id, harvest, minute) }
   harvest
 }

@@ -53,3 +53,25 @@ pub spec fn all_have_lines(lines: [Line], lots: [Lot]) -> Bool {
 pub spec fn are_fresh(lines: [Line], lots: [Lot], now: Int) -> Bool {
   all_have_lines(lines, lots) and every line in lines { line_keeps_up(line, lots, now) }
 }
+
+pub proof fn order_is_ignored(lines: [Line], a: [Lot], b: [Lot], now: Int) {
+  require is_permutation(a, b)
+  claim every line: Line, from: Int, last: Lot {
+    kg_ahead(line, a, from, last) == kg_ahead(line, b, from, last)
+  }
+
+  claim are_fresh(lines, a, now) == are_fresh(lines, b, now)
+
+  prove every line in lines { line_keeps_up(line, a, now) == line_keeps_up(line, b, now) }
+  prove all_have_lines(lines, a) == all_have_lines(lines, b)
+}
+
+// Adding lots never helps the ones that were there.
+pub proof fn fewer_lots_are_fresh(lines: [Line], lots: [Lot], more: [Lot], now: Int) {
+  require every lot in more { lot.kg > 0 }
+  claim if are_fresh(lines, lots + more, now) { are_fresh(lines, lots, now) }
+
+  prove every line: Line, from: Int, last: Lot {
+    kg_ahead(line, lots, from, last) <= kg_ahead(line, lots + more, from, last)
+  }
+}

@@ -26,6 +26,11 @@ pub spec fn others(state: State, id: Str) -> [(Text, Harvest)] {
   state.harvests.entries().filter(((other, _)) => other != id)
 }
 
+// The same as `is_fresh`, if these were that harvest's lots.
+pub spec fn is_fresh_with(state: State, id: Str, lots: [Lot], now: Int) -> Bool {
+  freshness.are_fresh(lines_in(state), lots_in(others(state, id), now) + lots, now)
+}
+
 pub spec fn open_in(harvests: [(Text, Harvest)]) -> [(Text, Harvest)] {
   harvests.filter(((_, harvest)) => harvest.is_open())
 }
@@ -89,11 +94,22 @@ pub fn is_all_fresh(state: State, now: Minute) -> Bool {
   schedule.plant.keeps_fresh(schedule.loads)
 }
 
+pub spec fn Schedule.has_room_for(self, estimate: Estimate, start: Int) -> Bool {
+  lots = plant.lots_of(@loads) + estimate.lots(start, @plant.now)
+  freshness.are_fresh(@plant.lines(), lots, @plant.now)
+}
+
 // Those of the start times at which one more harvest would leave every load fresh.
 pub fn Schedule.starts_that_fit(self, estimate: Estimate, starts: [Minute]) -> List<Minute> {
+  claim result == starts.filter(start => @has_room_for(estimate, start))
+
   var loads = copy @loads, fitting = List<Minute>()
-  for start in starts {
+  for done, start in starts {
+    invariant loads == @loads
+    invariant fitting == starts[..done].filter(earlier => @has_room_for(estimate, earlier))
+
     loads.append(estimate.loads(@harvests.size, start, @plant.now))
+    prove plant.lots_of(loads) == plant.lots_of(@loads) + estimate.lots(start, @plant.now)
     if @plant.keeps_fresh(loads) { fitting.push(start) }
     loads.truncate(@loads.size)
   }
