@@ -121,6 +121,28 @@ fn Arrival.waiting_loads(self, harvest: Size) -> List<Load> {
   waiting
 }
 
+// Its loads, once it has been weighed in.
+pub spec fn Harvest.weighed(self) -> [WeighedLoad] {
+  if @stage is :arrived(arrival) { arrival.loads } else { [] }
+}
+
+pub spec fn Harvest.received_kg(self) -> Int { @weighed().sum(load => load.tally.received_kg) }
+
+pub spec fn Harvest.processed_kg(self) -> Int { @weighed().sum(load => load.tally.processed_kg) }
+
+pub spec fn Harvest.rejected_kg(self) -> Int { @weighed().sum(load => load.tally.rejected_kg) }
+
+pub fn Harvest.total(self) -> Tally {
+  claim result.received_kg == @received_kg()
+    and result.processed_kg == @processed_kg()
+    and result.rejected_kg == @rejected_kg()
+
+  var total = Tally.all_waiting(0)
+  :arrived(arrival) = @stage else return total
+  for load in arrival.loads { total.add(load.tally) }
+  total
+}
+
 pub fn Harvest.wrong_status(self) -> error.Error {
   error.conflict("That can't be done to a harvest that's {@status()}.", code: "wrong_status")
 }

@@ -438,6 +438,21 @@ test "every kilogram received is processed, waiting or rejected" with scenarios 
   })
 }
 
+test "recording one load leaves the others, and the ledger counts them all" with scenarios {
+  with_plant(team => {
+    manager = team.manager
+    (harvest, other) = (propose(team.bo, 1_000), deliver(team, 7))
+    _ = act(manager, harvest, "start")
+    weights = `{"loads":[{"count_per_kg":30,"kg":100},{"count_per_kg":30,"kg":20}]}`
+    before =
+      (manager.post("{harvest}/arrival", weights).json_at("loads.0"), manager.get(other).body)
+    _ = manager.post("{harvest}/loads/1/processed", `{"kg":5}`)
+    _ = manager.post("{harvest}/loads/1/rejected", `{"kg":3}`)
+    expect (manager.get(harvest).json_at("loads.0"), manager.get(other).body) == before
+    expect ledger(manager) == [127, 5, 119, 3]
+  })
+}
+
 const correction = `{"count_per_kg":30,"received_kg":900,"processed_kg":800,"rejected_kg":100}`
 
 test "a mistyped or forgotten load can be put right" with scenarios {

@@ -1,0 +1,164 @@
+// What really came in, and what became of it. These are facts, so none is refused for making a load
+// late.
+import error
+import json { Json }
+import ./estimate { max_sizes, PositiveKg }
+import ./harvest { Arrival, Harvest, WeighedLoad }
+import ./line { CountPerKg }
+import ./plant_time { Minute }
+import ./state { State }
+import ./tally { Fate, Tally }
+
+pub data Weight is Json { count_per_kg: CountPerKg, kg: PositiveKg }
+
+// The weights replace the whole estimate. With none, this closes a harvest that brought nothing.
+pub fn weigh_in(edit state: State, id: Str, weights: [Weight], now: Minute) -> Harvest {
+  claim succeeds == ((old state.harvests).row(id)?.stage is some(:draining(_)))
+  claim if succeeds {
+    changed_only(old state, state, id, result)
+      and result.weighed().size == weights.size
+      and every i, load in result.weighed() {
+        load.count_per_kg == weights[i].count_per_kg
+          and load.tally.received_kg == weights[i].kg
+          and load.tally.waiting_kg == weights[i].kg
+      }
+  }
+
+  var harvest = error.found(state.harvests.get(id))
+  :draining(started) = harvest.stage else fail harvest.wrong_status()
+  loads = weights.map(weight => {
+    WeighedLoad { count_per_kg: weight.count_per_kg, tally: Tally.all_waiting(weight.kg) }
+  })
+
+  harvest.stage = :arrived(Arrival { started, at: now, loads })
+  state.harvests.put(id, harvest)
+  harvest
+}
+
+// Takes kilograms of one load out of the queue.
+pub fn settle(edit state: State, id: Str, number: Size, kg: PositiveKg, fate: Fate) -> Harvest {
+  spec was = load_in(old state, id, number)
+  claim succeeds == (was is some(load) and kg <= load.tally.waiting_kg)
+  claim if succeeds { changed_one_load(old state, state, id, number, result) }
+  claim if succeeds and was is some(before) {
+    load_in(state, id, number) is some(after)
+      and after.count_per_kg == before.count_per_kg
+      and after.tally.received_kg == before.tally.received_kg
+      and after.tally.processed_kg
+        == before.tally.processed_kg + if fate == :processed { kg } else { 0 }
+      and after.tally.rejected_kg
+        == before.tally.rejected_kg + if fate == :rejected { kg } else { 0 }
+  }
+
+  edit_loads(edit state, id, loads => {
+    if number >= loads.size { fail error.not_found() }
+    if not loads[number].tally.settle(kg, fate) {
+      fail error.conflict("Only {loads[number].tally.waiting_kg} kg are waiting.", code: "too_much")
+    }
+  })
+}
+
+// Mends a mistyped load. The number after the last adds one that was left out.
+pub fn correct(edit state: State, id: Str, number: Size, load: WeighedLoad) -> Harvest {
+  claim if succeeds {
+    changed_one_load(old state, state, id, number, result) and load_in(state, id, number) == load
+  }
+
+  edit_loads(edit state, id, loads => {
+    if number > loads.size or number >= max_sizes { fail error.not_found() }
+    if number == loads.size { loads.push(load) } else { loads[number] = load }
+  })
+}
+
+fn edit_loads(
+  edit state: State,
+  id: Str,
+  change: fn(edit List<WeighedLoad>) fails error.Error,
+) -> Harvest {
+  var harvest = error.found(state.harvests.get(id))
+  :arrived(arrival) = harvest.stage else fail harvest.wrong_status()
+  var loads = copy arrival.loads
+  change(edit loads)
+  harvest.stage = :arrived(Arrival { ..arrival, loads })
+  state.harvests.put(id, harvest)
+  harvest
+}
+
+spec fn load_in(state: State, id: Str, number: Int) -> WeighedLoad? {
+  harvest = state.harvests.row(id) else return none
+  harvest.weighed().get(number)
+}
+
+// That harvest is now `harvest`, and the lines and the other harvests are as they were.
+spec fn changed_only(before: State, after: State, id: Str, harvest: Harvest) -> Bool {
+  identical(after.lines, before.lines)
+    and after.harvests.differs_only_at(before.harvests, id)
+    and identical(after.harvests.row(id), some(harvest))
+}
+
+// As well as that, the harvest's times and its other loads are as they were.
+spec fn changed_one_load(
+  before: State,
+  after: State,
+  id: Str,
+  number: Int,
+  harvest: Harvest,
+) -> Bool {
+  changed_only(before, after, id, harvest)
+    and before.harvests.row(id)?.stage is some(:arrived(was))
+    and harvest.stage is :arrived(arrival)
+    and arrival.started == was.started
+    and arrival.at == was.at
+    and every other: Size {
+      other == number or arrival.loads.get(other) == was.loads.get(other)
+    }
+}
+
+// Everything that the plant has ever received.
+pub fn ledger(state: State) -> Tally {
+  // Every load is counted once. What's waiting follows from these, by Tally's own claim.
+  claim result.received_kg == received_in(state.harvests.contents())
+  claim result.processed_kg == processed_in(state.harvests.contents())
+  claim result.rejected_kg == rejected_in(state.harvests.contents())
+
+  var total = Tally.all_waiting(0)
+  spec var left = state.harvests.contents()
+  for row in state.harvests.all() {
+    invariant every id: Text { identical(left.get(id), _rest.rows_left().get(id)) }
+    invariant counts_once(total, state.harvests.contents(), left)
+
+    prove identical(left.get(row.key()), some(row.value()))
+    spec left = left.without(row.key())
+
+    total.add(row.value().total())
+  }
+
+  prove left.entry_list().is_empty() by {
+    if left.entry_list().first() is some(entry) { prove left.get(entry.key) is not none }
+  }
+
+  total
+}
+
+// The total is that of every load of every harvest, apart from those that are left.
+spec fn counts_once(
+  total: Tally,
+  all: SpecMap<Text, Harvest>,
+  left: SpecMap<Text, Harvest>,
+) -> Bool {
+  total.received_kg == received_in(all) - received_in(left)
+    and total.processed_kg == processed_in(all) - processed_in(left)
+    and total.rejected_kg == rejected_in(all) - rejected_in(left)
+}
+
+spec fn received_in(harvests: SpecMap<Text, Harvest>) -> Int {
+  harvests.entry_list().sum(entry => entry.value.received_kg())
+}
+
+spec fn processed_in(harvests: SpecMap<Text, Harvest>) -> Int {
+  harvests.entry_list().sum(entry => entry.value.processed_kg())
+}
+
+spec fn rejected_in(harvests: SpecMap<Text, Harvest>) -> Int {
+  harvests.entry_list().sum(entry => entry.value.rejected_kg())
+}
