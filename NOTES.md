@@ -43,6 +43,7 @@ SPEC.md leaves these open. Each has the answer that the service uses today.
 - A start can be recorded up to a week afterward, and can't be changed. A weigh-in needs one first.
 - A harvest is weighed in once, and that replaces its whole estimate. A weigh-in with no loads closes
   one that brought nothing.
+- A truck that comes early joins the queue early, so even a light one can make another load late.
 - A weight or a change of capacity is never refused for making a load late.
 - A load whose size no line takes is late until it's processed, rejected or given a line. Changing a
   line's sizes or limit applies at once to the loads that are already booked.

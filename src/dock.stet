@@ -1,11 +1,15 @@
 // What really came in, and what became of it. These are facts, so none is refused for making a load
 // late.
+part proofs/dock
+
 import error
 import json { Json }
 import ./estimate { max_sizes, PositiveKg }
+import ./freshness { Lot }
 import ./harvest { Arrival, Harvest, WeighedLoad }
-import ./line { CountPerKg }
+import ./line { CountPerKg, Line }
 import ./plant_time { Minute }
+import ./schedule
 import ./state { State }
 import ./tally { Fate, Tally }
 
@@ -16,12 +20,32 @@ pub fn weigh_in(edit state: State, id: Str, weights: [Weight], now: Minute) -> H
   claim succeeds == ((old state.harvests).row(id)?.stage is some(:draining(_)))
   claim if succeeds {
     changed_only(old state, state, id, result)
+      and result.stage is :arrived(arrival)
+      and arrival.at == now
       and result.weighed().size == weights.size
       and every i, load in result.weighed() {
         load.count_per_kg == weights[i].count_per_kg
           and load.tally.received_kg == weights[i].kg
           and load.tally.waiting_kg == weights[i].kg
       }
+  }
+
+  // On a line that gets no more than was planned, every load that was in time still is.
+  claim if succeeds and (old state.harvests).row(id) is some(planned) and is_due(planned, now) {
+    every line: Line, lot: Lot {
+      if is_no_heavier(result, planned, line, now) and is_in_time(old state, line, lot, now) {
+        is_in_time(state, line, lot, now)
+      }
+    }
+  }
+
+  // So if that's true of each line, and each size has one, a plant that was fresh stays fresh.
+  claim if succeeds and (old state.harvests).row(id) is some(planned) and is_due(planned, now) {
+    if (every line in schedule.lines_in(state) { is_no_heavier(result, planned, line, now) })
+        and freshness.all_have_lines(schedule.lines_in(state), result.lots(now))
+        and schedule.is_fresh(old state, now) {
+      schedule.is_fresh(state, now)
+    }
   }
 
   var harvest = error.found(state.harvests.get(id))
@@ -32,7 +56,25 @@ pub fn weigh_in(edit state: State, id: Str, weights: [Weight], now: Minute) -> H
 
   harvest.stage = :arrived(Arrival { started, at: now, loads })
   state.harvests.put(id, harvest)
+  prove identical(schedule.others(state, id), schedule.others(old state, id))
+  proof if (old state.harvests).row(id) is some(planned) and is_due(planned, now) {
+    lighter_harvest_delays_nothing(old state, state, id, planned, harvest, now)
+  }
+
   harvest
+}
+
+// Its truck isn't early. One that is may get ahead of another load, however light it is.
+spec fn is_due(harvest: Harvest, now: Int) -> Bool {
+  harvest.stage is :draining(started) and started + harvest.estimate.travel_minutes <= now
+}
+
+spec fn is_no_heavier(actual: Harvest, planned: Harvest, line: Line, now: Int) -> Bool {
+  freshness.kg_for(line, actual.lots(now)) <= freshness.kg_for(line, planned.lots(now))
+}
+
+spec fn is_in_time(state: State, line: Line, lot: Lot, now: Int) -> Bool {
+  freshness.is_in_time(line, schedule.lots_in(state.harvests.entries(), now), lot, now)
 }
 
 // Takes kilograms of one load out of the queue.

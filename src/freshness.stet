@@ -75,3 +75,65 @@ pub proof fn fewer_lots_are_fresh(lines: [Line], lots: [Lot], more: [Lot], now: 
     kg_ahead(line, lots, from, last) <= kg_ahead(line, lots + more, from, last)
   }
 }
+
+pub spec fn kg_for(line: Line, lots: [Lot]) -> Int {
+  lots.sum(lot => if lot.is_for(line) { lot.kg } else { 0 })
+}
+
+pub spec fn all_come_at(lots: [Lot], iced: Int, arrives: Int) -> Bool {
+  every lot in lots { lot.iced == iced and lot.arrives == arrives and lot.kg > 0 }
+}
+
+// This is why it's enough to plan with the top of each weight range. The actual lots may be of
+// other sizes, and in any order, so long as they bring the line no more than was planned.
+pub proof fn lighter_lots_delay_nothing(
+  line: Line,
+  others: [Lot],
+  planned: [Lot],
+  actual: [Lot],
+  iced: Int,
+  arrives: Int,
+  now: Int,
+) {
+  require all_come_at(planned, iced, arrives) and all_come_at(actual, iced, arrives)
+  require kg_for(line, actual) <= kg_for(line, planned)
+  claim every from: Int, last: Lot {
+    kg_ahead(line, others + actual, from, last) <= kg_ahead(line, others + planned, from, last)
+  } by {
+    one_delivery_is_ahead(line, planned, iced, arrives, from, last)
+    one_delivery_is_ahead(line, actual, iced, arrives, from, last)
+  }
+
+  claim if line_keeps_up(line, others + planned, now) {
+    line_keeps_up(line, others + actual, now)
+  } by {
+    prove every lot in actual {
+      if lot.is_for(line) { is_in_time(line, others + actual, lot, now) }
+    } by {
+      prove kg_for(line, actual) > 0
+      prove planned.any(each => each.is_for(line))
+      if planned.first_where(each => each.is_for(line)) is some(stand_in) {
+        prove is_in_time(line, others + planned, stand_in, now)
+        prove every from: Int {
+          kg_ahead(line, others + actual, from, lot)
+            == kg_ahead(line, others + actual, from, stand_in)
+        }
+      }
+    }
+  }
+}
+
+proof fn one_delivery_is_ahead(
+  line: Line,
+  lots: [Lot],
+  iced: Int,
+  arrives: Int,
+  from: Int,
+  last: Lot,
+) {
+  require all_come_at(lots, iced, arrives)
+
+  spec is_ahead =
+    from <= arrives and Lot { count_per_kg: 0, kg: 0, iced, arrives }.is_ahead_of(last)
+  claim kg_ahead(line, lots, from, last) == if is_ahead { kg_for(line, lots) } else { 0 }
+}

@@ -483,6 +483,27 @@ test "a light load, and work that's done, leave room for others" with scenarios 
   })
 }
 
+test "a light truck that's on time delays nobody, but an early one can" with scenarios {
+  is_early = each(false, true)
+  with_plant((Team { manager, ann, bo }) => {
+    // The line is idle until 17:00, and is then full: Bo's truck at 17:00, and Ann's at 17:30.
+    _ = set_hours(manager, "large", march(1, "16:00"), [0])
+    (first, second) = (book(bo, 5_000, march(1, "16:00")), book(ann, 500, march(1, "16:30")))
+    _ = act(bo, first, "start")
+    wait(30m)
+    _ = act(ann, second, "start")
+    if not is_early {
+      wait(30m)
+      _ = weigh_in(manager, first, 5_000)
+      wait(30m)
+      _ = manager.post("{first}/loads/0/processed", `{"kg":500}`)
+    }
+
+    _ = weigh_in(manager, second, 499)
+    expect manager.get("/projection").json_at("is_all_fresh") == "{not is_early}"
+  })
+}
+
 test "two reports at once can't process the same kilograms" with scenarios {
   with_plant(team => {
     load = "{deliver(team, 1_000)}/loads/0"
