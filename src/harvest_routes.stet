@@ -8,7 +8,7 @@ import ./estimate { Estimate }
 import ./harvest { Harvest, Status }
 import ./harvest_view { HarvestView }
 import ./plant_time
-import ./state { database, unfiltered }
+import ./state { database }
 
 pub fn add_routes(edit router: http.Router<Text>) {
   router.write("POST /harvests", propose)
@@ -37,12 +37,9 @@ HarvestPage is Json { writes_null = true }
 
 fn list(caller: SignedIn<Text>, request: Request, wanted: Wanted) -> HarvestPage {
   database.read(request, state => {
-    viewer = access.viewer_for(caller)
-    buyer_id = if viewer.is_manager { unfiltered } else { viewer.id[..] }
-    status = if wanted.status is some(only) { only.name } else { unfiltered }
-    newest_first = state.harvests.all_with_key(it => it.listed, (buyer_id, status)).reversed()
-    page = newest_first.page(wanted.from, wanted.limit, (id, harvest) => HarvestView(id, harvest))
-    HarvestPage { harvests: page.items, next: page.next }
+    page = access.page(state, access.viewer_for(caller), wanted.status, wanted.from, wanted.limit)
+    harvests = page.items.map(((id, harvest)) => HarvestView(id, harvest))
+    HarvestPage { harvests, next: page.next }
   })
 }
 

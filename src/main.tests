@@ -603,12 +603,14 @@ test "an overdue harvest or truck is expected at any moment" with scenarios {
 }
 
 test "shrimp that no line takes is received, and is late until it's rejected" with scenarios {
-  with_plant((Team { manager, ann, .. }) => {
+  with_plant((Team { manager, ann, bo }) => {
     harvest = book(ann, 1_000, march(1, "16:00"))
     _ = act(ann, harvest, "start")
     _ = weigh_in(manager, harvest, 800, count_per_kg: 150)
     reply = manager.get("/projection")
     expect reply.int_at("without_line.0.kg") == 800 and reply.json_at("is_all_fresh") == "false"
+    expect ann.get("/projection").json_at("without_line") == reply.json_at("without_line")
+    expect bo.get("/projection").json_at("without_line") == "[]"
     _ = manager.post("{harvest}/loads/0/rejected", `{"kg":800}`)
     expect manager.get("/projection").json_at("is_all_fresh") == "true"
   })

@@ -147,6 +147,12 @@ pub fn Forecast.is_fresh(self) -> Bool { @finishes is some(finish) and finish <=
 
 // The station's queue, in order.
 pub fn Station.forecast(self, loads: [Load], now: Minute) -> List<Forecast> {
+  claim is_permutation(
+    result.map(forecast => forecast.load),
+    loads.filter(load => load.lot().is_for(@line)),
+  )
+  claim every forecast in result { loads.has(forecast.load) }
+
   in_order = @queue_of(loads)
   finishes = queue.finishes(in_order.map(load => @job_for(load, now)))
   List.filled_by(in_order.size, i => Forecast {

@@ -38,12 +38,20 @@ pub spec fn open_in(harvests: [(Text, Harvest)]) -> [(Text, Harvest)] {
 // A load's `harvest` is a position in `harvests`, which has each one's id too.
 pub data Schedule { plant: Plant, harvests: List<(Text, Harvest)>, loads: List<Load> }
 
+// Each load is one of those of the harvest that it names.
+pub spec fn are_labeled(loads: [Load], harvests: [(Text, Harvest)], now: Int) -> Bool {
+  every load in loads {
+    load.harvest < harvests.size and harvests[load.harvest].1.lots(now).has(load.lot())
+  }
+}
+
 // A harvest that's being moved is left out, so that it doesn't compete with its own old time.
 pub fn Schedule.new(state: State, now: Minute, apart_from: Str? = none) -> Schedule {
   spec wanted = if apart_from is some(id) { others(state, id) } else { state.harvests.entries() }
   claim result.plant.now == now and identical(result.plant.lines(), lines_in(state))
   claim identical(result.harvests, open_in(wanted))
   claim plant.lots_of(result.loads) == lots_in(wanted, now)
+  claim are_labeled(result.loads, result.harvests, now)
 
   var harvests = open_harvests(state)
   if apart_from is some(moved) {
@@ -76,10 +84,12 @@ fn open_harvests(state: State) -> List<(Text, Harvest)> {
 
 fn loads_of(harvests: [(Text, Harvest)], now: Minute) -> List<Load> {
   claim plant.lots_of(result) == lots_in(harvests, now)
+  claim are_labeled(result, harvests, now)
 
   var loads = List<Load>()
   for position, (_, harvest) in harvests {
     invariant plant.lots_of(loads) == lots_in(harvests[..position], now)
+    invariant are_labeled(loads, harvests, now)
 
     loads.append(harvest.loads(position, now))
   }
