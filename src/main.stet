@@ -14,6 +14,7 @@ import ./dock_routes
 import ./harvest_routes
 import ./line_routes
 import ./offer_routes
+import ./privacy
 import ./projection_routes
 import ./state { database, manager_role }
 

@@ -4,6 +4,7 @@ import tasks
 import server/access_test { Customer }
 import server/request_search
 import server/scenarios { Reply, TestClient, anonymous, as_user, wait }
+import server/two_worlds
 
 fn with_server(scene: fn()) {
   settings = ["MANAGER_NAME=manager", "MANAGER_PASSWORD=manager password"]
@@ -125,14 +126,14 @@ test "special hours last until they're cleared, even if the line is edited" with
 data Team { manager: TestClient, ann: TestClient, bo: TestClient }
 
 // A plant with two lines, of 1,000 kg an hour each, and two buyers.
-fn with_plant(scene: fn(Team)) {
-  with_server(() => {
-    manager = log_in("manager")
-    _ = manager.put("/lines/large", line_form(20, 40))
-    _ = manager.put("/lines/small", line_form(41, 100))
-    scene(Team { manager, ann: add_buyer(manager, "ann"), bo: add_buyer(manager, "bo") })
-  })
+fn set_up_plant() -> Team {
+  manager = log_in("manager")
+  _ = manager.put("/lines/large", line_form(20, 40))
+  _ = manager.put("/lines/small", line_form(41, 100))
+  Team { manager, ann: add_buyer(manager, "ann"), bo: add_buyer(manager, "bo") }
 }
+
+fn with_plant(scene: fn(Team)) { with_server(() => scene(set_up_plant())) }
 
 const all_large = `[{"count_per_kg":30,"percent":100}]`
 
@@ -621,6 +622,59 @@ test "harvests for a line that's removed should be postponed" with scenarios {
     harvest = book(ann, 1_000, march(2, "06:00"))
     _ = manager.delete("/lines/large")
     expect advice(ann) == [harvest]
+  })
+}
+
+// ## Privacy
+
+test "a buyer can't tell that another has entered an estimate" with scenarios {
+  set_time_limit(5m)
+  two_worlds.run(with_server, worlds => {
+    Team { ann, bo, .. } = set_up_plant()
+    _ = book(bo, 1_000, march(2, "06:00"))
+    _ = worlds.secretly(
+      owner: ann,
+      outsiders: [bo, anonymous()],
+      () => ann.post("/harvests", estimate_form(5_000)),
+    )
+    worlds.also_get(["/harvests?limit=1", "/harvests?status=proposed"])
+  })
+}
+
+// Both worlds book the same room, since a buyer is meant to notice that.
+fn book_pond(buyer: TestClient, pond: Str, min_kg: Int) -> Reply {
+  form = estimate_form(4_000).replace("Ao Cà Mau", pond).replace(":100,", ":{min_kg},")
+  id = buyer.post("/harvests", form).text_at("id")
+  confirm(buyer, "/harvests/{id}", march(1, "16:00"))
+}
+
+type Trouble = nothing_wrong | line_slows | line_goes | comes_in_heavy
+
+test "no reply or refusal says which pond takes up the room" with scenarios {
+  set_time_limit(5m)
+  trouble = each(Trouble.all)
+  two_worlds.run(with_server, worlds => {
+    Team { manager, ann, bo } = set_up_plant()
+    own = book(bo, 1_000, march(1, "17:00"))
+    secret = worlds.secretly_either(
+      owner: ann,
+      outsiders: [bo, anonymous()],
+      () => book_pond(ann, "Bạc Liêu", 1_000),
+      () => book_pond(ann, "Sóc Trăng", 3_000),
+    )
+
+    hidden = "/harvests/{secret.text_at("id")}"
+    match trouble {
+      :nothing_wrong => {}
+      :line_slows => _ = manager.put("/lines/large", line_form(20, 40, 500))
+      :line_goes => _ = manager.delete("/lines/large")
+      :comes_in_heavy => _ = (act(ann, hidden, "start"), weigh_in(manager, hidden, 9_000))
+    }
+
+    too_heavy = propose(bo, 3_000)
+    expect confirm(bo, too_heavy, march(1, "16:00")).status() == 409
+    _ = (bo.get("{too_heavy}/offers"), bo.get("/projection"), act(bo, own, "start"))
+    _ = (act(bo, hidden, "postpone"), act(bo, own, "postpone"))
   })
 }
 

@@ -102,14 +102,16 @@ pub spec fn Station.is_never_overbooked(self, loads: [Load], now: Int) -> Bool {
 }
 
 fn Station.keeps_fresh(self, loads: [Load], now: Minute) -> Bool {
-  proved require @has_entered_hours(now)
   claim result == queue.is_in_time(@jobs_for(loads, now))
-  claim result == freshness.line_keeps_up(@line, lots_of(loads), now)
+  claim if @has_entered_hours(now) {
+    result == freshness.line_keeps_up(@line, lots_of(loads), now)
+  }
+
   claim if result { @is_never_overbooked(loads, now) }
 
   jobs = @jobs_for(loads, now)
   spec in_order = @queue_of(loads)
-  proof queue_decides(self, lots_of(in_order), jobs, now)
+  proof if @has_entered_hours(now) { queue_decides(self, lots_of(in_order), jobs, now) }
   proof same_for_the_queue(@line, loads, in_order, now)
   prove every from: Int, to: Int {
     if from <= to and queue.is_in_time(jobs) {

@@ -53,6 +53,10 @@ pub fn Schedule.new(state: State, now: Minute, apart_from: Str? = none) -> Sched
   claim plant.lots_of(result.loads) == lots_in(wanted, now)
   claim are_labeled(result.loads, result.harvests, now)
 
+  // It depends on nothing but the lines and those harvests.
+  claim result.loads == loads_of(result.harvests, now)
+  claim identical(result.plant, Plant(state.lines.all().to_list(), now))
+
   var harvests = open_harvests(state)
   if apart_from is some(moved) {
     harvests.retain(((id, _)) => id != moved)

@@ -11,7 +11,7 @@ proof fn closed_harvests_have_no_lots(harvests: [(Text, Harvest)], now: Int) {
   )
 }
 
-proof fn filters_swap(harvests: [(Text, Harvest)], moved: Str) {
+pub proof fn filters_swap(harvests: [(Text, Harvest)], moved: Str) {
   claim identical(
     open_in(harvests).filter(((id, _)) => id != moved),
     open_in(harvests.filter(((id, _)) => id != moved)),

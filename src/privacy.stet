@@ -1,0 +1,90 @@
+// Proves what one buyer can't learn about another's harvests. Nothing calls this code.
+import error
+import ./access { Viewer }
+import ./booking { Offers }
+import ./harvest { Harvest }
+import ./plant_time { Minute }
+import ./projection { Projection }
+import ./schedule { Schedule }
+import ./state { State }
+
+// What a buyer can ask about one harvest. Add a case for each new route.
+pub type Ask = show | offers(List<Minute>) | confirm(Minute) | postpone | cancel | start(Minute)
+
+type Outcome = harvest(Harvest) | offers(Offers) | refused(error.Error)
+
+fn answer(edit state: State, viewer: Viewer, id: Str, ask: Ask, now: Moment) -> Outcome {
+  minute = plant_time.minute_of(now)
+  match ask {
+    :show => :harvest(access.find(state, viewer, id))
+    :offers(starts) => :offers(booking.offers(state, viewer, id, starts, minute))
+    :confirm(start) => :harvest(booking.confirm(edit state, viewer, id, start, now))
+    :postpone => :harvest(booking.postpone(edit state, viewer, id))
+    :cancel => :harvest(booking.cancel(edit state, viewer, id))
+    :start(at) => :harvest(booking.start_draining(edit state, viewer, id, at, minute))
+  }
+}
+
+fn outcome_of(take state: State, viewer: Viewer, id: Str, ask: Ask, now: Moment) -> Outcome {
+  // allow(lost-edit): only the reply matters here.
+  answer(edit state, viewer, id, ask, now) catch refusal { :refused(refusal) }
+}
+
+// Whatever a buyer asks about another's harvest, they get what they would if it didn't exist.
+pub fn anothers_harvest_seems_missing(
+  edit state: State,
+  viewer: Viewer,
+  id: Str,
+  ask: Ask,
+  now: Moment,
+) -> ProofOnly<Bool> fails nothing {
+  claim result
+
+  // This doesn't call `may_see`, or a mistake there would change the rule along with the code.
+  harvest = state.harvests.get(id) else return proof_only(true)
+  if viewer.is_manager or harvest.buyer_id == viewer.id { return proof_only(true) }
+
+  before = outcome_of(copy state, viewer, id, ask, now)
+  state.harvests.remove(id)
+  after = outcome_of(copy state, viewer, id, ask, now)
+  proof_only(identical(before, after))
+}
+
+// Another buyer's harvest that takes no room, such as one that's only proposed, makes no difference
+// to the projection or to any offers.
+pub fn closed_harvest_leaves_no_trace(
+  edit state: State,
+  viewer: Viewer,
+  id: Str,
+  asked_id: Str,
+  starts: List<Minute>,
+  now: Moment,
+) -> ProofOnly<Bool> fails nothing {
+  claim result
+
+  harvest = state.harvests.get(id) else return proof_only(true)
+  if viewer.is_manager or harvest.buyer_id == viewer.id or harvest.is_open() {
+    return proof_only(true)
+  }
+
+  minute = plant_time.minute_of(now)
+  spec was = state
+  before = projection.seen_by(state, viewer, minute)
+  offers_before = outcome_of(copy state, viewer, asked_id, :offers(starts), now)
+  state.harvests.remove(id)
+  prove identical(
+    schedule.open_in(state.harvests.entries()),
+    schedule.open_in(was.harvests.entries()),
+  )
+  prove identical(
+    schedule.open_in(schedule.others(state, asked_id)),
+    schedule.open_in(schedule.others(was, asked_id)),
+  ) by {
+    schedule.filters_swap(state.harvests.entries(), asked_id)
+    schedule.filters_swap(was.harvests.entries(), asked_id)
+  }
+
+  after = projection.seen_by(state, viewer, minute)
+  offers_after = outcome_of(copy state, viewer, asked_id, :offers(starts), now)
+  proof_only(identical(before, after) and identical(offers_before, offers_after))
+}
