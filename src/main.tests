@@ -3,8 +3,11 @@ import json
 import tasks
 import server/access_test { Customer }
 import server/request_search
-import server/scenarios { Reply, TestClient, anonymous, as_user, wait }
+import server/scenarios { Reply, TestClient, anonymous, as_user, kill, wait }
 import server/two_worlds
+import ./model
+import ./plain_service { PlainService, Pond, Step }
+import ./plant_time
 
 fn with_server(scene: fn()) {
   settings = ["MANAGER_NAME=manager", "MANAGER_PASSWORD=manager password"]
@@ -622,6 +625,111 @@ test "harvests for a line that's removed should be postponed" with scenarios {
     harvest = book(ann, 1_000, march(2, "06:00"))
     _ = manager.delete("/lines/large")
     expect advice(ann) == [harvest]
+  })
+}
+
+// ## Against a plain version
+
+fn propose_pond(buyer: TestClient, pond: Pond) -> Text {
+  sizes =
+    pond.sizes().map(((count, percent)) => "\{\"count_per_kg\":{count},\"percent\":{percent}}")
+  form = estimate_form(pond.max_kg(), "[{sizes.join(",")}]")
+    .replace(`"travel_minutes":60`, "\"travel_minutes\":{pond.travel_minutes()}")
+  "/harvests/{buyer.post("/harvests", form).text_at("id")}"
+}
+
+// Returns whether the server accepted it.
+fn take_step(manager: TestClient, buyer: TestClient, harvest: Str, step: Step, now: Int) -> Bool {
+  reply = match step.action {
+    :confirm(half_hours_ahead) =>
+      confirm(buyer, harvest, plant_time.format(now + half_hours_ahead * 30))
+    :postpone => buyer.post("{harvest}/postpone", "")
+    :cancel => buyer.post("{harvest}/cancel", "")
+    :start(by_manager) => (if by_manager { manager } else { buyer }).post("{harvest}/start", "")
+    :weigh_in(small, large) => {
+      loads = plain_service.weights(small, large)
+        .map(((count, kg)) => "\{\"count_per_kg\":{count},\"kg\":{kg}}")
+      manager.post("{harvest}/arrival", "\{\"loads\":[{loads.join(",")}]}")
+    }
+    :settle(is_second, hundreds, is_rejected) => {
+      fate = if is_rejected { "rejected" } else { "processed" }
+      manager.post("{harvest}/loads/{Int(is_second)}/{fate}", "\{\"kg\":{(hundreds + 1) * 100}}")
+    }
+    :set_hour(hours_ahead, rate) =>
+      set_hours(manager, "large", plant_time.format((now / 60 + hours_ahead) * 60), [rate * 500])
+    :wait(half_hours) => {
+      wait(30m * half_hours)
+      return true
+    }
+    :restart => {
+      kill()
+      scenarios.start([])
+      return true
+    }
+  }
+
+  expect reply.status() is 200 | 404 | 409
+  reply.status() == 200
+}
+
+fn expect_same_offers(buyer: TestClient, harvest: Str, step: Step, plain: PlainService) {
+  offered = offered_starts(buyer.get("{harvest}/offers"))
+  for half_hours_ahead in 1..=3 {
+    can_be_confirmed = plain.after(Step { ..step, action: :confirm(half_hours_ahead) }) is not none
+    expect offered.has(plant_time.format(plain.now + half_hours_ahead * 30)) == can_be_confirmed
+  }
+}
+
+fn expect_same_projection(manager: TestClient, harvests: [Text], plain: PlainService) {
+  reply = manager.get("/projection")
+  expect reply.json_at("is_all_fresh") == "{plain.is_fresh()}"
+
+  var shown = List<(Text, Int, Text)>()
+  for line in 0..2 {
+    for i in 0..reply.int_at("queues.{line}.loads.size") {
+      load = "queues.{line}.loads.{i}"
+      harvest = "/harvests/{reply.text_at("{load}.harvest_id")}"
+      shown.push((harvest, reply.int_at("{load}.kg"), reply.text_at("{load}.finishes")))
+    }
+  }
+
+  finishes = model.finishes(plain.lines, plain.loads(), plain.now)
+  expected = plain.loads().map(load => {
+    (copy harvests[load.harvest], Int(load.kg), plant_time.format(finishes[load.number]))
+  })
+
+  expect shown.sorted() == expected.sorted()
+
+  // If the advice is followed, the only late loads are those that no postponing could save.
+  advised = advice(manager)
+  kept = plain.loads().filter(load => not advised.has(harvests[load.harvest]))
+  started = plain.loads().filter(load => plain.harvests[load.harvest].status != "confirmed")
+  expect model.late_loads(plain.lines, kept, plain.now)
+    == model.late_loads(plain.lines, started, plain.now)
+  expect started.all(load => kept.has(load)) and (advised.is_empty() or not plain.is_fresh())
+}
+
+// The proofs stop at the handlers, so this is what checks that they pass on what was asked.
+test "the server agrees with a plain version after every step" (ponds: [Pond; 4], steps: [Step; 24])
+    with scenarios {
+  set_time_limit(2m)
+  with_plant((Team { manager, ann, bo }) => {
+    buyers = [ann, bo, ann, bo]
+    harvests = List.filled_by(4, i => propose_pond(buyers[i], ponds[i]))
+    var plain = PlainService(ponds, Clock.now().seconds() / 60)
+
+    // Each harvest first tries to book, so that the steps begin with a busy plant.
+    bookings = List.filled_by(4, i => Step { harvest: i, action: :confirm(i) })
+    for step in bookings + steps {
+      (buyer, harvest) = (buyers[step.harvest], harvests[step.harvest])
+      next = plain.after(step)
+      expect take_step(manager, buyer, harvest, step, plain.now) == (next is not none)
+      plain = next else plain
+      expect buyer.get(harvest).text_at("status") == plain.harvests[step.harvest].status
+      expect ledger(manager) == plain.ledger()
+      expect_same_offers(buyer, harvest, step, plain)
+      expect_same_projection(manager, harvests, plain)
+    }
   })
 }
 

@@ -1,0 +1,145 @@
+// A plain version of the whole service, written from NOTES.md, and steps to try on both. It keeps a
+// list of harvests, and asks the minute-by-minute model whether their loads are fresh.
+import ./line { KgPerHour, Line }
+import ./model { Few, Several }
+import ./plant { Load }
+
+pub data Pond { weight: Several, is_mixed: Bool, travel: Few }
+
+pub fn Pond.max_kg(self) -> Int { 1_001 + @weight * 300 }
+
+pub fn Pond.travel_minutes(self) -> Int { @travel * 30 }
+
+// Each size's count and percent.
+pub fn Pond.sizes(self) -> List<(Int, Int)> {
+  if @is_mixed { [(30, 67), (50, 33)] } else { [(30, 100)] }
+}
+
+pub type Action =
+  | confirm(half_hours_ahead: Few)
+  | postpone
+  | cancel
+  | start(by_manager: Bool)
+  | weigh_in(small: Several, large: Several)
+  | settle(is_second: Bool, hundreds: Several, is_rejected: Bool)
+  | set_hour(hours_ahead: Few, rate: Few)
+  | wait(half_hours: Few)
+  | restart
+
+pub data Step { harvest: Few, action: Action }
+
+// The count and kilograms of each load that's weighed in.
+pub fn weights(small: Several, large: Several) -> List<(Int, Int)> {
+  both: List<(Int, Int)> = [(50, small * 200), (30, large * 500)]
+  both.filter(((_, kg)) => kg > 0)
+}
+
+pub data PlainLoad { count: Int, received: Int, processed: Int = 0, rejected: Int = 0 }
+
+fn PlainLoad.waiting(self) -> Int { @received - @processed - @rejected }
+
+pub data PlainHarvest {
+  pond: Pond,
+  status: Text = "proposed",
+  start: Int = 0,
+  arrived: Int = 0,
+  loads: List<PlainLoad> = [],
+}
+
+pub data PlainService { now: Int, lines: List<(Text, Line)>, harvests: List<PlainHarvest> }
+
+// It has the lines of `set_up_plant` in main.tests.
+pub fn PlainService.new(ponds: [Pond], now: Int) -> PlainService {
+  usual_day = List<KgPerHour>.filled(24, 1_000)
+  large = Line { min_count: 20, max_count: 40, max_ice_minutes: 360, usual_day }
+  PlainService {
+    now,
+    lines: [("large", large), ("small", Line { ..large, min_count: 41, max_count: 100 })],
+    harvests: ponds.map(pond => PlainHarvest { pond }),
+  }
+}
+
+// The loads that are still to be processed, numbered from 0 across all the harvests.
+pub fn PlainService.loads(self) -> List<Load> {
+  var loads = List<Load>()
+  for position, harvest in @harvests {
+    iced = if harvest.status == "confirmed" { max(harvest.start, @now) } else { harvest.start }
+    var arrives = max(iced + harvest.pond.travel_minutes(), @now), weights = List<(Int, Int)>()
+    if harvest.status is "confirmed" | "draining" {
+      weights = harvest.pond.sizes()
+        .map(((count, percent)) => (count, (harvest.pond.max_kg() * percent + 99) / 100))
+    } else if harvest.status == "arrived" {
+      arrives = harvest.arrived
+      weights = harvest.loads.map(load => (load.count, load.waiting()))
+    }
+
+    for (count_per_kg, kg) in weights {
+      if kg == 0 { continue }
+      loads.push(Load { harvest: position, number: loads.size, count_per_kg, kg, iced, arrives })
+    }
+  }
+
+  loads
+}
+
+pub fn PlainService.is_fresh(self) -> Bool { model.late_loads(@lines, @loads(), @now).is_empty() }
+
+// The kilograms received, processed, waiting and rejected.
+pub fn PlainService.ledger(self) -> List<Int> {
+  all = @harvests.flat_map(harvest => harvest.loads)
+  [
+    all.sum(load => load.received),
+    all.sum(load => load.processed),
+    all.sum(load => load.waiting()),
+    all.sum(load => load.rejected),
+  ]
+}
+
+// Returns the service after that step, or none if it has to be refused.
+pub fn PlainService.after(self, step: Step) -> PlainService? {
+  var next = copy self, has_to_fit = false
+  edit harvest = next.harvests[step.harvest]
+  has_started = harvest.status is "draining" | "arrived"
+  match step.action {
+    :confirm(half_hours_ahead) => {
+      if has_started or harvest.status == "canceled" { return none }
+      harvest.status = "confirmed"
+      harvest.start = @now + half_hours_ahead * 30
+      has_to_fit = true
+    }
+    :postpone => {
+      if harvest.status != "confirmed" { return none }
+      harvest.status = "postponed"
+    }
+    :cancel => {
+      if has_started { return none }
+      harvest.status = "canceled"
+    }
+    :start(by_manager) => {
+      if has_started or (not by_manager and harvest.status != "confirmed") { return none }
+      has_to_fit = not by_manager and @now < harvest.start
+      harvest.status = "draining"
+      harvest.start = @now
+    }
+    :weigh_in(small, large) => {
+      if harvest.status != "draining" { return none }
+      harvest.status = "arrived"
+      harvest.arrived = @now
+      harvest.loads =
+        weights(small, large).map(((count, received)) => PlainLoad { count, received })
+    }
+    :settle(is_second, hundreds, is_rejected) => {
+      (number, kg) = (Int(is_second), (hundreds + 1) * 100)
+      if number >= harvest.loads.size or kg > harvest.loads[number].waiting() { return none }
+      edit load = harvest.loads[number]
+      if is_rejected { load.rejected += kg } else { load.processed += kg }
+    }
+    :set_hour(hours_ahead, rate) =>
+      next.lines[0].1.special_hours[@now / 60 + hours_ahead] = rate * 500
+    :wait(half_hours) => next.now += half_hours * 30
+    :restart => {}
+  }
+
+  if has_to_fit and not next.is_fresh() { return none }
+  next
+}
