@@ -23,7 +23,8 @@ SPEC.md leaves these open. Each has the answer that the service uses today.
    freshness limit at the top of its weight range.
 2. A load that comes on time, and lighter than the top of its range, never makes another load late.
 3. Once my pond is being drained, nobody postpones, moves or cancels the harvest, or advises that.
-4. Kilograms received always equal those processed, waiting and rejected.
+4. Kilograms received always equal those processed, waiting and rejected. A load that has been
+   weighed can be corrected, but is never dropped.
 5. No other buyer sees or changes my harvests.
 6. Only the manager sets capacity and records weights.
 

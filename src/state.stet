@@ -118,6 +118,18 @@ pub State is saved_state.Stored {
     kept_manager_weighs = tx.keeps_rule("only the manager records weights", manager_weighs)
     proved require kept_manager_weighs
 
+    // Otherwise kilograms could leave the ledger while every tally still balanced.
+    weighed_loads_stay = harvests.all_changes(before.harvests, (_, was, changed) => {
+      some(:arrived(first)) = was?.stage else return true
+      changed?.stage is some(:arrived(arrival))
+        and arrival.at == first.at
+        and arrival.loads.size >= first.loads.size
+    })
+
+    kept_weighed_loads_stay =
+      tx.keeps_rule("a weighed load is never dropped, and keeps its arrival", weighed_loads_stay)
+    proved require kept_weighed_loads_stay
+
     tx.guard_rule(
       "a buyer has at most 100,000 harvests",
       harvests.all_new_values(

@@ -1,7 +1,8 @@
 // These tests break each rule in `State.rules` on purpose. The routes never do, so nothing else
 // would notice if a rule were weakened or removed.
 import ./estimate { Estimate, PositiveKg, Share }
-import ./harvest { Arrival, Booking, Stage }
+import ./harvest { Arrival, Booking, Stage, WeighedLoad }
+import ./tally { Tally }
 
 const now = Moment.epoch()
 
@@ -118,6 +119,21 @@ test "only the manager records weights, and a harvest that has arrived stays so"
     postponed = harvest_of("ann", 3_000, :postponed)
     expect not is_allowed(state_with(arrived), user_id, state => state.harvests.put("a", postponed))
   }
+}
+
+fn arrived_with(load_count: Size, at: Int) -> Stage {
+  load = WeighedLoad { count_per_kg: 30, tally: Tally.all_waiting(100) }
+  :arrived(Arrival { started: 0, at, loads: List.filled(load_count, load) })
+}
+
+test "a weighed load is never dropped, and keeps its arrival" {
+  (load_count, at) = (each(1..=3), each(60, 61))
+  changed = harvest_of("ann", 3_000, arrived_with(load_count, at))
+  expect is_allowed(
+    state_with(arrived_with(2, 60)),
+    "manager",
+    state => state.harvests.put("a", changed),
+  ) == (load_count >= 2 and at == 60)
 }
 
 test "a buyer has at most 100,000 harvests" {
