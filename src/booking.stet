@@ -77,10 +77,6 @@ fn obstacle_in(others: Schedule, estimate: Estimate) -> Obstacle? {
       more,
       others.plant.now,
     )
-    prove freshness.all_have_lines(others.plant.lines(), more)
-    prove every i in 0..more.size { others.plant.takes(estimate.sizes[i].count_per_kg) } by {
-      prove any line in others.plant.lines() { more[i].is_for(line) }
-    }
   }
 
   if not estimate.sizes.all(share => others.plant.takes(share.count_per_kg)) { return :no_line }

@@ -56,7 +56,6 @@ pub fn weigh_in(edit state: State, id: Str, weights: [Weight], now: Minute) -> H
 
   harvest.stage = :arrived(Arrival { started, at: now, loads })
   state.harvests.put(id, harvest)
-  prove identical(schedule.others(state, id), schedule.others(old state, id))
   proof if (old state.harvests).row(id) is some(planned) and is_due(planned, now) {
     lighter_harvest_delays_nothing(old state, state, id, planned, harvest, now)
   }

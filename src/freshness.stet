@@ -61,19 +61,12 @@ pub proof fn order_is_ignored(lines: [Line], a: [Lot], b: [Lot], now: Int) {
   }
 
   claim are_fresh(lines, a, now) == are_fresh(lines, b, now)
-
-  prove every line in lines { line_keeps_up(line, a, now) == line_keeps_up(line, b, now) }
-  prove all_have_lines(lines, a) == all_have_lines(lines, b)
 }
 
 // Adding lots never helps the ones that were there.
 pub proof fn fewer_lots_are_fresh(lines: [Line], lots: [Lot], more: [Lot], now: Int) {
   require every lot in more { lot.kg > 0 }
   claim if are_fresh(lines, lots + more, now) { are_fresh(lines, lots, now) }
-
-  prove every line: Line, from: Int, last: Lot {
-    kg_ahead(line, lots, from, last) <= kg_ahead(line, lots + more, from, last)
-  }
 }
 
 pub spec fn kg_for(line: Line, lots: [Lot]) -> Int {

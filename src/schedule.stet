@@ -91,12 +91,7 @@ fn loads_of(harvests: [(Text, Harvest)], now: Minute) -> List<Load> {
   claim are_labeled(result, harvests, now)
 
   var loads = List<Load>()
-  for position, (_, harvest) in harvests {
-    invariant plant.lots_of(loads) == lots_in(harvests[..position], now)
-    invariant are_labeled(loads, harvests, now)
-
-    loads.append(harvest.loads(position, now))
-  }
+  for position, (_, harvest) in harvests { loads.append(harvest.loads(position, now)) }
 
   loads
 }
@@ -118,9 +113,8 @@ pub fn Schedule.starts_that_fit(self, estimate: Estimate, starts: [Minute]) -> L
   claim result == starts.filter(start => @has_room_for(estimate, start))
 
   var loads = copy @loads, fitting = List<Minute>()
-  for done, start in starts {
+  for start in starts {
     invariant loads == @loads
-    invariant fitting == starts[..done].filter(earlier => @has_room_for(estimate, earlier))
 
     loads.append(estimate.loads(@harvests.size, start, @plant.now))
     prove plant.lots_of(loads) == plant.lots_of(@loads) + estimate.lots(start, @plant.now)

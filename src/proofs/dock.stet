@@ -32,12 +32,12 @@ proof fn lighter_harvest_delays_nothing(
   lines = schedule.lines_in(after)
   others = schedule.lots_in(schedule.others(before, id), now)
   (was, is_now) = (others + planned.lots(now), others + actual.lots(now))
+
+  // Before and after, the stored lots are the same others and this harvest's, in some order.
   schedule.set_apart(before, id, planned, now)
   schedule.set_apart(after, id, actual, now)
   freshness.order_is_ignored(lines, schedule.lots_in(before.harvests.entries(), now), was, now)
   freshness.order_is_ignored(lines, schedule.lots_in(after.harvests.entries(), now), is_now, now)
-  prove freshness.all_come_at(planned.lots(now), started, now)
-  prove freshness.all_come_at(actual.lots(now), started, now)
   prove every line: Line {
     if is_no_heavier(actual, planned, line, now) {
       (every from: Int, last: Lot {

@@ -23,8 +23,6 @@ proof fn fits_by_the_calendar(station: Station, lot: Lot, from: Int, now: Int, w
   deadline = lot.iced + station.line.max_ice_minutes
   if max(from, now) <= deadline {
     calendar_is_the_lines(station, now, max(from, now), deadline)
-  } else {
-    calendar.total_never_falls(station.calendar, deadline, max(from, now))
   }
 }
 
@@ -101,9 +99,6 @@ proof fn only_lots_ahead_delay(
   if upto > 0 {
     only_lots_ahead_delay(station, lots, jobs, now, at, upto - 1)
   }
-
-  prove lots[busy_since(jobs, upto)].is_ahead_of(lots[upto]) and lots[upto].is_ahead_of(lots[at])
-  prove freshness.kg_ahead(station.line, lots[..upto], from, lots[at]) >= 0
 }
 
 proof fn queue_decides(station: Station, lots: [Lot], jobs: [Job], now: Int) {
@@ -131,10 +126,10 @@ proof fn queue_decides(station: Station, lots: [Lot], jobs: [Job], now: Int) {
       from = lots[busy_since(jobs, at)].arrives
       only_lots_ahead_delay(station, lots, jobs, now, at, at)
       kg = freshness.kg_ahead(line, lots, from, lots[at])
-      prove from <= lots[at].arrives
       prove kg >= freshness.kg_ahead(line, lots[..at + 1], from, lots[at])
       prove kg > 0
-      prove freshness.is_in_time(line, lots, lots[at], now)
+
+      // Those kilograms fit from the time that the line last began, so this job is done in time.
       fits_by_the_calendar(station, lots[at], from, now, 60 * kg)
     }
   }

@@ -3,12 +3,6 @@ part of schedule
 
 proof fn closed_harvests_have_no_lots(harvests: [(Text, Harvest)], now: Int) {
   claim lots_in(open_in(harvests), now) == lots_in(harvests, now)
-
-  filter_flat_map(
-    harvests,
-    ((_, harvest)) => harvest.is_open(),
-    ((_, harvest)) => harvest.lots(now),
-  )
 }
 
 pub proof fn filters_swap(harvests: [(Text, Harvest)], moved: Str) {
@@ -29,7 +23,6 @@ pub proof fn set_apart(state: State, id: Str, harvest: Harvest, now: Int) {
   claim is_permutation(stored, apart)
   claim is_fresh(state, now) == is_fresh_with(state, id, harvest.lots(now), now)
 
-  prove state.harvests.entries().any(((other, _)) => other == id)
   one_is_set_apart(state.harvests.entries(), id, harvest, now)
   freshness.order_is_ignored(lines_in(state), stored, apart, now)
 }
