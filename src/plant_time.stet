@@ -14,7 +14,12 @@ pub const booking_days = 90
 pub const planning_days = booking_days + 8
 
 // The minute at which the known capacity ends.
-pub spec fn horizon(now: Int) -> Int { (now.floor_div(60) + planning_days * 24) * 60 }
+pub spec fn horizon(now: Int) -> Int {
+  // It never cuts short a booking 90 days ahead that has a week on ice.
+  claim result >= now + (90 + 7) * 24 * 60
+
+  (now.floor_div(60) + planning_days * 24) * 60
+}
 
 pub fn can_be_booked(start: Minute, now: Minute) -> Bool {
   now <= start <= now + booking_days * 24 * 60

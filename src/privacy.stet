@@ -4,8 +4,8 @@ import ./access { Viewer }
 import ./booking { Offers }
 import ./harvest { Harvest }
 import ./plant_time { Minute }
-import ./projection { Projection }
-import ./schedule { Schedule }
+import ./projection
+import ./schedule
 import ./state { State }
 
 // What a buyer can ask about one harvest. Add a case for each new route.
@@ -50,32 +50,48 @@ pub fn anothers_harvest_seems_missing(
   proof_only(identical(before, after))
 }
 
-// Another buyer's harvest that takes no room, such as one that's only proposed, makes no difference
-// to the projection or to any offers.
-pub fn closed_harvest_leaves_no_trace(
+// A harvest that takes no room, such as one that's only proposed, makes no difference to anyone's
+// projection.
+pub fn closed_harvest_changes_no_projection(
   edit state: State,
   viewer: Viewer,
   id: Str,
-  asked_id: Str,
-  starts: List<Minute>,
-  now: Moment,
+  now: Minute,
 ) -> ProofOnly<Bool> fails nothing {
   claim result
 
   harvest = state.harvests.get(id) else return proof_only(true)
-  if viewer.is_manager or harvest.buyer_id == viewer.id or harvest.is_open() {
-    return proof_only(true)
-  }
+  if harvest.is_open() { return proof_only(true) }
 
-  minute = plant_time.minute_of(now)
   spec was = state
-  before = projection.seen_by(state, viewer, minute)
-  offers_before = outcome_of(copy state, viewer, asked_id, :offers(starts), now)
+  before = projection.seen_by(state, viewer, now)
   state.harvests.remove(id)
   prove identical(
     schedule.open_in(state.harvests.entries()),
     schedule.open_in(was.harvests.entries()),
   )
+
+  after = projection.seen_by(state, viewer, now)
+  proof_only(identical(before, after))
+}
+
+// Nor does it make any to the offers for another harvest.
+pub fn closed_harvest_changes_no_offers(
+  edit state: State,
+  viewer: Viewer,
+  id: Str,
+  asked_id: Str,
+  starts: [Minute],
+  now: Minute,
+) -> ProofOnly<Bool> fails nothing {
+  claim result
+
+  harvest = state.harvests.get(id) else return proof_only(true)
+  if harvest.is_open() or asked_id == id { return proof_only(true) }
+
+  spec was = state
+  before = offers_for(state, viewer, asked_id, starts, now)
+  state.harvests.remove(id)
   prove identical(
     schedule.open_in(schedule.others(state, asked_id)),
     schedule.open_in(schedule.others(was, asked_id)),
@@ -84,7 +100,10 @@ pub fn closed_harvest_leaves_no_trace(
     schedule.filters_swap(was.harvests.entries(), asked_id)
   }
 
-  after = projection.seen_by(state, viewer, minute)
-  offers_after = outcome_of(copy state, viewer, asked_id, :offers(starts), now)
-  proof_only(identical(before, after) and identical(offers_before, offers_after))
+  after = offers_for(state, viewer, asked_id, starts, now)
+  proof_only(identical(before, after))
+}
+
+fn offers_for(state: State, viewer: Viewer, id: Str, starts: [Minute], now: Minute) -> Outcome {
+  :offers(booking.offers(state, viewer, id, starts, now) catch refusal { return :refused(refusal) })
 }
