@@ -55,3 +55,5 @@ SPEC.md leaves these open. Each has the answer that the service uses today.
 - The limits are 32 lines, 2,000 open harvests, 100,000 harvests for each buyer, 10 sizes and
   1,000,000 kg for an estimate, 1,000,000 kg an hour, and a week for travel or on ice. A harvest is
   open while it's confirmed, draining or has kilograms waiting.
+- The limit on open harvests only stops a new booking. An open harvest can still be moved, and a
+  start or a correction that the manager records can take the plant past it.

@@ -75,23 +75,48 @@ A refusal looks like `{"error": "too_long_on_ice", "message": "…"}`. A booking
 an offer. Send an `idempotency-key` header to make a retry safe, above all when you record kilograms.
 
 ## What's proved, and what's tested
-**Proved,** taking the server library's word for how it stores rows and who is signed in:
-- No route confirms a harvest without passing the freshness check, which runs on every confirmation.
-  The check passes a set of loads only if each has a line, and no line is promised more than its
-  capacity between any arrival and any deadline.
-- An estimate's loads are at the top of their weight ranges.
-- A queue that's in time stays in time if its loads are lighter, and come at the same times.
-- Once a harvest is recorded as draining, no route postpones, moves or cancels it. The advice picks
-  only from harvests that are confirmed and haven't started.
-- Kilograms received equal those processed, waiting and rejected, in each load and in the ledger.
+**Proved,** taking the server library's word for how it stores and finds rows, and for who is signed
+in. These hold for every route, including any that's added later:
+- No harvest is confirmed, or started early by its buyer, unless every load is then fresh. The
+  check also runs on every such change.
+- Once a harvest is recorded as draining, it's never postponed, moved or canceled.
+- Kilograms received equal those processed, waiting and rejected, in each load and in the ledger. A
+  weighed load is never dropped.
 - Only a harvest's buyer or the manager changes it, and only the manager changes a line or a weight.
 
-**Checked on every change:** no two lines take the same size, and the limits on lines and harvests.
+These are proved of the functions that today's routes call. They stop at the handlers, so reading a
+request, passing on its caller, time and values, and writing the reply are only tested.
+- **Freshness.** The check passes exactly when each load has a line that can process it, and all
+  that's ahead of it, by its deadline (src/freshness.stet). It counts every stored harvest's loads
+  once, at the top of their ranges or at the weight still waiting, against the stored hours. So no
+  line is promised more than its capacity between any arrival and any deadline.
+- **Hours.** Setting a run of hours stores those, and leaves the line's other coming hours alone.
+- **Booking.** A harvest is confirmed exactly when it's the caller's to book, its status allows it,
+  its start is within 90 days, it's within the limit on open harvests, and every load stays fresh.
+- **Offers.** Of the times that a page looks at, those offered are exactly those that can be
+  confirmed, in that minute and before anything else changes. An `obstacle` means that no time can.
+- **Light loads.** If a truck isn't early, and brings a line no more than was planned for it, its
+  weigh-in makes no load on that line late. Loads that arrive together and were iced together are
+  judged as one here. If that's so of every line, and each size has one, a fresh plant stays fresh.
+- **The dock.** A weigh-in stores the weights as given, and the ledger counts every load once.
+  Recording kilograms moves just that many, and neither that nor a correction changes another load.
+- **The projection.** `is_all_fresh` is the freshness check's answer, each queue is worked out with
+  each of its line's loads once, and the advice has only harvests that are confirmed and unstarted.
+- **Privacy** (src/privacy.stet). Asking for or acting on another buyer's harvest gets just what it
+  would if there were none. A buyer's list and projection have only their own harvests and loads.
+  A harvest that isn't open makes no difference to a projection, or to another harvest's offers.
+
+**Checked on every change:** no two lines take the same size, the plant has at most 32 lines, and a
+buyer has at most 100,000 harvests.
 
 **Only tested:**
-- Finishing times, that a harvest which fits is accepted, and that the advice postpones enough and
-  no more. These are compared with a minute-by-minute model on generated plants.
-- Gathering the stored harvests and hours for the check, and the loads for the ledger.
-- That the times offered are exactly those that can be confirmed.
-- That a buyer sees nothing of another's harvests, apart from their effect on the queues.
-- Requests that race, crashes and disk faults, and the largest plant that the limits allow.
+- Each load's `finishes` and `is_fresh`, and that the advice postpones enough and no more. These are
+  compared with a minute-by-minute model on generated plants.
+- The handlers. The whole server is compared with a plain version on generated steps, and each route
+  is called as each kind of caller.
+- Which half hours a page of offers looks at, which code a refusal has, that a list or a buyer's
+  projection leaves none of their own out, and that editing a line keeps its special hours.
+- That no reply or refusal gives away the pond or the lowest weight of another buyer's open harvest.
+  A buyer can notice the room that it takes, in their offers, refusals and finishing times. Nothing
+  checks what a reply's timing gives away.
+- Accounts, requests that race, crashes and disk faults, and the largest plant that the limits allow.
