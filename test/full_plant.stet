@@ -2,38 +2,13 @@
 // and 2,000 open harvests of 10 sizes each. They all share one line, which is the slowest case.
 import exec
 import json
-import settings
 import tasks
 import web
+import ./support/built { check, log_in, propose, request_for, send, start }
 
 const harvest_count = 2_000
 
-// Starts the server, and waits until it says that it's ready.
-fn start() -> exec.Child {
-  program = settings.program("PROGRAM") else panic("PROGRAM isn't set")
-  options = exec.Start {
-    output: :pipe,
-    settings: [
-      exec.EnvVar { name: "MANAGER_NAME", value: "manager" },
-      exec.EnvVar { name: "MANAGER_PASSWORD", value: "a long password" },
-    ],
-    overrides: exec.any_environment(),
-  }
-
-  :started(server) = exec.start(program, options) else panic("the server didn't start")
-  if Exec.stream(server, :output)?.next() is none { panic("the server didn't start") }
-  server
-}
-
-fn request_for(method: Str, body: Str) -> web.Request {
-  web.Request { method, body: :bytes("application/json", body.bytes) }
-}
-
-// This and `get` fail unless the status is 2xx.
-fn send(api: web.Client, method: Str, path: Url, body: Str) -> json.Doc {
-  json.parse(api.request(path, request_for(method, body)).body)
-}
-
+// Fails unless the status is 2xx.
 fn get(api: web.Client, path: Url) -> json.Doc {
   began = Clock.monotonic()
   reply = api.request(path, web.Request { max_body: 64 << 20 })
@@ -54,29 +29,14 @@ fn set_line(api: web.Client, number: Int, kg_per_hour: Int) {
   _ = send(api, "PUT", "/lines/{number}/hours", hours.finish())
 }
 
-fn propose(api: web.Client) -> Text {
-  sizes = List.filled_by(10, i => "\{\"count_per_kg\":{i + 1},\"percent\":10}").join(",")
-  estimate = `{"pond":"POND","min_kg":500,"max_kg":1000,"sizes":[SIZES],"travel_minutes":60}`
-    .replace("POND", "ạ".repeat(200))
-    .replace("SIZES", sizes)
-  send(api, "POST", "/harvests", estimate).at("id").text()
-}
-
 // The hours are booked out of order, so that the queue has to be sorted.
 fn booking(number: Int) -> Text {
   json.object().put("start", Clock.now() + 1h * (1 + number * 7_919 % harvest_count)).finish()
 }
 
-fn check(holds: Bool, what: Literal) {
-  if not holds { panic(what) }
-}
-
 fn main() {
-  url = settings.url("URL") else panic("URL isn't set")
-  var api = web.Client { site: web.site(url) }, server = start()
-  login = send(api, "POST", "/login", `{"name":"manager","password":"a long password"}`)
-  api.auth = web.bearer_from_secret(copy login.at("token").text(), url)
-
+  var server = start()
+  api = log_in("manager")
   set_line(api, 0, 1_000)
 
   began = Clock.monotonic()

@@ -1,0 +1,58 @@
+// What the scripts share: starting the built server, and calling it.
+import exec
+import json
+import settings
+import web
+
+// Starts the server, and waits until it says that it's ready.
+pub fn start(more_settings: [exec.EnvVar] = []) -> exec.Child {
+  program = settings.program("PROGRAM") else panic("PROGRAM isn't set")
+  var all_settings: List<exec.EnvVar> = [
+    exec.EnvVar { name: "MANAGER_NAME", value: "manager" },
+    exec.EnvVar { name: "MANAGER_PASSWORD", value: "a long password" },
+  ]
+
+  all_settings.extend(more_settings)
+  options = exec.Start { output: :pipe, settings: all_settings, overrides: exec.any_environment() }
+  :started(server) = exec.start(program, options) else panic("the server didn't start")
+  if Exec.stream(server, :output)?.next() is none { panic("the server didn't start") }
+  server
+}
+
+// Everyone has the manager's password.
+pub fn login_form(name: Str) -> Text {
+  json.object().put("name", name).put("password", "a long password").finish()
+}
+
+pub fn log_in(name: Str) -> web.Client {
+  url = settings.url("URL") else panic("URL isn't set")
+  var api = web.Client { site: web.site(url) }
+  login = send(api, "POST", "/login", login_form(name))
+  api.auth = web.bearer_from_secret(copy login.at("token").text(), url)
+  api
+}
+
+pub fn request_for(method: Str, body: Str) -> web.Request {
+  web.Request { method, body: :bytes("application/json", body.bytes) }
+}
+
+// Fails unless the status is 2xx.
+pub fn send(api: web.Client, method: Str, path: Url, body: Str) -> json.Doc {
+  json.parse(api.request(path, request_for(method, body)).body)
+}
+
+// It has as many sizes as an estimate can, and as long a name.
+pub fn large_estimate() -> Text {
+  sizes = List.filled_by(10, i => "\{\"count_per_kg\":{i + 1},\"percent\":10}").join(",")
+  `{"pond":"POND","min_kg":500,"max_kg":1000,"sizes":[SIZES],"travel_minutes":60}`
+    .replace("POND", "ạ".repeat(200))
+    .replace("SIZES", sizes)
+}
+
+pub fn propose(api: web.Client) -> Text {
+  send(api, "POST", "/harvests", large_estimate()).at("id").text()
+}
+
+pub fn check(holds: Bool, what: Literal) {
+  if not holds { panic(what) }
+}
