@@ -1,0 +1,78 @@
+// Runs the built server until its memory is too full for another estimate. What really happens at a
+// pond or at the dock still has to be recorded then. A scene can't show this, since it has no limit
+// on memory.
+import exec
+import json
+import tasks
+import web
+import ./support/built { check, large_estimate, log_in, login_form, propose, request_for, send }
+
+fn status_of(api: web.Client, path: Url, body: Str) -> Int {
+  :response(reply) = api.send(path, request_for("POST", body)) else panic("there was no reply")
+  reply.status
+}
+
+// The key is stored along with the reply, so even a change that adds no row takes more memory.
+fn with_key(api: web.Client, key: Str) -> web.Client {
+  web.Client { ..api, headers: [("idempotency-key", key)] }
+}
+
+fn fill(api: web.Client) {
+  estimate = large_estimate()
+  for _ in 0..100_000 {
+    status = status_of(api, "/harvests", estimate)
+    if status == 507 { return }
+    check(status == 201, "an estimate was refused for another reason")
+  }
+
+  panic("the memory never filled")
+}
+
+fn book(api: web.Client) -> Text {
+  id = propose(api)
+  _ = send(
+    api,
+    "POST",
+    "/harvests/{id}/confirm",
+    json.object().put("start", Clock.now() + 1h).finish(),
+  )
+  id
+}
+
+fn main() {
+  server = built.start([exec.EnvVar { name: "STET_MEMORY", value: "64M" }])
+  manager = log_in("manager")
+  line = json.object()
+    .put("min_count", 1)
+    .put("max_count", 10)
+    .put("max_ice_minutes", 360)
+    .put("kg_per_hour", List.filled(24, 10_000))
+  _ = send(manager, "PUT", "/lines/large", line.finish())
+  for name in ["ann", "bo"] { _ = send(manager, "POST", "/buyers", login_form(name)) }
+  (ann, bo) = (log_in("ann"), log_in("bo"))
+  var booked = List<Text>()
+  for _ in 0..5 { booked.push(book(ann)) }
+
+  _ = tasks.map_index(16, _ => fill(bo))
+  for id in booked {
+    // Some memory comes free as requests end, so each pond begins by filling that too.
+    fill(bo)
+    started = status_of(with_key(ann, "start-{id}"), "/harvests/{id}/start", "\{}")
+    postponed = status_of(with_key(manager, "postpone-{id}"), "/harvests/{id}/postpone", "")
+    Console.print("the start got {started}, and postponing it then got {postponed}")
+    check(started == 200 and postponed == 409, "a pond that's being drained could be postponed")
+
+    weights = `{"loads":[{"count_per_kg":1,"kg":900}]}`
+    _ = send(with_key(manager, "weigh-{id}"), "POST", "/harvests/{id}/arrival", weights)
+    _ = send(
+      with_key(manager, "done-{id}"),
+      "POST",
+      "/harvests/{id}/loads/0/processed",
+      `{"kg":900}`,
+    )
+  }
+
+  processed_kg = json.parse(manager.get("/ledger").body).at("processed_kg").int()
+  check(processed_kg == 900 * booked.size, "a weight was lost")
+  check(exec.stop(server, :term, 10s) is :exited(0), "the server didn't stop cleanly")
+}
