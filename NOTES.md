@@ -57,3 +57,6 @@ SPEC.md leaves these open. Each has the answer that the service uses today.
   open while it's confirmed, draining or has kilograms waiting.
 - The limit on open harvests only stops a new booking. An open harvest can still be moved, and a
   start or a correction that the manager records can take the plant past it.
+- When the store is full, new estimates get 507, but a start and the manager's weights are still
+  saved. A buyer who has sent 1,000 idempotency keys within a day then has to send a start
+  without one.

@@ -80,6 +80,8 @@ fn start_draining(
 ) -> Response {
   at = if request.has_body() { form.read().at } else { none }
   database.write(request, caller, (state, tx) => {
+    // A start that isn't saved leaves the pond open to being postponed.
+    tx.allow_when_full()
     now = plant_time.minute_of(tx.now)
     started = plant_time.minute_of(at else tx.now)
     harvest = booking.start_draining(edit state, access.writer_for(tx), id, started, now)
