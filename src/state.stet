@@ -81,12 +81,15 @@ pub State is saved_state.Stored {
     )
     proved require kept_only_own_harvests
 
-    // A buyer who starts without a booking for that time would be confirming their own harvest.
+    // A buyer who starts before their booking, or with another estimate than the one that was
+    // booked, would be confirming their own harvest.
     confirms_nothing = harvests.all_changes(before.harvests, (_, was, changed) => {
       match changed?.stage {
         some(:confirmed(_)) => false
-        some(:draining(started)) =>
-          by_manager or (was?.stage is some(:confirmed(booking)) and booking.start <= started)
+        some(:draining(started)) => by_manager
+          or (was?.stage is some(:confirmed(booking))
+            and booking.start <= started
+            and was?.estimate == changed?.estimate)
         else => true
       }
     })

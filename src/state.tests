@@ -97,6 +97,15 @@ test "a buyer can't get around confirming by starting early" {
   }
 }
 
+test "a buyer can't get around confirming by starting more than was booked" {
+  var before = state_with(confirmed)
+  before.harvests.put("b", harvest_of("bo", 2_000, confirmed))
+  for kg in [3_000, 3_001] {
+    draining = harvest_of("ann", kg, :draining(60))
+    expect is_allowed(before, "ann", state => state.harvests.put("a", draining)) == (kg == 3_000)
+  }
+}
+
 test "a pond that's being drained is never postponed" {
   stages: List<Stage> = [:proposed, confirmed, :postponed, :canceled, :draining(1)]
   for stage in stages {
