@@ -4,7 +4,7 @@ import error
 import json { Json }
 import ./access { Viewer }
 import ./estimate { Estimate }
-import ./harvest { Booking, Harvest }
+import ./harvest { Booking, Harvest, Stage }
 import ./line { longest_ice_minutes }
 import ./plant_time { Minute }
 import ./schedule { Schedule }
@@ -89,10 +89,7 @@ pub fn confirm(edit state: State, viewer: Viewer, id: Str, start: Minute, now: M
   claim succeeds == can_confirm(old state, viewer, id, start, plant_time.minute_of(now))
   claim if succeeds { schedule.is_fresh(state, plant_time.minute_of(now)) }
   claim if succeeds {
-    state.harvests.differs_only_at(old state.harvests, id)
-      and identical(state.harvests.row(id), some(result))
-      and identical(some(result.estimate), (old state.harvests).row(id)?.estimate)
-      and result.stage == :confirmed(Booking { start, made: now })
+    changed_stage(old state, state, id, result, :confirmed(Booking { start, made: now }))
   }
 
   var harvest = access.find(state, viewer, id)
@@ -118,7 +115,31 @@ pub fn confirm(edit state: State, viewer: Viewer, id: Str, start: Minute, now: M
   harvest
 }
 
+// That harvest is now `harvest`, which has that stage, and nothing else has changed.
+spec fn changed_stage(
+  before: State,
+  after: State,
+  id: Str,
+  harvest: Harvest,
+  stage: Stage,
+) -> Bool {
+  identical(after.lines, before.lines)
+    and after.harvests.differs_only_at(before.harvests, id)
+    and identical(after.harvests.row(id), some(harvest))
+    and before.harvests.row(id) is some(was)
+    and identical(harvest, Harvest { ..was, stage })
+}
+
+// The harvest's stage, or none if the viewer has no such harvest.
+spec fn stage_for(state: State, viewer: Viewer, id: Str) -> Stage? {
+  harvest = state.harvests.row(id) else return none
+  if viewer.is_manager or harvest.buyer_id == viewer.id { harvest.stage } else { none }
+}
+
 pub fn postpone(edit state: State, viewer: Viewer, id: Str) -> Harvest {
+  claim succeeds == (stage_for(old state, viewer, id) is some(:confirmed(_)))
+  claim if succeeds { changed_stage(old state, state, id, result, :postponed) }
+
   var harvest = access.find(state, viewer, id)
   if harvest.stage is not :confirmed(_) { fail harvest.wrong_status() }
   harvest.stage = :postponed
@@ -127,11 +148,28 @@ pub fn postpone(edit state: State, viewer: Viewer, id: Str) -> Harvest {
 }
 
 pub fn cancel(edit state: State, viewer: Viewer, id: Str) -> Harvest {
+  claim succeeds
+    == (stage_for(old state, viewer, id)
+      is some(:proposed | :confirmed(_) | :postponed | :canceled))
+  claim if succeeds { changed_stage(old state, state, id, result, :canceled) }
+
   var harvest = access.find(state, viewer, id)
   if harvest.has_started() { fail harvest.wrong_status() }
   harvest.stage = :canceled
   state.harvests.put(id, harvest)
   harvest
+}
+
+// When a start has to be recorded. Until it is, nothing keeps the pond from being postponed.
+spec fn can_start(state: State, viewer: Viewer, id: Str, started: Int, now: Int) -> Bool {
+  harvest = state.harvests.row(id) else return false
+  if not (now - 7 * 24 * 60 <= started <= now) { return false }
+  if viewer.is_manager { return harvest.stage is not (:draining(_) | :arrived(_)) }
+
+  harvest.buyer_id == viewer.id
+    and harvest.stage is :confirmed(booking)
+    and (booking.start <= started
+      or schedule.is_fresh_with(state, id, harvest.estimate.lots(started, now), now))
 }
 
 // Records that draining began at `started`. A buyer who starts early is in effect booking another
@@ -144,6 +182,11 @@ pub fn start_draining(
   started: Minute,
   now: Minute,
 ) -> Harvest {
+  claim succeeds == can_start(old state, viewer, id, started, now)
+  claim if succeeds {
+    changed_stage(old state, state, id, result, :draining(started))
+  }
+
   var harvest = access.find(state, viewer, id)
   if harvest.has_started() { fail harvest.wrong_status() }
   error.check(now - longest_ice_minutes <= started <= now, "at has to be within the last week")
@@ -156,6 +199,8 @@ pub fn start_draining(
 
   harvest.stage = :draining(started)
   state.harvests.put(id, harvest)
+  prove identical(schedule.others(state, id), schedule.others(old state, id))
+  proof schedule.set_apart(state, id, harvest, now)
   if has_to_fit and not schedule.is_all_fresh(state, now) { fail no_room(state, id, harvest, now) }
   harvest
 }

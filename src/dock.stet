@@ -101,6 +101,10 @@ pub fn settle(edit state: State, id: Str, number: Size, kg: PositiveKg, fate: Fa
 
 // Mends a mistyped load. The number after the last adds one that was left out.
 pub fn correct(edit state: State, id: Str, number: Size, load: WeighedLoad) -> Harvest {
+  claim succeeds
+    == ((old state.harvests).row(id)?.stage is some(:arrived(was))
+      and number <= was.loads.size
+      and number < 10)
   claim if succeeds {
     changed_one_load(old state, state, id, number, result) and load_in(state, id, number) == load
   }
