@@ -36,6 +36,11 @@ pub data Projection is Json {
 pub fn seen_by(state: State, viewer: Viewer, now: Minute) -> Projection {
   claim result.is_all_fresh == schedule.is_fresh(state, now)
 
+  // A queue is worked out with everyone's loads, whoever asks.
+  claim before Station.forecast(_, loads, from) {
+    from == now and plant.lots_of(loads) == schedule.lots_in(state.harvests.entries(), now)
+  }
+
   // Each of the three lists has only the viewer's own.
   claim every view in result.without_line { is_own_load(state, viewer, view, now) }
   claim every queue in result.queues {
