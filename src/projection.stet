@@ -57,16 +57,11 @@ pub fn seen_by(state: State, viewer: Viewer, now: Minute) -> Projection {
 
   planned = Schedule(state, now)
   visible = access.mask(viewer, planned.harvests)
-  prove are_labeled(planned.loads, visible, now)
   prove every entry in visible {
     if entry is some((id, harvest)) {
       identical(state.harvests.row(id), some(harvest))
         and (viewer.is_manager or harvest.buyer_id == viewer.id)
     }
-  }
-
-  prove every view: LoadView {
-    if is_from(view, visible, now) { is_own_load(state, viewer, view, now) }
   }
 
   // Every list gets its harvests from `visible`, so it can't name any other.

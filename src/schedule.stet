@@ -114,7 +114,7 @@ pub fn Schedule.starts_that_fit(self, estimate: Estimate, starts: [Minute]) -> L
 
   var loads = copy @loads, fitting = List<Minute>()
   for start in starts {
-    invariant loads == @loads
+    invariant loads == @loads  // Each start is tried alone.
 
     loads.append(estimate.loads(@harvests.size, start, @plant.now))
     prove plant.lots_of(loads) == plant.lots_of(@loads) + estimate.lots(start, @plant.now)

@@ -126,6 +126,8 @@ proof fn queue_decides(station: Station, lots: [Lot], jobs: [Job], now: Int) {
       from = lots[busy_since(jobs, at)].arrives
       only_lots_ahead_delay(station, lots, jobs, now, at, at)
       kg = freshness.kg_ahead(line, lots, from, lots[at])
+
+      // They include every lot that delays this one, and the lot itself.
       prove kg >= freshness.kg_ahead(line, lots[..at + 1], from, lots[at])
       prove kg > 0
 
