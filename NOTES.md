@@ -15,14 +15,29 @@ SPEC.md leaves these open. Each has the answer that the service uses today.
    so a plant that reports late looks further behind than it is.
 5. **Does the service postpone harvests itself?** No. It shows which ones should be postponed, and
    the manager or the buyer does it, since someone has to tell the farmer.
-6. **Is a pond being drained once its booked time comes?** Only once its start is recorded. Until
-   then it can be postponed, so a buyer should record the start before the sluice is opened.
+6. **Is a pond being drained once its booked time comes, or its buyer says so?** Only once its start
+   is recorded, so a buyer should record the start before the sluice is opened. A buyer's report is
+   refused if the start was early and any load would be late, or if the harvest has been postponed
+   meanwhile. Until the manager records it, that pond can be postponed though it's being drained.
+   Taking the buyer's word would close that gap, but let them start without room.
+7. **Does a booking lapse?** No. An overdue harvest keeps its place ahead of those confirmed after it,
+   so the advice can postpone one that's on time for the sake of a no-show. Its buyer can start it
+   days late with no check, even if that makes a draining pond's load late. It could instead go to
+   the back of the order, or need confirming again after some hours.
+8. **May one buyer use up what all of them share?** Yes. One can take all 2,000 open harvests with
+   ponds of 1 kg, and the manager then has to cancel each. No harvest is ever deleted, so estimates
+   that fill the memory keep it full. A smaller quota for each buyer would stop both.
+9. **Should a correction leave a trace?** It leaves none. It replaces the load's figures, even with
+   0 kg, and overwrites any kilograms that were recorded since the manager read them. The ledger
+   could instead keep each correction, and refuse one that was made from old figures.
 
 ## Rules that must always hold
 1. My harvest is confirmed only if every load, mine and everyone else's, is processed within its
    freshness limit at the top of its weight range.
-2. A load that comes on time, and lighter than the top of its range, never makes another load late.
-3. Once my pond is being drained, nobody postpones, moves or cancels the harvest, or advises that.
+2. A truck that comes on time, and brings no line more than was planned for it, never makes another
+   load late.
+3. Once my pond is recorded as being drained, nobody postpones, moves or cancels the harvest, or
+   advises that.
 4. Kilograms received always equal those processed, waiting and rejected. A load that has been
    weighed can be corrected, but is never dropped.
 5. No other buyer sees or changes my harvests.
@@ -37,14 +52,16 @@ SPEC.md leaves these open. Each has the answer that the service uses today.
 - An offer holds nothing. Any minute that fits can be confirmed, whether or not it was offered.
 - A confirmed harvest that can't be moved to a new time keeps its old one.
 - When not everything fits, harvests keep their times in the order that they were last confirmed.
+  Confirming the same time again counts, and puts the harvest last.
 - A started load that's late whatever is done postpones only the harvests that would delay it
   further, or be late behind it.
 - A buyer can start a confirmed harvest at any time from the booked one on, and earlier only if
   every load stays fresh. The manager can record any start, even of an unbooked or canceled harvest.
 - A start can be recorded up to a week afterward, and can't be changed. A weigh-in needs one first.
 - A harvest is weighed in once, and that replaces its whole estimate. A weigh-in with no loads closes
-  one that brought nothing.
+  one that brought nothing. It has at most 10 loads, of up to 1,000,000 kg each.
 - A truck that comes early joins the queue early, so even a light one can make another load late.
+  So can one whose sizes go to another line than was planned.
 - A weight or a change of capacity is never refused for making a load late.
 - A load whose size no line takes is late until it's processed, rejected or given a line. Changing a
   line's sizes or limit applies at once to the loads that are already booked.

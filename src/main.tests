@@ -404,6 +404,20 @@ test "a start can be recorded afterward, even when the plant is behind" with sce
   })
 }
 
+test "a start that a buyer reports too early or too late is left for the manager to record"
+    with scenarios {
+  with_plant((Team { manager, ann, .. }) => {
+    harvest = book(ann, 5_000, march(1, "16:30"))
+    _ = manager.put("/lines/large", line_form(20, 40, 900))
+    wait(20m)
+    start_at = json.object().put("at", march(1, "16:10")).finish()
+    expect outcome(ann.post("{harvest}/start", start_at)) == "too_long_on_ice"
+    expect advice(manager) == [harvest] and act(manager, harvest, "postpone") == "postponed"
+    expect outcome(ann.post("{harvest}/start", start_at)) == "wrong_status"
+    expect outcome(manager.post("{harvest}/start", start_at)) == "draining"
+  })
+}
+
 // ## The dock
 
 fn weigh_in(manager: TestClient, harvest: Str, kg: Int, count_per_kg: Int = 30) -> Reply {
@@ -508,6 +522,20 @@ test "a light truck that's on time delays nobody, but an early one can" with sce
   })
 }
 
+test "a light truck that's on time can make a load late by bringing another size" with scenarios {
+  with_plant((Team { manager, ann, bo }) => {
+    small = propose(bo, 5_000, `[{"count_per_kg":50,"percent":100}]`)
+    _ = confirm(bo, small, march(1, "16:01"))
+    large = book(ann, 5_000, march(1, "16:00"))
+    _ = act(ann, large, "start")
+    wait(1h)
+    _ = manager.post("{small}/start", json.object().put("at", march(1, "16:01")).finish())
+    expect manager.get("/projection").json_at("is_all_fresh") == "true"
+    _ = weigh_in(manager, large, 1_000, count_per_kg: 41)
+    expect manager.get("/projection").json_at("queues.1.loads.1.is_fresh") == "false"
+  })
+}
+
 test "two reports at once can't process the same kilograms" with scenarios {
   with_plant(team => {
     load = "{deliver(team, 1_000)}/loads/0"
@@ -603,6 +631,19 @@ test "an overdue harvest or truck is expected at any moment" with scenarios {
     expect reply.text_at("queues.0.loads.0.deadline") == march(1, "22:00")
     expect reply.text_at("queues.0.loads.1.arrives") == march(1, "20:00")
     expect reply.text_at("queues.0.loads.1.deadline") == march(2, "01:00")
+  })
+}
+
+test "an overdue harvest keeps its place ahead of one that's on time, and can still start"
+    with scenarios {
+  with_plant((Team { manager, ann, bo }) => {
+    (overdue, on_time) = (book(ann, 5_000, march(1, "16:00")), book(bo, 5_000, march(3, "16:00")))
+    wait(48h)
+    expect advice(manager) == [on_time]
+    _ = act(bo, on_time, "start")
+    expect outcome(confirm(ann, overdue, march(3, "16:00"))) == "too_long_on_ice"
+    expect act(ann, overdue, "start") == "draining"
+    expect manager.get("/projection").json_at("is_all_fresh") == "false"
   })
 }
 
