@@ -11,7 +11,9 @@ unstarted harvests should be postponed. NOTES.md has the open questions and the 
     MANAGER_NAME=manager MANAGER_PASSWORD='a long password' tmp/main
 
 It listens on `HOST` and `PORT` (127.0.0.1:8080), and keeps its data in the folder `DATA` (data/).
-The first start creates the manager's account. Then, with curl and jq:
+The data is in memory too, at about 1.2 KB for each harvest with a long name and ten sizes, and may
+fill three quarters of `STET_MEMORY` or of the machine's. The first start creates the manager's
+account. Then, with curl and jq:
 
 ```sh
 api=127.0.0.1:8080
@@ -77,11 +79,11 @@ an offer. Send an `idempotency-key` header to make a retry safe, above all when 
 ## What's proved, and what's tested
 **Proved,** taking the server library's word for how it stores and finds rows, and for who is signed
 in. These hold for every route, including any that's added later:
-- No harvest is confirmed, or started early by its buyer, unless every load is then fresh. The
-  check also runs on every such change.
+- No harvest is confirmed, or started by its buyer early or with another estimate, unless every load
+  is then fresh. The check also runs on every such change. A late start isn't checked.
 - Once a harvest is recorded as draining, it's never postponed, moved or canceled.
 - Kilograms received equal those processed, waiting and rejected, in each load and in the ledger. A
-  weighed load is never dropped.
+  weighed load is never dropped, though a correction can change its figures, even to 0 kg.
 - Only a harvest's buyer or the manager changes it, and only the manager changes a line or a weight.
 
 These are proved of the functions that today's routes call. They stop at the handlers, so reading a
@@ -89,10 +91,16 @@ request, passing on its caller, time and values, and writing the reply are only 
 - **Freshness.** The check passes exactly when each load has a line that can process it, and all
   that's ahead of it, by its deadline (src/freshness.stet). It counts every stored harvest's loads
   once, at the top of their ranges or at the weight still waiting, against the stored hours. So no
-  line is promised more than its capacity between any arrival and any deadline.
+  line is promised more than its capacity between any arrival and any deadline. An overdue harvest
+  counts as starting now, and an overdue truck as arriving now.
 - **Hours.** Setting a run of hours stores those, and leaves the line's other coming hours alone.
 - **Booking.** A harvest is confirmed exactly when it's the caller's to book, its status allows it,
   its start is within 90 days, it's within the limit on open harvests, and every load stays fresh.
+- **Starting.** A start within the last week is recorded, at the time given, exactly when the manager
+  reports it of a harvest that hasn't started, or its buyer of one that's confirmed, unless the
+  buyer's is early and a load would be late.
+- **Postponing and canceling.** Its buyer or the manager can postpone any harvest that's confirmed,
+  and cancel any that hasn't started. These, a start and a booking change only that harvest's stage.
 - **Offers.** Of the times that a page looks at, those offered are exactly those that can be
   confirmed, in that minute and before anything else changes. An `obstacle` means that no time can.
 - **Light loads.** If a truck isn't early, and brings a line no more than was planned for it, its
@@ -100,8 +108,10 @@ request, passing on its caller, time and values, and writing the reply are only 
   judged as one here. If that's so of every line, and each size has one, a fresh plant stays fresh.
 - **The dock.** A weigh-in stores the weights as given, and the ledger counts every load once.
   Recording kilograms moves just that many, and neither that nor a correction changes another load.
+  Any weighed load can be corrected, and a forgotten one added, up to a harvest's tenth.
 - **The projection.** `is_all_fresh` is the freshness check's answer, each queue is worked out with
-  each of its line's loads once, and the advice has only harvests that are confirmed and unstarted.
+  each of its line's loads once, whoever asks, and the advice has only harvests that are confirmed
+  and unstarted.
 - **Privacy** (src/privacy.stet). Asking for or acting on another buyer's harvest gets just what it
   would if there were none. A buyer's list and projection have only their own harvests and loads.
   A harvest that isn't open makes no difference to a projection, or to another harvest's offers.
@@ -114,9 +124,10 @@ buyer has at most 100,000 harvests.
   compared with a minute-by-minute model on generated plants.
 - The handlers. The whole server is compared with a plain version on generated steps, and each route
   is called as each kind of caller.
-- Which half hours a page of offers looks at, which code a refusal has, that a list or a buyer's
-  projection leaves none of their own out, and that editing a line keeps its special hours.
+- Which half hours a page of offers looks at, which code a refusal has, that a list or a projection
+  shows all that its caller may see, and that editing a line keeps its special hours.
 - That no reply or refusal gives away the pond or the lowest weight of another buyer's open harvest.
   A buyer can notice the room that it takes, in their offers, refusals and finishing times. Nothing
   checks what a reply's timing gives away.
 - Accounts, requests that race, crashes and disk faults, and the largest plant that the limits allow.
+- That starts and weights are saved when the memory is full. Nothing checks that for a full disk.
