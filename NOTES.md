@@ -20,10 +20,10 @@ SPEC.md leaves these open. Each has the answer that the service uses today.
    refused if the start was early and any load would be late, or if the harvest has been postponed
    meanwhile. Until the manager records it, that pond can be postponed though it's being drained.
    Taking the buyer's word would close that gap, but let them start without room.
-7. **Does a booking lapse?** No. An overdue harvest keeps its place ahead of those confirmed after it,
-   so the advice can postpone one that's on time for the sake of a no-show. Its buyer can start it
-   days late with no check, even if that makes a draining pond's load late. It could instead go to
-   the back of the order, or need confirming again after some hours.
+7. **Does a booking lapse?** No. An overdue harvest keeps its place ahead of those confirmed after
+   it, so the advice can postpone one that's on time for the sake of a no-show. Its buyer can start
+   it days late with no check, even if that makes a draining pond's load late. It could instead go
+   to the back of the order, or need confirming again after some hours.
 8. **May one buyer use up what all of them share?** Yes. One can take all 2,000 open harvests with
    ponds of 1 kg, and the manager then has to cancel each. No harvest is ever deleted, so estimates
    that fill the memory keep it full. A smaller quota for each buyer would stop both.
@@ -46,7 +46,8 @@ SPEC.md leaves these open. Each has the answer that the service uses today.
 ## Other rules
 - Times are cut to the whole minute. A load that finishes exactly at its deadline is fresh.
 - A load's top weight is its percent of the pond's `max_kg`, rounded up. `min_kg` is only shown.
-- A line takes loads in order of arrival. Of those that arrive together, the longest on ice is first.
+- A line takes loads in order of arrival. Of those that arrive together, the longest on ice is
+  first.
 - A confirmed harvest that's overdue is projected as starting now, and an overdue truck as arriving
   now. Neither expires by itself.
 - An offer holds nothing. Any minute that fits can be confirmed, whether or not it was offered.
@@ -58,14 +59,15 @@ SPEC.md leaves these open. Each has the answer that the service uses today.
 - A buyer can start a confirmed harvest at any time from the booked one on, and earlier only if
   every load stays fresh. The manager can record any start, even of an unbooked or canceled harvest.
 - A start can be recorded up to a week afterward, and can't be changed. A weigh-in needs one first.
-- A harvest is weighed in once, and that replaces its whole estimate. A weigh-in with no loads closes
-  one that brought nothing. It has at most 10 loads, of up to 1,000,000 kg each.
+- A harvest is weighed in once, and that replaces its whole estimate. A weigh-in with no loads
+  closes one that brought nothing. It has at most 10 loads, of up to 1,000,000 kg each.
 - A truck that comes early joins the queue early, so even a light one can make another load late.
   So can one whose sizes go to another line than was planned.
 - A weight or a change of capacity is never refused for making a load late.
 - A load whose size no line takes is late until it's processed, rejected or given a line. Changing a
   line's sizes or limit applies at once to the loads that are already booked.
-- An estimate can't be edited, so cancel the harvest and enter another. Ponds' names aren't compared.
+- An estimate can't be edited, so cancel the harvest and enter another. Ponds' names aren't
+  compared.
 - A disabled buyer's harvests stay booked. A new password from the manager lets the buyer back in.
 - Bookings reach 90 days ahead and special hours 98. A load that would finish later than that has a
   null `finishes`.

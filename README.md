@@ -96,9 +96,9 @@ request, passing on its caller, time and values, and writing the reply are only 
 - **Hours.** Setting a run of hours stores those, and leaves the line's other coming hours alone.
 - **Booking.** A harvest is confirmed exactly when it's the caller's to book, its status allows it,
   its start is within 90 days, it's within the limit on open harvests, and every load stays fresh.
-- **Starting.** A start within the last week is recorded, at the time given, exactly when the manager
-  reports it of a harvest that hasn't started, or its buyer of one that's confirmed, unless the
-  buyer's is early and a load would be late.
+- **Starting.** A start within the last week is recorded, at the time given, exactly when the
+  manager reports it of a harvest that hasn't started, or its buyer of one that's confirmed, unless
+  the buyer's is early and a load would be late.
 - **Postponing and canceling.** Its buyer or the manager can postpone any harvest that's confirmed,
   and cancel any that hasn't started. These, a start and a booking change only that harvest's stage.
 - **Offers.** Of the times that a page looks at, those offered are exactly those that can be
@@ -129,5 +129,6 @@ buyer has at most 100,000 harvests.
 - That no reply or refusal gives away the pond or the lowest weight of another buyer's open harvest.
   A buyer can notice the room that it takes, in their offers, refusals and finishing times. Nothing
   checks what a reply's timing gives away.
-- Accounts, requests that race, crashes and disk faults, and the largest plant that the limits allow.
+- Accounts, requests that race, crashes and disk faults, and the largest plant that the limits
+  allow.
 - That starts and weights are saved when the memory is full. Nothing checks that for a full disk.
