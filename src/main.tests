@@ -1,6 +1,7 @@
 // These tests run the real server on a simulated network, disk and clock.
 import json
 import tasks
+import time
 import server/access_test { Customer }
 import server/request_search
 import server/scenarios { Reply, TestClient, anonymous, as_user, kill, wait }
@@ -666,6 +667,143 @@ test "harvests for a line that's removed should be postponed" with scenarios {
     harvest = book(ann, 1_000, march(2, "06:00"))
     _ = manager.delete("/lines/large")
     expect advice(ann) == [harvest]
+  })
+}
+
+// ## Ponds that are already draining
+
+fn monday(clock: Str) -> Text { march(8, clock) }
+
+fn wait_until(moment: Str) {
+  wait((time.parse(moment) else panic("it's a valid time")) - Clock.now())
+}
+
+// A plant with one line, which either harvest would fill for five hours. Ann's harvest `a` is
+// confirmed for Monday at 08:00, and Bo's harvest `b` is only proposed.
+data Rivals { manager: TestClient, ann: TestClient, bo: TestClient, a: Text, b: Text }
+
+fn with_rivals(scene: fn(Rivals)) {
+  with_server(() => {
+    wait_until(monday("07:00"))
+    manager = log_in("manager")
+    _ = manager.put("/lines/large", line_form(20, 60))
+    (ann, bo) = (add_buyer(manager, "ann"), add_buyer(manager, "bo"))
+    a = book(ann, 5_000, monday("08:00"))
+    wait(1m)
+    scene(Rivals { manager, ann, bo, a, b: propose(bo, 5_000) })
+  })
+}
+
+fn ask_to_start(client: TestClient, harvest: Str, at: Str? = none) -> Reply {
+  client.post("{harvest}/start", json.object().put("at", at).finish())
+}
+
+fn tell_of_start(client: TestClient, harvest: Str, at: Str? = none) -> Reply {
+  client.post("{harvest}/start", json.object().put("at", at).put("already_draining", true).finish())
+}
+
+fn expect_draining(reply: Reply, from: Str, is_forced: Bool) {
+  expect outcome(reply) == "draining" and reply.text_at("start") == from
+  expect reply.json_at("forced_start") == "{is_forced}"
+}
+
+fn expect_conflict(reply: Reply, code: Str) {
+  expect reply.status() == 409 and outcome(reply) == code
+}
+
+test "a pond that's already draining is recorded without room, and isn't postponed" with scenarios {
+  with_rivals((Rivals { manager, ann, bo, a, b }) => {
+    expect confirm(bo, b, monday("13:00")).json_at("forced_start") == "false"
+    wait_until(monday("08:00"))
+    expect_draining(tell_of_start(ann, a), monday("08:00"), is_forced: false)
+
+    wait_until(monday("08:10"))
+    expect_conflict(ask_to_start(bo, b), "too_long_on_ice")
+    expect_conflict(bo.post("{b}/start", `{"already_draining":false}`), "too_long_on_ice")
+    expect bo.get(b).text_at("status") == "confirmed"
+    expect_draining(tell_of_start(bo, b), monday("08:10"), is_forced: true)
+
+    reply = manager.get("/projection")
+    expect "/harvests/{reply.text_at("queues.0.loads.1.harvest_id")}" == b
+    expect reply.text_at("queues.0.loads.1.finishes") == monday("19:00")
+    expect reply.text_at("queues.0.loads.1.deadline") == monday("14:10")
+    expect reply.json_at("is_all_fresh") == "false" and advice(manager).is_empty()
+    expect_conflict(manager.post("{b}/postpone", ""), "wrong_status")
+
+    expect outcome(weigh_in(manager, b, 5_000)) == "arrived"
+    kill()
+    scenarios.start([])
+    expect manager.get(b).json_at("forced_start") == "true"
+  })
+}
+
+test "a harvest that hasn't started gives way to a forced start" with scenarios {
+  with_rivals((Rivals { manager, bo, a, b, .. }) => {
+    expect outcome(confirm(bo, b, monday("13:00"))) == "confirmed"
+    wait_until(monday("07:50"))
+    expect_draining(tell_of_start(bo, b), monday("07:50"), is_forced: true)
+    expect advice(manager) == [a]
+  })
+}
+
+test "a pond that was postponed while it was draining can still be reported" with scenarios {
+  with_rivals((Rivals { manager, ann, a, .. }) => {
+    wait_until(monday("08:05"))
+    expect act(manager, a, "postpone") == "postponed"
+    wait_until(monday("08:10"))
+    expect_conflict(ask_to_start(ann, a, monday("08:00")), "wrong_status")
+    expect_draining(tell_of_start(ann, a, monday("08:00")), monday("08:00"), is_forced: true)
+    expect manager.get("/projection").json_at("is_all_fresh") == "true"
+  })
+}
+
+test "saying that a pond is already draining gets past no other refusal" with scenarios {
+  with_rivals((Rivals { manager, ann, bo, a, b }) => {
+    wait_until(monday("08:00"))
+    expect_conflict(tell_of_start(bo, b), "wrong_status")
+    expect act(bo, b, "cancel") == "canceled"
+    expect_conflict(tell_of_start(bo, b), "wrong_status")
+    expect tell_of_start(bo, a).status() == 404
+    for at in [monday("08:01"), march(1, "07:59")] {
+      expect tell_of_start(ann, a, at).status() == 400
+    }
+
+    expect ann.post("{a}/start", `{"already_draining":"yes"}`).status() == 400
+    expect_draining(tell_of_start(manager, b), monday("08:00"), is_forced: false)
+    expect_conflict(tell_of_start(bo, b), "wrong_status")
+  })
+}
+
+test "at the limit on open harvests, a postponed pond is left for the manager to record"
+    with scenarios {
+  set_time_limit(2m)
+  with_rivals((Rivals { manager, ann, bo, a, .. }) => {
+    one_kg = estimate_form(1).replace(":100,", ":1,")
+    c = "/harvests/{ann.post("/harvests", one_kg).text_at("id")}"
+    expect outcome(confirm(ann, c, march(9, "08:00"))) == "confirmed"
+    expect act(ann, c, "postpone") == "postponed"
+    for _ in 1..2_000 {
+      other = "/harvests/{bo.post("/harvests", one_kg).text_at("id")}"
+      expect outcome(confirm(bo, other, march(9, "08:00"))) == "confirmed"
+    }
+
+    wait_until(monday("08:00"))
+    expect_conflict(tell_of_start(ann, c), "too_many")
+    expect_conflict(ask_to_start(ann, c), "wrong_status")
+    expect_draining(tell_of_start(ann, a), monday("08:00"), is_forced: false)
+    expect_draining(ask_to_start(manager, c), monday("08:00"), is_forced: false)
+  })
+}
+
+test "when a report of draining and a postponement race, the pond ends up draining" with scenarios {
+  with_rivals((Rivals { manager, ann, a, .. }) => {
+    wait_until(monday("08:00"))
+    outcomes = simulate(only: [], () => tasks.map_index(2, i => {
+      if i == 0 { outcome(tell_of_start(ann, a)) } else { act(manager, a, "postpone") }
+    }))
+
+    expect outcomes == ["draining", "wrong_status"] or outcomes == ["draining", "postponed"]
+    expect_draining(ann.get(a), monday("08:00"), is_forced: outcomes.has("postponed"))
   })
 }
 
