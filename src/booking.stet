@@ -180,13 +180,23 @@ pub fn start_draining(
   viewer: Viewer,
   id: Str,
   started: Minute,
+  already_draining: Bool,
   now: Minute,
 ) -> Harvest {
   claim succeeds == can_start(old state, viewer, id, started, now)
+
+  // Nothing about the lines or the other harvests can leave a booked pond's shrimp out of the plan.
+  claim if already_draining
+      and stage_for(old state, viewer, id) is some(:confirmed(_))
+      and now - 7 * 24 * 60 <= started <= now {
+    succeeds and stage_for(state, viewer, id) == some(:draining(started))
+  }
+
   claim if succeeds {
     changed_stage(old state, state, id, result, :draining(started))
   }
 
+  _ = already_draining
   var harvest = access.find(state, viewer, id)
   if harvest.has_started() { fail harvest.wrong_status() }
   error.check(now - longest_ice_minutes <= started <= now, "at has to be within the last week")

@@ -70,7 +70,7 @@ fn cancel(caller: SignedIn<Text>, request: Request, id: Str) -> Response {
 }
 
 // Without a body or its `at`, draining starts now.
-data Started is Json { at: Moment? }
+data Started is Json { at: Moment?, already_draining: Bool = false }
 
 fn start_draining(
   caller: SignedIn<Text>,
@@ -78,13 +78,19 @@ fn start_draining(
   id: Str,
   form: http.Later<Started>,
 ) -> Response {
-  at = if request.has_body() { form.read().at } else { none }
+  Started { at, already_draining } = if request.has_body() {
+    form.read()
+  } else {
+    Started { at: none }
+  }
+
   database.write(request, caller, (state, tx) => {
     // A start that isn't saved leaves the pond open to being postponed.
     tx.allow_when_full()
     now = plant_time.minute_of(tx.now)
     started = plant_time.minute_of(at else tx.now)
-    harvest = booking.start_draining(edit state, access.writer_for(tx), id, started, now)
+    viewer = access.writer_for(tx)
+    harvest = booking.start_draining(edit state, viewer, id, started, already_draining, now)
     http.json_of(200, HarvestView(id, harvest))
   })
 }

@@ -824,7 +824,10 @@ fn take_step(manager: TestClient, buyer: TestClient, harvest: Str, step: Step, n
       confirm(buyer, harvest, plant_time.format(now + half_hours_ahead * 30))
     :postpone => buyer.post("{harvest}/postpone", "")
     :cancel => buyer.post("{harvest}/cancel", "")
-    :start(by_manager) => (if by_manager { manager } else { buyer }).post("{harvest}/start", "")
+    :start(by_manager, already_draining) => {
+      client = if by_manager { manager } else { buyer }
+      if already_draining { tell_of_start(client, harvest) } else { ask_to_start(client, harvest) }
+    }
     :weigh_in(small, large) => {
       loads = plain_service.weights(small, large)
         .map(((count, kg)) => "\{\"count_per_kg\":{count},\"kg\":{kg}}")
@@ -904,7 +907,9 @@ test "the server agrees with a plain version after every step" (ponds: [Pond; 4]
       next = plain.after(step)
       expect take_step(manager, buyer, harvest, step, plain.now) == (next is not none)
       plain = next else plain
-      expect buyer.get(harvest).text_at("status") == plain.harvests[step.harvest].status
+      (shown, expected) = (buyer.get(harvest), plain.harvests[step.harvest])
+      expect shown.text_at("status") == expected.status
+      expect shown.contains(`"forced_start":true`) == expected.forced_start
       expect ledger(manager) == plain.ledger()
       expect_same_offers(buyer, harvest, step, plain)
       expect_same_projection(manager, harvests, plain)

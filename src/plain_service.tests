@@ -19,7 +19,7 @@ pub type Action =
   | confirm(half_hours_ahead: Few)
   | postpone
   | cancel
-  | start(by_manager: Bool)
+  | start(by_manager: Bool, already_draining: Bool)
   | weigh_in(small: Several, large: Several)
   | settle(is_second: Bool, hundreds: Several, is_rejected: Bool)
   | set_hour(hours_ahead: Few, rate: Few)
@@ -42,6 +42,7 @@ pub data PlainHarvest {
   pond: Pond,
   status: Text = "proposed",
   start: Int = 0,
+  forced_start: Bool = false,
   arrived: Int = 0,
   loads: List<PlainLoad> = [],
 }
@@ -115,9 +116,16 @@ pub fn PlainService.after(self, step: Step) -> PlainService? {
       if has_started { return none }
       harvest.status = "canceled"
     }
-    :start(by_manager) => {
-      if has_started or (not by_manager and harvest.status != "confirmed") { return none }
-      has_to_fit = not by_manager and @now < harvest.start
+    :start(by_manager, already_draining) => {
+      if has_started { return none }
+      if not by_manager and already_draining {
+        if harvest.status is not ("confirmed" | "postponed") { return none }
+        harvest.forced_start = @after(Step { ..step, action: :start(false, false) }) is none
+      } else if not by_manager {
+        if harvest.status != "confirmed" { return none }
+        has_to_fit = @now < harvest.start
+      }
+
       harvest.status = "draining"
       harvest.start = @now
     }

@@ -9,7 +9,13 @@ import ./schedule
 import ./state { State }
 
 // What a buyer can ask about one harvest. Add a case for each new route.
-pub type Ask = show | offers(List<Minute>) | confirm(Minute) | postpone | cancel | start(Minute)
+pub type Ask =
+  | show
+  | offers(List<Minute>)
+  | confirm(Minute)
+  | postpone
+  | cancel
+  | start(at: Minute, already_draining: Bool)
 
 type Outcome = harvest(Harvest) | offers(Offers) | refused(error.Error)
 
@@ -21,7 +27,8 @@ fn answer(edit state: State, viewer: Viewer, id: Str, ask: Ask, now: Moment) -> 
     :confirm(start) => :harvest(booking.confirm(edit state, viewer, id, start, now))
     :postpone => :harvest(booking.postpone(edit state, viewer, id))
     :cancel => :harvest(booking.cancel(edit state, viewer, id))
-    :start(at) => :harvest(booking.start_draining(edit state, viewer, id, at, minute))
+    :start(at, already_draining) =>
+      :harvest(booking.start_draining(edit state, viewer, id, at, already_draining, minute))
   }
 }
 
