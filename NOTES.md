@@ -15,19 +15,14 @@ SPEC.md leaves these open. Each has the answer that the service uses today.
    so a plant that reports late looks further behind than it is.
 5. **Does the service postpone harvests itself?** No. It shows which ones should be postponed, and
    the manager or the buyer does it, since someone has to tell the farmer.
-6. **Is a pond being drained once its booked time comes, or its buyer says so?** Only once its start
-   is recorded, so a buyer should record the start before the sluice is opened. A buyer's report is
-   refused if the start was early and any load would be late, or if the harvest has been postponed
-   meanwhile. Until the manager records it, that pond can be postponed though it's being drained.
-   Taking the buyer's word would close that gap, but let them start without room.
-7. **Does a booking lapse?** No. An overdue harvest keeps its place ahead of those confirmed after
+6. **Does a booking lapse?** No. An overdue harvest keeps its place ahead of those confirmed after
    it, so the advice can postpone one that's on time for the sake of a no-show. Its buyer can start
    it days late with no check, even if that makes a draining pond's load late. It could instead go
    to the back of the order, or need confirming again after some hours.
-8. **May one buyer use up what all of them share?** Yes. One can take all 2,000 open harvests with
+7. **May one buyer use up what all of them share?** Yes. One can take all 2,000 open harvests with
    ponds of 1 kg, and the manager then has to cancel each. No harvest is ever deleted, so estimates
    that fill the memory keep it full. A smaller quota for each buyer would stop both.
-9. **Should a correction leave a trace?** It leaves none. It replaces the load's figures, even with
+8. **Should a correction leave a trace?** It leaves none. It replaces the load's figures, even with
    0 kg, and overwrites any kilograms that were recorded since the manager read them. The ledger
    could instead keep each correction, and refuse one that was made from old figures.
 
@@ -36,7 +31,8 @@ SPEC.md leaves these open. Each has the answer that the service uses today.
    freshness limit at the top of its weight range.
 2. A truck that comes on time, and brings no line more than was planned for it, never makes another
    load late.
-3. Once my pond is recorded as being drained, nobody postpones, moves or cancels the harvest, or
+3. When I report that my confirmed pond is already draining, that's recorded however full the plant
+   is. Once a pond is recorded as being drained, nobody postpones, moves or cancels the harvest, or
    advises that.
 4. Kilograms received always equal those processed, waiting and rejected. A load that has been
    weighed can be corrected, but is never dropped.
@@ -58,6 +54,11 @@ SPEC.md leaves these open. Each has the answer that the service uses today.
   further, or be late behind it.
 - A buyer can start a confirmed harvest at any time from the booked one on, and earlier only if
   every load stays fresh. The manager can record any start, even of an unbooked or canceled harvest.
+- With `already_draining`, a buyer's start of their confirmed or postponed harvest is recorded
+  whatever it does to freshness. That's a fact, and not a confirmation.
+- `forced_start` is true just when the start would have been refused without `already_draining`, and
+  never changes afterward. It's false for a start that the manager records, and for one that was
+  stored before the field existed.
 - A start can be recorded up to a week afterward, and can't be changed. A weigh-in needs one first.
 - A harvest is weighed in once, and that replaces its whole estimate. A weigh-in with no loads
   closes one that brought nothing. It has at most 10 loads, of up to 1,000,000 kg each.
@@ -74,8 +75,9 @@ SPEC.md leaves these open. Each has the answer that the service uses today.
 - The limits are 32 lines, 2,000 open harvests, 100,000 harvests for each buyer, 10 sizes and
   1,000,000 kg for an estimate, 1,000,000 kg an hour, and a week for travel or on ice. A harvest is
   open while it's confirmed, draining or has kilograms waiting.
-- The limit on open harvests only stops a new booking. An open harvest can still be moved, and a
-  start or a correction that the manager records can take the plant past it.
+- The limit on open harvests only stops a new booking, and a buyer's report that a postponed pond is
+  already draining, which the manager then has to record. An open harvest can still be moved or
+  started, and a start or a correction that the manager records can take the plant past the limit.
 - When the store is full, new estimates get 507, but a start and the manager's weights are still
   saved. A buyer who has sent 1,000 idempotency keys within a day then has to send a start
   without one.

@@ -48,7 +48,9 @@ A size is a count of shrimp per kilogram, and a *load* is one size from one harv
 and replies give them in Vietnam's time. In a query, write a `+` as `%2B`.
 
 A harvest goes from `proposed` to `confirmed`, `draining` and `arrived`. Until it's draining, it can
-be `postponed` and confirmed again, or `canceled`.
+be `postponed` and confirmed again, or `canceled`. A buyer's start can be refused, so ask before the
+sluice is opened. If it's open already, say so with `already_draining`. The harvest then shows
+`forced_start` if it went out of turn.
 
 | For a buyer's own harvests, or the manager | |
 |-|-|
@@ -57,7 +59,7 @@ be `postponed` and confirmed again, or `canceled`.
 | `GET /harvests/:id/offers?from=` | The half hours that fit, 48 hours at a time, and any `obstacle` that rules them all out |
 | `POST /harvests/:id/confirm` `{start}` | Books or moves it |
 | `POST /harvests/:id/postpone`, `…/cancel` | Gives up its time |
-| `POST /harvests/:id/start` | Records that draining starts now, or started `{at}` an earlier time |
+| `POST /harvests/:id/start` `{at, already_draining}` | Records that draining starts now, or started `at` an earlier time. Both fields are optional |
 | `GET /projection` | Each line's queue, with finishing times and deadlines, and `should_postpone` |
 | `GET /lines` | The lines and their capacity |
 | `POST /login` `{name, password}`, `POST /logout`, `POST /password` `{password, new_password}` | |
@@ -79,9 +81,11 @@ an offer. Send an `idempotency-key` header to make a retry safe, above all when 
 ## What's proved, and what's tested
 **Proved,** taking the server library's word for how it stores and finds rows, and for who is signed
 in. These hold for every route, including any that's added later:
-- No harvest is confirmed, or started by its buyer early or with another estimate, unless every load
-  is then fresh. The check also runs on every such change. A late start isn't checked.
-- Once a harvest is recorded as draining, it's never postponed, moved or canceled.
+- No harvest is confirmed, or started by its buyer with another estimate, unless every load is then
+  fresh. Nor does its buyer start it early or while it's postponed, unless every load is then fresh
+  or it shows `forced_start`. The check also runs on every such change. A late start isn't checked.
+- Once a harvest is recorded as draining, it's never postponed, moved or canceled, and its
+  `forced_start` never changes.
 - Kilograms received equal those processed, waiting and rejected, in each load and in the ledger. A
   weighed load is never dropped, though a correction can change its figures, even to 0 kg.
 - Only a harvest's buyer or the manager changes it, and only the manager changes a line or a weight.
@@ -98,9 +102,12 @@ request, passing on its caller, time and values, and writing the reply are only 
   its start is within 90 days, it's within the limit on open harvests, and every load stays fresh.
 - **Starting.** A start within the last week is recorded, at the time given, exactly when the
   manager reports it of a harvest that hasn't started, or its buyer of one that's confirmed, unless
-  the buyer's is early and a load would be late.
+  the buyer's is early and a load would be late. With `already_draining`, the buyer's is recorded
+  then too, and so is theirs of a postponed harvest within the limit on open harvests. Just those
+  two get `forced_start`.
 - **Postponing and canceling.** Its buyer or the manager can postpone any harvest that's confirmed,
-  and cancel any that hasn't started. These, a start and a booking change only that harvest's stage.
+  and cancel any that hasn't started. These and a booking change only that harvest's stage, and a
+  start only that and its `forced_start`.
 - **Offers.** Of the times that a page looks at, those offered are exactly those that can be
   confirmed, in that minute and before anything else changes. An `obstacle` means that no time can.
 - **Light loads.** If a truck isn't early, and brings a line no more than was planned for it, its

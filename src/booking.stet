@@ -19,6 +19,10 @@ fn is_one_too_many(state: State, harvest: Harvest) -> Bool {
   not harvest.is_open() and state.harvests.count_by(it => it.open, unfiltered) >= max_open_harvests
 }
 
+fn too_many() -> error.Error {
+  error.conflict("The plant has {max_open_harvests} open harvests already.", code: "too_many")
+}
+
 // When a booking has to be accepted. `confirm` and `offers` are each proved to follow this.
 pub spec fn can_confirm(state: State, viewer: Viewer, id: Str, start: Int, now: Int) -> Bool {
   harvest = state.harvests.row(id) else return false
@@ -100,12 +104,7 @@ pub fn confirm(edit state: State, viewer: Viewer, id: Str, start: Minute, now: M
     "start has to be between now and {plant_time.booking_days} days from now",
   )
 
-  if is_one_too_many(state, harvest) {
-    fail error.conflict(
-      "The plant has {max_open_harvests} open harvests already.",
-      code: "too_many",
-    )
-  }
+  if is_one_too_many(state, harvest) { fail too_many() }
 
   harvest.stage = :confirmed(Booking { start, made: now })
   state.harvests.put(id, harvest)
@@ -115,7 +114,8 @@ pub fn confirm(edit state: State, viewer: Viewer, id: Str, start: Minute, now: M
   harvest
 }
 
-// That harvest is now `harvest`, which has that stage, and nothing else has changed.
+// That harvest is now `harvest`, which has that stage. Nothing else has changed, except that a
+// start sets `forced_start`.
 spec fn changed_stage(
   before: State,
   after: State,
@@ -123,11 +123,12 @@ spec fn changed_stage(
   harvest: Harvest,
   stage: Stage,
 ) -> Bool {
+  was = before.harvests.row(id) else return false
+  forced_start = if stage is :draining(_) { harvest.forced_start } else { was.forced_start }
   identical(after.lines, before.lines)
     and after.harvests.differs_only_at(before.harvests, id)
     and identical(after.harvests.row(id), some(harvest))
-    and before.harvests.row(id) is some(was)
-    and identical(harvest, Harvest { ..was, stage })
+    and identical(harvest, Harvest { ..was, stage, forced_start })
 }
 
 // The harvest's stage, or none if the viewer has no such harvest.
@@ -160,7 +161,7 @@ pub fn cancel(edit state: State, viewer: Viewer, id: Str) -> Harvest {
   harvest
 }
 
-// When a start has to be recorded. Until it is, nothing keeps the pond from being postponed.
+// When a start has to be recorded, with or without `already_draining`.
 spec fn can_start(state: State, viewer: Viewer, id: Str, started: Int, now: Int) -> Bool {
   harvest = state.harvests.row(id) else return false
   if not (now - 7 * 24 * 60 <= started <= now) { return false }
@@ -172,9 +173,19 @@ spec fn can_start(state: State, viewer: Viewer, id: Str, started: Int, now: Int)
       or schedule.is_fresh_with(state, id, harvest.estimate.lots(started, now), now))
 }
 
-// Records that draining began at `started`. A buyer who starts early is in effect booking another
-// time, so that has to fit. The manager can record any start, since a pond that's being drained has
-// to be in the projection whether or not it should have been.
+// When one has to be recorded for a caller who says that the pond is already draining.
+spec fn can_report_start(state: State, viewer: Viewer, id: Str, started: Int, now: Int) -> Bool {
+  open_count = state.harvests.rows_with(it => it.open, unfiltered).size()
+  now - 7 * 24 * 60 <= started <= now and match stage_for(state, viewer, id) {
+    some(:confirmed(_)) => true
+    some(:postponed) => open_count < 2_000
+    else => false
+  }
+}
+
+// Records that draining began at `started`. A pond that's being drained has to be in the projection
+// whether or not it should have been, so the manager can record any start, and a buyer can force
+// one by saying that it has already happened.
 pub fn start_draining(
   edit state: State,
   viewer: Viewer,
@@ -183,7 +194,11 @@ pub fn start_draining(
   already_draining: Bool,
   now: Minute,
 ) -> Harvest {
-  claim succeeds == can_start(old state, viewer, id, started, now)
+  spec needs_no_force = can_start(old state, viewer, id, started, now)
+  claim succeeds
+    == (needs_no_force
+      or (already_draining and can_report_start(old state, viewer, id, started, now)))
+  claim if succeeds { result.forced_start == not needs_no_force }
 
   // Nothing about the lines or the other harvests can leave a booked pond's shrimp out of the plan.
   claim if already_draining
@@ -196,23 +211,34 @@ pub fn start_draining(
     changed_stage(old state, state, id, result, :draining(started))
   }
 
-  _ = already_draining
   var harvest = access.find(state, viewer, id)
   if harvest.has_started() { fail harvest.wrong_status() }
   error.check(now - longest_ice_minutes <= started <= now, "at has to be within the last week")
 
-  var has_to_fit = false
-  if not viewer.is_manager {
-    :confirmed(booking) = harvest.stage else fail harvest.wrong_status()
-    has_to_fit = started < booking.start
+  is_forced = not viewer.is_manager and not may_start(state, id, harvest, started, now)
+  if is_forced {
+    match harvest.stage {
+      :confirmed(_) => if not already_draining { fail no_room(state, id, harvest, now) }
+      :postponed if already_draining => if is_one_too_many(state, harvest) { fail too_many() }
+      else => fail harvest.wrong_status()
+    }
   }
 
   harvest.stage = :draining(started)
+  harvest.forced_start = is_forced
   state.harvests.put(id, harvest)
   prove identical(schedule.others(state, id), schedule.others(old state, id))
   proof schedule.set_apart(state, id, harvest, now)
-  if has_to_fit and not schedule.is_all_fresh(state, now) { fail no_room(state, id, harvest, now) }
   harvest
+}
+
+// A buyer who starts early is in effect booking another time, so that has to fit.
+fn may_start(state: State, id: Str, harvest: Harvest, started: Minute, now: Minute) -> Bool {
+  :confirmed(booking) = harvest.stage else return false
+  booking.start <= started
+    or Schedule(state, now, apart_from: id)
+      .starts_that_fit(harvest.estimate, [started])
+      .has(started)
 }
 
 fn no_room(state: State, id: Str, harvest: Harvest, now: Minute) -> error.Error {

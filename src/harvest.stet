@@ -27,7 +27,12 @@ pub type Stage =
 pub type Status = proposed | confirmed | postponed | canceled | draining | arrived
 pub Status is Json
 
-pub data Harvest { buyer_id: Text, estimate: Estimate, stage: Stage = :proposed }
+pub data Harvest {
+  buyer_id: Text,
+  estimate: Estimate,
+  stage: Stage = :proposed,
+  forced_start: Bool = false,  // Its start was recorded only because it was already draining.
+}
 
 pub fn Harvest.status(self) -> Status {
   match @stage {

@@ -70,7 +70,7 @@ fn cancel(caller: SignedIn<Text>, request: Request, id: Str) -> Response {
 }
 
 // Without a body or its `at`, draining starts now.
-data Started is Json { at: Moment?, already_draining: Bool = false }
+data Started is Json { at: Moment? = none, already_draining: Bool = false }
 
 fn start_draining(
   caller: SignedIn<Text>,
@@ -78,12 +78,7 @@ fn start_draining(
   id: Str,
   form: http.Later<Started>,
 ) -> Response {
-  Started { at, already_draining } = if request.has_body() {
-    form.read()
-  } else {
-    Started { at: none }
-  }
-
+  Started { at, already_draining } = if request.has_body() { form.read() } else { Started {} }
   database.write(request, caller, (state, tx) => {
     // A start that isn't saved leaves the pond open to being postponed.
     tx.allow_when_full()

@@ -18,6 +18,7 @@ pub data HarvestView is Json {
   travel_minutes: Int,
   status: Status,
   start: Text?,
+  forced_start: Bool,
   arrived: Text? = none,
   loads: List<LoadView>? = none,
 }
@@ -34,6 +35,7 @@ pub fn HarvestView.new(id: Str, harvest: Harvest) -> HarvestView {
     travel_minutes: estimate.travel_minutes,
     status: harvest.status(),
     start: harvest.start().map(minute => plant_time.format(minute)),
+    forced_start: harvest.forced_start,
   }
 
   if harvest.stage is :arrived(arrival) {

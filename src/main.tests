@@ -405,8 +405,7 @@ test "a start can be recorded afterward, even when the plant is behind" with sce
   })
 }
 
-test "a start that a buyer reports too early or too late is left for the manager to record"
-    with scenarios {
+test "the manager can record a start that its buyer was refused" with scenarios {
   with_plant((Team { manager, ann, .. }) => {
     harvest = book(ann, 5_000, march(1, "16:30"))
     _ = manager.put("/lines/large", line_form(20, 40, 900))
@@ -674,8 +673,9 @@ test "harvests for a line that's removed should be postponed" with scenarios {
 
 fn monday(clock: Str) -> Text { march(8, clock) }
 
-fn wait_until(moment: Str) {
-  wait((time.parse(moment) else panic("it's a valid time")) - Clock.now())
+// This aims a second into the minute, since a long wait can end a little short.
+fn wait_until(minute: Str) {
+  wait((time.parse(minute) else panic("it's a valid time")) + 1s - Clock.now())
 }
 
 // A plant with one line, which either harvest would fill for five hours. Ann's harvest `a` is
@@ -909,7 +909,7 @@ test "the server agrees with a plain version after every step" (ponds: [Pond; 4]
       plain = next else plain
       (shown, expected) = (buyer.get(harvest), plain.harvests[step.harvest])
       expect shown.text_at("status") == expected.status
-      expect shown.contains(`"forced_start":true`) == expected.forced_start
+      expect shown.json_at("forced_start") == "{expected.forced_start}"
       expect ledger(manager) == plain.ledger()
       expect_same_offers(buyer, harvest, step, plain)
       expect_same_projection(manager, harvests, plain)

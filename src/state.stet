@@ -82,14 +82,16 @@ pub State is saved_state.Stored {
     proved require kept_only_own_harvests
 
     // A buyer who starts before their booking, or with another estimate than the one that was
-    // booked, would be confirming their own harvest.
+    // booked, would be confirming their own harvest. A forced start is a fact, and shows as one.
     confirms_nothing = harvests.all_changes(before.harvests, (_, was, changed) => {
       match changed?.stage {
         some(:confirmed(_)) => false
         some(:draining(started)) => by_manager
-          or (was?.stage is some(:confirmed(booking))
-            and booking.start <= started
-            and was?.estimate == changed?.estimate)
+          or (was?.estimate == changed?.estimate and match was?.stage {
+            some(:confirmed(booking)) if booking.start <= started => true
+            some(:confirmed(_) | :postponed) => changed?.forced_start == true
+            else => false
+          })
         else => true
       }
     })
@@ -113,6 +115,15 @@ pub State is saved_state.Stored {
     kept_starts_are_final =
       tx.keeps_rule("a pond that's being drained is never postponed", starts_are_final)
     proved require kept_starts_are_final
+
+    forced_starts_show = harvests.all_changes(before.harvests, (_, was, changed) => {
+      was?.stage is not some(:draining(_) | :arrived(_))
+        or changed?.forced_start == was?.forced_start
+    })
+
+    kept_forced_starts_show =
+      tx.keeps_rule("a start that's recorded keeps its forced_start", forced_starts_show)
+    proved require kept_forced_starts_show
 
     manager_weighs = harvests.all_changes(before.harvests, (_, _, changed) => {
       by_manager or changed?.stage is not some(:arrived(_))

@@ -106,6 +106,26 @@ test "a buyer can't get around confirming by starting more than was booked" {
   }
 }
 
+test "only a booked or postponed harvest can be forced to start, and only with its own estimate" {
+  stages: List<Stage> = [:proposed, confirmed, :postponed, :canceled]
+  (stage, kg, forced_start) = (stages[each(0..4)], each(3_000, 3_001), each(false, true))
+  var before = state_with(stage)
+  before.harvests.put("b", harvest_of("bo", 3_000, confirmed))
+  draining = Harvest { ..harvest_of("ann", kg, :draining(59)), forced_start }
+  expect is_allowed(before, "ann", state => state.harvests.put("a", draining))
+    == (forced_start and kg == 3_000 and stage is :confirmed(_) | :postponed)
+}
+
+test "a start that's recorded keeps its forced_start" {
+  stages: List<Stage> = [:draining(0), arrived_with(1, 60)]
+  (stage, was_forced, is_forced) = (stages[each(0..2)], each(false, true), each(false, true))
+  var before = State {}
+  before.harvests.put("a", Harvest { ..harvest_of("ann", 3_000, stage), forced_start: was_forced })
+  changed = Harvest { ..harvest_of("ann", 3_000, arrived_with(1, 60)), forced_start: is_forced }
+  expect is_allowed(before, "manager", state => state.harvests.put("a", changed))
+    == (is_forced == was_forced)
+}
+
 test "a pond that's being drained is never postponed" {
   stages: List<Stage> = [:proposed, confirmed, :postponed, :canceled, :draining(1)]
   for stage in stages {
