@@ -634,19 +634,6 @@ test "an overdue harvest or truck is expected at any moment" with scenarios {
   })
 }
 
-test "an overdue harvest keeps its place ahead of one that's on time, and can still start"
-    with scenarios {
-  with_plant((Team { manager, ann, bo }) => {
-    (overdue, on_time) = (book(ann, 5_000, march(1, "16:00")), book(bo, 5_000, march(3, "16:00")))
-    wait(48h)
-    expect advice(manager) == [on_time]
-    _ = act(bo, on_time, "start")
-    expect outcome(confirm(ann, overdue, march(3, "16:00"))) == "too_long_on_ice"
-    expect act(ann, overdue, "start") == "draining"
-    expect manager.get("/projection").json_at("is_all_fresh") == "false"
-  })
-}
-
 test "shrimp that no line takes is received, and is late until it's rejected" with scenarios {
   with_plant((Team { manager, ann, bo }) => {
     harvest = book(ann, 1_000, march(1, "16:00"))
@@ -804,6 +791,72 @@ test "when a report of draining and a postponement race, the pond ends up draini
 
     expect outcomes == ["draining", "wrong_status"] or outcomes == ["draining", "postponed"]
     expect_draining(ann.get(a), monday("08:00"), is_forced: outcomes.has("postponed"))
+  })
+}
+
+// ## No-shows
+
+fn wednesday(clock: Str) -> Text { march(10, clock) }
+
+test "a no-show gives way to a harvest that's on time, and can't then start" with scenarios {
+  with_rivals((Rivals { manager, ann, bo, a, b }) => {
+    expect outcome(confirm(bo, b, wednesday("08:00"))) == "confirmed"
+    wait_until(wednesday("08:00"))
+    expect advice(manager) == [a]
+    expect_draining(ask_to_start(bo, b), wednesday("08:00"), is_forced: false)
+    expect_conflict(confirm(ann, a, wednesday("08:00")), "too_long_on_ice")
+    expect_conflict(ask_to_start(ann, a), "too_long_on_ice")
+    expect act(manager, a, "postpone") == "postponed"
+    expect manager.get("/projection").json_at("is_all_fresh") == "true"
+  })
+}
+
+test "a harvest has 60 minutes to start, however late that's reported" with scenarios {
+  with_rivals((Rivals { manager, ann, bo, a, b }) => {
+    expect outcome(confirm(bo, b, monday("13:00"))) == "confirmed"
+    wait_until(monday("09:00"))
+    expect advice(manager) == [b]
+    wait_until(monday("09:01"))
+    expect advice(manager) == [a]
+    expect_conflict(ask_to_start(ann, a), "too_long_on_ice")
+
+    wait_until(monday("09:30"))
+    expect_conflict(ask_to_start(ann, a, monday("09:01")), "too_long_on_ice")
+    expect_draining(ask_to_start(ann, a, monday("09:00")), monday("09:00"), is_forced: false)
+    expect advice(manager) == [b]
+  })
+}
+
+test "a no-show that fits keeps its room, and can still start" with scenarios {
+  with_rivals((Rivals { manager, ann, bo, a, b }) => {
+    wait_until(wednesday("08:00"))
+    expect advice(manager).is_empty() and ann.get(a).text_at("status") == "confirmed"
+    expect_conflict(confirm(bo, b, wednesday("08:00")), "too_long_on_ice")
+    expect_draining(ask_to_start(ann, a), wednesday("08:00"), is_forced: false)
+  })
+}
+
+test "a no-show that's confirmed again is an ordinary booking" with scenarios {
+  with_rivals((Rivals { manager, ann, bo, a, b }) => {
+    wait_until(wednesday("08:00"))
+    expect outcome(confirm(ann, a, wednesday("08:00"))) == "confirmed"
+    expect outcome(confirm(bo, b, wednesday("13:00"))) == "confirmed"
+    wait_until(wednesday("09:00"))
+    expect advice(manager) == [b]
+    expect_draining(ask_to_start(ann, a), wednesday("09:00"), is_forced: false)
+  })
+}
+
+test "a late start gets the refusals that an early one does, and can be forced too" with scenarios {
+  at = each(monday("07:59"), monday("09:01"))
+  with_rivals((Rivals { manager, ann, bo, a, b }) => {
+    expect outcome(confirm(bo, b, wednesday("08:00"))) == "confirmed"
+    wait_until(monday("09:01"))
+    _ = set_hours(manager, "large", wednesday("09:00"), [0])
+    expect_conflict(ask_to_start(ann, a, at), "plant_behind")
+    _ = manager.delete("/lines/large")
+    expect_conflict(ask_to_start(ann, a, at), "no_line")
+    expect_draining(tell_of_start(ann, a, at), at, is_forced: true)
   })
 }
 
