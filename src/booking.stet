@@ -169,7 +169,7 @@ spec fn can_start(state: State, viewer: Viewer, id: Str, started: Int, now: Int)
 
   harvest.buyer_id == viewer.id
     and harvest.stage is :confirmed(booking)
-    and (booking.start <= started
+    and (booking.start <= started <= booking.start + 60
       or schedule.is_fresh_with(state, id, harvest.estimate.lots(started, now), now))
 }
 

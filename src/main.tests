@@ -877,9 +877,15 @@ fn take_step(manager: TestClient, buyer: TestClient, harvest: Str, step: Step, n
       confirm(buyer, harvest, plant_time.format(now + half_hours_ahead * 30))
     :postpone => buyer.post("{harvest}/postpone", "")
     :cancel => buyer.post("{harvest}/cancel", "")
-    :start(by_manager, already_draining) => {
+    :start(by_manager, already_draining, half_hours_ago) => {
       client = if by_manager { manager } else { buyer }
-      if already_draining { tell_of_start(client, harvest) } else { ask_to_start(client, harvest) }
+      earlier = plant_time.format(now - half_hours_ago * 30)
+      at: Str? = if half_hours_ago > 0 { earlier } else { none }
+      if already_draining {
+        tell_of_start(client, harvest, at)
+      } else {
+        ask_to_start(client, harvest, at)
+      }
     }
     :weigh_in(small, large) => {
       loads = plain_service.weights(small, large)
@@ -942,6 +948,9 @@ fn expect_same_projection(manager: TestClient, harvests: [Text], plain: PlainSer
   expect model.late_loads(plain.lines, kept, plain.now)
     == model.late_loads(plain.lines, started, plain.now)
   expect started.all(load => kept.has(load)) and (advised.is_empty() or not plain.is_fresh())
+  if plain.advice() is some(positions) {
+    expect advised == positions.map(position => copy harvests[position])
+  }
 }
 
 // The proofs stop at the handlers, so this is what checks that they pass on what was asked.

@@ -19,7 +19,7 @@ pub type Action =
   | confirm(half_hours_ahead: Few)
   | postpone
   | cancel
-  | start(by_manager: Bool, already_draining: Bool)
+  | start(by_manager: Bool, already_draining: Bool, half_hours_ago: Few)
   | weigh_in(small: Several, large: Several)
   | settle(is_second: Bool, hundreds: Several, is_rejected: Bool)
   | set_hour(hours_ahead: Few, rate: Few)
@@ -42,6 +42,7 @@ pub data PlainHarvest {
   pond: Pond,
   status: Text = "proposed",
   start: Int = 0,
+  turn: Int = 0,  // A harvest that was confirmed later has a higher one.
   forced_start: Bool = false,
   arrived: Int = 0,
   loads: List<PlainLoad> = [],
@@ -85,6 +86,32 @@ pub fn PlainService.loads(self) -> List<Load> {
 
 pub fn PlainService.is_fresh(self) -> Bool { model.late_loads(@lines, @loads(), @now).is_empty() }
 
+pub fn PlainService.is_no_show(self, position: Int) -> Bool {
+  @harvests[position].status == "confirmed" and @now - @harvests[position].start > 60
+}
+
+// The positions of the harvests to postpone, or none if a started load is late whatever is done.
+pub fn PlainService.advice(self) -> List<Int>? {
+  var booked = List.filled_by(@harvests.size, position => Int(position))
+  booked.retain(position => @harvests[position].status == "confirmed")
+  booked.sort_by(position => @harvests[position].turn)
+
+  var kept = copy self, advised = List<Int>()
+  for position in booked { kept.harvests[position].status = "postponed" }
+  if not kept.is_fresh() { return none }
+
+  for are_no_shows in [false, true] {
+    for position in booked.filter(position => @is_no_show(position) == are_no_shows) {
+      kept.harvests[position].status = "confirmed"
+      if kept.is_fresh() { continue }
+      kept.harvests[position].status = "postponed"
+      advised.push(position)
+    }
+  }
+
+  advised
+}
+
 // The kilograms received, processed, waiting and rejected.
 pub fn PlainService.ledger(self) -> List<Int> {
   all = @harvests.flat_map(harvest => harvest.loads)
@@ -106,6 +133,7 @@ pub fn PlainService.after(self, step: Step) -> PlainService? {
       if has_started or harvest.status == "canceled" { return none }
       harvest.status = "confirmed"
       harvest.start = @now + half_hours_ahead * 30
+      harvest.turn = 1 + (@harvests.map(other => other.turn).max() else 0)
       has_to_fit = true
     }
     :postpone => {
@@ -116,18 +144,20 @@ pub fn PlainService.after(self, step: Step) -> PlainService? {
       if has_started { return none }
       harvest.status = "canceled"
     }
-    :start(by_manager, already_draining) => {
+    :start(by_manager, already_draining, half_hours_ago) => {
+      started = @now - half_hours_ago * 30
       if has_started { return none }
       if not by_manager and already_draining {
         if harvest.status is not ("confirmed" | "postponed") { return none }
-        harvest.forced_start = @after(Step { ..step, action: :start(false, false) }) is none
+        only_asking = Step { ..step, action: :start(false, false, half_hours_ago) }
+        harvest.forced_start = @after(only_asking) is none
       } else if not by_manager {
         if harvest.status != "confirmed" { return none }
-        has_to_fit = @now < harvest.start
+        has_to_fit = started < harvest.start or started > harvest.start + 60
       }
 
       harvest.status = "draining"
-      harvest.start = @now
+      harvest.start = started
     }
     :weigh_in(small, large) => {
       if harvest.status != "draining" { return none }

@@ -81,14 +81,15 @@ pub State is saved_state.Stored {
     )
     proved require kept_only_own_harvests
 
-    // A buyer who starts before their booking, or with another estimate than the one that was
-    // booked, would be confirming their own harvest. A forced start is a fact, and shows as one.
+    // A buyer who starts outside the hour that follows their booked time, or with another estimate
+    // than the one that was booked, would be confirming their own harvest. A forced start is a
+    // fact, and shows as one.
     confirms_nothing = harvests.all_changes(before.harvests, (_, was, changed) => {
       match changed?.stage {
         some(:confirmed(_)) => false
         some(:draining(started)) => by_manager
           or (was?.estimate == changed?.estimate and match was?.stage {
-            some(:confirmed(booking)) if booking.start <= started => true
+            some(:confirmed(booking)) if booking.start <= started <= booking.start + 60 => true
             some(:confirmed(_) | :postponed) => changed?.forced_start == true
             else => false
           })

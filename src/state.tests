@@ -87,12 +87,13 @@ test "a harvest is confirmed only if every load stays fresh" {
   )
 }
 
-test "a buyer can't get around confirming by starting early" {
+test "a buyer can't get around confirming by starting early or late" {
   var before = state_with(confirmed)
   before.harvests.put("b", harvest_of("bo", 3_000, confirmed))
-  for started in [59, 60] {
+  for started in [59, 60, 120, 121] {
     draining = harvest_of("ann", 3_000, :draining(started))
-    expect is_allowed(before, "ann", state => state.harvests.put("a", draining)) == (started == 60)
+    expect is_allowed(before, "ann", state => state.harvests.put("a", draining))
+      == (started is 60 | 120)
     expect is_allowed(before, "manager", state => state.harvests.put("a", draining))
   }
 }
