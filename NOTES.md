@@ -15,14 +15,10 @@ SPEC.md leaves these open. Each has the answer that the service uses today.
    so a plant that reports late looks further behind than it is.
 5. **Does the service postpone harvests itself?** No. It shows which ones should be postponed, and
    the manager or the buyer does it, since someone has to tell the farmer.
-6. **Does a booking lapse?** No. An overdue harvest keeps its place ahead of those confirmed after
-   it, so the advice can postpone one that's on time for the sake of a no-show. Its buyer can start
-   it days late with no check, even if that makes a draining pond's load late. It could instead go
-   to the back of the order, or need confirming again after some hours.
-7. **May one buyer use up what all of them share?** Yes. One can take all 2,000 open harvests with
+6. **May one buyer use up what all of them share?** Yes. One can take all 2,000 open harvests with
    ponds of 1 kg, and the manager then has to cancel each. No harvest is ever deleted, so estimates
    that fill the memory keep it full. A smaller quota for each buyer would stop both.
-8. **Should a correction leave a trace?** It leaves none. It replaces the load's figures, even with
+7. **Should a correction leave a trace?** It leaves none. It replaces the load's figures, even with
    0 kg, and overwrites any kilograms that were recorded since the manager read them. The ledger
    could instead keep each correction, and refuse one that was made from old figures.
 
@@ -38,6 +34,9 @@ SPEC.md leaves these open. Each has the answer that the service uses today.
    weighed can be corrected, but is never dropped.
 5. No other buyer sees or changes my harvests.
 6. Only the manager sets capacity and records weights.
+7. A buyer's start before the booked time, or more than 60 minutes after it, is recorded only if
+   every load stays fresh, or else it shows `forced_start`.
+8. A harvest that isn't a no-show is never advised for postponing for the sake of one that is.
 
 ## Other rules
 - Times are cut to the whole minute. A load that finishes exactly at its deadline is fresh.
@@ -46,14 +45,19 @@ SPEC.md leaves these open. Each has the answer that the service uses today.
   first.
 - A confirmed harvest that's overdue is projected as starting now, and an overdue truck as arriving
   now. Neither expires by itself.
+- A *no-show* is a confirmed harvest whose booked time is more than 60 minutes past. It stays
+  confirmed and keeps its room, since its pond may be draining unreported. Confirming a new time
+  makes it an ordinary booking again.
 - An offer holds nothing. Any minute that fits can be confirmed, whether or not it was offered.
 - A confirmed harvest that can't be moved to a new time keeps its old one.
-- When not everything fits, harvests keep their times in the order that they were last confirmed.
-  Confirming the same time again counts, and puts the harvest last.
+- When not everything fits, harvests keep their times in the order that they were last confirmed,
+  with the no-shows after all the others. A no-show that fits isn't advised for postponing.
+  Confirming the same time again counts, and puts the harvest behind all but the no-shows.
 - A started load that's late whatever is done postpones only the harvests that would delay it
   further, or be late behind it.
-- A buyer can start a confirmed harvest at any time from the booked one on, and earlier only if
-  every load stays fresh. The manager can record any start, even of an unbooked or canceled harvest.
+- A buyer's start from the booked time to 60 minutes after it needs no check. An earlier or a later
+  one is refused unless every load stays fresh. The start's own time counts, and not when it's
+  reported. The manager can record any start, even of an unbooked or canceled harvest.
 - With `already_draining`, a buyer's start of their confirmed or postponed harvest is recorded
   whatever it does to freshness. That's a fact, and not a confirmation.
 - `forced_start` is true just when the start would have been refused without `already_draining`, and

@@ -82,8 +82,8 @@ an offer. Send an `idempotency-key` header to make a retry safe, above all when 
 **Proved,** taking the server library's word for how it stores and finds rows, and for who is signed
 in. These hold for every route, including any that's added later:
 - No harvest is confirmed, or started by its buyer with another estimate, unless every load is then
-  fresh. Nor does its buyer start it early or while it's postponed, unless every load is then fresh
-  or it shows `forced_start`. The check also runs on every such change. A late start isn't checked.
+  fresh. Nor does its buyer start it early, over 60 minutes late or while it's postponed, unless
+  every load is then fresh or it shows `forced_start`. The check also runs on every such change.
 - Once a harvest is recorded as draining, it's never postponed, moved or canceled, and its
   `forced_start` never changes.
 - Kilograms received equal those processed, waiting and rejected, in each load and in the ledger. A
@@ -102,9 +102,9 @@ request, passing on its caller, time and values, and writing the reply are only 
   its start is within 90 days, it's within the limit on open harvests, and every load stays fresh.
 - **Starting.** A start within the last week is recorded, at the time given, exactly when the
   manager reports it of a harvest that hasn't started, or its buyer of one that's confirmed, unless
-  the buyer's is early and a load would be late. With `already_draining`, the buyer's is recorded
-  then too, and so is theirs of a postponed harvest within the limit on open harvests. Just those
-  two get `forced_start`.
+  the buyer's is early or over 60 minutes late, and a load would be late. With `already_draining`,
+  the buyer's is recorded then too, and so is theirs of a postponed harvest within the limit on open
+  harvests. Just those two get `forced_start`.
 - **Postponing and canceling.** Its buyer or the manager can postpone any harvest that's confirmed,
   and cancel any that hasn't started. These and a booking change only that harvest's stage, and a
   start only that and its `forced_start`.
@@ -129,6 +129,7 @@ buyer has at most 100,000 harvests.
 **Only tested:**
 - Each load's `finishes` and `is_fresh`, and that the advice postpones enough and no more. These are
   compared with a minute-by-minute model on generated plants.
+- That no-shows give way first, and make no difference to the advice about other harvests.
 - The handlers. The whole server is compared with a plain version on generated steps, and each route
   is called as each kind of caller.
 - Which half hours a page of offers looks at, which code a refusal has, that a list or a projection

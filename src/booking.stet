@@ -232,10 +232,10 @@ pub fn start_draining(
   harvest
 }
 
-// A buyer who starts early is in effect booking another time, so that has to fit.
+// A buyer who starts early or late is in effect booking another time, so that has to fit.
 fn may_start(state: State, id: Str, harvest: Harvest, started: Minute, now: Minute) -> Bool {
   :confirmed(booking) = harvest.stage else return false
-  booking.start <= started
+  booking.covers(started)
     or Schedule(state, now, apart_from: id)
       .starts_that_fit(harvest.estimate, [started])
       .has(started)

@@ -10,6 +10,16 @@ import ./tally { Tally }
 
 pub data Booking { start: Minute, made: Moment }
 
+// How long after its booked time a harvest is still on time.
+const grace_minutes = 60
+
+// A harvest that hasn't started by then is a no-show.
+pub fn Booking.is_missed_by(self, minute: Minute) -> Bool { minute > @start + grace_minutes }
+
+pub fn Booking.covers(self, started: Minute) -> Bool {
+  @start <= started and not @is_missed_by(started)
+}
+
 pub data WeighedLoad { count_per_kg: CountPerKg, tally: Tally }
 
 // These loads replace the estimate's, even if their sizes differ from it.

@@ -125,17 +125,20 @@ pub fn Schedule.starts_that_fit(self, estimate: Estimate, starts: [Minute]) -> L
   fitting
 }
 
-// The positions of the harvests that should be postponed. Whoever confirmed first keeps their time.
+// The positions of the harvests that should be postponed. No-shows give way first, and otherwise
+// whoever confirmed first keeps their time.
 pub fn Schedule.to_postpone(self) -> List<Size> {
   claim every position in result {
     position < @harvests.size and @harvests[position].1.stage is :confirmed(_)
   }
 
-  var bookings = List<(Moment, Size)>()
+  var bookings = List<(Bool, Moment, Size)>()
   for position, (_, harvest) in @harvests {
-    if harvest.stage is :confirmed(booking) { bookings.push((booking.made, position)) }
+    if harvest.stage is :confirmed(booking) {
+      bookings.push((booking.is_missed_by(@plant.now), booking.made, position))
+    }
   }
 
   bookings.sort()
-  postponing.choose(@plant, @loads, bookings.map(((_, position)) => position))
+  postponing.choose(@plant, @loads, bookings.map(((_, _, position)) => position))
 }

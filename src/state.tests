@@ -89,7 +89,7 @@ test "a harvest is confirmed only if every load stays fresh" {
 
 test "a buyer can't get around confirming by starting early or late" {
   var before = state_with(confirmed)
-  before.harvests.put("b", harvest_of("bo", 3_000, confirmed))
+  before.harvests.put("b", harvest_of("bo", 5_000, confirmed))  // so that none of these fits
   for started in [59, 60, 120, 121] {
     draining = harvest_of("ann", 3_000, :draining(started))
     expect is_allowed(before, "ann", state => state.harvests.put("a", draining))
