@@ -1,26 +1,7 @@
 # Notes
 
 ## Open questions
-SPEC.md leaves these open. Each has the answer that the service uses today.
-
-1. **Does "all loads" mean the whole plant?** Yes. While any load is projected to be late, on any
-   line, no harvest is confirmed, not even one for next week. The manager clears that by postponing
-   harvests, adding capacity, or recording kilograms as processed or rejected. The looser reading,
-   "makes no load worse", would let buyers go on booking in the meantime.
-2. **Who sets a freshness limit, and when does it run?** The manager sets one for each line. It runs
-   from the moment that draining starts until the load's last kilogram is processed.
-3. **Can two lines take the same size?** No. Enter lines that share a size as one, with their
-   capacities added up.
-4. **Does shrimp count as processed before someone says so?** No. It's waiting until it's recorded,
-   so a plant that reports late looks further behind than it is.
-5. **Does the service postpone harvests itself?** No. It shows which ones should be postponed, and
-   the manager or the buyer does it, since someone has to tell the farmer.
-6. **May one buyer use up what all of them share?** Yes. One can take all 2,000 open harvests with
-   ponds of 1 kg, and the manager then has to cancel each. No harvest is ever deleted, so estimates
-   that fill the memory keep it full. A smaller quota for each buyer would stop both.
-7. **Should a correction leave a trace?** It leaves none. It replaces the load's figures, even with
-   0 kg, and overwrites any kilograms that were recorded since the manager read them. The ledger
-   could instead keep each correction, and refuse one that was made from old figures.
+None.
 
 ## Rules that must always hold
 1. My harvest is confirmed only if every load, mine and everyone else's, is processed within its
@@ -39,6 +20,15 @@ SPEC.md leaves these open. Each has the answer that the service uses today.
 8. A harvest that isn't a no-show is never advised for postponing for the sake of one that is.
 
 ## Other rules
+- "All loads" means the whole plant. While any load is projected to be late, on any line, no harvest
+  is confirmed, not even one for next week. The manager clears that by postponing harvests, adding
+  capacity, or recording kilograms as processed or rejected.
+- The manager sets a freshness limit for each line. It runs from the moment that draining starts
+  until the load's last kilogram is processed.
+- No two lines take the same size. Enter lines that share a size as one, with their capacities added
+  up.
+- Shrimp is waiting until it's recorded as processed or rejected, so a plant that reports late looks
+  further behind than it is.
 - Times are cut to the whole minute. A load that finishes exactly at its deadline is fresh.
 - A load's top weight is its percent of the pond's `max_kg`, rounded up. `min_kg` is only shown.
 - A line takes loads in order of arrival. Of those that arrive together, the longest on ice is
@@ -50,6 +40,8 @@ SPEC.md leaves these open. Each has the answer that the service uses today.
   makes it an ordinary booking again.
 - An offer holds nothing. Any minute that fits can be confirmed, whether or not it was offered.
 - A confirmed harvest that can't be moved to a new time keeps its old one.
+- The service postpones nothing itself. It shows which harvests should be postponed, and the manager
+  or the buyer does it, since someone has to tell the farmer.
 - When not everything fits, harvests keep their times in the order that they were last confirmed,
   with the no-shows after all the others. A no-show that fits isn't advised for postponing.
   Confirming the same time again counts, and puts the harvest behind all but the no-shows.
@@ -69,6 +61,8 @@ SPEC.md leaves these open. Each has the answer that the service uses today.
 - A truck that comes early joins the queue early, so even a light one can make another load late.
   So can one whose sizes go to another line than was planned.
 - A weight or a change of capacity is never refused for making a load late.
+- A correction leaves no trace. It replaces the load's figures, even with 0 kg, and overwrites any
+  kilograms that were recorded since the manager read them.
 - A load whose size no line takes is late until it's processed, rejected or given a line. Changing a
   line's sizes or limit applies at once to the loads that are already booked.
 - An estimate can't be edited, so cancel the harvest and enter another. Ponds' names aren't
@@ -82,6 +76,9 @@ SPEC.md leaves these open. Each has the answer that the service uses today.
 - The limit on open harvests only stops a new booking, and a buyer's report that a postponed pond is
   already draining, which the manager then has to record. An open harvest can still be moved or
   started, and a start or a correction that the manager records can take the plant past the limit.
+- A buyer has no smaller share of those limits, so one can take all 2,000 open harvests, and the
+  manager then has to cancel each. No harvest is ever deleted, so estimates that fill the memory
+  keep it full.
 - When the store is full, new estimates get 507, but a start and the manager's weights are still
   saved. A buyer who has sent 1,000 idempotency keys within a day then has to send a start
   without one.

@@ -3,7 +3,7 @@
 An HTTP service that books pond harvests by projecting the queues at a processing plant, so that no
 load waits too long on ice. Buyers enter what they expect from a pond, and are offered the times at
 which it fits. The manager enters each line's capacity and the actual weights, and sees which
-unstarted harvests should be postponed. NOTES.md has the open questions and the finer rules.
+unstarted harvests should be postponed. NOTES.md has the finer rules.
 
 ## Running it
 
