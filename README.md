@@ -119,6 +119,8 @@ request, passing on its caller, time and values, and writing the reply are only 
 - **The projection.** `is_all_fresh` is the freshness check's answer, each queue is worked out with
   each of its line's loads once, whoever asks, and the advice has only harvests that are confirmed
   and unstarted.
+- **No-shows.** If every load would be fresh without the no-shows, which are the confirmed harvests
+  that are over 60 minutes overdue, then only no-shows are chosen for postponing.
 - **Privacy** (src/privacy.stet). Asking for or acting on another buyer's harvest gets just what it
   would if there were none. A buyer's list and projection have only their own harvests and loads.
   A harvest that isn't open makes no difference to a projection, or to another harvest's offers.
@@ -129,7 +131,8 @@ buyer has at most 100,000 harvests.
 **Only tested:**
 - Each load's `finishes` and `is_fresh`, and that the advice postpones enough and no more. These are
   compared with a minute-by-minute model on generated plants.
-- That no-shows give way first, and make no difference to the advice about other harvests.
+- That no-shows make no difference to the advice about other harvests even when a load would be late
+  without them, and that the projection lists just the harvests that were chosen.
 - The handlers. The whole server is compared with a plain version on generated steps, and each route
   is called as each kind of caller.
 - Which half hours a page of offers looks at, which code a refusal has, that a list or a projection

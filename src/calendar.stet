@@ -41,6 +41,7 @@ pub fn Calendar.work_by(self, minute: Minute) -> Work {
 // What `work_by` has to return: each minute adds its own hour's capacity.
 pub spec fn Calendar.total_by(self, minute: Int) -> Int {
   decreases minute - @start
+  claim result >= 0
 
   if minute <= @start { return 0 }
   @total_by(minute - 1) + (@hours.get((minute - 1 - @start) / 60) else 0)

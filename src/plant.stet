@@ -30,7 +30,7 @@ pub spec fn lots_of(loads: [Load]) -> [Lot] { loads.map(load => load.lot()) }
 pub data Station { name: Text, line: Line, calendar: Calendar }
 
 // Its calendar has just the hours that the manager entered, from this one to the horizon.
-spec fn Station.has_entered_hours(self, now: Int) -> Bool {
+pub spec fn Station.has_entered_hours(self, now: Int) -> Bool {
   @calendar.start == now.floor_div(60) * 60
     and @calendar.start + @calendar.hours.size * 60 == plant_time.horizon(now)
     and every i, kg in @calendar.hours { kg == @line.entered_for(now.floor_div(60) + i) }
@@ -48,6 +48,10 @@ pub type Plant { pub readonly now: Minute, pub readonly stations: List<Station> 
   claim every station in @stations { station.has_entered_hours(@now) }
 
 pub spec fn Plant.lines(self) -> [Line] { @stations.map(station => station.line) }
+
+pub spec fn Plant.is_fresh_for(self, loads: [Load]) -> Bool {
+  freshness.are_fresh(@lines(), lots_of(loads), @now)
+}
 
 pub fn Plant.new(lines: [(Text, Line)], now: Minute) -> Plant {
   claim result.now == now and identical(result.lines(), lines.map(((_, line)) => line))

@@ -1,5 +1,8 @@
 // Chooses which harvests should be postponed when the plant can't keep every load fresh.
-import ./plant { Load, Plant, Station }
+part proofs/postponing
+
+import ./freshness
+import ./plant { Load, lots_of, Plant, Station }
 import ./plant_time { Minute }
 import ./queue { Job }
 
@@ -7,6 +10,13 @@ import ./queue { Job }
 // Each keeps its time if it does no harm alongside the started harvests and those kept before it.
 pub fn choose(plant: Plant, loads: [Load], movable: [Size]) -> List<Size> {
   claim every harvest in result { movable.has(harvest) }
+
+  // None is chosen that would be fresh along with all that have a stronger right.
+  claim every harvest in result {
+    any i in 0..movable.size {
+      movable[i] == harvest and not plant.is_fresh_for(loads_up_to(loads, movable, i))
+    }
+  }
 
   if plant.keeps_fresh(loads) { return [] }
 
@@ -19,10 +29,39 @@ pub fn choose(plant: Plant, loads: [Load], movable: [Size]) -> List<Size> {
     Set.of(loads.filter(load => not plant.takes(load.count_per_kg)).map(load => load.harvest))
 
   var chosen = List<Size>()
-  for harvest in movable {
+  for at, harvest in movable {
+    invariant is_kept.size == last_harvest + 1
+    invariant every other in 0..is_kept.size {
+      if is_kept[other] { is_up_to(movable, at - 1, other) }
+    }
+
+    invariant every other in chosen {
+      any i in 0..movable.size {
+        movable[i] == other and not plant.is_fresh_for(loads_up_to(loads, movable, i))
+      }
+    }
+
     is_kept[harvest] = true
     fits = not without_line.has(harvest)
       and lanes.all(lane => not lane.harvests.has(harvest) or lane.is_in_time(is_kept))
+    prove if plant.is_fresh_for(loads_up_to(loads, movable, at)) { fits } by {
+      plant.fewer_loads_are_fresh(
+        loads,
+        load => keeps(is_kept, load.harvest),
+        load => is_up_to(movable, at, load.harvest),
+      )
+      prove not without_line.has(harvest) by {
+        if loads.first_where(load => load.harvest == harvest and not plant.takes(load.count_per_kg))
+            is some(lost) {
+          prove lots_of(loads_up_to(loads, movable, at)).has(lost.lot())
+        }
+      }
+
+      prove every i, lane in lanes { queue.is_in_time(kept_jobs(lane.entries, is_kept)) } by {
+        lane_is_in_time(plant.stations[i], loads, lane.entries, is_kept, plant.now)
+      }
+    }
+
     if not fits {
       is_kept[harvest] = false
       chosen.push(harvest)
@@ -32,6 +71,15 @@ pub fn choose(plant: Plant, loads: [Load], movable: [Size]) -> List<Size> {
   chosen
 }
 
+// The loads of the started harvests, and of those in `movable` up to and including that one.
+pub spec fn loads_up_to(loads: [Load], movable: [Size], last: Int) -> [Load] {
+  loads.filter(load => is_up_to(movable, last, load.harvest))
+}
+
+pub spec fn is_up_to(movable: [Size], last: Int, harvest: Size) -> Bool {
+  not movable.has(harvest) or any i in 0..movable.size { i <= last and movable[i] == harvest }
+}
+
 // One line's queue, sorted once so that each choice of harvests takes a single pass.
 data Lane { entries: List<Entry>, harvests: Set<Size> }
 data Entry { harvest: Size, job: Job }
@@ -39,11 +87,15 @@ data Entry { harvest: Size, job: Job }
 // A started load may be late whatever is postponed. It's then due at the earliest time that it can
 // still be finished, so nothing is kept that delays it, and nothing behind it is postponed in vain.
 fn Lane.new(station: Station, loads: [Load], now: Minute, has_started: [Bool]) -> Lane {
+  claim are_for(result.entries, station, station.queue_of(loads), now)
+
   var entries = station.queue_of(loads)
     .map(load => Entry { harvest: load.harvest, job: station.job_for(load, now) })
   earliest = queue.finishes(jobs_of(entries, has_started))
   var started_so_far = 0
   for edit entry in entries {
+    invariant are_for(entries, station, station.queue_of(loads), now)
+
     if not has_started[entry.harvest] { continue }
     entry.job.due = max(entry.job.due, earliest[started_so_far])
     started_so_far += 1
@@ -55,5 +107,7 @@ fn Lane.new(station: Station, loads: [Load], now: Minute, has_started: [Bool]) -
 fn Lane.is_in_time(self, is_kept: [Bool]) -> Bool { queue.all_in_time(jobs_of(@entries, is_kept)) }
 
 fn jobs_of(entries: [Entry], is_kept: [Bool]) -> List<Job> {
+  claim result == kept_jobs(entries, is_kept)
+
   entries.filter_map(entry => if is_kept[entry.harvest] { entry.job } else { none })
 }

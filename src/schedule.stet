@@ -125,6 +125,12 @@ pub fn Schedule.starts_that_fit(self, estimate: Estimate, starts: [Minute]) -> L
   fitting
 }
 
+spec fn Schedule.is_no_show(self, position: Int) -> Bool {
+  @harvests.get(position) is some((_, harvest))
+    and harvest.stage is :confirmed(booking)
+    and @plant.now - booking.start > 60
+}
+
 // The positions of the harvests that should be postponed. No-shows give way first, and otherwise
 // whoever confirmed first keeps their time.
 pub fn Schedule.to_postpone(self) -> List<Size> {
@@ -132,13 +138,44 @@ pub fn Schedule.to_postpone(self) -> List<Size> {
     position < @harvests.size and @harvests[position].1.stage is :confirmed(_)
   }
 
+  // If the no-shows are all that's in the way, no other harvest is postponed.
+  claim if @plant.is_fresh_for(@loads.filter(load => not @is_no_show(load.harvest))) {
+    every position in result { @is_no_show(position) }
+  }
+
   var bookings = List<(Bool, Moment, Size)>()
   for position, (_, harvest) in @harvests {
+    invariant every earlier in 0..position {
+      not @is_no_show(earlier) or any (_, _, booked) in bookings { booked == earlier }
+    }
+
     if harvest.stage is :confirmed(booking) {
       bookings.push((booking.is_missed_by(@plant.now), booking.made, position))
     }
   }
 
   bookings.sort()
-  postponing.choose(@plant, @loads, bookings.map(((_, _, position)) => position))
+  movable = bookings.map(((_, _, position)) => position)
+  prove every (is_missed, _, position) in bookings { is_missed == @is_no_show(position) }
+  prove every position in 0..@harvests.size { not @is_no_show(position) or movable.has(position) }
+  prove every j in 0..movable.size {
+    every i in 0..j { not @is_no_show(movable[i]) or @is_no_show(movable[j]) }
+  }
+
+  prove every i, position in movable {
+    if not @is_no_show(position)
+        and @plant.is_fresh_for(@loads.filter(load => not @is_no_show(load.harvest))) {
+      @plant.is_fresh_for(postponing.loads_up_to(@loads, movable, i))
+    }
+  } by {
+    if not @is_no_show(position) {
+      @plant.fewer_loads_are_fresh(
+        @loads,
+        load => postponing.is_up_to(movable, i, load.harvest),
+        load => not @is_no_show(load.harvest),
+      )
+    }
+  }
+
+  postponing.choose(@plant, @loads, movable)
 }

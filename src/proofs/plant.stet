@@ -174,3 +174,52 @@ proof fn due_loads_are_due_jobs(
   calendar.total_never_falls(station.calendar, from, to)
   queue.capacity_is_never_promised_twice(jobs, first, last)
 }
+
+// The job is that load's, or differs only in being due later.
+pub spec fn Station.allows_for(self, job: Job, load: Load, now: Int) -> Bool {
+  job.ready == @ready(load.arrives, now)
+    and job.size == 60 * load.kg
+    and job.due >= @due(load.lot())
+}
+
+pub proof fn Plant.fewer_loads_are_fresh(
+  self,
+  loads: [Load],
+  is_in_few: fn(Load) -> Bool,
+  is_in_many: fn(Load) -> Bool,
+) {
+  require every load in loads { not is_in_few(load) or is_in_many(load) }
+  claim if @is_fresh_for(loads.filter(is_in_many)) { @is_fresh_for(loads.filter(is_in_few)) }
+
+  prove every line: Line, from: Int, last: Lot {
+    freshness.kg_ahead(line, lots_of(loads.filter(is_in_few)), from, last)
+      <= freshness.kg_ahead(line, lots_of(loads.filter(is_in_many)), from, last)
+  }
+}
+
+pub proof fn part_of_queue_is_in_time(
+  station: Station,
+  loads: [Load],
+  in_order: [Load],
+  is_kept: fn(Load) -> Bool,
+  jobs: [Job],
+  now: Minute,
+) {
+  require Int.min_value() <= now <= Int.max_value()
+  require station.has_entered_hours(now) and in_order == station.queue_of(loads)
+  require freshness.line_keeps_up(station.line, lots_of(loads.filter(is_kept)), now)
+
+  spec kept = in_order.filter(is_kept)
+
+  require jobs.size == kept.size
+    and every i, load in kept { station.allows_for(jobs[i], load, now) }
+
+  claim queue.is_in_time(jobs)
+
+  same_for_the_queue(station.line, loads.filter(is_kept), kept, now)
+  exact = range_list(0, jobs.size).map(i => Job { ..jobs[i], due: station.due(kept[i].lot()) })
+  queue_decides(station, lots_of(kept), exact, now)
+  prove every count in 0..=jobs.size {
+    queue.finish_of(jobs, count) == queue.finish_of(exact, count)
+  }
+}
