@@ -30,36 +30,15 @@ pub fn choose(plant: Plant, loads: [Load], movable: [Size]) -> List<Size> {
 
   var chosen = List<Size>()
   for at, harvest in movable {
-    invariant is_kept.size == last_harvest + 1
     invariant every other in 0..is_kept.size {
       if is_kept[other] { is_up_to(movable, at - 1, other) }
-    }
-
-    invariant every other in chosen {
-      any i in 0..movable.size {
-        movable[i] == other and not plant.is_fresh_for(loads_up_to(loads, movable, i))
-      }
     }
 
     is_kept[harvest] = true
     fits = not without_line.has(harvest)
       and lanes.all(lane => not lane.harvests.has(harvest) or lane.is_in_time(is_kept))
-    prove if plant.is_fresh_for(loads_up_to(loads, movable, at)) { fits } by {
-      plant.fewer_loads_are_fresh(
-        loads,
-        load => keeps(is_kept, load.harvest),
-        load => is_up_to(movable, at, load.harvest),
-      )
-      prove not without_line.has(harvest) by {
-        if loads.first_where(load => load.harvest == harvest and not plant.takes(load.count_per_kg))
-            is some(lost) {
-          prove lots_of(loads_up_to(loads, movable, at)).has(lost.lot())
-        }
-      }
-
-      prove every i, lane in lanes { queue.is_in_time(kept_jobs(lane.entries, is_kept)) } by {
-        lane_is_in_time(plant.stations[i], loads, lane.entries, is_kept, plant.now)
-      }
+    proof if plant.is_fresh_for(loads_up_to(loads, movable, at)) {
+      kept_loads_fit(plant, loads, movable, at, lanes, is_kept)
     }
 
     if not fits {
@@ -94,8 +73,6 @@ fn Lane.new(station: Station, loads: [Load], now: Minute, has_started: [Bool]) -
   earliest = queue.finishes(jobs_of(entries, has_started))
   var started_so_far = 0
   for edit entry in entries {
-    invariant are_for(entries, station, station.queue_of(loads), now)
-
     if not has_started[entry.harvest] { continue }
     entry.job.due = max(entry.job.due, earliest[started_so_far])
     started_so_far += 1

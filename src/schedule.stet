@@ -131,6 +131,10 @@ spec fn Schedule.is_no_show(self, position: Int) -> Bool {
     and @plant.now - booking.start > 60
 }
 
+spec fn Schedule.is_fresh_without_no_shows(self) -> Bool {
+  @plant.is_fresh_for(@loads.filter(load => not @is_no_show(load.harvest)))
+}
+
 // The positions of the harvests that should be postponed. No-shows give way first, and otherwise
 // whoever confirmed first keeps their time.
 pub fn Schedule.to_postpone(self) -> List<Size> {
@@ -139,7 +143,7 @@ pub fn Schedule.to_postpone(self) -> List<Size> {
   }
 
   // If the no-shows are all that's in the way, no other harvest is postponed.
-  claim if @plant.is_fresh_for(@loads.filter(load => not @is_no_show(load.harvest))) {
+  claim if @is_fresh_without_no_shows() {
     every position in result { @is_no_show(position) }
   }
 
@@ -157,25 +161,6 @@ pub fn Schedule.to_postpone(self) -> List<Size> {
   bookings.sort()
   movable = bookings.map(((_, _, position)) => position)
   prove every (is_missed, _, position) in bookings { is_missed == @is_no_show(position) }
-  prove every position in 0..@harvests.size { not @is_no_show(position) or movable.has(position) }
-  prove every j in 0..movable.size {
-    every i in 0..j { not @is_no_show(movable[i]) or @is_no_show(movable[j]) }
-  }
-
-  prove every i, position in movable {
-    if not @is_no_show(position)
-        and @plant.is_fresh_for(@loads.filter(load => not @is_no_show(load.harvest))) {
-      @plant.is_fresh_for(postponing.loads_up_to(@loads, movable, i))
-    }
-  } by {
-    if not @is_no_show(position) {
-      @plant.fewer_loads_are_fresh(
-        @loads,
-        load => postponing.is_up_to(movable, i, load.harvest),
-        load => not @is_no_show(load.harvest),
-      )
-    }
-  }
-
+  proof if @is_fresh_without_no_shows() { no_shows_come_last(self, movable) }
   postponing.choose(@plant, @loads, movable)
 }

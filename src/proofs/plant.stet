@@ -182,6 +182,7 @@ pub spec fn Station.allows_for(self, job: Job, load: Load, now: Int) -> Bool {
     and job.due >= @due(load.lot())
 }
 
+// Leaving loads out never makes another late.
 pub proof fn Plant.fewer_loads_are_fresh(
   self,
   loads: [Load],
@@ -197,6 +198,8 @@ pub proof fn Plant.fewer_loads_are_fresh(
   }
 }
 
+// If some of the loads would be fresh by themselves, their jobs are in time in the whole queue's
+// order.
 pub proof fn part_of_queue_is_in_time(
   station: Station,
   loads: [Load],

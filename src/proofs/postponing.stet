@@ -45,7 +45,7 @@ proof fn lane_is_in_time(
   require are_for(entries, station, station.queue_of(loads), now)
   require freshness.line_keeps_up(
     station.line,
-    plant.lots_of(loads.filter(load => keeps(is_kept, load.harvest))),
+    lots_of(loads.filter(load => keeps(is_kept, load.harvest))),
     now,
   )
   claim queue.is_in_time(kept_jobs(entries, is_kept))
@@ -59,5 +59,43 @@ proof fn lane_is_in_time(
     load => keeps(is_kept, load.harvest),
     kept_jobs(entries, is_kept),
     now,
+  )
+}
+
+// What's kept so far is a part of loads that are fresh, so it passes both of `choose`'s tests.
+proof fn kept_loads_fit(
+  plant: Plant,
+  loads: [Load],
+  movable: [Size],
+  last: Int,
+  lanes: [Lane],
+  is_kept: [Bool],
+) {
+  require plant.is_fresh_for(loads_up_to(loads, movable, last))
+  require every load in loads {
+    not keeps(is_kept, load.harvest) or is_up_to(movable, last, load.harvest)
+  }
+
+  require lanes.size == plant.stations.size
+  require every i, station in plant.stations {
+    are_for(lanes[i].entries, station, station.queue_of(loads), plant.now)
+  }
+
+  claim every load in loads {
+    not keeps(is_kept, load.harvest) or plant.takes(load.count_per_kg)
+  } by {
+    if keeps(is_kept, load.harvest) {
+      prove lots_of(loads_up_to(loads, movable, last)).has(load.lot())
+    }
+  }
+
+  claim every i, lane in lanes { queue.is_in_time(kept_jobs(lane.entries, is_kept)) } by {
+    lane_is_in_time(plant.stations[i], loads, lane.entries, is_kept, plant.now)
+  }
+
+  plant.fewer_loads_are_fresh(
+    loads,
+    load => keeps(is_kept, load.harvest),
+    load => is_up_to(movable, last, load.harvest),
   )
 }

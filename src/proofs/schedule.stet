@@ -1,4 +1,4 @@
-// Why the loads that are gathered are those of the stored harvests.
+// Why the loads that are gathered are those of the stored harvests, and why no-shows give way.
 part of schedule
 
 proof fn closed_harvests_have_no_lots(harvests: [(Text, Harvest)], now: Int) {
@@ -41,5 +41,32 @@ proof fn one_is_set_apart(harvests: [(Text, Harvest)], id: Str, harvest: Harvest
 
   if not harvests.is_empty() {
     one_is_set_apart(harvests[..harvests.size - 1], id, harvest, now)
+  }
+}
+
+// Each other harvest is judged before any no-show is, so it's judged among loads that are fresh.
+proof fn no_shows_come_last(planned: Schedule, movable: [Size]) {
+  require planned.is_fresh_without_no_shows()
+  require every position in 0..planned.harvests.size {
+    not planned.is_no_show(position) or movable.has(position)
+  }
+
+  require every j in 0..movable.size {
+    every i in 0..j {
+      not planned.is_no_show(movable[i]) or planned.is_no_show(movable[j])
+    }
+  }
+
+  claim every i, position in movable {
+    planned.is_no_show(position)
+      or planned.plant.is_fresh_for(postponing.loads_up_to(planned.loads, movable, i))
+  } by {
+    if not planned.is_no_show(position) {
+      planned.plant.fewer_loads_are_fresh(
+        planned.loads,
+        load => postponing.is_up_to(movable, i, load.harvest),
+        load => not planned.is_no_show(load.harvest),
+      )
+    }
   }
 }
