@@ -37,6 +37,8 @@ proof fn lighter_harvest_delays_nothing(
   schedule.set_apart(before, id, planned, now)
   schedule.set_apart(after, id, actual, now)
   freshness.order_is_ignored(lines, schedule.lots_in(before.harvests.entries(), now), was, now)
+
+  // The order doesn't matter afterward either.
   freshness.order_is_ignored(lines, schedule.lots_in(after.harvests.entries(), now), is_now, now)
   prove every line: Line {
     if is_no_heavier(actual, planned, line, now) {

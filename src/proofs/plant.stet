@@ -62,10 +62,14 @@ proof fn lots_ahead_are_done(
     lots_ahead_are_done(station, lots, jobs, now, from, at, count - 1)
     last = lots[count - 1]
     if from <= last.arrives {
+      // The last lot is ready no sooner than `from`.
       calendar.total_never_falls(station.calendar, max(from, now), max(last.arrives, now))
     }
 
+    // It's done by its own deadline.
     prove queue.finish_of(jobs, count) <= station.due(last)
+
+    // If it's behind the lot in question, it only counts by tying with it, deadline and all.
     prove if at < count - 1 { lots[at].is_ahead_of(last) }
   }
 }
@@ -129,7 +133,6 @@ proof fn queue_decides(station: Station, lots: [Lot], jobs: [Job], now: Int) {
 
       // They include every lot that delays this one, and the lot itself.
       prove kg >= freshness.kg_ahead(line, lots[..at + 1], from, lots[at])
-      prove kg > 0
 
       // Those kilograms fit from the time that the line last began, so this job is done in time.
       fits_by_the_calendar(station, lots[at], from, now, 60 * kg)
