@@ -4,7 +4,7 @@ import exec
 import json
 import tasks
 import web
-import ./support/built { check, log_in, propose, request_for, send, start }
+import ./support/built { check, log_in, login_form, propose, request_for, send, start }
 
 const harvest_count = 2_000
 
@@ -13,6 +13,16 @@ fn get(api: web.Client, path: Url) -> json.Doc {
   began = Clock.monotonic()
   reply = api.request(path, web.Request { max_body: 64 << 20 })
   Console.print("GET {Str(path)}: {reply.body.size} bytes in {Clock.monotonic() - began}")
+  json.parse(reply.body)
+}
+
+// Returns the reply's body, whatever its status.
+fn start_draining(api: web.Client, id: Str, already_draining: Bool) -> json.Doc {
+  began = Clock.monotonic()
+  form = json.object().put("already_draining", already_draining).finish()
+  :response(reply) =
+    api.send("/harvests/{id}/start", request_for("POST", form)) else panic("there was no reply")
+  Console.print("a start got {reply.status} in {Clock.monotonic() - began}")
   json.parse(reply.body)
 }
 
@@ -39,6 +49,12 @@ fn main() {
   api = log_in("manager")
   set_line(api, 0, 1_000)
 
+  _ = send(api, "POST", "/buyers", login_form("ann"))
+  ann = log_in("ann")
+  put_off = propose(ann)
+  _ = send(ann, "POST", "/harvests/{put_off}/confirm", booking(0))
+  _ = send(ann, "POST", "/harvests/{put_off}/postpone", "")
+
   began = Clock.monotonic()
   var booked = ""
   for number in 0..harvest_count {
@@ -47,7 +63,7 @@ fn main() {
       for other in 1..32 { set_line(api, other, 1_000) }
     }
 
-    booked = propose(api)
+    booked = propose(ann)
     _ = send(api, "POST", "/harvests/{booked}/confirm", booking(number))
   }
 
@@ -78,6 +94,11 @@ fn main() {
   postponed = get(api, "/projection").at("should_postpone").items().count()
   check(150 <= postponed <= 300, "the wrong number of harvests should be postponed")
 
+  // However full and far behind the plant is, a confirmed pond that's draining gets into the plan.
+  check(start_draining(ann, put_off, true).at("error").text() == "too_many", "the limit was passed")
+  check(start_draining(ann, booked, false).at("error").text() == "plant_behind", "a start had room")
+  check(start_draining(ann, booked, true).at("forced_start").bool(), "a start wasn't forced")
+
   _ = send(api, "POST", "/harvests/{extra}/start", "\{}")
   _ = send(api, "POST", "/harvests/{extra}/arrival", `{"loads":[{"count_per_kg":1,"kg":1000000}]}`)
 
@@ -85,5 +106,6 @@ fn main() {
   _ = exec.stop(server, :kill, 0s)
   server = start()
   check(get(api, "/ledger").at("waiting_kg").int() == 1_000_000, "the weight was lost")
+  check(get(api, "/harvests/{booked}").at("forced_start").bool(), "a forced start was lost")
   check(exec.stop(server, :term, 10s) is :exited(0), "the server didn't stop cleanly")
 }

@@ -52,6 +52,8 @@ fn main() {
   (ann, bo) = (log_in("ann"), log_in("bo"))
   var booked = List<Text>()
   for _ in 0..5 { booked.push(book(ann)) }
+  put_off = book(ann)
+  _ = send(manager, "POST", "/harvests/{put_off}/postpone", "")
 
   _ = tasks.map_index(16, _ => fill(bo))
   for id in booked {
@@ -71,6 +73,11 @@ fn main() {
       `{"kg":900}`,
     )
   }
+
+  // This start also adds to the open harvests.
+  fill(bo)
+  told = status_of(with_key(ann, "tell"), "/harvests/{put_off}/start", `{"already_draining":true}`)
+  check(told == 200, "a postponed pond that's being drained couldn't be reported")
 
   processed_kg = json.parse(manager.get("/ledger").body).at("processed_kg").int()
   check(processed_kg == 900 * booked.size, "a weight was lost")
