@@ -74,16 +74,18 @@ sluice is opened. If it's open already, say so with `already_draining`. The harv
 | `GET /ledger` | All the kilograms received, processed, waiting and rejected |
 | `POST /buyers`, `GET /buyers`, `DELETE /buyers/:id`, `PUT /buyers/:id/password` `{password}` | Adds, lists, disables and resets buyers |
 
-A refusal looks like `{"error": "too_long_on_ice", "message": "…"}`. A booking can also get 409 with
-`plant_behind`, `no_line`, `wrong_status` or `too_many`, and those four are also the `obstacle`s to
-an offer. Send an `idempotency-key` header to make a retry safe, above all when you record kilograms.
+A refusal looks like `{"error": "too_long_on_ice", "message": "…"}`. A booking or a buyer's start can
+also get 409 with `plant_behind`, `no_line`, `wrong_status` or `too_many`, and those four are also
+the `obstacle`s to an offer. Send an `idempotency-key` header to make a retry safe, above all when
+you record kilograms.
 
 ## What's proved, and what's tested
 **Proved,** taking the server library's word for how it stores and finds rows, and for who is signed
 in. These hold for every route, including any that's added later:
 - No harvest is confirmed, or started by its buyer with another estimate, unless every load is then
   fresh. Nor does its buyer start it early, over 60 minutes late or while it's postponed, unless
-  every load is then fresh or it shows `forced_start`. The check also runs on every such change.
+  every load is then fresh or it's stored with `forced_start`. That's also checked on every such
+  change.
 - Once a harvest is recorded as draining, it's never postponed, moved or canceled, and its
   `forced_start` never changes.
 - Kilograms received equal those processed, waiting and rejected, in each load and in the ledger. A
@@ -104,7 +106,8 @@ request, passing on its caller, time and values, and writing the reply are only 
   manager reports it of a harvest that hasn't started, or its buyer of one that's confirmed, unless
   the buyer's is early or over 60 minutes late, and a load would be late. With `already_draining`,
   the buyer's is recorded then too, and so is theirs of a postponed harvest within the limit on open
-  harvests. Just those two get `forced_start`.
+  harvests. A start is stored with `forced_start` exactly when it would have been refused without
+  `already_draining`.
 - **Postponing and canceling.** Its buyer or the manager can postpone any harvest that's confirmed,
   and cancel any that hasn't started. These and a booking change only that harvest's stage, and a
   start only that and its `forced_start`.
