@@ -783,14 +783,14 @@ test "at the limit on open harvests, a postponed pond is left for the manager to
 }
 
 test "when a report of draining and a postponement race, the pond ends up draining" with scenarios {
-  with_rivals((Rivals { manager, ann, a, .. }) => {
-    wait_until(monday("08:00"))
+  with_plant((Team { manager, ann, .. }) => {
+    a = book(ann, 5_000, march(1, "16:00"))
     outcomes = simulate(only: [], () => tasks.map_index(2, i => {
       if i == 0 { outcome(tell_of_start(ann, a)) } else { act(manager, a, "postpone") }
     }))
 
     expect outcomes == ["draining", "wrong_status"] or outcomes == ["draining", "postponed"]
-    expect_draining(ann.get(a), monday("08:00"), is_forced: outcomes.has("postponed"))
+    expect_draining(ann.get(a), march(1, "16:00"), is_forced: outcomes.has("postponed"))
   })
 }
 
