@@ -1,23 +1,28 @@
 # Notes
 
 ## Open questions
-None.
+- A correction adds a forgotten load after a new forecast, with no truck in between. Does it come
+  off that forecast? Here it doesn't. It has the `arrived` of the load before it, so it counts as
+  weighed before the forecast too, and the plan loses nothing that's still at the pond.
 
 ## Rules that must always hold
 1. My harvest is confirmed only if every load, mine and everyone else's, is processed within its
-   freshness limit at the top of its weight range.
-2. A truck that comes on time, and brings no line more than was planned for it, never makes another
-   load late.
+   freshness limit at the top of its weight range. For a pond that's draining, what has been weighed
+   and what's to come take the place of that.
+2. A truck that isn't before `due`, and brings no line more than was to come for it, never makes
+   another load late.
 3. When I report that my confirmed pond is already draining, that's recorded however full the plant
    is. Once a pond is recorded as being drained, nobody postpones, moves or cancels the harvest, or
    advises that.
-4. Kilograms received always equal those processed, waiting and rejected. A load that has been
-   weighed can be corrected, but is never dropped.
+4. From the first truck on, kilograms received equal those processed, waiting and rejected. What's
+   to come is never among them. A load that has been weighed can be corrected, but is never dropped.
 5. No other buyer sees or changes my harvests.
-6. Only the manager sets capacity and records weights.
+6. Only the manager sets capacity and records weights and forecasts.
 7. A buyer's start before the booked time, or more than 60 minutes after it, is recorded only if
    every load stays fresh, or else it shows `forced_start`.
 8. A harvest that isn't a no-show is never advised for postponing for the sake of one that is.
+9. Until the manager closes a harvest, every kilogram of its forecast that hasn't been weighed stays
+   in the plan, on its own line, and none is counted twice.
 
 ## Other rules
 - "All loads" means the whole plant. While any load is projected to be late, on any line, no harvest
@@ -32,9 +37,9 @@ None.
 - Times are cut to the whole minute. A load that finishes exactly at its deadline is fresh.
 - A load's top weight is its percent of the pond's `max_kg`, rounded up. `min_kg` is only shown.
 - A line takes loads in order of arrival. Of those that arrive together, the longest on ice is
-  first.
-- A confirmed harvest that's overdue is projected as starting now, and an overdue truck as arriving
-  now. Neither expires by itself.
+  first. Within a harvest, what's to come is behind the weighed loads of the same minute.
+- A confirmed harvest that's overdue is projected as starting now. What's to come arrives at `due`,
+  or now if that's past, though `due` is shown unchanged. Neither expires by itself.
 - A *no-show* is a confirmed harvest whose booked time is more than 60 minutes past. It stays
   confirmed and keeps its room, since its pond may be draining unreported. Confirming a new time
   makes it an ordinary booking again.
@@ -56,11 +61,23 @@ None.
   never changes afterward. It's false for a start that the manager records, and for one that was
   stored before the field existed.
 - A start can be recorded up to a week afterward, and can't be changed. A weigh-in needs one first.
-- A harvest is weighed in once, and that replaces its whole estimate. A weigh-in with no loads
-  closes one that brought nothing. It has at most 10 loads, of up to 1,000,000 kg each.
+- A weigh-in with `more_to_come` needs a load, and leaves the harvest draining, even if nothing is
+  left to come. Any other closes the harvest, even with no loads, and nothing more is expected.
+- A weigh-in or a forecast has at most 10 loads, of up to 1,000,000 kg each. A harvest has at most
+  50, corrections included. Past that, a weigh-in gets `too_many`, and a correction 404.
+- A load queues from its own `arrived`, and is on ice from the start of draining. One that a
+  correction adds has the `arrived` of the load before it, or else the harvest's, which is when it
+  was closed. A load that was stored before loads had their own shows its harvest's.
+- Until its first weigh-in, a harvest shows no `loads`, and a correction can't add one.
+- A draining harvest's *forecast* begins as its estimate's top weights, and its `due` as the start
+  plus the travel time. The manager can replace either, with a `due` from now to a week ahead.
+- What's *to come* is the forecast, less what has been received since it was made. Load by load,
+  kilograms come off their own size first, and then off the same line's other sizes, in the
+  forecast's order. A size that no line takes comes off only itself, and nothing goes below 0. That
+  follows corrections, and changes to a line's sizes, at once.
 - A truck that comes early joins the queue early, so even a light one can make another load late.
   So can one whose sizes go to another line than was planned.
-- A weight or a change of capacity is never refused for making a load late.
+- A weight, a forecast or a change of capacity is never refused for making a load late.
 - A correction leaves no trace. It replaces the load's figures, even with 0 kg, and overwrites any
   kilograms that were recorded since the manager read them.
 - A load whose size no line takes is late until it's processed, rejected or given a line. Changing a
@@ -79,6 +96,6 @@ None.
 - A buyer has no smaller share of those limits, so one can take all 2,000 open harvests, and the
   manager then has to cancel each. No harvest is ever deleted, so estimates that fill the memory
   keep it full.
-- When the store is full, new estimates get 507, but a start and the manager's weights are still
-  saved. A buyer who has sent 1,000 idempotency keys within a day then has to send a start
+- When the store is full, new estimates get 507, but a start and the manager's weights and forecasts
+  are still saved. A buyer who has sent 1,000 idempotency keys within a day then has to send a start
   without one.
