@@ -25,6 +25,7 @@ pub fn weigh_in(edit state: State, id: Str, weights: [Weight], now: Minute) -> H
       and result.weighed().size == weights.size
       and every i, load in result.weighed() {
         load.count_per_kg == weights[i].count_per_kg
+          and load.arrived == now
           and load.tally.received_kg == weights[i].kg
           and load.tally.waiting_kg == weights[i].kg
       }
@@ -51,7 +52,11 @@ pub fn weigh_in(edit state: State, id: Str, weights: [Weight], now: Minute) -> H
   var harvest = error.found(state.harvests.get(id))
   :draining(started) = harvest.stage else fail harvest.wrong_status()
   loads = weights.map(weight => {
-    WeighedLoad { count_per_kg: weight.count_per_kg, tally: Tally.all_waiting(weight.kg) }
+    WeighedLoad {
+      count_per_kg: weight.count_per_kg,
+      arrived: now,
+      tally: Tally.all_waiting(weight.kg),
+    }
   })
 
   harvest.stage = :arrived(Arrival { started, at: now, loads })
@@ -84,6 +89,7 @@ pub fn settle(edit state: State, id: Str, number: Size, kg: PositiveKg, fate: Fa
   claim if succeeds and was is some(before) {
     load_in(state, id, number) is some(after)
       and after.count_per_kg == before.count_per_kg
+      and after.arrived == before.arrived
       and after.tally.received_kg == before.tally.received_kg
       and after.tally.processed_kg
         == before.tally.processed_kg + if fate == :processed { kg } else { 0 }
@@ -91,7 +97,7 @@ pub fn settle(edit state: State, id: Str, number: Size, kg: PositiveKg, fate: Fa
         == before.tally.rejected_kg + if fate == :rejected { kg } else { 0 }
   }
 
-  edit_loads(edit state, id, loads => {
+  edit_loads(edit state, id, (loads, _) => {
     if number >= loads.size { fail error.not_found() }
     if not loads[number].tally.settle(kg, fate) {
       fail error.conflict("Only {loads[number].tally.waiting_kg} kg are waiting.", code: "too_much")
@@ -99,18 +105,35 @@ pub fn settle(edit state: State, id: Str, number: Size, kg: PositiveKg, fate: Fa
   })
 }
 
-// Mends a mistyped load. The number after the last adds one that was left out.
-pub fn correct(edit state: State, id: Str, number: Size, load: WeighedLoad) -> Harvest {
+// Mends a mistyped load. The number after the last adds one that was left out, which came with the
+// load before it.
+pub fn correct(
+  edit state: State,
+  id: Str,
+  number: Size,
+  count_per_kg: CountPerKg,
+  tally: Tally,
+) -> Harvest {
   claim succeeds
     == ((old state.harvests).row(id)?.stage is some(:arrived(was))
       and number <= was.loads.size
       and number < 10)
   claim if succeeds {
-    changed_one_load(old state, state, id, number, result) and load_in(state, id, number) == load
+    changed_one_load(old state, state, id, number, result)
+      and load_in(state, id, number) is some(load)
+      and load.count_per_kg == count_per_kg
+      and load.tally == tally
+      and match (load_in(old state, id, number), load_in(old state, id, number - 1)) {
+        (some(mended), _) => load.arrived == mended.arrived
+        (none, some(previous)) => load.arrived == previous.arrived
+        (none, none) => result.stage is :arrived(arrival) and load.arrived == arrival.at
+      }
   }
 
-  edit_loads(edit state, id, loads => {
+  edit_loads(edit state, id, (loads, closed) => {
     if number > loads.size or number >= max_sizes { fail error.not_found() }
+    arrived = loads.get(number)?.arrived else loads.last()?.arrived else closed
+    load = WeighedLoad { count_per_kg, arrived, tally }
     if number == loads.size { loads.push(load) } else { loads[number] = load }
   })
 }
@@ -118,12 +141,12 @@ pub fn correct(edit state: State, id: Str, number: Size, load: WeighedLoad) -> H
 fn edit_loads(
   edit state: State,
   id: Str,
-  change: fn(edit List<WeighedLoad>) fails error.Error,
+  change: fn(edit List<WeighedLoad>, Minute) fails error.Error,
 ) -> Harvest {
   var harvest = error.found(state.harvests.get(id))
   :arrived(arrival) = harvest.stage else fail harvest.wrong_status()
   var loads = copy arrival.loads
-  change(edit loads)
+  change(edit loads, arrival.at)
   harvest.stage = :arrived(Arrival { ..arrival, loads })
   state.harvests.put(id, harvest)
   harvest

@@ -5,7 +5,6 @@ import server/http { Request, Response, Staff }
 import server/verbs { Verbs }
 import ./dock { Weight }
 import ./estimate { max_sizes, PositiveKg }
-import ./harvest { WeighedLoad }
 import ./harvest_view { HarvestView }
 import ./line { CountPerKg }
 import ./plant { Kg }
@@ -83,9 +82,9 @@ fn correct_load(
 ) -> Response {
   tally = Tally.of(form.received_kg, form.processed_kg, form.rejected_kg)
     else fail error.bad_request("processed_kg and rejected_kg add up to more than received_kg")
-  load = WeighedLoad { count_per_kg: form.count_per_kg, tally }
   database.write(request, manager, (state, _) => {
-    http.json_of(200, HarvestView(id, dock.correct(edit state, id, number, load)))
+    harvest = dock.correct(edit state, id, number, form.count_per_kg, tally)
+    http.json_of(200, HarvestView(id, harvest))
   })
 }
 

@@ -1,6 +1,7 @@
 // One harvest of one pond, and the stages that it goes through.
 import error
 import json { Json }
+import server/store
 import ./estimate { Estimate }
 import ./freshness { Lot }
 import ./line { CountPerKg }
@@ -20,10 +21,26 @@ pub fn Booking.covers(self, started: Minute) -> Bool {
   @start <= started and not @is_missed_by(started)
 }
 
-pub data WeighedLoad { count_per_kg: CountPerKg, tally: Tally }
+pub data WeighedLoad { count_per_kg: CountPerKg, arrived: Minute, tally: Tally }
 
 // These loads replace the estimate's, even if their sizes differ from it.
 pub data Arrival { started: Minute, at: Minute, loads: List<WeighedLoad> }
+
+pub Arrival is store.Row {
+  version = 2
+  fn upgrade(take old: ArrivalV1) -> Arrival {
+    loads = old.loads.map(load => {
+      WeighedLoad { count_per_kg: load.count_per_kg, arrived: old.at, tally: load.tally }
+    })
+
+    Arrival { started: old.started, at: old.at, loads }
+  }
+}
+
+// These were stored when all of a harvest's loads came at once.
+data ArrivalV1 { started: Minute, at: Minute, loads: List<WeighedLoadV1> }
+data WeighedLoadV1 { count_per_kg: CountPerKg, tally: Tally }
+pub ArrivalV1 is store.Row
 
 pub type Stage =
   | proposed
@@ -92,7 +109,12 @@ pub spec fn Harvest.lots(self, now: Int) -> [Lot] {
 
 spec fn Arrival.lots(self, loads: [WeighedLoad]) -> [Lot] {
   loads.filter(load => load.tally.waiting_kg > 0).map(load => {
-    Lot { count_per_kg: load.count_per_kg, kg: load.tally.waiting_kg, iced: @started, arrives: @at }
+    Lot {
+      count_per_kg: load.count_per_kg,
+      kg: load.tally.waiting_kg,
+      iced: @started,
+      arrives: load.arrived,
+    }
   })
 }
 
@@ -129,7 +151,7 @@ fn Arrival.waiting_loads(self, harvest: Size) -> List<Load> {
       count_per_kg: load.count_per_kg,
       kg,
       iced: @started,
-      arrives: @at,
+      arrives: load.arrived,
     })
   }
 

@@ -6,7 +6,12 @@ import ./harvest { Harvest, Status }
 import ./plant_time
 import ./tally { Tally }
 
-pub data LoadView is Json { number: Int, count_per_kg: Int, tally: format.Flat<Tally> }
+pub data LoadView is Json {
+  number: Int,
+  count_per_kg: Int,
+  arrived: Text,
+  tally: format.Flat<Tally>,
+}
 
 pub data HarvestView is Json {
   id: Text,
@@ -42,7 +47,12 @@ pub fn HarvestView.new(id: Str, harvest: Harvest) -> HarvestView {
     view.arrived = plant_time.format(arrival.at)
     view.loads = List.filled_by(arrival.loads.size, number => {
       load = arrival.loads[number]
-      LoadView { number, count_per_kg: load.count_per_kg, tally: format.Flat(load.tally) }
+      LoadView {
+        number,
+        count_per_kg: load.count_per_kg,
+        arrived: plant_time.format(load.arrived),
+        tally: format.Flat(load.tally),
+      }
     })
   }
 

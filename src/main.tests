@@ -486,6 +486,23 @@ test "a mistyped or forgotten load can be put right" with scenarios {
   })
 }
 
+test "a load that's corrected or added later arrived with its harvest" with scenarios {
+  with_plant(team => {
+    manager = team.manager
+    (weighed, empty) = (deliver(team, 9_000), propose(team.bo, 1_000))
+    _ = act(manager, empty, "start")
+    wait(10m)
+    expect manager.post("{empty}/arrival", `{"loads":[]}`).text_at("arrived") == march(1, "16:10")
+    wait(10m)
+    for (harvest, arrived) in [(weighed, march(1, "16:00")), (empty, march(1, "16:10"))] {
+      for number in 0..2 {
+        reply = manager.put("{harvest}/loads/{number}", correction)
+        expect reply.text_at("loads.{number}.arrived") == arrived
+      }
+    }
+  })
+}
+
 test "a light load, and work that's done, leave room for others" with scenarios {
   with_plant((Team { manager, ann, bo }) => {
     harvest = book(ann, 5_000, march(1, "16:00"))

@@ -139,6 +139,7 @@ pub State is saved_state.Stored {
       changed?.stage is some(:arrived(arrival))
         and arrival.at == first.at
         and arrival.loads.size >= first.loads.size
+        and every i, load in first.loads { arrival.loads[i].arrived == load.arrived }
     })
 
     kept_weighed_loads_stay =

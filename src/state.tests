@@ -151,19 +151,19 @@ test "only the manager records weights, and a harvest that has arrived stays so"
   }
 }
 
-fn arrived_with(load_count: Size, at: Int) -> Stage {
-  load = WeighedLoad { count_per_kg: 30, tally: Tally.all_waiting(100) }
+fn arrived_with(load_count: Size, at: Int, arrived: Int = 60) -> Stage {
+  load = WeighedLoad { count_per_kg: 30, arrived, tally: Tally.all_waiting(100) }
   :arrived(Arrival { started: 0, at, loads: List.filled(load_count, load) })
 }
 
 test "a weighed load is never dropped, and keeps its arrival" {
-  (load_count, at) = (each(1..=3), each(60, 61))
-  changed = harvest_of("ann", 3_000, arrived_with(load_count, at))
+  (load_count, at, arrived) = (each(1..=3), each(60, 61), each(60, 61))
+  changed = harvest_of("ann", 3_000, arrived_with(load_count, at, arrived))
   expect is_allowed(
     state_with(arrived_with(2, 60)),
     "manager",
     state => state.harvests.put("a", changed),
-  ) == (load_count >= 2 and at == 60)
+  ) == (load_count >= 2 and at == 60 and arrived == 60)
 }
 
 test "a buyer has at most 100,000 harvests" {
