@@ -3,8 +3,8 @@
 part proofs/dock
 
 import error
-import json { Json }
 import ./estimate { max_sizes, PositiveKg }
+import ./forecast { Weight }
 import ./freshness { Lot }
 import ./harvest { Arrival, Harvest, WeighedLoad }
 import ./line { CountPerKg, Line }
@@ -12,8 +12,6 @@ import ./plant_time { Minute }
 import ./schedule
 import ./state { State }
 import ./tally { Fate, Tally }
-
-pub data Weight is Json { count_per_kg: CountPerKg, kg: PositiveKg }
 
 // The weights replace the whole estimate. With none, this closes a harvest that brought nothing.
 pub fn weigh_in(edit state: State, id: Str, weights: [Weight], now: Minute) -> Harvest {

@@ -3,8 +3,9 @@ import error
 import json { Json }
 import server/http { Request, Response, Staff }
 import server/verbs { Verbs }
-import ./dock { Weight }
+import ./dock
 import ./estimate { max_sizes, PositiveKg }
+import ./forecast { Weight }
 import ./harvest_view { HarvestView }
 import ./line { CountPerKg }
 import ./plant { Kg }

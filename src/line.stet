@@ -4,6 +4,14 @@ import ./plant_time { Hour }
 // The trade's measure of size: how many shrimp make a kilogram. A lower count is a larger shrimp.
 pub type CountPerKg = Int where 1 <= it <= 1_000
 
+pub data SizeRange { min_count: CountPerKg, max_count: CountPerKg }
+
+pub fn SizeRange.only(count: CountPerKg) -> SizeRange {
+  SizeRange { min_count: count, max_count: count }
+}
+
+pub fn SizeRange.has(self, count: CountPerKg) -> Bool { @min_count <= count <= @max_count }
+
 pub type KgPerHour = Int where 0 <= it <= 1_000_000
 
 pub const longest_ice_minutes = 7 * 24 * 60
