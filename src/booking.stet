@@ -3,6 +3,7 @@
 import error
 import json { Json }
 import ./access { Viewer }
+import ./draining { Draining }
 import ./estimate { Estimate }
 import ./harvest { Booking, Harvest, Stage }
 import ./line { longest_ice_minutes }
@@ -204,11 +205,11 @@ pub fn start_draining(
   claim if already_draining
       and stage_for(old state, viewer, id) is some(:confirmed(_))
       and now - 7 * 24 * 60 <= started <= now {
-    succeeds and stage_for(state, viewer, id) == some(:draining(started))
+    succeeds and stage_for(state, viewer, id) == some(:draining(Draining { started }))
   }
 
   claim if succeeds {
-    changed_stage(old state, state, id, result, :draining(started))
+    changed_stage(old state, state, id, result, :draining(Draining { started }))
   }
 
   var harvest = access.find(state, viewer, id)
@@ -224,7 +225,7 @@ pub fn start_draining(
     }
   }
 
-  harvest.stage = :draining(started)
+  harvest.stage = :draining(Draining { started })
   harvest.forced_start = is_forced
   state.harvests.put(id, harvest)
   prove identical(schedule.others(state, id), schedule.others(old state, id))

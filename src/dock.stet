@@ -7,7 +7,7 @@ import ./estimate { max_sizes, PositiveKg }
 import ./forecast { Weight }
 import ./freshness { Lot }
 import ./harvest { Arrival, Harvest, WeighedLoad }
-import ./line { CountPerKg, Line }
+import ./line { CountPerKg, Line, SizeRange }
 import ./plant_time { Minute }
 import ./schedule
 import ./state { State }
@@ -32,7 +32,8 @@ pub fn weigh_in(edit state: State, id: Str, weights: [Weight], now: Minute) -> H
   // On a line that gets no more than was planned, every load that was in time still is.
   claim if succeeds and (old state.harvests).row(id) is some(planned) and is_due(planned, now) {
     every line: Line, lot: Lot {
-      if is_no_heavier(result, planned, line, now) and is_in_time(old state, line, lot, now) {
+      if is_no_heavier(result, planned, schedule.ranges_in(state), line, now)
+          and is_in_time(old state, line, lot, now) {
         is_in_time(state, line, lot, now)
       }
     }
@@ -40,15 +41,20 @@ pub fn weigh_in(edit state: State, id: Str, weights: [Weight], now: Minute) -> H
 
   // So if that's true of each line, and each size has one, a plant that was fresh stays fresh.
   claim if succeeds and (old state.harvests).row(id) is some(planned) and is_due(planned, now) {
-    if (every line in schedule.lines_in(state) { is_no_heavier(result, planned, line, now) })
-        and freshness.all_have_lines(schedule.lines_in(state), result.lots(now))
+    if (every line in schedule.lines_in(state) {
+      is_no_heavier(result, planned, schedule.ranges_in(state), line, now)
+    })
+        and freshness.all_have_lines(
+          schedule.lines_in(state),
+          result.lots(schedule.ranges_in(state), now),
+        )
         and schedule.is_fresh(old state, now) {
       schedule.is_fresh(state, now)
     }
   }
 
   var harvest = error.found(state.harvests.get(id))
-  :draining(started) = harvest.stage else fail harvest.wrong_status()
+  :draining(draining) = harvest.stage else fail harvest.wrong_status()
   loads = weights.map(weight => {
     WeighedLoad {
       count_per_kg: weight.count_per_kg,
@@ -57,7 +63,7 @@ pub fn weigh_in(edit state: State, id: Str, weights: [Weight], now: Minute) -> H
     }
   })
 
-  harvest.stage = :arrived(Arrival { started, at: now, loads })
+  harvest.stage = :arrived(Arrival { started: draining.started, at: now, loads })
   state.harvests.put(id, harvest)
   proof if (old state.harvests).row(id) is some(planned) and is_due(planned, now) {
     lighter_harvest_delays_nothing(old state, state, id, planned, harvest, now)
@@ -68,15 +74,22 @@ pub fn weigh_in(edit state: State, id: Str, weights: [Weight], now: Minute) -> H
 
 // Its truck isn't early. One that is may get ahead of another load, however light it is.
 spec fn is_due(harvest: Harvest, now: Int) -> Bool {
-  harvest.stage is :draining(started) and started + harvest.estimate.travel_minutes <= now
+  harvest.stage is :draining(draining) and draining.started + harvest.estimate.travel_minutes <= now
 }
 
-spec fn is_no_heavier(actual: Harvest, planned: Harvest, line: Line, now: Int) -> Bool {
-  freshness.kg_for(line, actual.lots(now)) <= freshness.kg_for(line, planned.lots(now))
+spec fn is_no_heavier(
+  actual: Harvest,
+  planned: Harvest,
+  ranges: [SizeRange],
+  line: Line,
+  now: Int,
+) -> Bool {
+  freshness.kg_for(line, actual.lots(ranges, now))
+    <= freshness.kg_for(line, planned.lots(ranges, now))
 }
 
 spec fn is_in_time(state: State, line: Line, lot: Lot, now: Int) -> Bool {
-  freshness.is_in_time(line, schedule.lots_in(state.harvests.entries(), now), lot, now)
+  freshness.is_in_time(line, schedule.stored_lots(state, now), lot, now)
 }
 
 // Takes kilograms of one load out of the queue.

@@ -10,6 +10,7 @@ import ./harvest_view { HarvestView }
 import ./line { CountPerKg }
 import ./plant { Kg }
 import ./plant_time
+import ./schedule { size_ranges }
 import ./state { database }
 import ./tally { Fate, Tally }
 
@@ -28,7 +29,7 @@ data WeighIn is Json { loads: Weights }
 fn weigh_in(manager: Staff<Text>, request: Request, id: Str, form: WeighIn) -> Response {
   database.write(request, manager, (state, tx) => {
     harvest = dock.weigh_in(edit state, id, form.loads, plant_time.minute_of(tx.now))
-    http.json_of(200, HarvestView(id, harvest))
+    http.json_of(200, HarvestView(id, harvest, size_ranges(state)))
   })
 }
 
@@ -63,7 +64,8 @@ fn settle(
   fate: Fate,
 ) -> Response {
   database.write(request, manager, (state, _) => {
-    http.json_of(200, HarvestView(id, dock.settle(edit state, id, number, amount.kg, fate)))
+    harvest = dock.settle(edit state, id, number, amount.kg, fate)
+    http.json_of(200, HarvestView(id, harvest, size_ranges(state)))
   })
 }
 
@@ -85,7 +87,7 @@ fn correct_load(
     else fail error.bad_request("processed_kg and rejected_kg add up to more than received_kg")
   database.write(request, manager, (state, _) => {
     harvest = dock.correct(edit state, id, number, form.count_per_kg, tally)
-    http.json_of(200, HarvestView(id, harvest))
+    http.json_of(200, HarvestView(id, harvest, size_ranges(state)))
   })
 }
 

@@ -1,5 +1,6 @@
 // What a buyer expects from a pond. Each size becomes one load, with its own weight range.
 import json { Json }
+import ./forecast { Weight }
 import ./freshness { Lot }
 import ./line { CountPerKg, longest_ice_minutes }
 import ./plant { Kg, Load }
@@ -35,6 +36,16 @@ pub fn Estimate.top_kg(self, share: Share) -> PositiveKg {
   claim (result - 1) * 100 < @max_kg * share.percent <= result * 100
 
   (@max_kg * share.percent).ceil_div(100)
+}
+
+pub fn Estimate.top_weights(self) -> List<Weight> {
+  claim result.size == @sizes.size
+  claim every i, share in @sizes {
+    result[i].count_per_kg == share.count_per_kg
+      and result[i].kg == (@max_kg * share.percent + 99) / 100
+  }
+
+  @sizes.map(share => Weight { count_per_kg: share.count_per_kg, kg: @top_kg(share) })
 }
 
 // What to expect if draining starts then. A truck that's overdue could come at any moment.

@@ -2,9 +2,10 @@
 import error
 import json { Json }
 import server/store
+import ./draining { Draining }
 import ./estimate { Estimate }
 import ./freshness { Lot }
-import ./line { CountPerKg }
+import ./line { CountPerKg, SizeRange }
 import ./plant { Load }
 import ./plant_time { Minute }
 import ./tally { Tally }
@@ -47,7 +48,7 @@ pub type Stage =
   | confirmed(Booking)
   | postponed  // It has given up its time, and needs a new one.
   | canceled
-  | draining(started: Minute)  // This lasts until the truck is at the dock.
+  | draining(Draining)  // This lasts until the manager closes the harvest.
   | arrived(Arrival)
 
 // A stage without its details, as callers see it.
@@ -77,7 +78,7 @@ pub fn Harvest.start(self) -> Minute? {
   match @stage {
     :proposed | :postponed | :canceled => none
     :confirmed(booking) => booking.start
-    :draining(started) => started
+    :draining(draining) => draining.started
     :arrived(arrival) => arrival.started
   }
 }
@@ -95,62 +96,65 @@ pub fn Harvest.is_open(self) -> Bool {
   }
 }
 
-// What the plant has to plan for: the top of each range, until there are actual weights.
-pub spec fn Harvest.lots(self, now: Int) -> [Lot] {
+// What the plant has to plan for: the top of each range, until there are actual weights. `ranges`
+// has each line's sizes.
+pub spec fn Harvest.lots(self, ranges: [SizeRange], now: Int) -> [Lot] {
   claim every lot in result { lot.kg > 0 }
 
   match @stage {
     :proposed | :postponed | :canceled => []
     :confirmed(booking) => @estimate.lots(max(booking.start, now), now)
-    :draining(started) => @estimate.lots(started, now)
-    :arrived(arrival) => arrival.lots(arrival.loads)
+    :draining(draining) =>
+      waiting_lots(draining.loads, draining.started) + draining.lots_to_come(@estimate, ranges, now)
+    :arrived(arrival) => waiting_lots(arrival.loads, arrival.started)
   }
 }
 
-spec fn Arrival.lots(self, loads: [WeighedLoad]) -> [Lot] {
+pub spec fn waiting_lots(loads: [WeighedLoad], iced: Int) -> [Lot] {
   loads.filter(load => load.tally.waiting_kg > 0).map(load => {
-    Lot {
-      count_per_kg: load.count_per_kg,
-      kg: load.tally.waiting_kg,
-      iced: @started,
-      arrives: load.arrived,
-    }
+    Lot { count_per_kg: load.count_per_kg, kg: load.tally.waiting_kg, iced, arrives: load.arrived }
   })
 }
 
 // `position` is only a label for the loads.
-pub fn Harvest.loads(self, position: Size, now: Minute) -> List<Load> {
-  claim plant.lots_of(result) == @lots(now)
+pub fn Harvest.loads(self, position: Size, ranges: [SizeRange], now: Minute) -> List<Load> {
+  claim plant.lots_of(result) == @lots(ranges, now)
   claim every load in result { load.harvest == position }
-  claim result.is_empty() == not @is_open()
+
+  // A draining harvest stays open even with nothing waiting or to come.
+  claim @stage is :draining(_) or result.is_empty() == not @is_open()
 
   match @stage {
     :proposed | :postponed | :canceled => []
 
     // One that's overdue could start at any moment.
     :confirmed(booking) => @estimate.loads(position, max(booking.start, now), now)
-    :draining(started) => @estimate.loads(position, started, now)
-    :arrived(arrival) => arrival.waiting_loads(position)
+
+    // Loads that tie in a queue keep this order.
+    :draining(draining) => waiting_loads(draining.loads, position, draining.started)
+      + draining.loads_to_come(@estimate, position, ranges, now)
+    :arrived(arrival) => waiting_loads(arrival.loads, position, arrival.started)
   }
 }
 
-fn Arrival.waiting_loads(self, harvest: Size) -> List<Load> {
-  claim result.sum(load => Int(load.kg)) == @loads.sum(load => Int(load.tally.waiting_kg))
-  claim plant.lots_of(result) == @lots(@loads)
+fn waiting_loads(loads: [WeighedLoad], harvest: Size, iced: Minute) -> List<Load> {
+  claim result.sum(load => Int(load.kg)) == loads.sum(load => Int(load.tally.waiting_kg))
+  claim plant.lots_of(result) == waiting_lots(loads, iced)
   claim every load in result { load.harvest == harvest }
 
   var waiting = List<Load>()
-  for number, load in @loads {
-    invariant plant.lots_of(waiting) == @lots(@loads[..number])
+  for number, load in loads {
+    invariant plant.lots_of(waiting) == waiting_lots(loads[..number], iced)
 
     kg = load.tally.waiting_kg
     if kg == 0 { continue }
     waiting.push(Load {
       harvest,
       number,
+      is_weighed: true,
       count_per_kg: load.count_per_kg,
       kg,
-      iced: @started,
+      iced,
       arrives: load.arrived,
     })
   }

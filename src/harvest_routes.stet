@@ -8,6 +8,7 @@ import ./estimate { Estimate }
 import ./harvest { Harvest, Status }
 import ./harvest_view { HarvestView }
 import ./plant_time
+import ./schedule { size_ranges }
 import ./state { database }
 
 pub fn add_routes(edit router: http.Router<Text>) {
@@ -25,7 +26,7 @@ fn propose(caller: SignedIn<Text>, request: Request, estimate: Estimate) -> Resp
     id = tx.new_id()
     harvest = Harvest { buyer_id: tx.user_id, estimate }
     state.harvests.insert(id, harvest)
-    Created(HarvestView(id, harvest)).respond()
+    Created(HarvestView(id, harvest, size_ranges(state))).respond()
   })
 }
 
@@ -38,13 +39,15 @@ HarvestPage is Json { writes_null = true }
 fn list(caller: SignedIn<Text>, request: Request, wanted: Wanted) -> HarvestPage {
   database.read(request, state => {
     page = access.page(state, access.viewer_for(caller), wanted.status, wanted.from, wanted.limit)
-    harvests = page.items.map(((id, harvest)) => HarvestView(id, harvest))
+    ranges = size_ranges(state)
+    harvests = page.items.map(((id, harvest)) => HarvestView(id, harvest, ranges))
     HarvestPage { harvests, next: page.next }
   })
 }
 
 fn show(caller: SignedIn<Text>, id: Str) -> HarvestView {
-  HarvestView(id, access.find(database.state(), access.viewer_for(caller), id))
+  state = database.state()
+  HarvestView(id, access.find(state, access.viewer_for(caller), id), size_ranges(state))
 }
 
 data Chosen is Json { start: Moment }
@@ -53,19 +56,21 @@ fn confirm(caller: SignedIn<Text>, request: Request, id: Str, chosen: Chosen) ->
   database.write(request, caller, (state, tx) => {
     start = plant_time.minute_of(chosen.start)
     harvest = booking.confirm(edit state, access.writer_for(tx), id, start, tx.now)
-    http.json_of(200, HarvestView(id, harvest))
+    http.json_of(200, HarvestView(id, harvest, size_ranges(state)))
   })
 }
 
 fn postpone(caller: SignedIn<Text>, request: Request, id: Str) -> Response {
   database.write(request, caller, (state, tx) => {
-    http.json_of(200, HarvestView(id, booking.postpone(edit state, access.writer_for(tx), id)))
+    harvest = booking.postpone(edit state, access.writer_for(tx), id)
+    http.json_of(200, HarvestView(id, harvest, size_ranges(state)))
   })
 }
 
 fn cancel(caller: SignedIn<Text>, request: Request, id: Str) -> Response {
   database.write(request, caller, (state, tx) => {
-    http.json_of(200, HarvestView(id, booking.cancel(edit state, access.writer_for(tx), id)))
+    harvest = booking.cancel(edit state, access.writer_for(tx), id)
+    http.json_of(200, HarvestView(id, harvest, size_ranges(state)))
   })
 }
 
@@ -86,6 +91,6 @@ fn start_draining(
     started = plant_time.minute_of(at else tx.now)
     viewer = access.writer_for(tx)
     harvest = booking.start_draining(edit state, viewer, id, started, already_draining, now)
-    http.json_of(200, HarvestView(id, harvest))
+    http.json_of(200, HarvestView(id, harvest, size_ranges(state)))
   })
 }

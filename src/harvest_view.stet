@@ -2,7 +2,9 @@
 import format
 import json { Json }
 import ./estimate { Share }
+import ./forecast { Remainder }
 import ./harvest { Harvest, Status }
+import ./line { SizeRange }
 import ./plant_time
 import ./tally { Tally }
 
@@ -26,9 +28,12 @@ pub data HarvestView is Json {
   forced_start: Bool,
   arrived: Text? = none,
   loads: List<LoadView>? = none,
+  due: Text? = none,
+  to_come: List<Remainder>? = none,
 }
 
-pub fn HarvestView.new(id: Str, harvest: Harvest) -> HarvestView {
+// `ranges` has each line's sizes.
+pub fn HarvestView.new(id: Str, harvest: Harvest, ranges: [SizeRange]) -> HarvestView {
   estimate = harvest.estimate
   var view = HarvestView {
     id,
@@ -41,6 +46,11 @@ pub fn HarvestView.new(id: Str, harvest: Harvest) -> HarvestView {
     status: harvest.status(),
     start: harvest.start().map(minute => plant_time.format(minute)),
     forced_start: harvest.forced_start,
+  }
+
+  if harvest.stage is :draining(draining) {
+    view.due = plant_time.format(draining.due(estimate))
+    view.to_come = draining.to_come(estimate, ranges).filter(remainder => remainder.kg > 0)
   }
 
   if harvest.stage is :arrived(arrival) {

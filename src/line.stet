@@ -28,6 +28,10 @@ pub data Line {
   special_hours: Map<Hour, KgPerHour> = Map(),  // such as a breakdown, a holiday or overtime
 } where min_count <= max_count
 
+pub fn Line.size_range(self) -> SizeRange {
+  SizeRange { min_count: @min_count, max_count: @max_count }
+}
+
 pub fn Line.takes(self, count: CountPerKg) -> Bool { @min_count <= count <= @max_count }
 
 // What the manager entered for that hour. The plant's clock is seven hours ahead of UTC.

@@ -877,6 +877,70 @@ test "a late start gets the refusals that an early one does, and can be forced t
   })
 }
 
+// ## Truck by truck
+
+// Each line allows eight hours on ice.
+fn set_sizes(manager: TestClient, line: Str, min_count: Int, max_count: Int) {
+  form = line_form(min_count, max_count).replace(":360", ":480")
+  expect manager.put("/lines/{line}", form).status() == 200
+}
+
+// Ann's harvest `a` has been draining since Monday at 08:00, and Bo's harvest `b` is only proposed.
+// Either would fill the line for large shrimp for seven hours, unless `a` is given other figures.
+fn with_big_pond(max_kg: Int = 7_000, sizes: Str = all_large, scene: fn(Rivals)) {
+  with_server(() => {
+    wait_until(monday("08:00"))
+    Team { manager, ann, bo } = set_up_plant()
+    set_sizes(manager, "large", 20, 40)
+    set_sizes(manager, "small", 41, 100)
+    a = propose(ann, max_kg, sizes)
+    expect outcome(confirm(ann, a, monday("08:00"))) == "confirmed"
+    expect act(ann, a, "start") == "draining"
+    scene(Rivals { manager, ann, bo, a, b: propose(bo, 7_000) })
+  })
+}
+
+// The JSON for loads with those counts and kilograms.
+fn weights(loads: [(Int, Int)]) -> Text {
+  items = loads.map(((count, kg)) => "\{\"count_per_kg\":{count},\"kg\":{kg}}")
+  "[{items.join(",")}]"
+}
+
+fn expect_to_come(reply: Reply, loads: [(Int, Int)]) {
+  expect outcome(reply) == "draining" and reply.json_at("to_come") == weights(loads)
+}
+
+// Each load in a line's queue, as in "#0 weighed 2000 kg 09:00-11:00", from arriving to finishing.
+fn queue_of(client: TestClient, line: Int = 0) -> List<Text> {
+  reply = client.get("/projection")
+  List.filled_by(reply.int_at("queues.{line}.loads.size"), i => {
+    load = "queues.{line}.loads.{i}"
+    kind = if reply.json_at("{load}.is_weighed") == "true" { "weighed" } else { "unweighed" }
+    times = ["arrives", "finishes"].map(name => copy reply.text_at("{load}.{name}")[11..16])
+    "#{reply.int_at("{load}.number")} {kind} {reply.int_at("{load}.kg")} kg {times.join("-")}"
+  })
+}
+
+test "only a draining harvest shows what's to come, which begins as its top weights"
+    with scenarios {
+  with_big_pond((Rivals { manager, ann, bo, a, b }) => {
+    wait_until(monday("09:30"))
+    shown = ann.get(a)
+    expect_to_come(shown, [(30, 7_000)])
+    expect shown.text_at("due") == monday("09:00") and not shown.body.contains(`"loads"`)
+    expect ann.get("/harvests").json_at("harvests.0") == shown.body
+    expect queue_of(ann) == ["#0 unweighed 7000 kg 09:30-16:30"]
+
+    for reply in [weigh_in(manager, a, 6_000), confirm(bo, b, monday("18:00"))] {
+      expect reply.status() == 200
+      expect not reply.body.contains(`"to_come"`) and not reply.body.contains(`"due"`)
+    }
+
+    expect queue_of(manager)
+      == ["#0 weighed 6000 kg 09:30-15:30", "#0 unweighed 7000 kg 19:00-02:00"]
+  })
+}
+
 // ## Against a plain version
 
 fn propose_pond(buyer: TestClient, pond: Pond) -> Text {

@@ -3,6 +3,7 @@ import json { Json }
 import ./access { Viewer }
 import ./harvest { Harvest, Status }
 import ./harvest_view { HarvestView }
+import ./line { SizeRange }
 import ./plant { Forecast, Load, Plant, Station }
 import ./plant_time { Minute }
 import ./schedule { Schedule }
@@ -13,6 +14,7 @@ pub data LoadView {
   pond: Text,
   status: Status,
   number: Int,
+  is_weighed: Bool,
   count_per_kg: Int,
   kg: Int,
   arrives: Text,
@@ -38,7 +40,7 @@ pub fn seen_by(state: State, viewer: Viewer, now: Minute) -> Projection {
 
   // A queue is worked out with everyone's loads, whoever asks.
   claim before Station.forecast(_, loads, from) {
-    from == now and plant.lots_of(loads) == schedule.lots_in(state.harvests.entries(), now)
+    from == now and plant.lots_of(loads) == schedule.stored_lots(state, now)
   }
 
   // Each of the three lists has only the viewer's own.
@@ -52,10 +54,11 @@ pub fn seen_by(state: State, viewer: Viewer, now: Minute) -> Projection {
     state.harvests.row(view.id) is some(harvest)
       and (viewer.is_manager or harvest.buyer_id == viewer.id)
       and harvest.stage is :confirmed(_)
-      and view == HarvestView(view.id, harvest)
+      and view == HarvestView(view.id, harvest, schedule.size_ranges(state))
   }
 
   planned = Schedule(state, now)
+  ranges = schedule.size_ranges(state)
   visible = access.mask(viewer, planned.harvests)
   prove every entry in visible {
     if entry is some((id, harvest)) {
@@ -68,7 +71,7 @@ pub fn seen_by(state: State, viewer: Viewer, now: Minute) -> Projection {
   Projection {
     now: plant_time.format(now),
     is_all_fresh: planned.plant.keeps_fresh(planned.loads),
-    should_postpone: views_of_harvests(visible, planned.to_postpone()),
+    should_postpone: views_of_harvests(visible, planned.to_postpone(), ranges),
     queues: views_of_queues(visible, planned.plant, planned.loads),
     without_line: views_without_line(visible, planned.plant, planned.loads),
   }
@@ -77,39 +80,50 @@ pub fn seen_by(state: State, viewer: Viewer, now: Minute) -> Projection {
 spec fn is_own_load(state: State, viewer: Viewer, view: LoadView, now: Int) -> Bool {
   state.harvests.row(view.harvest_id) is some(harvest)
     and (viewer.is_manager or harvest.buyer_id == viewer.id)
-    and shows_load_of(view, harvest, now)
+    and shows_load_of(view, harvest, schedule.ranges_in(state), now)
 }
 
-spec fn shows_load_of(view: LoadView, harvest: Harvest, now: Int) -> Bool {
-  view.pond == harvest.estimate.pond
-    and any lot in harvest.lots(now) { lot.count_per_kg == view.count_per_kg and lot.kg == view.kg }
+spec fn shows_load_of(view: LoadView, harvest: Harvest, ranges: [SizeRange], now: Int) -> Bool {
+  view.pond == harvest.estimate.pond and any lot in harvest.lots(ranges, now) {
+    lot.count_per_kg == view.count_per_kg and lot.kg == view.kg
+  }
 }
 
 // By their positions in the schedule, with none for each that the viewer may not see.
 type Visible = [(Text, Harvest)?]
 
-spec fn is_from(view: LoadView, visible: Visible, now: Int) -> Bool {
+spec fn is_from(view: LoadView, visible: Visible, ranges: [SizeRange], now: Int) -> Bool {
   any entry in visible {
-    entry is some((id, harvest)) and view.harvest_id == id and shows_load_of(view, harvest, now)
+    entry is some((id, harvest))
+      and view.harvest_id == id
+      and shows_load_of(view, harvest, ranges, now)
   }
 }
 
-spec fn are_labeled(loads: [Load], visible: Visible, now: Int) -> Bool {
+spec fn are_labeled(loads: [Load], visible: Visible, ranges: [SizeRange], now: Int) -> Bool {
   every load in loads {
     load.harvest < visible.size
-      and if visible[load.harvest] is some((_, harvest)) { harvest.lots(now).has(load.lot()) }
+      and if visible[load.harvest] is some((_, harvest)) {
+        harvest.lots(ranges, now).has(load.lot())
+      }
   }
 }
 
-fn views_of_harvests(visible: Visible, positions: [Size]) -> List<HarvestView> {
+fn views_of_harvests(
+  visible: Visible,
+  positions: [Size],
+  ranges: [SizeRange],
+) -> List<HarvestView> {
   positions.filter_map(
-    position => visible[position].map(((id, harvest)) => HarvestView(id, harvest))
+    position => visible[position].map(((id, harvest)) => HarvestView(id, harvest, ranges))
   )
 }
 
 fn views_without_line(visible: Visible, plant: Plant, loads: [Load]) -> List<LoadView> {
-  claim if are_labeled(loads, visible, plant.now) {
-    every view in result { is_from(view, visible, plant.now) }
+  claim every ranges: List<SizeRange> {
+    if are_labeled(loads, visible, ranges, plant.now) {
+      every view in result { is_from(view, visible, ranges, plant.now) }
+    }
   }
 
   loads
@@ -122,8 +136,10 @@ fn views_of_queues(visible: Visible, plant: Plant, loads: [Load]) -> List<QueueV
 }
 
 fn view_of_queue(visible: Visible, station: Station, loads: [Load], now: Minute) -> QueueView {
-  claim if are_labeled(loads, visible, now) {
-    every view in result.loads { is_from(view, visible, now) }
+  claim every ranges: List<SizeRange> {
+    if are_labeled(loads, visible, ranges, now) {
+      every view in result.loads { is_from(view, visible, ranges, now) }
+    }
   }
 
   forecasts = station.forecast(loads, now)
@@ -140,6 +156,7 @@ fn view_of_load(visible: Visible, load: Load) -> LoadView? {
     pond: harvest.estimate.pond,
     status: harvest.status(),
     number: load.number,
+    is_weighed: load.is_weighed,
     count_per_kg: load.count_per_kg,
     kg: load.kg,
     arrives: plant_time.format(load.arrives),

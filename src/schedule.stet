@@ -4,7 +4,7 @@ part proofs/schedule
 import ./estimate { Estimate }
 import ./freshness { Lot }
 import ./harvest { Harvest }
-import ./line { Line }
+import ./line { Line, SizeRange }
 import ./plant { Load, Plant }
 import ./plant_time { Minute }
 import ./postponing
@@ -12,13 +12,28 @@ import ./state { State, unfiltered }
 
 pub spec fn lines_in(state: State) -> [Line] { state.lines.entries().map(((_, line)) => line) }
 
-pub spec fn lots_in(harvests: [(Text, Harvest)], now: Int) -> [Lot] {
-  harvests.flat_map(((_, harvest)) => harvest.lots(now))
+pub spec fn ranges_in(state: State) -> [SizeRange] {
+  lines_in(state).map(line => SizeRange { min_count: line.min_count, max_count: line.max_count })
+}
+
+// Each line's sizes, on which what's to come depends.
+pub fn size_ranges(state: State) -> List<SizeRange> {
+  claim result == ranges_in(state)
+
+  state.lines.all().map(row => row.value().size_range())
+}
+
+pub spec fn lots_in(harvests: [(Text, Harvest)], ranges: [SizeRange], now: Int) -> [Lot] {
+  harvests.flat_map(((_, harvest)) => harvest.lots(ranges, now))
+}
+
+pub spec fn stored_lots(state: State, now: Int) -> [Lot] {
+  lots_in(state.harvests.entries(), ranges_in(state), now)
 }
 
 // Every load of every stored harvest meets its freshness limit at the top of its weight range.
 pub spec fn is_fresh(state: State, now: Int) -> Bool {
-  freshness.are_fresh(lines_in(state), lots_in(state.harvests.entries(), now), now)
+  freshness.are_fresh(lines_in(state), stored_lots(state, now), now)
 }
 
 // The stored harvests, apart from that one.
@@ -28,7 +43,11 @@ pub spec fn others(state: State, id: Str) -> [(Text, Harvest)] {
 
 // The same as `is_fresh`, if these were that harvest's lots.
 pub spec fn is_fresh_with(state: State, id: Str, lots: [Lot], now: Int) -> Bool {
-  freshness.are_fresh(lines_in(state), lots_in(others(state, id), now) + lots, now)
+  freshness.are_fresh(
+    lines_in(state),
+    lots_in(others(state, id), ranges_in(state), now) + lots,
+    now,
+  )
 }
 
 pub spec fn open_in(harvests: [(Text, Harvest)]) -> [(Text, Harvest)] {
@@ -39,9 +58,14 @@ pub spec fn open_in(harvests: [(Text, Harvest)]) -> [(Text, Harvest)] {
 pub data Schedule { plant: Plant, harvests: List<(Text, Harvest)>, loads: List<Load> }
 
 // Each load is one of those of the harvest that it names.
-pub spec fn are_labeled(loads: [Load], harvests: [(Text, Harvest)], now: Int) -> Bool {
+pub spec fn are_labeled(
+  loads: [Load],
+  harvests: [(Text, Harvest)],
+  ranges: [SizeRange],
+  now: Int,
+) -> Bool {
   every load in loads {
-    load.harvest < harvests.size and harvests[load.harvest].1.lots(now).has(load.lot())
+    load.harvest < harvests.size and harvests[load.harvest].1.lots(ranges, now).has(load.lot())
   }
 }
 
@@ -50,11 +74,11 @@ pub fn Schedule.new(state: State, now: Minute, apart_from: Str? = none) -> Sched
   spec wanted = if apart_from is some(id) { others(state, id) } else { state.harvests.entries() }
   claim result.plant.now == now and identical(result.plant.lines(), lines_in(state))
   claim identical(result.harvests, open_in(wanted))
-  claim plant.lots_of(result.loads) == lots_in(wanted, now)
-  claim are_labeled(result.loads, result.harvests, now)
+  claim plant.lots_of(result.loads) == lots_in(wanted, ranges_in(state), now)
+  claim are_labeled(result.loads, result.harvests, ranges_in(state), now)
 
   // It depends on nothing but the lines and those harvests.
-  claim result.loads == loads_of(result.harvests, now)
+  claim result.loads == loads_of(result.harvests, size_ranges(state), now)
   claim identical(result.plant, Plant(state.lines.all().to_list(), now))
 
   var harvests = open_harvests(state)
@@ -63,8 +87,8 @@ pub fn Schedule.new(state: State, now: Minute, apart_from: Str? = none) -> Sched
     proof filters_swap(state.harvests.entries(), moved)
   }
 
-  proof closed_harvests_have_no_lots(wanted, now)
-  loads = loads_of(harvests, now)
+  proof closed_harvests_have_no_lots(wanted, ranges_in(state), now)
+  loads = loads_of(harvests, size_ranges(state), now)
   Schedule { plant: Plant(state.lines.all().to_list(), now), harvests, loads }
 }
 
@@ -86,12 +110,12 @@ fn open_harvests(state: State) -> List<(Text, Harvest)> {
   found
 }
 
-fn loads_of(harvests: [(Text, Harvest)], now: Minute) -> List<Load> {
-  claim plant.lots_of(result) == lots_in(harvests, now)
-  claim are_labeled(result, harvests, now)
+fn loads_of(harvests: [(Text, Harvest)], ranges: [SizeRange], now: Minute) -> List<Load> {
+  claim plant.lots_of(result) == lots_in(harvests, ranges, now)
+  claim are_labeled(result, harvests, ranges, now)
 
   var loads = List<Load>()
-  for position, (_, harvest) in harvests { loads.append(harvest.loads(position, now)) }
+  for position, (_, harvest) in harvests { loads.append(harvest.loads(position, ranges, now)) }
 
   loads
 }

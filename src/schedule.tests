@@ -1,5 +1,6 @@
 // The advice on generated plants, where some harvests are about to be no-shows and some already
 // are.
+import ./draining { Draining }
 import ./estimate { Share }
 import ./harvest { Booking, Stage }
 import ./model { Few, Several }
@@ -32,7 +33,7 @@ fn stored(harvest: PlainHarvest) -> Harvest {
   }
 
   stage: Stage = if harvest.status == "draining" {
-    :draining(harvest.start)
+    :draining(Draining { started: harvest.start })
   } else {
     :confirmed(Booking { start: harvest.start, made: Moment.from_seconds(harvest.turn) })
   }

@@ -1,6 +1,7 @@
 // The stored data, and the rules that every change to it has to follow.
 import server/saved_state { Tx }
 import server/store
+import ./draining { Draining }
 import ./harvest { Harvest }
 import ./line { Line }
 import ./plant_time
@@ -87,7 +88,7 @@ pub State is saved_state.Stored {
     confirms_nothing = harvests.all_changes(before.harvests, (_, was, changed) => {
       match changed?.stage {
         some(:confirmed(_)) => false
-        some(:draining(started)) => by_manager
+        some(:draining(Draining { started, .. })) => by_manager
           or (was?.estimate == changed?.estimate and match was?.stage {
             some(:confirmed(booking)) if booking.start <= started <= booking.start + 60 => true
             some(:confirmed(_) | :postponed) => changed?.forced_start == true
@@ -105,8 +106,8 @@ pub State is saved_state.Stored {
 
     starts_are_final = harvests.all_changes(before.harvests, (_, was, changed) => {
       match (was?.stage, changed?.stage) {
-        (some(:draining(started)), some(:draining(still))) => still == started
-        (some(:draining(started)), some(:arrived(arrival))) => arrival.started == started
+        (some(:draining(first)), some(:draining(still))) => still.started == first.started
+        (some(:draining(first)), some(:arrived(arrival))) => arrival.started == first.started
         (some(:arrived(first)), some(:arrived(arrival))) => arrival.started == first.started
         (some(:draining(_) | :arrived(_)), _) => false
         else => true

@@ -66,6 +66,8 @@ test "a harvest stays its buyer's, and only they or the manager change it" {
   }
 }
 
+fn draining_since(started: Int) -> Stage { :draining(Draining { started }) }
+
 const confirmed: Stage = :confirmed(Booking { start: 60, made: now })
 
 test "a harvest is confirmed only if every load stays fresh" {
@@ -91,7 +93,7 @@ test "a buyer can't get around confirming by starting early or late" {
   var before = state_with(confirmed)
   before.harvests.put("b", harvest_of("bo", 5_000, confirmed))  // so that none of these fits
   for started in [59, 60, 120, 121] {
-    draining = harvest_of("ann", 3_000, :draining(started))
+    draining = harvest_of("ann", 3_000, draining_since(started))
     expect is_allowed(before, "ann", state => state.harvests.put("a", draining))
       == (started is 60 | 120)
     expect is_allowed(before, "manager", state => state.harvests.put("a", draining))
@@ -102,7 +104,7 @@ test "a buyer can't get around confirming by starting more than was booked" {
   var before = state_with(confirmed)
   before.harvests.put("b", harvest_of("bo", 2_000, confirmed))
   for kg in [3_000, 3_001] {
-    draining = harvest_of("ann", kg, :draining(60))
+    draining = harvest_of("ann", kg, draining_since(60))
     expect is_allowed(before, "ann", state => state.harvests.put("a", draining)) == (kg == 3_000)
   }
 }
@@ -112,13 +114,13 @@ test "only a booked or postponed harvest can be forced to start, and only with i
   (stage, kg, forced_start) = (stages[each(0..4)], each(3_000, 3_001), each(false, true))
   var before = state_with(stage)
   before.harvests.put("b", harvest_of("bo", 3_000, confirmed))
-  draining = Harvest { ..harvest_of("ann", kg, :draining(59)), forced_start }
+  draining = Harvest { ..harvest_of("ann", kg, draining_since(59)), forced_start }
   expect is_allowed(before, "ann", state => state.harvests.put("a", draining))
     == (forced_start and kg == 3_000 and stage is :confirmed(_) | :postponed)
 }
 
 test "a start that's recorded keeps its forced_start" {
-  stages: List<Stage> = [:draining(0), arrived_with(1, 60)]
+  stages: List<Stage> = [draining_since(0), arrived_with(1, 60)]
   (stage, was_forced, is_forced) = (stages[each(0..2)], each(false, true), each(false, true))
   var before = State {}
   before.harvests.put("a", Harvest { ..harvest_of("ann", 3_000, stage), forced_start: was_forced })
@@ -128,12 +130,12 @@ test "a start that's recorded keeps its forced_start" {
 }
 
 test "a pond that's being drained is never postponed" {
-  stages: List<Stage> = [:proposed, confirmed, :postponed, :canceled, :draining(1)]
+  stages: List<Stage> = [:proposed, confirmed, :postponed, :canceled, draining_since(1)]
   for stage in stages {
     changed = harvest_of("ann", 3_000, stage)
     expect is_allowed(state_with(confirmed), "manager", state => state.harvests.put("a", changed))
     expect not is_allowed(
-      state_with(:draining(0)),
+      state_with(draining_since(0)),
       "manager",
       state => state.harvests.put("a", changed),
     )
@@ -144,8 +146,11 @@ test "only the manager records weights, and a harvest that has arrived stays so"
   arrived: Stage = :arrived(Arrival { started: 0, at: 60, loads: [] })
   for user_id in ["manager", "ann"] {
     weighed = harvest_of("ann", 3_000, arrived)
-    expect is_allowed(state_with(:draining(0)), user_id, state => state.harvests.put("a", weighed))
-      == (user_id == "manager")
+    expect is_allowed(
+      state_with(draining_since(0)),
+      user_id,
+      state => state.harvests.put("a", weighed),
+    ) == (user_id == "manager")
     postponed = harvest_of("ann", 3_000, :postponed)
     expect not is_allowed(state_with(arrived), user_id, state => state.harvests.put("a", postponed))
   }

@@ -1,8 +1,8 @@
 // Why the loads that are gathered are those of the stored harvests, and why no-shows give way.
 part of schedule
 
-proof fn closed_harvests_have_no_lots(harvests: [(Text, Harvest)], now: Int) {
-  claim lots_in(open_in(harvests), now) == lots_in(harvests, now)
+proof fn closed_harvests_have_no_lots(harvests: [(Text, Harvest)], ranges: [SizeRange], now: Int) {
+  claim lots_in(open_in(harvests), ranges, now) == lots_in(harvests, ranges, now)
 }
 
 pub proof fn filters_swap(harvests: [(Text, Harvest)], moved: Str) {
@@ -18,29 +18,36 @@ pub proof fn filters_swap(harvests: [(Text, Harvest)], moved: Str) {
 pub proof fn set_apart(state: State, id: Str, harvest: Harvest, now: Int) {
   require identical(state.harvests.row(id), some(harvest))
 
-  spec stored = lots_in(state.harvests.entries(), now)
-  spec apart = lots_in(others(state, id), now) + harvest.lots(now)
+  spec ranges = ranges_in(state)
+  spec stored = stored_lots(state, now)
+  spec apart = lots_in(others(state, id), ranges, now) + harvest.lots(ranges, now)
   claim is_permutation(stored, apart)
-  claim is_fresh(state, now) == is_fresh_with(state, id, harvest.lots(now), now)
+  claim is_fresh(state, now) == is_fresh_with(state, id, harvest.lots(ranges, now), now)
 
-  one_is_set_apart(state.harvests.entries(), id, harvest, now)
+  one_is_set_apart(state.harvests.entries(), id, harvest, ranges, now)
   freshness.order_is_ignored(lines_in(state), stored, apart, now)
 }
 
-proof fn one_is_set_apart(harvests: [(Text, Harvest)], id: Str, harvest: Harvest, now: Int) {
+proof fn one_is_set_apart(
+  harvests: [(Text, Harvest)],
+  id: Str,
+  harvest: Harvest,
+  ranges: [SizeRange],
+  now: Int,
+) {
   require every j in 0..harvests.size {
     every i in 0..j { harvests[i].0 != harvests[j].0 }
   }
 
   require every (other, found) in harvests { other != id or identical(found, harvest) }
   claim is_permutation(
-    lots_in(harvests, now),
-    lots_in(harvests.filter(((other, _)) => other != id), now)
-      + if harvests.any(((other, _)) => other == id) { harvest.lots(now) } else { [] },
+    lots_in(harvests, ranges, now),
+    lots_in(harvests.filter(((other, _)) => other != id), ranges, now)
+      + if harvests.any(((other, _)) => other == id) { harvest.lots(ranges, now) } else { [] },
   )
 
   if not harvests.is_empty() {
-    one_is_set_apart(harvests[..harvests.size - 1], id, harvest, now)
+    one_is_set_apart(harvests[..harvests.size - 1], id, harvest, ranges, now)
   }
 }
 

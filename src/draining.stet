@@ -1,0 +1,69 @@
+// A pond that's being drained: what has been weighed so far, and what's still to come.
+import server/store
+import ./estimate { Estimate }
+import ./forecast { Remainder }
+import ./freshness { Lot }
+import ./harvest { WeighedLoad }
+import ./line { SizeRange }
+import ./plant { Load }
+import ./plant_time { Minute }
+
+pub data Draining { started: Minute, loads: List<WeighedLoad> = [] }
+
+pub Draining is store.Row {
+  version = 2
+
+  // Only the start was stored when a pond came in one truck.
+  fn upgrade(take started: Minute) -> Draining { Draining { started } }
+}
+
+pub fn Draining.due(self, estimate: Estimate) -> Minute { @started + estimate.travel_minutes }
+
+pub fn Draining.to_come(self, estimate: Estimate, ranges: [SizeRange]) -> List<Remainder> {
+  claim result == @left(estimate, ranges)
+
+  forecast.to_come(estimate.top_weights(), @loads, ranges)
+}
+
+pub spec fn Draining.left(self, estimate: Estimate, ranges: [SizeRange]) -> [Remainder] {
+  forecast.left_after(estimate.top_weights(), @loads, ranges)
+}
+
+// A truck that's overdue could come at any moment.
+pub spec fn Draining.lots_to_come(
+  self,
+  estimate: Estimate,
+  ranges: [SizeRange],
+  now: Int,
+) -> [Lot] {
+  lots_for(@left(estimate, ranges), @started, max(@started + estimate.travel_minutes, now))
+}
+
+pub spec fn lots_for(left: [Remainder], iced: Int, arrives: Int) -> [Lot] {
+  left
+    .filter(each => each.kg > 0)
+    .map(each => Lot { count_per_kg: each.count_per_kg, kg: each.kg, iced, arrives })
+}
+
+pub fn Draining.loads_to_come(
+  self,
+  estimate: Estimate,
+  harvest: Size,
+  ranges: [SizeRange],
+  now: Minute,
+) -> List<Load> {
+  claim plant.lots_of(result) == @lots_to_come(estimate, ranges, now)
+  claim every load in result { load.harvest == harvest }
+
+  (left, arrives) = (@to_come(estimate, ranges), max(@due(estimate), now))
+  var loads = List<Load>()
+  for number, Remainder { count_per_kg, kg } in left {
+    invariant plant.lots_of(loads) == lots_for(left[..number], @started, arrives)
+
+    if kg > 0 {
+      loads.push(Load { harvest, number, count_per_kg, kg, iced: @started, arrives })
+    }
+  }
+
+  loads
+}
