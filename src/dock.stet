@@ -3,30 +3,31 @@
 part proofs/dock
 
 import error
-import ./estimate { max_sizes, PositiveKg }
+import ./draining { Draining }
+import ./estimate { PositiveKg }
 import ./forecast { Weight }
 import ./freshness { Lot }
-import ./harvest { Arrival, Harvest, WeighedLoad }
+import ./harvest { Arrival, Harvest, max_loads, WeighedLoad }
 import ./line { CountPerKg, Line, SizeRange }
 import ./plant_time { Minute }
 import ./schedule
 import ./state { State }
 import ./tally { Fate, Tally }
 
-// The weights replace the whole estimate. With none, this closes a harvest that brought nothing.
-pub fn weigh_in(edit state: State, id: Str, weights: [Weight], now: Minute) -> Harvest {
-  claim succeeds == ((old state.harvests).row(id)?.stage is some(:draining(_)))
-  claim if succeeds {
+// Adds one truck's loads. Unless there's more to come, that closes the harvest, even with no loads.
+pub fn weigh_in(
+  edit state: State,
+  id: Str,
+  weights: [Weight],
+  more_to_come: Bool,
+  now: Minute,
+) -> Harvest {
+  claim succeeds
+    == ((old state.harvests).row(id)?.stage is some(:draining(was))
+      and was.loads.size + weights.size <= 50)
+  claim if succeeds and (old state.harvests).row(id) is some(planned) {
     changed_only(old state, state, id, result)
-      and result.stage is :arrived(arrival)
-      and arrival.at == now
-      and result.weighed().size == weights.size
-      and every i, load in result.weighed() {
-        load.count_per_kg == weights[i].count_per_kg
-          and load.arrived == now
-          and load.tally.received_kg == weights[i].kg
-          and load.tally.waiting_kg == weights[i].kg
-      }
+      and took_truck(planned, result, weights, more_to_come, now)
   }
 
   // On a line that gets no more than was planned, every load that was in time still is.
@@ -55,7 +56,11 @@ pub fn weigh_in(edit state: State, id: Str, weights: [Weight], now: Minute) -> H
 
   var harvest = error.found(state.harvests.get(id))
   :draining(draining) = harvest.stage else fail harvest.wrong_status()
-  loads = weights.map(weight => {
+  if draining.loads.size + weights.size > max_loads {
+    fail error.conflict("A harvest can't have more than {max_loads} loads.", code: "too_many")
+  }
+
+  loads = draining.loads + weights.map(weight => {
     WeighedLoad {
       count_per_kg: weight.count_per_kg,
       arrived: now,
@@ -63,13 +68,44 @@ pub fn weigh_in(edit state: State, id: Str, weights: [Weight], now: Minute) -> H
     }
   })
 
-  harvest.stage = :arrived(Arrival { started: draining.started, at: now, loads })
+  harvest.stage = if more_to_come {
+    :draining(Draining { ..draining, loads })
+  } else {
+    :arrived(Arrival { started: draining.started, at: now, loads })
+  }
+
   state.harvests.put(id, harvest)
   proof if (old state.harvests).row(id) is some(planned) and is_due(planned, now) {
     lighter_harvest_delays_nothing(old state, state, id, planned, harvest, now)
   }
 
   harvest
+}
+
+// The weights are added as given, after the earlier loads, and nothing else changes but the status.
+spec fn took_truck(
+  before: Harvest,
+  after: Harvest,
+  weights: [Weight],
+  more_to_come: Bool,
+  now: Int,
+) -> Bool {
+  :draining(was) = before.stage else return false
+  loads = after.weighed()
+  after == Harvest { ..before, stage: after.stage }
+    and (match after.stage {
+      :draining(draining) => more_to_come and draining == Draining { ..was, loads: draining.loads }
+      :arrived(arrival) => not more_to_come and arrival.started == was.started and arrival.at == now
+      else => false
+    })
+    and loads.size == was.loads.size + weights.size
+    and loads[..was.loads.size] == was.loads
+    and every i, load in loads[was.loads.size..] {
+      load.count_per_kg == weights[i].count_per_kg
+        and load.arrived == now
+        and load.tally.received_kg == weights[i].kg
+        and load.tally.waiting_kg == weights[i].kg
+    }
 }
 
 // Its truck isn't early. One that is may get ahead of another load, however light it is.
@@ -126,9 +162,10 @@ pub fn correct(
   tally: Tally,
 ) -> Harvest {
   claim succeeds
-    == ((old state.harvests).row(id)?.stage is some(:arrived(was))
-      and number <= was.loads.size
-      and number < 10)
+    == ((old state.harvests).row(id) is some(was)
+      and (was.stage is :arrived(_) or was.weighed().size > 0)
+      and number <= was.weighed().size
+      and number < 50)
   claim if succeeds {
     changed_one_load(old state, state, id, number, result)
       and load_in(state, id, number) is some(load)
@@ -141,24 +178,35 @@ pub fn correct(
       }
   }
 
-  edit_loads(edit state, id, (loads, closed) => {
-    if number > loads.size or number >= max_sizes { fail error.not_found() }
-    arrived = loads.get(number)?.arrived else loads.last()?.arrived else closed
+  edit_loads(edit state, id, (loads, last_arrived) => {
+    if number > loads.size or number >= max_loads { fail error.not_found() }
+    arrived = loads.get(number)?.arrived else last_arrived
     load = WeighedLoad { count_per_kg, arrived, tally }
     if number == loads.size { loads.push(load) } else { loads[number] = load }
   })
 }
 
+// `change` is also given the time at which a load that it adds arrived.
 fn edit_loads(
   edit state: State,
   id: Str,
   change: fn(edit List<WeighedLoad>, Minute) fails error.Error,
 ) -> Harvest {
   var harvest = error.found(state.harvests.get(id))
-  :arrived(arrival) = harvest.stage else fail harvest.wrong_status()
-  var loads = copy arrival.loads
-  change(edit loads, arrival.at)
-  harvest.stage = :arrived(Arrival { ..arrival, loads })
+  var loads = copy harvest.weighed_loads()
+  last_arrived = loads.last()?.arrived
+  match harvest.stage {
+    :draining(draining) => {
+      change(edit loads, last_arrived else fail harvest.wrong_status())
+      harvest.stage = :draining(Draining { ..draining, loads })
+    }
+    :arrived(arrival) => {
+      change(edit loads, last_arrived else arrival.at)
+      harvest.stage = :arrived(Arrival { ..arrival, loads })
+    }
+    else => fail harvest.wrong_status()
+  }
+
   state.harvests.put(id, harvest)
   harvest
 }
@@ -175,7 +223,7 @@ spec fn changed_only(before: State, after: State, id: Str, harvest: Harvest) -> 
     and identical(after.harvests.row(id), some(harvest))
 }
 
-// As well as that, the harvest's times and its other loads are as they were.
+// As well as that, the harvest's status, its times and its other loads are as they were.
 spec fn changed_one_load(
   before: State,
   after: State,
@@ -184,12 +232,16 @@ spec fn changed_one_load(
   harvest: Harvest,
 ) -> Bool {
   changed_only(before, after, id, harvest)
-    and before.harvests.row(id)?.stage is some(:arrived(was))
-    and harvest.stage is :arrived(arrival)
-    and arrival.started == was.started
-    and arrival.at == was.at
+    and before.harvests.row(id) is some(was)
+    and (match (was.stage, harvest.stage) {
+      (:draining(first), :draining(draining)) => draining
+        == Draining { ..first, loads: draining.loads }
+      (:arrived(first), :arrived(arrival)) =>
+        arrival.started == first.started and arrival.at == first.at
+      else => false
+    })
     and every other: Size {
-      other == number or arrival.loads.get(other) == was.loads.get(other)
+      other == number or harvest.weighed().get(other) == was.weighed().get(other)
     }
 }
 

@@ -24,11 +24,13 @@ pub fn add_routes(edit router: http.Router<Text>) {
 
 type Weights = List<Weight> where it.size <= max_sizes, "can have at most 10 loads"
 
-data WeighIn is Json { loads: Weights }
+data WeighIn is Json { loads: Weights, more_to_come: Bool = false }
+  where not (more_to_come and loads.is_empty()), "more_to_come needs at least one load"
 
 fn weigh_in(manager: Staff<Text>, request: Request, id: Str, form: WeighIn) -> Response {
   database.write(request, manager, (state, tx) => {
-    harvest = dock.weigh_in(edit state, id, form.loads, plant_time.minute_of(tx.now))
+    now = plant_time.minute_of(tx.now)
+    harvest = dock.weigh_in(edit state, id, form.loads, form.more_to_come, now)
     http.json_of(200, HarvestView(id, harvest, size_ranges(state)))
   })
 }

@@ -24,7 +24,10 @@ pub fn Booking.covers(self, started: Minute) -> Bool {
 
 pub data WeighedLoad { count_per_kg: CountPerKg, arrived: Minute, tally: Tally }
 
-// These loads replace the estimate's, even if their sizes differ from it.
+// The most that one harvest can have, from all of its trucks and corrections.
+pub const max_loads = 50
+
+// The harvest was closed `at` that minute, and these are all of its loads.
 pub data Arrival { started: Minute, at: Minute, loads: List<WeighedLoad> }
 
 pub Arrival is store.Row {
@@ -162,9 +165,23 @@ fn waiting_loads(loads: [WeighedLoad], harvest: Size, iced: Minute) -> List<Load
   waiting
 }
 
-// Its loads, once it has been weighed in.
+// The loads that have been weighed in so far.
 pub spec fn Harvest.weighed(self) -> [WeighedLoad] {
-  if @stage is :arrived(arrival) { arrival.loads } else { [] }
+  match @stage {
+    :proposed | :confirmed(_) | :postponed | :canceled => []
+    :draining(draining) => draining.loads
+    :arrived(arrival) => arrival.loads
+  }
+}
+
+pub fn Harvest.weighed_loads(self) -> [WeighedLoad] {
+  claim result == @weighed()
+
+  match @stage {
+    :draining(draining) => draining.loads
+    :arrived(arrival) => arrival.loads
+    else => []
+  }
 }
 
 pub spec fn Harvest.received_kg(self) -> Int { @weighed().sum(load => load.tally.received_kg) }
@@ -179,8 +196,7 @@ pub fn Harvest.total(self) -> Tally {
     and result.rejected_kg == @rejected_kg()
 
   var total = Tally.all_waiting(0)
-  :arrived(arrival) = @stage else return total
-  for load in arrival.loads { total.add(load.tally) }
+  for load in @weighed_loads() { total.add(load.tally) }
   total
 }
 

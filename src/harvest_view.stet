@@ -53,10 +53,12 @@ pub fn HarvestView.new(id: Str, harvest: Harvest, ranges: [SizeRange]) -> Harves
     view.to_come = draining.to_come(estimate, ranges).filter(remainder => remainder.kg > 0)
   }
 
-  if harvest.stage is :arrived(arrival) {
-    view.arrived = plant_time.format(arrival.at)
-    view.loads = List.filled_by(arrival.loads.size, number => {
-      load = arrival.loads[number]
+  if harvest.stage is :arrived(arrival) { view.arrived = plant_time.format(arrival.at) }
+
+  loads = harvest.weighed_loads()
+  if harvest.stage is :arrived(_) or not loads.is_empty() {
+    view.loads = List.filled_by(loads.size, number => {
+      load = loads[number]
       LoadView {
         number,
         count_per_kg: load.count_per_kg,

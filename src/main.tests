@@ -941,6 +941,162 @@ test "only a draining harvest shows what's to come, which begins as its top weig
   })
 }
 
+fn truck(manager: TestClient, harvest: Str, loads: [(Int, Int)]) -> Reply {
+  manager.post("{harvest}/arrival", "\{\"loads\":{weights(loads)},\"more_to_come\":true}")
+}
+
+fn first_truck(manager: TestClient, harvest: Str) -> Reply {
+  wait_until(monday("09:00"))
+  truck(manager, harvest, [(30, 2_000)])
+}
+
+fn correct(manager: TestClient, harvest: Str, number: Int, kg: Int) -> Reply {
+  form = json.object()
+    .put("count_per_kg", 30)
+    .put("received_kg", kg)
+    .put("processed_kg", 0)
+    .put("rejected_kg", 0)
+  manager.put("{harvest}/loads/{number}", form.finish())
+}
+
+test "after the first truck, the rest of the pond stays in the plan" with scenarios {
+  with_big_pond((Rivals { manager, ann, bo, a, b }) => {
+    reply = first_truck(manager, a)
+    expect_to_come(reply, [(30, 5_000)])
+    expect reply.text_at("loads.0.arrived") == monday("09:00")
+      and reply.text_at("due") == monday("09:00")
+    expect reply.body.count(`"arrived"`) == 1 and ann.get(a).body == reply.body
+    expect queue_of(manager)
+      == ["#0 weighed 2000 kg 09:00-11:00", "#0 unweighed 5000 kg 09:00-16:00"]
+    expect ledger(manager) == [2_000, 0, 2_000, 0]
+
+    expect_conflict(manager.post("{a}/postpone", ""), "wrong_status")
+    expect offered_starts(bo.get("{b}/offers"))[0] == monday("15:00")
+    expect_conflict(confirm(bo, b, monday("14:59")), "too_long_on_ice")
+    expect outcome(confirm(bo, b, monday("15:00"))) == "confirmed"
+    expect_conflict(ask_to_start(bo, b), "too_long_on_ice")
+  })
+}
+
+test "each truck adds its loads, until a weigh-in closes the harvest" with scenarios {
+  with_big_pond((Rivals { manager, a, .. }) => {
+    _ = first_truck(manager, a)
+    wait_until(monday("11:00"))
+    expect manager.post("{a}/loads/0/processed", `{"kg":2000}`).status() == 200
+    for _ in 0..2 {
+      reply = truck(manager.with_header("idempotency-key", "second"), a, [(32, 2_500)])
+      expect reply.int_at("loads.size") == 2 and reply.text_at("loads.1.arrived") == monday("11:00")
+      expect_to_come(reply, [(30, 2_500)])
+    }
+
+    kill()
+    scenarios.start([])
+    expect manager.get(a).text_at("loads.1.arrived") == monday("11:00")
+    expect_to_come(manager.get(a), [(30, 2_500)])
+
+    wait_until(monday("13:30"))
+    expect manager.post("{a}/loads/1/processed", `{"kg":2500}`).status() == 200
+    closed = weigh_in(manager, a, 1_500)
+    expect outcome(closed) == "arrived" and closed.text_at("arrived") == monday("13:30")
+    expect closed.int_at("loads.size") == 3
+    expect not closed.body.contains(`"to_come"`) and not closed.body.contains(`"due"`)
+    expect queue_of(manager) == ["#2 weighed 1500 kg 13:30-15:00"]
+    expect ledger(manager) == [6_000, 4_500, 1_500, 0]
+    expect_conflict(truck(manager, a, [(30, 100)]), "wrong_status")
+  })
+}
+
+test "what's to come is worked out line by line, with the lines as they are now" with scenarios {
+  sizes = `[{"count_per_kg":30,"percent":40},{"count_per_kg":35,"percent":20},`
+    + `{"count_per_kg":60,"percent":40}]`
+  with_big_pond(5_000, sizes, (Rivals { manager, a, .. }) => {
+    wait_until(monday("09:00"))
+    expect_to_come(truck(manager, a, [(35, 1_500), (110, 300)]), [(30, 1_500), (60, 2_000)])
+    expect queue_of(manager)
+      == ["#0 weighed 1500 kg 09:00-10:30", "#0 unweighed 1500 kg 09:00-12:00"]
+    expect queue_of(manager, line: 1) == ["#2 unweighed 2000 kg 09:00-11:00"]
+    expect manager.get("/projection").json_at("without_line.0.is_weighed") == "true"
+
+    expect_to_come(truck(manager, a, [(50, 2_500)]), [(30, 1_500)])
+    set_sizes(manager, "small", 51, 100)
+    set_sizes(manager, "large", 20, 50)
+    expect_to_come(manager.get(a), [(60, 2_000)])
+  })
+}
+
+test "what's to come follows corrections, and not what's processed or rejected" with scenarios {
+  with_big_pond((Rivals { manager, a, .. }) => {
+    wait_until(monday("09:00"))
+    expect_to_come(truck(manager, a, [(30, 20_000)]), [])
+    expect_to_come(correct(manager, a, 0, 2_000), [(30, 5_000)])
+
+    wait_until(monday("09:30"))
+    reply = correct(manager, a, 1, 500)
+    expect reply.text_at("loads.1.arrived") == monday("09:00")
+    expect_to_come(reply, [(30, 4_500)])
+    expect_to_come(manager.post("{a}/loads/1/rejected", `{"kg":500}`), [(30, 4_500)])
+    expect manager.post("{a}/loads/2/rejected", `{"kg":1}`).status() == 404
+
+    // Once it's closed, a load that's added still came with the one before it.
+    _ = manager.post("{a}/arrival", `{"loads":[],"more_to_come":false}`)
+    expect correct(manager, a, 2, 100).text_at("loads.2.arrived") == monday("09:00")
+  })
+}
+
+test "a draining harvest has no loads until a truck brings one" with scenarios {
+  with_big_pond((Rivals { manager, a, .. }) => {
+    wait_until(monday("09:00"))
+    for fate in ["processed", "rejected"] {
+      expect_conflict(manager.post("{a}/loads/0/{fate}", `{"kg":1}`), "wrong_status")
+    }
+
+    expect_conflict(correct(manager, a, 0, 100), "wrong_status")
+    for loads in [List<(Int, Int)>(), List.filled(11, (30, 10))] {
+      expect truck(manager, a, loads).status() == 400
+    }
+
+    expect manager.post(
+      "{a}/arrival",
+      `{"loads":[{"count_per_kg":30,"kg":1}],"more_to_come":"yes"}`,
+    ).status() == 400
+    expect ledger(manager) == [0, 0, 0, 0]
+  })
+}
+
+test "a harvest has at most 50 loads, and can still be closed" with scenarios {
+  with_big_pond((Rivals { manager, a, .. }) => {
+    wait_until(monday("09:00"))
+    for _ in 0..5 {
+      expect truck(manager, a, List.filled(10, (30, 10))).status() == 200
+    }
+
+    expect_conflict(weigh_in(manager, a, 10), "too_many")
+    expect_to_come(manager.get(a), [(30, 6_500)])
+    expect correct(manager, a, 50, 10).status() == 404
+    expect outcome(manager.post("{a}/arrival", `{"loads":[]}`)) == "arrived"
+    expect correct(manager, a, 49, 10).status() == 200
+      and correct(manager, a, 50, 10).status() == 404
+    expect ledger(manager) == [500, 0, 500, 0]
+  })
+}
+
+test "of trucks and a close that race, each is counted once or refused" with scenarios {
+  with_plant((Team { manager, ann, .. }) => {
+    a = book(ann, 5_000, march(1, "16:00"))
+    _ = act(ann, a, "start")
+    replies = simulate(only: [], () => tasks.map_index(3, i => {
+      if i == 0 { weigh_in(manager, a, 100) } else { truck(manager, a, [(30, 100)]) }
+    }))
+
+    outcomes = replies.map(outcome)
+    expect outcomes[0] == "arrived"
+      and outcomes[1..].all(each => each is "draining" | "wrong_status")
+    load_count = 1 + outcomes.count(each => each == "draining")
+    expect manager.get(a).body == replies[0].body and replies[0].int_at("loads.size") == load_count
+    expect ledger(manager) == [100 * load_count, 0, 100 * load_count, 0]
+  })
+}
+
 // ## Against a plain version
 
 fn propose_pond(buyer: TestClient, pond: Pond) -> Text {

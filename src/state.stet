@@ -127,8 +127,13 @@ pub State is saved_state.Stored {
       tx.keeps_rule("a start that's recorded keeps its forced_start", forced_starts_show)
     proved require kept_forced_starts_show
 
-    manager_weighs = harvests.all_changes(before.harvests, (_, _, changed) => {
-      by_manager or changed?.stage is not some(:arrived(_))
+    manager_weighs = harvests.all_changes(before.harvests, (_, was, changed) => {
+      by_manager or match changed?.stage {
+        some(:draining(draining)) => draining == Draining { started: draining.started }
+          and was?.stage is not some(:draining(_))
+        some(:arrived(_)) => false
+        else => true
+      }
     })
 
     kept_manager_weighs = tx.keeps_rule("only the manager records weights", manager_weighs)
@@ -136,11 +141,13 @@ pub State is saved_state.Stored {
 
     // Otherwise kilograms could leave the ledger while every tally still balanced.
     weighed_loads_stay = harvests.all_changes(before.harvests, (_, was, changed) => {
-      some(:arrived(first)) = was?.stage else return true
-      changed?.stage is some(:arrived(arrival))
-        and arrival.at == first.at
-        and arrival.loads.size >= first.loads.size
-        and every i, load in first.loads { arrival.loads[i].arrived == load.arrived }
+      first = was else return true
+      harvest = changed else return false
+      loads = harvest.weighed_loads()
+      (first.stage is not :arrived(closed)
+          or (harvest.stage is :arrived(arrival) and arrival.at == closed.at))
+        and loads.size >= first.weighed_loads().size
+        and every i, load in first.weighed_loads() { loads[i].arrived == load.arrived }
     })
 
     kept_weighed_loads_stay =

@@ -171,6 +171,35 @@ test "a weighed load is never dropped, and keeps its arrival" {
   ) == (load_count >= 2 and at == 60 and arrived == 60)
 }
 
+fn draining_with(load_count: Size, arrived: Int = 60) -> Stage {
+  load = WeighedLoad { count_per_kg: 30, arrived, tally: Tally.all_waiting(100) }
+  :draining(Draining { started: 0, loads: List.filled(load_count, load) })
+}
+
+test "a truck's loads stay, whether or not the harvest is then closed" {
+  (load_count, arrived) = (each(0..=3), each(60, 61))
+  for stage in [draining_with(load_count, arrived), arrived_with(load_count, 90, arrived)] {
+    changed = harvest_of("ann", 3_000, stage)
+    expect is_allowed(
+      state_with(draining_with(2)),
+      "manager",
+      state => state.harvests.put("a", changed),
+    ) == (load_count >= 2 and arrived == 60)
+  }
+}
+
+test "a buyer can't record a truck, or change the estimate of a pond that's draining" {
+  user_id = each("manager", "ann")
+  for (stage, changed) in [
+    (confirmed, harvest_of("ann", 3_000, draining_with(1))),
+    (draining_since(0), harvest_of("ann", 3_000, draining_with(1))),
+    (draining_since(0), harvest_of("ann", 1, draining_since(0))),
+  ] {
+    expect is_allowed(state_with(stage), user_id, state => state.harvests.put("a", changed))
+      == (user_id == "manager")
+  }
+}
+
 test "a buyer has at most 100,000 harvests" {
   set_time_limit(120s)
   var before = State {}
