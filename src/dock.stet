@@ -1,5 +1,5 @@
-// What really came in, and what became of it. These are facts, so none is refused for making a load
-// late.
+// What really came in, what's still to come, and what became of it. These are facts, so none is
+// refused for making a load late.
 part proofs/dock
 
 import error
@@ -110,7 +110,7 @@ spec fn took_truck(
 
 // Its truck isn't early. One that is may get ahead of another load, however light it is.
 spec fn is_due(harvest: Harvest, now: Int) -> Bool {
-  harvest.stage is :draining(draining) and draining.started + harvest.estimate.travel_minutes <= now
+  harvest.stage is :draining(draining) and draining.due_minute(harvest.estimate) <= now
 }
 
 spec fn is_no_heavier(
@@ -126,6 +126,61 @@ spec fn is_no_heavier(
 
 spec fn is_in_time(state: State, line: Line, lot: Lot, now: Int) -> Bool {
   freshness.is_in_time(line, schedule.stored_lots(state, now), lot, now)
+}
+
+const longest_due_minutes = 7 * 24 * 60
+
+// Records what's still to come from a pond, when it's due, or both.
+pub fn revise_forecast(
+  edit state: State,
+  id: Str,
+  weights: [Weight]?,
+  due: Minute?,
+  now: Minute,
+) -> Harvest {
+  claim succeeds
+    == ((old state.harvests).row(id)?.stage is some(:draining(_))
+      and if due is some(minute) { now <= minute <= now + 7 * 24 * 60 })
+
+  // What's left out stays as it was, and so does everything else.
+  claim if succeeds and (old state.harvests).row(id) is some(was) {
+    changed_only(old state, state, id, result)
+      and result == Harvest { ..was, stage: result.stage }
+      and was.stage is :draining(before)
+      and result.stage is :draining(after)
+      and after.started == before.started
+      and after.loads == before.loads
+      and after.due == (due else before.due)
+      and (weights is not none
+        or (after.forecast == before.forecast and after.weighed_before == before.weighed_before))
+  }
+
+  // Just those weights are then to come, whatever was weighed before.
+  claim if succeeds and weights is some(given) {
+    result.stage is :draining(after)
+      and after.left(result.estimate, schedule.ranges_in(state))
+          .map(each => (each.count_per_kg, Int(each.kg)))
+        == given.map(each => (each.count_per_kg, Int(each.kg)))
+  }
+
+  var harvest = error.found(state.harvests.get(id))
+  :draining(draining) = harvest.stage else fail harvest.wrong_status()
+  var revised = copy draining
+  if weights is some(given) {
+    revised = Draining { ..revised, forecast: copy given, weighed_before: revised.loads.size }
+  }
+
+  if due is some(minute) {
+    error.check(
+      now <= minute <= now + longest_due_minutes,
+      "due has to be between now and a week from now",
+    )
+    revised.due = minute
+  }
+
+  harvest.stage = :draining(revised)
+  state.harvests.put(id, harvest)
+  harvest
 }
 
 // Takes kilograms of one load out of the queue.
@@ -198,7 +253,15 @@ fn edit_loads(
   match harvest.stage {
     :draining(draining) => {
       change(edit loads, last_arrived else fail harvest.wrong_status())
-      harvest.stage = :draining(Draining { ..draining, loads })
+
+      // If the last load came before the forecast, so did one that's added to it.
+      weighed_before = if draining.weighed_before == draining.loads.size {
+        loads.size
+      } else {
+        draining.weighed_before
+      }
+
+      harvest.stage = :draining(Draining { ..draining, loads, weighed_before })
     }
     :arrived(arrival) => {
       change(edit loads, last_arrived else arrival.at)
@@ -223,7 +286,8 @@ spec fn changed_only(before: State, after: State, id: Str, harvest: Harvest) -> 
     and identical(after.harvests.row(id), some(harvest))
 }
 
-// As well as that, the harvest's status, its times and its other loads are as they were.
+// As well as that, the harvest's status, times, forecast and other loads are as they were. Each
+// load stays on its side of the forecast, and a new one is on the side of the load before it.
 spec fn changed_one_load(
   before: State,
   after: State,
@@ -234,8 +298,12 @@ spec fn changed_one_load(
   changed_only(before, after, id, harvest)
     and before.harvests.row(id) is some(was)
     and (match (was.stage, harvest.stage) {
-      (:draining(first), :draining(draining)) => draining
-        == Draining { ..first, loads: draining.loads }
+      (:draining(first), :draining(draining)) => draining.started == first.started
+        and draining.due == first.due
+        and draining.forecast == first.forecast
+        and every i in 0..draining.loads.size {
+          (i < draining.weighed_before) == (min(i, first.loads.size - 1) < first.weighed_before)
+        }
       (:arrived(first), :arrived(arrival)) =>
         arrival.started == first.started and arrival.at == first.at
       else => false

@@ -1,4 +1,5 @@
-// The routes by which the manager records what really came in, and what became of it.
+// The routes by which the manager records what really came in, what's still to come, and what
+// became of it.
 import error
 import json { Json }
 import server/http { Request, Response, Staff }
@@ -16,6 +17,7 @@ import ./tally { Fate, Tally }
 
 pub fn add_routes(edit router: http.Router<Text>) {
   router.write("POST /harvests/:id/arrival", weigh_in)
+  router.write("POST /harvests/:id/forecast", revise_forecast)
   router.write("POST /harvests/:id/loads/:number/processed", record_processed)
   router.write("POST /harvests/:id/loads/:number/rejected", record_rejected)
   router.write("PUT /harvests/:id/loads/:number", correct_load)
@@ -31,6 +33,17 @@ fn weigh_in(manager: Staff<Text>, request: Request, id: Str, form: WeighIn) -> R
   database.write(request, manager, (state, tx) => {
     now = plant_time.minute_of(tx.now)
     harvest = dock.weigh_in(edit state, id, form.loads, form.more_to_come, now)
+    http.json_of(200, HarvestView(id, harvest, size_ranges(state)))
+  })
+}
+
+data News is Json { loads: Weights?, due: Moment? }
+  where loads is not none or due is not none, "needs loads, due or both"
+
+fn revise_forecast(manager: Staff<Text>, request: Request, id: Str, news: News) -> Response {
+  database.write(request, manager, (state, tx) => {
+    due = news.due.map(moment => plant_time.minute_of(moment))
+    harvest = dock.revise_forecast(edit state, id, news.loads, due, plant_time.minute_of(tx.now))
     http.json_of(200, HarvestView(id, harvest, size_ranges(state)))
   })
 }

@@ -1,14 +1,21 @@
 // A pond that's being drained: what has been weighed so far, and what's still to come.
 import server/store
 import ./estimate { Estimate }
-import ./forecast { Remainder }
+import ./forecast { Remainder, Weight }
 import ./freshness { Lot }
 import ./harvest { WeighedLoad }
 import ./line { SizeRange }
 import ./plant { Load }
 import ./plant_time { Minute }
 
-pub data Draining { started: Minute, loads: List<WeighedLoad> = [] }
+// Until the manager gives a `forecast` or a `due`, those follow from the estimate.
+pub data Draining {
+  started: Minute,
+  loads: List<WeighedLoad> = [],
+  forecast: List<Weight>? = none,
+  weighed_before: Size = 0,  // how many of the loads came before the forecast was made
+  due: Minute? = none,
+} where weighed_before <= loads.size
 
 pub Draining is store.Row {
   version = 2
@@ -17,16 +24,22 @@ pub Draining is store.Row {
   fn upgrade(take started: Minute) -> Draining { Draining { started } }
 }
 
-pub fn Draining.due(self, estimate: Estimate) -> Minute { @started + estimate.travel_minutes }
+pub fn Draining.next_due(self, estimate: Estimate) -> Minute {
+  @due else (@started + estimate.travel_minutes)
+}
+
+pub spec fn Draining.due_minute(self, estimate: Estimate) -> Int {
+  @due else (@started + estimate.travel_minutes)
+}
 
 pub fn Draining.to_come(self, estimate: Estimate, ranges: [SizeRange]) -> List<Remainder> {
   claim result == @left(estimate, ranges)
 
-  forecast.to_come(estimate.top_weights(), @loads, ranges)
+  forecast.to_come(@forecast else estimate.top_weights(), @loads[@weighed_before..], ranges)
 }
 
 pub spec fn Draining.left(self, estimate: Estimate, ranges: [SizeRange]) -> [Remainder] {
-  forecast.left_after(estimate.top_weights(), @loads, ranges)
+  forecast.left_after(@forecast else estimate.top_weights(), @loads[@weighed_before..], ranges)
 }
 
 // A truck that's overdue could come at any moment.
@@ -36,7 +49,7 @@ pub spec fn Draining.lots_to_come(
   ranges: [SizeRange],
   now: Int,
 ) -> [Lot] {
-  lots_for(@left(estimate, ranges), @started, max(@started + estimate.travel_minutes, now))
+  lots_for(@left(estimate, ranges), @started, max(@due_minute(estimate), now))
 }
 
 pub spec fn lots_for(left: [Remainder], iced: Int, arrives: Int) -> [Lot] {
@@ -55,7 +68,7 @@ pub fn Draining.loads_to_come(
   claim plant.lots_of(result) == @lots_to_come(estimate, ranges, now)
   claim every load in result { load.harvest == harvest }
 
-  (left, arrives) = (@to_come(estimate, ranges), max(@due(estimate), now))
+  (left, arrives) = (@to_come(estimate, ranges), max(@next_due(estimate), now))
   var loads = List<Load>()
   for number, Remainder { count_per_kg, kg } in left {
     invariant plant.lots_of(loads) == lots_for(left[..number], @started, arrives)

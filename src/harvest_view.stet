@@ -49,7 +49,7 @@ pub fn HarvestView.new(id: Str, harvest: Harvest, ranges: [SizeRange]) -> Harves
   }
 
   if harvest.stage is :draining(draining) {
-    view.due = plant_time.format(draining.due(estimate))
+    view.due = plant_time.format(draining.next_due(estimate))
     view.to_come = draining.to_come(estimate, ranges).filter(remainder => remainder.kg > 0)
   }
 

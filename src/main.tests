@@ -1097,6 +1097,126 @@ test "of trucks and a close that race, each is counted once or refused" with sce
   })
 }
 
+// ## News from the pond
+
+fn forecast_loads(client: TestClient, harvest: Str, loads: [(Int, Int)]) -> Reply {
+  client.post("{harvest}/forecast", "\{\"loads\":{weights(loads)}}")
+}
+
+fn forecast_due(client: TestClient, harvest: Str, due: Str) -> Reply {
+  client.post("{harvest}/forecast", json.object().put("due", due).finish())
+}
+
+fn is_all_fresh(client: TestClient) -> Bool {
+  client.get("/projection").json_at("is_all_fresh") == "true"
+}
+
+test "a forecast replaces what's to come, and earlier loads never come off it" with scenarios {
+  with_big_pond((Rivals { manager, bo, a, b, .. }) => {
+    expect outcome(confirm(bo, b, monday("15:00"))) == "confirmed"
+    _ = first_truck(manager, a)
+    expect_to_come(forecast_loads(manager, a, [(30, 6_000)]), [(30, 6_000)])
+    expect queue_of(manager)[1] == "#0 unweighed 6000 kg 09:00-17:00"
+    expect not is_all_fresh(manager) and advice(manager) == [b]
+
+    expect forecast_loads(manager, a, [(30, 3_000)]).int_at("max_kg") == 7_000
+    expect is_all_fresh(manager)
+    expect outcome(confirm(bo, b, monday("13:00"))) == "confirmed"
+    expect_to_come(correct(manager, a, 0, 1_800), [(30, 3_000)])
+    expect_to_come(truck(manager, a, [(30, 1_000)]), [(30, 2_000)])
+  })
+}
+
+test "a forgotten load comes off a forecast only if the load before it does" with scenarios {
+  with_big_pond((Rivals { manager, a, .. }) => {
+    _ = first_truck(manager, a)
+    _ = forecast_loads(manager, a, [(30, 3_000)])
+    expect_to_come(correct(manager, a, 1, 500), [(30, 3_000)])
+    expect_to_come(truck(manager, a, [(30, 1_000)]), [(30, 2_000)])
+    expect_to_come(correct(manager, a, 3, 500), [(30, 1_500)])
+  })
+}
+
+test "what's to come arrives when it's due, until the harvest is closed" with scenarios {
+  with_big_pond((Rivals { manager, a, .. }) => {
+    wait_until(monday("08:30"))
+    _ = truck(manager, a, [(30, 2_000)])
+    expect queue_of(manager)
+      == ["#0 weighed 2000 kg 08:30-10:30", "#0 unweighed 5000 kg 09:00-15:30"]
+    expect_to_come(forecast_due(manager, a, monday("13:00")), [(30, 5_000)])
+    expect queue_of(manager)[1] == "#0 unweighed 5000 kg 13:00-18:00" and not is_all_fresh(manager)
+
+    wait_until(monday("08:45"))
+    closed = manager.post("{a}/arrival", `{"loads":[]}`)
+    expect closed.text_at("arrived") == monday("08:45")
+      and closed.text_at("loads.0.arrived") == monday("08:30")
+    expect is_all_fresh(manager)
+    expect_conflict(forecast_due(manager, a, monday("13:00")), "wrong_status")
+  })
+}
+
+test "a forecast keeps the field that it leaves out, even after a restart" with scenarios {
+  with_big_pond((Rivals { manager, a, .. }) => {
+    _ = first_truck(manager, a)
+    both = "\{\"loads\":{weights([(60, 900), (30, 800)])},\"due\":\"{monday("10:00")}\"}"
+    expect_to_come(manager.post("{a}/forecast", both), [(60, 900), (30, 800)])
+    expect truck(manager, a, [(30, 300)]).text_at("due") == monday("10:00")
+    expect_to_come(forecast_due(manager, a, monday("11:00")), [(60, 900), (30, 500)])
+
+    kill()
+    scenarios.start([])
+    expect_to_come(manager.get(a), [(60, 900), (30, 500)])
+    expect forecast_loads(manager, a, [(30, 100)]).text_at("due") == monday("11:00")
+  })
+}
+
+test "a forecast is the manager's, of a draining harvest, and due within a week" with scenarios {
+  with_big_pond((Rivals { manager, ann, a, b, .. }) => {
+    wait_until(monday("09:00"))
+    expect manager.post("{a}/forecast", `{}`).status() == 400
+    for loads in [List.filled(11, (30, 10)), List.filled(1, (30, 0))] {
+      expect forecast_loads(manager, a, loads).status() == 400
+    }
+
+    for due in [monday("08:59"), march(15, "09:01"), "9999-12-31T00:00:00Z"] {
+      expect forecast_due(manager, a, due).status() == 400
+      expect manager.post("{a}/forecast", "\{\"loads\":[],\"due\":\"{due}\"}").status() == 400
+    }
+
+    expect forecast_loads(ann, a, []).status() == 403
+    expect_conflict(forecast_loads(manager, b, []), "wrong_status")
+    expect forecast_loads(manager, "/harvests/missing", []).status() == 404
+    expect_to_come(manager.get(a), [(30, 7_000)])
+    for due in [march(15, "09:00"), monday("09:00")] {
+      expect forecast_due(manager, a, due).text_at("due") == due
+    }
+  })
+}
+
+test "a pond with nothing to come is still draining" with scenarios {
+  with_big_pond((Rivals { manager, a, .. }) => {
+    wait_until(monday("09:00"))
+    expect_to_come(forecast_loads(manager, a, []), [])
+    expect queue_of(manager).is_empty()
+    expect_conflict(manager.post("{a}/cancel", ""), "wrong_status")
+  })
+}
+
+test "a truck that races a forecast comes off it only if it's saved second" with scenarios {
+  with_plant((Team { manager, ann, .. }) => {
+    a = book(ann, 5_000, march(1, "16:00"))
+    _ = act(ann, a, "start")
+    replies = simulate(only: [], () => tasks.map_index(2, i => {
+      if i == 0 { truck(manager, a, [(30, 100)]) } else { forecast_loads(manager, a, [(30, 900)]) }
+    }))
+
+    truck_was_first = replies[1].body.contains(`"loads"`)
+    expect_to_come(replies[0], [(30, if truck_was_first { 4_900 } else { 800 })])
+    expect_to_come(manager.get(a), [(30, if truck_was_first { 900 } else { 800 })])
+    expect ledger(manager) == [100, 0, 100, 0]
+  })
+}
+
 // ## Against a plain version
 
 fn propose_pond(buyer: TestClient, pond: Pond) -> Text {
@@ -1282,6 +1402,8 @@ fn set_up_buyer(name: Str) -> Customer {
   _ = confirm(buyer, "/harvests/{id}", march(2, "06:00"))
   started = book(buyer, 100, march(1, "18:00"))
   _ = buyer.post("{started}/start", json.object().put("at", march(1, "16:00")).finish())
+  _ = truck(manager, started, [(30, 20)])
+  _ = forecast_loads(manager, started, [(30, 110)])
   _ = weigh_in(manager, started, 120)
   _ = manager.post("{started}/loads/0/processed", `{"kg":2}`)
   _ = manager.post("{started}/loads/0/rejected", `{"kg":1}`)
@@ -1290,7 +1412,8 @@ fn set_up_buyer(name: Str) -> Customer {
     people: [buyer],
     staff: [manager],
     staff_only: [
-      "/buyers/*", "/lines/:name/*", "/harvests/:id/arrival", "/harvests/:id/loads/*", "/ledger",
+      "/buyers/*", "/lines/:name/*", "/harvests/:id/arrival", "/harvests/:id/forecast",
+      "/harvests/:id/loads/*", "/ledger",
     ],
   }
 }

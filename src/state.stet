@@ -136,7 +136,8 @@ pub State is saved_state.Stored {
       }
     })
 
-    kept_manager_weighs = tx.keeps_rule("only the manager records weights", manager_weighs)
+    kept_manager_weighs =
+      tx.keeps_rule("only the manager records weights and forecasts", manager_weighs)
     proved require kept_manager_weighs
 
     // Otherwise kilograms could leave the ledger while every tally still balanced.

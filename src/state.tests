@@ -188,11 +188,14 @@ test "a truck's loads stay, whether or not the harvest is then closed" {
   }
 }
 
-test "a buyer can't record a truck, or change the estimate of a pond that's draining" {
+test "a buyer can't record a truck or a forecast, or change the estimate of a pond that's draining" {
   user_id = each("manager", "ann")
   for (stage, changed) in [
     (confirmed, harvest_of("ann", 3_000, draining_with(1))),
     (draining_since(0), harvest_of("ann", 3_000, draining_with(1))),
+    (confirmed, harvest_of("ann", 3_000, :draining(Draining { started: 60, forecast: [] }))),
+    (confirmed, harvest_of("ann", 3_000, :draining(Draining { started: 60, due: 60 }))),
+    (Stage.draining(Draining { started: 0, due: 90 }), harvest_of("ann", 3_000, draining_since(0))),
     (draining_since(0), harvest_of("ann", 1, draining_since(0))),
   ] {
     expect is_allowed(state_with(stage), user_id, state => state.harvests.put("a", changed))
