@@ -7,7 +7,7 @@ import server/request_search
 import server/scenarios { Reply, TestClient, anonymous, as_user, kill, wait }
 import server/two_worlds
 import ./model
-import ./plain_service { PlainService, Pond, Step }
+import ./plain_service { Action, Haul, PlainHarvest, PlainService, Pond, Step }
 import ./plant_time
 
 fn with_server(scene: fn()) {
@@ -950,9 +950,15 @@ fn first_truck(manager: TestClient, harvest: Str) -> Reply {
   truck(manager, harvest, [(30, 2_000)])
 }
 
-fn correct(manager: TestClient, harvest: Str, number: Int, kg: Int) -> Reply {
+fn correct(
+  manager: TestClient,
+  harvest: Str,
+  number: Int,
+  kg: Int,
+  count_per_kg: Int = 30,
+) -> Reply {
   form = json.object()
-    .put("count_per_kg", 30)
+    .put("count_per_kg", count_per_kg)
     .put("received_kg", kg)
     .put("processed_kg", 0)
     .put("rejected_kg", 0)
@@ -1244,17 +1250,34 @@ fn take_step(manager: TestClient, buyer: TestClient, harvest: Str, step: Step, n
         ask_to_start(client, harvest, at)
       }
     }
-    :weigh_in(small, large) => {
-      loads = plain_service.weights(small, large)
-        .map(((count, kg)) => "\{\"count_per_kg\":{count},\"kg\":{kg}}")
-      manager.post("{harvest}/arrival", "\{\"loads\":[{loads.join(",")}]}")
+    :weigh_in(haul, true) => truck(manager, harvest, haul.weights())
+    :weigh_in(haul, false) =>
+      manager.post("{harvest}/arrival", "\{\"loads\":{weights(haul.weights())}}")
+    :forecast(haul, half_hours_ahead) => {
+      var fields = List<Text>()
+      if haul is some(given) { fields.push("\"loads\":{weights(given.weights())}") }
+      if half_hours_ahead is some(ahead) {
+        fields.push("\"due\":\"{plant_time.format(now + ahead * 30)}\"")
+      }
+
+      manager.post("{harvest}/forecast", "\{{fields.join(",")}}")
     }
+    :correct(number, is_small, hundreds) =>
+      correct(manager, harvest, number, hundreds * 100, if is_small { 50 } else { 30 })
     :settle(is_second, hundreds, is_rejected) => {
       fate = if is_rejected { "rejected" } else { "processed" }
       manager.post("{harvest}/loads/{Int(is_second)}/{fate}", "\{\"kg\":{(hundreds + 1) * 100}}")
     }
     :set_hour(hours_ahead, rate) =>
       set_hours(manager, "large", plant_time.format((now / 60 + hours_ahead) * 60), [rate * 500])
+    :move_medium(true) => {
+      _ = manager.put("/lines/large", line_form(20, 34))
+      manager.put("/lines/small", line_form(35, 100))
+    }
+    :move_medium(false) => {
+      _ = manager.put("/lines/small", line_form(41, 100))
+      manager.put("/lines/large", line_form(20, 40))
+    }
     :wait(half_hours) => {
       wait(30m * half_hours)
       return true
@@ -1266,7 +1289,12 @@ fn take_step(manager: TestClient, buyer: TestClient, harvest: Str, step: Step, n
     }
   }
 
-  expect reply.status() is 200 | 404 | 409
+  expect if step.action.is_malformed() {
+    reply.status() == 400
+  } else {
+    reply.status() is 200 | 404 | 409
+  }
+
   reply.status() == 200
 }
 
@@ -1310,10 +1338,20 @@ fn expect_same_projection(manager: TestClient, harvests: [Text], plain: PlainSer
   }
 }
 
-// The proofs stop at the handlers, so this is what checks that they pass on what was asked.
-test "the server agrees with a plain version after every step" (ponds: [Pond; 4], steps: [Step; 24])
-    with scenarios {
-  set_time_limit(2m)
+fn expect_same_harvest(shown: Reply, plain: PlainService, expected: PlainHarvest) {
+  expect shown.text_at("status") == expected.status
+  expect shown.json_at("forced_start") == "{expected.forced_start}"
+  for number, load in expected.loads {
+    expect shown.text_at("loads.{number}.arrived") == plant_time.format(load.arrived)
+  }
+
+  if expected.status == "draining" {
+    expect_to_come(shown, plain.to_come(expected))
+    expect shown.text_at("due") == plant_time.format(expected.due)
+  }
+}
+
+fn compare_with_plain(ponds: [Pond], steps: [Step]) {
   with_plant((Team { manager, ann, bo }) => {
     buyers = [ann, bo, ann, bo]
     harvests = List.filled_by(4, i => propose_pond(buyers[i], ponds[i]))
@@ -1326,14 +1364,35 @@ test "the server agrees with a plain version after every step" (ponds: [Pond; 4]
       next = plain.after(step)
       expect take_step(manager, buyer, harvest, step, plain.now) == (next is not none)
       plain = next else plain
-      (shown, expected) = (buyer.get(harvest), plain.harvests[step.harvest])
-      expect shown.text_at("status") == expected.status
-      expect shown.json_at("forced_start") == "{expected.forced_start}"
+      expect_same_harvest(buyer.get(harvest), plain, plain.harvests[step.harvest])
       expect ledger(manager) == plain.ledger()
       expect_same_offers(buyer, harvest, step, plain)
       expect_same_projection(manager, harvests, plain)
     }
   })
+}
+
+// The proofs stop at the handlers, so this is what checks that they pass on what was asked.
+test "the server agrees with a plain version after every step" (ponds: [Pond; 4], steps: [Step; 24])
+    with scenarios {
+  set_time_limit(2m)
+  compare_with_plain(ponds, steps)
+}
+
+// Steps that are left to chance seldom bring one pond several trucks.
+test "the server agrees with a plain version as two ponds come in" (
+  ponds: [Pond; 4],
+  rounds: [(Haul, Action, Action); 8],
+) with scenarios {
+  set_time_limit(2m)
+  var steps = List.filled_by(2, harvest => Step { harvest, action: :start(true, false, 1) })
+  for i, (haul, first, second) in rounds {
+    for action in [Action.weigh_in(haul, true), first, second] {
+      steps.push(Step { harvest: i % 2, action })
+    }
+  }
+
+  compare_with_plain(ponds, steps)
 }
 
 // ## Privacy

@@ -20,21 +20,38 @@ pub type Action =
   | postpone
   | cancel
   | start(by_manager: Bool, already_draining: Bool, half_hours_ago: Few)
-  | weigh_in(small: Several, large: Several)
+  | weigh_in(haul: Haul, more_to_come: Bool)
+  | forecast(haul: Haul?, half_hours_ahead: Few?)
+  | correct(number: Few, is_small: Bool, hundreds: Several)
   | settle(is_second: Bool, hundreds: Several, is_rejected: Bool)
   | set_hour(hours_ahead: Few, rate: Few)
+  | move_medium(is_small: Bool)  // Size 35 goes to one line or the other.
   | wait(half_hours: Few)
   | restart
 
 pub data Step { harvest: Few, action: Action }
 
-// The count and kilograms of each load that's weighed in.
-pub fn weights(small: Several, large: Several) -> List<(Int, Int)> {
-  both: List<(Int, Int)> = [(50, small * 200), (30, large * 500)]
-  both.filter(((_, kg)) => kg > 0)
+pub data Haul { small: Several, medium: Few, large: Several }
+
+// The count and kilograms of each load that's weighed in or forecast.
+pub fn Haul.weights(self) -> List<(Int, Int)> {
+  all: List<(Int, Int)> = [(50, @small * 200), (35, @medium * 400), (30, @large * 500)]
+  all.filter(((_, kg)) => kg > 0)
 }
 
-pub data PlainLoad { count: Int, received: Int, processed: Int = 0, rejected: Int = 0 }
+// Whether it has to get 400, whatever the harvest is like.
+pub fn Action.is_malformed(self) -> Bool {
+  self is :forecast(none, none) or (self is :weigh_in(haul, true) and haul.weights().is_empty())
+}
+
+pub data PlainLoad {
+  count: Int,
+  arrived: Int,
+  is_since_forecast: Bool = true,
+  received: Int,
+  processed: Int = 0,
+  rejected: Int = 0,
+}
 
 fn PlainLoad.waiting(self) -> Int { @received - @processed - @rejected }
 
@@ -46,6 +63,19 @@ pub data PlainHarvest {
   forced_start: Bool = false,
   arrived: Int = 0,
   loads: List<PlainLoad> = [],
+  forecast: List<(Int, Int)> = [],
+  due: Int = 0,
+}
+
+fn Pond.top_weights(self) -> List<(Int, Int)> {
+  @sizes().map(((count, percent)) => (count, (@max_kg() * percent + 99) / 100))
+}
+
+pub fn PlainHarvest.start_draining(edit self, started: Int) {
+  @status = "draining"
+  @start = started
+  @forecast = @pond.top_weights()
+  @due = started + @pond.travel_minutes()
 }
 
 pub data PlainService { now: Int, lines: List<(Text, Line)>, harvests: List<PlainHarvest> }
@@ -61,21 +91,40 @@ pub fn PlainService.new(ponds: [Pond], now: Int) -> PlainService {
   }
 }
 
+fn PlainService.is_same_line(self, a: Int, b: Int) -> Bool {
+  @lines.any(((_, line)) => line.min_count <= min(a, b) and max(a, b) <= line.max_count)
+}
+
+// The count and kilograms of each size that's still to come. They're taken off one at a time.
+pub fn PlainService.to_come(self, harvest: PlainHarvest) -> List<(Int, Int)> {
+  var left = copy harvest.forecast
+  for load in harvest.loads.filter(load => load.is_since_forecast) {
+    for _ in 0..load.received {
+      at = left.find_where(((count, kg)) => kg > 0 and count == load.count)
+        else left.find_where(((count, kg)) => kg > 0 and @is_same_line(count, load.count))
+        else break
+      left[at].1 -= 1
+    }
+  }
+
+  left.filter(((_, kg)) => kg > 0)
+}
+
 // The loads that are still to be processed, numbered from 0 across all the harvests.
 pub fn PlainService.loads(self) -> List<Load> {
   var loads = List<Load>()
   for position, harvest in @harvests {
     iced = if harvest.status == "confirmed" { max(harvest.start, @now) } else { harvest.start }
-    var arrives = max(iced + harvest.pond.travel_minutes(), @now), weights = List<(Int, Int)>()
-    if harvest.status is "confirmed" | "draining" {
-      weights = harvest.pond.sizes()
-        .map(((count, percent)) => (count, (harvest.pond.max_kg() * percent + 99) / 100))
-    } else if harvest.status == "arrived" {
-      arrives = harvest.arrived
-      weights = harvest.loads.map(load => (load.count, load.waiting()))
+    var weights = harvest.loads.map(load => (load.count, load.waiting(), load.arrived))
+    if harvest.status == "confirmed" {
+      for (count, kg) in harvest.pond.top_weights() {
+        weights.push((count, kg, iced + harvest.pond.travel_minutes()))
+      }
+    } else if harvest.status == "draining" {
+      for (count, kg) in @to_come(harvest) { weights.push((count, kg, max(harvest.due, @now))) }
     }
 
-    for (count_per_kg, kg) in weights {
+    for (count_per_kg, kg, arrives) in weights {
       if kg == 0 { continue }
       loads.push(Load { harvest: position, number: loads.size, count_per_kg, kg, iced, arrives })
     }
@@ -125,6 +174,7 @@ pub fn PlainService.ledger(self) -> List<Int> {
 
 // Returns the service after that step, or none if it has to be refused.
 pub fn PlainService.after(self, step: Step) -> PlainService? {
+  if step.action.is_malformed() { return none }
   var next = copy self, has_to_fit = false
   edit harvest = next.harvests[step.harvest]
   has_started = harvest.status is "draining" | "arrived"
@@ -156,15 +206,45 @@ pub fn PlainService.after(self, step: Step) -> PlainService? {
         has_to_fit = started < harvest.start or started > harvest.start + 60
       }
 
-      harvest.status = "draining"
-      harvest.start = started
+      harvest.start_draining(started)
     }
-    :weigh_in(small, large) => {
+    :weigh_in(haul, more_to_come) => {
+      for (count, received) in haul.weights() {
+        harvest.loads.push(PlainLoad { count, arrived: @now, received })
+      }
+
+      if harvest.status != "draining" or harvest.loads.size > 50 { return none }
+      if not more_to_come {
+        harvest.status = "arrived"
+        harvest.arrived = @now
+      }
+    }
+    :forecast(haul, half_hours_ahead) => {
       if harvest.status != "draining" { return none }
-      harvest.status = "arrived"
-      harvest.arrived = @now
-      harvest.loads =
-        weights(small, large).map(((count, received)) => PlainLoad { count, received })
+      if half_hours_ahead is some(ahead) { harvest.due = @now + ahead * 30 }
+      if haul is some(given) {
+        harvest.forecast = given.weights()
+        for edit load in harvest.loads { load.is_since_forecast = false }
+      }
+    }
+    :correct(number, is_small, hundreds) => {
+      if number > harvest.loads.size or (harvest.loads.is_empty() and harvest.status != "arrived") {
+        return none
+      }
+
+      if number == harvest.loads.size {
+        harvest.loads.push(copy harvest.loads.last()
+          else PlainLoad { count: 0, arrived: harvest.arrived, received: 0 })
+      }
+
+      edit load = harvest.loads[number]
+      load = PlainLoad {
+        ..load,
+        count: if is_small { 50 } else { 30 },
+        received: hundreds * 100,
+        processed: 0,
+        rejected: 0,
+      }
     }
     :settle(is_second, hundreds, is_rejected) => {
       (number, kg) = (Int(is_second), (hundreds + 1) * 100)
@@ -174,6 +254,10 @@ pub fn PlainService.after(self, step: Step) -> PlainService? {
     }
     :set_hour(hours_ahead, rate) =>
       next.lines[0].1.special_hours[@now / 60 + hours_ahead] = rate * 500
+    :move_medium(is_small) => {
+      next.lines[0].1.max_count = if is_small { 34 } else { 40 }
+      next.lines[1].1.min_count = if is_small { 35 } else { 41 }
+    }
     :wait(half_hours) => next.now += half_hours * 30
     :restart => {}
   }

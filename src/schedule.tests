@@ -16,8 +16,9 @@ data Booked { pond: Pond, overdue: Several, turn: Few, stage: Few }
 fn plant_with(bookings: [Booked]) -> PlainService {
   harvests = bookings.map(booked => {
     start = now - minutes_overdue[booked.overdue]
-    status = if booked.stage == 3 and start <= now { "draining" } else { "confirmed" }
-    PlainHarvest { pond: booked.pond, status, start, turn: booked.turn }
+    var harvest = PlainHarvest { pond: booked.pond, status: "confirmed", start, turn: booked.turn }
+    if booked.stage == 3 and start <= now { harvest.start_draining(start) }
+    harvest
   })
 
   PlainService { ..PlainService([], now), harvests }
