@@ -97,5 +97,5 @@
   manager then has to cancel each. No harvest is ever deleted, so estimates that fill the memory
   keep it full.
 - When the store is full, new estimates get 507, but a start and the manager's weights and forecasts
-  are still saved. A buyer who has sent 1,000 idempotency keys within a day then has to send a start
-  without one.
+  are still saved. A start may then be saved without its idempotency key, so that a repeat gets
+  `wrong_status`.

@@ -74,7 +74,7 @@ pub fn Draining.loads_to_come(
     invariant plant.lots_of(loads) == lots_for(left[..number], @started, arrives)
 
     if kg > 0 {
-      loads.push(Load { harvest, number, count_per_kg, kg, iced: @started, arrives })
+      loads.push(Load { harvest, number: u8(number), count_per_kg, kg, iced: @started, arrives })
     }
   }
 

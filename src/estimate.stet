@@ -71,7 +71,7 @@ pub fn Estimate.loads(self, harvest: Size, start: Minute, now: Minute) -> List<L
 
   List.filled_by(@sizes.size, number => Load {
     harvest,
-    number,
+    number: u8(number),
     count_per_kg: @sizes[number].count_per_kg,
     kg: @top_kg(@sizes[number]),
     iced: start,

@@ -153,7 +153,7 @@ fn waiting_loads(loads: [WeighedLoad], harvest: Size, iced: Minute) -> List<Load
     if kg == 0 { continue }
     waiting.push(Load {
       harvest,
-      number,
+      number: u8(number),
       is_weighed: true,
       count_per_kg: load.count_per_kg,
       kg,

@@ -1,6 +1,8 @@
 // The routes that take a harvest from a buyer's estimate to the start of draining.
+import error
 import json { Json }
 import server/http { Created, Reply, Request, Response, SignedIn }
+import server/saved_state { Tx }
 import server/verbs { Verbs }
 import ./access
 import ./booking
@@ -9,7 +11,7 @@ import ./harvest { Harvest, Status }
 import ./harvest_view { HarvestView }
 import ./plant_time
 import ./schedule { size_ranges }
-import ./state { database }
+import ./state { database, State }
 
 pub fn add_routes(edit router: http.Router<Text>) {
   router.write("POST /harvests", propose)
@@ -83,14 +85,24 @@ fn start_draining(
   id: Str,
   form: http.Later<Started>,
 ) -> Response {
-  Started { at, already_draining } = if request.has_body() { form.read() } else { Started {} }
-  database.write(request, caller, (state, tx) => {
-    // A start that isn't saved leaves the pond open to being postponed.
-    tx.allow_when_full()
-    now = plant_time.minute_of(tx.now)
-    started = plant_time.minute_of(at else tx.now)
-    viewer = access.writer_for(tx)
-    harvest = booking.start_draining(edit state, viewer, id, started, already_draining, now)
-    http.json_of(200, HarvestView(id, harvest, size_ranges(state)))
-  })
+  report = if request.has_body() { form.read() } else { Started {} }
+  database.write(
+    request,
+    caller,
+    (state, tx) => record_start(edit state, edit tx, id, report),
+  ) catch error.Error { status: 507, .. } {
+    // A full store may have room for the start, but not for its idempotency key and a long reply.
+    // It's safe without those, since a harvest can only be started once.
+    database.change(caller, (state, tx) => record_start(edit state, edit tx, id, report))
+  }
+}
+
+fn record_start(edit state: State, edit tx: Tx, id: Str, report: Started) -> Response {
+  // A start that isn't saved leaves the pond open to being postponed.
+  tx.allow_when_full()
+  now = plant_time.minute_of(tx.now)
+  started = plant_time.minute_of(report.at else tx.now)
+  viewer = access.writer_for(tx)
+  harvest = booking.start_draining(edit state, viewer, id, started, report.already_draining, now)
+  http.json_of(200, HarvestView(id, harvest, size_ranges(state)))
 }

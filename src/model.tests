@@ -37,7 +37,7 @@ pub fn Sketch.all_loads(self) -> List<Load> {
     load = @loads[number]
     Load {
       harvest: load.harvest,
-      number,
+      number: u8(number),
       count_per_kg: if load.is_large { 1 } else { 2 },
       kg: 1 + load.weight * 100 - load.weight.sign(),
       iced: midnight + load.iced * 30,

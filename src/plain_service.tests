@@ -126,7 +126,14 @@ pub fn PlainService.loads(self) -> List<Load> {
 
     for (count_per_kg, kg, arrives) in weights {
       if kg == 0 { continue }
-      loads.push(Load { harvest: position, number: loads.size, count_per_kg, kg, iced, arrives })
+      loads.push(Load {
+        harvest: position,
+        number: u8(loads.size),
+        count_per_kg,
+        kg,
+        iced,
+        arrives,
+      })
     }
   }
 

@@ -13,7 +13,7 @@ pub type Kg = Int where 0 <= it <= 1_000_000
 // One size of shrimp from one harvest.
 pub data Load {
   harvest: Size,  // its position in the caller's list of harvests
-  number: Size,   // its position among that harvest's weighed loads, or in its forecast or estimate
+  number: u8,     // its position among that harvest's weighed loads, or in its forecast or estimate
   is_weighed: Bool = false,
   count_per_kg: CountPerKg,
   kg: Kg,  // what's still to be processed, at most

@@ -4,17 +4,9 @@ import exec
 import json
 import tasks
 import web
-import ./support/built { check, log_in, login_form, propose, request_for, send, start }
+import ./support/built { check, get, log_in, login_form, propose, request_for, send, start }
 
 const harvest_count = 2_000
-
-// Fails unless the status is 2xx.
-fn get(api: web.Client, path: Url) -> json.Doc {
-  began = Clock.monotonic()
-  reply = api.request(path, web.Request { max_body: 64 << 20 })
-  Console.print("GET {Str(path)}: {reply.body.size} bytes in {Clock.monotonic() - began}")
-  json.parse(reply.body)
-}
 
 // Returns the reply's body, whatever its status.
 fn start_draining(api: web.Client, id: Str, already_draining: Bool) -> json.Doc {

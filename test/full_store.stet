@@ -55,6 +55,10 @@ fn main() {
   put_off = book(ann)
   _ = send(manager, "POST", "/harvests/{put_off}/postpone", "")
 
+  // A full store takes no more keys from a buyer who has sent this many.
+  busy = book(bo)
+  for i in 0..1_000 { _ = propose(with_key(bo, "estimate-{i}")) }
+
   _ = tasks.map_index(16, _ => fill(bo))
   for id in booked {
     // Some memory comes free as requests end, so each pond begins by filling that too.
@@ -64,7 +68,11 @@ fn main() {
     Console.print("the start got {started}, and postponing it then got {postponed}")
     check(started == 200 and postponed == 409, "a pond that's being drained could be postponed")
 
+    truck = `{"loads":[{"count_per_kg":1,"kg":900}],"more_to_come":true}`
+    _ = send(with_key(manager, "truck-{id}"), "POST", "/harvests/{id}/arrival", truck)
     weights = `{"loads":[{"count_per_kg":1,"kg":900}]}`
+    fill(bo)
+    _ = send(with_key(manager, "news-{id}"), "POST", "/harvests/{id}/forecast", weights)
     _ = send(with_key(manager, "weigh-{id}"), "POST", "/harvests/{id}/arrival", weights)
     _ = send(
       with_key(manager, "done-{id}"),
@@ -78,6 +86,14 @@ fn main() {
   fill(bo)
   told = status_of(with_key(ann, "tell"), "/harvests/{put_off}/start", `{"already_draining":true}`)
   check(told == 200, "a postponed pond that's being drained couldn't be reported")
+
+  fill(bo)
+  for expected in [200, 409] {
+    check(
+      status_of(with_key(bo, "one-more"), "/harvests/{busy}/start", "\{}") == expected,
+      "a start was lost or repeated for want of room for its key",
+    )
+  }
 
   processed_kg = json.parse(manager.get("/ledger").body).at("processed_kg").int()
   check(processed_kg == 900 * booked.size, "a weight was lost")

@@ -41,11 +41,19 @@ pub fn send(api: web.Client, method: Str, path: Url, body: Str) -> json.Doc {
   json.parse(api.request(path, request_for(method, body)).body)
 }
 
+// Fails unless the status is 2xx. Prints how long it took.
+pub fn get(api: web.Client, path: Url) -> json.Doc {
+  began = Clock.monotonic()
+  reply = api.request(path, web.Request { max_body: 256 << 20 })
+  Console.print("GET {Str(path)}: {reply.body.size} bytes in {Clock.monotonic() - began}")
+  json.parse(reply.body)
+}
+
 // It has as many sizes as an estimate can, and as long a name.
 pub fn large_estimate() -> Text {
   sizes = List.filled_by(10, i => "\{\"count_per_kg\":{i + 1},\"percent\":10}").join(",")
   `{"pond":"POND","min_kg":500,"max_kg":1000,"sizes":[SIZES],"travel_minutes":60}`
-    .replace("POND", "ạ".repeat(200))
+    .replace("POND", "🦐".repeat(200))
     .replace("SIZES", sizes)
 }
 

@@ -1,0 +1,105 @@
+// Runs the built server with the most loads that its limits allow: 2,000 draining harvests, each
+// with 50 loads waiting and 10 to come. They all share the last of 32 lines, which is the slowest
+// case.
+import exec
+import json
+import tasks
+import web
+import ./support/built { check, get, log_in, propose, send, start }
+
+const harvest_count = 2_000
+
+fn set_line(api: web.Client, number: Int, kg_per_hour: Int) {
+  line = json.object()
+    .put("min_count", (31 - number) * 10 + 1)
+    .put("max_count", (31 - number) * 10 + 10)
+    .put("max_ice_minutes", 7 * 24 * 60)
+    .put("kg_per_hour", List.filled(24, kg_per_hour))
+  _ = send(api, "PUT", "/lines/{number.zero_pad(2)}", line.finish())
+}
+
+fn ten_loads(kg: Int) -> Text {
+  loads = List.filled_by(10, i => "\{\"count_per_kg\":{i + 1},\"kg\":{kg}}")
+  "\"loads\":[{loads.join(",")}]"
+}
+
+// The times are out of order, so that the queue has to be sorted.
+fn spread(number: Int) -> Duration { 1m * (2 + number * 7_919 % harvest_count) }
+
+fn bring_in(api: web.Client, id: Str, number: Int) {
+  _ = send(
+    api,
+    "POST",
+    "/harvests/{id}/start",
+    json.object().put("at", Clock.now() - spread(number)).finish(),
+  )
+  _ = send(
+    api,
+    "POST",
+    "/harvests/{id}/forecast",
+    "\{{ten_loads(100)},\"due\":\"{Clock.now() + spread(number)}\"}",
+  )
+  for _ in 0..5 {
+    _ = send(api, "POST", "/harvests/{id}/arrival", "\{{ten_loads(10)},\"more_to_come\":true}")
+  }
+}
+
+// Sixteen at a time, so that they share the waits for the disk.
+fn bring_all_in(api: web.Client, ids: [Text], from: Int, to: Int) {
+  _ = tasks.map_index(
+    16,
+    first => for number in from + first..to by 16 { bring_in(api, ids[number], number) },
+  )
+}
+
+fn confirm(api: web.Client, id: Str, number: Int) {
+  _ = send(
+    api,
+    "POST",
+    "/harvests/{id}/confirm",
+    json.object().put("start", Clock.now() + spread(number)).finish(),
+  )
+}
+
+fn main() {
+  var server = start()
+  api = log_in("manager")
+  set_line(api, 31, 1_000_000)
+  ids = List.filled_by(harvest_count, _ => propose(api))
+  half = harvest_count / 2
+  for number in half..harvest_count { confirm(api, ids[number], number) }
+  for number in 0..31 { set_line(api, number, 1_000) }
+
+  // The advice is slowest when there are both many loads and many harvests that can be postponed.
+  bring_all_in(api, ids, 0, half)
+  set_line(api, 31, 10_000)
+  check(get(api, "/projection").at("should_postpone").items().count() > 0, "nothing was advised")
+  set_line(api, 31, 1_000_000)
+
+  last = harvest_count - 1
+  bring_all_in(api, ids, half, last)
+  check(
+    get(api, "/harvests/{ids[last]}/offers").at("offers").items().count() == 96,
+    "offers are missing",
+  )
+  began = Clock.monotonic()
+  confirm(api, ids[last], last)
+  Console.print("confirmed in {Clock.monotonic() - began}")
+  bring_in(api, ids[last], last)
+
+  _ = exec.stop(server, :kill, 0s)
+  server = start()
+  _ = get(api, "/harvests?limit=200")
+  check(get(api, "/ledger").at("waiting_kg").int() == harvest_count * 500, "a weight was lost")
+  queue = get(api, "/projection")
+    .at("queues")
+    .item(31)
+    .at("loads")
+    .items()
+    .map(load => load.at("kg").int())
+  check(
+    queue.size == harvest_count * 60 and queue.sum() == harvest_count * 1_000,
+    "a load left the plan",
+  )
+  check(exec.stop(server, :term, 10s) is :exited(0), "the server didn't stop cleanly")
+}
