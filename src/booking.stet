@@ -229,6 +229,7 @@ pub fn start_draining(
   harvest.forced_start = is_forced
   state.harvests.put(id, harvest)
   prove identical(schedule.others(state, id), schedule.others(old state, id))
+  proof draining.starts_as_estimated(started, harvest.estimate, schedule.ranges_in(state), now)
   proof schedule.set_apart(state, id, harvest, now)
   harvest
 }

@@ -30,6 +30,15 @@ pub fn weigh_in(
       and took_truck(planned, result, weights, more_to_come, now)
   }
 
+  // A truck that brings a line no more than was to come adds nothing to what's planned for it.
+  claim if succeeds and (old state.harvests).row(id) is some(planned) {
+    every line: Line {
+      if brings_no_more(weights, planned, schedule.ranges_in(state), line) {
+        is_no_heavier(result, planned, schedule.ranges_in(state), line, now)
+      }
+    }
+  }
+
   // On a line that gets no more than was planned, every load that was in time still is.
   claim if succeeds and (old state.harvests).row(id) is some(planned) and is_due(planned, now) {
     every line: Line, lot: Lot {
@@ -76,7 +85,27 @@ pub fn weigh_in(
 
   state.harvests.put(id, harvest)
   proof if (old state.harvests).row(id) is some(planned) and is_due(planned, now) {
-    lighter_harvest_delays_nothing(old state, state, id, planned, harvest, now)
+    lighter_harvest_delays_nothing(
+      old state,
+      state,
+      id,
+      planned,
+      harvest,
+      weights,
+      more_to_come,
+      now,
+    )
+  }
+
+  proof if (old state.harvests).row(id) is some(planned) {
+    ranges = schedule.ranges_in(state)
+    prove every line: Line {
+      if brings_no_more(weights, planned, ranges, line) {
+        is_no_heavier(harvest, planned, ranges, line, now)
+      }
+    } by {
+      expected_truck_adds_nothing(planned, harvest, weights, more_to_come, ranges, line, now)
+    }
   }
 
   harvest
@@ -111,6 +140,19 @@ spec fn took_truck(
 // Its truck isn't early. One that is may get ahead of another load, however light it is.
 spec fn is_due(harvest: Harvest, now: Int) -> Bool {
   harvest.stage is :draining(draining) and draining.due_minute(harvest.estimate) <= now
+}
+
+spec fn brings_no_more(
+  weights: [Weight],
+  planned: Harvest,
+  ranges: [SizeRange],
+  line: Line,
+) -> Bool {
+  sizes = line.size_range()
+  planned.stage is :draining(draining)
+    and forecast.stands_apart(sizes, ranges)
+    and forecast.weight_in(weights, sizes)
+      <= forecast.kg_in(draining.left(planned.estimate, ranges), sizes)
 }
 
 spec fn is_no_heavier(

@@ -4,7 +4,7 @@ import ./estimate { Estimate }
 import ./forecast { Remainder, Weight }
 import ./freshness { Lot }
 import ./harvest { WeighedLoad }
-import ./line { SizeRange }
+import ./line { Line, SizeRange }
 import ./plant { Load }
 import ./plant_time { Minute }
 
@@ -50,6 +50,43 @@ pub spec fn Draining.lots_to_come(
   now: Int,
 ) -> [Lot] {
   lots_for(@left(estimate, ranges), @started, max(@due_minute(estimate), now))
+}
+
+// Every kilogram of the forecast that hasn't been weighed is planned for, on its own line, and
+// none that has been weighed is still expected too.
+pub proof fn Draining.keeps_what_is_unweighed(
+  self,
+  estimate: Estimate,
+  ranges: [SizeRange],
+  line: Line,
+  now: Int,
+) {
+  spec sizes = line.size_range()
+
+  require forecast.stands_apart(sizes, ranges)
+
+  spec planned_kg = freshness.kg_for(line, @lots_to_come(estimate, ranges, now))
+  spec forecast_kg = forecast.weight_in(@forecast else estimate.top_weights(), sizes)
+  claim planned_kg == forecast.kg_in(@left(estimate, ranges), sizes)
+  claim planned_kg == max(forecast_kg - forecast.received_in(@loads[@weighed_before..], sizes), 0)
+
+  forecast.each_line_keeps_its_own(
+    @forecast else estimate.top_weights(),
+    @loads[@weighed_before..],
+    ranges,
+    sizes,
+  )
+}
+
+// Until there's a truck or a forecast, it's planned just as its estimate was.
+pub proof fn starts_as_estimated(
+  started: Minute,
+  estimate: Estimate,
+  ranges: [SizeRange],
+  now: Int,
+) {
+  require Int.min_value() <= started <= Int.max_value()
+  claim Draining { started }.lots_to_come(estimate, ranges, now) == estimate.lots(started, now)
 }
 
 pub spec fn lots_for(left: [Remainder], iced: Int, arrives: Int) -> [Lot] {

@@ -82,3 +82,67 @@ pub spec fn kg_in(left: [Remainder], sizes: SizeRange) -> Int {
     0
   })
 }
+
+pub spec fn weight_in(weights: [Weight], sizes: SizeRange) -> Int {
+  weights.sum(each => if sizes.min_count <= each.count_per_kg <= sizes.max_count {
+    Int(each.kg)
+  } else {
+    0
+  })
+}
+
+pub spec fn received_in(loads: [WeighedLoad], sizes: SizeRange) -> Int {
+  loads.sum(load => if sizes.min_count <= load.count_per_kg <= sizes.max_count {
+    Int(load.tally.received_kg)
+  } else {
+    0
+  })
+}
+
+// Those are a line's sizes, or one size that has no line, and no other line takes any of them.
+pub spec fn stands_apart(sizes: SizeRange, ranges: [SizeRange]) -> Bool {
+  (ranges.has(sizes) or sizes.min_count == sizes.max_count) and every other in ranges {
+    other == sizes or other.max_count < sizes.min_count or sizes.max_count < other.min_count
+  }
+}
+
+// A line's forecast falls by just what that line has received, whatever any other has.
+pub proof fn each_line_keeps_its_own(
+  forecast: [Weight],
+  received: [WeighedLoad],
+  ranges: [SizeRange],
+  sizes: SizeRange,
+) {
+  require stands_apart(sizes, ranges)
+  claim kg_in(left_after(forecast, received, ranges), sizes)
+    == max(weight_in(forecast, sizes) - received_in(received, sizes), 0)
+
+  last = received.last() else return
+  earlier = received[..received.size - 1]
+  each_line_keeps_its_own(forecast, earlier, ranges, sizes)
+  left = left_after(forecast, earlier, ranges)
+  (count, kg) = (last.count_per_kg, last.tally.received_kg)
+  own_size = SizeRange { min_count: count, max_count: count }
+  less_takes_just_that(left, own_size, kg, sizes)
+  if ranges.first_where(range => range.min_count <= count <= range.max_count) is some(same_line) {
+    less_takes_just_that(
+      less(left, own_size, kg),
+      same_line,
+      max(kg - kg_in(left, own_size), 0),
+      sizes,
+    )
+  }
+}
+
+proof fn less_takes_just_that(left: [Remainder], from: SizeRange, kg: Int, sizes: SizeRange) {
+  require kg >= 0
+
+  spec lost = kg_in(left, sizes) - kg_in(less(left, from, kg), sizes)
+  claim if sizes.min_count <= from.min_count and from.max_count <= sizes.max_count {
+    lost == min(kg, kg_in(left, from)) and kg_in(left, from) <= kg_in(left, sizes)
+  }
+
+  claim if from.max_count < sizes.min_count or sizes.max_count < from.min_count { lost == 0 }
+
+  if not left.is_empty() { less_takes_just_that(left[..left.size - 1], from, kg, sizes) }
+}

@@ -107,6 +107,9 @@ pub fn closed_harvest_changes_no_offers(
     schedule.filters_swap(was.harvests.entries(), asked_id)
   }
 
+  // What's to come from other ponds depends only on the lines.
+  prove schedule.ranges_in(state) == schedule.ranges_in(was)
+
   after = offers_for(state, viewer, asked_id, starts, now)
   proof_only(identical(before, after))
 }

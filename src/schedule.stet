@@ -20,7 +20,10 @@ pub spec fn ranges_in(state: State) -> [SizeRange] {
 pub fn size_ranges(state: State) -> List<SizeRange> {
   claim result == ranges_in(state)
 
-  state.lines.all().map(row => row.value().size_range())
+  // This copies no line, since each can have thousands of special hours.
+  state.lines.all().keys().map(name => {
+    state.lines.read(name, line => line.size_range()) else panic("the name was just listed")
+  })
 }
 
 pub spec fn lots_in(harvests: [(Text, Harvest)], ranges: [SizeRange], now: Int) -> [Lot] {
