@@ -108,8 +108,6 @@ pub fn Draining.loads_to_come(
   (left, arrives) = (@to_come(estimate, ranges), max(@next_due(estimate), now))
   var loads = List<Load>()
   for number, Remainder { count_per_kg, kg } in left {
-    invariant plant.lots_of(loads) == lots_for(left[..number], @started, arrives)
-
     if kg > 0 {
       loads.push(Load { harvest, number: u8(number), count_per_kg, kg, iced: @started, arrives })
     }

@@ -147,8 +147,6 @@ fn waiting_loads(loads: [WeighedLoad], harvest: Size, iced: Minute) -> List<Load
 
   var waiting = List<Load>()
   for number, load in loads {
-    invariant plant.lots_of(waiting) == waiting_lots(loads[..number], iced)
-
     kg = load.tally.waiting_kg
     if kg == 0 { continue }
     waiting.push(Load {

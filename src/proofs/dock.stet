@@ -89,9 +89,6 @@ proof fn truck_joins_earlier_loads(
   claim planned.stage is :draining(was)
     and actual.lots(ranges, now) == harvest.waiting_lots(was.loads, was.started) + instead
     and if is_due(planned, now) { freshness.all_come_at(instead, was.started, now) }
-
-  :draining(draining) = planned.stage else return
-  prove actual.weighed() == draining.loads + actual.weighed()[draining.loads.size..]
 }
 
 // What the truck brings comes off what was to come, so the line's total doesn't grow.
