@@ -4,6 +4,9 @@
 - A correction adds a forgotten load after a new forecast, with no truck in between. Does it come
   off that forecast? Here it doesn't. It has the `arrived` of the load before it, so it counts as
   weighed before the forecast too, and the plan loses nothing that's still at the pond.
+- Does rule 2 cover a pond's own loads to come? Here they're judged together with its truck. If they
+  already end late, a truck that brings the last size of the forecast goes ahead of the first, which
+  can then be the late one. The last of them finishes no later, and no other harvest is delayed.
 
 ## Rules that must always hold
 1. My harvest is confirmed only if every load, mine and everyone else's, is processed within its

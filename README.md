@@ -12,8 +12,9 @@ unstarted harvests should be postponed. NOTES.md has the finer rules.
 
 It listens on `HOST` and `PORT` (127.0.0.1:8080), and keeps its data in the folder `DATA` (data/).
 The data is in memory too, at about 1.2 KB for each harvest with a long name and ten sizes, and may
-fill three quarters of `STET_MEMORY` or of the machine's. The first start creates the manager's
-account. Then, with curl and jq:
+fill three quarters of `STET_MEMORY` or of the machine's. The largest projection that the limits
+allow needs 256 to 512 MB more. The first start creates the manager's account. Then, with curl and
+jq:
 
 ```sh
 api=127.0.0.1:8080
@@ -35,8 +36,12 @@ harvest=$api/harvests/$(curl -s -H "$lan" $api/harvests --json '{
 curl -s -H "$lan" $harvest/confirm --json "$(curl -s -H "$lan" $harvest/offers | jq '{start: .offers[0].start}')"
 curl -s -H "$lan" -X POST $harvest/start
 
-# The manager weighs it in, records some as processed, and looks at the plant.
-curl -s -H "$manager" $harvest/arrival --json '{"loads": [{"count_per_kg": 30, "kg": 1900}, {"count_per_kg": 50, "kg": 1400}]}'
+# The manager weighs in a truck, hears what's left at the pond, and weighs in the last truck.
+curl -s -H "$manager" $harvest/arrival --json '{"loads": [{"count_per_kg": 30, "kg": 1900}], "more_to_come": true}'
+curl -s -H "$manager" $harvest/forecast --json '{"loads": [{"count_per_kg": 50, "kg": 1500}]}'
+curl -s -H "$manager" $harvest/arrival --json '{"loads": [{"count_per_kg": 50, "kg": 1400}]}'
+
+# The manager records some as processed, and looks at the plant.
 curl -s -H "$manager" $harvest/loads/0/processed --json '{"kg": 500}'
 curl -s -H "$manager" $api/projection | jq
 curl -s -H "$manager" $api/ledger
@@ -51,6 +56,11 @@ A harvest goes from `proposed` to `confirmed`, `draining` and `arrived`. Until i
 be `postponed` and confirmed again, or `canceled`. A buyer's start can be refused, so ask before the
 sluice is opened. If it's open already, say so with `already_draining`. The harvest then shows
 `forced_start` if it went out of turn.
+
+A pond may come in several trucks, and is `draining` until a weigh-in closes it. Meanwhile it shows
+the `loads` so far, what's `to_come` and when that's `due`, and the plan has both. In the
+projection, `is_weighed` tells them apart, and an unweighed load's `number` is its place in the
+forecast or estimate.
 
 | For a buyer's own harvests, or the manager | |
 |-|-|
@@ -68,7 +78,8 @@ sluice is opened. If it's open already, say so with `already_draining`. The harv
 |-|-|
 | `PUT /lines/:name`, `DELETE /lines/:name` | A line's sizes, freshness limit and usual 24 hours, from midnight |
 | `PUT /lines/:name/hours` `{from, kg_per_hour: […]}` | Overrides a run of hours, as for a breakdown. A `null` restores the usual hour |
-| `POST /harvests/:id/arrival` `{loads}` | The actual sizes and weights |
+| `POST /harvests/:id/arrival` `{loads, more_to_come}` | One truck's actual sizes and weights. It closes the harvest unless `more_to_come` is true |
+| `POST /harvests/:id/forecast` `{loads, due}` | What's still to come from a draining pond, and when. Either field can be left out |
 | `POST /harvests/:id/loads/:number/processed`, `…/rejected` `{kg}` | Takes kilograms out of the queue. Loads are numbered from 0 |
 | `PUT /harvests/:id/loads/:number` `{count_per_kg, received_kg, processed_kg, rejected_kg}` | Corrects a load, or with the next number adds one |
 | `GET /ledger` | All the kilograms received, processed, waiting and rejected |
@@ -89,16 +100,25 @@ in. These hold for every route, including any that's added later:
 - Once a harvest is recorded as draining, it's never postponed, moved or canceled, and its
   `forced_start` never changes.
 - Kilograms received equal those processed, waiting and rejected, in each load and in the ledger. A
-  weighed load is never dropped, though a correction can change its figures, even to 0 kg.
-- Only a harvest's buyer or the manager changes it, and only the manager changes a line or a weight.
+  weighed load is never dropped and keeps its `arrived`, though a correction can change its figures,
+  even to 0 kg.
+- Only a harvest's buyer or the manager changes it, and only the manager changes a line, a weight
+  or a forecast.
 
 These are proved of the functions that today's routes call. They stop at the handlers, so reading a
 request, passing on its caller, time and values, and writing the reply are only tested.
 - **Freshness.** The check passes exactly when each load has a line that can process it, and all
   that's ahead of it, by its deadline (src/freshness.stet). It counts every stored harvest's loads
-  once, at the top of their ranges or at the weight still waiting, against the stored hours. So no
-  line is promised more than its capacity between any arrival and any deadline. An overdue harvest
-  counts as starting now, and an overdue truck as arriving now.
+  once, against the stored hours: at the top of their ranges, or once it's draining, at the weight
+  still waiting and still to come. So no line is promised more than its capacity between any arrival
+  and any deadline. An overdue harvest counts as starting now, and what's to come as arriving now if
+  it's past `due`.
+- **What's to come** (src/forecast.stet). Each load that's received after the forecast comes off its
+  own size first, and then off its line's others in order. So while a harvest is draining, what's to
+  come for a line is exactly its part of the forecast, less what it has received since, or else 0.
+  Until there's a truck or a forecast, a pond is planned just as its estimate was.
+- **Forecasts.** One is recorded exactly when the harvest is draining, and any `due` is from now to
+  a week ahead. Just its loads are then to come, and a field that's left out stays as it was.
 - **Hours.** Setting a run of hours stores those, and leaves the line's other coming hours alone.
 - **Booking.** A harvest is confirmed exactly when it's the caller's to book, its status allows it,
   its start is within 90 days, it's within the limit on open harvests, and every load stays fresh.
@@ -113,12 +133,16 @@ request, passing on its caller, time and values, and writing the reply are only 
   start only that and its `forced_start`.
 - **Offers.** Of the times that a page looks at, those offered are exactly those that can be
   confirmed, in that minute and before anything else changes. An `obstacle` means that no time can.
-- **Light loads.** If a truck isn't early, and brings a line no more than was planned for it, its
-  weigh-in makes no load on that line late. Loads that arrive together and were iced together are
-  judged as one here. If that's so of every line, and each size has one, a fresh plant stays fresh.
-- **The dock.** A weigh-in stores the weights as given, and the ledger counts every load once.
-  Recording kilograms moves just that many, and neither that nor a correction changes another load.
-  Any weighed load can be corrected, and a forgotten one added, up to a harvest's tenth.
+- **Light loads.** If a truck isn't before `due`, and brings a line no more than was to come for it,
+  its weigh-in makes no load on that line late. Loads that arrive together and were iced together
+  are judged as one here. If that's so of every line, and each size has one, a fresh plant stays
+  fresh.
+- **The dock.** A weigh-in is recorded exactly when the harvest is draining and stays within 50
+  loads. It adds the weights as given, and closes the harvest unless there's more to come. The
+  ledger counts every weighed load once, from the first truck on, and nothing that's to come.
+  Recording kilograms moves just that many, and neither that nor a correction changes another
+  weighed load. Any weighed load can be corrected, and a forgotten one added, up to a harvest's
+  fiftieth.
 - **The projection.** `is_all_fresh` is the freshness check's answer, each queue is worked out with
   each of its line's loads once, whoever asks, and the advice has only harvests that are confirmed
   and unstarted.
@@ -129,11 +153,14 @@ request, passing on its caller, time and values, and writing the reply are only 
   A harvest that isn't open makes no difference to a projection, or to another harvest's offers.
 
 **Checked on every change:** no two lines take the same size, the plant has at most 32 lines, and a
-buyer has at most 100,000 harvests.
+buyer has at most 100,000 harvests. What's proved above about a line's kilograms to come rests on
+the first of those.
 
 **Only tested:**
 - Each load's `finishes` and `is_fresh`, and that the advice postpones enough and no more. These are
   compared with a minute-by-minute model on generated plants.
+- The projection's `is_weighed` and `number`, that what's to come queues behind its harvest's
+  weighed loads of the same minute, and the `due` and `to_come` that a harvest shows.
 - That no-shows make no difference to the advice about other harvests even when a load would be late
   without them, and that the projection lists just the harvests that were chosen.
 - The handlers. The whole server is compared with a plain version on generated steps, and each route
@@ -145,4 +172,5 @@ buyer has at most 100,000 harvests.
   checks what a reply's timing gives away.
 - Accounts, requests that race, crashes and disk faults, and the largest plant that the limits
   allow.
-- That starts and weights are saved when the memory is full. Nothing checks that for a full disk.
+- That starts, weights and forecasts are saved when the memory is full. Nothing checks that for a
+  full disk.
