@@ -1,19 +1,17 @@
 # Notes
 
 ## Open questions
-- A correction adds a forgotten load after a new forecast, with no truck in between. Does it come
-  off that forecast? Here it doesn't. It has the `arrived` of the load before it, so it counts as
-  weighed before the forecast too, and the plan loses nothing that's still at the pond.
-- Does rule 2 cover a pond's own loads to come? Here they're judged together with its truck. If they
-  already end late, a truck that brings the last size of the forecast goes ahead of the first, which
-  can then be the late one. The last of them finishes no later, and no other harvest is delayed.
+- Should a confirmed harvest's revision be refused if it doesn't fit? The ticket names no such
+  refusal, but taking it would break rule 1, and postponing the harvest would break rule 10. So here
+  it gets the 409 that a booking would, and the harvest keeps its time and its old figures. A buyer
+  whose pond has outgrown its time has to move it, or postpone it, revise it and book again.
 
 ## Rules that must always hold
 1. My harvest is confirmed only if every load, mine and everyone else's, is processed within its
    freshness limit at the top of its weight range. For a pond that's draining, what has been weighed
    and what's to come take the place of that.
 2. A truck that isn't before `due`, and brings no line more than was to come for it, never makes
-   another load late.
+   another load late. A pond's own loads to come are judged together with that truck.
 3. When I report that my confirmed pond is already draining, that's recorded however full the plant
    is. Once a pond is recorded as being drained, nobody postpones, moves or cancels the harvest, or
    advises that.
@@ -26,6 +24,8 @@
 8. A harvest that isn't a no-show is never advised for postponing for the sake of one that is.
 9. Until the manager closes a harvest, every kilogram of its forecast that hasn't been weighed stays
    in the plan, on its own line, and none is counted twice.
+10. Revising my estimate changes nothing but that estimate. It never costs me my booked time.
+11. Once a pond has started draining, its estimate never changes.
 
 ## Other rules
 - "All loads" means the whole plant. While any load is projected to be late, on any line, no harvest
@@ -71,6 +71,8 @@
 - A load queues from its own `arrived`, and is on ice from the start of draining. One that a
   correction adds has the `arrived` of the load before it, or else the harvest's, which is when it
   was closed. A load that was stored before loads had their own shows its harvest's.
+- A load that a correction adds counts as weighed with the load before it, so it doesn't come off a
+  forecast that was made since.
 - Until its first weigh-in, a harvest shows no `loads`, and a correction can't add one.
 - A draining harvest's *forecast* begins as its estimate's top weights, and its `due` as the start
   plus the travel time. The manager can replace either, with a `due` from now to a week ahead.
@@ -85,8 +87,14 @@
   kilograms that were recorded since the manager read them.
 - A load whose size no line takes is late until it's processed, rejected or given a line. Changing a
   line's sizes or limit applies at once to the loads that are already booked.
-- An estimate can't be edited, so cancel the harvest and enter another. Ponds' names aren't
-  compared.
+- A harvest's buyer or the manager can replace its whole estimate while it's proposed, confirmed or
+  postponed. The old figures aren't kept. The harvest keeps its place in lists, and in the order of
+  confirming. Ponds' names aren't compared.
+- A confirmed harvest's revision, even the manager's, is refused unless every load is then fresh, or
+  it *takes no more room*: it has the same travel time, and no more kilograms for any line, or of
+  any size that has no line. So a name can be corrected, or a weight lowered, while loads are late.
+- A revision goes by what has been recorded. An overdue harvest is checked as starting now, and a
+  start that's reported afterward takes the estimate as it is when it's reported.
 - A disabled buyer's harvests stay booked. A new password from the manager lets the buyer back in.
 - Bookings reach 90 days ahead and special hours 98. A load that would finish later than that has a
   null `finishes`.
