@@ -127,6 +127,14 @@ pub State is saved_state.Stored {
       tx.keeps_rule("a start that's recorded keeps its forced_start", forced_starts_show)
     proved require kept_forced_starts_show
 
+    started_estimates_stay = harvests.all_changes(before.harvests, (_, was, changed) => {
+      was?.stage is not some(:draining(_) | :arrived(_)) or changed?.estimate == was?.estimate
+    })
+
+    kept_started_estimates_stay =
+      tx.keeps_rule("a pond that has started draining keeps its estimate", started_estimates_stay)
+    proved require kept_started_estimates_stay
+
     manager_weighs = harvests.all_changes(before.harvests, (_, was, changed) => {
       by_manager or match changed?.stage {
         some(:draining(draining)) => draining == Draining { started: draining.started }

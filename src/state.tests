@@ -188,7 +188,7 @@ test "a truck's loads stay, whether or not the harvest is then closed" {
   }
 }
 
-test "a buyer can't record a truck or a forecast, or change the estimate of a pond that's draining" {
+test "a buyer can't record a truck or a forecast" {
   user_id = each("manager", "ann")
   for (stage, changed) in [
     (confirmed, harvest_of("ann", 3_000, draining_with(1))),
@@ -196,10 +196,23 @@ test "a buyer can't record a truck or a forecast, or change the estimate of a po
     (confirmed, harvest_of("ann", 3_000, :draining(Draining { started: 60, forecast: [] }))),
     (confirmed, harvest_of("ann", 3_000, :draining(Draining { started: 60, due: 60 }))),
     (Stage.draining(Draining { started: 0, due: 90 }), harvest_of("ann", 3_000, draining_since(0))),
-    (draining_since(0), harvest_of("ann", 1, draining_since(0))),
   ] {
     expect is_allowed(state_with(stage), user_id, state => state.harvests.put("a", changed))
       == (user_id == "manager")
+  }
+}
+
+test "a pond that has started draining keeps its estimate, whoever asks" {
+  (user_id, kg) = (each("manager", "ann"), each(1, 3_000, 3_001))
+  for (stage, next_stage) in [
+    (draining_since(0), draining_since(0)),
+    (draining_with(1), arrived_with(1, 60)),
+    (arrived_with(1, 60), arrived_with(2, 60)),
+  ] {
+    if stage == next_stage and kg == 3_000 { continue }  // That would be no change at all.
+    changed = harvest_of("ann", kg, next_stage)
+    expect is_allowed(state_with(stage), user_id, state => state.harvests.put("a", changed))
+      == (user_id == "manager" and kg == 3_000)
   }
 }
 
