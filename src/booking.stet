@@ -162,6 +162,27 @@ pub fn cancel(edit state: State, viewer: Viewer, id: Str) -> Harvest {
   harvest
 }
 
+// Replaces the harvest's estimate. A confirmed harvest keeps its time whatever happens, so figures
+// that don't fit then are refused.
+pub fn revise(
+  edit state: State,
+  viewer: Viewer,
+  id: Str,
+  estimate: Estimate,
+  now: Minute,
+) -> Harvest {
+  var harvest = access.find(state, viewer, id)
+  if not harvest.can_be_booked() { fail harvest.wrong_status() }
+
+  harvest.estimate = estimate
+  state.harvests.put(id, harvest)
+  if harvest.stage is :confirmed(_) and not schedule.is_all_fresh(state, now) {
+    fail no_room(state, id, harvest, now)
+  }
+
+  harvest
+}
+
 // When a start has to be recorded, with or without `already_draining`.
 spec fn can_start(state: State, viewer: Viewer, id: Str, started: Int, now: Int) -> Bool {
   harvest = state.harvests.row(id) else return false

@@ -17,6 +17,7 @@ pub fn add_routes(edit router: http.Router<Text>) {
   router.write("POST /harvests", propose)
   router.read("GET /harvests", list)
   router.read("GET /harvests/:id", show)
+  router.write("PUT /harvests/:id", revise)
   router.write("POST /harvests/:id/confirm", confirm)
   router.write("POST /harvests/:id/postpone", postpone)
   router.write("POST /harvests/:id/cancel", cancel)
@@ -50,6 +51,14 @@ fn list(caller: SignedIn<Text>, request: Request, wanted: Wanted) -> HarvestPage
 fn show(caller: SignedIn<Text>, id: Str) -> HarvestView {
   state = database.state()
   HarvestView(id, access.find(state, access.viewer_for(caller), id), size_ranges(state))
+}
+
+fn revise(caller: SignedIn<Text>, request: Request, id: Str, estimate: Estimate) -> Response {
+  database.write(request, caller, (state, tx) => {
+    now = plant_time.minute_of(tx.now)
+    harvest = booking.revise(edit state, access.writer_for(tx), id, estimate, now)
+    http.json_of(200, HarvestView(id, harvest, size_ranges(state)))
+  })
 }
 
 data Chosen is Json { start: Moment }

@@ -6,6 +6,7 @@ import server/access_test { Customer }
 import server/request_search
 import server/scenarios { Reply, TestClient, anonymous, as_user, kill, wait }
 import server/two_worlds
+import ./estimate { Estimate, Share }
 import ./model
 import ./plain_service { Action, Haul, PlainHarvest, PlainService, Pond, Step }
 import ./plant_time
@@ -1223,6 +1224,198 @@ test "a truck that races a forecast comes off it only if it's saved second" with
   })
 }
 
+// ## Revising an estimate
+
+const pond_a = Estimate {
+  pond: "Ao 1",
+  min_kg: 3_000,
+  max_kg: 4_000,
+  sizes: all_of(30),
+  travel_minutes: 60,
+}
+
+const pond_b = Estimate { ..pond_a, pond: "Ao B", min_kg: 2_000, max_kg: 3_000 }
+
+const resampled = Estimate {
+  pond: "Ao 2",
+  min_kg: 4_000,
+  max_kg: 5_000,
+  sizes: [Share { count_per_kg: 30, percent: 60 }, Share { count_per_kg: 60, percent: 40 }],
+  travel_minutes: 90,
+}
+
+fn all_of(count_per_kg: Int) -> List<Share> { [Share { count_per_kg, percent: 100 }] }
+
+fn enter(buyer: TestClient, estimate: Estimate) -> Text {
+  "/harvests/{buyer.post("/harvests", json.encode(estimate)).text_at("id")}"
+}
+
+fn revise(client: TestClient, harvest: Str, estimate: Estimate) -> Reply {
+  client.put(harvest, json.encode(estimate))
+}
+
+// It's Monday at 08:00, and each line allows eight hours on ice. Ann has proposed `a`, and Bo `b`.
+fn with_estimates(first: Estimate = pond_a, scene: fn(Rivals)) {
+  with_server(() => {
+    wait_until(monday("08:00"))
+    Team { manager, ann, bo } = set_up_plant()
+    set_sizes(manager, "large", 20, 40)
+    set_sizes(manager, "small", 41, 100)
+    scene(Rivals { manager, ann, bo, a: enter(ann, first), b: enter(bo, pond_b) })
+  })
+}
+
+fn expect_booked(reply: Reply, clock: Str) {
+  expect outcome(reply) == "confirmed" and reply.text_at("start") == monday(clock)
+}
+
+test "a revision replaces the estimate, and keeps the harvest's id and place" with scenarios {
+  with_estimates((Rivals { manager, ann, a, .. }) => {
+    _ = enter(ann, pond_b)
+    reply = revise(ann, a, resampled)
+    expect outcome(reply) == "proposed" and "/harvests/{reply.text_at("id")}" == a
+    expect json.decode<Estimate>(reply.body) == resampled
+    for path in ["/harvests", "/harvests?status=proposed"] {
+      listed = ann.get(path)
+      expect listed.int_at("harvests.size") == 2 and listed.json_at("harvests.1") == reply.body
+    }
+
+    expect queue_of(manager).is_empty() and queue_of(manager, line: 1).is_empty()
+    kill()
+    scenarios.start([])
+    expect ann.get(a).body == reply.body
+  })
+}
+
+test "a confirmed harvest keeps its time, and is projected with its new figures" with scenarios {
+  with_estimates((Rivals { manager, ann, a, .. }) => {
+    expect_booked(confirm(ann, a, monday("10:00")), "10:00")
+    expect queue_of(manager) == ["#0 unweighed 4000 kg 11:00-15:00"]
+    expect_booked(revise(ann, a, Estimate { ..pond_a, max_kg: 5_000 }), "10:00")
+    expect queue_of(manager) == ["#0 unweighed 5000 kg 11:00-16:00"]
+    expect_booked(revise(ann, a, resampled), "10:00")
+    expect queue_of(manager) == ["#0 unweighed 3000 kg 11:30-14:30"]
+    expect queue_of(manager, line: 1) == ["#1 unweighed 2000 kg 11:30-13:30"]
+  })
+}
+
+test "a lighter estimate leaves room for others" with scenarios {
+  with_estimates(Estimate { ..pond_a, max_kg: 7_000 }, (Rivals { ann, bo, a, b, .. }) => {
+    expect_booked(confirm(ann, a, monday("10:00")), "10:00")
+    expect_conflict(confirm(bo, b, monday("11:00")), "too_long_on_ice")
+    expect_booked(revise(ann, a, Estimate { ..pond_a, max_kg: 5_000 }), "10:00")
+    expect offered_starts(bo.get("{b}/offers")).has(monday("11:00"))
+    expect_booked(confirm(bo, b, monday("11:00")), "11:00")
+    expect queue_of(bo) == ["#0 unweighed 3000 kg 12:00-19:00"]
+  })
+}
+
+// Ann's `a` is confirmed for 10:00, and then Bo's `b` for 11:00. They finish at 15:00 and 18:00.
+fn with_both_booked(scene: fn(Rivals)) {
+  with_estimates(rivals => {
+    expect_booked(confirm(rivals.ann, rivals.a, monday("10:00")), "10:00")
+    wait(1s)
+    expect_booked(confirm(rivals.bo, rivals.b, monday("11:00")), "11:00")
+    wait(1s)
+    scene(rivals)
+  })
+}
+
+test "a revised harvest keeps its turn, and its buyer if the manager revises it" with scenarios {
+  with_both_booked((Rivals { manager, ann, bo, a, b }) => {
+    expect_booked(revise(ann, a, Estimate { ..pond_a, max_kg: 3_500 }), "10:00")
+    _ = set_hours(manager, "large", monday("11:00"), [0, 0])
+    expect queue_of(manager)
+      == ["#0 unweighed 3500 kg 11:00-16:30", "#0 unweighed 3000 kg 12:00-19:30"]
+    expect advice(manager) == [b]
+
+    buyer_id = bo.get(b).text_at("buyer_id")
+    reply = revise(manager, b, Estimate { ..pond_b, max_kg: 2_500 })
+    expect_booked(reply, "11:00")
+    expect reply.text_at("buyer_id") == buyer_id
+    expect queue_of(bo) == ["#0 unweighed 2500 kg 12:00-19:00"] and advice(manager).is_empty()
+  })
+}
+
+test "draining begins with the new figures, which then never change" with scenarios {
+  with_estimates((Rivals { manager, ann, a, .. }) => {
+    heavier = Estimate { ..pond_a, max_kg: 5_000, travel_minutes: 90 }
+    expect_booked(confirm(ann, a, monday("10:00")), "10:00")
+    expect_booked(revise(ann, a, heavier), "10:00")
+    wait_until(monday("10:00"))
+    started = ask_to_start(ann, a)
+    expect_draining(started, monday("10:00"), is_forced: false)
+    expect_to_come(started, [(30, 5_000)])
+    expect started.text_at("due") == monday("11:30")
+
+    for client in [ann, manager] { expect_conflict(revise(client, a, pond_a), "wrong_status") }
+    expect outcome(weigh_in(manager, a, 4_800)) == "arrived"
+    for client in [ann, manager] { expect_conflict(revise(client, a, pond_a), "wrong_status") }
+    expect json.decode<Estimate>(ann.get(a).body) == heavier
+  })
+}
+
+test "a postponed harvest can be revised, and a canceled one can't" with scenarios {
+  with_estimates((Rivals { manager, ann, a, .. }) => {
+    expect_booked(confirm(ann, a, monday("10:00")), "10:00")
+    expect act(ann, a, "postpone") == "postponed"
+    expect outcome(revise(ann, a, Estimate { ..pond_a, max_kg: 6_000 })) == "postponed"
+    expect queue_of(manager).is_empty() and queue_of(manager, line: 1).is_empty()
+    expect_booked(confirm(ann, a, monday("12:00")), "12:00")
+    expect queue_of(manager) == ["#0 unweighed 6000 kg 13:00-19:00"]
+    expect act(ann, a, "cancel") == "canceled"
+    expect_conflict(revise(ann, a, pond_a), "wrong_status")
+  })
+}
+
+test "a revision that's another buyer's, or makes no sense, changes nothing" with scenarios {
+  with_estimates((Rivals { ann, bo, a, .. }) => {
+    before = ann.get(a).body
+    expect revise(bo, a, resampled).status() == 404
+    expect revise(ann, "/harvests/missing", resampled).status() == 404
+    for (good, bad) in [
+      (`"min_kg":3000`, `"min_kg":4001`),
+      (`"percent":100`, `"percent":90`),
+      (`,"travel_minutes":60`, ""),
+      (`"pond"`, `"status":"confirmed","pond"`),
+    ] {
+      expect ann.put(a, json.encode(pond_a).replace(good, bad)).status() == 400
+    }
+
+    expect ann.get(a).body == before
+  })
+}
+
+test "a confirmed harvest's revision is refused if any load would be late" with scenarios {
+  with_both_booked((Rivals { manager, ann, a, .. }) => {
+    before = (ann.get(a).body, queue_of(manager))
+    for client in [ann, manager] {
+      for (estimate, code) in [
+        (Estimate { ..pond_a, max_kg: 5_001 }, "too_long_on_ice"),  // Bo's load would be late.
+        (Estimate { ..pond_a, max_kg: 7_001, sizes: all_of(60) }, "too_long_on_ice"),
+        (Estimate { ..pond_a, max_kg: 3_001, travel_minutes: 121 }, "too_long_on_ice"),
+        (Estimate { ..pond_a, sizes: all_of(101) }, "no_line"),
+      ] {
+        expect_conflict(revise(client, a, estimate), code)
+        expect (ann.get(a).body, queue_of(manager)) == before
+      }
+    }
+
+    expect_booked(revise(ann, a, Estimate { ..pond_a, max_kg: 5_000 }), "10:00")
+    expect is_all_fresh(manager)
+  })
+}
+
+test "a harvest that has no time can be revised to figures that wouldn't fit" with scenarios {
+  with_both_booked((Rivals { manager, ann, a, .. }) => {
+    expect act(ann, a, "postpone") == "postponed"
+    _ = manager.put("/lines/large", line_form(20, 40, 0))
+    unfit = Estimate { ..pond_a, max_kg: 1_000_000, sizes: all_of(101) }
+    expect outcome(revise(ann, a, unfit)) == "postponed"
+    expect outcome(revise(ann, enter(ann, pond_a), unfit)) == "proposed"
+  })
+}
+
 // ## Against a plain version
 
 fn propose_pond(buyer: TestClient, pond: Pond) -> Text {
@@ -1401,12 +1594,13 @@ test "a buyer can't tell that another has entered an estimate" with scenarios {
   set_time_limit(5m)
   two_worlds.run(with_server, worlds => {
     Team { ann, bo, .. } = set_up_plant()
-    _ = book(bo, 1_000, march(2, "06:00"))
+    own = book(bo, 1_000, march(2, "06:00"))
     _ = worlds.secretly(
       owner: ann,
       outsiders: [bo, anonymous()],
       () => ann.post("/harvests", estimate_form(5_000)),
     )
+    expect outcome(bo.put(own, estimate_form(5_000))) == "confirmed"
     worlds.also_get(["/harvests?limit=1", "/harvests?status=proposed"])
   })
 }
@@ -1443,6 +1637,8 @@ test "no reply or refusal says which pond takes up the room" with scenarios {
 
     too_heavy = propose(bo, 3_000)
     expect confirm(bo, too_heavy, march(1, "16:00")).status() == 409
+    expect bo.put(own, estimate_form(3_000)).status() == 409
+    expect bo.put(hidden, estimate_form(3_000)).status() == 404
     _ = (bo.get("{too_heavy}/offers"), bo.get("/projection"), act(bo, own, "start"))
     _ = (act(bo, hidden, "postpone"), act(bo, own, "postpone"))
   })
@@ -1459,6 +1655,7 @@ fn set_up_buyer(name: Str) -> Customer {
   buyer = add_buyer(manager, name)
   id = buyer.post("/harvests", estimate_form(1_000).replace("Cà Mau", name)).text_at("id")
   _ = confirm(buyer, "/harvests/{id}", march(2, "06:00"))
+  _ = buyer.put("/harvests/{id}", estimate_form(1_100).replace("Cà Mau", name))
   started = book(buyer, 100, march(1, "18:00"))
   _ = buyer.post("{started}/start", json.object().put("at", march(1, "16:00")).finish())
   _ = truck(manager, started, [(30, 20)])

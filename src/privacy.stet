@@ -2,6 +2,7 @@
 import error
 import ./access { Viewer }
 import ./booking { Offers }
+import ./estimate { Estimate }
 import ./harvest { Harvest }
 import ./plant_time { Minute }
 import ./projection
@@ -12,6 +13,7 @@ import ./state { State }
 pub type Ask =
   | show
   | offers(List<Minute>)
+  | revise(Estimate)
   | confirm(Minute)
   | postpone
   | cancel
@@ -24,6 +26,7 @@ fn answer(edit state: State, viewer: Viewer, id: Str, ask: Ask, now: Moment) -> 
   match ask {
     :show => :harvest(access.find(state, viewer, id))
     :offers(starts) => :offers(booking.offers(state, viewer, id, starts, minute))
+    :revise(estimate) => :harvest(booking.revise(edit state, viewer, id, estimate, minute))
     :confirm(start) => :harvest(booking.confirm(edit state, viewer, id, start, now))
     :postpone => :harvest(booking.postpone(edit state, viewer, id))
     :cancel => :harvest(booking.cancel(edit state, viewer, id))
