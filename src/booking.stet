@@ -162,8 +162,8 @@ pub fn cancel(edit state: State, viewer: Viewer, id: Str) -> Harvest {
   harvest
 }
 
-// Replaces the harvest's estimate. A confirmed harvest keeps its time whatever happens, so figures
-// that don't fit then are refused.
+// Replaces the harvest's estimate. A confirmed harvest keeps its time whatever happens, so taking
+// more room is in effect another booking, and has to fit.
 pub fn revise(
   edit state: State,
   viewer: Viewer,
@@ -174,12 +174,11 @@ pub fn revise(
   var harvest = access.find(state, viewer, id)
   if not harvest.can_be_booked() { fail harvest.wrong_status() }
 
+  has_to_fit = harvest.stage is :confirmed(_)
+    and not estimate.takes_no_more_room(harvest.estimate, schedule.size_ranges(state))
   harvest.estimate = estimate
   state.harvests.put(id, harvest)
-  if harvest.stage is :confirmed(_) and not schedule.is_all_fresh(state, now) {
-    fail no_room(state, id, harvest, now)
-  }
-
+  if has_to_fit and not schedule.is_all_fresh(state, now) { fail no_room(state, id, harvest, now) }
   harvest
 }
 

@@ -2,7 +2,7 @@
 import json { Json }
 import ./forecast { Weight }
 import ./freshness { Lot }
-import ./line { CountPerKg, longest_ice_minutes }
+import ./line { CountPerKg, longest_ice_minutes, SizeRange }
 import ./plant { Kg, Load }
 import ./plant_time { Minute }
 
@@ -46,6 +46,21 @@ pub fn Estimate.top_weights(self) -> List<Weight> {
   }
 
   @sizes.map(share => Weight { count_per_kg: share.count_per_kg, kg: @top_kg(share) })
+}
+
+fn Estimate.top_kg_in(self, sizes: SizeRange) -> Int {
+  @sizes.sum(share => if sizes.has(share.count_per_kg) { Int(@top_kg(share)) } else { 0 })
+}
+
+// Whether it would arrive when `booked` would, with no more for any line, or of any size that has
+// no line. `ranges` has each line's sizes.
+pub fn Estimate.takes_no_more_room(self, booked: Estimate, ranges: [SizeRange]) -> Bool {
+  without_line = @sizes
+    .filter(share => not ranges.any(range => range.has(share.count_per_kg)))
+    .map(share => SizeRange.only(share.count_per_kg))
+  @travel_minutes == booked.travel_minutes
+    and ranges.all(sizes => @top_kg_in(sizes) <= booked.top_kg_in(sizes))
+    and without_line.all(size => @top_kg_in(size) <= booked.top_kg_in(size))
 }
 
 // What to expect if draining starts then. A truck that's overdue could come at any moment.

@@ -1416,6 +1416,53 @@ test "a harvest that has no time can be revised to figures that wouldn't fit" wi
   })
 }
 
+test "while a load is late, a revision is taken only if it needs no more room" with scenarios {
+  with_both_booked((Rivals { manager, ann, bo, a, b }) => {
+    _ = set_hours(manager, "large", monday("11:00"), [0, 0])
+    for estimate in [
+      Estimate { ..pond_a, pond: "Ao 2", min_kg: 4_000 },
+      Estimate { ..pond_a, sizes: all_of(35) },
+      Estimate { ..pond_a, max_kg: 3_500 },
+    ] {
+      expect_booked(revise(ann, a, estimate), "10:00")
+      expect advice(manager) == [b]
+    }
+
+    expect_conflict(revise(ann, a, Estimate { ..pond_a, max_kg: 3_501 }), "too_long_on_ice")
+    expect_booked(revise(bo, b, Estimate { ..pond_b, max_kg: 2_900 }), "11:00")
+    expect queue_of(bo) == ["#0 unweighed 2900 kg 12:00-19:24"]
+
+    // As with a booking, a late load on any line stops a harvest from taking more.
+    small = Estimate { ..pond_b, sizes: all_of(60) }
+    expect_booked(revise(bo, b, small), "11:00")
+    _ = set_hours(manager, "large", monday("13:00"), [0, 0])
+    for more in [Estimate { ..small, max_kg: 3_001 }, Estimate { ..small, travel_minutes: 59 }] {
+      expect_conflict(revise(bo, b, more), "plant_behind")
+    }
+  })
+}
+
+test "a harvest whose line is gone can be renamed, but can't add a size with no line"
+    with scenarios {
+  with_both_booked((Rivals { manager, ann, a, .. }) => {
+    _ = manager.delete("/lines/large")
+    expect_booked(revise(ann, a, Estimate { ..pond_a, pond: "Ao 2" }), "10:00")
+    for more in [Estimate { ..pond_a, max_kg: 4_001 }, Estimate { ..pond_a, sizes: all_of(35) }] {
+      expect_conflict(revise(ann, a, more), "no_line")
+    }
+  })
+}
+
+test "a no-show that's revised is checked as starting now, and still gives way" with scenarios {
+  with_both_booked((Rivals { manager, ann, a, .. }) => {
+    wait_until(monday("11:01"))
+    expect_conflict(revise(ann, a, Estimate { ..pond_a, max_kg: 4_001 }), "too_long_on_ice")
+    expect_booked(revise(ann, a, Estimate { ..pond_a, max_kg: 3_999 }), "10:00")
+    _ = set_hours(manager, "large", monday("13:00"), [0])
+    expect advice(manager) == [a]
+  })
+}
+
 // ## Against a plain version
 
 fn propose_pond(buyer: TestClient, pond: Pond) -> Text {

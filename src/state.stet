@@ -84,10 +84,13 @@ pub State is saved_state.Stored {
 
     // A buyer who starts outside the hour that follows their booked time, or with another estimate
     // than the one that was booked, would be confirming their own harvest. A forced start is a
-    // fact, and shows as one.
+    // fact, and shows as one. A revision that stays within the room that was booked confirms
+    // nothing.
     confirms_nothing = harvests.all_changes(before.harvests, (_, was, changed) => {
       match changed?.stage {
-        some(:confirmed(_)) => false
+        some(:confirmed(_)) => (was, changed) is (some(booked), some(revised))
+          and revised.stage == booked.stage
+          and revised.estimate.takes_no_more_room(booked.estimate, schedule.size_ranges(after))
         some(:draining(Draining { started, .. })) => by_manager
           or (was?.estimate == changed?.estimate and match was?.stage {
             some(:confirmed(booking)) if booking.start <= started <= booking.start + 60 => true

@@ -89,6 +89,17 @@ test "a harvest is confirmed only if every load stays fresh" {
   )
 }
 
+test "while a load is late, a confirmed harvest can't be moved or take more room" {
+  stages: List<Stage> = [confirmed, :confirmed(Booking { start: 61, made: now }), :postponed]
+  (was, kg, travel_minutes) = (stages[each(0..3)], each(2_999, 3_000, 3_001), each(59, 60, 61))
+  var before = state_with(was)
+  before.harvests.put("b", harvest_of("bo", 5_000, confirmed))
+  var revised = harvest_of("ann", kg, confirmed)
+  revised.estimate = Estimate { ..revised.estimate, pond: "Renamed", travel_minutes }
+  expect is_allowed(before, each("ann", "manager"), state => state.harvests.put("a", revised))
+    == (was == confirmed and kg <= 3_000 and travel_minutes == 60)
+}
+
 test "a buyer can't get around confirming by starting early or late" {
   var before = state_with(confirmed)
   before.harvests.put("b", harvest_of("bo", 5_000, confirmed))  // so that none of these fits
