@@ -7,7 +7,7 @@ import server/request_search
 import server/scenarios { Reply, TestClient, anonymous, as_user, kill, wait }
 import server/two_worlds
 import ./estimate { Estimate, Share }
-import ./model
+import ./model { Few, Several }
 import ./plain_service { Action, Haul, PlainHarvest, PlainService, Pond, Step }
 import ./plant_time
 
@@ -1465,17 +1465,21 @@ test "a no-show that's revised is checked as starting now, and still gives way" 
 
 // ## Against a plain version
 
-fn propose_pond(buyer: TestClient, pond: Pond) -> Text {
-  sizes =
-    pond.sizes().map(((count, percent)) => "\{\"count_per_kg\":{count},\"percent\":{percent}}")
-  form = estimate_form(pond.max_kg(), "[{sizes.join(",")}]")
-    .replace(`"travel_minutes":60`, "\"travel_minutes\":{pond.travel_minutes()}")
-  "/harvests/{buyer.post("/harvests", form).text_at("id")}"
+fn estimate_for(pond: Pond) -> Estimate {
+  Estimate {
+    pond: "Ao Cà Mau",
+    min_kg: 100,
+    max_kg: pond.max_kg(),
+    sizes: pond.sizes().map(((count_per_kg, percent)) => Share { count_per_kg, percent }),
+    travel_minutes: pond.travel_minutes(),
+  }
 }
 
 // Returns whether the server accepted it.
 fn take_step(manager: TestClient, buyer: TestClient, harvest: Str, step: Step, now: Int) -> Bool {
   reply = match step.action {
+    :revise(pond, by_manager) =>
+      revise(if by_manager { manager } else { buyer }, harvest, estimate_for(pond))
     :confirm(half_hours_ahead) =>
       confirm(buyer, harvest, plant_time.format(now + half_hours_ahead * 30))
     :postpone => buyer.post("{harvest}/postpone", "")
@@ -1580,6 +1584,11 @@ fn expect_same_projection(manager: TestClient, harvests: [Text], plain: PlainSer
 
 fn expect_same_harvest(shown: Reply, plain: PlainService, expected: PlainHarvest) {
   expect shown.text_at("status") == expected.status
+  expect json.decode<Estimate>(shown.body) == estimate_for(expected.pond)
+  if expected.status == "confirmed" {
+    expect shown.text_at("start") == plant_time.format(expected.start)
+  }
+
   expect shown.json_at("forced_start") == "{expected.forced_start}"
   for number, load in expected.loads {
     expect shown.text_at("loads.{number}.arrived") == plant_time.format(load.arrived)
@@ -1594,7 +1603,7 @@ fn expect_same_harvest(shown: Reply, plain: PlainService, expected: PlainHarvest
 fn compare_with_plain(ponds: [Pond], steps: [Step]) {
   with_plant((Team { manager, ann, bo }) => {
     buyers = [ann, bo, ann, bo]
-    harvests = List.filled_by(4, i => propose_pond(buyers[i], ponds[i]))
+    harvests = List.filled_by(4, i => enter(buyers[i], estimate_for(ponds[i])))
     var plain = PlainService(ponds, Clock.now().seconds() / 60)
 
     // Each harvest first tries to book, so that the steps begin with a busy plant.
@@ -1629,6 +1638,26 @@ test "the server agrees with a plain version as two ponds come in" (
   for i, (haul, first, second) in rounds {
     for action in [Action.weigh_in(haul, true), first, second] {
       steps.push(Step { harvest: i % 2, action })
+    }
+  }
+
+  compare_with_plain(ponds, steps)
+}
+
+// Nor do they often revise a confirmed harvest while a load is late.
+test "the server agrees with a plain version as estimates are revised and a line slows" (
+  ponds: [Pond; 4],
+  rounds: [(Few, Few, Pond, Several); 8],
+) with scenarios {
+  set_time_limit(2m)
+  var steps = List<Step>()
+  for (harvest, hours_ahead, pond, weight) in rounds {
+    for action in [
+      Action.revise(pond, by_manager: false),
+      :set_hour(hours_ahead, rate: 0),
+      :revise(Pond { ..pond, weight }, by_manager: true),
+    ] {
+      steps.push(Step { harvest, action })
     }
   }
 

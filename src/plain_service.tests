@@ -16,6 +16,7 @@ pub fn Pond.sizes(self) -> List<(Int, Int)> {
 }
 
 pub type Action =
+  | revise(pond: Pond, by_manager: Bool)
   | confirm(half_hours_ahead: Few)
   | postpone
   | cancel
@@ -93,6 +94,11 @@ pub fn PlainService.new(ponds: [Pond], now: Int) -> PlainService {
 
 fn PlainService.is_same_line(self, a: Int, b: Int) -> Bool {
   @lines.any(((_, line)) => line.min_count <= min(a, b) and max(a, b) <= line.max_count)
+}
+
+// The most that a pond could bring to the line that takes that size.
+fn PlainService.kg_on_line(self, pond: Pond, size: Int) -> Int {
+  pond.top_weights().sum(((count, kg)) => if @is_same_line(count, size) { kg } else { 0 })
 }
 
 // The count and kilograms of each size that's still to come. They're taken off one at a time.
@@ -186,6 +192,13 @@ pub fn PlainService.after(self, step: Step) -> PlainService? {
   edit harvest = next.harvests[step.harvest]
   has_started = harvest.status is "draining" | "arrived"
   match step.action {
+    :revise(pond, _) => {
+      if harvest.status is not ("proposed" | "confirmed" | "postponed") { return none }
+      takes_more_room = pond.travel != harvest.pond.travel
+        or [30, 50].any(size => @kg_on_line(pond, size) > @kg_on_line(harvest.pond, size))
+      has_to_fit = harvest.status == "confirmed" and takes_more_room
+      harvest.pond = pond
+    }
     :confirm(half_hours_ahead) => {
       if has_started or harvest.status == "canceled" { return none }
       harvest.status = "confirmed"
