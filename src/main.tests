@@ -1463,6 +1463,38 @@ test "a no-show that's revised is checked as starting now, and still gives way" 
   })
 }
 
+test "of revisions and a booking that race for the same room, just one gets it" with scenarios {
+  with_plant((Team { ann, bo, .. }) => {
+    start = march(2, "06:00")
+    harvests = [book(ann, 2_000, start), book(bo, 2_000, start), propose(bo, 1_000)]
+    replies = simulate(only: [], () => tasks.map_index(3, i => match i {
+      0 => ann.put(harvests[0], estimate_form(3_000))
+      1 => bo.put(harvests[1], estimate_form(3_000))
+      else => confirm(bo, harvests[2], start)
+    }))
+
+    expect replies.map(outcome).sorted() == ["confirmed", "too_long_on_ice", "too_long_on_ice"]
+    for i, buyer in [ann, bo] {
+      shown = buyer.get(harvests[i])
+      expect shown.text_at("start") == start
+      expect shown.int_at("max_kg") == if replies[i].status() == 200 { 3_000 } else { 2_000 }
+    }
+  })
+}
+
+test "a revision that races a start is either in its forecast or refused" with scenarios {
+  with_plant((Team { manager, ann, .. }) => {
+    a = book(ann, 4_000, march(1, "16:00"))
+    replies = simulate(only: [], () => tasks.map_index(2, i => {
+      if i == 0 { ask_to_start(ann, a) } else { manager.put(a, estimate_form(5_000)) }
+    }))
+
+    expect outcome(replies[1]) is "confirmed" | "wrong_status"
+    expect_to_come(replies[0], [(30, if replies[1].status() == 200 { 5_000 } else { 4_000 })])
+    expect ann.get(a).body == replies[0].body
+  })
+}
+
 // ## Against a plain version
 
 fn estimate_for(pond: Pond) -> Estimate {
