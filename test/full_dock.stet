@@ -5,7 +5,7 @@ import exec
 import json
 import tasks
 import web
-import ./support/built { check, get, log_in, propose, send, start }
+import ./support/built { check, get, log_in, propose, revise, send, start }
 
 const harvest_count = 2_000
 
@@ -85,6 +85,10 @@ fn main() {
   began = Clock.monotonic()
   confirm(api, ids[last], last)
   Console.print("confirmed in {Clock.monotonic() - began}")
+  check(revise(api, ids[last], 2_000) == "confirmed", "a revision that fits was refused")
+  set_line(api, 31, 10_000)
+  check(revise(api, ids[last], 3_000) == "plant_behind", "a revision took more room")
+  set_line(api, 31, 1_000_000)
   bring_in(api, ids[last], last)
 
   _ = exec.stop(server, :kill, 0s)

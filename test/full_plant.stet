@@ -4,7 +4,7 @@ import exec
 import json
 import tasks
 import web
-import ./support/built { check, get, log_in, login_form, propose, request_for, send, start }
+import ./support/built { check, get, log_in, login_form, propose, request_for, revise, send, start }
 
 const harvest_count = 2_000
 
@@ -78,6 +78,10 @@ fn main() {
   )
   check(get(api, "/projection").at("is_all_fresh").bool(), "a confirmed load is late")
 
+  // It can be revised too, if that fits.
+  check(revise(ann, booked, 1_000_000) == "too_long_on_ice", "a revision made a load late")
+  check(revise(ann, booked, 1_010) == "confirmed", "a revision that fits was refused")
+
   // Many buyers look for times at once.
   _ = tasks.map_index(16, _ => get(api, "/harvests/{booked}/offers").at("offers").items().count())
 
@@ -85,6 +89,8 @@ fn main() {
   set_line(api, 0, 900)
   postponed = get(api, "/projection").at("should_postpone").items().count()
   check(150 <= postponed <= 300, "the wrong number of harvests should be postponed")
+  check(revise(ann, booked, 1_020) == "plant_behind", "a revision took more room")
+  check(revise(ann, booked, 990) == "confirmed", "a lighter revision was refused")
 
   // However full and far behind the plant is, a confirmed pond that's draining gets into the plan.
   check(start_draining(ann, put_off, true).at("error").text() == "too_many", "the limit was passed")
@@ -99,5 +105,6 @@ fn main() {
   server = start()
   check(get(api, "/ledger").at("waiting_kg").int() == 1_000_000, "the weight was lost")
   check(get(api, "/harvests/{booked}").at("forced_start").bool(), "a forced start was lost")
+  check(get(api, "/harvests/{booked}").at("max_kg").int() == 990, "a revision was lost")
   check(exec.stop(server, :term, 10s) is :exited(0), "the server didn't stop cleanly")
 }

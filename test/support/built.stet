@@ -50,15 +50,25 @@ pub fn get(api: web.Client, path: Url) -> json.Doc {
 }
 
 // It has as many sizes as an estimate can, and as long a name.
-pub fn large_estimate() -> Text {
+pub fn large_estimate(max_kg: Int = 1_000) -> Text {
   sizes = List.filled_by(10, i => "\{\"count_per_kg\":{i + 1},\"percent\":10}").join(",")
-  `{"pond":"POND","min_kg":500,"max_kg":1000,"sizes":[SIZES],"travel_minutes":60}`
+  `{"pond":"POND","min_kg":500,"max_kg":MAX,"sizes":[SIZES],"travel_minutes":60}`
+    .replace("MAX", "{max_kg}")
     .replace("POND", "🦐".repeat(200))
     .replace("SIZES", sizes)
 }
 
 pub fn propose(api: web.Client) -> Text {
   send(api, "POST", "/harvests", large_estimate()).at("id").text()
+}
+
+// Returns the harvest's status, or the code that it was refused with. Prints how long it took.
+pub fn revise(api: web.Client, id: Str, max_kg: Int) -> Text {
+  began = Clock.monotonic()
+  :response(reply) = api.send("/harvests/{id}", request_for("PUT", large_estimate(max_kg)))
+    else panic("there was no reply")
+  Console.print("a revision got {reply.status} in {Clock.monotonic() - began}")
+  json.parse(reply.body).at(if reply.status == 200 { "status" } else { "error" }).text()
 }
 
 pub fn check(holds: Bool, what: Literal) {
