@@ -162,6 +162,17 @@ pub fn cancel(edit state: State, viewer: Viewer, id: Str) -> Harvest {
   harvest
 }
 
+// When a revision has to be accepted.
+spec fn can_revise(state: State, viewer: Viewer, id: Str, estimate: Estimate, now: Int) -> Bool {
+  harvest = state.harvests.row(id) else return false
+  match stage_for(state, viewer, id) {
+    some(:proposed | :postponed) => true
+    some(:confirmed(booking)) => estimate.is_within(harvest.estimate, schedule.ranges_in(state))
+      or schedule.is_fresh_with(state, id, estimate.lots(max(booking.start, now), now), now)
+    else => false
+  }
+}
+
 // Replaces the harvest's estimate. A confirmed harvest keeps its time whatever happens, so taking
 // more room is in effect another booking, and has to fit.
 pub fn revise(
@@ -171,6 +182,21 @@ pub fn revise(
   estimate: Estimate,
   now: Minute,
 ) -> Harvest {
+  claim succeeds == can_revise(old state, viewer, id, estimate, now)
+
+  // Nothing changes but the estimate, so the harvest keeps its buyer, its time and its turn.
+  claim if succeeds {
+    (old state.harvests).row(id) is some(was)
+      and identical(result, Harvest { ..was, estimate })
+      and identical(state.harvests.row(id), some(result))
+      and state.harvests.differs_only_at(old state.harvests, id)
+      and identical(state.lines, old state.lines)
+  }
+
+  // However far behind the plant is, a revision makes no load late that was in time.
+  claim if succeeds { schedule.makes_nothing_late(old state, state, now) }
+  claim if succeeds and schedule.is_fresh(old state, now) { schedule.is_fresh(state, now) }
+
   var harvest = access.find(state, viewer, id)
   if not harvest.can_be_booked() { fail harvest.wrong_status() }
 
@@ -178,6 +204,12 @@ pub fn revise(
     and not estimate.takes_no_more_room(harvest.estimate, schedule.size_ranges(state))
   harvest.estimate = estimate
   state.harvests.put(id, harvest)
+  prove identical(schedule.others(state, id), schedule.others(old state, id))
+  proof schedule.set_apart(state, id, harvest, now)
+  proof if not has_to_fit and (old state.harvests).row(id) is some(was) {
+    schedule.same_room_delays_nothing(old state, state, id, was, harvest, now)
+  }
+
   if has_to_fit and not schedule.is_all_fresh(state, now) { fail no_room(state, id, harvest, now) }
   harvest
 }

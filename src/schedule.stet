@@ -39,6 +39,17 @@ pub spec fn is_fresh(state: State, now: Int) -> Bool {
   freshness.are_fresh(lines_in(state), stored_lots(state, now), now)
 }
 
+// Every load that there is afterward, and that had time enough on its line before, still has.
+pub spec fn makes_nothing_late(before: State, after: State, now: Int) -> Bool {
+  every line in lines_in(after) {
+    every lot in stored_lots(after, now) {
+      if lot.is_for(line) and freshness.is_in_time(line, stored_lots(before, now), lot, now) {
+        freshness.is_in_time(line, stored_lots(after, now), lot, now)
+      }
+    }
+  }
+}
+
 // The stored harvests, apart from that one.
 pub spec fn others(state: State, id: Str) -> [(Text, Harvest)] {
   state.harvests.entries().filter(((other, _)) => other != id)

@@ -51,6 +51,48 @@ proof fn one_is_set_apart(
   }
 }
 
+// A revised harvest that has no time takes no room, and one that stays within its room puts no more
+// ahead of any load.
+pub proof fn same_room_delays_nothing(
+  before: State,
+  after: State,
+  id: Str,
+  was: Harvest,
+  revised: Harvest,
+  now: Int,
+) {
+  require identical(after.lines, before.lines) and identical(others(after, id), others(before, id))
+  require identical(before.harvests.row(id), some(was))
+  require identical(after.harvests.row(id), some(revised)) and revised.stage == was.stage
+  require was.stage is :proposed | :postponed
+    or (was.stage is :confirmed(_) and revised.estimate.is_within(was.estimate, ranges_in(after)))
+  claim makes_nothing_late(before, after, now)
+  claim if is_fresh(before, now) { is_fresh(after, now) }
+
+  (lines, ranges) = (lines_in(after), ranges_in(after))
+  rest = lots_in(others(before, id), ranges, now)
+  (planned, instead) = (was.lots(ranges, now), revised.lots(ranges, now))
+  set_apart(before, id, was, now)
+  set_apart(after, id, revised, now)
+  freshness.order_is_ignored(lines, stored_lots(before, now), rest + planned, now)
+  freshness.order_is_ignored(lines, stored_lots(after, now), rest + instead, now)
+
+  :confirmed(booking) = was.stage else return
+  iced = max(booking.start, now)
+  revised.estimate.stays_within(was.estimate, lines, ranges, iced, now)
+  prove every line in lines {
+    (every from: Int, last: Lot {
+      freshness.kg_ahead(line, rest + instead, from, last)
+        <= freshness.kg_ahead(line, rest + planned, from, last)
+    })
+      and (not freshness.line_keeps_up(line, rest + planned, now)
+        or freshness.line_keeps_up(line, rest + instead, now))
+  } by {
+    arrives = iced + was.estimate.travel_minutes
+    freshness.lighter_lots_delay_nothing(line, rest, planned, instead, iced, arrives, now)
+  }
+}
+
 // Each other harvest is judged before any no-show is, so it's judged among loads that are fresh.
 proof fn no_shows_come_last(planned: Schedule, movable: [Size]) {
   require planned.is_fresh_without_no_shows()
