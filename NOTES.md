@@ -88,8 +88,8 @@
 - A load whose size no line takes is late until it's processed, rejected or given a line. Changing a
   line's sizes or limit applies at once to the loads that are already booked.
 - A harvest's buyer or the manager can replace its whole estimate while it's proposed, confirmed or
-  postponed. The old figures aren't kept. The harvest keeps its place in lists, and in the order of
-  confirming. Ponds' names aren't compared.
+  postponed. The old figures aren't kept, except in a reply that's stored with an idempotency key.
+  The harvest keeps its place in lists, and in the order of confirming. Ponds' names aren't compared.
 - A confirmed harvest's revision, even the manager's, is refused unless every load is then fresh, or
   it *takes no more room*: it has the same travel time, and no more kilograms for any line, or of
   any size that has no line. So a name can be corrected, or a weight lowered, while loads are late.
@@ -107,6 +107,6 @@
 - A buyer has no smaller share of those limits, so one can take all 2,000 open harvests, and the
   manager then has to cancel each. No harvest is ever deleted, so estimates that fill the memory
   keep it full.
-- When the store is full, new estimates get 507, but a start and the manager's weights and forecasts
-  are still saved. A start may then be saved without its idempotency key, so that a repeat gets
-  `wrong_status`.
+- When the store is full, new estimates get 507, and revisions may, but a start and the manager's
+  weights and forecasts are still saved. A start may then be saved without its idempotency key, so
+  that a repeat gets `wrong_status`.

@@ -57,6 +57,11 @@ be `postponed` and confirmed again, or `canceled`. A buyer's start can be refuse
 sluice is opened. If it's open already, say so with `already_draining`. The harvest then shows
 `forced_start` if it went out of turn.
 
+An estimate can be revised until the harvest starts or is canceled. A confirmed harvest keeps its
+time, so a revision that takes more room is refused unless every load is then fresh, and the old
+figures stay. To *take more room* is to change the travel time, or to add kilograms for a line or of
+a size that has no line.
+
 A pond may come in several trucks, and is `draining` until a weigh-in closes it. Meanwhile it shows
 the `loads` so far, what's `to_come` and when that's `due`, and the plan has both. In the
 projection, `is_weighed` tells them apart, and an unweighed load's `number` is its place in the
@@ -66,6 +71,7 @@ forecast or estimate.
 |-|-|
 | `POST /harvests` | Enters an estimate, as above |
 | `GET /harvests?status=&limit=&from=`, `GET /harvests/:id` | Newest first. Pass a page's `next` as `from` |
+| `PUT /harvests/:id` | Replaces its whole estimate, in the same form |
 | `GET /harvests/:id/offers?from=` | The half hours that fit, 48 hours at a time, and any `obstacle` that rules them all out |
 | `POST /harvests/:id/confirm` `{start}` | Books or moves it |
 | `POST /harvests/:id/postpone`, `…/cancel` | Gives up its time |
@@ -87,18 +93,18 @@ forecast or estimate.
 
 A refusal looks like `{"error": "too_long_on_ice", "message": "…"}`. A booking or a buyer's start can
 also get 409 with `plant_behind`, `no_line`, `wrong_status` or `too_many`, and those four are also
-the `obstacle`s to an offer. Send an `idempotency-key` header to make a retry safe, above all when
-you record kilograms.
+the `obstacle`s to an offer. A revision can get any of these but `too_many`. Send an
+`idempotency-key` header to make a retry safe, above all when you record kilograms.
 
 ## What's proved, and what's tested
 **Proved,** taking the server library's word for how it stores and finds rows, and for who is signed
 in. These hold for every route, including any that's added later:
-- No harvest is confirmed, or started by its buyer with another estimate, unless every load is then
-  fresh. Nor does its buyer start it early, over 60 minutes late or while it's postponed, unless
-  every load is then fresh or it's stored with `forced_start`. That's also checked on every such
-  change.
-- Once a harvest is recorded as draining, it's never postponed, moved or canceled, and its
-  `forced_start` never changes.
+- No harvest is confirmed, revised to take more room while it's confirmed, or started by its buyer
+  with another estimate than the stored one, unless every load is then fresh. Nor does its buyer
+  start it early, over 60 minutes late or while it's postponed, unless every load is then fresh or
+  it's stored with `forced_start`. That's also checked on every such change.
+- Once a harvest is recorded as draining, it's never postponed, moved or canceled, and its estimate
+  and `forced_start` never change.
 - Kilograms received equal those processed, waiting and rejected, in each load and in the ledger. A
   weighed load is never dropped and keeps its `arrived`, though a correction can change its figures,
   even to 0 kg.
@@ -122,6 +128,11 @@ request, passing on its caller, time and values, and writing the reply are only 
 - **Hours.** Setting a run of hours stores those, and leaves the line's other coming hours alone.
 - **Booking.** A harvest is confirmed exactly when it's the caller's to book, its status allows it,
   its start is within 90 days, it's within the limit on open harvests, and every load stays fresh.
+- **Revising.** Its buyer or the manager can revise a harvest exactly when it's proposed or
+  postponed, or it's confirmed and either takes no more room or leaves every load fresh. That stores
+  the estimate as given and changes nothing else, so the harvest keeps its buyer, status, time and
+  the moment that it was confirmed. A fresh plant stays fresh, and even in one that's behind, no load
+  becomes late on its line. Loads that arrive together and were iced together are judged as one.
 - **Starting.** A start within the last week is recorded, at the time given, exactly when the
   manager reports it of a harvest that hasn't started, or its buyer of one that's confirmed, unless
   the buyer's is early or over 60 minutes late, and a load would be late. With `already_draining`,
@@ -163,6 +174,7 @@ the first of those.
   weighed loads of the same minute, and the `due` and `to_come` that a harvest shows.
 - That no-shows make no difference to the advice about other harvests even when a load would be late
   without them, and that the projection lists just the harvests that were chosen.
+- That a revised harvest keeps its place in lists, and that a refused revision changes nothing.
 - The handlers. The whole server is compared with a plain version on generated steps, and each route
   is called as each kind of caller.
 - Which half hours a page of offers looks at, which code a refusal has, that a list or a projection
