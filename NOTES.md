@@ -89,7 +89,8 @@
   line's sizes or limit applies at once to the loads that are already booked.
 - A harvest's buyer or the manager can replace its whole estimate while it's proposed, confirmed or
   postponed. The old figures aren't kept, except in a reply that's stored with an idempotency key.
-  The harvest keeps its place in lists, and in the order of confirming. Ponds' names aren't compared.
+  The harvest keeps its place in lists, and in the order of confirming.
+- Ponds' names aren't compared.
 - A confirmed harvest's revision, even the manager's, is refused unless every load is then fresh, or
   it *takes no more room*: it has the same travel time, and no more kilograms for any line, or of
   any size that has no line. So a name can be corrected, or a weight lowered, while loads are late.

@@ -71,7 +71,7 @@ forecast or estimate.
 |-|-|
 | `POST /harvests` | Enters an estimate, as above |
 | `GET /harvests?status=&limit=&from=`, `GET /harvests/:id` | Newest first. Pass a page's `next` as `from` |
-| `PUT /harvests/:id` | Replaces its whole estimate, in the same form |
+| `PUT /harvests/:id` | Replaces its whole estimate, in the form that `POST /harvests` takes |
 | `GET /harvests/:id/offers?from=` | The half hours that fit, 48 hours at a time, and any `obstacle` that rules them all out |
 | `POST /harvests/:id/confirm` `{start}` | Books or moves it |
 | `POST /harvests/:id/postpone`, `…/cancel` | Gives up its time |
@@ -131,8 +131,9 @@ request, passing on its caller, time and values, and writing the reply are only 
 - **Revising.** Its buyer or the manager can revise a harvest exactly when it's proposed or
   postponed, or it's confirmed and either takes no more room or leaves every load fresh. That stores
   the estimate as given and changes nothing else, so the harvest keeps its buyer, status, time and
-  the moment that it was confirmed. A fresh plant stays fresh, and even in one that's behind, no load
-  becomes late on its line. Loads that arrive together and were iced together are judged as one.
+  the moment that it was confirmed. A fresh plant stays fresh, and even in one that's behind, no
+  load becomes late on its line. Loads that arrive together and were iced together are judged as
+  one.
 - **Starting.** A start within the last week is recorded, at the time given, exactly when the
   manager reports it of a harvest that hasn't started, or its buyer of one that's confirmed, unless
   the buyer's is early or over 60 minutes late, and a load would be late. With `already_draining`,
