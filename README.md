@@ -97,64 +97,70 @@ the `obstacle`s to an offer. A revision can get any of these but `too_many`. Sen
 `idempotency-key` header to make a retry safe, above all when you record kilograms.
 
 ## What's proved, and what's tested
+A load is *fresh* if the plan has it processed by its deadline. That's judged at one moment, with an
+overdue harvest starting then and an overdue truck arriving then. Nothing proves that it stays
+fresh: a delay, a weigh-in, a forecast or a change to a line can make it late. So can a start that's
+forced, recorded by the manager, or *on time*, which is from the booked time to 60 minutes after it.
+Those starts don't have to fit, even if the harvest was revised while it was overdue, and its new
+figures only fitted at that later time.
+
 **Proved,** taking the server library's word for how it stores and finds rows, and for who is signed
 in. These hold for every route, including any that's added later:
-- No harvest is confirmed, revised to take more room while it's confirmed, or started by its buyer
-  with another estimate than the stored one, unless every load is then fresh. Nor does its buyer
-  start it early, over 60 minutes late or while it's postponed, unless every load is then fresh or
-  it's stored with `forced_start`. That's also checked on every such change.
+- A harvest is confirmed, or revised to take more room while it's confirmed, only if every load is
+  then fresh.
+- A buyer's start leaves every load fresh, unless it's on time or is stored with `forced_start`.
+  Neither exception lets the start itself change the estimate.
 - Once a harvest is recorded as draining, it's never postponed, moved or canceled, and its estimate
   and `forced_start` never change.
 - Kilograms received equal those processed, waiting and rejected, in each load and in the ledger. A
   weighed load is never dropped and keeps its `arrived`, though a correction can change its figures,
   even to 0 kg.
-- Only a harvest's buyer or the manager changes it, and only the manager changes a line, a weight
-  or a forecast.
+- Only a harvest's buyer or the manager changes it, and only the manager changes a line, a weighed
+  load or a forecast.
 
-These are proved of the functions that today's routes call. They stop at the handlers, so reading a
-request, passing on its caller, time and values, and writing the reply are only tested.
+The rest are proved of the functions that today's routes call. Reading a request, passing on its
+caller, time and values, and writing the reply are only tested. Where a rule says that a change is
+accepted, a full store can still refuse it.
 - **Freshness.** The check passes exactly when each load has a line that can process it, and all
-  that's ahead of it, by its deadline (src/freshness.stet). It counts every stored harvest's loads
-  once, against the stored hours: at the top of their ranges, or once it's draining, at the weight
-  still waiting and still to come. So no line is promised more than its capacity between any arrival
-  and any deadline. An overdue harvest counts as starting now, and what's to come as arriving now if
-  it's past `due`.
+  that's ahead of it, by its deadline (src/freshness.stet). It uses the stored hours, and counts
+  each booked or started harvest once: at the top of its range, or once it has started, at the
+  weight still waiting and still to come. When it passes, no line is promised more than its capacity
+  between any arrival and any deadline.
 - **What's to come** (src/forecast.stet). Each load that's received after the forecast comes off its
   own size first, and then off its line's others in order. So while a harvest is draining, what's to
   come for a line is exactly its part of the forecast, less what it has received since, or else 0.
   Until there's a truck or a forecast, a pond is planned just as its estimate was.
 - **Forecasts.** One is recorded exactly when the harvest is draining, and any `due` is from now to
   a week ahead. Just its loads are then to come, and a field that's left out stays as it was.
-- **Hours.** Setting a run of hours stores those, and leaves the line's other coming hours alone.
+- **Hours.** Setting a run of hours gives a line those, and leaves its other coming hours alone.
+  Saving the changed line is only tested.
 - **Booking.** A harvest is confirmed exactly when it's the caller's to book, its status allows it,
-  its start is within 90 days, it's within the limit on open harvests, and every load stays fresh.
+  its start is within 90 days, it's within the limit on open harvests, and every load is then fresh.
+  A harvest is *open* while it's confirmed, draining or has kilograms waiting.
 - **Revising.** Its buyer or the manager can revise a harvest exactly when it's proposed or
   postponed, or it's confirmed and either takes no more room or leaves every load fresh. That stores
   the estimate as given and changes nothing else, so the harvest keeps its buyer, status, time and
-  the moment that it was confirmed. A fresh plant stays fresh, and even in one that's behind, no
-  load becomes late on its line. Loads that arrive together and were iced together are judged as
-  one.
-- **Starting.** A start within the last week is recorded, at the time given, exactly when the
-  manager reports it of a harvest that hasn't started, or its buyer of one that's confirmed, unless
-  the buyer's is early or over 60 minutes late, and a load would be late. With `already_draining`,
-  the buyer's is recorded then too, and so is theirs of a postponed harvest within the limit on open
-  harvests. A start is stored with `forced_start` exactly when it would have been refused without
-  `already_draining`.
+  the moment that it was confirmed. The revision itself makes no load late on its line, even in a
+  plant that's behind, and leaves a fresh plant fresh.
+- **Starting.** A start within the last week is recorded, at the time given, in just these cases:
+  - The manager reports it, of any harvest that hasn't started.
+  - Its buyer reports it, of a confirmed harvest, and it's on time or leaves every load fresh.
+  - Otherwise, its buyer says `already_draining`, of a confirmed harvest, or of a postponed one
+    within the limit on open harvests. These starts, and no others, get `forced_start`.
 - **Postponing and canceling.** Its buyer or the manager can postpone any harvest that's confirmed,
-  and cancel any that hasn't started. These and a booking change only that harvest's stage, and a
-  start only that and its `forced_start`.
+  and cancel any that hasn't started. These and a booking change only that harvest's status and
+  time, and a start only those and its `forced_start`.
 - **Offers.** Of the times that a page looks at, those offered are exactly those that can be
   confirmed, in that minute and before anything else changes. An `obstacle` means that no time can.
 - **Light loads.** If a truck isn't before `due`, and brings a line no more than was to come for it,
-  its weigh-in makes no load on that line late. Loads that arrive together and were iced together
-  are judged as one here. If that's so of every line, and each size has one, a fresh plant stays
-  fresh.
+  its weigh-in makes no load on that line late. If that's so of every line, and each size has one,
+  it leaves a fresh plant fresh.
 - **The dock.** A weigh-in is recorded exactly when the harvest is draining and stays within 50
   loads. It adds the weights as given, and closes the harvest unless there's more to come. The
   ledger counts every weighed load once, from the first truck on, and nothing that's to come.
   Recording kilograms moves just that many, and neither that nor a correction changes another
-  weighed load. Any weighed load can be corrected, and a forgotten one added, up to a harvest's
-  fiftieth.
+  weighed load. Once a harvest has had a weigh-in, any of its loads can be corrected, and a
+  forgotten one added, up to its fiftieth.
 - **The projection.** `is_all_fresh` is the freshness check's answer, each queue is worked out with
   each of its line's loads once, whoever asks, and the advice has only harvests that are confirmed
   and unstarted.
@@ -164,9 +170,12 @@ request, passing on its caller, time and values, and writing the reply are only 
   would if there were none. A buyer's list and projection have only their own harvests and loads.
   A harvest that isn't open makes no difference to a projection, or to another harvest's offers.
 
+Where a revision or a truck "makes no load late", loads that were iced together and reach a line
+together are judged as one, which is late if any of them is.
+
 **Checked on every change:** no two lines take the same size, the plant has at most 32 lines, and a
-buyer has at most 100,000 harvests. What's proved above about a line's kilograms to come rests on
-the first of those.
+buyer has at most 100,000 harvests. What's proved about light loads, and about a line's kilograms to
+come, rests on the first of those.
 
 **Only tested:**
 - Each load's `finishes` and `is_fresh`, and that the advice postpones enough and no more. These are
@@ -176,8 +185,9 @@ the first of those.
 - That no-shows make no difference to the advice about other harvests even when a load would be late
   without them, and that the projection lists just the harvests that were chosen.
 - That a revised harvest keeps its place in lists, and that a refused revision changes nothing.
-- The handlers. The whole server is compared with a plain version on generated steps, and each route
-  is called as each kind of caller.
+- That a new estimate, and a line's sizes, limit and capacity, are saved as they were entered.
+- The routes themselves. The whole server is compared with a plain version on generated steps, and
+  each route is called as each kind of caller.
 - Which half hours a page of offers looks at, which code a refusal has, that a list or a projection
   shows all that its caller may see, and that editing a line keeps its special hours.
 - That no reply or refusal gives away the pond or the lowest weight of another buyer's open harvest.
