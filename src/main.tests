@@ -886,14 +886,21 @@ fn set_sizes(manager: TestClient, line: Str, min_count: Int, max_count: Int) {
   expect manager.put("/lines/{line}", form).status() == 200
 }
 
+// It's Monday at 08:00, and each line allows eight hours on ice.
+fn on_monday(scene: fn(Team)) {
+  with_server(() => {
+    wait_until(monday("08:00"))
+    team = set_up_plant()
+    set_sizes(team.manager, "large", 20, 40)
+    set_sizes(team.manager, "small", 41, 100)
+    scene(team)
+  })
+}
+
 // Ann's harvest `a` has been draining since Monday at 08:00, and Bo's harvest `b` is only proposed.
 // Either would fill the line for large shrimp for seven hours, unless `a` is given other figures.
 fn with_big_pond(max_kg: Int = 7_000, sizes: Str = all_large, scene: fn(Rivals)) {
-  with_server(() => {
-    wait_until(monday("08:00"))
-    Team { manager, ann, bo } = set_up_plant()
-    set_sizes(manager, "large", 20, 40)
-    set_sizes(manager, "small", 41, 100)
+  on_monday((Team { manager, ann, bo }) => {
     a = propose(ann, max_kg, sizes)
     expect outcome(confirm(ann, a, monday("08:00"))) == "confirmed"
     expect act(ann, a, "start") == "draining"
@@ -1246,6 +1253,10 @@ const resampled = Estimate {
 
 fn all_of(count_per_kg: Int) -> List<Share> { [Share { count_per_kg, percent: 100 }] }
 
+fn pond_of(max_kg: Int, travel_minutes: Int = 60) -> Estimate {
+  Estimate { ..pond_a, min_kg: 1, max_kg, travel_minutes }
+}
+
 fn enter(buyer: TestClient, estimate: Estimate) -> Text {
   "/harvests/{buyer.post("/harvests", json.encode(estimate)).text_at("id")}"
 }
@@ -1254,13 +1265,9 @@ fn revise(client: TestClient, harvest: Str, estimate: Estimate) -> Reply {
   client.put(harvest, json.encode(estimate))
 }
 
-// It's Monday at 08:00, and each line allows eight hours on ice. Ann has proposed `a`, and Bo `b`.
+// On Monday at 08:00, Ann has proposed `a`, and Bo `b`.
 fn with_estimates(first: Estimate = pond_a, scene: fn(Rivals)) {
-  with_server(() => {
-    wait_until(monday("08:00"))
-    Team { manager, ann, bo } = set_up_plant()
-    set_sizes(manager, "large", 20, 40)
-    set_sizes(manager, "small", 41, 100)
+  on_monday((Team { manager, ann, bo }) => {
     scene(Rivals { manager, ann, bo, a: enter(ann, first), b: enter(bo, pond_b) })
   })
 }
@@ -1460,6 +1467,42 @@ test "a no-show that's revised is checked as starting now, and still gives way" 
     expect_booked(revise(ann, a, Estimate { ..pond_a, max_kg: 3_999 }), "10:00")
     _ = set_hours(manager, "large", monday("13:00"), [0])
     expect advice(manager) == [a]
+  })
+}
+
+test "an overdue harvest's revision has to fit at its booked time too" with scenarios {
+  on_monday((Team { manager, ann, bo }) => {
+    (a, b) = (enter(ann, pond_of(1_000, 120)), enter(bo, pond_of(1_000, 240)))
+    expect_booked(confirm(ann, a, monday("10:00")), "10:00")
+    wait_until(monday("08:15"))
+    expect act(manager, b, "start") == "draining"
+
+    wait_until(monday("10:20"))
+    for client in [ann, manager] {
+      for max_kg in [5_000, 3_251] {
+        expect_conflict(revise(client, a, pond_of(max_kg, 120)), "too_long_on_ice")
+      }
+    }
+
+    expect ann.get(a).int_at("max_kg") == 1_000
+    expect_booked(revise(ann, a, pond_of(3_250, 120)), "10:00")
+    expect_draining(ask_to_start(ann, a, monday("10:00")), monday("10:00"), is_forced: false)
+    expect queue_of(manager)
+      == ["#0 unweighed 3250 kg 12:00-15:15", "#0 unweighed 1000 kg 12:15-16:15"]
+    expect is_all_fresh(manager)
+  })
+}
+
+test "a no-show that's too late for its booked time needs a new one to take more room"
+    with scenarios {
+  on_monday((Team { ann, .. }) => {
+    a = enter(ann, pond_of(1_000))
+    expect_booked(confirm(ann, a, monday("10:00")), "10:00")
+    wait_until(monday("18:00"))
+    expect_conflict(revise(ann, a, pond_of(1_001)), "too_long_on_ice")
+    expect_booked(revise(ann, a, pond_of(900)), "10:00")
+    expect_booked(confirm(ann, a, monday("19:00")), "19:00")
+    expect_booked(revise(ann, a, pond_of(5_000)), "19:00")
   })
 }
 
