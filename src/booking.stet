@@ -289,10 +289,7 @@ pub fn start_draining(
 // A buyer who starts early or late is in effect booking another time, so that has to fit.
 fn may_start(state: State, id: Str, harvest: Harvest, started: Minute, now: Minute) -> Bool {
   :confirmed(booking) = harvest.stage else return false
-  booking.covers(started)
-    or Schedule(state, now, apart_from: id)
-      .starts_that_fit(harvest.estimate, [started])
-      .has(started)
+  booking.covers(started) or schedule.fits_at(state, id, harvest.estimate, started, now)
 }
 
 fn no_room(state: State, id: Str, harvest: Harvest, now: Minute) -> error.Error {

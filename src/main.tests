@@ -1739,6 +1739,22 @@ test "the server agrees with a plain version as estimates are revised and a line
   compare_with_plain(ponds, steps)
 }
 
+// Nor one that's overdue, in a plant that has room to spare.
+test "the server agrees with a plain version as overdue harvests are revised" (
+  travels: [Few; 4],
+  rounds: [(Few, Few, Pond, Action); 8],
+) with scenarios {
+  set_time_limit(2m)
+  var steps = List<Step>()
+  for (harvest, half_hours, pond, action) in rounds {
+    for each_action in [Action.wait(half_hours), :revise(pond, by_manager: false), action] {
+      steps.push(Step { harvest, action: each_action })
+    }
+  }
+
+  compare_with_plain(travels.map(travel => Pond { weight: 0, is_mixed: true, travel }), steps)
+}
+
 // ## Privacy
 
 test "a buyer can't tell that another has entered an estimate" with scenarios {

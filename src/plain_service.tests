@@ -283,5 +283,13 @@ pub fn PlainService.after(self, step: Step) -> PlainService? {
   }
 
   if has_to_fit and not next.is_fresh() { return none }
+
+  // An overdue harvest may turn out to have started at its booked time.
+  if has_to_fit and step.action is :revise(_, _) {
+    var as_booked = copy next
+    as_booked.harvests[step.harvest].start_draining(next.harvests[step.harvest].start)
+    if not as_booked.is_fresh() { return none }
+  }
+
   next
 }

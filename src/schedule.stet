@@ -141,6 +141,13 @@ pub fn is_all_fresh(state: State, now: Minute) -> Bool {
   schedule.plant.keeps_fresh(schedule.loads)
 }
 
+// Whether every load would be fresh if that harvest started then, with that estimate.
+pub fn fits_at(state: State, id: Str, estimate: Estimate, start: Minute, now: Minute) -> Bool {
+  claim result == is_fresh_with(state, id, estimate.lots(start, now), now)
+
+  Schedule(state, now, apart_from: id).starts_that_fit(estimate, [start]).has(start)
+}
+
 pub spec fn Schedule.has_room_for(self, estimate: Estimate, start: Int) -> Bool {
   lots = plant.lots_of(@loads) + estimate.lots(start, @plant.now)
   freshness.are_fresh(@plant.lines(), lots, @plant.now)

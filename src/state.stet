@@ -46,6 +46,7 @@ pub State is saved_state.Stored {
   fn rules(before: State, after: State, edit tx: Tx) {
     State { lines, harvests } = after  // A new table won't compile until it's listed here.
     by_manager = tx.role >= manager_role
+    now = plant_time.minute_of(tx.now)
 
     manager_sets_lines = lines.all_changes(before.lines, (_, _, _) => by_manager)
     kept_manager_sets_lines = tx.keeps_rule("only the manager changes a line", manager_sets_lines)
@@ -88,9 +89,7 @@ pub State is saved_state.Stored {
     // nothing.
     confirms_nothing = harvests.all_changes(before.harvests, (_, was, changed) => {
       match changed?.stage {
-        some(:confirmed(_)) => (was, changed) is (some(booked), some(revised))
-          and revised.stage == booked.stage
-          and revised.estimate.takes_no_more_room(booked.estimate, schedule.size_ranges(after))
+        some(:confirmed(_)) => keeps_to_its_room(was, changed, after)
         some(:draining(Draining { started, .. })) => by_manager
           or (was?.estimate == changed?.estimate and match was?.stage {
             some(:confirmed(booking)) if booking.start <= started <= booking.start + 60 => true
@@ -103,9 +102,25 @@ pub State is saved_state.Stored {
 
     kept_fresh = tx.keeps_rule(
       "a harvest is confirmed only if every load stays fresh",
-      confirms_nothing or schedule.is_all_fresh(after, plant_time.minute_of(tx.now)),
+      confirms_nothing or schedule.is_all_fresh(after, now),
     )
     proved require kept_fresh
+
+    // That rule takes an overdue harvest as starting now. But its buyer can still report a start at
+    // the booked time, which needs no check.
+    fits_as_booked = harvests.all_changes(before.harvests, (id, was, changed) => {
+      harvest = changed else return true
+      :confirmed(booking) = harvest.stage else return true
+      booking.start >= now
+        or keeps_to_its_room(was, changed, after)
+        or schedule.fits_at(after, id, harvest.estimate, booking.start, now)
+    })
+
+    kept_fits_as_booked = tx.keeps_rule(
+      "an overdue harvest takes no more room than fits at its booked time",
+      fits_as_booked,
+    )
+    proved require kept_fits_as_booked
 
     starts_are_final = harvests.all_changes(before.harvests, (_, was, changed) => {
       match (was?.stage, changed?.stage) {
@@ -178,4 +193,10 @@ pub State is saved_state.Stored {
       message: "You can't enter more than 100,000 harvests.",
     )
   }
+}
+
+fn keeps_to_its_room(was: Harvest?, changed: Harvest?, state: State) -> Bool {
+  (was, changed) is (some(booked), some(revised))
+    and revised.stage == booked.stage
+    and revised.estimate.takes_no_more_room(booked.estimate, schedule.size_ranges(state))
 }

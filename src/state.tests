@@ -100,6 +100,17 @@ test "while a load is late, a confirmed harvest can't be moved or take more room
     == (was == confirmed and kg <= 3_000 and travel_minutes == 60)
 }
 
+test "an overdue harvest takes no more room than fits at its booked time" {
+  // Starting now, it would have room for 5,000 kg. From three hours ago, it has room for 3,000.
+  overdue: Stage = :confirmed(Booking { start: -180, made: now })
+  (booked_kg, kg) = (each(2_000, 4_000), each(3_000, 3_001, 4_001))
+  var before = state_with(:proposed)
+  before.harvests.put("a", harvest_of("ann", booked_kg, overdue))
+  revised = harvest_of("ann", kg, overdue)
+  expect is_allowed(before, each("ann", "manager"), state => state.harvests.put("a", revised))
+    == (kg <= max(booked_kg, 3_000))
+}
+
 test "a buyer can't get around confirming by starting early or late" {
   var before = state_with(confirmed)
   before.harvests.put("b", harvest_of("bo", 5_000, confirmed))  // so that none of these fits
