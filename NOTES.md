@@ -1,10 +1,11 @@
 # Notes
 
 ## Open questions
-- Should a confirmed harvest's revision be refused if it doesn't fit? The ticket names no such
-  refusal, but taking it would break rule 1, and postponing the harvest would break rule 10. So here
-  it gets the 409 that a booking would, and the harvest keeps its time and its old figures. A buyer
-  whose pond has outgrown its time has to move it, or postpone it, revise it and book again.
+- Should an overdue harvest's revision have to fit at every start that's on time? It's checked as
+  starting now and at its booked time, but a start in the 60 minutes after that needs no check
+  either. Say that A is confirmed for 10:00 with 120 minutes of travel, and B's 1,000 kg arrive at
+  12:15 with a deadline of 16:15. At 10:20, A can be revised to 3,250 kg. If its start is then
+  reported `at` 10:10, B finishes ten minutes late, and `forced_start` is false.
 
 ## Rules that must always hold
 1. My harvest is confirmed only if every load, mine and everyone else's, is processed within its
@@ -26,6 +27,7 @@
    in the plan, on its own line, and none is counted twice.
 10. Revising my estimate changes nothing but that estimate. It never costs me my booked time.
 11. Once a pond has started draining, its estimate never changes.
+12. A confirmed harvest's revision never takes more room than fits at its booked time.
 
 ## Other rules
 - "All loads" means the whole plant. While any load is projected to be late, on any line, no harvest
@@ -94,8 +96,9 @@
 - A confirmed harvest's revision, even the manager's, is refused unless every load is then fresh, or
   it *takes no more room*: it has the same travel time, and no more kilograms for any line, or of
   any size that has no line. So a name can be corrected, or a weight lowered, while loads are late.
-- A revision goes by what has been recorded. An overdue harvest is checked as starting now, and a
-  start that's reported afterward takes the estimate as it is when it's reported.
+- An overdue harvest's revision that takes more room has to leave every load fresh both if it starts
+  now and if it started at its booked time. So a no-show whose shrimp would already be late needs a
+  new time first. A start that's reported afterward takes the estimate as it is when it's reported.
 - A disabled buyer's harvests stay booked. A new password from the manager lets the buyer back in.
 - Bookings reach 90 days ahead and special hours 98. A load that would finish later than that has a
   null `finishes`.

@@ -59,8 +59,9 @@ sluice is opened. If it's open already, say so with `already_draining`. The harv
 
 An estimate can be revised until the harvest starts or is canceled. A confirmed harvest keeps its
 time, so a revision that takes more room is refused unless every load is then fresh, and the old
-figures stay. To *take more room* is to change the travel time, or to add kilograms for a line or of
-a size that has no line.
+figures stay. If the harvest is overdue, that has to hold both if it starts now and if it started at
+its booked time. To *take more room* is to change the travel time, or to add kilograms for a line or
+of a size that has no line.
 
 A pond may come in several trucks, and is `draining` until a weigh-in closes it. Meanwhile it shows
 the `loads` so far, what's `to_come` and when that's `due`, and the plan has both. In the
@@ -101,13 +102,12 @@ A load is *fresh* if the plan has it processed by its deadline. That's judged at
 overdue harvest starting then and an overdue truck arriving then. Nothing proves that it stays
 fresh: a delay, a weigh-in, a forecast or a change to a line can make it late. So can a start that's
 forced, recorded by the manager, or *on time*, which is from the booked time to 60 minutes after it.
-Those starts don't have to fit, even if the harvest was revised while it was overdue, and its new
-figures only fitted at that later time.
+Those starts don't have to fit, whatever has been booked or revised since the harvest was confirmed.
 
 **Proved,** taking the server library's word for how it stores and finds rows, and for who is signed
 in. These hold for every route, including any that's added later:
 - A harvest is confirmed, or revised to take more room while it's confirmed, only if every load is
-  then fresh.
+  then fresh. If it's overdue, every load would also be fresh had it started at its booked time.
 - A buyer's start leaves every load fresh, unless it's on time or is stored with `forced_start`.
   Neither exception lets the start itself change the estimate.
 - Once a harvest is recorded as draining, it's never postponed, moved or canceled, and its estimate
@@ -138,10 +138,11 @@ accepted, a full store can still refuse it.
   its start is within 90 days, it's within the limit on open harvests, and every load is then fresh.
   A harvest is *open* while it's confirmed, draining or has kilograms waiting.
 - **Revising.** Its buyer or the manager can revise a harvest exactly when it's proposed or
-  postponed, or it's confirmed and either takes no more room or leaves every load fresh. That stores
-  the estimate as given and changes nothing else, so the harvest keeps its buyer, status, time and
-  the moment that it was confirmed. The revision itself makes no load late on its line, even in a
-  plant that's behind, and leaves a fresh plant fresh.
+  postponed, or it's confirmed and either takes no more room or leaves every load fresh, both as
+  it's planned and from its booked time. That stores the estimate as given and changes nothing else,
+  so the harvest keeps its buyer, status, time and place in the order of confirming. The revision
+  itself makes no load late on its line, even in a plant that's behind, and leaves a fresh plant
+  fresh.
 - **Starting.** A start within the last week is recorded, at the time given, in just these cases:
   - The manager reports it, of any harvest that hasn't started.
   - Its buyer reports it, of a confirmed harvest, and it's on time or leaves every load fresh.

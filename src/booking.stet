@@ -168,7 +168,8 @@ spec fn can_revise(state: State, viewer: Viewer, id: Str, estimate: Estimate, no
   match stage_for(state, viewer, id) {
     some(:proposed | :postponed) => true
     some(:confirmed(booking)) => estimate.is_within(harvest.estimate, schedule.ranges_in(state))
-      or schedule.is_fresh_with(state, id, estimate.lots(max(booking.start, now), now), now)
+      or (schedule.is_fresh_with(state, id, estimate.lots(max(booking.start, now), now), now)
+        and schedule.is_fresh_with(state, id, estimate.lots(booking.start, now), now))
     else => false
   }
 }
@@ -210,8 +211,18 @@ pub fn revise(
     schedule.same_room_delays_nothing(old state, state, id, was, harvest, now)
   }
 
-  if has_to_fit and not schedule.is_all_fresh(state, now) { fail no_room(state, id, harvest, now) }
+  if has_to_fit
+      and not (schedule.is_all_fresh(state, now) and fits_if_overdue(state, id, harvest, now)) {
+    fail no_room(state, id, harvest, now)
+  }
+
   harvest
+}
+
+// The plan has an overdue harvest starting now, but it may turn out to have started as booked.
+fn fits_if_overdue(state: State, id: Str, harvest: Harvest, now: Minute) -> Bool {
+  :confirmed(booking) = harvest.stage else return true
+  booking.start >= now or schedule.fits_at(state, id, harvest.estimate, booking.start, now)
 }
 
 // When a start has to be recorded, with or without `already_draining`.
