@@ -1538,6 +1538,59 @@ test "a revision that races a start is either in its forecast or refused" with s
   })
 }
 
+// ## Slips at the dock
+
+fn reopen(client: TestClient, harvest: Str) -> Reply { client.post("{harvest}/reopen", "") }
+
+test "a harvest that was closed by mistake is reopened, and takes its next truck" with scenarios {
+  on_monday((Team { manager, ann, bo }) => {
+    (a, b) = (enter(ann, pond_of(7_000)), enter(bo, pond_of(6_000)))
+    expect act(manager, a, "start") == "draining"
+    wait_until(monday("09:00"))
+    closed = weigh_in(manager, a, 1_000)
+    expect outcome(closed) == "arrived"
+
+    reply = reopen(manager, a)
+    expect_draining(reply, monday("08:00"), is_forced: false)
+    expect reply.json_at("loads") == closed.json_at("loads") and reply.body.count(`"arrived"`) == 1
+    expect_to_come(reply, [(30, 6_000)])
+    expect reply.text_at("due") == monday("09:00")
+    expect queue_of(manager)
+      == ["#0 weighed 1000 kg 09:00-10:00", "#0 unweighed 6000 kg 09:00-16:00"]
+    expect ledger(manager) == [1_000, 0, 1_000, 0]
+    expect_conflict(confirm(bo, b, monday("09:00")), "too_long_on_ice")
+
+    kill()
+    scenarios.start([])
+    wait_until(monday("10:00"))
+    last = weigh_in(manager, a, 5_500)
+    expect outcome(last) == "arrived" and last.text_at("arrived") == monday("10:00")
+    expect last.text_at("loads.0.arrived") == monday("09:00")
+      and last.text_at("loads.1.arrived") == monday("10:00")
+    expect ledger(manager) == [6_500, 0, 6_500, 0]
+  })
+}
+
+test "a reopened harvest goes back to its estimate, and takes back its room" with scenarios {
+  on_monday((Team { manager, ann, bo }) => {
+    (a, b) = (enter(ann, pond_of(7_000)), enter(bo, pond_of(6_000)))
+    expect act(manager, a, "start") == "draining"
+    expect_to_come(forecast_loads(manager, a, [(30, 4_000)]), [(30, 4_000)])
+    expect forecast_due(manager, a, monday("09:30")).status() == 200
+    wait_until(monday("09:00"))
+    expect outcome(weigh_in(manager, a, 1_000)) == "arrived"
+    expect_booked(confirm(bo, b, monday("09:00")), "09:00")
+
+    expect reopen(ann, a).status() == 403
+    reply = reopen(manager, a)
+    expect_to_come(reply, [(30, 6_000)])
+    expect reply.text_at("due") == monday("09:00") and advice(manager) == [b]
+    for harvest in [a, b] { expect_conflict(reopen(manager, harvest), "wrong_status") }
+    expect_conflict(manager.post("{a}/postpone", ""), "wrong_status")
+    expect reopen(manager, "/harvests/missing").status() == 404
+  })
+}
+
 // ## Against a plain version
 
 fn estimate_for(pond: Pond) -> Estimate {
