@@ -1634,6 +1634,7 @@ fn take_step(manager: TestClient, buyer: TestClient, harvest: Str, step: Step, n
 
       manager.post("{harvest}/forecast", "\{{fields.join(",")}}")
     }
+    :reopen => reopen(manager, harvest)
     :correct(number, is_small, hundreds) =>
       correct(manager, harvest, number, hundreds * 100, if is_small { 50 } else { 30 })
     :settle(is_second, hundreds, is_rejected) => {
@@ -1722,6 +1723,10 @@ fn expect_same_harvest(shown: Reply, plain: PlainService, expected: PlainHarvest
     expect shown.text_at("loads.{number}.arrived") == plant_time.format(load.arrived)
   }
 
+  if expected.status == "arrived" {
+    expect shown.text_at("arrived") == plant_time.format(expected.arrived)
+  }
+
   if expected.status == "draining" {
     expect_to_come(shown, plain.to_come(expected))
     expect shown.text_at("due") == plant_time.format(expected.due)
@@ -1806,6 +1811,22 @@ test "the server agrees with a plain version as overdue harvests are revised" (
   }
 
   compare_with_plain(travels.map(travel => Pond { weight: 0, is_mixed: true, travel }), steps)
+}
+
+// Nor do they often close a harvest, and then put a slip right.
+test "the server agrees with a plain version as slips at the dock are put right" (
+  ponds: [Pond; 4],
+  rounds: [(Action, Haul, Action); 6],
+) with scenarios {
+  set_time_limit(2m)
+  var steps = List.filled_by(2, harvest => Step { harvest, action: :start(true, false, 1) })
+  for i, (while_open, haul, while_closed) in rounds {
+    for action in [while_open, :weigh_in(haul, false), while_closed, :reopen] {
+      steps.push(Step { harvest: i % 2, action })
+    }
+  }
+
+  compare_with_plain(ponds, steps)
 }
 
 // ## Privacy

@@ -23,6 +23,7 @@ pub type Action =
   | start(by_manager: Bool, already_draining: Bool, half_hours_ago: Few)
   | weigh_in(haul: Haul, more_to_come: Bool)
   | forecast(haul: Haul?, half_hours_ahead: Few?)
+  | reopen
   | correct(number: Few, is_small: Bool, hundreds: Several)
   | settle(is_second: Bool, hundreds: Several, is_rejected: Bool)
   | set_hour(hours_ahead: Few, rate: Few)
@@ -246,6 +247,11 @@ pub fn PlainService.after(self, step: Step) -> PlainService? {
         harvest.forecast = given.weights()
         for edit load in harvest.loads { load.is_since_forecast = false }
       }
+    }
+    :reopen => {
+      if harvest.status != "arrived" { return none }
+      harvest.start_draining(harvest.start)
+      for edit load in harvest.loads { load.is_since_forecast = true }
     }
     :correct(number, is_small, hundreds) => {
       if number > harvest.loads.size or (harvest.loads.is_empty() and harvest.status != "arrived") {
