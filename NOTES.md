@@ -28,6 +28,8 @@
 10. Revising my estimate changes nothing but that estimate. It never costs me my booked time.
 11. Once a pond has started draining, its estimate never changes.
 12. A confirmed harvest's revision never takes more room than fits at its booked time.
+13. Reopening a harvest changes no weighed kilogram or load's `arrived`, and never lets the pond be
+    postponed.
 
 ## Other rules
 - "All loads" means the whole plant. While any load is projected to be late, on any line, no harvest
@@ -67,7 +69,8 @@
   stored before the field existed.
 - A start can be recorded up to a week afterward, and can't be changed. A weigh-in needs one first.
 - A weigh-in with `more_to_come` needs a load, and leaves the harvest draining, even if nothing is
-  left to come. Any other closes the harvest, even with no loads, and nothing more is expected.
+  left to come. Any other closes the harvest, even with no loads, and nothing more is expected
+  unless the manager reopens it.
 - A weigh-in or a forecast has at most 10 loads, of up to 1,000,000 kg each. A harvest has at most
   50, corrections included. Past that, a weigh-in gets `too_many`, and a correction 404.
 - A load queues from its own `arrived`, and is on ice from the start of draining. One that a
@@ -75,7 +78,8 @@
   was closed. A load that was stored before loads had their own shows its harvest's.
 - A load that a correction adds counts as weighed with the load before it, so it doesn't come off a
   forecast that was made since.
-- Until its first weigh-in, a harvest shows no `loads`, and a correction can't add one.
+- Until it has a load or is closed, a harvest shows no `loads`, and a correction can't add one. That
+  goes for one that was closed with none and then reopened.
 - A draining harvest's *forecast* begins as its estimate's top weights, and its `due` as the start
   plus the travel time. The manager can replace either, with a `due` from now to a week ahead.
 - What's *to come* is the forecast, less what has been received since it was made. Load by load,
@@ -84,7 +88,7 @@
   follows corrections, and changes to a line's sizes, at once.
 - A truck that comes early joins the queue early, so even a light one can make another load late.
   So can one whose sizes go to another line than was planned.
-- A weight, a forecast or a change of capacity is never refused for making a load late.
+- A weight, a forecast, a reopening or a change of capacity is never refused for making a load late.
 - A correction leaves no trace. It replaces the load's figures, even with 0 kg, and overwrites any
   kilograms that were recorded since the manager read them.
 - A load whose size no line takes is late until it's processed, rejected or given a line. Changing a
@@ -107,7 +111,7 @@
   open while it's confirmed, draining or has kilograms waiting.
 - The limit on open harvests only stops a new booking, and a buyer's report that a postponed pond is
   already draining, which the manager then has to record. An open harvest can still be moved or
-  started, and a start or a correction that the manager records can take the plant past the limit.
+  started, and the manager's starts, corrections and reopenings can take the plant past the limit.
 - A buyer has no smaller share of those limits, so one can take all 2,000 open harvests, and the
   manager then has to cancel each. No harvest is ever deleted, so estimates that fill the memory
   keep it full.

@@ -68,6 +68,9 @@ the `loads` so far, what's `to_come` and when that's `due`, and the plan has bot
 projection, `is_weighed` tells them apart, and an unweighed load's `number` is its place in the
 forecast or estimate.
 
+If a weigh-in closed a harvest by mistake, the manager can *reopen* it. It keeps its start and its
+loads. Its forecast and `due` begin again from its estimate, and all of its loads come off that.
+
 | For a buyer's own harvests, or the manager | |
 |-|-|
 | `POST /harvests` | Enters an estimate, as above |
@@ -87,6 +90,7 @@ forecast or estimate.
 | `PUT /lines/:name/hours` `{from, kg_per_hour: […]}` | Overrides a run of hours, as for a breakdown. A `null` restores the usual hour |
 | `POST /harvests/:id/arrival` `{loads, more_to_come}` | One truck's actual sizes and weights. It closes the harvest unless `more_to_come` is true |
 | `POST /harvests/:id/forecast` `{loads, due}` | What's still to come from a draining pond, and when. Either field can be left out |
+| `POST /harvests/:id/reopen` | Makes an `arrived` harvest `draining` again |
 | `POST /harvests/:id/loads/:number/processed`, `…/rejected` `{kg}` | Takes kilograms out of the queue. Loads are numbered from 0 |
 | `PUT /harvests/:id/loads/:number` `{count_per_kg, received_kg, processed_kg, rejected_kg}` | Corrects a load, or with the next number adds one |
 | `GET /ledger` | All the kilograms received, processed, waiting and rejected |
@@ -100,9 +104,10 @@ the `obstacle`s to an offer. A revision can get any of these but `too_many`. Sen
 ## What's proved, and what's tested
 A load is *fresh* if the plan has it processed by its deadline. That's judged at one moment, with an
 overdue harvest starting then and an overdue truck arriving then. Nothing proves that it stays
-fresh: a delay, a weigh-in, a forecast or a change to a line can make it late. So can a start that's
-forced, recorded by the manager, or *on time*, which is from the booked time to 60 minutes after it.
-Those starts don't have to fit, whatever has been booked or revised since the harvest was confirmed.
+fresh: a delay, a change to a line, or anything that the manager records at the dock can make it
+late. So can a start that's forced, recorded by the manager, or *on time*, which is from the booked
+time to 60 minutes after it. Those starts don't have to fit, whatever has been booked or revised
+since the harvest was confirmed.
 
 **Proved,** taking the server library's word for how it stores and finds rows, and for who is signed
 in. These hold for every route, including any that's added later:
@@ -116,7 +121,8 @@ in. These hold for every route, including any that's added later:
   weighed load is never dropped and keeps its `arrived`, though a correction can change its figures,
   even to 0 kg.
 - Only a harvest's buyer or the manager changes it, and only the manager changes a line, a weighed
-  load or a forecast.
+  load or a forecast, or reopens a harvest.
+- Reopening a harvest changes none of its weighed loads.
 
 The rest are proved of the functions that today's routes call. Reading a request, passing on its
 caller, time and values, and writing the reply are only tested. Where a rule says that a change is
@@ -160,8 +166,11 @@ accepted, a full store can still refuse it.
   loads. It adds the weights as given, and closes the harvest unless there's more to come. The
   ledger counts every weighed load once, from the first truck on, and nothing that's to come.
   Recording kilograms moves just that many, and neither that nor a correction changes another
-  weighed load. Once a harvest has had a weigh-in, any of its loads can be corrected, and a
+  weighed load. Once a harvest has a load or is closed, any of its loads can be corrected, and a
   forgotten one added, up to its fiftieth.
+- **Reopening.** A harvest is reopened exactly when it has arrived. It keeps its start and its
+  loads, it's due at its start plus its travel time, and what's to come is its estimate's top
+  weights less all of those loads. Nothing else changes.
 - **The projection.** `is_all_fresh` is the freshness check's answer, each queue is worked out with
   each of its line's loads once, whoever asks, and the advice has only harvests that are confirmed
   and unstarted.

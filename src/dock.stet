@@ -225,6 +225,33 @@ pub fn revise_forecast(
   harvest
 }
 
+// Undoes a close that was a mistake. Closing dropped any forecast, so the estimate stands in again.
+pub fn reopen(edit state: State, id: Str) -> Harvest {
+  claim succeeds == ((old state.harvests).row(id)?.stage is some(:arrived(_)))
+  claim if succeeds and (old state.harvests).row(id) is some(was) {
+    changed_only(old state, state, id, result)
+      and result == Harvest { ..was, stage: result.stage }
+      and was.stage is :arrived(closed)
+      and result.stage is :draining(after)
+      and after.started == closed.started
+      and after.loads == closed.loads
+      and after.due_minute(was.estimate) == closed.started + was.estimate.travel_minutes
+  }
+
+  // All of the estimate that hasn't been weighed is back in the plan, and nothing that has.
+  claim if succeeds and result.stage is :draining(after) {
+    ranges = schedule.ranges_in(state)
+    after.left(result.estimate, ranges)
+      == forecast.left_after(result.estimate.top_weights(), result.weighed(), ranges)
+  }
+
+  var harvest = error.found(state.harvests.get(id))
+  :arrived(arrival) = harvest.stage else fail harvest.wrong_status()
+  harvest.stage = :draining(Draining { started: arrival.started, loads: arrival.loads })
+  state.harvests.put(id, harvest)
+  harvest
+}
+
 // Takes kilograms of one load out of the queue.
 pub fn settle(edit state: State, id: Str, number: Size, kg: PositiveKg, fate: Fate) -> Harvest {
   spec was = load_in(old state, id, number)

@@ -18,6 +18,7 @@ import ./tally { Fate, Tally }
 pub fn add_routes(edit router: http.Router<Text>) {
   router.write("POST /harvests/:id/arrival", weigh_in)
   router.write("POST /harvests/:id/forecast", revise_forecast)
+  router.write("POST /harvests/:id/reopen", reopen)
   router.write("POST /harvests/:id/loads/:number/processed", record_processed)
   router.write("POST /harvests/:id/loads/:number/rejected", record_rejected)
   router.write("PUT /harvests/:id/loads/:number", correct_load)
@@ -44,6 +45,13 @@ fn revise_forecast(manager: Staff<Text>, request: Request, id: Str, news: News) 
   database.write(request, manager, (state, tx) => {
     due = news.due.map(moment => plant_time.minute_of(moment))
     harvest = dock.revise_forecast(edit state, id, news.loads, due, plant_time.minute_of(tx.now))
+    http.json_of(200, HarvestView(id, harvest, size_ranges(state)))
+  })
+}
+
+fn reopen(manager: Staff<Text>, request: Request, id: Str) -> Response {
+  database.write(request, manager, (state, _) => {
+    harvest = dock.reopen(edit state, id)
     http.json_of(200, HarvestView(id, harvest, size_ranges(state)))
   })
 }

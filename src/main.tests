@@ -797,6 +797,10 @@ test "at the limit on open harvests, a postponed pond is left for the manager to
     expect_conflict(ask_to_start(ann, c), "wrong_status")
     expect_draining(tell_of_start(ann, a), monday("08:00"), is_forced: false)
     expect_draining(ask_to_start(manager, c), monday("08:00"), is_forced: false)
+
+    // Nor does the limit keep the manager from putting a slip right.
+    expect outcome(manager.post("{c}/arrival", `{"loads":[]}`)) == "arrived"
+    expect_draining(reopen(manager, c), monday("08:00"), is_forced: false)
   })
 }
 
@@ -1591,6 +1595,22 @@ test "a reopened harvest goes back to its estimate, and takes back its room" wit
   })
 }
 
+test "of reopenings and a truck that race, one reopens it, and no load is lost" with scenarios {
+  with_plant(team => {
+    (manager, a) = (team.manager, deliver(team, 300))
+    replies = simulate(only: [], () => tasks.map_index(3, i => {
+      if i == 0 { truck(manager, a, [(30, 100)]) } else { reopen(manager, a) }
+    }))
+
+    outcomes = replies.map(outcome)
+    expect outcomes[0] is "draining" | "wrong_status"
+    expect outcomes[1..].sorted() == ["draining", "wrong_status"]
+    received = if outcomes[0] == "draining" { 400 } else { 300 }
+    expect_to_come(manager.get(a), [(30, 1_000 - received)])
+    expect ledger(manager) == [received, 0, received, 0]
+  })
+}
+
 // ## Against a plain version
 
 fn estimate_for(pond: Pond) -> Estimate {
@@ -1902,6 +1922,8 @@ fn set_up_buyer(name: Str) -> Customer {
   _ = truck(manager, started, [(30, 20)])
   _ = forecast_loads(manager, started, [(30, 110)])
   _ = weigh_in(manager, started, 120)
+  _ = reopen(manager, started)
+  _ = weigh_in(manager, started, 10)
   _ = manager.post("{started}/loads/0/processed", `{"kg":2}`)
   _ = manager.post("{started}/loads/0/rejected", `{"kg":1}`)
   _ = manager.put("{started}/loads/0", correction.replace("900", "950"))
@@ -1910,7 +1932,7 @@ fn set_up_buyer(name: Str) -> Customer {
     staff: [manager],
     staff_only: [
       "/buyers/*", "/lines/:name/*", "/harvests/:id/arrival", "/harvests/:id/forecast",
-      "/harvests/:id/loads/*", "/ledger",
+      "/harvests/:id/reopen", "/harvests/:id/loads/*", "/ledger",
     ],
   }
 }

@@ -123,13 +123,8 @@ pub State is saved_state.Stored {
     proved require kept_fits_as_booked
 
     starts_are_final = harvests.all_changes(before.harvests, (_, was, changed) => {
-      match (was?.stage, changed?.stage) {
-        (some(:draining(first)), some(:draining(still))) => still.started == first.started
-        (some(:draining(first)), some(:arrived(arrival))) => arrival.started == first.started
-        (some(:arrived(first)), some(:arrived(arrival))) => arrival.started == first.started
-        (some(:draining(_) | :arrived(_)), _) => false
-        else => true
-      }
+      was?.stage is not some(:draining(_) | :arrived(_))
+        or (changed?.stage is some(:draining(_) | :arrived(_)) and changed?.start() == was?.start())
     })
 
     kept_starts_are_final =
@@ -156,7 +151,7 @@ pub State is saved_state.Stored {
     manager_weighs = harvests.all_changes(before.harvests, (_, was, changed) => {
       by_manager or match changed?.stage {
         some(:draining(draining)) => draining == Draining { started: draining.started }
-          and was?.stage is not some(:draining(_))
+          and was?.stage is not some(:draining(_) | :arrived(_))
         some(:arrived(_)) => false
         else => true
       }
@@ -171,8 +166,8 @@ pub State is saved_state.Stored {
       first = was else return true
       harvest = changed else return false
       loads = harvest.weighed_loads()
-      (first.stage is not :arrived(closed)
-          or (harvest.stage is :arrived(arrival) and arrival.at == closed.at))
+      ((first.stage, harvest.stage) is not (:arrived(closed), :arrived(arrival))
+          or arrival.at == closed.at)
         and loads.size >= first.weighed_loads().size
         and every i, load in first.weighed_loads() { loads[i].arrived == load.arrived }
     })
@@ -180,6 +175,16 @@ pub State is saved_state.Stored {
     kept_weighed_loads_stay =
       tx.keeps_rule("a weighed load is never dropped, and keeps its arrival", weighed_loads_stay)
     proved require kept_weighed_loads_stay
+
+    slips_spare_loads = harvests.all_changes(before.harvests, (_, was, changed) => {
+      (some(first), some(harvest)) = (was, changed) else return true
+      is_reopened = first.stage is :arrived(_) and harvest.stage is not :arrived(_)
+      not is_reopened or harvest.weighed_loads() == first.weighed_loads()
+    })
+
+    kept_slips_spare_loads =
+      tx.keeps_rule("reopening a harvest changes no weighed load", slips_spare_loads)
+    proved require kept_slips_spare_loads
 
     tx.guard_rule(
       "a buyer has at most 100,000 harvests",

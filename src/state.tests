@@ -164,7 +164,7 @@ test "a pond that's being drained is never postponed" {
   }
 }
 
-test "only the manager records weights, and a harvest that has arrived stays so" {
+test "only the manager records weights, and a harvest that has arrived isn't postponed" {
   arrived: Stage = :arrived(Arrival { started: 0, at: 60, loads: [] })
   for user_id in ["manager", "ann"] {
     weighed = harvest_of("ann", 3_000, arrived)
@@ -193,8 +193,8 @@ test "a weighed load is never dropped, and keeps its arrival" {
   ) == (load_count >= 2 and at == 60 and arrived == 60)
 }
 
-fn draining_with(load_count: Size, arrived: Int = 60) -> Stage {
-  load = WeighedLoad { count_per_kg: 30, arrived, tally: Tally.all_waiting(100) }
+fn draining_with(load_count: Size, arrived: Int = 60, kg: Size = 100) -> Stage {
+  load = WeighedLoad { count_per_kg: 30, arrived, tally: Tally.all_waiting(kg) }
   :draining(Draining { started: 0, loads: List.filled(load_count, load) })
 }
 
@@ -208,6 +208,23 @@ test "a truck's loads stay, whether or not the harvest is then closed" {
       state => state.harvests.put("a", changed),
     ) == (load_count >= 2 and arrived == 60)
   }
+}
+
+test "only the manager reopens a harvest, and that changes no weighed load" {
+  (user_id, had, has) = (each("manager", "ann"), each(0..=2), each(0..=2))
+  reopened = harvest_of("ann", 3_000, draining_with(has))
+  expect is_allowed(
+    state_with(arrived_with(had, 60)),
+    user_id,
+    state => state.harvests.put("a", reopened),
+  ) == (user_id == "manager" and has == had)
+
+  lighter = harvest_of("ann", 3_000, draining_with(1, kg: 99))
+  expect not is_allowed(
+    state_with(arrived_with(1, 60)),
+    user_id,
+    state => state.harvests.put("a", lighter),
+  )
 }
 
 test "a buyer can't record a truck or a forecast" {
