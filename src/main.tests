@@ -1611,6 +1611,92 @@ test "of reopenings and a truck that race, one reopens it, and no load is lost" 
   })
 }
 
+fn correct_start(client: TestClient, harvest: Str, at: Str) -> Reply {
+  client.put("{harvest}/start", json.object().put("at", at).finish())
+}
+
+fn first_deadline(client: TestClient) -> Text {
+  client.get("/projection").text_at("queues.0.loads.0.deadline")
+}
+
+test "a start that was recorded too late is corrected, and its shrimp shows as late"
+    with scenarios {
+  on_monday((Team { manager, ann, .. }) => {
+    a = enter(ann, pond_of(4_000, 300))
+    expect_conflict(correct_start(manager, a, monday("08:00")), "wrong_status")
+    wait_until(monday("13:00"))
+    expect act(manager, a, "start") == "draining"
+    weighed = weigh_in(manager, a, 4_000)
+    expect queue_of(manager) == ["#0 weighed 4000 kg 13:00-17:00"]
+    expect first_deadline(manager) == monday("21:00")
+
+    expect correct_start(ann, a, monday("08:00")).status() == 403
+    reply = correct_start(manager, a, monday("08:00"))
+    expect outcome(reply) == "arrived" and reply.text_at("start") == monday("08:00")
+    expect first_deadline(manager) == monday("16:00") and not is_all_fresh(manager)
+    expect reply.json_at("loads") == weighed.json_at("loads")
+    expect ledger(manager) == [4_000, 0, 4_000, 0]
+
+    wait_until(monday("13:30"))
+    for at in [monday("13:01"), "2027-02-28T13:30:00+07:00", march(1, "13:29")] {
+      expect correct_start(manager, a, at).status() == 400
+    }
+
+    expect manager.put("{a}/start", `{}`).status() == 400
+    expect correct_start(manager, "/harvests/missing", monday("13:00")).status() == 404
+    expect correct_start(manager, a, march(1, "13:30")).status() == 200
+    expect correct_start(manager, a, monday("13:00")).body == weighed.body
+  })
+}
+
+test "due follows a corrected start unless the manager gave one, and forced_start stays"
+    with scenarios {
+  on_monday((Team { manager, ann, .. }) => {
+    a = enter(ann, pond_of(4_000))
+    expect_booked(confirm(ann, a, monday("10:00")), "10:00")
+    expect act(ann, a, "postpone") == "postponed"
+    expect_draining(tell_of_start(ann, a), monday("08:00"), is_forced: true)
+
+    wait_until(monday("08:30"))
+    expect correct_start(manager, a, monday("08:31")).status() == 400
+    later = correct_start(manager, a, monday("08:20"))
+    expect_draining(later, monday("08:20"), is_forced: true)
+    expect later.text_at("due") == monday("09:20")
+
+    expect forecast_due(manager, a, monday("11:00")).status() == 200
+    earlier = correct_start(manager, a, monday("07:00"))
+    expect_draining(earlier, monday("07:00"), is_forced: true)
+    expect earlier.text_at("due") == monday("11:00")
+    expect queue_of(manager) == ["#0 unweighed 4000 kg 11:00-15:00"]
+    expect first_deadline(manager) == monday("15:00")
+    expect_conflict(manager.post("{a}/postpone", ""), "wrong_status")
+
+    kill()
+    scenarios.start([])
+    expect ann.get(a).body == earlier.body
+  })
+}
+
+test "a start can't be corrected to after the first truck, or after a close with no loads"
+    with scenarios {
+  has_truck = each(false, true)
+  on_monday((Team { manager, ann, .. }) => {
+    a = enter(ann, pond_of(4_000))
+    expect act(manager, a, "start") == "draining"
+    wait_until(monday("09:00"))
+    _ = if has_truck {
+      truck(manager, a, [(30, 100)])
+    } else {
+      manager.post("{a}/arrival", `{"loads":[]}`)
+    }
+
+    wait_until(monday("10:00"))
+    if has_truck { expect truck(manager, a, [(30, 100)]).status() == 200 }
+    expect correct_start(manager, a, monday("09:01")).status() == 400
+    expect correct_start(manager, a, monday("09:00")).text_at("start") == monday("09:00")
+  })
+}
+
 // ## Against a plain version
 
 fn estimate_for(pond: Pond) -> Estimate {
