@@ -1741,6 +1741,16 @@ fn take_step(manager: TestClient, buyer: TestClient, harvest: Str, step: Step, n
       manager.post("{harvest}/forecast", "\{{fields.join(",")}}")
     }
     :reopen => reopen(manager, harvest)
+    :correct_start(half_hours_ago) => {
+      reply = correct_start(manager, harvest, plant_time.format(now - half_hours_ago * 30))
+      if manager.get(harvest).text_at("status") is "draining" | "arrived" {
+        expect reply.status() is 200 | 400
+      } else {
+        expect_conflict(reply, "wrong_status")
+      }
+
+      return reply.status() == 200
+    }
     :correct(number, is_small, hundreds) =>
       correct(manager, harvest, number, hundreds * 100, if is_small { 50 } else { 30 })
     :settle(is_second, hundreds, is_rejected) => {
@@ -1820,7 +1830,7 @@ fn expect_same_projection(manager: TestClient, harvests: [Text], plain: PlainSer
 fn expect_same_harvest(shown: Reply, plain: PlainService, expected: PlainHarvest) {
   expect shown.text_at("status") == expected.status
   expect json.decode<Estimate>(shown.body) == estimate_for(expected.pond)
-  if expected.status == "confirmed" {
+  if expected.status is "confirmed" | "draining" | "arrived" {
     expect shown.text_at("start") == plant_time.format(expected.start)
   }
 
@@ -1835,7 +1845,7 @@ fn expect_same_harvest(shown: Reply, plain: PlainService, expected: PlainHarvest
 
   if expected.status == "draining" {
     expect_to_come(shown, plain.to_come(expected))
-    expect shown.text_at("due") == plant_time.format(expected.due)
+    expect shown.text_at("due") == plant_time.format(expected.due())
   }
 }
 
@@ -1922,12 +1932,19 @@ test "the server agrees with a plain version as overdue harvests are revised" (
 // Nor do they often close a harvest, and then put a slip right.
 test "the server agrees with a plain version as slips at the dock are put right" (
   ponds: [Pond; 4],
-  rounds: [(Action, Haul, Action); 6],
+  rounds: [(Action, Haul, Few, Several, Action); 6],
 ) with scenarios {
   set_time_limit(2m)
   var steps = List.filled_by(2, harvest => Step { harvest, action: :start(true, false, 1) })
-  for i, (while_open, haul, while_closed) in rounds {
-    for action in [while_open, :weigh_in(haul, false), while_closed, :reopen] {
+  for i, (while_open, haul, half_hours, ago, while_closed) in rounds {
+    for action in [
+      while_open,
+      :weigh_in(haul, false),
+      :wait(half_hours),
+      :correct_start(ago),
+      while_closed,
+      :reopen,
+    ] {
       steps.push(Step { harvest: i % 2, action })
     }
   }

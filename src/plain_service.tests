@@ -24,6 +24,7 @@ pub type Action =
   | weigh_in(haul: Haul, more_to_come: Bool)
   | forecast(haul: Haul?, half_hours_ahead: Few?)
   | reopen
+  | correct_start(half_hours_ago: Several)
   | correct(number: Few, is_small: Bool, hundreds: Several)
   | settle(is_second: Bool, hundreds: Several, is_rejected: Bool)
   | set_hour(hours_ahead: Few, rate: Few)
@@ -66,7 +67,7 @@ pub data PlainHarvest {
   arrived: Int = 0,
   loads: List<PlainLoad> = [],
   forecast: List<(Int, Int)> = [],
-  due: Int = 0,
+  given_due: Int? = none,
 }
 
 fn Pond.top_weights(self) -> List<(Int, Int)> {
@@ -77,8 +78,10 @@ pub fn PlainHarvest.start_draining(edit self, started: Int) {
   @status = "draining"
   @start = started
   @forecast = @pond.top_weights()
-  @due = started + @pond.travel_minutes()
+  @given_due = none
 }
+
+pub fn PlainHarvest.due(self) -> Int { @given_due else (@start + @pond.travel_minutes()) }
 
 pub data PlainService { now: Int, lines: List<(Text, Line)>, harvests: List<PlainHarvest> }
 
@@ -128,7 +131,7 @@ pub fn PlainService.loads(self) -> List<Load> {
         weights.push((count, kg, iced + harvest.pond.travel_minutes()))
       }
     } else if harvest.status == "draining" {
-      for (count, kg) in @to_come(harvest) { weights.push((count, kg, max(harvest.due, @now))) }
+      for (count, kg) in @to_come(harvest) { weights.push((count, kg, max(harvest.due(), @now))) }
     }
 
     for (count_per_kg, kg, arrives) in weights {
@@ -242,7 +245,7 @@ pub fn PlainService.after(self, step: Step) -> PlainService? {
     }
     :forecast(haul, half_hours_ahead) => {
       if harvest.status != "draining" { return none }
-      if half_hours_ahead is some(ahead) { harvest.due = @now + ahead * 30 }
+      if half_hours_ahead is some(ahead) { harvest.given_due = @now + ahead * 30 }
       if haul is some(given) {
         harvest.forecast = given.weights()
         for edit load in harvest.loads { load.is_since_forecast = false }
@@ -252,6 +255,14 @@ pub fn PlainService.after(self, step: Step) -> PlainService? {
       if harvest.status != "arrived" { return none }
       harvest.start_draining(harvest.start)
       for edit load in harvest.loads { load.is_since_forecast = true }
+    }
+    :correct_start(half_hours_ago) => {
+      harvest.start = @now - half_hours_ago * 30
+      if not has_started
+          or harvest.loads.any(load => load.arrived < harvest.start)
+          or (harvest.status == "arrived" and harvest.arrived < harvest.start) {
+        return none
+      }
     }
     :correct(number, is_small, hundreds) => {
       if number > harvest.loads.size or (harvest.loads.is_empty() and harvest.status != "arrived") {
