@@ -15,11 +15,12 @@
    another load late. A pond's own loads to come are judged together with that truck.
 3. When I report that my confirmed pond is already draining, that's recorded however full the plant
    is. Once a pond is recorded as being drained, nobody postpones, moves or cancels the harvest, or
-   advises that.
+   advises that. Reopening it or correcting its start isn't moving it.
 4. From the first truck on, kilograms received equal those processed, waiting and rejected. What's
    to come is never among them. A load that has been weighed can be corrected, but is never dropped.
 5. No other buyer sees or changes my harvests.
-6. Only the manager sets capacity and records weights and forecasts.
+6. Only the manager sets capacity, records weights and forecasts, reopens a harvest and corrects a
+   start.
 7. A buyer's start before the booked time, or more than 60 minutes after it, is recorded only if
    every load stays fresh, or else it shows `forced_start`.
 8. A harvest that isn't a no-show is never advised for postponing for the sake of one that is.
@@ -28,8 +29,8 @@
 10. Revising my estimate changes nothing but that estimate. It never costs me my booked time.
 11. Once a pond has started draining, its estimate never changes.
 12. A confirmed harvest's revision never takes more room than fits at its booked time.
-13. Reopening a harvest changes no weighed kilogram or load's `arrived`, and never lets the pond be
-    postponed.
+13. Reopening a harvest or correcting its start changes no weighed kilogram or load's `arrived`, and
+    never lets the pond be postponed.
 
 ## Other rules
 - "All loads" means the whole plant. While any load is projected to be late, on any line, no harvest
@@ -65,9 +66,9 @@
 - With `already_draining`, a buyer's start of their confirmed or postponed harvest is recorded
   whatever it does to freshness. That's a fact, and not a confirmation.
 - `forced_start` is true just when the start would have been refused without `already_draining`, and
-  never changes afterward. It's false for a start that the manager records, and for one that was
-  stored before the field existed.
-- A start can be recorded up to a week afterward, and can't be changed. A weigh-in needs one first.
+  never changes afterward, even if the start is corrected. It's false for a start that the manager
+  records, and for one that was stored before the field existed.
+- A start can be recorded or corrected up to a week afterward. A weigh-in needs one first.
 - A weigh-in with `more_to_come` needs a load, and leaves the harvest draining, even if nothing is
   left to come. Any other closes the harvest, even with no loads, and nothing more is expected
   unless the manager reopens it.
@@ -88,7 +89,8 @@
   follows corrections, and changes to a line's sizes, at once.
 - A truck that comes early joins the queue early, so even a light one can make another load late.
   So can one whose sizes go to another line than was planned.
-- A weight, a forecast, a reopening or a change of capacity is never refused for making a load late.
+- A weight, a forecast, a reopening, a corrected start or a change of capacity is never refused for
+  making a load late.
 - A correction leaves no trace. It replaces the load's figures, even with 0 kg, and overwrites any
   kilograms that were recorded since the manager read them.
 - A load whose size no line takes is late until it's processed, rejected or given a line. Changing a

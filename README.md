@@ -70,6 +70,9 @@ forecast or estimate.
 
 If a weigh-in closed a harvest by mistake, the manager can *reopen* it. It keeps its start and its
 loads. Its forecast and `due` begin again from its estimate, and all of its loads come off that.
+The manager can also correct the start of a harvest that's `draining` or `arrived`. The new time has
+to be within the last week, and not after any of its loads arrived or it was closed. Deadlines
+follow it, and so does `due`, unless the manager gave one.
 
 | For a buyer's own harvests, or the manager | |
 |-|-|
@@ -91,6 +94,7 @@ loads. Its forecast and `due` begin again from its estimate, and all of its load
 | `POST /harvests/:id/arrival` `{loads, more_to_come}` | One truck's actual sizes and weights. It closes the harvest unless `more_to_come` is true |
 | `POST /harvests/:id/forecast` `{loads, due}` | What's still to come from a draining pond, and when. Either field can be left out |
 | `POST /harvests/:id/reopen` | Makes an `arrived` harvest `draining` again |
+| `PUT /harvests/:id/start` `{at}` | Corrects the time that draining started |
 | `POST /harvests/:id/loads/:number/processed`, `…/rejected` `{kg}` | Takes kilograms out of the queue. Loads are numbered from 0 |
 | `PUT /harvests/:id/loads/:number` `{count_per_kg, received_kg, processed_kg, rejected_kg}` | Corrects a load, or with the next number adds one |
 | `GET /ledger` | All the kilograms received, processed, waiting and rejected |
@@ -115,14 +119,14 @@ in. These hold for every route, including any that's added later:
   then fresh. If it's overdue, every load would also be fresh had it started at its booked time.
 - A buyer's start leaves every load fresh, unless it's on time or is stored with `forced_start`.
   Neither exception lets the start itself change the estimate.
-- Once a harvest is recorded as draining, it's never postponed, moved or canceled, and its estimate
-  and `forced_start` never change.
+- Once a harvest is recorded as draining, it stays draining or arrived, so it's never postponed,
+  booked again or canceled. Its estimate and `forced_start` never change.
 - Kilograms received equal those processed, waiting and rejected, in each load and in the ledger. A
   weighed load is never dropped and keeps its `arrived`, though a correction can change its figures,
   even to 0 kg.
 - Only a harvest's buyer or the manager changes it, and only the manager changes a line, a weighed
-  load or a forecast, or reopens a harvest.
-- Reopening a harvest changes none of its weighed loads.
+  load, a forecast or a harvest that has started.
+- Reopening a harvest or correcting its start changes none of its weighed loads.
 
 The rest are proved of the functions that today's routes call. Reading a request, passing on its
 caller, time and values, and writing the reply are only tested. Where a rule says that a change is
@@ -171,6 +175,9 @@ accepted, a full store can still refuse it.
 - **Reopening.** A harvest is reopened exactly when it has arrived. It keeps its start and its
   loads, it's due at its start plus its travel time, and what's to come is its estimate's top
   weights less all of those loads. Nothing else changes.
+- **Correcting a start.** That's recorded exactly when the harvest has started, and the time is
+  within the last week and not after any of its loads arrived or it was closed. Nothing else
+  changes, and all of its shrimp, weighed or to come, is then judged as on ice from that time.
 - **The projection.** `is_all_fresh` is the freshness check's answer, each queue is worked out with
   each of its line's loads once, whoever asks, and the advice has only harvests that are confirmed
   and unstarted.

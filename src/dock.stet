@@ -8,7 +8,7 @@ import ./estimate { PositiveKg }
 import ./forecast { Weight }
 import ./freshness { Lot }
 import ./harvest { Arrival, Harvest, max_loads, WeighedLoad }
-import ./line { CountPerKg, Line, SizeRange }
+import ./line { CountPerKg, Line, longest_ice_minutes, SizeRange }
 import ./plant_time { Minute }
 import ./schedule
 import ./state { State }
@@ -248,6 +248,58 @@ pub fn reopen(edit state: State, id: Str) -> Harvest {
   var harvest = error.found(state.harvests.get(id))
   :arrived(arrival) = harvest.stage else fail harvest.wrong_status()
   harvest.stage = :draining(Draining { started: arrival.started, loads: arrival.loads })
+  state.harvests.put(id, harvest)
+  harvest
+}
+
+// When a start has to be corrected. No shrimp can have come in before its pond began draining.
+spec fn can_correct_start(harvest: Harvest, started: Int, now: Int) -> Bool {
+  now - 7 * 24 * 60 <= started <= now
+    and (every load in harvest.weighed() { started <= load.arrived })
+    and match harvest.stage {
+      :draining(_) => true
+      :arrived(arrival) => started <= arrival.at
+      else => false
+    }
+}
+
+// Mends the time at which a pond began draining.
+pub fn correct_start(edit state: State, id: Str, started: Minute, now: Minute) -> Harvest {
+  claim succeeds
+    == ((old state.harvests).row(id) is some(was) and can_correct_start(was, started, now))
+
+  // Nothing changes but the start.
+  claim if succeeds and (old state.harvests).row(id) is some(was) {
+    changed_only(old state, state, id, result)
+      and result == Harvest { ..was, stage: result.stage }
+      and match (was.stage, result.stage) {
+        (:draining(before), :draining(after)) => after == Draining { ..before, started }
+        (:arrived(before), :arrived(after)) => after == Arrival { ..before, started }
+        else => false
+      }
+  }
+
+  // None of its shrimp, weighed or to come, is still judged from the wrong time.
+  claim if succeeds {
+    every lot in result.lots(schedule.ranges_in(state), now) { lot.iced == started }
+  }
+
+  var harvest = error.found(state.harvests.get(id))
+  match harvest.stage {
+    :draining(draining) => harvest.stage = :draining(Draining { ..draining, started })
+    :arrived(arrival) => {
+      error.check(started <= arrival.at, "at can't be after the harvest was closed")
+      harvest.stage = :arrived(Arrival { ..arrival, started })
+    }
+    else => fail harvest.wrong_status()
+  }
+
+  error.check(now - longest_ice_minutes <= started <= now, "at has to be within the last week")
+  error.check(
+    harvest.weighed_loads().all(load => started <= load.arrived),
+    "at can't be after a load arrived",
+  )
+
   state.harvests.put(id, harvest)
   harvest
 }

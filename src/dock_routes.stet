@@ -19,6 +19,7 @@ pub fn add_routes(edit router: http.Router<Text>) {
   router.write("POST /harvests/:id/arrival", weigh_in)
   router.write("POST /harvests/:id/forecast", revise_forecast)
   router.write("POST /harvests/:id/reopen", reopen)
+  router.write("PUT /harvests/:id/start", correct_start)
   router.write("POST /harvests/:id/loads/:number/processed", record_processed)
   router.write("POST /harvests/:id/loads/:number/rejected", record_rejected)
   router.write("PUT /harvests/:id/loads/:number", correct_load)
@@ -52,6 +53,16 @@ fn revise_forecast(manager: Staff<Text>, request: Request, id: Str, news: News) 
 fn reopen(manager: Staff<Text>, request: Request, id: Str) -> Response {
   database.write(request, manager, (state, _) => {
     harvest = dock.reopen(edit state, id)
+    http.json_of(200, HarvestView(id, harvest, size_ranges(state)))
+  })
+}
+
+data TrueStart is Json { at: Moment }
+
+fn correct_start(manager: Staff<Text>, request: Request, id: Str, form: TrueStart) -> Response {
+  database.write(request, manager, (state, tx) => {
+    started = plant_time.minute_of(form.at)
+    harvest = dock.correct_start(edit state, id, started, plant_time.minute_of(tx.now))
     http.json_of(200, HarvestView(id, harvest, size_ranges(state)))
   })
 }

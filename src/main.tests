@@ -801,6 +801,7 @@ test "at the limit on open harvests, a postponed pond is left for the manager to
     // Nor does the limit keep the manager from putting a slip right.
     expect outcome(manager.post("{c}/arrival", `{"loads":[]}`)) == "arrived"
     expect_draining(reopen(manager, c), monday("08:00"), is_forced: false)
+    expect_draining(correct_start(manager, c, monday("07:30")), monday("07:30"), is_forced: false)
   })
 }
 
@@ -1697,6 +1698,19 @@ test "a start can't be corrected to after the first truck, or after a close with
   })
 }
 
+test "a truck that races a corrected start is kept, and is on ice from that start" with scenarios {
+  with_plant((Team { manager, ann, .. }) => {
+    a = book(ann, 1_000, march(1, "16:00"))
+    _ = act(ann, a, "start")
+    replies = simulate(only: [], () => tasks.map_index(2, i => {
+      if i == 0 { weigh_in(manager, a, 900) } else { correct_start(manager, a, march(1, "15:00")) }
+    }))
+
+    expect replies.all(reply => reply.status() == 200) and outcome(ann.get(a)) == "arrived"
+    expect first_deadline(manager) == march(1, "21:00") and ledger(manager) == [900, 0, 900, 0]
+  })
+}
+
 // ## Against a plain version
 
 fn estimate_for(pond: Pond) -> Estimate {
@@ -2026,6 +2040,7 @@ fn set_up_buyer(name: Str) -> Customer {
   _ = forecast_loads(manager, started, [(30, 110)])
   _ = weigh_in(manager, started, 120)
   _ = reopen(manager, started)
+  _ = correct_start(manager, started, march(1, "15:50"))
   _ = weigh_in(manager, started, 10)
   _ = manager.post("{started}/loads/0/processed", `{"kg":2}`)
   _ = manager.post("{started}/loads/0/rejected", `{"kg":1}`)
@@ -2034,8 +2049,14 @@ fn set_up_buyer(name: Str) -> Customer {
     people: [buyer],
     staff: [manager],
     staff_only: [
-      "/buyers/*", "/lines/:name/*", "/harvests/:id/arrival", "/harvests/:id/forecast",
-      "/harvests/:id/reopen", "/harvests/:id/loads/*", "/ledger",
+      "/buyers/*",
+      "/lines/:name/*",
+      "/harvests/:id/arrival",
+      "/harvests/:id/forecast",
+      "/harvests/:id/reopen",
+      "PUT /harvests/:id/start",
+      "/harvests/:id/loads/*",
+      "/ledger",
     ],
   }
 }

@@ -122,14 +122,14 @@ pub State is saved_state.Stored {
     )
     proved require kept_fits_as_booked
 
-    starts_are_final = harvests.all_changes(before.harvests, (_, was, changed) => {
+    started_ponds_stay = harvests.all_changes(before.harvests, (_, was, changed) => {
       was?.stage is not some(:draining(_) | :arrived(_))
-        or (changed?.stage is some(:draining(_) | :arrived(_)) and changed?.start() == was?.start())
+        or changed?.stage is some(:draining(_) | :arrived(_))
     })
 
-    kept_starts_are_final =
-      tx.keeps_rule("a pond that's being drained is never postponed", starts_are_final)
-    proved require kept_starts_are_final
+    kept_started_ponds_stay =
+      tx.keeps_rule("a pond that's being drained is never postponed", started_ponds_stay)
+    proved require kept_started_ponds_stay
 
     forced_starts_show = harvests.all_changes(before.harvests, (_, was, changed) => {
       was?.stage is not some(:draining(_) | :arrived(_))
@@ -157,8 +157,10 @@ pub State is saved_state.Stored {
       }
     })
 
-    kept_manager_weighs =
-      tx.keeps_rule("only the manager records weights and forecasts", manager_weighs)
+    kept_manager_weighs = tx.keeps_rule(
+      "only the manager records weights and forecasts, or changes a started harvest",
+      manager_weighs,
+    )
     proved require kept_manager_weighs
 
     // Otherwise kilograms could leave the ledger while every tally still balanced.
@@ -179,11 +181,14 @@ pub State is saved_state.Stored {
     slips_spare_loads = harvests.all_changes(before.harvests, (_, was, changed) => {
       (some(first), some(harvest)) = (was, changed) else return true
       is_reopened = first.stage is :arrived(_) and harvest.stage is not :arrived(_)
-      not is_reopened or harvest.weighed_loads() == first.weighed_loads()
+      is_corrected = first.has_started() and harvest.start() != first.start()
+      not (is_reopened or is_corrected) or harvest.weighed_loads() == first.weighed_loads()
     })
 
-    kept_slips_spare_loads =
-      tx.keeps_rule("reopening a harvest changes no weighed load", slips_spare_loads)
+    kept_slips_spare_loads = tx.keeps_rule(
+      "reopening a harvest or correcting its start changes no weighed load",
+      slips_spare_loads,
+    )
     proved require kept_slips_spare_loads
 
     tx.guard_rule(

@@ -152,7 +152,7 @@ test "a start that's recorded keeps its forced_start" {
 }
 
 test "a pond that's being drained is never postponed" {
-  stages: List<Stage> = [:proposed, confirmed, :postponed, :canceled, draining_since(1)]
+  stages: List<Stage> = [:proposed, confirmed, :postponed, :canceled]
   for stage in stages {
     changed = harvest_of("ann", 3_000, stage)
     expect is_allowed(state_with(confirmed), "manager", state => state.harvests.put("a", changed))
@@ -225,6 +225,20 @@ test "only the manager reopens a harvest, and that changes no weighed load" {
     user_id,
     state => state.harvests.put("a", lighter),
   )
+}
+
+test "only the manager corrects a start, and that changes no weighed load" {
+  (user_id, had, has, kg) = (each("manager", "ann"), each(0..=2), each(0..=2), each(99, 100))
+  load = WeighedLoad { count_per_kg: 30, arrived: 60, tally: Tally.all_waiting(kg) }
+  loads = List.filled(has, load)
+  for (stage, corrected) in [
+    (draining_with(had), Stage.draining(Draining { started: 1, loads })),
+    (arrived_with(had, 60), Stage.arrived(Arrival { started: 1, at: 60, loads })),
+  ] {
+    changed = harvest_of("ann", 3_000, corrected)
+    expect is_allowed(state_with(stage), user_id, state => state.harvests.put("a", changed))
+      == (user_id == "manager" and has == had and (has == 0 or kg == 100))
+  }
 }
 
 test "a buyer can't record a truck or a forecast" {
