@@ -1711,6 +1711,32 @@ test "a truck that races a corrected start is kept, and is on ice from that star
   })
 }
 
+// ## Replacing the manager
+
+fn restart_with_manager(name: Str, password: Str) {
+  scenarios.start(["MANAGER_NAME={name}", "MANAGER_PASSWORD={password}"])
+}
+
+test "a new manager shuts the former one out, and a name that's taken changes nothing"
+    with scenarios {
+  on_monday((Team { manager, ann, .. }) => {
+    a = book(ann, 1_000, monday("10:00"))
+    (booked, buyers) = (ann.get(a).body, manager.get("/buyers").body)
+    restart_with_manager("hoa", "hoa password")
+    hoa = log_in("hoa")
+
+    for name in ["hoa", "manager", "ann", ""] {
+      restart_with_manager(name, "another secret")
+      expect hoa.put("/lines/large", line_form(20, 40)).status() == 200
+      expect manager.put("/lines/large", line_form(20, 40)).status() == 401
+      expect try_log_in("manager", "manager password").status() == 403
+      expect try_log_in(name, "another secret").status() == 401
+      expect ann.get(a).body == booked and hoa.get("/buyers").body == buyers
+      expect ann.get("/buyers").status() == 403
+    }
+  })
+}
+
 // ## Against a plain version
 
 fn estimate_for(pond: Pond) -> Estimate {
