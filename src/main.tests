@@ -1737,6 +1737,56 @@ test "a new manager shuts the former one out, and a name that's taken changes no
   })
 }
 
+data Account { name: Text, id: Text, client: TestClient }
+
+fn account_of(name: Str) -> Account {
+  login = try_log_in(name, "{name} password")
+  Account { name, id: login.text_at("id"), client: as_user(name).with_login(login) }
+}
+
+// It finds the routes by itself, so it covers any that's added later.
+fn expect_shut_out(former: Account) {
+  expect try_log_in(former.name, "{former.name} password").status() == 403
+  for (method, pattern) in scenarios.served_routes() {
+    if pattern == "/login" or pattern == "/healthz" { continue }
+    path = pattern.replace(":number", "0").replace(":", "")
+    expect former.client.call(method, path, if method == "GET" { "" } else { "\{}" }).status()
+      == 401
+  }
+}
+
+type Applicant = manager | hoa | minh | lan | ann | nobody
+
+test "however it's restarted, only the latest new manager can see or change anything" (
+  restarts: [(Applicant, Few, Bool); 5],
+) with scenarios {
+  set_time_limit(2m)
+  with_server(() => {
+    var latest = account_of("manager")
+    ann = add_buyer(latest.client, "ann")
+    var formers = List<Account>()
+    for (applicant, luck, is_killed) in restarts {
+      name = if applicant == :nobody { "" } else { applicant.name }
+      has_password = luck < 3
+      if is_killed { kill() }
+      restart_with_manager(name, if has_password { "{name} password" } else { "" })
+      is_taken = name == "ann" or name == latest.name or formers.any(former => former.name == name)
+      if has_password and name != "" and not is_taken {
+        formers.push(latest)
+        latest = account_of(name)
+      }
+
+      expect latest.client.get("/buyers").int_at("buyers.size") == 1
+      expect ann.get("/harvests").status() == 200 and ann.get("/ledger").status() == 403
+      for former in formers {
+        reset = `{"password":"another secret"}`
+        expect latest.client.put("/buyers/{former.id}/password", reset).status() == 403
+        expect_shut_out(former)
+      }
+    }
+  })
+}
+
 // ## Against a plain version
 
 fn estimate_for(pond: Pond) -> Estimate {
