@@ -31,6 +31,7 @@
 12. A confirmed harvest's revision never takes more room than fits at its booked time.
 13. Reopening a harvest or correcting its start changes no weighed kilogram or load's `arrived`, and
     never lets the pond be postponed.
+14. Once I replace the manager, the former one can see and change nothing.
 
 ## Other rules
 - "All loads" means the whole plant. While any load is projected to be late, on any line, no harvest
@@ -106,6 +107,8 @@
   now and if it started at its booked time. So a no-show whose shrimp would already be late needs a
   new time first. A start that's reported afterward takes the estimate as it is when it's reported.
 - A disabled buyer's harvests stay booked. A new password from the manager lets the buyer back in.
+- A former manager isn't listed as a buyer, and can't be let back in. Their name stays taken, and
+  any harvests that they entered stay as they are.
 - Bookings reach 90 days ahead and special hours 98. A load that would finish later than that has a
   null `finishes`.
 - The limits are 32 lines, 2,000 open harvests, 100,000 harvests for each buyer, 10 sizes and

@@ -47,6 +47,13 @@ curl -s -H "$manager" $api/projection | jq
 curl -s -H "$manager" $api/ledger
 ```
 
+**To replace the manager, or recover from a lost password,** restart with a `MANAGER_NAME` that has
+never been used, and its `MANAGER_PASSWORD`. Every earlier manager's sessions end, and they can't
+log in again. Buyers and harvests are untouched, so reset any buyer's password that the former
+manager knows. A name that's already taken, or none, changes nothing, whatever the password is. Log
+in afterward to be sure: if the new manager can't be added, as when the password is too short, the
+service logs a warning and carries on with the old one.
+
 ## Routes
 A size is a count of shrimp per kilogram, and a *load* is one size from one harvest.
 `travel_minutes` runs from the start of draining until the truck is at the dock. Times are RFC 3339,
@@ -210,6 +217,7 @@ come, rests on the first of those.
 - That no reply or refusal gives away the pond or the lowest weight of another buyer's open harvest.
   A buyer can notice the room that it takes, in their offers, refusals and finishing times. Nothing
   checks what a reply's timing gives away.
+- That a manager who has been replaced is refused at the login and on every other route.
 - Accounts, requests that race, crashes and disk faults, and the largest plant that the limits
   allow.
 - That starts, weights and forecasts are saved when the memory is full. Nothing checks that for a

@@ -1,5 +1,5 @@
 // Accounts. Nobody signs themselves up, since a booking takes the plant's capacity, so the manager
-// adds each buyer.
+// adds each buyer. The manager is named by whoever starts the service.
 import json { Json }
 import server/account
 import server/http { Anyone, Created, NoLimit, Reply, Request, Response, SignedIn, Staff }
@@ -19,6 +19,24 @@ pub fn add_routes(edit router: http.Router<Text>) {
     group.write("POST /buyers", add_buyer)
     group.write("PUT /buyers/:id/password", reset_buyer)
   })
+}
+
+// A name that has never been used adds a manager, who replaces all the earlier ones in that same
+// change. Those keep their role, or they'd be taken for buyers, whom a manager can let back in.
+pub fn appoint_manager() {
+  members.add_admin_from_env_with(
+    "MANAGER_NAME",
+    "MANAGER_PASSWORD",
+    database,
+    role: manager_role,
+    (draft, manager) => {
+      for member in draft.tx.members.list().items {
+        if member.role >= manager_role and member.id != manager.id {
+          members.disable(edit draft.tx, member.id, members.allowed_by_app(), database)
+        }
+      }
+    },
+  )
 }
 
 // server/members limits the rate of logins itself.

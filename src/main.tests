@@ -1730,10 +1730,23 @@ test "a new manager shuts the former one out, and a name that's taken changes no
       expect hoa.put("/lines/large", line_form(20, 40)).status() == 200
       expect manager.put("/lines/large", line_form(20, 40)).status() == 401
       expect try_log_in("manager", "manager password").status() == 403
-      expect try_log_in(name, "another secret").status() == 401
+      expect try_log_in(name, "another secret").status() == if name == "" { 400 } else { 401 }
       expect ann.get(a).body == booked and hoa.get("/buyers").body == buyers
       expect ann.get("/buyers").status() == 403
     }
+  })
+}
+
+// This runs many times, each with a crash, a power loss or a disk fault at a different point.
+test "whatever fails while the manager is replaced, the two never both have access" with scenarios {
+  with_server(() => {
+    former = log_in("manager")
+    simulate(() => restart_with_manager("hoa", "hoa password"))
+    is_replaced = try_log_in("hoa", "hoa password").status() == 200
+    expect former.get("/ledger").status() == if is_replaced { 401 } else { 200 }
+
+    restart_with_manager("hoa", "hoa password")
+    expect log_in("hoa").get("/ledger").status() == 200 and former.get("/ledger").status() == 401
   })
 }
 
