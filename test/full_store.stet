@@ -39,6 +39,16 @@ fn book(api: web.Client) -> Text {
   id
 }
 
+// The first reply may not have been kept, but its key has to be.
+fn report_twice(manager: web.Client, method: Str, path: Url, body: Str) {
+  _ = send(manager, method, path, body)
+  :response(repeat) = manager.send(path, request_for(method, body)) else panic("there was no reply")
+  check(
+    repeat.status == 200 or json.parse(repeat.body).at("error").text() == "already_done",
+    "a repeat wasn't recognized",
+  )
+}
+
 fn main() {
   server = built.start([exec.EnvVar { name: "STET_MEMORY", value: "64M" }])
   manager = log_in("manager")
@@ -68,18 +78,24 @@ fn main() {
     Console.print("the start got {started}, and postponing it then got {postponed}")
     check(started == 200 and postponed == 409, "a pond that's being drained could be postponed")
 
-    truck = `{"loads":[{"count_per_kg":1,"kg":900}],"more_to_come":true}`
-    _ = send(with_key(manager, "truck-{id}"), "POST", "/harvests/{id}/arrival", truck)
     weights = `{"loads":[{"count_per_kg":1,"kg":900}]}`
-    fill(bo)
-    _ = send(with_key(manager, "news-{id}"), "POST", "/harvests/{id}/forecast", weights)
-    _ = send(with_key(manager, "weigh-{id}"), "POST", "/harvests/{id}/arrival", weights)
-    _ = send(
-      with_key(manager, "done-{id}"),
-      "POST",
-      "/harvests/{id}/loads/0/processed",
-      `{"kg":900}`,
-    )
+    truck = `{"loads":[{"count_per_kg":1,"kg":900}],"more_to_come":true}`
+    correction = `{"count_per_kg":1,"received_kg":950,"processed_kg":0,"rejected_kg":0}`
+    reports: List<(Text, Url, Text)> = [
+      ("POST", "/harvests/{id}/arrival", truck),
+      ("POST", "/harvests/{id}/forecast", weights),
+      ("POST", "/harvests/{id}/arrival", weights),
+      ("POST", "/harvests/{id}/reopen", ""),
+      ("PUT", "/harvests/{id}/start", json.object().put("at", Clock.now() - 1h).finish()),
+      ("PUT", "/harvests/{id}/loads/0", correction),
+      ("POST", "/harvests/{id}/loads/0/processed", `{"kg":400}`),
+      ("POST", "/harvests/{id}/loads/0/rejected", `{"kg":50}`),
+    ]
+
+    for i, (method, path, body) in reports {
+      fill(bo)
+      report_twice(with_key(manager, "{id}-{i}"), method, path, body)
+    }
   }
 
   // This start also adds to the open harvests.
@@ -95,7 +111,10 @@ fn main() {
     )
   }
 
-  processed_kg = json.parse(manager.get("/ledger").body).at("processed_kg").int()
-  check(processed_kg == 900 * booked.size, "a weight was lost")
+  ledger = json.parse(manager.get("/ledger").body)
+  for (name, kg) in [("received_kg", 1_850), ("processed_kg", 400), ("rejected_kg", 50)] {
+    check(ledger.at(name).int() == kg * booked.size, "a weight was lost, or counted twice")
+  }
+
   check(exec.stop(server, :term, 10s) is :exited(0), "the server didn't stop cleanly")
 }
