@@ -120,6 +120,7 @@
 - A buyer has no smaller share of those limits, so one can take all 2,000 open harvests, and the
   manager then has to cancel each. No harvest is ever deleted, so estimates that fill the memory
   keep it full.
-- When the store is full, new estimates get 507, and revisions may, but a start and the manager's
-  weights and forecasts are still saved. A start may then be saved without its idempotency key, so
-  that a repeat gets `wrong_status`.
+- When the store is full, new estimates get 507, and revisions may. But a start is still saved, and
+  so is all that the manager records at the dock, while a small reserve of memory lasts. A repeat of
+  the manager's may then get 409 `already_done`. A start may be saved without its idempotency key,
+  so that a repeat gets `wrong_status`.

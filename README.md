@@ -220,5 +220,5 @@ come, rests on the first of those.
 - That a manager who has been replaced is refused at the login and on every other route.
 - Accounts, requests that race, crashes and disk faults, and the largest plant that the limits
   allow.
-- That starts, weights and forecasts are saved when the memory is full. Nothing checks that for a
-  full disk.
+- That starts, weights, forecasts, reopenings and corrections are saved when the memory is full.
+  Nothing checks that for a full disk.

@@ -3,6 +3,7 @@
 import error
 import json { Json }
 import server/http { Request, Response, Staff }
+import server/saved_state { Edit }
 import server/verbs { Verbs }
 import ./dock
 import ./estimate { max_sizes, PositiveKg }
@@ -12,7 +13,7 @@ import ./line { CountPerKg }
 import ./plant { Kg }
 import ./plant_time
 import ./schedule { size_ranges }
-import ./state { database }
+import ./state { database, State }
 import ./tally { Fate, Tally }
 
 pub fn add_routes(edit router: http.Router<Text>) {
@@ -26,13 +27,25 @@ pub fn add_routes(edit router: http.Router<Text>) {
   router.read("GET /ledger", ledger)
 }
 
+// A store that's filling up may have room for the change and its idempotency key, but not for a
+// long reply as well. The key alone keeps a repeat from counting twice.
+fn record(request: Request, manager: Staff<Text>, change: Edit<State, Response>) -> Response {
+  database.write(request, manager, change) catch error.Error(e) {
+    if e.status != 507 or not e.had_no_effect() { fail e }
+    database.write(request, manager, (state, tx) => {
+      tx.mark_response_secret()  // so that it isn't kept
+      change(edit state, edit tx)
+    })
+  }
+}
+
 type Weights = List<Weight> where it.size <= max_sizes, "can have at most 10 loads"
 
 data WeighIn is Json { loads: Weights, more_to_come: Bool = false }
   where not (more_to_come and loads.is_empty()), "more_to_come needs at least one load"
 
 fn weigh_in(manager: Staff<Text>, request: Request, id: Str, form: WeighIn) -> Response {
-  database.write(request, manager, (state, tx) => {
+  record(request, manager, (state, tx) => {
     now = plant_time.minute_of(tx.now)
     harvest = dock.weigh_in(edit state, id, form.loads, form.more_to_come, now)
     http.json_of(200, HarvestView(id, harvest, size_ranges(state)))
@@ -43,7 +56,7 @@ data News is Json { loads: Weights?, due: Moment? }
   where loads is not none or due is not none, "needs loads, due or both"
 
 fn revise_forecast(manager: Staff<Text>, request: Request, id: Str, news: News) -> Response {
-  database.write(request, manager, (state, tx) => {
+  record(request, manager, (state, tx) => {
     due = news.due.map(moment => plant_time.minute_of(moment))
     harvest = dock.revise_forecast(edit state, id, news.loads, due, plant_time.minute_of(tx.now))
     http.json_of(200, HarvestView(id, harvest, size_ranges(state)))
@@ -51,7 +64,7 @@ fn revise_forecast(manager: Staff<Text>, request: Request, id: Str, news: News) 
 }
 
 fn reopen(manager: Staff<Text>, request: Request, id: Str) -> Response {
-  database.write(request, manager, (state, _) => {
+  record(request, manager, (state, _) => {
     harvest = dock.reopen(edit state, id)
     http.json_of(200, HarvestView(id, harvest, size_ranges(state)))
   })
@@ -60,7 +73,7 @@ fn reopen(manager: Staff<Text>, request: Request, id: Str) -> Response {
 data TrueStart is Json { at: Moment }
 
 fn correct_start(manager: Staff<Text>, request: Request, id: Str, form: TrueStart) -> Response {
-  database.write(request, manager, (state, tx) => {
+  record(request, manager, (state, tx) => {
     started = plant_time.minute_of(form.at)
     harvest = dock.correct_start(edit state, id, started, plant_time.minute_of(tx.now))
     http.json_of(200, HarvestView(id, harvest, size_ranges(state)))
@@ -97,7 +110,7 @@ fn settle(
   amount: Amount,
   fate: Fate,
 ) -> Response {
-  database.write(request, manager, (state, _) => {
+  record(request, manager, (state, _) => {
     harvest = dock.settle(edit state, id, number, amount.kg, fate)
     http.json_of(200, HarvestView(id, harvest, size_ranges(state)))
   })
@@ -119,7 +132,7 @@ fn correct_load(
 ) -> Response {
   tally = Tally.of(form.received_kg, form.processed_kg, form.rejected_kg)
     else fail error.bad_request("processed_kg and rejected_kg add up to more than received_kg")
-  database.write(request, manager, (state, _) => {
+  record(request, manager, (state, _) => {
     harvest = dock.correct(edit state, id, number, form.count_per_kg, tally)
     http.json_of(200, HarvestView(id, harvest, size_ranges(state)))
   })
