@@ -1711,6 +1711,26 @@ test "a truck that races a corrected start is kept, and is on ice from that star
   })
 }
 
+// ## The order of confirming
+
+test "the harvest that was confirmed last is advised for postponing, whatever the clock does"
+    with scenarios {
+  (set_back, restarts, confirms_again) = (each(0m, 5m), each(false, true), each(false, true))
+  on_monday((Team { manager, ann, bo }) => {
+    (b, a) = (enter(bo, pond_of(3_000)), enter(ann, pond_of(4_000)))
+    expect_booked(confirm(ann, a, monday("10:00")), "10:00")
+    scenarios.move_clock(-set_back)
+    if restarts { scenarios.start([]) }
+    expect_booked(confirm(bo, b, monday("11:00")), "11:00")
+    if confirms_again { expect_booked(confirm(ann, a, monday("10:00")), "10:00") }
+
+    _ = manager.put("/lines/large", line_form(20, 40, 800).replace(":360", ":480"))
+    expect queue_of(manager)
+      == ["#0 unweighed 4000 kg 11:00-16:00", "#0 unweighed 3000 kg 12:00-19:45"]
+    expect advice(manager) == [if confirms_again { a } else { b }]
+  })
+}
+
 // ## Replacing the manager
 
 fn restart_with_manager(name: Str, password: Str) {
