@@ -97,6 +97,13 @@ pub fn confirm(edit state: State, viewer: Viewer, id: Str, start: Minute, now: M
     changed_stage(old state, state, id, result, :confirmed(Booking { start, made: now }))
   }
 
+  // It goes behind every other booking, however recent that is.
+  claim if succeeds and result.stage is :confirmed(booking) {
+    every (_, other) in schedule.others(state, id) {
+      if other.stage is :confirmed(earlier) { earlier.made < booking.made }
+    }
+  }
+
   var harvest = access.find(state, viewer, id)
   if not harvest.can_be_booked() { fail harvest.wrong_status() }
   minute = plant_time.minute_of(now)

@@ -1731,6 +1731,37 @@ test "the harvest that was confirmed last is advised for postponing, whatever th
   })
 }
 
+type Happening = confirm(Few) | postpone(Few) | move_clock(Several) | restart
+
+test "a line that slows keeps the harvests that were confirmed first" (happenings: [Happening; 12])
+    with scenarios {
+  set_time_limit(2m)
+  with_plant((Team { manager, ann, .. }) => {
+    harvests = List.filled_by(4, _ => propose(ann, 1_000))
+    var booked = List<Text>()  // in the order that they were last confirmed
+    for happening in List.filled_by(4, i => Happening.confirm(3 - i)) + happenings {
+      match happening {
+        :confirm(i) => {
+          expect outcome(confirm(ann, harvests[i], march(2, "06:00"))) == "confirmed"
+          booked = booked.filter(other => other != harvests[i]) + [harvests[i]]
+        }
+        :postpone(i) => {
+          _ = act(ann, harvests[i], "postpone")
+          booked.retain(other => other != harvests[i])
+        }
+        :move_clock(amount) => scenarios.move_clock(40s * (amount - 8))
+        :restart => scenarios.start([])
+      }
+    }
+
+    // Each harvest needs 200 kg an hour.
+    for kept in 0..booked.size {
+      _ = manager.put("/lines/large", line_form(20, 40, 200 * kept))
+      expect advice(manager).sorted() == booked[kept..].sorted()
+    }
+  })
+}
+
 // ## Replacing the manager
 
 fn restart_with_manager(name: Str, password: Str) {
