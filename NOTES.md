@@ -59,6 +59,8 @@
 - When not everything fits, harvests keep their times in the order that they were last confirmed,
   with the no-shows after all the others. A no-show that fits isn't advised for postponing.
   Confirming the same time again counts, and puts the harvest behind all but the no-shows.
+- That order is the one in which confirmations were accepted, however close together, and whatever
+  the clock does. Bookings that an older release stored keep their order, ahead of later ones.
 - A started load that's late whatever is done postpones only the harvests that would delay it
   further, or be late behind it.
 - A buyer's start from the booked time to 60 minutes after it needs no check. An earlier or a later

@@ -13,8 +13,10 @@ unstarted harvests should be postponed. NOTES.md has the finer rules.
 It listens on `HOST` and `PORT` (127.0.0.1:8080), and keeps its data in the folder `DATA` (data/).
 The data is in memory too, at about 1.2 KB for each harvest with a long name and ten sizes, and may
 fill three quarters of `STET_MEMORY` or of the machine's. The largest projection that the limits
-allow needs 256 to 512 MB more. The first start creates the manager's account. Then, with curl and
-jq:
+allow needs 256 to 512 MB more. Back the data up before an upgrade, since an older release may
+refuse what a newer one has saved.
+
+The first start creates the manager's account. Then, with curl and jq:
 
 ```sh
 api=127.0.0.1:8080
@@ -153,7 +155,8 @@ accepted, a full store can still refuse it.
   Saving the changed line is only tested.
 - **Booking.** A harvest is confirmed exactly when it's the caller's to book, its status allows it,
   its start is within 90 days, it's within the limit on open harvests, and every load is then fresh.
-  A harvest is *open* while it's confirmed, draining or has kilograms waiting.
+  It then goes behind every other booking in the order of confirming. A harvest is *open* while it's
+  confirmed, draining or has kilograms waiting.
 - **Revising.** Its buyer or the manager can revise a harvest exactly when it's proposed or
   postponed, or it's confirmed and either takes no more room or leaves every load fresh, both as
   it's planned and from its booked time. That stores the estimate as given and changes nothing else,
@@ -166,8 +169,8 @@ accepted, a full store can still refuse it.
   - Otherwise, its buyer says `already_draining`, of a confirmed harvest, or of a postponed one
     within the limit on open harvests. These starts, and no others, get `forced_start`.
 - **Postponing and canceling.** Its buyer or the manager can postpone any harvest that's confirmed,
-  and cancel any that hasn't started. These and a booking change only that harvest's status and
-  time, and a start only those and its `forced_start`.
+  and cancel any that hasn't started. These and a booking change only that harvest's status, time
+  and place in the order of confirming, and a start only those and its `forced_start`.
 - **Offers.** Of the times that a page looks at, those offered are exactly those that can be
   confirmed, in that minute and before anything else changes. An `obstacle` means that no time can.
 - **Light loads.** If a truck isn't before `due`, and brings a line no more than was to come for it,
@@ -206,6 +209,7 @@ come, rests on the first of those.
   compared with a minute-by-minute model on generated plants.
 - The projection's `is_weighed` and `number`, that what's to come queues behind its harvest's
   weighed loads of the same minute, and the `due` and `to_come` that a harvest shows.
+- That the advice follows the order of confirming, and that an older release's bookings keep theirs.
 - That no-shows make no difference to the advice about other harvests even when a load would be late
   without them, and that the projection lists just the harvests that were chosen.
 - That a revised harvest keeps its place in lists, and that a refused revision changes nothing.

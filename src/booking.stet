@@ -90,35 +90,36 @@ fn obstacle_in(others: Schedule, estimate: Estimate) -> Obstacle? {
 }
 
 // Books the harvest to start then. One that's already confirmed is moved, or else keeps its time.
-pub fn confirm(edit state: State, viewer: Viewer, id: Str, start: Minute, now: Moment) -> Harvest {
-  claim succeeds == can_confirm(old state, viewer, id, start, plant_time.minute_of(now))
-  claim if succeeds { schedule.is_fresh(state, plant_time.minute_of(now)) }
+pub fn confirm(edit state: State, viewer: Viewer, id: Str, start: Minute, now: Minute) -> Harvest {
+  claim succeeds == can_confirm(old state, viewer, id, start, now)
+  claim if succeeds { schedule.is_fresh(state, now) }
   claim if succeeds {
-    changed_stage(old state, state, id, result, :confirmed(Booking { start, made: now }))
+    result.stage is :confirmed(booking)
+      and booking.start == start
+      and changed_stage(old state, state, id, result, :confirmed(booking))
   }
 
   // It goes behind every other booking, however recent that is.
   claim if succeeds and result.stage is :confirmed(booking) {
     every (_, other) in schedule.others(state, id) {
-      if other.stage is :confirmed(earlier) { earlier.made < booking.made }
+      if other.stage is :confirmed(earlier) { earlier.turn < booking.turn }
     }
   }
 
   var harvest = access.find(state, viewer, id)
   if not harvest.can_be_booked() { fail harvest.wrong_status() }
-  minute = plant_time.minute_of(now)
   error.check(
-    plant_time.can_be_booked(start, minute),
+    plant_time.can_be_booked(start, now),
     "start has to be between now and {plant_time.booking_days} days from now",
   )
 
   if is_one_too_many(state, harvest) { fail too_many() }
 
-  harvest.stage = :confirmed(Booking { start, made: now })
+  harvest.stage = :confirmed(Booking { start, turn: schedule.next_turn(state) })
   state.harvests.put(id, harvest)
   prove identical(schedule.others(state, id), schedule.others(old state, id))
-  proof schedule.set_apart(state, id, harvest, minute)
-  if not schedule.is_all_fresh(state, minute) { fail no_room(state, id, harvest, minute) }
+  proof schedule.set_apart(state, id, harvest, now)
+  if not schedule.is_all_fresh(state, now) { fail no_room(state, id, harvest, now) }
   harvest
 }
 

@@ -10,7 +10,19 @@ import ./plant { Load }
 import ./plant_time { Minute }
 import ./tally { Tally }
 
-pub data Booking { start: Minute, made: Moment }
+// Of two bookings, the one that was confirmed later has the higher `turn`.
+pub data Booking { start: Minute, turn: Int }
+
+pub Booking is store.Row {
+  version = 2
+  fn upgrade(take old: BookingV1) -> Booking {
+    Booking { start: old.start, turn: old.made.micros() }
+  }
+}
+
+// These were stored when bookings were ordered by the clock.
+data BookingV1 { start: Minute, made: Moment }
+pub BookingV1 is store.Row
 
 // How long after its booked time a harvest is still on time.
 const grace_minutes = 60

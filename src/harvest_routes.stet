@@ -65,8 +65,8 @@ data Chosen is Json { start: Moment }
 
 fn confirm(caller: SignedIn<Text>, request: Request, id: Str, chosen: Chosen) -> Response {
   database.write(request, caller, (state, tx) => {
-    start = plant_time.minute_of(chosen.start)
-    harvest = booking.confirm(edit state, access.writer_for(tx), id, start, tx.now)
+    (start, now) = (plant_time.minute_of(chosen.start), plant_time.minute_of(tx.now))
+    harvest = booking.confirm(edit state, access.writer_for(tx), id, start, now)
     http.json_of(200, HarvestView(id, harvest, size_ranges(state)))
   })
 }

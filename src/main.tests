@@ -1326,9 +1326,7 @@ test "a lighter estimate leaves room for others" with scenarios {
 fn with_both_booked(scene: fn(Rivals)) {
   with_estimates(rivals => {
     expect_booked(confirm(rivals.ann, rivals.a, monday("10:00")), "10:00")
-    wait(1s)
     expect_booked(confirm(rivals.bo, rivals.b, monday("11:00")), "11:00")
-    wait(1s)
     scene(rivals)
   })
 }

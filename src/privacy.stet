@@ -21,21 +21,20 @@ pub type Ask =
 
 type Outcome = harvest(Harvest) | offers(Offers) | refused(error.Error)
 
-fn answer(edit state: State, viewer: Viewer, id: Str, ask: Ask, now: Moment) -> Outcome {
-  minute = plant_time.minute_of(now)
+fn answer(edit state: State, viewer: Viewer, id: Str, ask: Ask, now: Minute) -> Outcome {
   match ask {
     :show => :harvest(access.find(state, viewer, id))
-    :offers(starts) => :offers(booking.offers(state, viewer, id, starts, minute))
-    :revise(estimate) => :harvest(booking.revise(edit state, viewer, id, estimate, minute))
+    :offers(starts) => :offers(booking.offers(state, viewer, id, starts, now))
+    :revise(estimate) => :harvest(booking.revise(edit state, viewer, id, estimate, now))
     :confirm(start) => :harvest(booking.confirm(edit state, viewer, id, start, now))
     :postpone => :harvest(booking.postpone(edit state, viewer, id))
     :cancel => :harvest(booking.cancel(edit state, viewer, id))
     :start(at, already_draining) =>
-      :harvest(booking.start_draining(edit state, viewer, id, at, already_draining, minute))
+      :harvest(booking.start_draining(edit state, viewer, id, at, already_draining, now))
   }
 }
 
-fn outcome_of(take state: State, viewer: Viewer, id: Str, ask: Ask, now: Moment) -> Outcome {
+fn outcome_of(take state: State, viewer: Viewer, id: Str, ask: Ask, now: Minute) -> Outcome {
   // allow(lost-edit): only the reply matters here.
   answer(edit state, viewer, id, ask, now) catch refusal { :refused(refusal) }
 }
@@ -46,7 +45,7 @@ pub fn anothers_harvest_seems_missing(
   viewer: Viewer,
   id: Str,
   ask: Ask,
-  now: Moment,
+  now: Minute,
 ) -> ProofOnly<Bool> fails nothing {
   claim result
 

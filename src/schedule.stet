@@ -170,6 +170,20 @@ pub fn Schedule.starts_that_fit(self, estimate: Estimate, starts: [Minute]) -> L
   fitting
 }
 
+// A turn that's behind every booking's.
+pub fn next_turn(state: State) -> Int {
+  claim every (_, harvest) in state.harvests.entries() {
+    if harvest.stage is :confirmed(booking) { booking.turn < result }
+  }
+
+  var last = 0
+  for (_, harvest) in open_harvests(state) {
+    if harvest.stage is :confirmed(booking) { last = max(last, booking.turn) }
+  }
+
+  last + 1
+}
+
 spec fn Schedule.is_no_show(self, position: Int) -> Bool {
   @harvests.get(position) is some((_, harvest))
     and harvest.stage is :confirmed(booking)
@@ -192,14 +206,14 @@ pub fn Schedule.to_postpone(self) -> List<Size> {
     every position in result { @is_no_show(position) }
   }
 
-  var bookings = List<(Bool, Moment, Size)>()
+  var bookings = List<(Bool, Int, Size)>()
   for position, (_, harvest) in @harvests {
     invariant every earlier in 0..position {
       not @is_no_show(earlier) or any (_, _, booked) in bookings { booked == earlier }
     }
 
     if harvest.stage is :confirmed(booking) {
-      bookings.push((booking.is_missed_by(@plant.now), booking.made, position))
+      bookings.push((booking.is_missed_by(@plant.now), booking.turn, position))
     }
   }
 

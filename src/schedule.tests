@@ -36,7 +36,7 @@ fn stored(harvest: PlainHarvest) -> Harvest {
   stage: Stage = if harvest.status == "draining" {
     :draining(Draining { started: harvest.start })
   } else {
-    :confirmed(Booking { start: harvest.start, made: Moment.from_seconds(harvest.turn) })
+    :confirmed(Booking { start: harvest.start, turn: harvest.turn })
   }
 
   Harvest { buyer_id: "ann", estimate, stage }

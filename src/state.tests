@@ -68,7 +68,7 @@ test "a harvest stays its buyer's, and only they or the manager change it" {
 
 fn draining_since(started: Int) -> Stage { :draining(Draining { started }) }
 
-const confirmed: Stage = :confirmed(Booking { start: 60, made: now })
+const confirmed: Stage = :confirmed(Booking { start: 60, turn: 1 })
 
 test "a harvest is confirmed only if every load stays fresh" {
   before = state_with(confirmed)
@@ -90,7 +90,7 @@ test "a harvest is confirmed only if every load stays fresh" {
 }
 
 test "while a load is late, a confirmed harvest can't be moved or take more room" {
-  stages: List<Stage> = [confirmed, :confirmed(Booking { start: 61, made: now }), :postponed]
+  stages: List<Stage> = [confirmed, :confirmed(Booking { start: 61, turn: 1 }), :postponed]
   (was, kg, travel_minutes) = (stages[each(0..3)], each(2_999, 3_000, 3_001), each(59, 60, 61))
   var before = state_with(was)
   before.harvests.put("b", harvest_of("bo", 5_000, confirmed))
@@ -102,7 +102,7 @@ test "while a load is late, a confirmed harvest can't be moved or take more room
 
 test "an overdue harvest takes no more room than fits at its booked time" {
   // Starting now, it would have room for 5,000 kg. From three hours ago, it has room for 3,000.
-  overdue: Stage = :confirmed(Booking { start: -180, made: now })
+  overdue: Stage = :confirmed(Booking { start: -180, turn: 1 })
   (booked_kg, kg) = (each(2_000, 4_000), each(3_000, 3_001, 4_001))
   var before = state_with(:proposed)
   before.harvests.put("a", harvest_of("ann", booked_kg, overdue))
