@@ -61,6 +61,17 @@ fn confirm(api: web.Client, id: Str, number: Int) {
   )
 }
 
+// The harvest is closed by mistake with all of its 50 loads, and has the wrong start.
+fn put_slips_right(api: web.Client, id: Str) {
+  _ = send(api, "POST", "/harvests/{id}/arrival", `{"loads":[]}`)
+  began = Clock.monotonic()
+  true_start = json.object().put("at", Clock.now() - 48h).finish()
+  _ = send(api, "PUT", "/harvests/{id}/start", true_start)
+  reopened = send(api, "POST", "/harvests/{id}/reopen", "")
+  Console.print("corrected and reopened in {Clock.monotonic() - began}")
+  check(reopened.at("loads").items().count() == 50, "a reopened harvest lost a load")
+}
+
 fn main() {
   var server = start()
   api = log_in("manager")
@@ -90,6 +101,7 @@ fn main() {
   check(revise(api, ids[last], 3_000) == "plant_behind", "a revision took more room")
   set_line(api, 31, 1_000_000)
   bring_in(api, ids[last], last)
+  put_slips_right(api, ids[last])
 
   _ = exec.stop(server, :kill, 0s)
   server = start()
@@ -101,8 +113,10 @@ fn main() {
     .at("loads")
     .items()
     .map(load => load.at("kg").int())
+
+  // Each harvest's forecast is 1,000 kg, but the one that was reopened is back at its 2,000.
   check(
-    queue.size == harvest_count * 60 and queue.sum() == harvest_count * 1_000,
+    queue.size == harvest_count * 60 and queue.sum() == (harvest_count - 1) * 1_000 + 2_000,
     "a load left the plan",
   )
   check(exec.stop(server, :term, 10s) is :exited(0), "the server didn't stop cleanly")
