@@ -53,8 +53,8 @@ curl -s -H "$manager" $api/ledger
 never been used, and its `MANAGER_PASSWORD`. Every earlier manager's sessions end, and they can't
 log in again. Buyers and harvests are untouched, so reset any buyer's password that the former
 manager knows. A name that's already taken, or none, changes nothing, whatever the password is. Log
-in afterward to be sure: if the new manager can't be added, as when the password is too short, the
-service logs a warning and carries on with the old one.
+in afterward to be sure: if the new manager can't be added, as when the password is too short or
+there's no memory left to hash it, the service logs why and carries on with the old one.
 
 ## Routes
 A size is a count of shrimp per kilogram, and a *load* is one size from one harvest.
