@@ -1,12 +1,5 @@
 # Notes
 
-## Open questions
-- Should an overdue harvest's revision have to fit at every start that's on time? It's checked as
-  starting now and at its booked time, but a start in the 60 minutes after that needs no check
-  either. Say that A is confirmed for 10:00 with 120 minutes of travel, and B's 1,000 kg arrive at
-  12:15 with a deadline of 16:15. At 10:20, A can be revised to 3,250 kg. If its start is then
-  reported `at` 10:10, B finishes ten minutes late, and `forced_start` is false.
-
 ## Rules that must always hold
 1. My harvest is confirmed only if every load, mine and everyone else's, is processed within its
    freshness limit at the top of its weight range. For a pond that's draining, what has been weighed
@@ -108,6 +101,8 @@
 - An overdue harvest's revision that takes more room has to leave every load fresh both if it starts
   now and if it started at its booked time. So a no-show whose shrimp would already be late needs a
   new time first. A start that's reported afterward takes the estimate as it is when it's reported.
+- No start between those two is checked, and other bookings take an overdue harvest only as starting
+  now. So a start that's on time can still make a load late.
 - A disabled buyer's harvests stay booked. A new password from the manager lets the buyer back in.
 - A former manager isn't listed as a buyer, and can't be let back in. Their name stays taken, and
   any harvests that they entered stay as they are.
