@@ -140,24 +140,30 @@ fn set_up_plant() -> Team {
 
 fn with_plant(scene: fn(Team)) { with_server(() => scene(set_up_plant())) }
 
-const all_large = `[{"count_per_kg":30,"percent":100}]`
+fn all_of(count_per_kg: Int) -> List<Share> { [Share { count_per_kg, percent: 100 }] }
 
-// The pond is an hour away, so a line has five hours for it.
-fn estimate_form(max_kg: Int, sizes: Str = all_large) -> Text {
-  `{"pond":"Ao Cà Mau","min_kg":100,"max_kg":MAX,"sizes":SIZES,"travel_minutes":60}`
-    .replace("MAX", "{max_kg}")
-    .replace("SIZES", sizes)
+// Each size's count and percent.
+fn mix_of(sizes: [(Int, Int)]) -> List<Share> {
+  sizes.map(((count_per_kg, percent)) => Share { count_per_kg, percent })
+}
+
+fn pond_of(max_kg: Int, sizes: [Share] = all_of(30), travel_minutes: Int = 60) -> Estimate {
+  Estimate { pond: "Ao Cà Mau", min_kg: 1, max_kg, sizes, travel_minutes }
+}
+
+fn try_propose(buyer: TestClient, estimate: Estimate) -> Reply {
+  buyer.post("/harvests", json.encode(estimate))
 }
 
 // Returns the new harvest's path.
-fn propose(buyer: TestClient, max_kg: Int, sizes: Str = all_large) -> Text {
-  id = buyer.post("/harvests", estimate_form(max_kg, sizes)).text_at("id")
-  "/harvests/{id}"
+fn propose(buyer: TestClient, estimate: Estimate) -> Text {
+  "/harvests/{try_propose(buyer, estimate).text_at("id")}"
 }
 
 test "a buyer sees only their own harvests, and the manager sees them all" with scenarios {
   with_plant((Team { manager, ann, bo }) => {
-    (first, _, _) = (propose(ann, 1_000), propose(ann, 2_000), propose(bo, 3_000))
+    (first, _, _) =
+      (propose(ann, pond_of(1_000)), propose(ann, pond_of(2_000)), propose(bo, pond_of(3_000)))
     expect ann.get(first).text_at("status") == "proposed"
     expect bo.get(first).status() == 404
     expect manager.get(first).text_at("pond") == "Ao Cà Mau"
@@ -172,15 +178,16 @@ test "a buyer sees only their own harvests, and the manager sees them all" with 
 
 test "an estimate that makes no sense is refused" with scenarios {
   with_plant(team => {
-    forms = [
-      estimate_form(99),
-      estimate_form(1_000_001),
-      estimate_form(1_000, "[]"),
-      estimate_form(1_000, `[{"count_per_kg":30,"percent":99}]`),
-      estimate_form(1_000).replace(":60", ":-1"),
-    ]
-
-    for form in forms { expect team.ann.post("/harvests", form).status() == 400 }
+    form = json.encode(pond_of(1_000))
+    for (good, bad) in [
+      (`"min_kg":1`, `"min_kg":1001`),
+      (`"max_kg":1000`, `"max_kg":1000001`),
+      (`[{"count_per_kg":30,"percent":100}]`, "[]"),
+      (`"percent":100`, `"percent":99`),
+      (`"travel_minutes":60`, `"travel_minutes":-1`),
+    ] {
+      expect team.ann.post("/harvests", form.replace(good, bad)).status() == 400
+    }
   })
 }
 
@@ -196,26 +203,26 @@ fn outcome(reply: Reply) -> Text {
 }
 
 // Proposes and confirms a harvest, and returns its path.
-fn book(buyer: TestClient, max_kg: Int, start: Str) -> Text {
-  harvest = propose(buyer, max_kg)
+fn book(buyer: TestClient, estimate: Estimate, start: Str) -> Text {
+  harvest = propose(buyer, estimate)
   expect outcome(confirm(buyer, harvest, start)) == "confirmed"
   harvest
 }
 
 test "a harvest is confirmed only if it's fresh at the top of its range" with scenarios {
   with_plant((Team { ann, bo, .. }) => {
-    _ = book(ann, 3_000, march(2, "06:00"))
-    too_heavy = propose(bo, 2_001)
+    _ = book(ann, pond_of(3_000), march(2, "06:00"))
+    too_heavy = propose(bo, pond_of(2_001))
     expect outcome(confirm(bo, too_heavy, march(2, "06:00"))) == "too_long_on_ice"
     expect bo.get(too_heavy).text_at("status") == "proposed"
-    expect bo.get(book(bo, 2_000, march(2, "06:00"))).text_at("start") == march(2, "06:00")
+    expect bo.get(book(bo, pond_of(2_000), march(2, "06:00"))).text_at("start") == march(2, "06:00")
   })
 }
 
 test "a harvest is refused if it would make someone else's load late" with scenarios {
   with_plant((Team { ann, bo, .. }) => {
-    _ = book(ann, 5_000, march(2, "06:00"))
-    ahead = propose(bo, 1_000)
+    _ = book(ann, pond_of(5_000), march(2, "06:00"))
+    ahead = propose(bo, pond_of(1_000))
     expect outcome(confirm(bo, ahead, march(2, "05:01"))) == "too_long_on_ice"
     expect outcome(confirm(bo, ahead, march(2, "05:00"))) == "confirmed"
   })
@@ -223,19 +230,20 @@ test "a harvest is refused if it would make someone else's load late" with scena
 
 test "each size queues at its own line" with scenarios {
   with_plant((Team { ann, .. }) => {
-    halves = `[{"count_per_kg":40,"percent":50},{"count_per_kg":41,"percent":50}]`
-    expect outcome(confirm(ann, propose(ann, 10_001, halves), march(2, "06:00")))
+    halves = mix_of([(40, 50), (41, 50)])
+    expect outcome(confirm(ann, propose(ann, pond_of(10_001, halves)), march(2, "06:00")))
       == "too_long_on_ice"
-    expect outcome(confirm(ann, propose(ann, 10_000, halves), march(2, "06:00"))) == "confirmed"
-    tiny = propose(ann, 100, `[{"count_per_kg":101,"percent":100}]`)
+    expect outcome(confirm(ann, propose(ann, pond_of(10_000, halves)), march(2, "06:00")))
+      == "confirmed"
+    tiny = propose(ann, pond_of(100, all_of(101)))
     expect outcome(confirm(ann, tiny, march(5, "06:00"))) == "no_line"
   })
 }
 
 test "a harvest that can't be moved keeps its time" with scenarios {
   with_plant((Team { ann, bo, .. }) => {
-    harvest = book(ann, 5_000, march(2, "06:00"))
-    _ = book(bo, 5_000, march(2, "12:00"))
+    harvest = book(ann, pond_of(5_000), march(2, "06:00"))
+    _ = book(bo, pond_of(5_000), march(2, "12:00"))
     expect outcome(confirm(ann, harvest, march(2, "07:00"))) == "confirmed"
     expect outcome(confirm(ann, harvest, march(2, "08:00"))) == "too_long_on_ice"
     for start in [march(1, "15:59"), "2027-05-30T16:01:00+07:00", "9999-12-31T00:00:00Z"] {
@@ -249,9 +257,9 @@ test "a harvest that can't be moved keeps its time" with scenarios {
 
 test "nothing is confirmed while a load on any line is projected to be late" with scenarios {
   with_plant((Team { manager, ann, bo }) => {
-    _ = book(ann, 5_000, march(2, "06:00"))
+    _ = book(ann, pond_of(5_000), march(2, "06:00"))
     _ = set_hours(manager, "large", march(2, "09:00"), [999])
-    later = propose(bo, 100, `[{"count_per_kg":60,"percent":100}]`)
+    later = propose(bo, pond_of(100, all_of(60)))
     expect outcome(confirm(bo, later, march(9, "06:00"))) == "plant_behind"
     _ = set_hours(manager, "large", march(2, "10:00"), [1_001])
     expect outcome(confirm(bo, later, march(9, "06:00"))) == "confirmed"
@@ -260,7 +268,7 @@ test "nothing is confirmed while a load on any line is projected to be late" wit
 
 test "of buyers who ask for the same room at once, only those that fit get it" with scenarios {
   with_plant((Team { ann, bo, .. }) => {
-    asks = [ann, bo, ann, bo].map(buyer => (buyer, propose(buyer, 2_500)))
+    asks = [ann, bo, ann, bo].map(buyer => (buyer, propose(buyer, pond_of(2_500))))
     replies = simulate(only: [], () => {
       tasks.map_index(4, i => confirm(asks[i].0, asks[i].1, march(2, "06:00")))
     })
@@ -279,8 +287,8 @@ fn offered_starts(reply: Reply) -> List<Text> {
 test "the times that are offered are exactly those that can be confirmed" with scenarios {
   with_plant((Team { manager, ann, bo }) => {
     _ = set_hours(manager, "large", march(2, "18:00"), [0, 0, 0, 500, 500])
-    _ = book(ann, 4_000, march(2, "06:00"))
-    harvest = book(bo, 3_000, march(3, "06:00"))
+    _ = book(ann, pond_of(4_000), march(2, "06:00"))
+    harvest = book(bo, pond_of(3_000), march(3, "06:00"))
     reply = bo.get("{harvest}/offers?from={march(2, "00:00").percent_encode()}")
     expect reply.text_at("offers.0.arrives") == march(2, "01:00")
     expect reply.text_at("next") == march(4, "00:00")
@@ -297,7 +305,7 @@ test "the times that are offered are exactly those that can be confirmed" with s
 
 test "offers run from the next half hour to the last bookable one" with scenarios {
   with_plant((Team { ann, .. }) => {
-    harvest = propose(ann, 1_000)
+    harvest = propose(ann, pond_of(1_000))
     for query in ["", "?from=2020-01-01T00:00:00Z"] {
       expect ann.get("{harvest}/offers{query}").text_at("offers.0.start") == march(1, "16:30")
     }
@@ -311,12 +319,12 @@ test "offers run from the next half hour to the last bookable one" with scenario
 
 test "a buyer is told if no time could do" with scenarios {
   with_plant((Team { manager, ann, bo }) => {
-    _ = book(ann, 1_000, march(2, "06:00"))
-    tiny = propose(bo, 100, `[{"count_per_kg":101,"percent":100}]`)
+    _ = book(ann, pond_of(1_000), march(2, "06:00"))
+    tiny = propose(bo, pond_of(100, all_of(101)))
     expect bo.get("{tiny}/offers").text_at("obstacle") == "no_line"
 
     _ = manager.put("/lines/large", line_form(20, 40, 100))
-    reply = bo.get("{propose(bo, 100)}/offers")
+    reply = bo.get("{propose(bo, pond_of(100))}/offers")
     expect reply.text_at("obstacle") == "plant_behind" and offered_starts(reply).is_empty()
   })
 }
@@ -324,7 +332,7 @@ test "a buyer is told if no time could do" with scenarios {
 test "a harvest that's canceled, draining or arrived is offered no times" with scenarios {
   with_plant(team => {
     Team { manager, ann, .. } = team
-    (canceled, draining) = (propose(ann, 100), book(ann, 100, march(1, "16:00")))
+    (canceled, draining) = (propose(ann, pond_of(100)), book(ann, pond_of(100), march(1, "16:00")))
     _ = (act(ann, canceled, "cancel"), act(ann, draining, "start"))
     for harvest in [canceled, draining, deliver(team, 100)] {
       for client in [ann, manager] {
@@ -344,11 +352,11 @@ fn act(client: TestClient, harvest: Str, action: Str) -> Text {
 
 test "a postponed or canceled harvest gives up its time" with scenarios {
   with_plant((Team { manager, ann, bo }) => {
-    first = book(ann, 5_000, march(2, "06:00"))
+    first = book(ann, pond_of(5_000), march(2, "06:00"))
     expect act(bo, first, "postpone") == "not_found"
     expect act(manager, first, "postpone") == "postponed"
     expect act(ann, first, "start") == "wrong_status"
-    second = book(bo, 5_000, march(2, "06:00"))
+    second = book(bo, pond_of(5_000), march(2, "06:00"))
     expect outcome(confirm(ann, first, march(2, "06:00"))) == "too_long_on_ice"
 
     expect act(bo, second, "cancel") == "canceled"
@@ -359,7 +367,7 @@ test "a postponed or canceled harvest gives up its time" with scenarios {
 
 test "nobody can postpone, move or cancel a pond that's being drained" with scenarios {
   with_plant((Team { manager, ann, .. }) => {
-    harvest = book(ann, 5_000, march(1, "16:00"))
+    harvest = book(ann, pond_of(5_000), march(1, "16:00"))
     expect act(ann, harvest, "start") == "draining"
     for client in [ann, manager] {
       for action in ["postpone", "cancel", "start"] {
@@ -373,7 +381,7 @@ test "nobody can postpone, move or cancel a pond that's being drained" with scen
 
 test "when a start and a postponement race, only one of them happens" with scenarios {
   with_plant((Team { manager, ann, .. }) => {
-    harvest = book(ann, 5_000, march(1, "16:00"))
+    harvest = book(ann, pond_of(5_000), march(1, "16:00"))
     outcomes = simulate(only: [], () => tasks.map_index(2, i => {
       if i == 0 { act(ann, harvest, "start") } else { act(manager, harvest, "postpone") }
     }))
@@ -385,18 +393,19 @@ test "when a start and a postponement race, only one of them happens" with scena
 
 test "a buyer starts early only if it fits, but the manager can record any start" with scenarios {
   with_plant((Team { manager, ann, bo }) => {
-    _ = book(ann, 4_000, march(1, "16:00"))
-    (light, heavy) = (book(bo, 1_000, march(2, "06:00")), book(bo, 1_001, march(2, "06:00")))
+    _ = book(ann, pond_of(4_000), march(1, "16:00"))
+    (light, heavy) =
+      (book(bo, pond_of(1_000), march(2, "06:00")), book(bo, pond_of(1_001), march(2, "06:00")))
     expect act(bo, heavy, "start") == "too_long_on_ice"
     expect act(bo, light, "start") == "draining"
     expect act(manager, heavy, "start") == "draining"
-    expect act(manager, propose(bo, 100), "start") == "draining"
+    expect act(manager, propose(bo, pond_of(100)), "start") == "draining"
   })
 }
 
 test "a start can be recorded afterward, even when the plant is behind" with scenarios {
   with_plant((Team { manager, ann, .. }) => {
-    harvest = book(ann, 5_000, march(1, "16:00"))
+    harvest = book(ann, pond_of(5_000), march(1, "16:00"))
     _ = manager.put("/lines/large", line_form(20, 40, 0))
     wait(1h)
     start_at = json.object().put("at", march(1, "17:01")).finish()
@@ -408,7 +417,7 @@ test "a start can be recorded afterward, even when the plant is behind" with sce
 
 test "the manager can record a start that its buyer was refused" with scenarios {
   with_plant((Team { manager, ann, .. }) => {
-    harvest = book(ann, 5_000, march(1, "16:30"))
+    harvest = book(ann, pond_of(5_000), march(1, "16:30"))
     _ = manager.put("/lines/large", line_form(20, 40, 900))
     wait(20m)
     start_at = json.object().put("at", march(1, "16:10")).finish()
@@ -427,7 +436,7 @@ fn weigh_in(manager: TestClient, harvest: Str, kg: Int, count_per_kg: Int = 30) 
 
 // Returns the path of a harvest that has just come in at that weight.
 fn deliver(team: Team, kg: Int) -> Text {
-  harvest = propose(team.ann, 1_000)
+  harvest = propose(team.ann, pond_of(1_000))
   _ = act(team.manager, harvest, "start")
   expect outcome(weigh_in(team.manager, harvest, kg)) == "arrived"
   harvest
@@ -450,7 +459,7 @@ test "every kilogram received is processed, waiting or rejected" with scenarios 
     expect manager.post("{harvest}/loads/1/processed", `{"kg":1}`).status() == 404
     expect ann.post("{harvest}/loads/0/processed", `{"kg":1}`).status() == 403
     expect outcome(weigh_in(manager, harvest, 1_200)) == "wrong_status"
-    expect outcome(weigh_in(manager, propose(ann, 100), 100)) == "wrong_status"
+    expect outcome(weigh_in(manager, propose(ann, pond_of(100)), 100)) == "wrong_status"
 
     expect ann.get(harvest).int_at("loads.0.waiting_kg") == 450
     expect ledger(manager) == [1_500, 700, 750, 50]
@@ -460,7 +469,7 @@ test "every kilogram received is processed, waiting or rejected" with scenarios 
 test "recording one load leaves the others, and the ledger counts them all" with scenarios {
   with_plant(team => {
     manager = team.manager
-    (harvest, other) = (propose(team.bo, 1_000), deliver(team, 7))
+    (harvest, other) = (propose(team.bo, pond_of(1_000)), deliver(team, 7))
     _ = act(manager, harvest, "start")
     weights = `{"loads":[{"count_per_kg":30,"kg":100},{"count_per_kg":30,"kg":20}]}`
     before =
@@ -490,7 +499,7 @@ test "a mistyped or forgotten load can be put right" with scenarios {
 test "a load that's corrected or added later arrived with its harvest" with scenarios {
   with_plant(team => {
     manager = team.manager
-    (weighed, empty) = (deliver(team, 9_000), propose(team.bo, 1_000))
+    (weighed, empty) = (deliver(team, 9_000), propose(team.bo, pond_of(1_000)))
     _ = act(manager, empty, "start")
     wait(10m)
     expect manager.post("{empty}/arrival", `{"loads":[]}`).text_at("arrived") == march(1, "16:10")
@@ -506,10 +515,10 @@ test "a load that's corrected or added later arrived with its harvest" with scen
 
 test "a light load, and work that's done, leave room for others" with scenarios {
   with_plant((Team { manager, ann, bo }) => {
-    harvest = book(ann, 5_000, march(1, "16:00"))
+    harvest = book(ann, pond_of(5_000), march(1, "16:00"))
     _ = act(ann, harvest, "start")
     wait(1h)
-    (light, heavy) = (propose(bo, 2_000), propose(bo, 1_000))
+    (light, heavy) = (propose(bo, pond_of(2_000)), propose(bo, pond_of(1_000)))
     expect outcome(confirm(bo, light, march(1, "17:00"))) == "too_long_on_ice"
     _ = weigh_in(manager, harvest, 4_000)
     expect outcome(confirm(bo, light, march(1, "17:00"))) == "confirmed"
@@ -524,7 +533,8 @@ test "a light truck that's on time delays nobody, but an early one can" with sce
   with_plant((Team { manager, ann, bo }) => {
     // The line is idle until 17:00, and is then full: Bo's truck at 17:00, and Ann's at 17:30.
     _ = set_hours(manager, "large", march(1, "16:00"), [0])
-    (first, second) = (book(bo, 5_000, march(1, "16:00")), book(ann, 500, march(1, "16:30")))
+    (first, second) =
+      (book(bo, pond_of(5_000), march(1, "16:00")), book(ann, pond_of(500), march(1, "16:30")))
     _ = act(bo, first, "start")
     wait(30m)
     _ = act(ann, second, "start")
@@ -542,9 +552,9 @@ test "a light truck that's on time delays nobody, but an early one can" with sce
 
 test "a light truck that's on time can make a load late by bringing another size" with scenarios {
   with_plant((Team { manager, ann, bo }) => {
-    small = propose(bo, 5_000, `[{"count_per_kg":50,"percent":100}]`)
+    small = propose(bo, pond_of(5_000, all_of(50)))
     _ = confirm(bo, small, march(1, "16:01"))
-    large = book(ann, 5_000, march(1, "16:00"))
+    large = book(ann, pond_of(5_000), march(1, "16:00"))
     _ = act(ann, large, "start")
     wait(1h)
     _ = manager.post("{small}/start", json.object().put("at", march(1, "16:01")).finish())
@@ -592,7 +602,8 @@ fn advice(client: TestClient) -> List<Text> {
 
 test "the projection shows each queue in order, and a buyer's own part of it" with scenarios {
   with_plant((Team { manager, ann, bo }) => {
-    (_, _) = (book(bo, 1_500, march(2, "06:30")), book(ann, 2_000, march(2, "06:00")))
+    (_, _) =
+      (book(bo, pond_of(1_500), march(2, "06:30")), book(ann, pond_of(2_000), march(2, "06:00")))
     whole = manager.get("/projection")
     expect whole.json_at("is_all_fresh") == "true" and advice(manager).is_empty()
     expect whole.text_at("queues.0.loads.0.finishes") == march(2, "09:00")
@@ -607,9 +618,9 @@ test "the projection shows each queue in order, and a buyer's own part of it" wi
 
 test "a heavy load postpones the harvest that was confirmed last" with scenarios {
   with_plant((Team { manager, ann, bo }) => {
-    heavy = book(ann, 2_000, march(1, "16:00"))
-    last_confirmed = propose(bo, 2_000)
-    _ = book(ann, 2_000, march(1, "18:00"))
+    heavy = book(ann, pond_of(2_000), march(1, "16:00"))
+    last_confirmed = propose(bo, pond_of(2_000))
+    _ = book(ann, pond_of(2_000), march(1, "18:00"))
     wait(1m)
     expect outcome(confirm(bo, last_confirmed, march(1, "17:30"))) == "confirmed"
     _ = ann.post("{heavy}/start", json.object().put("at", march(1, "16:00")).finish())
@@ -628,7 +639,8 @@ test "a heavy load postpones the harvest that was confirmed last" with scenarios
 
 test "a pond that's being drained is kept, even at an earlier booking's cost" with scenarios {
   with_plant((Team { manager, ann, bo }) => {
-    (first, second) = (book(ann, 2_500, march(1, "16:00")), book(bo, 2_500, march(1, "16:00")))
+    (first, second) =
+      (book(ann, pond_of(2_500), march(1, "16:00")), book(bo, pond_of(2_500), march(1, "16:00")))
     _ = manager.put("/lines/large", line_form(20, 40, 500))
     expect advice(manager) == [second]
     _ = act(bo, second, "start")
@@ -641,7 +653,8 @@ test "a pond that's being drained is kept, even at an earlier booking's cost" wi
 
 test "an overdue harvest or truck is expected at any moment" with scenarios {
   with_plant((Team { manager, ann, .. }) => {
-    (_, late_truck) = (book(ann, 100, march(1, "16:00")), book(ann, 200, march(1, "16:00")))
+    (_, late_truck) =
+      (book(ann, pond_of(100), march(1, "16:00")), book(ann, pond_of(200), march(1, "16:00")))
     _ = act(ann, late_truck, "start")
     wait(3h)
     reply = manager.get("/projection")
@@ -654,7 +667,7 @@ test "an overdue harvest or truck is expected at any moment" with scenarios {
 
 test "shrimp that no line takes is received, and is late until it's rejected" with scenarios {
   with_plant((Team { manager, ann, bo }) => {
-    harvest = book(ann, 1_000, march(1, "16:00"))
+    harvest = book(ann, pond_of(1_000), march(1, "16:00"))
     _ = act(ann, harvest, "start")
     _ = weigh_in(manager, harvest, 800, count_per_kg: 150)
     reply = manager.get("/projection")
@@ -668,7 +681,7 @@ test "shrimp that no line takes is received, and is late until it's rejected" wi
 
 test "harvests for a line that's removed should be postponed" with scenarios {
   with_plant((Team { manager, ann, .. }) => {
-    harvest = book(ann, 1_000, march(2, "06:00"))
+    harvest = book(ann, pond_of(1_000), march(2, "06:00"))
     _ = manager.delete("/lines/large")
     expect advice(ann) == [harvest]
   })
@@ -693,9 +706,9 @@ fn with_rivals(scene: fn(Rivals)) {
     manager = log_in("manager")
     _ = manager.put("/lines/large", line_form(20, 60))
     (ann, bo) = (add_buyer(manager, "ann"), add_buyer(manager, "bo"))
-    a = book(ann, 5_000, monday("08:00"))
+    a = book(ann, pond_of(5_000), monday("08:00"))
     wait(1m)
-    scene(Rivals { manager, ann, bo, a, b: propose(bo, 5_000) })
+    scene(Rivals { manager, ann, bo, a, b: propose(bo, pond_of(5_000)) })
   })
 }
 
@@ -783,14 +796,9 @@ test "at the limit on open harvests, a postponed pond is left for the manager to
     with scenarios {
   set_time_limit(2m)
   with_rivals((Rivals { manager, ann, bo, a, .. }) => {
-    one_kg = estimate_form(1).replace(":100,", ":1,")
-    c = "/harvests/{ann.post("/harvests", one_kg).text_at("id")}"
-    expect outcome(confirm(ann, c, march(9, "08:00"))) == "confirmed"
+    c = book(ann, pond_of(1), march(9, "08:00"))
     expect act(ann, c, "postpone") == "postponed"
-    for _ in 1..2_000 {
-      other = "/harvests/{bo.post("/harvests", one_kg).text_at("id")}"
-      expect outcome(confirm(bo, other, march(9, "08:00"))) == "confirmed"
-    }
+    for _ in 1..2_000 { _ = book(bo, pond_of(1), march(9, "08:00")) }
 
     wait_until(monday("08:00"))
     expect_conflict(tell_of_start(ann, c), "too_many")
@@ -807,7 +815,7 @@ test "at the limit on open harvests, a postponed pond is left for the manager to
 
 test "when a report of draining and a postponement race, the pond ends up draining" with scenarios {
   with_plant((Team { manager, ann, .. }) => {
-    a = book(ann, 5_000, march(1, "16:00"))
+    a = book(ann, pond_of(5_000), march(1, "16:00"))
     outcomes = simulate(only: [], () => tasks.map_index(2, i => {
       if i == 0 { outcome(tell_of_start(ann, a)) } else { act(manager, a, "postpone") }
     }))
@@ -904,12 +912,12 @@ fn on_monday(scene: fn(Team)) {
 
 // Ann's harvest `a` has been draining since Monday at 08:00, and Bo's harvest `b` is only proposed.
 // Either would fill the line for large shrimp for seven hours, unless `a` is given other figures.
-fn with_big_pond(max_kg: Int = 7_000, sizes: Str = all_large, scene: fn(Rivals)) {
+fn with_big_pond(estimate: Estimate = pond_of(7_000), scene: fn(Rivals)) {
   on_monday((Team { manager, ann, bo }) => {
-    a = propose(ann, max_kg, sizes)
+    a = propose(ann, estimate)
     expect outcome(confirm(ann, a, monday("08:00"))) == "confirmed"
     expect act(ann, a, "start") == "draining"
-    scene(Rivals { manager, ann, bo, a, b: propose(bo, 7_000) })
+    scene(Rivals { manager, ann, bo, a, b: propose(bo, pond_of(7_000)) })
   })
 }
 
@@ -1026,9 +1034,8 @@ test "each truck adds its loads, until a weigh-in closes the harvest" with scena
 }
 
 test "what's to come is worked out line by line, with the lines as they are now" with scenarios {
-  sizes = `[{"count_per_kg":30,"percent":40},{"count_per_kg":35,"percent":20},`
-    + `{"count_per_kg":60,"percent":40}]`
-  with_big_pond(5_000, sizes, (Rivals { manager, a, .. }) => {
+  sizes = mix_of([(30, 40), (35, 20), (60, 40)])
+  with_big_pond(pond_of(5_000, sizes), (Rivals { manager, a, .. }) => {
     wait_until(monday("09:00"))
     expect_to_come(truck(manager, a, [(35, 1_500), (110, 300)]), [(30, 1_500), (60, 2_000)])
     expect queue_of(manager)
@@ -1101,7 +1108,7 @@ test "a harvest has at most 50 loads, and can still be closed" with scenarios {
 
 test "of trucks and a close that race, each is counted once or refused" with scenarios {
   with_plant((Team { manager, ann, .. }) => {
-    a = book(ann, 5_000, march(1, "16:00"))
+    a = book(ann, pond_of(5_000), march(1, "16:00"))
     _ = act(ann, a, "start")
     replies = simulate(only: [], () => tasks.map_index(3, i => {
       if i == 0 { weigh_in(manager, a, 100) } else { truck(manager, a, [(30, 100)]) }
@@ -1223,7 +1230,7 @@ test "a pond with nothing to come is still draining" with scenarios {
 
 test "a truck that races a forecast comes off it only if it's saved second" with scenarios {
   with_plant((Team { manager, ann, .. }) => {
-    a = book(ann, 5_000, march(1, "16:00"))
+    a = book(ann, pond_of(5_000), march(1, "16:00"))
     _ = act(ann, a, "start")
     replies = simulate(only: [], () => tasks.map_index(2, i => {
       if i == 0 { truck(manager, a, [(30, 100)]) } else { forecast_loads(manager, a, [(30, 900)]) }
@@ -1256,16 +1263,6 @@ const resampled = Estimate {
   travel_minutes: 90,
 }
 
-fn all_of(count_per_kg: Int) -> List<Share> { [Share { count_per_kg, percent: 100 }] }
-
-fn pond_of(max_kg: Int, travel_minutes: Int = 60) -> Estimate {
-  Estimate { ..pond_a, min_kg: 1, max_kg, travel_minutes }
-}
-
-fn enter(buyer: TestClient, estimate: Estimate) -> Text {
-  "/harvests/{buyer.post("/harvests", json.encode(estimate)).text_at("id")}"
-}
-
 fn revise(client: TestClient, harvest: Str, estimate: Estimate) -> Reply {
   client.put(harvest, json.encode(estimate))
 }
@@ -1273,7 +1270,7 @@ fn revise(client: TestClient, harvest: Str, estimate: Estimate) -> Reply {
 // On Monday at 08:00, Ann has proposed `a`, and Bo `b`.
 fn with_estimates(first: Estimate = pond_a, scene: fn(Rivals)) {
   on_monday((Team { manager, ann, bo }) => {
-    scene(Rivals { manager, ann, bo, a: enter(ann, first), b: enter(bo, pond_b) })
+    scene(Rivals { manager, ann, bo, a: propose(ann, first), b: propose(bo, pond_b) })
   })
 }
 
@@ -1283,7 +1280,7 @@ fn expect_booked(reply: Reply, clock: Str) {
 
 test "a revision replaces the estimate, and keeps the harvest's id and place" with scenarios {
   with_estimates((Rivals { manager, ann, a, .. }) => {
-    _ = enter(ann, pond_b)
+    _ = propose(ann, pond_b)
     reply = revise(ann, a, resampled)
     expect outcome(reply) == "proposed" and "/harvests/{reply.text_at("id")}" == a
     expect json.decode<Estimate>(reply.body) == resampled
@@ -1422,7 +1419,7 @@ test "a harvest that has no time can be revised to figures that wouldn't fit" wi
     _ = manager.put("/lines/large", line_form(20, 40, 0))
     unfit = Estimate { ..pond_a, max_kg: 1_000_000, sizes: all_of(101) }
     expect outcome(revise(ann, a, unfit)) == "postponed"
-    expect outcome(revise(ann, enter(ann, pond_a), unfit)) == "proposed"
+    expect outcome(revise(ann, propose(ann, pond_a), unfit)) == "proposed"
   })
 }
 
@@ -1475,7 +1472,10 @@ test "a no-show that's revised is checked as starting now, and still gives way" 
 
 test "an overdue harvest's revision has to fit at its booked time too" with scenarios {
   on_monday((Team { manager, ann, bo }) => {
-    (a, b) = (enter(ann, pond_of(1_000, 120)), enter(bo, pond_of(1_000, 240)))
+    (a, b) = (
+      propose(ann, pond_of(1_000, travel_minutes: 120)),
+      propose(bo, pond_of(1_000, travel_minutes: 240)),
+    )
     expect_booked(confirm(ann, a, monday("10:00")), "10:00")
     wait_until(monday("08:15"))
     expect act(manager, b, "start") == "draining"
@@ -1483,12 +1483,12 @@ test "an overdue harvest's revision has to fit at its booked time too" with scen
     wait_until(monday("10:20"))
     for client in [ann, manager] {
       for max_kg in [5_000, 3_251] {
-        expect_conflict(revise(client, a, pond_of(max_kg, 120)), "too_long_on_ice")
+        expect_conflict(revise(client, a, pond_of(max_kg, travel_minutes: 120)), "too_long_on_ice")
       }
     }
 
     expect ann.get(a).int_at("max_kg") == 1_000
-    expect_booked(revise(ann, a, pond_of(3_250, 120)), "10:00")
+    expect_booked(revise(ann, a, pond_of(3_250, travel_minutes: 120)), "10:00")
     expect_draining(ask_to_start(ann, a, monday("10:00")), monday("10:00"), is_forced: false)
     expect queue_of(manager)
       == ["#0 unweighed 3250 kg 12:00-15:15", "#0 unweighed 1000 kg 12:15-16:15"]
@@ -1499,7 +1499,7 @@ test "an overdue harvest's revision has to fit at its booked time too" with scen
 test "a no-show that's too late for its booked time needs a new one to take more room"
     with scenarios {
   on_monday((Team { ann, .. }) => {
-    a = enter(ann, pond_of(1_000))
+    a = propose(ann, pond_of(1_000))
     expect_booked(confirm(ann, a, monday("10:00")), "10:00")
     wait_until(monday("18:00"))
     expect_conflict(revise(ann, a, pond_of(1_001)), "too_long_on_ice")
@@ -1512,10 +1512,14 @@ test "a no-show that's too late for its booked time needs a new one to take more
 test "of revisions and a booking that race for the same room, just one gets it" with scenarios {
   with_plant((Team { ann, bo, .. }) => {
     start = march(2, "06:00")
-    harvests = [book(ann, 2_000, start), book(bo, 2_000, start), propose(bo, 1_000)]
+    harvests = [
+      book(ann, pond_of(2_000), start),
+      book(bo, pond_of(2_000), start),
+      propose(bo, pond_of(1_000)),
+    ]
     replies = simulate(only: [], () => tasks.map_index(3, i => match i {
-      0 => ann.put(harvests[0], estimate_form(3_000))
-      1 => bo.put(harvests[1], estimate_form(3_000))
+      0 => revise(ann, harvests[0], pond_of(3_000))
+      1 => revise(bo, harvests[1], pond_of(3_000))
       else => confirm(bo, harvests[2], start)
     }))
 
@@ -1530,9 +1534,9 @@ test "of revisions and a booking that race for the same room, just one gets it" 
 
 test "a revision that races a start is either in its forecast or refused" with scenarios {
   with_plant((Team { manager, ann, .. }) => {
-    a = book(ann, 4_000, march(1, "16:00"))
+    a = book(ann, pond_of(4_000), march(1, "16:00"))
     replies = simulate(only: [], () => tasks.map_index(2, i => {
-      if i == 0 { ask_to_start(ann, a) } else { manager.put(a, estimate_form(5_000)) }
+      if i == 0 { ask_to_start(ann, a) } else { revise(manager, a, pond_of(5_000)) }
     }))
 
     expect outcome(replies[1]) is "confirmed" | "wrong_status"
@@ -1547,7 +1551,7 @@ fn reopen(client: TestClient, harvest: Str) -> Reply { client.post("{harvest}/re
 
 test "a harvest that was closed by mistake is reopened, and takes its next truck" with scenarios {
   on_monday((Team { manager, ann, bo }) => {
-    (a, b) = (enter(ann, pond_of(7_000)), enter(bo, pond_of(6_000)))
+    (a, b) = (propose(ann, pond_of(7_000)), propose(bo, pond_of(6_000)))
     expect act(manager, a, "start") == "draining"
     wait_until(monday("09:00"))
     closed = weigh_in(manager, a, 1_000)
@@ -1576,7 +1580,7 @@ test "a harvest that was closed by mistake is reopened, and takes its next truck
 
 test "a reopened harvest goes back to its estimate, and takes back its room" with scenarios {
   on_monday((Team { manager, ann, bo }) => {
-    (a, b) = (enter(ann, pond_of(7_000)), enter(bo, pond_of(6_000)))
+    (a, b) = (propose(ann, pond_of(7_000)), propose(bo, pond_of(6_000)))
     expect act(manager, a, "start") == "draining"
     expect_to_come(forecast_loads(manager, a, [(30, 4_000)]), [(30, 4_000)])
     expect forecast_due(manager, a, monday("09:30")).status() == 200
@@ -1621,7 +1625,7 @@ fn first_deadline(client: TestClient) -> Text {
 test "a start that was recorded too late is corrected, and its shrimp shows as late"
     with scenarios {
   on_monday((Team { manager, ann, .. }) => {
-    a = enter(ann, pond_of(4_000, 300))
+    a = propose(ann, pond_of(4_000, travel_minutes: 300))
     expect_conflict(correct_start(manager, a, monday("08:00")), "wrong_status")
     wait_until(monday("13:00"))
     expect act(manager, a, "start") == "draining"
@@ -1651,7 +1655,7 @@ test "a start that was recorded too late is corrected, and its shrimp shows as l
 test "due follows a corrected start unless the manager gave one, and forced_start stays"
     with scenarios {
   on_monday((Team { manager, ann, .. }) => {
-    a = enter(ann, pond_of(4_000))
+    a = propose(ann, pond_of(4_000))
     expect_booked(confirm(ann, a, monday("10:00")), "10:00")
     expect act(ann, a, "postpone") == "postponed"
     expect_draining(tell_of_start(ann, a), monday("08:00"), is_forced: true)
@@ -1680,7 +1684,7 @@ test "a start can't be corrected to after the first truck, or after a close with
     with scenarios {
   has_truck = each(false, true)
   on_monday((Team { manager, ann, .. }) => {
-    a = enter(ann, pond_of(4_000))
+    a = propose(ann, pond_of(4_000))
     expect act(manager, a, "start") == "draining"
     wait_until(monday("09:00"))
     _ = if has_truck {
@@ -1698,7 +1702,7 @@ test "a start can't be corrected to after the first truck, or after a close with
 
 test "a truck that races a corrected start is kept, and is on ice from that start" with scenarios {
   with_plant((Team { manager, ann, .. }) => {
-    a = book(ann, 1_000, march(1, "16:00"))
+    a = book(ann, pond_of(1_000), march(1, "16:00"))
     _ = act(ann, a, "start")
     replies = simulate(only: [], () => tasks.map_index(2, i => {
       if i == 0 { weigh_in(manager, a, 900) } else { correct_start(manager, a, march(1, "15:00")) }
@@ -1715,7 +1719,7 @@ test "the harvest that was confirmed last is advised for postponing, whatever th
     with scenarios {
   (set_back, restarts, confirms_again) = (each(0m, 5m), each(false, true), each(false, true))
   on_monday((Team { manager, ann, bo }) => {
-    (b, a) = (enter(bo, pond_of(3_000)), enter(ann, pond_of(4_000)))
+    (b, a) = (propose(bo, pond_of(3_000)), propose(ann, pond_of(4_000)))
     expect_booked(confirm(ann, a, monday("10:00")), "10:00")
     scenarios.move_clock(-set_back)
     if restarts { scenarios.start([]) }
@@ -1735,7 +1739,7 @@ test "a line that slows keeps the harvests that were confirmed first" (happening
     with scenarios {
   set_time_limit(2m)
   with_plant((Team { manager, ann, .. }) => {
-    harvests = List.filled_by(4, _ => propose(ann, 1_000))
+    harvests = List.filled_by(4, _ => propose(ann, pond_of(1_000)))
     var booked = List<Text>()  // in the order that they were last confirmed
     for happening in List.filled_by(4, i => Happening.confirm(3 - i)) + happenings {
       match happening {
@@ -1769,7 +1773,7 @@ fn restart_with_manager(name: Str, password: Str) {
 test "a new manager shuts the former one out, and a name that's taken changes nothing"
     with scenarios {
   on_monday((Team { manager, ann, .. }) => {
-    a = book(ann, 1_000, monday("10:00"))
+    a = book(ann, pond_of(1_000), monday("10:00"))
     (booked, buyers) = (ann.get(a).body, manager.get("/buyers").body)
     restart_with_manager("hoa", "hoa password")
     hoa = log_in("hoa")
@@ -2004,7 +2008,7 @@ fn expect_same_harvest(shown: Reply, plain: PlainService, expected: PlainHarvest
 fn compare_with_plain(ponds: [Pond], steps: [Step]) {
   with_plant((Team { manager, ann, bo }) => {
     buyers = [ann, bo, ann, bo]
-    harvests = List.filled_by(4, i => enter(buyers[i], estimate_for(ponds[i])))
+    harvests = List.filled_by(4, i => propose(buyers[i], estimate_for(ponds[i])))
     var plain = PlainService(ponds, Clock.now().seconds() / 60)
 
     // Each harvest first tries to book, so that the steps begin with a busy plant.
@@ -2110,22 +2114,21 @@ test "a buyer can't tell that another has entered an estimate" with scenarios {
   set_time_limit(5m)
   two_worlds.run(with_server, worlds => {
     Team { ann, bo, .. } = set_up_plant()
-    own = book(bo, 1_000, march(2, "06:00"))
+    own = book(bo, pond_of(1_000), march(2, "06:00"))
     _ = worlds.secretly(
       owner: ann,
       outsiders: [bo, anonymous()],
-      () => ann.post("/harvests", estimate_form(5_000)),
+      () => try_propose(ann, pond_of(5_000)),
     )
-    expect outcome(bo.put(own, estimate_form(5_000))) == "confirmed"
+    expect outcome(revise(bo, own, pond_of(5_000))) == "confirmed"
     worlds.also_get(["/harvests?limit=1", "/harvests?status=proposed"])
   })
 }
 
 // Both worlds book the same room, since a buyer is meant to notice that.
 fn book_pond(buyer: TestClient, pond: Str, min_kg: Int) -> Reply {
-  form = estimate_form(4_000).replace("Ao Cà Mau", pond).replace(":100,", ":{min_kg},")
-  id = buyer.post("/harvests", form).text_at("id")
-  confirm(buyer, "/harvests/{id}", march(1, "16:00"))
+  harvest = propose(buyer, Estimate { ..pond_of(4_000), pond, min_kg })
+  confirm(buyer, harvest, march(1, "16:00"))
 }
 
 type Trouble = nothing_wrong | line_slows | line_goes | comes_in_heavy
@@ -2135,7 +2138,7 @@ test "no reply or refusal says which pond takes up the room" with scenarios {
   trouble = each(Trouble.all)
   two_worlds.run(with_server, worlds => {
     Team { manager, ann, bo } = set_up_plant()
-    own = book(bo, 1_000, march(1, "17:00"))
+    own = book(bo, pond_of(1_000), march(1, "17:00"))
     secret = worlds.secretly_either(
       owner: ann,
       outsiders: [bo, anonymous()],
@@ -2151,10 +2154,10 @@ test "no reply or refusal says which pond takes up the room" with scenarios {
       :comes_in_heavy => _ = (act(ann, hidden, "start"), weigh_in(manager, hidden, 9_000))
     }
 
-    too_heavy = propose(bo, 3_000)
+    too_heavy = propose(bo, pond_of(3_000))
     expect confirm(bo, too_heavy, march(1, "16:00")).status() == 409
-    expect bo.put(own, estimate_form(3_000)).status() == 409
-    expect bo.put(hidden, estimate_form(3_000)).status() == 404
+    expect revise(bo, own, pond_of(3_000)).status() == 409
+    expect revise(bo, hidden, pond_of(3_000)).status() == 404
     _ = (bo.get("{too_heavy}/offers"), bo.get("/projection"), act(bo, own, "start"))
     _ = (act(bo, hidden, "postpone"), act(bo, own, "postpone"))
   })
@@ -2169,10 +2172,10 @@ fn set_up_buyer(name: Str) -> Customer {
   _ = manager.put("/lines/large", line_form(20, 40))
   _ = set_hours(manager, "large", march(9, "00:00"), [0])
   buyer = add_buyer(manager, name)
-  id = buyer.post("/harvests", estimate_form(1_000).replace("Cà Mau", name)).text_at("id")
-  _ = confirm(buyer, "/harvests/{id}", march(2, "06:00"))
-  _ = buyer.put("/harvests/{id}", estimate_form(1_100).replace("Cà Mau", name))
-  started = book(buyer, 100, march(1, "18:00"))
+  harvest = propose(buyer, Estimate { ..pond_of(1_000), pond: "Ao {name}" })
+  _ = confirm(buyer, harvest, march(2, "06:00"))
+  _ = revise(buyer, harvest, Estimate { ..pond_of(1_100), pond: "Ao {name}" })
+  started = book(buyer, pond_of(100), march(1, "18:00"))
   _ = buyer.post("{started}/start", json.object().put("at", march(1, "16:00")).finish())
   _ = truck(manager, started, [(30, 20)])
   _ = forecast_loads(manager, started, [(30, 110)])
