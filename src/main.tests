@@ -1,5 +1,5 @@
 // These tests run the real server on a simulated network, disk and clock.
-import json
+import json { Json }
 import tasks
 import time
 import server/access_test { Customer }
@@ -40,7 +40,7 @@ test "a buyer can't add buyers or change a line" with scenarios {
     ann = add_buyer(log_in("manager"), "ann")
     expect ann.post("/buyers", `{"name":"bo","password":"bo password"}`).status() == 403
     expect ann.get("/buyers").status() == 403
-    expect ann.put("/lines/large", line_form(20, 40)).status() == 403
+    expect set_line(ann, "large", line_of(20, 40)).status() == 403
   })
 }
 
@@ -71,33 +71,45 @@ test "a buyer changes their own password" with scenarios {
 
 // ## Lines
 
-// A line that runs all day at one rate, and allows six hours on ice.
-fn line_form(min_count: Int, max_count: Int, kg_per_hour: Int = 1_000) -> Text {
-  json.object()
-    .put("min_count", min_count)
-    .put("max_count", max_count)
-    .put("max_ice_minutes", 360)
-    .put("kg_per_hour", List.filled(24, kg_per_hour))
-    .finish()
+// A line as it's sent, so its numbers needn't make sense.
+data LineForm is Json {
+  min_count: Int,
+  max_count: Int,
+  max_ice_minutes: Int,
+  kg_per_hour: List<Int>,
+}
+
+// A line that runs all day at one rate.
+fn line_of(
+  min_count: Int,
+  max_count: Int,
+  kg_per_hour: Int = 1_000,
+  max_ice_minutes: Int = 360,
+) -> LineForm {
+  LineForm { min_count, max_count, max_ice_minutes, kg_per_hour: List.filled(24, kg_per_hour) }
+}
+
+fn set_line(client: TestClient, name: Str, line: LineForm) -> Reply {
+  client.put("/lines/{name}", json.encode(line))
 }
 
 test "the manager enters lines, each with sizes of its own" with scenarios {
   with_server(() => {
     manager = log_in("manager")
-    expect anonymous().put("/lines/large", line_form(20, 40)).status() == 401
-    expect manager.put("/lines/large", line_form(20, 40)).int_at("kg_per_hour.23") == 1_000
-    expect manager.put("/lines/small", line_form(40, 100)).status() == 409
-    expect manager.put("/lines/large", line_form(20, 39)).status() == 200
-    expect manager.put("/lines/small", line_form(40, 100)).status() == 200
+    expect set_line(anonymous(), "large", line_of(20, 40)).status() == 401
+    expect set_line(manager, "large", line_of(20, 40)).int_at("kg_per_hour.23") == 1_000
+    expect set_line(manager, "small", line_of(40, 100)).status() == 409
+    expect set_line(manager, "large", line_of(20, 39)).status() == 200
+    expect set_line(manager, "small", line_of(40, 100)).status() == 200
   })
 }
 
 test "a line that makes no sense is refused" with scenarios {
   with_server(() => {
     manager = log_in("manager")
-    short_day = line_form(20, 40).replace("[1000,", "[")
-    for form in [line_form(40, 20), line_form(0, 20), line_form(20, 40, -1), short_day] {
-      expect manager.put("/lines/large", form).status() == 400
+    short_day = LineForm { ..line_of(20, 40), kg_per_hour: List.filled(23, 1_000) }
+    for line in [line_of(40, 20), line_of(0, 20), line_of(20, 40, kg_per_hour: -1), short_day] {
+      expect set_line(manager, "large", line).status() == 400
     }
   })
 }
@@ -110,10 +122,10 @@ fn set_hours(manager: TestClient, line: Str, from: Str, kg_per_hour: [Int?]) -> 
 test "special hours last until they're cleared, even if the line is edited" with scenarios {
   with_server(() => {
     manager = log_in("manager")
-    _ = manager.put("/lines/large", line_form(20, 40))
+    _ = set_line(manager, "large", line_of(20, 40))
     expect set_hours(manager, "large", march(1, "16:00"), [0, 500]).status() == 200
     expect set_hours(manager, "large", march(1, "16:00"), [none]).status() == 200
-    _ = manager.put("/lines/large", line_form(20, 50))
+    _ = set_line(manager, "large", line_of(20, 50))
     expect manager.get("/lines").json_at("lines.0.special_hours")
       == `[{"from":"2027-03-01T17:00:00+07:00","kg_per_hour":500}]`
 
@@ -133,8 +145,8 @@ data Team { manager: TestClient, ann: TestClient, bo: TestClient }
 // A plant with two lines, of 1,000 kg an hour each, and two buyers.
 fn set_up_plant() -> Team {
   manager = log_in("manager")
-  _ = manager.put("/lines/large", line_form(20, 40))
-  _ = manager.put("/lines/small", line_form(41, 100))
+  _ = set_line(manager, "large", line_of(20, 40))
+  _ = set_line(manager, "small", line_of(41, 100))
   Team { manager, ann: add_buyer(manager, "ann"), bo: add_buyer(manager, "bo") }
 }
 
@@ -323,7 +335,7 @@ test "a buyer is told if no time could do" with scenarios {
     tiny = propose(bo, pond_of(100, all_of(101)))
     expect bo.get("{tiny}/offers").text_at("obstacle") == "no_line"
 
-    _ = manager.put("/lines/large", line_form(20, 40, 100))
+    _ = set_line(manager, "large", line_of(20, 40, kg_per_hour: 100))
     reply = bo.get("{propose(bo, pond_of(100))}/offers")
     expect reply.text_at("obstacle") == "plant_behind" and offered_starts(reply).is_empty()
   })
@@ -406,7 +418,7 @@ test "a buyer starts early only if it fits, but the manager can record any start
 test "a start can be recorded afterward, even when the plant is behind" with scenarios {
   with_plant((Team { manager, ann, .. }) => {
     harvest = book(ann, pond_of(5_000), march(1, "16:00"))
-    _ = manager.put("/lines/large", line_form(20, 40, 0))
+    _ = set_line(manager, "large", line_of(20, 40, kg_per_hour: 0))
     wait(1h)
     start_at = json.object().put("at", march(1, "17:01")).finish()
     expect ann.post("{harvest}/start", start_at).status() == 400
@@ -418,7 +430,7 @@ test "a start can be recorded afterward, even when the plant is behind" with sce
 test "the manager can record a start that its buyer was refused" with scenarios {
   with_plant((Team { manager, ann, .. }) => {
     harvest = book(ann, pond_of(5_000), march(1, "16:30"))
-    _ = manager.put("/lines/large", line_form(20, 40, 900))
+    _ = set_line(manager, "large", line_of(20, 40, kg_per_hour: 900))
     wait(20m)
     start_at = json.object().put("at", march(1, "16:10")).finish()
     expect outcome(ann.post("{harvest}/start", start_at)) == "too_long_on_ice"
@@ -546,7 +558,7 @@ test "a light truck that's on time delays nobody, but an early one can" with sce
     }
 
     _ = weigh_in(manager, second, 499)
-    expect manager.get("/projection").json_at("is_all_fresh") == "{not is_early}"
+    expect is_all_fresh(manager) == not is_early
   })
 }
 
@@ -558,7 +570,7 @@ test "a light truck that's on time can make a load late by bringing another size
     _ = act(ann, large, "start")
     wait(1h)
     _ = manager.post("{small}/start", json.object().put("at", march(1, "16:01")).finish())
-    expect manager.get("/projection").json_at("is_all_fresh") == "true"
+    expect is_all_fresh(manager)
     _ = weigh_in(manager, large, 1_000, count_per_kg: 41)
     expect manager.get("/projection").json_at("queues.1.loads.1.is_fresh") == "false"
   })
@@ -605,7 +617,7 @@ test "the projection shows each queue in order, and a buyer's own part of it" wi
     (_, _) =
       (book(bo, pond_of(1_500), march(2, "06:30")), book(ann, pond_of(2_000), march(2, "06:00")))
     whole = manager.get("/projection")
-    expect whole.json_at("is_all_fresh") == "true" and advice(manager).is_empty()
+    expect is_all_fresh(manager) and advice(manager).is_empty()
     expect whole.text_at("queues.0.loads.0.finishes") == march(2, "09:00")
     expect whole.text_at("queues.0.loads.1.arrives") == march(2, "07:30")
     expect whole.text_at("queues.0.loads.1.finishes") == march(2, "10:30")
@@ -630,7 +642,7 @@ test "a heavy load postpones the harvest that was confirmed last" with scenarios
     expect advice(ann).is_empty()
 
     expect act(bo, last_confirmed, "postpone") == "postponed"
-    expect manager.get("/projection").json_at("is_all_fresh") == "true"
+    expect is_all_fresh(manager)
     new_start = bo.get("{last_confirmed}/offers").text_at("offers.0.start")
     expect new_start == march(1, "18:30")
     expect outcome(confirm(bo, last_confirmed, new_start)) == "confirmed"
@@ -641,7 +653,7 @@ test "a pond that's being drained is kept, even at an earlier booking's cost" wi
   with_plant((Team { manager, ann, bo }) => {
     (first, second) =
       (book(ann, pond_of(2_500), march(1, "16:00")), book(bo, pond_of(2_500), march(1, "16:00")))
-    _ = manager.put("/lines/large", line_form(20, 40, 500))
+    _ = set_line(manager, "large", line_of(20, 40, kg_per_hour: 500))
     expect advice(manager) == [second]
     _ = act(bo, second, "start")
     expect advice(manager) == [first]
@@ -671,11 +683,11 @@ test "shrimp that no line takes is received, and is late until it's rejected" wi
     _ = act(ann, harvest, "start")
     _ = weigh_in(manager, harvest, 800, count_per_kg: 150)
     reply = manager.get("/projection")
-    expect reply.int_at("without_line.0.kg") == 800 and reply.json_at("is_all_fresh") == "false"
+    expect reply.int_at("without_line.0.kg") == 800 and not is_all_fresh(manager)
     expect ann.get("/projection").json_at("without_line") == reply.json_at("without_line")
     expect bo.get("/projection").json_at("without_line") == "[]"
     _ = manager.post("{harvest}/loads/0/rejected", `{"kg":800}`)
-    expect manager.get("/projection").json_at("is_all_fresh") == "true"
+    expect is_all_fresh(manager)
   })
 }
 
@@ -704,7 +716,7 @@ fn with_rivals(scene: fn(Rivals)) {
   with_server(() => {
     wait_until(monday("07:00"))
     manager = log_in("manager")
-    _ = manager.put("/lines/large", line_form(20, 60))
+    _ = set_line(manager, "large", line_of(20, 60))
     (ann, bo) = (add_buyer(manager, "ann"), add_buyer(manager, "bo"))
     a = book(ann, pond_of(5_000), monday("08:00"))
     wait(1m)
@@ -745,7 +757,7 @@ test "a pond that's already draining is recorded without room, and isn't postpon
     expect "/harvests/{reply.text_at("queues.0.loads.1.harvest_id")}" == b
     expect reply.text_at("queues.0.loads.1.finishes") == monday("19:00")
     expect reply.text_at("queues.0.loads.1.deadline") == monday("14:10")
-    expect reply.json_at("is_all_fresh") == "false" and advice(manager).is_empty()
+    expect not is_all_fresh(manager) and advice(manager).is_empty()
     expect_conflict(manager.post("{b}/postpone", ""), "wrong_status")
 
     expect outcome(weigh_in(manager, b, 5_000)) == "arrived"
@@ -771,7 +783,7 @@ test "a pond that was postponed while it was draining can still be reported" wit
     wait_until(monday("08:10"))
     expect_conflict(ask_to_start(ann, a, monday("08:00")), "wrong_status")
     expect_draining(tell_of_start(ann, a, monday("08:00")), monday("08:00"), is_forced: true)
-    expect manager.get("/projection").json_at("is_all_fresh") == "true"
+    expect is_all_fresh(manager)
   })
 }
 
@@ -838,7 +850,7 @@ test "a no-show gives way to a harvest that's on time, and can't then start" wit
     expect_conflict(confirm(ann, a, wednesday("08:00")), "too_long_on_ice")
     expect_conflict(ask_to_start(ann, a), "too_long_on_ice")
     expect act(manager, a, "postpone") == "postponed"
-    expect manager.get("/projection").json_at("is_all_fresh") == "true"
+    expect is_all_fresh(manager)
   })
 }
 
@@ -893,19 +905,13 @@ test "a late start gets the refusals that an early one does, and can be forced t
 
 // ## Truck by truck
 
-// Each line allows eight hours on ice.
-fn set_sizes(manager: TestClient, line: Str, min_count: Int, max_count: Int) {
-  form = line_form(min_count, max_count).replace(":360", ":480")
-  expect manager.put("/lines/{line}", form).status() == 200
-}
-
 // It's Monday at 08:00, and each line allows eight hours on ice.
 fn on_monday(scene: fn(Team)) {
   with_server(() => {
     wait_until(monday("08:00"))
     team = set_up_plant()
-    set_sizes(team.manager, "large", 20, 40)
-    set_sizes(team.manager, "small", 41, 100)
+    expect set_line(team.manager, "large", line_of(20, 40, max_ice_minutes: 480)).status() == 200
+    expect set_line(team.manager, "small", line_of(41, 100, max_ice_minutes: 480)).status() == 200
     scene(team)
   })
 }
@@ -1044,8 +1050,8 @@ test "what's to come is worked out line by line, with the lines as they are now"
     expect manager.get("/projection").json_at("without_line.0.is_weighed") == "true"
 
     expect_to_come(truck(manager, a, [(50, 2_500)]), [(30, 1_500)])
-    set_sizes(manager, "small", 51, 100)
-    set_sizes(manager, "large", 20, 50)
+    expect set_line(manager, "small", line_of(51, 100, max_ice_minutes: 480)).status() == 200
+    expect set_line(manager, "large", line_of(20, 50, max_ice_minutes: 480)).status() == 200
     expect_to_come(manager.get(a), [(60, 2_000)])
   })
 }
@@ -1134,7 +1140,7 @@ fn forecast_due(client: TestClient, harvest: Str, due: Str) -> Reply {
 }
 
 fn is_all_fresh(client: TestClient) -> Bool {
-  client.get("/projection").json_at("is_all_fresh") == "true"
+  json.decode<Bool>(client.get("/projection").json_at("is_all_fresh"))
 }
 
 test "a forecast replaces what's to come, and earlier loads never come off it" with scenarios {
@@ -1416,7 +1422,7 @@ test "a confirmed harvest's revision is refused if any load would be late" with 
 test "a harvest that has no time can be revised to figures that wouldn't fit" with scenarios {
   with_both_booked((Rivals { manager, ann, a, .. }) => {
     expect act(ann, a, "postpone") == "postponed"
-    _ = manager.put("/lines/large", line_form(20, 40, 0))
+    _ = set_line(manager, "large", line_of(20, 40, kg_per_hour: 0))
     unfit = Estimate { ..pond_a, max_kg: 1_000_000, sizes: all_of(101) }
     expect outcome(revise(ann, a, unfit)) == "postponed"
     expect outcome(revise(ann, propose(ann, pond_a), unfit)) == "proposed"
@@ -1726,7 +1732,7 @@ test "the harvest that was confirmed last is advised for postponing, whatever th
     expect_booked(confirm(bo, b, monday("11:00")), "11:00")
     if confirms_again { expect_booked(confirm(ann, a, monday("10:00")), "10:00") }
 
-    _ = manager.put("/lines/large", line_form(20, 40, 800).replace(":360", ":480"))
+    _ = set_line(manager, "large", line_of(20, 40, kg_per_hour: 800, max_ice_minutes: 480))
     expect queue_of(manager)
       == ["#0 unweighed 4000 kg 11:00-16:00", "#0 unweighed 3000 kg 12:00-19:45"]
     expect advice(manager) == [if confirms_again { a } else { b }]
@@ -1758,7 +1764,7 @@ test "a line that slows keeps the harvests that were confirmed first" (happening
 
     // Each harvest needs 200 kg an hour.
     for kept in 0..booked.size {
-      _ = manager.put("/lines/large", line_form(20, 40, 200 * kept))
+      _ = set_line(manager, "large", line_of(20, 40, kg_per_hour: 200 * kept))
       expect advice(manager).sorted() == booked[kept..].sorted()
     }
   })
@@ -1780,8 +1786,8 @@ test "a new manager shuts the former one out, and a name that's taken changes no
 
     for name in ["hoa", "manager", "ann", ""] {
       restart_with_manager(name, "another secret")
-      expect hoa.put("/lines/large", line_form(20, 40)).status() == 200
-      expect manager.put("/lines/large", line_form(20, 40)).status() == 401
+      expect set_line(hoa, "large", line_of(20, 40)).status() == 200
+      expect set_line(manager, "large", line_of(20, 40)).status() == 401
       expect try_log_in("manager", "manager password").status() == 403
       expect try_log_in(name, "another secret").status() == if name == "" { 400 } else { 401 }
       expect ann.get(a).body == booked and hoa.get("/buyers").body == buyers
@@ -1916,12 +1922,12 @@ fn take_step(manager: TestClient, buyer: TestClient, harvest: Str, step: Step, n
     :set_hour(hours_ahead, rate) =>
       set_hours(manager, "large", plant_time.format((now / 60 + hours_ahead) * 60), [rate * 500])
     :move_medium(true) => {
-      _ = manager.put("/lines/large", line_form(20, 34))
-      manager.put("/lines/small", line_form(35, 100))
+      _ = set_line(manager, "large", line_of(20, 34))
+      set_line(manager, "small", line_of(35, 100))
     }
     :move_medium(false) => {
-      _ = manager.put("/lines/small", line_form(41, 100))
-      manager.put("/lines/large", line_form(20, 40))
+      _ = set_line(manager, "small", line_of(41, 100))
+      set_line(manager, "large", line_of(20, 40))
     }
     :wait(half_hours) => {
       wait(30m * half_hours)
@@ -1952,9 +1958,9 @@ fn expect_same_offers(buyer: TestClient, harvest: Str, step: Step, plain: PlainS
 }
 
 fn expect_same_projection(manager: TestClient, harvests: [Text], plain: PlainService) {
-  reply = manager.get("/projection")
-  expect reply.json_at("is_all_fresh") == "{plain.is_fresh()}"
+  expect is_all_fresh(manager) == plain.is_fresh()
 
+  reply = manager.get("/projection")
   var shown = List<(Text, Int, Text)>()
   for line in 0..2 {
     for i in 0..reply.int_at("queues.{line}.loads.size") {
@@ -2149,7 +2155,7 @@ test "no reply or refusal says which pond takes up the room" with scenarios {
     hidden = "/harvests/{secret.text_at("id")}"
     match trouble {
       :nothing_wrong => {}
-      :line_slows => _ = manager.put("/lines/large", line_form(20, 40, 500))
+      :line_slows => _ = set_line(manager, "large", line_of(20, 40, kg_per_hour: 500))
       :line_goes => _ = manager.delete("/lines/large")
       :comes_in_heavy => _ = (act(ann, hidden, "start"), weigh_in(manager, hidden, 9_000))
     }
@@ -2169,7 +2175,7 @@ test "no reply or refusal says which pond takes up the room" with scenarios {
 // themselves.
 fn set_up_buyer(name: Str) -> Customer {
   manager = log_in("manager")
-  _ = manager.put("/lines/large", line_form(20, 40))
+  _ = set_line(manager, "large", line_of(20, 40))
   _ = set_hours(manager, "large", march(9, "00:00"), [0])
   buyer = add_buyer(manager, name)
   harvest = propose(buyer, Estimate { ..pond_of(1_000), pond: "Ao {name}" })
