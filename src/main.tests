@@ -420,10 +420,8 @@ test "a start can be recorded afterward, even when the plant is behind" with sce
     harvest = book(ann, pond_of(5_000), march(1, "16:00"))
     _ = set_line(manager, "large", line_of(20, 40, kg_per_hour: 0))
     wait(1h)
-    start_at = json.object().put("at", march(1, "17:01")).finish()
-    expect ann.post("{harvest}/start", start_at).status() == 400
-    expect ann.post("{harvest}/start", start_at.replace("17:01", "16:20")).text_at("start")
-      == march(1, "16:20")
+    expect ask_to_start(ann, harvest, march(1, "17:01")).status() == 400
+    expect ask_to_start(ann, harvest, march(1, "16:20")).text_at("start") == march(1, "16:20")
   })
 }
 
@@ -432,25 +430,61 @@ test "the manager can record a start that its buyer was refused" with scenarios 
     harvest = book(ann, pond_of(5_000), march(1, "16:30"))
     _ = set_line(manager, "large", line_of(20, 40, kg_per_hour: 900))
     wait(20m)
-    start_at = json.object().put("at", march(1, "16:10")).finish()
-    expect outcome(ann.post("{harvest}/start", start_at)) == "too_long_on_ice"
+    at = march(1, "16:10")
+    expect outcome(ask_to_start(ann, harvest, at)) == "too_long_on_ice"
     expect advice(manager) == [harvest] and act(manager, harvest, "postpone") == "postponed"
-    expect outcome(ann.post("{harvest}/start", start_at)) == "wrong_status"
-    expect outcome(manager.post("{harvest}/start", start_at)) == "draining"
+    expect outcome(ask_to_start(ann, harvest, at)) == "wrong_status"
+    expect outcome(ask_to_start(manager, harvest, at)) == "draining"
   })
 }
 
 // ## The dock
 
-fn weigh_in(manager: TestClient, harvest: Str, kg: Int, count_per_kg: Int = 30) -> Reply {
-  manager.post("{harvest}/arrival", "\{\"loads\":[\{\"count_per_kg\":{count_per_kg},\"kg\":{kg}}]}")
+data WeightForm is Json { count_per_kg: Int, kg: Int }
+
+// Each load's count and kilograms.
+fn weights(loads: [(Int, Int)]) -> List<WeightForm> {
+  loads.map(((count_per_kg, kg)) => WeightForm { count_per_kg, kg })
+}
+
+data WeighInForm is Json { loads: List<WeightForm>, more_to_come: Bool? }
+
+// A `more_to_come` that isn't given is left out of the request.
+fn weigh_in(
+  client: TestClient,
+  harvest: Str,
+  loads: [(Int, Int)],
+  more_to_come: Bool? = none,
+) -> Reply {
+  client.post("{harvest}/arrival", json.encode(WeighInForm { loads: weights(loads), more_to_come }))
+}
+
+fn settle(client: TestClient, harvest: Str, load: Int, kg: Int, fate: Str) -> Reply {
+  client.post("{harvest}/loads/{load}/{fate}", json.object().put("kg", kg).finish())
+}
+
+fn correct_load(
+  client: TestClient,
+  harvest: Str,
+  load: Int,
+  received_kg: Int,
+  processed_kg: Int = 0,
+  rejected_kg: Int = 0,
+  count_per_kg: Int = 30,
+) -> Reply {
+  form = json.object()
+    .put("count_per_kg", count_per_kg)
+    .put("received_kg", received_kg)
+    .put("processed_kg", processed_kg)
+    .put("rejected_kg", rejected_kg)
+  client.put("{harvest}/loads/{load}", form.finish())
 }
 
 // Returns the path of a harvest that has just come in at that weight.
 fn deliver(team: Team, kg: Int) -> Text {
   harvest = propose(team.ann, pond_of(1_000))
   _ = act(team.manager, harvest, "start")
-  expect outcome(weigh_in(team.manager, harvest, kg)) == "arrived"
+  expect outcome(weigh_in(team.manager, harvest, [(30, kg)])) == "arrived"
   harvest
 }
 
@@ -465,13 +499,13 @@ test "every kilogram received is processed, waiting or rejected" with scenarios 
     Team { manager, ann, .. } = team
     expect ledger(manager) == [0, 0, 0, 0]
     (harvest, _) = (deliver(team, 1_200), deliver(team, 300))
-    expect manager.post("{harvest}/loads/0/processed", `{"kg":700}`).status() == 200
-    expect manager.post("{harvest}/loads/0/rejected", `{"kg":50}`).status() == 200
-    expect outcome(manager.post("{harvest}/loads/0/processed", `{"kg":451}`)) == "too_much"
-    expect manager.post("{harvest}/loads/1/processed", `{"kg":1}`).status() == 404
-    expect ann.post("{harvest}/loads/0/processed", `{"kg":1}`).status() == 403
-    expect outcome(weigh_in(manager, harvest, 1_200)) == "wrong_status"
-    expect outcome(weigh_in(manager, propose(ann, pond_of(100)), 100)) == "wrong_status"
+    expect settle(manager, harvest, load: 0, kg: 700, "processed").status() == 200
+    expect settle(manager, harvest, load: 0, kg: 50, "rejected").status() == 200
+    expect outcome(settle(manager, harvest, load: 0, kg: 451, "processed")) == "too_much"
+    expect settle(manager, harvest, load: 1, kg: 1, "processed").status() == 404
+    expect settle(ann, harvest, load: 0, kg: 1, "processed").status() == 403
+    expect outcome(weigh_in(manager, harvest, [(30, 1_200)])) == "wrong_status"
+    expect outcome(weigh_in(manager, propose(ann, pond_of(100)), [(30, 100)])) == "wrong_status"
 
     expect ann.get(harvest).int_at("loads.0.waiting_kg") == 450
     expect ledger(manager) == [1_500, 700, 750, 50]
@@ -483,28 +517,28 @@ test "recording one load leaves the others, and the ledger counts them all" with
     manager = team.manager
     (harvest, other) = (propose(team.bo, pond_of(1_000)), deliver(team, 7))
     _ = act(manager, harvest, "start")
-    weights = `{"loads":[{"count_per_kg":30,"kg":100},{"count_per_kg":30,"kg":20}]}`
-    before =
-      (manager.post("{harvest}/arrival", weights).json_at("loads.0"), manager.get(other).body)
-    _ = manager.post("{harvest}/loads/1/processed", `{"kg":5}`)
-    _ = manager.post("{harvest}/loads/1/rejected", `{"kg":3}`)
+    weighed = weigh_in(manager, harvest, [(30, 100), (30, 20)])
+    before = (weighed.json_at("loads.0"), manager.get(other).body)
+    _ = settle(manager, harvest, load: 1, kg: 5, "processed")
+    _ = settle(manager, harvest, load: 1, kg: 3, "rejected")
     expect (manager.get(harvest).json_at("loads.0"), manager.get(other).body) == before
     expect ledger(manager) == [127, 5, 119, 3]
   })
 }
 
-const correction = `{"count_per_kg":30,"received_kg":900,"processed_kg":800,"rejected_kg":100}`
-
 test "a mistyped or forgotten load can be put right" with scenarios {
   with_plant(team => {
     manager = team.manager
     harvest = deliver(team, 9_000)
-    expect manager.put("{harvest}/loads/0", correction.replace("900", "899")).status() == 400
-    expect manager.put("{harvest}/loads/0", correction).status() == 200
-    expect ledger(manager) == [900, 800, 0, 100]
-    expect manager.put("{harvest}/loads/2", correction).status() == 404
-    expect manager.put("{harvest}/loads/1", correction.replace("900", "950")).status() == 200
-    expect ledger(manager) == [1_850, 1_600, 50, 200]
+    for (load, kg, status, totals) in [
+      (0, 899, 400, [9_000, 0, 9_000, 0]),
+      (0, 900, 200, [900, 800, 0, 100]),
+      (2, 900, 404, [900, 800, 0, 100]),
+      (1, 950, 200, [1_850, 1_600, 50, 200]),
+    ] {
+      reply = correct_load(manager, harvest, load, kg, processed_kg: 800, rejected_kg: 100)
+      expect reply.status() == status and ledger(manager) == totals
+    }
   })
 }
 
@@ -514,11 +548,12 @@ test "a load that's corrected or added later arrived with its harvest" with scen
     (weighed, empty) = (deliver(team, 9_000), propose(team.bo, pond_of(1_000)))
     _ = act(manager, empty, "start")
     wait(10m)
-    expect manager.post("{empty}/arrival", `{"loads":[]}`).text_at("arrived") == march(1, "16:10")
+    expect weigh_in(manager, empty, []).text_at("arrived") == march(1, "16:10")
     wait(10m)
     for (harvest, arrived) in [(weighed, march(1, "16:00")), (empty, march(1, "16:10"))] {
       for number in 0..2 {
-        reply = manager.put("{harvest}/loads/{number}", correction)
+        reply =
+          correct_load(manager, harvest, load: number, 900, processed_kg: 800, rejected_kg: 100)
         expect reply.text_at("loads.{number}.arrived") == arrived
       }
     }
@@ -532,10 +567,10 @@ test "a light load, and work that's done, leave room for others" with scenarios 
     wait(1h)
     (light, heavy) = (propose(bo, pond_of(2_000)), propose(bo, pond_of(1_000)))
     expect outcome(confirm(bo, light, march(1, "17:00"))) == "too_long_on_ice"
-    _ = weigh_in(manager, harvest, 4_000)
+    _ = weigh_in(manager, harvest, [(30, 4_000)])
     expect outcome(confirm(bo, light, march(1, "17:00"))) == "confirmed"
     expect outcome(confirm(bo, heavy, march(1, "17:00"))) == "too_long_on_ice"
-    _ = manager.post("{harvest}/loads/0/rejected", `{"kg":1000}`)
+    _ = settle(manager, harvest, load: 0, kg: 1_000, "rejected")
     expect outcome(confirm(bo, heavy, march(1, "17:00"))) == "confirmed"
   })
 }
@@ -552,12 +587,12 @@ test "a light truck that's on time delays nobody, but an early one can" with sce
     _ = act(ann, second, "start")
     if not is_early {
       wait(30m)
-      _ = weigh_in(manager, first, 5_000)
+      _ = weigh_in(manager, first, [(30, 5_000)])
       wait(30m)
-      _ = manager.post("{first}/loads/0/processed", `{"kg":500}`)
+      _ = settle(manager, first, load: 0, kg: 500, "processed")
     }
 
-    _ = weigh_in(manager, second, 499)
+    _ = weigh_in(manager, second, [(30, 499)])
     expect is_all_fresh(manager) == not is_early
   })
 }
@@ -569,18 +604,18 @@ test "a light truck that's on time can make a load late by bringing another size
     large = book(ann, pond_of(5_000), march(1, "16:00"))
     _ = act(ann, large, "start")
     wait(1h)
-    _ = manager.post("{small}/start", json.object().put("at", march(1, "16:01")).finish())
+    _ = ask_to_start(manager, small, march(1, "16:01"))
     expect is_all_fresh(manager)
-    _ = weigh_in(manager, large, 1_000, count_per_kg: 41)
+    _ = weigh_in(manager, large, [(41, 1_000)])
     expect manager.get("/projection").json_at("queues.1.loads.1.is_fresh") == "false"
   })
 }
 
 test "two reports at once can't process the same kilograms" with scenarios {
   with_plant(team => {
-    load = "{deliver(team, 1_000)}/loads/0"
+    harvest = deliver(team, 1_000)
     replies = simulate(only: [], () => {
-      tasks.map_index(3, _ => team.manager.post("{load}/processed", `{"kg":400}`))
+      tasks.map_index(3, _ => settle(team.manager, harvest, load: 0, kg: 400, "processed"))
     })
 
     expect replies.map(reply => reply.status()).sorted() == [200, 200, 409]
@@ -592,12 +627,17 @@ test "two reports at once can't process the same kilograms" with scenarios {
 test "whatever fails, a report that's acknowledged is kept, and a retry counts once"
     with scenarios {
   with_plant(team => {
-    path = "{deliver(team, 1_000)}/loads/0/processed"
+    harvest = deliver(team, 1_000)
     senders = ["a", "b"].map(key => team.manager.with_header("idempotency-key", key))
-    replies = simulate(() => tasks.map_index(2, i => senders[i].post(path, `{"kg":100}`)))
+    replies = simulate(
+      () => tasks.map_index(2, i => settle(senders[i], harvest, load: 0, kg: 100, "processed"))
+    )
     expect ledger(team.manager)[1] >= 100 * replies.count(reply => reply.end is :status(200))
 
-    for sender in senders { expect sender.post(path, `{"kg":100}`).status() == 200 }
+    for sender in senders {
+      expect settle(sender, harvest, load: 0, kg: 100, "processed").status() == 200
+    }
+
     expect ledger(team.manager) == [1_000, 200, 800, 0]
   })
 }
@@ -635,9 +675,9 @@ test "a heavy load postpones the harvest that was confirmed last" with scenarios
     _ = book(ann, pond_of(2_000), march(1, "18:00"))
     wait(1m)
     expect outcome(confirm(bo, last_confirmed, march(1, "17:30"))) == "confirmed"
-    _ = ann.post("{heavy}/start", json.object().put("at", march(1, "16:00")).finish())
+    _ = ask_to_start(ann, heavy, march(1, "16:00"))
     wait(59m)
-    _ = weigh_in(manager, heavy, 3_001)
+    _ = weigh_in(manager, heavy, [(30, 3_001)])
     expect advice(manager) == [last_confirmed] and advice(bo) == [last_confirmed]
     expect advice(ann).is_empty()
 
@@ -681,12 +721,12 @@ test "shrimp that no line takes is received, and is late until it's rejected" wi
   with_plant((Team { manager, ann, bo }) => {
     harvest = book(ann, pond_of(1_000), march(1, "16:00"))
     _ = act(ann, harvest, "start")
-    _ = weigh_in(manager, harvest, 800, count_per_kg: 150)
+    _ = weigh_in(manager, harvest, [(150, 800)])
     reply = manager.get("/projection")
     expect reply.int_at("without_line.0.kg") == 800 and not is_all_fresh(manager)
     expect ann.get("/projection").json_at("without_line") == reply.json_at("without_line")
     expect bo.get("/projection").json_at("without_line") == "[]"
-    _ = manager.post("{harvest}/loads/0/rejected", `{"kg":800}`)
+    _ = settle(manager, harvest, load: 0, kg: 800, "rejected")
     expect is_all_fresh(manager)
   })
 }
@@ -760,7 +800,7 @@ test "a pond that's already draining is recorded without room, and isn't postpon
     expect not is_all_fresh(manager) and advice(manager).is_empty()
     expect_conflict(manager.post("{b}/postpone", ""), "wrong_status")
 
-    expect outcome(weigh_in(manager, b, 5_000)) == "arrived"
+    expect outcome(weigh_in(manager, b, [(30, 5_000)])) == "arrived"
     kill()
     scenarios.start([])
     expect manager.get(b).json_at("forced_start") == "true"
@@ -819,7 +859,7 @@ test "at the limit on open harvests, a postponed pond is left for the manager to
     expect_draining(ask_to_start(manager, c), monday("08:00"), is_forced: false)
 
     // Nor does the limit keep the manager from putting a slip right.
-    expect outcome(manager.post("{c}/arrival", `{"loads":[]}`)) == "arrived"
+    expect outcome(weigh_in(manager, c, [])) == "arrived"
     expect_draining(reopen(manager, c), monday("08:00"), is_forced: false)
     expect_draining(correct_start(manager, c, monday("07:30")), monday("07:30"), is_forced: false)
   })
@@ -927,14 +967,8 @@ fn with_big_pond(estimate: Estimate = pond_of(7_000), scene: fn(Rivals)) {
   })
 }
 
-// The JSON for loads with those counts and kilograms.
-fn weights(loads: [(Int, Int)]) -> Text {
-  items = loads.map(((count, kg)) => "\{\"count_per_kg\":{count},\"kg\":{kg}}")
-  "[{items.join(",")}]"
-}
-
 fn expect_to_come(reply: Reply, loads: [(Int, Int)]) {
-  expect outcome(reply) == "draining" and reply.json_at("to_come") == weights(loads)
+  expect outcome(reply) == "draining" and reply.json_at("to_come") == json.encode(weights(loads))
 }
 
 // Each load in a line's queue, as in "#0 weighed 2000 kg 09:00-11:00", from arriving to finishing.
@@ -958,7 +992,7 @@ test "only a draining harvest shows what's to come, which begins as its top weig
     expect ann.get("/harvests").json_at("harvests.0") == shown.body
     expect queue_of(ann) == ["#0 unweighed 7000 kg 09:30-16:30"]
 
-    for reply in [weigh_in(manager, a, 6_000), confirm(bo, b, monday("18:00"))] {
+    for reply in [weigh_in(manager, a, [(30, 6_000)]), confirm(bo, b, monday("18:00"))] {
       expect reply.status() == 200
       expect not reply.body.contains(`"to_come"`) and not reply.body.contains(`"due"`)
     }
@@ -968,33 +1002,10 @@ test "only a draining harvest shows what's to come, which begins as its top weig
   })
 }
 
-fn truck(manager: TestClient, harvest: Str, loads: [(Int, Int)]) -> Reply {
-  manager.post("{harvest}/arrival", "\{\"loads\":{weights(loads)},\"more_to_come\":true}")
-}
-
-fn first_truck(manager: TestClient, harvest: Str) -> Reply {
-  wait_until(monday("09:00"))
-  truck(manager, harvest, [(30, 2_000)])
-}
-
-fn correct(
-  manager: TestClient,
-  harvest: Str,
-  number: Int,
-  kg: Int,
-  count_per_kg: Int = 30,
-) -> Reply {
-  form = json.object()
-    .put("count_per_kg", count_per_kg)
-    .put("received_kg", kg)
-    .put("processed_kg", 0)
-    .put("rejected_kg", 0)
-  manager.put("{harvest}/loads/{number}", form.finish())
-}
-
 test "after the first truck, the rest of the pond stays in the plan" with scenarios {
   with_big_pond((Rivals { manager, ann, bo, a, b }) => {
-    reply = first_truck(manager, a)
+    wait_until(monday("09:00"))
+    reply = weigh_in(manager, a, [(30, 2_000)], more_to_come: true)
     expect_to_come(reply, [(30, 5_000)])
     expect reply.text_at("loads.0.arrived") == monday("09:00")
       and reply.text_at("due") == monday("09:00")
@@ -1013,11 +1024,17 @@ test "after the first truck, the rest of the pond stays in the plan" with scenar
 
 test "each truck adds its loads, until a weigh-in closes the harvest" with scenarios {
   with_big_pond((Rivals { manager, a, .. }) => {
-    _ = first_truck(manager, a)
+    wait_until(monday("09:00"))
+    _ = weigh_in(manager, a, [(30, 2_000)], more_to_come: true)
     wait_until(monday("11:00"))
-    expect manager.post("{a}/loads/0/processed", `{"kg":2000}`).status() == 200
+    expect settle(manager, a, load: 0, kg: 2_000, "processed").status() == 200
     for _ in 0..2 {
-      reply = truck(manager.with_header("idempotency-key", "second"), a, [(32, 2_500)])
+      reply = weigh_in(
+        manager.with_header("idempotency-key", "second"),
+        a,
+        [(32, 2_500)],
+        more_to_come: true,
+      )
       expect reply.int_at("loads.size") == 2 and reply.text_at("loads.1.arrived") == monday("11:00")
       expect_to_come(reply, [(30, 2_500)])
     }
@@ -1028,14 +1045,14 @@ test "each truck adds its loads, until a weigh-in closes the harvest" with scena
     expect_to_come(manager.get(a), [(30, 2_500)])
 
     wait_until(monday("13:30"))
-    expect manager.post("{a}/loads/1/processed", `{"kg":2500}`).status() == 200
-    closed = weigh_in(manager, a, 1_500)
+    expect settle(manager, a, load: 1, kg: 2_500, "processed").status() == 200
+    closed = weigh_in(manager, a, [(30, 1_500)])
     expect outcome(closed) == "arrived" and closed.text_at("arrived") == monday("13:30")
     expect closed.int_at("loads.size") == 3
     expect not closed.body.contains(`"to_come"`) and not closed.body.contains(`"due"`)
     expect queue_of(manager) == ["#2 weighed 1500 kg 13:30-15:00"]
     expect ledger(manager) == [6_000, 4_500, 1_500, 0]
-    expect_conflict(truck(manager, a, [(30, 100)]), "wrong_status")
+    expect_conflict(weigh_in(manager, a, [(30, 100)], more_to_come: true), "wrong_status")
   })
 }
 
@@ -1043,13 +1060,16 @@ test "what's to come is worked out line by line, with the lines as they are now"
   sizes = mix_of([(30, 40), (35, 20), (60, 40)])
   with_big_pond(pond_of(5_000, sizes), (Rivals { manager, a, .. }) => {
     wait_until(monday("09:00"))
-    expect_to_come(truck(manager, a, [(35, 1_500), (110, 300)]), [(30, 1_500), (60, 2_000)])
+    expect_to_come(weigh_in(manager, a, [(35, 1_500), (110, 300)], more_to_come: true), [
+      (30, 1_500),
+      (60, 2_000),
+    ])
     expect queue_of(manager)
       == ["#0 weighed 1500 kg 09:00-10:30", "#0 unweighed 1500 kg 09:00-12:00"]
     expect queue_of(manager, line: 1) == ["#2 unweighed 2000 kg 09:00-11:00"]
     expect manager.get("/projection").json_at("without_line.0.is_weighed") == "true"
 
-    expect_to_come(truck(manager, a, [(50, 2_500)]), [(30, 1_500)])
+    expect_to_come(weigh_in(manager, a, [(50, 2_500)], more_to_come: true), [(30, 1_500)])
     expect set_line(manager, "small", line_of(51, 100, max_ice_minutes: 480)).status() == 200
     expect set_line(manager, "large", line_of(20, 50, max_ice_minutes: 480)).status() == 200
     expect_to_come(manager.get(a), [(60, 2_000)])
@@ -1059,19 +1079,19 @@ test "what's to come is worked out line by line, with the lines as they are now"
 test "what's to come follows corrections, and not what's processed or rejected" with scenarios {
   with_big_pond((Rivals { manager, a, .. }) => {
     wait_until(monday("09:00"))
-    expect_to_come(truck(manager, a, [(30, 20_000)]), [])
-    expect_to_come(correct(manager, a, 0, 2_000), [(30, 5_000)])
+    expect_to_come(weigh_in(manager, a, [(30, 20_000)], more_to_come: true), [])
+    expect_to_come(correct_load(manager, a, load: 0, 2_000), [(30, 5_000)])
 
     wait_until(monday("09:30"))
-    reply = correct(manager, a, 1, 500)
+    reply = correct_load(manager, a, load: 1, 500)
     expect reply.text_at("loads.1.arrived") == monday("09:00")
     expect_to_come(reply, [(30, 4_500)])
-    expect_to_come(manager.post("{a}/loads/1/rejected", `{"kg":500}`), [(30, 4_500)])
-    expect manager.post("{a}/loads/2/rejected", `{"kg":1}`).status() == 404
+    expect_to_come(settle(manager, a, load: 1, kg: 500, "rejected"), [(30, 4_500)])
+    expect settle(manager, a, load: 2, kg: 1, "rejected").status() == 404
 
     // Once it's closed, a load that's added still came with the one before it.
-    _ = manager.post("{a}/arrival", `{"loads":[],"more_to_come":false}`)
-    expect correct(manager, a, 2, 100).text_at("loads.2.arrived") == monday("09:00")
+    _ = weigh_in(manager, a, [], more_to_come: false)
+    expect correct_load(manager, a, load: 2, 100).text_at("loads.2.arrived") == monday("09:00")
   })
 }
 
@@ -1079,12 +1099,12 @@ test "a draining harvest has no loads until a truck brings one" with scenarios {
   with_big_pond((Rivals { manager, a, .. }) => {
     wait_until(monday("09:00"))
     for fate in ["processed", "rejected"] {
-      expect_conflict(manager.post("{a}/loads/0/{fate}", `{"kg":1}`), "wrong_status")
+      expect_conflict(settle(manager, a, load: 0, kg: 1, fate), "wrong_status")
     }
 
-    expect_conflict(correct(manager, a, 0, 100), "wrong_status")
+    expect_conflict(correct_load(manager, a, load: 0, 100), "wrong_status")
     for loads in [List<(Int, Int)>(), List.filled(11, (30, 10))] {
-      expect truck(manager, a, loads).status() == 400
+      expect weigh_in(manager, a, loads, more_to_come: true).status() == 400
     }
 
     expect manager.post(
@@ -1099,15 +1119,15 @@ test "a harvest has at most 50 loads, and can still be closed" with scenarios {
   with_big_pond((Rivals { manager, a, .. }) => {
     wait_until(monday("09:00"))
     for _ in 0..5 {
-      expect truck(manager, a, List.filled(10, (30, 10))).status() == 200
+      expect weigh_in(manager, a, List.filled(10, (30, 10)), more_to_come: true).status() == 200
     }
 
-    expect_conflict(weigh_in(manager, a, 10), "too_many")
+    expect_conflict(weigh_in(manager, a, [(30, 10)]), "too_many")
     expect_to_come(manager.get(a), [(30, 6_500)])
-    expect correct(manager, a, 50, 10).status() == 404
-    expect outcome(manager.post("{a}/arrival", `{"loads":[]}`)) == "arrived"
-    expect correct(manager, a, 49, 10).status() == 200
-      and correct(manager, a, 50, 10).status() == 404
+    expect correct_load(manager, a, load: 50, 10).status() == 404
+    expect outcome(weigh_in(manager, a, [])) == "arrived"
+    expect correct_load(manager, a, load: 49, 10).status() == 200
+      and correct_load(manager, a, load: 50, 10).status() == 404
     expect ledger(manager) == [500, 0, 500, 0]
   })
 }
@@ -1117,7 +1137,11 @@ test "of trucks and a close that race, each is counted once or refused" with sce
     a = book(ann, pond_of(5_000), march(1, "16:00"))
     _ = act(ann, a, "start")
     replies = simulate(only: [], () => tasks.map_index(3, i => {
-      if i == 0 { weigh_in(manager, a, 100) } else { truck(manager, a, [(30, 100)]) }
+      if i == 0 {
+        weigh_in(manager, a, [(30, 100)])
+      } else {
+        weigh_in(manager, a, [(30, 100)], more_to_come: true)
+      }
     }))
 
     outcomes = replies.map(outcome)
@@ -1131,12 +1155,16 @@ test "of trucks and a close that race, each is counted once or refused" with sce
 
 // ## News from the pond
 
-fn forecast_loads(client: TestClient, harvest: Str, loads: [(Int, Int)]) -> Reply {
-  client.post("{harvest}/forecast", "\{\"loads\":{weights(loads)}}")
-}
+data ForecastForm is Json { loads: List<WeightForm>?, due: Text? }
 
-fn forecast_due(client: TestClient, harvest: Str, due: Str) -> Reply {
-  client.post("{harvest}/forecast", json.object().put("due", due).finish())
+// A field that isn't given is left out of the request.
+fn forecast(
+  client: TestClient,
+  harvest: Str,
+  loads: [(Int, Int)]? = none,
+  due: Str? = none,
+) -> Reply {
+  client.post("{harvest}/forecast", json.encode(ForecastForm { loads: loads.map(weights), due }))
 }
 
 fn is_all_fresh(client: TestClient) -> Bool {
@@ -1146,81 +1174,84 @@ fn is_all_fresh(client: TestClient) -> Bool {
 test "a forecast replaces what's to come, and earlier loads never come off it" with scenarios {
   with_big_pond((Rivals { manager, bo, a, b, .. }) => {
     expect outcome(confirm(bo, b, monday("15:00"))) == "confirmed"
-    _ = first_truck(manager, a)
-    expect_to_come(forecast_loads(manager, a, [(30, 6_000)]), [(30, 6_000)])
+    wait_until(monday("09:00"))
+    _ = weigh_in(manager, a, [(30, 2_000)], more_to_come: true)
+    expect_to_come(forecast(manager, a, [(30, 6_000)]), [(30, 6_000)])
     expect queue_of(manager)[1] == "#0 unweighed 6000 kg 09:00-17:00"
     expect not is_all_fresh(manager) and advice(manager) == [b]
 
-    expect forecast_loads(manager, a, [(30, 3_000)]).int_at("max_kg") == 7_000
+    expect forecast(manager, a, [(30, 3_000)]).int_at("max_kg") == 7_000
     expect is_all_fresh(manager)
     expect outcome(confirm(bo, b, monday("13:00"))) == "confirmed"
-    expect_to_come(correct(manager, a, 0, 1_800), [(30, 3_000)])
-    expect_to_come(truck(manager, a, [(30, 1_000)]), [(30, 2_000)])
+    expect_to_come(correct_load(manager, a, load: 0, 1_800), [(30, 3_000)])
+    expect_to_come(weigh_in(manager, a, [(30, 1_000)], more_to_come: true), [(30, 2_000)])
   })
 }
 
 test "a forgotten load comes off a forecast only if the load before it does" with scenarios {
   with_big_pond((Rivals { manager, a, .. }) => {
-    _ = first_truck(manager, a)
-    _ = forecast_loads(manager, a, [(30, 3_000)])
-    expect_to_come(correct(manager, a, 1, 500), [(30, 3_000)])
-    expect_to_come(truck(manager, a, [(30, 1_000)]), [(30, 2_000)])
-    expect_to_come(correct(manager, a, 3, 500), [(30, 1_500)])
+    wait_until(monday("09:00"))
+    _ = weigh_in(manager, a, [(30, 2_000)], more_to_come: true)
+    _ = forecast(manager, a, [(30, 3_000)])
+    expect_to_come(correct_load(manager, a, load: 1, 500), [(30, 3_000)])
+    expect_to_come(weigh_in(manager, a, [(30, 1_000)], more_to_come: true), [(30, 2_000)])
+    expect_to_come(correct_load(manager, a, load: 3, 500), [(30, 1_500)])
   })
 }
 
 test "what's to come arrives when it's due, until the harvest is closed" with scenarios {
   with_big_pond((Rivals { manager, a, .. }) => {
     wait_until(monday("08:30"))
-    _ = truck(manager, a, [(30, 2_000)])
+    _ = weigh_in(manager, a, [(30, 2_000)], more_to_come: true)
     expect queue_of(manager)
       == ["#0 weighed 2000 kg 08:30-10:30", "#0 unweighed 5000 kg 09:00-15:30"]
-    expect_to_come(forecast_due(manager, a, monday("13:00")), [(30, 5_000)])
+    expect_to_come(forecast(manager, a, due: monday("13:00")), [(30, 5_000)])
     expect queue_of(manager)[1] == "#0 unweighed 5000 kg 13:00-18:00" and not is_all_fresh(manager)
 
     wait_until(monday("08:45"))
-    closed = manager.post("{a}/arrival", `{"loads":[]}`)
+    closed = weigh_in(manager, a, [])
     expect closed.text_at("arrived") == monday("08:45")
       and closed.text_at("loads.0.arrived") == monday("08:30")
     expect is_all_fresh(manager)
-    expect_conflict(forecast_due(manager, a, monday("13:00")), "wrong_status")
+    expect_conflict(forecast(manager, a, due: monday("13:00")), "wrong_status")
   })
 }
 
 test "a forecast keeps the field that it leaves out, even after a restart" with scenarios {
   with_big_pond((Rivals { manager, a, .. }) => {
-    _ = first_truck(manager, a)
-    both = "\{\"loads\":{weights([(60, 900), (30, 800)])},\"due\":\"{monday("10:00")}\"}"
-    expect_to_come(manager.post("{a}/forecast", both), [(60, 900), (30, 800)])
-    expect truck(manager, a, [(30, 300)]).text_at("due") == monday("10:00")
-    expect_to_come(forecast_due(manager, a, monday("11:00")), [(60, 900), (30, 500)])
+    wait_until(monday("09:00"))
+    _ = weigh_in(manager, a, [(30, 2_000)], more_to_come: true)
+    both = forecast(manager, a, [(60, 900), (30, 800)], due: monday("10:00"))
+    expect_to_come(both, [(60, 900), (30, 800)])
+    expect weigh_in(manager, a, [(30, 300)], more_to_come: true).text_at("due") == monday("10:00")
+    expect_to_come(forecast(manager, a, due: monday("11:00")), [(60, 900), (30, 500)])
 
     kill()
     scenarios.start([])
     expect_to_come(manager.get(a), [(60, 900), (30, 500)])
-    expect forecast_loads(manager, a, [(30, 100)]).text_at("due") == monday("11:00")
+    expect forecast(manager, a, [(30, 100)]).text_at("due") == monday("11:00")
   })
 }
 
 test "a forecast is the manager's, of a draining harvest, and due within a week" with scenarios {
   with_big_pond((Rivals { manager, ann, a, b, .. }) => {
     wait_until(monday("09:00"))
-    expect manager.post("{a}/forecast", `{}`).status() == 400
+    expect forecast(manager, a).status() == 400
     for loads in [List.filled(11, (30, 10)), List.filled(1, (30, 0))] {
-      expect forecast_loads(manager, a, loads).status() == 400
+      expect forecast(manager, a, loads).status() == 400
     }
 
     for due in [monday("08:59"), march(15, "09:01"), "9999-12-31T00:00:00Z"] {
-      expect forecast_due(manager, a, due).status() == 400
-      expect manager.post("{a}/forecast", "\{\"loads\":[],\"due\":\"{due}\"}").status() == 400
+      expect forecast(manager, a, due: due).status() == 400
+      expect forecast(manager, a, [], due).status() == 400
     }
 
-    expect forecast_loads(ann, a, []).status() == 403
-    expect_conflict(forecast_loads(manager, b, []), "wrong_status")
-    expect forecast_loads(manager, "/harvests/missing", []).status() == 404
+    expect forecast(ann, a, []).status() == 403
+    expect_conflict(forecast(manager, b, []), "wrong_status")
+    expect forecast(manager, "/harvests/missing", []).status() == 404
     expect_to_come(manager.get(a), [(30, 7_000)])
     for due in [march(15, "09:00"), monday("09:00")] {
-      expect forecast_due(manager, a, due).text_at("due") == due
+      expect forecast(manager, a, due: due).text_at("due") == due
     }
   })
 }
@@ -1228,7 +1259,7 @@ test "a forecast is the manager's, of a draining harvest, and due within a week"
 test "a pond with nothing to come is still draining" with scenarios {
   with_big_pond((Rivals { manager, a, .. }) => {
     wait_until(monday("09:00"))
-    expect_to_come(forecast_loads(manager, a, []), [])
+    expect_to_come(forecast(manager, a, []), [])
     expect queue_of(manager).is_empty()
     expect_conflict(manager.post("{a}/cancel", ""), "wrong_status")
   })
@@ -1239,7 +1270,11 @@ test "a truck that races a forecast comes off it only if it's saved second" with
     a = book(ann, pond_of(5_000), march(1, "16:00"))
     _ = act(ann, a, "start")
     replies = simulate(only: [], () => tasks.map_index(2, i => {
-      if i == 0 { truck(manager, a, [(30, 100)]) } else { forecast_loads(manager, a, [(30, 900)]) }
+      if i == 0 {
+        weigh_in(manager, a, [(30, 100)], more_to_come: true)
+      } else {
+        forecast(manager, a, [(30, 900)])
+      }
     }))
 
     truck_was_first = replies[1].body.contains(`"loads"`)
@@ -1362,7 +1397,7 @@ test "draining begins with the new figures, which then never change" with scenar
     expect started.text_at("due") == monday("11:30")
 
     for client in [ann, manager] { expect_conflict(revise(client, a, pond_a), "wrong_status") }
-    expect outcome(weigh_in(manager, a, 4_800)) == "arrived"
+    expect outcome(weigh_in(manager, a, [(30, 4_800)])) == "arrived"
     for client in [ann, manager] { expect_conflict(revise(client, a, pond_a), "wrong_status") }
     expect json.decode<Estimate>(ann.get(a).body) == heavier
   })
@@ -1560,7 +1595,7 @@ test "a harvest that was closed by mistake is reopened, and takes its next truck
     (a, b) = (propose(ann, pond_of(7_000)), propose(bo, pond_of(6_000)))
     expect act(manager, a, "start") == "draining"
     wait_until(monday("09:00"))
-    closed = weigh_in(manager, a, 1_000)
+    closed = weigh_in(manager, a, [(30, 1_000)])
     expect outcome(closed) == "arrived"
 
     reply = reopen(manager, a)
@@ -1576,7 +1611,7 @@ test "a harvest that was closed by mistake is reopened, and takes its next truck
     kill()
     scenarios.start([])
     wait_until(monday("10:00"))
-    last = weigh_in(manager, a, 5_500)
+    last = weigh_in(manager, a, [(30, 5_500)])
     expect outcome(last) == "arrived" and last.text_at("arrived") == monday("10:00")
     expect last.text_at("loads.0.arrived") == monday("09:00")
       and last.text_at("loads.1.arrived") == monday("10:00")
@@ -1588,10 +1623,10 @@ test "a reopened harvest goes back to its estimate, and takes back its room" wit
   on_monday((Team { manager, ann, bo }) => {
     (a, b) = (propose(ann, pond_of(7_000)), propose(bo, pond_of(6_000)))
     expect act(manager, a, "start") == "draining"
-    expect_to_come(forecast_loads(manager, a, [(30, 4_000)]), [(30, 4_000)])
-    expect forecast_due(manager, a, monday("09:30")).status() == 200
+    expect_to_come(forecast(manager, a, [(30, 4_000)]), [(30, 4_000)])
+    expect forecast(manager, a, due: monday("09:30")).status() == 200
     wait_until(monday("09:00"))
-    expect outcome(weigh_in(manager, a, 1_000)) == "arrived"
+    expect outcome(weigh_in(manager, a, [(30, 1_000)])) == "arrived"
     expect_booked(confirm(bo, b, monday("09:00")), "09:00")
 
     expect reopen(ann, a).status() == 403
@@ -1608,7 +1643,11 @@ test "of reopenings and a truck that race, one reopens it, and no load is lost" 
   with_plant(team => {
     (manager, a) = (team.manager, deliver(team, 300))
     replies = simulate(only: [], () => tasks.map_index(3, i => {
-      if i == 0 { truck(manager, a, [(30, 100)]) } else { reopen(manager, a) }
+      if i == 0 {
+        weigh_in(manager, a, [(30, 100)], more_to_come: true)
+      } else {
+        reopen(manager, a)
+      }
     }))
 
     outcomes = replies.map(outcome)
@@ -1635,7 +1674,7 @@ test "a start that was recorded too late is corrected, and its shrimp shows as l
     expect_conflict(correct_start(manager, a, monday("08:00")), "wrong_status")
     wait_until(monday("13:00"))
     expect act(manager, a, "start") == "draining"
-    weighed = weigh_in(manager, a, 4_000)
+    weighed = weigh_in(manager, a, [(30, 4_000)])
     expect queue_of(manager) == ["#0 weighed 4000 kg 13:00-17:00"]
     expect first_deadline(manager) == monday("21:00")
 
@@ -1672,7 +1711,7 @@ test "due follows a corrected start unless the manager gave one, and forced_star
     expect_draining(later, monday("08:20"), is_forced: true)
     expect later.text_at("due") == monday("09:20")
 
-    expect forecast_due(manager, a, monday("11:00")).status() == 200
+    expect forecast(manager, a, due: monday("11:00")).status() == 200
     earlier = correct_start(manager, a, monday("07:00"))
     expect_draining(earlier, monday("07:00"), is_forced: true)
     expect earlier.text_at("due") == monday("11:00")
@@ -1694,13 +1733,16 @@ test "a start can't be corrected to after the first truck, or after a close with
     expect act(manager, a, "start") == "draining"
     wait_until(monday("09:00"))
     _ = if has_truck {
-      truck(manager, a, [(30, 100)])
+      weigh_in(manager, a, [(30, 100)], more_to_come: true)
     } else {
-      manager.post("{a}/arrival", `{"loads":[]}`)
+      weigh_in(manager, a, [])
     }
 
     wait_until(monday("10:00"))
-    if has_truck { expect truck(manager, a, [(30, 100)]).status() == 200 }
+    if has_truck {
+      expect weigh_in(manager, a, [(30, 100)], more_to_come: true).status() == 200
+    }
+
     expect correct_start(manager, a, monday("09:01")).status() == 400
     expect correct_start(manager, a, monday("09:00")).text_at("start") == monday("09:00")
   })
@@ -1711,7 +1753,11 @@ test "a truck that races a corrected start is kept, and is on ice from that star
     a = book(ann, pond_of(1_000), march(1, "16:00"))
     _ = act(ann, a, "start")
     replies = simulate(only: [], () => tasks.map_index(2, i => {
-      if i == 0 { weigh_in(manager, a, 900) } else { correct_start(manager, a, march(1, "15:00")) }
+      if i == 0 {
+        weigh_in(manager, a, [(30, 900)])
+      } else {
+        correct_start(manager, a, march(1, "15:00"))
+      }
     }))
 
     expect replies.all(reply => reply.status() == 200) and outcome(ann.get(a)) == "arrived"
@@ -1890,17 +1936,11 @@ fn take_step(manager: TestClient, buyer: TestClient, harvest: Str, step: Step, n
         ask_to_start(client, harvest, at)
       }
     }
-    :weigh_in(haul, true) => truck(manager, harvest, haul.weights())
-    :weigh_in(haul, false) =>
-      manager.post("{harvest}/arrival", "\{\"loads\":{weights(haul.weights())}}")
+    :weigh_in(haul, true) => weigh_in(manager, harvest, haul.weights(), more_to_come: true)
+    :weigh_in(haul, false) => weigh_in(manager, harvest, haul.weights())
     :forecast(haul, half_hours_ahead) => {
-      var fields = List<Text>()
-      if haul is some(given) { fields.push("\"loads\":{weights(given.weights())}") }
-      if half_hours_ahead is some(ahead) {
-        fields.push("\"due\":\"{plant_time.format(now + ahead * 30)}\"")
-      }
-
-      manager.post("{harvest}/forecast", "\{{fields.join(",")}}")
+      due = half_hours_ahead.map(ahead => plant_time.format(now + ahead * 30))
+      forecast(manager, harvest, haul.map(given => given.weights()), due)
     }
     :reopen => reopen(manager, harvest)
     :correct_start(half_hours_ago) => {
@@ -1913,11 +1953,13 @@ fn take_step(manager: TestClient, buyer: TestClient, harvest: Str, step: Step, n
 
       return reply.status() == 200
     }
-    :correct(number, is_small, hundreds) =>
-      correct(manager, harvest, number, hundreds * 100, if is_small { 50 } else { 30 })
+    :correct(number, is_small, hundreds) => {
+      count_per_kg = if is_small { 50 } else { 30 }
+      correct_load(manager, harvest, number, hundreds * 100, count_per_kg: count_per_kg)
+    }
     :settle(is_second, hundreds, is_rejected) => {
       fate = if is_rejected { "rejected" } else { "processed" }
-      manager.post("{harvest}/loads/{Int(is_second)}/{fate}", "\{\"kg\":{(hundreds + 1) * 100}}")
+      settle(manager, harvest, load: Int(is_second), kg: (hundreds + 1) * 100, fate)
     }
     :set_hour(hours_ahead, rate) =>
       set_hours(manager, "large", plant_time.format((now / 60 + hours_ahead) * 60), [rate * 500])
@@ -2157,7 +2199,7 @@ test "no reply or refusal says which pond takes up the room" with scenarios {
       :nothing_wrong => {}
       :line_slows => _ = set_line(manager, "large", line_of(20, 40, kg_per_hour: 500))
       :line_goes => _ = manager.delete("/lines/large")
-      :comes_in_heavy => _ = (act(ann, hidden, "start"), weigh_in(manager, hidden, 9_000))
+      :comes_in_heavy => _ = (act(ann, hidden, "start"), weigh_in(manager, hidden, [(30, 9_000)]))
     }
 
     too_heavy = propose(bo, pond_of(3_000))
@@ -2182,16 +2224,16 @@ fn set_up_buyer(name: Str) -> Customer {
   _ = confirm(buyer, harvest, march(2, "06:00"))
   _ = revise(buyer, harvest, Estimate { ..pond_of(1_100), pond: "Ao {name}" })
   started = book(buyer, pond_of(100), march(1, "18:00"))
-  _ = buyer.post("{started}/start", json.object().put("at", march(1, "16:00")).finish())
-  _ = truck(manager, started, [(30, 20)])
-  _ = forecast_loads(manager, started, [(30, 110)])
-  _ = weigh_in(manager, started, 120)
+  _ = ask_to_start(buyer, started, march(1, "16:00"))
+  _ = weigh_in(manager, started, [(30, 20)], more_to_come: true)
+  _ = forecast(manager, started, [(30, 110)])
+  _ = weigh_in(manager, started, [(30, 120)])
   _ = reopen(manager, started)
   _ = correct_start(manager, started, march(1, "15:50"))
-  _ = weigh_in(manager, started, 10)
-  _ = manager.post("{started}/loads/0/processed", `{"kg":2}`)
-  _ = manager.post("{started}/loads/0/rejected", `{"kg":1}`)
-  _ = manager.put("{started}/loads/0", correction.replace("900", "950"))
+  _ = weigh_in(manager, started, [(30, 10)])
+  _ = settle(manager, started, load: 0, kg: 2, "processed")
+  _ = settle(manager, started, load: 0, kg: 1, "rejected")
+  _ = correct_load(manager, started, load: 0, 950, processed_kg: 800, rejected_kg: 100)
   Customer {
     people: [buyer],
     staff: [manager],
