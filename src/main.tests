@@ -16,6 +16,11 @@ fn with_server(scene: fn()) {
   scenarios.run(main, settings: settings, scene)
 }
 
+fn kill_and_restart() {
+  kill()
+  scenarios.start([])
+}
+
 fn try_log_in(name: Str, password: Str) -> Reply {
   anonymous().post("/login", json.object().put("name", name).put("password", password).finish())
 }
@@ -142,15 +147,31 @@ test "special hours last until they're cleared, even if the line is edited" with
 
 data Team { manager: TestClient, ann: TestClient, bo: TestClient }
 
-// A plant with two lines, of 1,000 kg an hour each, and two buyers.
-fn set_up_plant() -> Team {
+// Each with its name.
+type Lines = List<(Text, LineForm)>
+
+fn one_line(max_ice_minutes: Int = 360) -> Lines {
+  [("large", line_of(20, 40, max_ice_minutes: max_ice_minutes))]
+}
+
+fn two_lines(max_ice_minutes: Int = 360) -> Lines {
+  one_line(max_ice_minutes) + [("small", line_of(41, 100, max_ice_minutes: max_ice_minutes))]
+}
+
+// Enters those lines and two buyers, but no harvests.
+fn set_up_plant(lines: Lines = two_lines()) -> Team {
   manager = log_in("manager")
-  _ = set_line(manager, "large", line_of(20, 40))
-  _ = set_line(manager, "small", line_of(41, 100))
+  for (name, line) in lines { expect set_line(manager, name, line).status() == 200 }
   Team { manager, ann: add_buyer(manager, "ann"), bo: add_buyer(manager, "bo") }
 }
 
-fn with_plant(scene: fn(Team)) { with_server(() => scene(set_up_plant())) }
+// Runs the scene in a plant that's set up `at` that minute, or else as soon as the server starts.
+fn with_plant(at: Str? = none, lines: Lines = two_lines(), scene: fn(Team)) {
+  with_server(() => {
+    if at is some(minute) { wait_until(minute) }
+    scene(set_up_plant(lines))
+  })
+}
 
 fn all_of(count_per_kg: Int) -> List<Share> { [Share { count_per_kg, percent: 100 }] }
 
@@ -217,7 +238,15 @@ fn outcome(reply: Reply) -> Text {
 // Proposes and confirms a harvest, and returns its path.
 fn book(buyer: TestClient, estimate: Estimate, start: Str) -> Text {
   harvest = propose(buyer, estimate)
-  expect outcome(confirm(buyer, harvest, start)) == "confirmed"
+  reply = confirm(buyer, harvest, start)
+  expect outcome(reply) == "confirmed" and reply.text_at("start") == start
+  harvest
+}
+
+// Books a harvest for this very minute, and starts it. Returns its path.
+fn book_and_start(buyer: TestClient, estimate: Estimate) -> Text {
+  harvest = book(buyer, estimate, plant_time.format(plant_time.minute_of(Clock.now())))
+  expect act(buyer, harvest, "start") == "draining"
   harvest
 }
 
@@ -562,8 +591,7 @@ test "a load that's corrected or added later arrived with its harvest" with scen
 
 test "a light load, and work that's done, leave room for others" with scenarios {
   with_plant((Team { manager, ann, bo }) => {
-    harvest = book(ann, pond_of(5_000), march(1, "16:00"))
-    _ = act(ann, harvest, "start")
+    harvest = book_and_start(ann, pond_of(5_000))
     wait(1h)
     (light, heavy) = (propose(bo, pond_of(2_000)), propose(bo, pond_of(1_000)))
     expect outcome(confirm(bo, light, march(1, "17:00"))) == "too_long_on_ice"
@@ -601,8 +629,7 @@ test "a light truck that's on time can make a load late by bringing another size
   with_plant((Team { manager, ann, bo }) => {
     small = propose(bo, pond_of(5_000, all_of(50)))
     _ = confirm(bo, small, march(1, "16:01"))
-    large = book(ann, pond_of(5_000), march(1, "16:00"))
-    _ = act(ann, large, "start")
+    large = book_and_start(ann, pond_of(5_000))
     wait(1h)
     _ = ask_to_start(manager, small, march(1, "16:01"))
     expect is_all_fresh(manager)
@@ -719,8 +746,7 @@ test "an overdue harvest or truck is expected at any moment" with scenarios {
 
 test "shrimp that no line takes is received, and is late until it's rejected" with scenarios {
   with_plant((Team { manager, ann, bo }) => {
-    harvest = book(ann, pond_of(1_000), march(1, "16:00"))
-    _ = act(ann, harvest, "start")
+    harvest = book_and_start(ann, pond_of(1_000))
     _ = weigh_in(manager, harvest, [(150, 800)])
     reply = manager.get("/projection")
     expect reply.int_at("without_line.0.kg") == 800 and not is_all_fresh(manager)
@@ -748,22 +774,6 @@ fn wait_until(minute: Str) {
   wait((time.parse(minute) else panic("it's a valid time")) + 1s - Clock.now())
 }
 
-// A plant with one line, which either harvest would fill for five hours. Ann's harvest `a` is
-// confirmed for Monday at 08:00, and Bo's harvest `b` is only proposed.
-data Rivals { manager: TestClient, ann: TestClient, bo: TestClient, a: Text, b: Text }
-
-fn with_rivals(scene: fn(Rivals)) {
-  with_server(() => {
-    wait_until(monday("07:00"))
-    manager = log_in("manager")
-    _ = set_line(manager, "large", line_of(20, 60))
-    (ann, bo) = (add_buyer(manager, "ann"), add_buyer(manager, "bo"))
-    a = book(ann, pond_of(5_000), monday("08:00"))
-    wait(1m)
-    scene(Rivals { manager, ann, bo, a, b: propose(bo, pond_of(5_000)) })
-  })
-}
-
 fn ask_to_start(client: TestClient, harvest: Str, at: Str? = none) -> Reply {
   client.post("{harvest}/start", json.object().put("at", at).finish())
 }
@@ -782,7 +792,9 @@ fn expect_conflict(reply: Reply, code: Str) {
 }
 
 test "a pond that's already draining is recorded without room, and isn't postponed" with scenarios {
-  with_rivals((Rivals { manager, ann, bo, a, b }) => {
+  with_plant(monday("07:00"), one_line(), (Team { manager, ann, bo }) => {
+    a = book(ann, pond_of(5_000), monday("08:00"))
+    b = propose(bo, pond_of(5_000))
     expect confirm(bo, b, monday("13:00")).json_at("forced_start") == "false"
     wait_until(monday("08:00"))
     expect_draining(tell_of_start(ann, a), monday("08:00"), is_forced: false)
@@ -801,14 +813,15 @@ test "a pond that's already draining is recorded without room, and isn't postpon
     expect_conflict(manager.post("{b}/postpone", ""), "wrong_status")
 
     expect outcome(weigh_in(manager, b, [(30, 5_000)])) == "arrived"
-    kill()
-    scenarios.start([])
+    kill_and_restart()
     expect manager.get(b).json_at("forced_start") == "true"
   })
 }
 
 test "a harvest that hasn't started gives way to a forced start" with scenarios {
-  with_rivals((Rivals { manager, bo, a, b, .. }) => {
+  with_plant(monday("07:00"), one_line(), (Team { manager, ann, bo }) => {
+    a = book(ann, pond_of(5_000), monday("08:00"))
+    b = propose(bo, pond_of(5_000))
     expect outcome(confirm(bo, b, monday("13:00"))) == "confirmed"
     wait_until(monday("07:50"))
     expect_draining(tell_of_start(bo, b), monday("07:50"), is_forced: true)
@@ -817,7 +830,8 @@ test "a harvest that hasn't started gives way to a forced start" with scenarios 
 }
 
 test "a pond that was postponed while it was draining can still be reported" with scenarios {
-  with_rivals((Rivals { manager, ann, a, .. }) => {
+  with_plant(monday("07:00"), one_line(), (Team { manager, ann, .. }) => {
+    a = book(ann, pond_of(5_000), monday("08:00"))
     wait_until(monday("08:05"))
     expect act(manager, a, "postpone") == "postponed"
     wait_until(monday("08:10"))
@@ -828,7 +842,9 @@ test "a pond that was postponed while it was draining can still be reported" wit
 }
 
 test "saying that a pond is already draining gets past no other refusal" with scenarios {
-  with_rivals((Rivals { manager, ann, bo, a, b }) => {
+  with_plant(monday("07:00"), one_line(), (Team { manager, ann, bo }) => {
+    a = book(ann, pond_of(5_000), monday("08:00"))
+    b = propose(bo, pond_of(5_000))
     wait_until(monday("08:00"))
     expect_conflict(tell_of_start(bo, b), "wrong_status")
     expect act(bo, b, "cancel") == "canceled"
@@ -847,7 +863,9 @@ test "saying that a pond is already draining gets past no other refusal" with sc
 test "at the limit on open harvests, a postponed pond is left for the manager to record"
     with scenarios {
   set_time_limit(2m)
-  with_rivals((Rivals { manager, ann, bo, a, .. }) => {
+  with_plant(monday("07:00"), one_line(), (Team { manager, ann, bo }) => {
+    a = book(ann, pond_of(5_000), monday("08:00"))
+    _ = propose(bo, pond_of(5_000))
     c = book(ann, pond_of(1), march(9, "08:00"))
     expect act(ann, c, "postpone") == "postponed"
     for _ in 1..2_000 { _ = book(bo, pond_of(1), march(9, "08:00")) }
@@ -882,7 +900,9 @@ test "when a report of draining and a postponement race, the pond ends up draini
 fn wednesday(clock: Str) -> Text { march(10, clock) }
 
 test "a no-show gives way to a harvest that's on time, and can't then start" with scenarios {
-  with_rivals((Rivals { manager, ann, bo, a, b }) => {
+  with_plant(monday("07:00"), one_line(), (Team { manager, ann, bo }) => {
+    a = book(ann, pond_of(5_000), monday("08:00"))
+    b = propose(bo, pond_of(5_000))
     expect outcome(confirm(bo, b, wednesday("08:00"))) == "confirmed"
     wait_until(wednesday("08:00"))
     expect advice(manager) == [a]
@@ -895,7 +915,9 @@ test "a no-show gives way to a harvest that's on time, and can't then start" wit
 }
 
 test "a harvest has 60 minutes to start, however late that's reported" with scenarios {
-  with_rivals((Rivals { manager, ann, bo, a, b }) => {
+  with_plant(monday("07:00"), one_line(), (Team { manager, ann, bo }) => {
+    a = book(ann, pond_of(5_000), monday("08:00"))
+    b = propose(bo, pond_of(5_000))
     expect outcome(confirm(bo, b, monday("13:00"))) == "confirmed"
     wait_until(monday("09:00"))
     expect advice(manager) == [b]
@@ -911,7 +933,9 @@ test "a harvest has 60 minutes to start, however late that's reported" with scen
 }
 
 test "a no-show that fits keeps its room, and can still start" with scenarios {
-  with_rivals((Rivals { manager, ann, bo, a, b }) => {
+  with_plant(monday("07:00"), one_line(), (Team { manager, ann, bo }) => {
+    a = book(ann, pond_of(5_000), monday("08:00"))
+    b = propose(bo, pond_of(5_000))
     wait_until(wednesday("08:00"))
     expect advice(manager).is_empty() and ann.get(a).text_at("status") == "confirmed"
     expect_conflict(confirm(bo, b, wednesday("08:00")), "too_long_on_ice")
@@ -920,7 +944,9 @@ test "a no-show that fits keeps its room, and can still start" with scenarios {
 }
 
 test "a no-show that's confirmed again is an ordinary booking" with scenarios {
-  with_rivals((Rivals { manager, ann, bo, a, b }) => {
+  with_plant(monday("07:00"), one_line(), (Team { manager, ann, bo }) => {
+    a = book(ann, pond_of(5_000), monday("08:00"))
+    b = propose(bo, pond_of(5_000))
     wait_until(wednesday("08:00"))
     expect outcome(confirm(ann, a, wednesday("08:00"))) == "confirmed"
     expect outcome(confirm(bo, b, wednesday("13:00"))) == "confirmed"
@@ -932,7 +958,9 @@ test "a no-show that's confirmed again is an ordinary booking" with scenarios {
 
 test "a late start gets the refusals that an early one does, and can be forced too" with scenarios {
   at = each(monday("07:59"), monday("09:01"))
-  with_rivals((Rivals { manager, ann, bo, a, b }) => {
+  with_plant(monday("07:00"), one_line(), (Team { manager, ann, bo }) => {
+    a = book(ann, pond_of(5_000), monday("08:00"))
+    b = propose(bo, pond_of(5_000))
     expect outcome(confirm(bo, b, wednesday("08:00"))) == "confirmed"
     wait_until(monday("09:01"))
     _ = set_hours(manager, "large", wednesday("09:00"), [0])
@@ -944,28 +972,6 @@ test "a late start gets the refusals that an early one does, and can be forced t
 }
 
 // ## Truck by truck
-
-// It's Monday at 08:00, and each line allows eight hours on ice.
-fn on_monday(scene: fn(Team)) {
-  with_server(() => {
-    wait_until(monday("08:00"))
-    team = set_up_plant()
-    expect set_line(team.manager, "large", line_of(20, 40, max_ice_minutes: 480)).status() == 200
-    expect set_line(team.manager, "small", line_of(41, 100, max_ice_minutes: 480)).status() == 200
-    scene(team)
-  })
-}
-
-// Ann's harvest `a` has been draining since Monday at 08:00, and Bo's harvest `b` is only proposed.
-// Either would fill the line for large shrimp for seven hours, unless `a` is given other figures.
-fn with_big_pond(estimate: Estimate = pond_of(7_000), scene: fn(Rivals)) {
-  on_monday((Team { manager, ann, bo }) => {
-    a = propose(ann, estimate)
-    expect outcome(confirm(ann, a, monday("08:00"))) == "confirmed"
-    expect act(ann, a, "start") == "draining"
-    scene(Rivals { manager, ann, bo, a, b: propose(bo, pond_of(7_000)) })
-  })
-}
 
 fn expect_to_come(reply: Reply, loads: [(Int, Int)]) {
   expect outcome(reply) == "draining" and reply.json_at("to_come") == json.encode(weights(loads))
@@ -984,7 +990,9 @@ fn queue_of(client: TestClient, line: Int = 0) -> List<Text> {
 
 test "only a draining harvest shows what's to come, which begins as its top weights"
     with scenarios {
-  with_big_pond((Rivals { manager, ann, bo, a, b }) => {
+  with_plant(monday("08:00"), two_lines(max_ice_minutes: 480), (Team { manager, ann, bo }) => {
+    a = book_and_start(ann, pond_of(7_000))
+    b = propose(bo, pond_of(7_000))
     wait_until(monday("09:30"))
     shown = ann.get(a)
     expect_to_come(shown, [(30, 7_000)])
@@ -1003,7 +1011,9 @@ test "only a draining harvest shows what's to come, which begins as its top weig
 }
 
 test "after the first truck, the rest of the pond stays in the plan" with scenarios {
-  with_big_pond((Rivals { manager, ann, bo, a, b }) => {
+  with_plant(monday("08:00"), two_lines(max_ice_minutes: 480), (Team { manager, ann, bo }) => {
+    a = book_and_start(ann, pond_of(7_000))
+    b = propose(bo, pond_of(7_000))
     wait_until(monday("09:00"))
     reply = weigh_in(manager, a, [(30, 2_000)], more_to_come: true)
     expect_to_come(reply, [(30, 5_000)])
@@ -1023,7 +1033,8 @@ test "after the first truck, the rest of the pond stays in the plan" with scenar
 }
 
 test "each truck adds its loads, until a weigh-in closes the harvest" with scenarios {
-  with_big_pond((Rivals { manager, a, .. }) => {
+  with_plant(monday("08:00"), two_lines(max_ice_minutes: 480), (Team { manager, ann, .. }) => {
+    a = book_and_start(ann, pond_of(7_000))
     wait_until(monday("09:00"))
     _ = weigh_in(manager, a, [(30, 2_000)], more_to_come: true)
     wait_until(monday("11:00"))
@@ -1039,8 +1050,7 @@ test "each truck adds its loads, until a weigh-in closes the harvest" with scena
       expect_to_come(reply, [(30, 2_500)])
     }
 
-    kill()
-    scenarios.start([])
+    kill_and_restart()
     expect manager.get(a).text_at("loads.1.arrived") == monday("11:00")
     expect_to_come(manager.get(a), [(30, 2_500)])
 
@@ -1058,7 +1068,8 @@ test "each truck adds its loads, until a weigh-in closes the harvest" with scena
 
 test "what's to come is worked out line by line, with the lines as they are now" with scenarios {
   sizes = mix_of([(30, 40), (35, 20), (60, 40)])
-  with_big_pond(pond_of(5_000, sizes), (Rivals { manager, a, .. }) => {
+  with_plant(monday("08:00"), two_lines(max_ice_minutes: 480), (Team { manager, ann, .. }) => {
+    a = book_and_start(ann, pond_of(5_000, sizes))
     wait_until(monday("09:00"))
     expect_to_come(weigh_in(manager, a, [(35, 1_500), (110, 300)], more_to_come: true), [
       (30, 1_500),
@@ -1077,7 +1088,8 @@ test "what's to come is worked out line by line, with the lines as they are now"
 }
 
 test "what's to come follows corrections, and not what's processed or rejected" with scenarios {
-  with_big_pond((Rivals { manager, a, .. }) => {
+  with_plant(monday("08:00"), two_lines(max_ice_minutes: 480), (Team { manager, ann, .. }) => {
+    a = book_and_start(ann, pond_of(7_000))
     wait_until(monday("09:00"))
     expect_to_come(weigh_in(manager, a, [(30, 20_000)], more_to_come: true), [])
     expect_to_come(correct_load(manager, a, load: 0, 2_000), [(30, 5_000)])
@@ -1096,7 +1108,8 @@ test "what's to come follows corrections, and not what's processed or rejected" 
 }
 
 test "a draining harvest has no loads until a truck brings one" with scenarios {
-  with_big_pond((Rivals { manager, a, .. }) => {
+  with_plant(monday("08:00"), two_lines(max_ice_minutes: 480), (Team { manager, ann, .. }) => {
+    a = book_and_start(ann, pond_of(7_000))
     wait_until(monday("09:00"))
     for fate in ["processed", "rejected"] {
       expect_conflict(settle(manager, a, load: 0, kg: 1, fate), "wrong_status")
@@ -1116,7 +1129,8 @@ test "a draining harvest has no loads until a truck brings one" with scenarios {
 }
 
 test "a harvest has at most 50 loads, and can still be closed" with scenarios {
-  with_big_pond((Rivals { manager, a, .. }) => {
+  with_plant(monday("08:00"), two_lines(max_ice_minutes: 480), (Team { manager, ann, .. }) => {
+    a = book_and_start(ann, pond_of(7_000))
     wait_until(monday("09:00"))
     for _ in 0..5 {
       expect weigh_in(manager, a, List.filled(10, (30, 10)), more_to_come: true).status() == 200
@@ -1134,8 +1148,7 @@ test "a harvest has at most 50 loads, and can still be closed" with scenarios {
 
 test "of trucks and a close that race, each is counted once or refused" with scenarios {
   with_plant((Team { manager, ann, .. }) => {
-    a = book(ann, pond_of(5_000), march(1, "16:00"))
-    _ = act(ann, a, "start")
+    a = book_and_start(ann, pond_of(5_000))
     replies = simulate(only: [], () => tasks.map_index(3, i => {
       if i == 0 {
         weigh_in(manager, a, [(30, 100)])
@@ -1172,7 +1185,9 @@ fn is_all_fresh(client: TestClient) -> Bool {
 }
 
 test "a forecast replaces what's to come, and earlier loads never come off it" with scenarios {
-  with_big_pond((Rivals { manager, bo, a, b, .. }) => {
+  with_plant(monday("08:00"), two_lines(max_ice_minutes: 480), (Team { manager, ann, bo }) => {
+    a = book_and_start(ann, pond_of(7_000))
+    b = propose(bo, pond_of(7_000))
     expect outcome(confirm(bo, b, monday("15:00"))) == "confirmed"
     wait_until(monday("09:00"))
     _ = weigh_in(manager, a, [(30, 2_000)], more_to_come: true)
@@ -1189,7 +1204,8 @@ test "a forecast replaces what's to come, and earlier loads never come off it" w
 }
 
 test "a forgotten load comes off a forecast only if the load before it does" with scenarios {
-  with_big_pond((Rivals { manager, a, .. }) => {
+  with_plant(monday("08:00"), two_lines(max_ice_minutes: 480), (Team { manager, ann, .. }) => {
+    a = book_and_start(ann, pond_of(7_000))
     wait_until(monday("09:00"))
     _ = weigh_in(manager, a, [(30, 2_000)], more_to_come: true)
     _ = forecast(manager, a, [(30, 3_000)])
@@ -1200,7 +1216,8 @@ test "a forgotten load comes off a forecast only if the load before it does" wit
 }
 
 test "what's to come arrives when it's due, until the harvest is closed" with scenarios {
-  with_big_pond((Rivals { manager, a, .. }) => {
+  with_plant(monday("08:00"), two_lines(max_ice_minutes: 480), (Team { manager, ann, .. }) => {
+    a = book_and_start(ann, pond_of(7_000))
     wait_until(monday("08:30"))
     _ = weigh_in(manager, a, [(30, 2_000)], more_to_come: true)
     expect queue_of(manager)
@@ -1218,7 +1235,8 @@ test "what's to come arrives when it's due, until the harvest is closed" with sc
 }
 
 test "a forecast keeps the field that it leaves out, even after a restart" with scenarios {
-  with_big_pond((Rivals { manager, a, .. }) => {
+  with_plant(monday("08:00"), two_lines(max_ice_minutes: 480), (Team { manager, ann, .. }) => {
+    a = book_and_start(ann, pond_of(7_000))
     wait_until(monday("09:00"))
     _ = weigh_in(manager, a, [(30, 2_000)], more_to_come: true)
     both = forecast(manager, a, [(60, 900), (30, 800)], due: monday("10:00"))
@@ -1226,15 +1244,16 @@ test "a forecast keeps the field that it leaves out, even after a restart" with 
     expect weigh_in(manager, a, [(30, 300)], more_to_come: true).text_at("due") == monday("10:00")
     expect_to_come(forecast(manager, a, due: monday("11:00")), [(60, 900), (30, 500)])
 
-    kill()
-    scenarios.start([])
+    kill_and_restart()
     expect_to_come(manager.get(a), [(60, 900), (30, 500)])
     expect forecast(manager, a, [(30, 100)]).text_at("due") == monday("11:00")
   })
 }
 
 test "a forecast is the manager's, of a draining harvest, and due within a week" with scenarios {
-  with_big_pond((Rivals { manager, ann, a, b, .. }) => {
+  with_plant(monday("08:00"), two_lines(max_ice_minutes: 480), (Team { manager, ann, bo }) => {
+    a = book_and_start(ann, pond_of(7_000))
+    b = propose(bo, pond_of(7_000))
     wait_until(monday("09:00"))
     expect forecast(manager, a).status() == 400
     for loads in [List.filled(11, (30, 10)), List.filled(1, (30, 0))] {
@@ -1257,7 +1276,8 @@ test "a forecast is the manager's, of a draining harvest, and due within a week"
 }
 
 test "a pond with nothing to come is still draining" with scenarios {
-  with_big_pond((Rivals { manager, a, .. }) => {
+  with_plant(monday("08:00"), two_lines(max_ice_minutes: 480), (Team { manager, ann, .. }) => {
+    a = book_and_start(ann, pond_of(7_000))
     wait_until(monday("09:00"))
     expect_to_come(forecast(manager, a, []), [])
     expect queue_of(manager).is_empty()
@@ -1267,8 +1287,7 @@ test "a pond with nothing to come is still draining" with scenarios {
 
 test "a truck that races a forecast comes off it only if it's saved second" with scenarios {
   with_plant((Team { manager, ann, .. }) => {
-    a = book(ann, pond_of(5_000), march(1, "16:00"))
-    _ = act(ann, a, "start")
+    a = book_and_start(ann, pond_of(5_000))
     replies = simulate(only: [], () => tasks.map_index(2, i => {
       if i == 0 {
         weigh_in(manager, a, [(30, 100)], more_to_come: true)
@@ -1308,19 +1327,14 @@ fn revise(client: TestClient, harvest: Str, estimate: Estimate) -> Reply {
   client.put(harvest, json.encode(estimate))
 }
 
-// On Monday at 08:00, Ann has proposed `a`, and Bo `b`.
-fn with_estimates(first: Estimate = pond_a, scene: fn(Rivals)) {
-  on_monday((Team { manager, ann, bo }) => {
-    scene(Rivals { manager, ann, bo, a: propose(ann, first), b: propose(bo, pond_b) })
-  })
-}
-
 fn expect_booked(reply: Reply, clock: Str) {
   expect outcome(reply) == "confirmed" and reply.text_at("start") == monday(clock)
 }
 
 test "a revision replaces the estimate, and keeps the harvest's id and place" with scenarios {
-  with_estimates((Rivals { manager, ann, a, .. }) => {
+  with_plant(monday("08:00"), two_lines(max_ice_minutes: 480), (Team { manager, ann, bo }) => {
+    a = propose(ann, pond_a)
+    _ = propose(bo, pond_b)
     _ = propose(ann, pond_b)
     reply = revise(ann, a, resampled)
     expect outcome(reply) == "proposed" and "/harvests/{reply.text_at("id")}" == a
@@ -1331,15 +1345,14 @@ test "a revision replaces the estimate, and keeps the harvest's id and place" wi
     }
 
     expect queue_of(manager).is_empty() and queue_of(manager, line: 1).is_empty()
-    kill()
-    scenarios.start([])
+    kill_and_restart()
     expect ann.get(a).body == reply.body
   })
 }
 
 test "a confirmed harvest keeps its time, and is projected with its new figures" with scenarios {
-  with_estimates((Rivals { manager, ann, a, .. }) => {
-    expect_booked(confirm(ann, a, monday("10:00")), "10:00")
+  with_plant(monday("08:00"), two_lines(max_ice_minutes: 480), (Team { manager, ann, .. }) => {
+    a = book(ann, pond_a, monday("10:00"))
     expect queue_of(manager) == ["#0 unweighed 4000 kg 11:00-15:00"]
     expect_booked(revise(ann, a, Estimate { ..pond_a, max_kg: 5_000 }), "10:00")
     expect queue_of(manager) == ["#0 unweighed 5000 kg 11:00-16:00"]
@@ -1350,8 +1363,9 @@ test "a confirmed harvest keeps its time, and is projected with its new figures"
 }
 
 test "a lighter estimate leaves room for others" with scenarios {
-  with_estimates(Estimate { ..pond_a, max_kg: 7_000 }, (Rivals { ann, bo, a, b, .. }) => {
-    expect_booked(confirm(ann, a, monday("10:00")), "10:00")
+  with_plant(monday("08:00"), two_lines(max_ice_minutes: 480), (Team { ann, bo, .. }) => {
+    a = book(ann, Estimate { ..pond_a, max_kg: 7_000 }, monday("10:00"))
+    b = propose(bo, pond_b)
     expect_conflict(confirm(bo, b, monday("11:00")), "too_long_on_ice")
     expect_booked(revise(ann, a, Estimate { ..pond_a, max_kg: 5_000 }), "10:00")
     expect offered_starts(bo.get("{b}/offers")).has(monday("11:00"))
@@ -1360,17 +1374,10 @@ test "a lighter estimate leaves room for others" with scenarios {
   })
 }
 
-// Ann's `a` is confirmed for 10:00, and then Bo's `b` for 11:00. They finish at 15:00 and 18:00.
-fn with_both_booked(scene: fn(Rivals)) {
-  with_estimates(rivals => {
-    expect_booked(confirm(rivals.ann, rivals.a, monday("10:00")), "10:00")
-    expect_booked(confirm(rivals.bo, rivals.b, monday("11:00")), "11:00")
-    scene(rivals)
-  })
-}
-
 test "a revised harvest keeps its turn, and its buyer if the manager revises it" with scenarios {
-  with_both_booked((Rivals { manager, ann, bo, a, b }) => {
+  with_plant(monday("08:00"), two_lines(max_ice_minutes: 480), (Team { manager, ann, bo }) => {
+    a = book(ann, pond_a, monday("10:00"))
+    b = book(bo, pond_b, monday("11:00"))
     expect_booked(revise(ann, a, Estimate { ..pond_a, max_kg: 3_500 }), "10:00")
     _ = set_hours(manager, "large", monday("11:00"), [0, 0])
     expect queue_of(manager)
@@ -1386,9 +1393,9 @@ test "a revised harvest keeps its turn, and its buyer if the manager revises it"
 }
 
 test "draining begins with the new figures, which then never change" with scenarios {
-  with_estimates((Rivals { manager, ann, a, .. }) => {
+  with_plant(monday("08:00"), two_lines(max_ice_minutes: 480), (Team { manager, ann, .. }) => {
+    a = book(ann, pond_a, monday("10:00"))
     heavier = Estimate { ..pond_a, max_kg: 5_000, travel_minutes: 90 }
-    expect_booked(confirm(ann, a, monday("10:00")), "10:00")
     expect_booked(revise(ann, a, heavier), "10:00")
     wait_until(monday("10:00"))
     started = ask_to_start(ann, a)
@@ -1404,8 +1411,8 @@ test "draining begins with the new figures, which then never change" with scenar
 }
 
 test "a postponed harvest can be revised, and a canceled one can't" with scenarios {
-  with_estimates((Rivals { manager, ann, a, .. }) => {
-    expect_booked(confirm(ann, a, monday("10:00")), "10:00")
+  with_plant(monday("08:00"), two_lines(max_ice_minutes: 480), (Team { manager, ann, .. }) => {
+    a = book(ann, pond_a, monday("10:00"))
     expect act(ann, a, "postpone") == "postponed"
     expect outcome(revise(ann, a, Estimate { ..pond_a, max_kg: 6_000 })) == "postponed"
     expect queue_of(manager).is_empty() and queue_of(manager, line: 1).is_empty()
@@ -1417,7 +1424,8 @@ test "a postponed harvest can be revised, and a canceled one can't" with scenari
 }
 
 test "a revision that's another buyer's, or makes no sense, changes nothing" with scenarios {
-  with_estimates((Rivals { ann, bo, a, .. }) => {
+  with_plant(monday("08:00"), two_lines(max_ice_minutes: 480), (Team { ann, bo, .. }) => {
+    a = propose(ann, pond_a)
     before = ann.get(a).body
     expect revise(bo, a, resampled).status() == 404
     expect revise(ann, "/harvests/missing", resampled).status() == 404
@@ -1435,7 +1443,9 @@ test "a revision that's another buyer's, or makes no sense, changes nothing" wit
 }
 
 test "a confirmed harvest's revision is refused if any load would be late" with scenarios {
-  with_both_booked((Rivals { manager, ann, a, .. }) => {
+  with_plant(monday("08:00"), two_lines(max_ice_minutes: 480), (Team { manager, ann, bo }) => {
+    a = book(ann, pond_a, monday("10:00"))
+    _ = book(bo, pond_b, monday("11:00"))
     before = (ann.get(a).body, queue_of(manager))
     for client in [ann, manager] {
       for (estimate, code) in [
@@ -1455,7 +1465,9 @@ test "a confirmed harvest's revision is refused if any load would be late" with 
 }
 
 test "a harvest that has no time can be revised to figures that wouldn't fit" with scenarios {
-  with_both_booked((Rivals { manager, ann, a, .. }) => {
+  with_plant(monday("08:00"), two_lines(max_ice_minutes: 480), (Team { manager, ann, bo }) => {
+    a = book(ann, pond_a, monday("10:00"))
+    _ = book(bo, pond_b, monday("11:00"))
     expect act(ann, a, "postpone") == "postponed"
     _ = set_line(manager, "large", line_of(20, 40, kg_per_hour: 0))
     unfit = Estimate { ..pond_a, max_kg: 1_000_000, sizes: all_of(101) }
@@ -1465,7 +1477,9 @@ test "a harvest that has no time can be revised to figures that wouldn't fit" wi
 }
 
 test "while a load is late, a revision is taken only if it needs no more room" with scenarios {
-  with_both_booked((Rivals { manager, ann, bo, a, b }) => {
+  with_plant(monday("08:00"), two_lines(max_ice_minutes: 480), (Team { manager, ann, bo }) => {
+    a = book(ann, pond_a, monday("10:00"))
+    b = book(bo, pond_b, monday("11:00"))
     _ = set_hours(manager, "large", monday("11:00"), [0, 0])
     for estimate in [
       Estimate { ..pond_a, pond: "Ao 2", min_kg: 4_000 },
@@ -1492,7 +1506,9 @@ test "while a load is late, a revision is taken only if it needs no more room" w
 
 test "a harvest whose line is gone can be renamed, but can't add a size with no line"
     with scenarios {
-  with_both_booked((Rivals { manager, ann, a, .. }) => {
+  with_plant(monday("08:00"), two_lines(max_ice_minutes: 480), (Team { manager, ann, bo }) => {
+    a = book(ann, pond_a, monday("10:00"))
+    _ = book(bo, pond_b, monday("11:00"))
     _ = manager.delete("/lines/large")
     expect_booked(revise(ann, a, Estimate { ..pond_a, pond: "Ao 2" }), "10:00")
     for more in [Estimate { ..pond_a, max_kg: 4_001 }, Estimate { ..pond_a, sizes: all_of(35) }] {
@@ -1502,7 +1518,9 @@ test "a harvest whose line is gone can be renamed, but can't add a size with no 
 }
 
 test "a no-show that's revised is checked as starting now, and still gives way" with scenarios {
-  with_both_booked((Rivals { manager, ann, a, .. }) => {
+  with_plant(monday("08:00"), two_lines(max_ice_minutes: 480), (Team { manager, ann, bo }) => {
+    a = book(ann, pond_a, monday("10:00"))
+    _ = book(bo, pond_b, monday("11:00"))
     wait_until(monday("11:01"))
     expect_conflict(revise(ann, a, Estimate { ..pond_a, max_kg: 4_001 }), "too_long_on_ice")
     expect_booked(revise(ann, a, Estimate { ..pond_a, max_kg: 3_999 }), "10:00")
@@ -1512,7 +1530,7 @@ test "a no-show that's revised is checked as starting now, and still gives way" 
 }
 
 test "an overdue harvest's revision has to fit at its booked time too" with scenarios {
-  on_monday((Team { manager, ann, bo }) => {
+  with_plant(monday("08:00"), two_lines(max_ice_minutes: 480), (Team { manager, ann, bo }) => {
     (a, b) = (
       propose(ann, pond_of(1_000, travel_minutes: 120)),
       propose(bo, pond_of(1_000, travel_minutes: 240)),
@@ -1539,7 +1557,7 @@ test "an overdue harvest's revision has to fit at its booked time too" with scen
 
 test "a no-show that's too late for its booked time needs a new one to take more room"
     with scenarios {
-  on_monday((Team { ann, .. }) => {
+  with_plant(monday("08:00"), two_lines(max_ice_minutes: 480), (Team { ann, .. }) => {
     a = propose(ann, pond_of(1_000))
     expect_booked(confirm(ann, a, monday("10:00")), "10:00")
     wait_until(monday("18:00"))
@@ -1591,7 +1609,7 @@ test "a revision that races a start is either in its forecast or refused" with s
 fn reopen(client: TestClient, harvest: Str) -> Reply { client.post("{harvest}/reopen", "") }
 
 test "a harvest that was closed by mistake is reopened, and takes its next truck" with scenarios {
-  on_monday((Team { manager, ann, bo }) => {
+  with_plant(monday("08:00"), two_lines(max_ice_minutes: 480), (Team { manager, ann, bo }) => {
     (a, b) = (propose(ann, pond_of(7_000)), propose(bo, pond_of(6_000)))
     expect act(manager, a, "start") == "draining"
     wait_until(monday("09:00"))
@@ -1608,8 +1626,7 @@ test "a harvest that was closed by mistake is reopened, and takes its next truck
     expect ledger(manager) == [1_000, 0, 1_000, 0]
     expect_conflict(confirm(bo, b, monday("09:00")), "too_long_on_ice")
 
-    kill()
-    scenarios.start([])
+    kill_and_restart()
     wait_until(monday("10:00"))
     last = weigh_in(manager, a, [(30, 5_500)])
     expect outcome(last) == "arrived" and last.text_at("arrived") == monday("10:00")
@@ -1620,7 +1637,7 @@ test "a harvest that was closed by mistake is reopened, and takes its next truck
 }
 
 test "a reopened harvest goes back to its estimate, and takes back its room" with scenarios {
-  on_monday((Team { manager, ann, bo }) => {
+  with_plant(monday("08:00"), two_lines(max_ice_minutes: 480), (Team { manager, ann, bo }) => {
     (a, b) = (propose(ann, pond_of(7_000)), propose(bo, pond_of(6_000)))
     expect act(manager, a, "start") == "draining"
     expect_to_come(forecast(manager, a, [(30, 4_000)]), [(30, 4_000)])
@@ -1669,7 +1686,7 @@ fn first_deadline(client: TestClient) -> Text {
 
 test "a start that was recorded too late is corrected, and its shrimp shows as late"
     with scenarios {
-  on_monday((Team { manager, ann, .. }) => {
+  with_plant(monday("08:00"), two_lines(max_ice_minutes: 480), (Team { manager, ann, .. }) => {
     a = propose(ann, pond_of(4_000, travel_minutes: 300))
     expect_conflict(correct_start(manager, a, monday("08:00")), "wrong_status")
     wait_until(monday("13:00"))
@@ -1699,7 +1716,7 @@ test "a start that was recorded too late is corrected, and its shrimp shows as l
 
 test "due follows a corrected start unless the manager gave one, and forced_start stays"
     with scenarios {
-  on_monday((Team { manager, ann, .. }) => {
+  with_plant(monday("08:00"), two_lines(max_ice_minutes: 480), (Team { manager, ann, .. }) => {
     a = propose(ann, pond_of(4_000))
     expect_booked(confirm(ann, a, monday("10:00")), "10:00")
     expect act(ann, a, "postpone") == "postponed"
@@ -1719,8 +1736,7 @@ test "due follows a corrected start unless the manager gave one, and forced_star
     expect first_deadline(manager) == monday("15:00")
     expect_conflict(manager.post("{a}/postpone", ""), "wrong_status")
 
-    kill()
-    scenarios.start([])
+    kill_and_restart()
     expect ann.get(a).body == earlier.body
   })
 }
@@ -1728,7 +1744,7 @@ test "due follows a corrected start unless the manager gave one, and forced_star
 test "a start can't be corrected to after the first truck, or after a close with no loads"
     with scenarios {
   has_truck = each(false, true)
-  on_monday((Team { manager, ann, .. }) => {
+  with_plant(monday("08:00"), two_lines(max_ice_minutes: 480), (Team { manager, ann, .. }) => {
     a = propose(ann, pond_of(4_000))
     expect act(manager, a, "start") == "draining"
     wait_until(monday("09:00"))
@@ -1750,8 +1766,7 @@ test "a start can't be corrected to after the first truck, or after a close with
 
 test "a truck that races a corrected start is kept, and is on ice from that start" with scenarios {
   with_plant((Team { manager, ann, .. }) => {
-    a = book(ann, pond_of(1_000), march(1, "16:00"))
-    _ = act(ann, a, "start")
+    a = book_and_start(ann, pond_of(1_000))
     replies = simulate(only: [], () => tasks.map_index(2, i => {
       if i == 0 {
         weigh_in(manager, a, [(30, 900)])
@@ -1770,7 +1785,7 @@ test "a truck that races a corrected start is kept, and is on ice from that star
 test "the harvest that was confirmed last is advised for postponing, whatever the clock does"
     with scenarios {
   (set_back, restarts, confirms_again) = (each(0m, 5m), each(false, true), each(false, true))
-  on_monday((Team { manager, ann, bo }) => {
+  with_plant(monday("08:00"), two_lines(max_ice_minutes: 480), (Team { manager, ann, bo }) => {
     (b, a) = (propose(bo, pond_of(3_000)), propose(ann, pond_of(4_000)))
     expect_booked(confirm(ann, a, monday("10:00")), "10:00")
     scenarios.move_clock(-set_back)
@@ -1824,7 +1839,7 @@ fn restart_with_manager(name: Str, password: Str) {
 
 test "a new manager shuts the former one out, and a name that's taken changes nothing"
     with scenarios {
-  on_monday((Team { manager, ann, .. }) => {
+  with_plant(monday("08:00"), two_lines(max_ice_minutes: 480), (Team { manager, ann, .. }) => {
     a = book(ann, pond_of(1_000), monday("10:00"))
     (booked, buyers) = (ann.get(a).body, manager.get("/buyers").body)
     restart_with_manager("hoa", "hoa password")
@@ -1976,8 +1991,7 @@ fn take_step(manager: TestClient, buyer: TestClient, harvest: Str, step: Step, n
       return true
     }
     :restart => {
-      kill()
-      scenarios.start([])
+      kill_and_restart()
       return true
     }
   }
