@@ -1,44 +1,35 @@
 // These tests run the real server on a simulated network, disk and clock.
-import json { Json }
+import json
 import tasks
-import time
 import server/access_test { Customer }
 import server/request_search
-import server/scenarios { Reply, TestClient, anonymous, as_user, kill, wait }
+import server/scenarios { anonymous, as_user, kill, Reply, TestClient, wait }
 import server/two_worlds
 import ./estimate { Estimate, Share }
 import ./model { Few, Several }
 import ./plain_service { Action, Haul, PlainHarvest, PlainService, Pond, Step }
 import ./plant_time
+import ./scenes/support/answers {
+  advice, expect_booked, expect_conflict, expect_draining, expect_to_come, first_deadline,
+  is_all_fresh, ledger, offered_starts, outcome, queue_of,
+}
+import ./scenes/support/calls {
+  act, ask_to_start, confirm, correct_load, correct_start, forecast, reopen, revise, set_hours,
+  set_line, settle, tell_of_start, try_log_in, try_propose, weigh_in,
+}
+import ./scenes/support/dates { march, monday, wait_until, wednesday }
+import ./scenes/support/forms { all_of, line_of, LineForm, mix_of, pond_of }
+import ./scenes/support/set_up {
+  add_buyer, book, book_and_start, deliver, kill_and_restart, log_in, one_line, propose,
+  set_up_plant, Team, two_lines, with_plant,
+}
 
-fn with_server(scene: fn()) {
+pub fn with_server(scene: fn()) {
   settings = ["MANAGER_NAME=manager", "MANAGER_PASSWORD=manager password"]
   scenarios.run(main, settings: settings, scene)
 }
 
-fn kill_and_restart() {
-  kill()
-  scenarios.start([])
-}
-
-fn try_log_in(name: Str, password: Str) -> Reply {
-  anonymous().post("/login", json.object().put("name", name).put("password", password).finish())
-}
-
-fn log_in(name: Str) -> TestClient {
-  as_user(name).with_login(try_log_in(name, "{name} password"))
-}
-
-// A scene begins just after 16:00 on 1 March 2027, by the plant's clock.
-fn march(day: Int, clock: Str) -> Text { "2027-03-{day.zero_pad(2)}T{clock}:00+07:00" }
-
 // ## Accounts
-
-fn add_buyer(manager: TestClient, name: Str) -> TestClient {
-  form = json.object().put("name", name).put("password", "{name} password").finish()
-  expect manager.post("/buyers", form).status() == 201
-  log_in(name)
-}
 
 test "a buyer can't add buyers or change a line" with scenarios {
   with_server(() => {
@@ -76,28 +67,6 @@ test "a buyer changes their own password" with scenarios {
 
 // ## Lines
 
-// A line as it's sent, so its numbers needn't make sense.
-data LineForm is Json {
-  min_count: Int,
-  max_count: Int,
-  max_ice_minutes: Int,
-  kg_per_hour: List<Int>,
-}
-
-// A line that runs all day at one rate.
-fn line_of(
-  min_count: Int,
-  max_count: Int,
-  kg_per_hour: Int = 1_000,
-  max_ice_minutes: Int = 360,
-) -> LineForm {
-  LineForm { min_count, max_count, max_ice_minutes, kg_per_hour: List.filled(24, kg_per_hour) }
-}
-
-fn set_line(client: TestClient, name: Str, line: LineForm) -> Reply {
-  client.put("/lines/{name}", json.encode(line))
-}
-
 test "the manager enters lines, each with sizes of its own" with scenarios {
   with_server(() => {
     manager = log_in("manager")
@@ -117,11 +86,6 @@ test "a line that makes no sense is refused" with scenarios {
       expect set_line(manager, "large", line).status() == 400
     }
   })
-}
-
-fn set_hours(manager: TestClient, line: Str, from: Str, kg_per_hour: [Int?]) -> Reply {
-  form = json.object().put("from", from).put("kg_per_hour", kg_per_hour).finish()
-  manager.put("/lines/{line}/hours", form)
 }
 
 test "special hours last until they're cleared, even if the line is edited" with scenarios {
@@ -144,54 +108,6 @@ test "special hours last until they're cleared, even if the line is edited" with
 }
 
 // ## Harvests
-
-data Team { manager: TestClient, ann: TestClient, bo: TestClient }
-
-// Each with its name.
-type Lines = List<(Text, LineForm)>
-
-fn one_line(max_ice_minutes: Int = 360) -> Lines {
-  [("large", line_of(20, 40, max_ice_minutes: max_ice_minutes))]
-}
-
-fn two_lines(max_ice_minutes: Int = 360) -> Lines {
-  one_line(max_ice_minutes) + [("small", line_of(41, 100, max_ice_minutes: max_ice_minutes))]
-}
-
-// Enters those lines and two buyers, but no harvests.
-fn set_up_plant(lines: Lines = two_lines()) -> Team {
-  manager = log_in("manager")
-  for (name, line) in lines { expect set_line(manager, name, line).status() == 200 }
-  Team { manager, ann: add_buyer(manager, "ann"), bo: add_buyer(manager, "bo") }
-}
-
-// Runs the scene in a plant that's set up `at` that minute, or else as soon as the server starts.
-fn with_plant(at: Str? = none, lines: Lines = two_lines(), scene: fn(Team)) {
-  with_server(() => {
-    if at is some(minute) { wait_until(minute) }
-    scene(set_up_plant(lines))
-  })
-}
-
-fn all_of(count_per_kg: Int) -> List<Share> { [Share { count_per_kg, percent: 100 }] }
-
-// Each size's count and percent.
-fn mix_of(sizes: [(Int, Int)]) -> List<Share> {
-  sizes.map(((count_per_kg, percent)) => Share { count_per_kg, percent })
-}
-
-fn pond_of(max_kg: Int, sizes: [Share] = all_of(30), travel_minutes: Int = 60) -> Estimate {
-  Estimate { pond: "Ao Cà Mau", min_kg: 1, max_kg, sizes, travel_minutes }
-}
-
-fn try_propose(buyer: TestClient, estimate: Estimate) -> Reply {
-  buyer.post("/harvests", json.encode(estimate))
-}
-
-// Returns the new harvest's path.
-fn propose(buyer: TestClient, estimate: Estimate) -> Text {
-  "/harvests/{try_propose(buyer, estimate).text_at("id")}"
-}
 
 test "a buyer sees only their own harvests, and the manager sees them all" with scenarios {
   with_plant((Team { manager, ann, bo }) => {
@@ -225,30 +141,6 @@ test "an estimate that makes no sense is refused" with scenarios {
 }
 
 // ## Confirming
-
-fn confirm(client: TestClient, harvest: Str, start: Str) -> Reply {
-  client.post("{harvest}/confirm", json.object().put("start", start).finish())
-}
-
-// The new status of a harvest, or the code that it was refused with.
-fn outcome(reply: Reply) -> Text {
-  reply.text_at(if reply.status() == 200 { "status" } else { "error" })
-}
-
-// Proposes and confirms a harvest, and returns its path.
-fn book(buyer: TestClient, estimate: Estimate, start: Str) -> Text {
-  harvest = propose(buyer, estimate)
-  reply = confirm(buyer, harvest, start)
-  expect outcome(reply) == "confirmed" and reply.text_at("start") == start
-  harvest
-}
-
-// Books a harvest for this very minute, and starts it. Returns its path.
-fn book_and_start(buyer: TestClient, estimate: Estimate) -> Text {
-  harvest = book(buyer, estimate, plant_time.format(plant_time.minute_of(Clock.now())))
-  expect act(buyer, harvest, "start") == "draining"
-  harvest
-}
 
 test "a harvest is confirmed only if it's fresh at the top of its range" with scenarios {
   with_plant((Team { ann, bo, .. }) => {
@@ -321,10 +213,6 @@ test "of buyers who ask for the same room at once, only those that fit get it" w
 
 // ## Offers
 
-fn offered_starts(reply: Reply) -> List<Text> {
-  List.filled_by(reply.int_at("offers.size"), i => reply.text_at("offers.{i}.start"))
-}
-
 test "the times that are offered are exactly those that can be confirmed" with scenarios {
   with_plant((Team { manager, ann, bo }) => {
     _ = set_hours(manager, "large", march(2, "18:00"), [0, 0, 0, 500, 500])
@@ -386,10 +274,6 @@ test "a harvest that's canceled, draining or arrived is offered no times" with s
 }
 
 // ## Postponing, canceling and starting
-
-fn act(client: TestClient, harvest: Str, action: Str) -> Text {
-  outcome(client.post("{harvest}/{action}", ""))
-}
 
 test "a postponed or canceled harvest gives up its time" with scenarios {
   with_plant((Team { manager, ann, bo }) => {
@@ -468,60 +352,6 @@ test "the manager can record a start that its buyer was refused" with scenarios 
 }
 
 // ## The dock
-
-data WeightForm is Json { count_per_kg: Int, kg: Int }
-
-// Each load's count and kilograms.
-fn weights(loads: [(Int, Int)]) -> List<WeightForm> {
-  loads.map(((count_per_kg, kg)) => WeightForm { count_per_kg, kg })
-}
-
-data WeighInForm is Json { loads: List<WeightForm>, more_to_come: Bool? }
-
-// A `more_to_come` that isn't given is left out of the request.
-fn weigh_in(
-  client: TestClient,
-  harvest: Str,
-  loads: [(Int, Int)],
-  more_to_come: Bool? = none,
-) -> Reply {
-  client.post("{harvest}/arrival", json.encode(WeighInForm { loads: weights(loads), more_to_come }))
-}
-
-fn settle(client: TestClient, harvest: Str, load: Int, kg: Int, fate: Str) -> Reply {
-  client.post("{harvest}/loads/{load}/{fate}", json.object().put("kg", kg).finish())
-}
-
-fn correct_load(
-  client: TestClient,
-  harvest: Str,
-  load: Int,
-  received_kg: Int,
-  processed_kg: Int = 0,
-  rejected_kg: Int = 0,
-  count_per_kg: Int = 30,
-) -> Reply {
-  form = json.object()
-    .put("count_per_kg", count_per_kg)
-    .put("received_kg", received_kg)
-    .put("processed_kg", processed_kg)
-    .put("rejected_kg", rejected_kg)
-  client.put("{harvest}/loads/{load}", form.finish())
-}
-
-// Returns the path of a harvest that has just come in at that weight.
-fn deliver(team: Team, kg: Int) -> Text {
-  harvest = propose(team.ann, pond_of(1_000))
-  _ = act(team.manager, harvest, "start")
-  expect outcome(weigh_in(team.manager, harvest, [(30, kg)])) == "arrived"
-  harvest
-}
-
-// The kilograms received, processed, waiting and rejected.
-fn ledger(manager: TestClient) -> List<Int> {
-  reply = manager.get("/ledger")
-  ["received", "processed", "waiting", "rejected"].map(name => reply.int_at("{name}_kg"))
-}
 
 test "every kilogram received is processed, waiting or rejected" with scenarios {
   with_plant(team => {
@@ -671,14 +501,6 @@ test "whatever fails, a report that's acknowledged is kept, and a retry counts o
 
 // ## The projection
 
-// The paths of the harvests that this client is told should be postponed.
-fn advice(client: TestClient) -> List<Text> {
-  reply = client.get("/projection")
-  List.filled_by(reply.int_at("should_postpone.size"), i => {
-    "/harvests/{reply.text_at("should_postpone.{i}.id")}"
-  })
-}
-
 test "the projection shows each queue in order, and a buyer's own part of it" with scenarios {
   with_plant((Team { manager, ann, bo }) => {
     (_, _) =
@@ -766,30 +588,6 @@ test "harvests for a line that's removed should be postponed" with scenarios {
 }
 
 // ## Ponds that are already draining
-
-fn monday(clock: Str) -> Text { march(8, clock) }
-
-// This aims a second into the minute, since a long wait can end a little short.
-fn wait_until(minute: Str) {
-  wait((time.parse(minute) else panic("it's a valid time")) + 1s - Clock.now())
-}
-
-fn ask_to_start(client: TestClient, harvest: Str, at: Str? = none) -> Reply {
-  client.post("{harvest}/start", json.object().put("at", at).finish())
-}
-
-fn tell_of_start(client: TestClient, harvest: Str, at: Str? = none) -> Reply {
-  client.post("{harvest}/start", json.object().put("at", at).put("already_draining", true).finish())
-}
-
-fn expect_draining(reply: Reply, from: Str, is_forced: Bool) {
-  expect outcome(reply) == "draining" and reply.text_at("start") == from
-  expect reply.json_at("forced_start") == "{is_forced}"
-}
-
-fn expect_conflict(reply: Reply, code: Str) {
-  expect reply.status() == 409 and outcome(reply) == code
-}
 
 test "a pond that's already draining is recorded without room, and isn't postponed" with scenarios {
   with_plant(monday("07:00"), one_line(), (Team { manager, ann, bo }) => {
@@ -897,8 +695,6 @@ test "when a report of draining and a postponement race, the pond ends up draini
 
 // ## No-shows
 
-fn wednesday(clock: Str) -> Text { march(10, clock) }
-
 test "a no-show gives way to a harvest that's on time, and can't then start" with scenarios {
   with_plant(monday("07:00"), one_line(), (Team { manager, ann, bo }) => {
     a = book(ann, pond_of(5_000), monday("08:00"))
@@ -972,21 +768,6 @@ test "a late start gets the refusals that an early one does, and can be forced t
 }
 
 // ## Truck by truck
-
-fn expect_to_come(reply: Reply, loads: [(Int, Int)]) {
-  expect outcome(reply) == "draining" and reply.json_at("to_come") == json.encode(weights(loads))
-}
-
-// Each load in a line's queue, as in "#0 weighed 2000 kg 09:00-11:00", from arriving to finishing.
-fn queue_of(client: TestClient, line: Int = 0) -> List<Text> {
-  reply = client.get("/projection")
-  List.filled_by(reply.int_at("queues.{line}.loads.size"), i => {
-    load = "queues.{line}.loads.{i}"
-    kind = if reply.json_at("{load}.is_weighed") == "true" { "weighed" } else { "unweighed" }
-    times = ["arrives", "finishes"].map(name => copy reply.text_at("{load}.{name}")[11..16])
-    "#{reply.int_at("{load}.number")} {kind} {reply.int_at("{load}.kg")} kg {times.join("-")}"
-  })
-}
 
 test "only a draining harvest shows what's to come, which begins as its top weights"
     with scenarios {
@@ -1168,22 +949,6 @@ test "of trucks and a close that race, each is counted once or refused" with sce
 
 // ## News from the pond
 
-data ForecastForm is Json { loads: List<WeightForm>?, due: Text? }
-
-// A field that isn't given is left out of the request.
-fn forecast(
-  client: TestClient,
-  harvest: Str,
-  loads: [(Int, Int)]? = none,
-  due: Str? = none,
-) -> Reply {
-  client.post("{harvest}/forecast", json.encode(ForecastForm { loads: loads.map(weights), due }))
-}
-
-fn is_all_fresh(client: TestClient) -> Bool {
-  json.decode<Bool>(client.get("/projection").json_at("is_all_fresh"))
-}
-
 test "a forecast replaces what's to come, and earlier loads never come off it" with scenarios {
   with_plant(monday("08:00"), two_lines(max_ice_minutes: 480), (Team { manager, ann, bo }) => {
     a = book_and_start(ann, pond_of(7_000))
@@ -1321,14 +1086,6 @@ const resampled = Estimate {
   max_kg: 5_000,
   sizes: [Share { count_per_kg: 30, percent: 60 }, Share { count_per_kg: 60, percent: 40 }],
   travel_minutes: 90,
-}
-
-fn revise(client: TestClient, harvest: Str, estimate: Estimate) -> Reply {
-  client.put(harvest, json.encode(estimate))
-}
-
-fn expect_booked(reply: Reply, clock: Str) {
-  expect outcome(reply) == "confirmed" and reply.text_at("start") == monday(clock)
 }
 
 test "a revision replaces the estimate, and keeps the harvest's id and place" with scenarios {
@@ -1606,8 +1363,6 @@ test "a revision that races a start is either in its forecast or refused" with s
 
 // ## Slips at the dock
 
-fn reopen(client: TestClient, harvest: Str) -> Reply { client.post("{harvest}/reopen", "") }
-
 test "a harvest that was closed by mistake is reopened, and takes its next truck" with scenarios {
   with_plant(monday("08:00"), two_lines(max_ice_minutes: 480), (Team { manager, ann, bo }) => {
     (a, b) = (propose(ann, pond_of(7_000)), propose(bo, pond_of(6_000)))
@@ -1674,14 +1429,6 @@ test "of reopenings and a truck that race, one reopens it, and no load is lost" 
     expect_to_come(manager.get(a), [(30, 1_000 - received)])
     expect ledger(manager) == [received, 0, received, 0]
   })
-}
-
-fn correct_start(client: TestClient, harvest: Str, at: Str) -> Reply {
-  client.put("{harvest}/start", json.object().put("at", at).finish())
-}
-
-fn first_deadline(client: TestClient) -> Text {
-  client.get("/projection").text_at("queues.0.loads.0.deadline")
 }
 
 test "a start that was recorded too late is corrected, and its shrimp shows as late"

@@ -85,7 +85,7 @@ pub fn PlainHarvest.due(self) -> Int { @given_due else (@start + @pond.travel_mi
 
 pub data PlainService { now: Int, lines: List<(Text, Line)>, harvests: List<PlainHarvest> }
 
-// It has the lines of `set_up_plant` in main.tests.
+// It has the `two_lines` of scenes/support/set_up.tests.
 pub fn PlainService.new(ponds: [Pond], now: Int) -> PlainService {
   usual_day = List<KgPerHour>.filled(24, 1_000)
   large = Line { min_count: 20, max_count: 40, max_ice_minutes: 360, usual_day }
