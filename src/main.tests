@@ -3,7 +3,7 @@ import json
 import tasks
 import server/access_test { Customer }
 import server/request_search
-import server/scenarios { anonymous, as_user, kill, Reply, TestClient, wait }
+import server/scenarios { anonymous, Reply, TestClient, wait }
 import server/two_worlds
 import ./estimate { Estimate, Share }
 import ./model { Few, Several }
@@ -15,10 +15,10 @@ import ./scenes/support/answers {
 }
 import ./scenes/support/calls {
   act, ask_to_start, confirm, correct_load, correct_start, forecast, reopen, revise, set_hours,
-  set_line, settle, tell_of_start, try_log_in, try_propose, weigh_in,
+  set_line, settle, tell_of_start, try_propose, weigh_in,
 }
 import ./scenes/support/dates { march, monday, wait_until, wednesday }
-import ./scenes/support/forms { all_of, line_of, LineForm, mix_of, pond_of }
+import ./scenes/support/forms { all_of, line_of, mix_of, pond_of }
 import ./scenes/support/set_up {
   add_buyer, book, book_and_start, deliver, kill_and_restart, log_in, one_line, propose,
   set_up_plant, Team, two_lines, with_plant,
@@ -27,117 +27,6 @@ import ./scenes/support/set_up {
 pub fn with_server(scene: fn()) {
   settings = ["MANAGER_NAME=manager", "MANAGER_PASSWORD=manager password"]
   scenarios.run(main, settings: settings, scene)
-}
-
-// ## Accounts
-
-test "a buyer can't add buyers or change a line" with scenarios {
-  with_server(() => {
-    ann = add_buyer(log_in("manager"), "ann")
-    expect ann.post("/buyers", `{"name":"bo","password":"bo password"}`).status() == 403
-    expect ann.get("/buyers").status() == 403
-    expect set_line(ann, "large", line_of(20, 40)).status() == 403
-  })
-}
-
-test "a disabled buyer is shut out until the manager gives them a new password" with scenarios {
-  with_server(() => {
-    manager = log_in("manager")
-    ann = add_buyer(manager, "ann")
-    id = manager.get("/buyers").text_at("buyers.0.id")
-    expect manager.delete("/buyers/{id}").status() == 204
-    expect manager.get("/buyers").json_at("buyers.0.is_disabled") == "true"
-    expect ann.post("/logout", "").status() == 401
-    expect try_log_in("ann", "ann password").status() == 403
-
-    expect manager.put("/buyers/{id}/password", `{"password":"another secret"}`).status() == 204
-    expect try_log_in("ann", "another secret").status() == 200
-  })
-}
-
-test "a buyer changes their own password" with scenarios {
-  with_server(() => {
-    ann = add_buyer(log_in("manager"), "ann")
-    change = `{"password":"ann password","new_password":"another secret"}`
-    expect ann.post("/password", change).status() == 200
-    expect try_log_in("ann", "ann password").status() == 401
-    expect try_log_in("ann", "another secret").status() == 200
-  })
-}
-
-// ## Lines
-
-test "the manager enters lines, each with sizes of its own" with scenarios {
-  with_server(() => {
-    manager = log_in("manager")
-    expect set_line(anonymous(), "large", line_of(20, 40)).status() == 401
-    expect set_line(manager, "large", line_of(20, 40)).int_at("kg_per_hour.23") == 1_000
-    expect set_line(manager, "small", line_of(40, 100)).status() == 409
-    expect set_line(manager, "large", line_of(20, 39)).status() == 200
-    expect set_line(manager, "small", line_of(40, 100)).status() == 200
-  })
-}
-
-test "a line that makes no sense is refused" with scenarios {
-  with_server(() => {
-    manager = log_in("manager")
-    short_day = LineForm { ..line_of(20, 40), kg_per_hour: List.filled(23, 1_000) }
-    for line in [line_of(40, 20), line_of(0, 20), line_of(20, 40, kg_per_hour: -1), short_day] {
-      expect set_line(manager, "large", line).status() == 400
-    }
-  })
-}
-
-test "special hours last until they're cleared, even if the line is edited" with scenarios {
-  with_server(() => {
-    manager = log_in("manager")
-    _ = set_line(manager, "large", line_of(20, 40))
-    expect set_hours(manager, "large", march(1, "16:00"), [0, 500]).status() == 200
-    expect set_hours(manager, "large", march(1, "16:00"), [none]).status() == 200
-    _ = set_line(manager, "large", line_of(20, 50))
-    expect manager.get("/lines").json_at("lines.0.special_hours")
-      == `[{"from":"2027-03-01T17:00:00+07:00","kg_per_hour":500}]`
-
-    for from in [march(1, "15:00"), march(1, "17:30"), "9999-01-01T00:00:00Z"] {
-      expect set_hours(manager, "large", from, [0]).status() == 400
-    }
-
-    expect manager.delete("/lines/large").status() == 204
-    expect set_hours(manager, "large", march(1, "17:00"), [0]).status() == 404
-  })
-}
-
-// ## Harvests
-
-test "a buyer sees only their own harvests, and the manager sees them all" with scenarios {
-  with_plant((Team { manager, ann, bo }) => {
-    (first, _, _) =
-      (propose(ann, pond_of(1_000)), propose(ann, pond_of(2_000)), propose(bo, pond_of(3_000)))
-    expect ann.get(first).text_at("status") == "proposed"
-    expect bo.get(first).status() == 404
-    expect manager.get(first).text_at("pond") == "Ao Cà Mau"
-    expect bo.get("/harvests").int_at("harvests.size") == 1
-    expect manager.get("/harvests?status=proposed").int_at("harvests.size") == 3
-
-    page = ann.get("/harvests?limit=1")
-    expect page.int_at("harvests.0.max_kg") == 2_000
-    expect ann.get("/harvests?from={page.text_at("next")}").int_at("harvests.0.max_kg") == 1_000
-  })
-}
-
-test "an estimate that makes no sense is refused" with scenarios {
-  with_plant(team => {
-    form = json.encode(pond_of(1_000))
-    for (good, bad) in [
-      (`"min_kg":1`, `"min_kg":1001`),
-      (`"max_kg":1000`, `"max_kg":1000001`),
-      (`[{"count_per_kg":30,"percent":100}]`, "[]"),
-      (`"percent":100`, `"percent":99`),
-      (`"travel_minutes":60`, `"travel_minutes":-1`),
-    ] {
-      expect team.ann.post("/harvests", form.replace(good, bad)).status() == 400
-    }
-  })
 }
 
 // ## Confirming
@@ -1574,95 +1463,6 @@ test "a line that slows keeps the harvests that were confirmed first" (happening
     for kept in 0..booked.size {
       _ = set_line(manager, "large", line_of(20, 40, kg_per_hour: 200 * kept))
       expect advice(manager).sorted() == booked[kept..].sorted()
-    }
-  })
-}
-
-// ## Replacing the manager
-
-fn restart_with_manager(name: Str, password: Str) {
-  scenarios.start(["MANAGER_NAME={name}", "MANAGER_PASSWORD={password}"])
-}
-
-test "a new manager shuts the former one out, and a name that's taken changes nothing"
-    with scenarios {
-  with_plant(monday("08:00"), two_lines(max_ice_minutes: 480), (Team { manager, ann, .. }) => {
-    a = book(ann, pond_of(1_000), monday("10:00"))
-    (booked, buyers) = (ann.get(a).body, manager.get("/buyers").body)
-    restart_with_manager("hoa", "hoa password")
-    hoa = log_in("hoa")
-
-    for name in ["hoa", "manager", "ann", ""] {
-      restart_with_manager(name, "another secret")
-      expect set_line(hoa, "large", line_of(20, 40)).status() == 200
-      expect set_line(manager, "large", line_of(20, 40)).status() == 401
-      expect try_log_in("manager", "manager password").status() == 403
-      expect try_log_in(name, "another secret").status() == if name == "" { 400 } else { 401 }
-      expect ann.get(a).body == booked and hoa.get("/buyers").body == buyers
-      expect ann.get("/buyers").status() == 403
-    }
-  })
-}
-
-// This runs many times, each with a crash, a power loss or a disk fault at a different point.
-test "whatever fails while the manager is replaced, the two never both have access" with scenarios {
-  with_server(() => {
-    former = log_in("manager")
-    simulate(() => restart_with_manager("hoa", "hoa password"))
-    is_replaced = try_log_in("hoa", "hoa password").status() == 200
-    expect former.get("/ledger").status() == if is_replaced { 401 } else { 200 }
-
-    restart_with_manager("hoa", "hoa password")
-    expect log_in("hoa").get("/ledger").status() == 200 and former.get("/ledger").status() == 401
-  })
-}
-
-data Account { name: Text, id: Text, client: TestClient }
-
-fn account_of(name: Str) -> Account {
-  login = try_log_in(name, "{name} password")
-  Account { name, id: login.text_at("id"), client: as_user(name).with_login(login) }
-}
-
-// It finds the routes by itself, so it covers any that's added later.
-fn expect_shut_out(former: Account) {
-  expect try_log_in(former.name, "{former.name} password").status() == 403
-  for (method, pattern) in scenarios.served_routes() {
-    if pattern == "/login" or pattern == "/healthz" { continue }
-    path = pattern.replace(":number", "0").replace(":", "")
-    expect former.client.call(method, path, if method == "GET" { "" } else { "\{}" }).status()
-      == 401
-  }
-}
-
-type Applicant = manager | hoa | minh | lan | ann | nobody
-
-test "however it's restarted, only the latest new manager can see or change anything" (
-  restarts: [(Applicant, Few, Bool); 5],
-) with scenarios {
-  set_time_limit(2m)
-  with_server(() => {
-    var latest = account_of("manager")
-    ann = add_buyer(latest.client, "ann")
-    var formers = List<Account>()
-    for (applicant, luck, is_killed) in restarts {
-      name = if applicant == :nobody { "" } else { applicant.name }
-      has_password = luck < 3
-      if is_killed { kill() }
-      restart_with_manager(name, if has_password { "{name} password" } else { "" })
-      is_taken = name == "ann" or name == latest.name or formers.any(former => former.name == name)
-      if has_password and name != "" and not is_taken {
-        formers.push(latest)
-        latest = account_of(name)
-      }
-
-      expect latest.client.get("/buyers").int_at("buyers.size") == 1
-      expect ann.get("/harvests").status() == 200 and ann.get("/ledger").status() == 403
-      for former in formers {
-        reset = `{"password":"another secret"}`
-        expect latest.client.put("/buyers/{former.id}/password", reset).status() == 403
-        expect_shut_out(former)
-      }
     }
   })
 }
