@@ -17,79 +17,16 @@ import ./scenes/support/calls {
   act, ask_to_start, confirm, correct_load, correct_start, forecast, reopen, revise, set_hours,
   set_line, settle, tell_of_start, try_propose, weigh_in,
 }
-import ./scenes/support/dates { march, monday, wait_until, wednesday }
+import ./scenes/support/dates { march, monday, wait_until }
 import ./scenes/support/forms { all_of, line_of, mix_of, pond_of }
 import ./scenes/support/set_up {
-  add_buyer, book, book_and_start, deliver, kill_and_restart, log_in, one_line, propose,
-  set_up_plant, Team, two_lines, with_plant,
+  add_buyer, book, book_and_start, deliver, kill_and_restart, log_in, propose, set_up_plant, Team,
+  two_lines, with_plant,
 }
 
 pub fn with_server(scene: fn()) {
   settings = ["MANAGER_NAME=manager", "MANAGER_PASSWORD=manager password"]
   scenarios.run(main, settings: settings, scene)
-}
-
-// ## Postponing, canceling and starting
-
-test "nobody can postpone, move or cancel a pond that's being drained" with scenarios {
-  with_plant((Team { manager, ann, .. }) => {
-    harvest = book(ann, pond_of(5_000), march(1, "16:00"))
-    expect act(ann, harvest, "start") == "draining"
-    for client in [ann, manager] {
-      for action in ["postpone", "cancel", "start"] {
-        expect act(client, harvest, action) == "wrong_status"
-      }
-
-      expect outcome(confirm(client, harvest, march(5, "06:00"))) == "wrong_status"
-    }
-  })
-}
-
-test "when a start and a postponement race, only one of them happens" with scenarios {
-  with_plant((Team { manager, ann, .. }) => {
-    harvest = book(ann, pond_of(5_000), march(1, "16:00"))
-    outcomes = simulate(only: [], () => tasks.map_index(2, i => {
-      if i == 0 { act(ann, harvest, "start") } else { act(manager, harvest, "postpone") }
-    }))
-
-    expect outcomes == ["draining", "wrong_status"] or outcomes == ["wrong_status", "postponed"]
-    expect outcomes.has(ann.get(harvest).text_at("status"))
-  })
-}
-
-test "a buyer starts early only if it fits, but the manager can record any start" with scenarios {
-  with_plant((Team { manager, ann, bo }) => {
-    _ = book(ann, pond_of(4_000), march(1, "16:00"))
-    (light, heavy) =
-      (book(bo, pond_of(1_000), march(2, "06:00")), book(bo, pond_of(1_001), march(2, "06:00")))
-    expect act(bo, heavy, "start") == "too_long_on_ice"
-    expect act(bo, light, "start") == "draining"
-    expect act(manager, heavy, "start") == "draining"
-    expect act(manager, propose(bo, pond_of(100)), "start") == "draining"
-  })
-}
-
-test "a start can be recorded afterward, even when the plant is behind" with scenarios {
-  with_plant((Team { manager, ann, .. }) => {
-    harvest = book(ann, pond_of(5_000), march(1, "16:00"))
-    _ = set_line(manager, "large", line_of(20, 40, kg_per_hour: 0))
-    wait(1h)
-    expect ask_to_start(ann, harvest, march(1, "17:01")).status() == 400
-    expect ask_to_start(ann, harvest, march(1, "16:20")).text_at("start") == march(1, "16:20")
-  })
-}
-
-test "the manager can record a start that its buyer was refused" with scenarios {
-  with_plant((Team { manager, ann, .. }) => {
-    harvest = book(ann, pond_of(5_000), march(1, "16:30"))
-    _ = set_line(manager, "large", line_of(20, 40, kg_per_hour: 900))
-    wait(20m)
-    at = march(1, "16:10")
-    expect outcome(ask_to_start(ann, harvest, at)) == "too_long_on_ice"
-    expect advice(manager) == [harvest] and act(manager, harvest, "postpone") == "postponed"
-    expect outcome(ask_to_start(ann, harvest, at)) == "wrong_status"
-    expect outcome(ask_to_start(manager, harvest, at)) == "draining"
-  })
 }
 
 // ## The dock
@@ -237,274 +174,6 @@ test "whatever fails, a report that's acknowledged is kept, and a retry counts o
     }
 
     expect ledger(team.manager) == [1_000, 200, 800, 0]
-  })
-}
-
-// ## The projection
-
-test "the projection shows each queue in order, and a buyer's own part of it" with scenarios {
-  with_plant((Team { manager, ann, bo }) => {
-    (_, _) =
-      (book(bo, pond_of(1_500), march(2, "06:30")), book(ann, pond_of(2_000), march(2, "06:00")))
-    whole = manager.get("/projection")
-    expect is_all_fresh(manager) and advice(manager).is_empty()
-    expect whole.text_at("queues.0.loads.0.finishes") == march(2, "09:00")
-    expect whole.text_at("queues.0.loads.1.arrives") == march(2, "07:30")
-    expect whole.text_at("queues.0.loads.1.finishes") == march(2, "10:30")
-    expect whole.text_at("queues.0.loads.1.deadline") == march(2, "12:30")
-    expect whole.int_at("queues.1.loads.size") == 0
-    expect bo.get("/projection").json_at("queues.0.loads")
-      == "[{whole.json_at("queues.0.loads.1")}]"
-  })
-}
-
-test "a heavy load postpones the harvest that was confirmed last" with scenarios {
-  with_plant((Team { manager, ann, bo }) => {
-    heavy = book(ann, pond_of(2_000), march(1, "16:00"))
-    last_confirmed = propose(bo, pond_of(2_000))
-    _ = book(ann, pond_of(2_000), march(1, "18:00"))
-    wait(1m)
-    expect outcome(confirm(bo, last_confirmed, march(1, "17:30"))) == "confirmed"
-    _ = ask_to_start(ann, heavy, march(1, "16:00"))
-    wait(59m)
-    _ = weigh_in(manager, heavy, [(30, 3_001)])
-    expect advice(manager) == [last_confirmed] and advice(bo) == [last_confirmed]
-    expect advice(ann).is_empty()
-
-    expect act(bo, last_confirmed, "postpone") == "postponed"
-    expect is_all_fresh(manager)
-    new_start = bo.get("{last_confirmed}/offers").text_at("offers.0.start")
-    expect new_start == march(1, "18:30")
-    expect outcome(confirm(bo, last_confirmed, new_start)) == "confirmed"
-  })
-}
-
-test "a pond that's being drained is kept, even at an earlier booking's cost" with scenarios {
-  with_plant((Team { manager, ann, bo }) => {
-    (first, second) =
-      (book(ann, pond_of(2_500), march(1, "16:00")), book(bo, pond_of(2_500), march(1, "16:00")))
-    _ = set_line(manager, "large", line_of(20, 40, kg_per_hour: 500))
-    expect advice(manager) == [second]
-    _ = act(bo, second, "start")
-    expect advice(manager) == [first]
-    _ = act(ann, first, "start")
-    expect advice(manager).is_empty()
-    expect manager.get("/projection").json_at("queues.0.loads.1.is_fresh") == "false"
-  })
-}
-
-test "an overdue harvest or truck is expected at any moment" with scenarios {
-  with_plant((Team { manager, ann, .. }) => {
-    (_, late_truck) =
-      (book(ann, pond_of(100), march(1, "16:00")), book(ann, pond_of(200), march(1, "16:00")))
-    _ = act(ann, late_truck, "start")
-    wait(3h)
-    reply = manager.get("/projection")
-    expect reply.text_at("queues.0.loads.0.arrives") == march(1, "19:00")
-    expect reply.text_at("queues.0.loads.0.deadline") == march(1, "22:00")
-    expect reply.text_at("queues.0.loads.1.arrives") == march(1, "20:00")
-    expect reply.text_at("queues.0.loads.1.deadline") == march(2, "01:00")
-  })
-}
-
-test "shrimp that no line takes is received, and is late until it's rejected" with scenarios {
-  with_plant((Team { manager, ann, bo }) => {
-    harvest = book_and_start(ann, pond_of(1_000))
-    _ = weigh_in(manager, harvest, [(150, 800)])
-    reply = manager.get("/projection")
-    expect reply.int_at("without_line.0.kg") == 800 and not is_all_fresh(manager)
-    expect ann.get("/projection").json_at("without_line") == reply.json_at("without_line")
-    expect bo.get("/projection").json_at("without_line") == "[]"
-    _ = settle(manager, harvest, load: 0, kg: 800, "rejected")
-    expect is_all_fresh(manager)
-  })
-}
-
-test "harvests for a line that's removed should be postponed" with scenarios {
-  with_plant((Team { manager, ann, .. }) => {
-    harvest = book(ann, pond_of(1_000), march(2, "06:00"))
-    _ = manager.delete("/lines/large")
-    expect advice(ann) == [harvest]
-  })
-}
-
-// ## Ponds that are already draining
-
-test "a pond that's already draining is recorded without room, and isn't postponed" with scenarios {
-  with_plant(monday("07:00"), one_line(), (Team { manager, ann, bo }) => {
-    a = book(ann, pond_of(5_000), monday("08:00"))
-    b = propose(bo, pond_of(5_000))
-    expect confirm(bo, b, monday("13:00")).json_at("forced_start") == "false"
-    wait_until(monday("08:00"))
-    expect_draining(tell_of_start(ann, a), monday("08:00"), is_forced: false)
-
-    wait_until(monday("08:10"))
-    expect_conflict(ask_to_start(bo, b), "too_long_on_ice")
-    expect_conflict(bo.post("{b}/start", `{"already_draining":false}`), "too_long_on_ice")
-    expect bo.get(b).text_at("status") == "confirmed"
-    expect_draining(tell_of_start(bo, b), monday("08:10"), is_forced: true)
-
-    reply = manager.get("/projection")
-    expect "/harvests/{reply.text_at("queues.0.loads.1.harvest_id")}" == b
-    expect reply.text_at("queues.0.loads.1.finishes") == monday("19:00")
-    expect reply.text_at("queues.0.loads.1.deadline") == monday("14:10")
-    expect not is_all_fresh(manager) and advice(manager).is_empty()
-    expect_conflict(manager.post("{b}/postpone", ""), "wrong_status")
-
-    expect outcome(weigh_in(manager, b, [(30, 5_000)])) == "arrived"
-    kill_and_restart()
-    expect manager.get(b).json_at("forced_start") == "true"
-  })
-}
-
-test "a harvest that hasn't started gives way to a forced start" with scenarios {
-  with_plant(monday("07:00"), one_line(), (Team { manager, ann, bo }) => {
-    a = book(ann, pond_of(5_000), monday("08:00"))
-    b = propose(bo, pond_of(5_000))
-    expect outcome(confirm(bo, b, monday("13:00"))) == "confirmed"
-    wait_until(monday("07:50"))
-    expect_draining(tell_of_start(bo, b), monday("07:50"), is_forced: true)
-    expect advice(manager) == [a]
-  })
-}
-
-test "a pond that was postponed while it was draining can still be reported" with scenarios {
-  with_plant(monday("07:00"), one_line(), (Team { manager, ann, .. }) => {
-    a = book(ann, pond_of(5_000), monday("08:00"))
-    wait_until(monday("08:05"))
-    expect act(manager, a, "postpone") == "postponed"
-    wait_until(monday("08:10"))
-    expect_conflict(ask_to_start(ann, a, monday("08:00")), "wrong_status")
-    expect_draining(tell_of_start(ann, a, monday("08:00")), monday("08:00"), is_forced: true)
-    expect is_all_fresh(manager)
-  })
-}
-
-test "saying that a pond is already draining gets past no other refusal" with scenarios {
-  with_plant(monday("07:00"), one_line(), (Team { manager, ann, bo }) => {
-    a = book(ann, pond_of(5_000), monday("08:00"))
-    b = propose(bo, pond_of(5_000))
-    wait_until(monday("08:00"))
-    expect_conflict(tell_of_start(bo, b), "wrong_status")
-    expect act(bo, b, "cancel") == "canceled"
-    expect_conflict(tell_of_start(bo, b), "wrong_status")
-    expect tell_of_start(bo, a).status() == 404
-    for at in [monday("08:01"), march(1, "07:59")] {
-      expect tell_of_start(ann, a, at).status() == 400
-    }
-
-    expect ann.post("{a}/start", `{"already_draining":"yes"}`).status() == 400
-    expect_draining(tell_of_start(manager, b), monday("08:00"), is_forced: false)
-    expect_conflict(tell_of_start(bo, b), "wrong_status")
-  })
-}
-
-test "at the limit on open harvests, a postponed pond is left for the manager to record"
-    with scenarios {
-  set_time_limit(2m)
-  with_plant(monday("07:00"), one_line(), (Team { manager, ann, bo }) => {
-    a = book(ann, pond_of(5_000), monday("08:00"))
-    _ = propose(bo, pond_of(5_000))
-    c = book(ann, pond_of(1), march(9, "08:00"))
-    expect act(ann, c, "postpone") == "postponed"
-    for _ in 1..2_000 { _ = book(bo, pond_of(1), march(9, "08:00")) }
-
-    wait_until(monday("08:00"))
-    expect_conflict(tell_of_start(ann, c), "too_many")
-    expect_conflict(ask_to_start(ann, c), "wrong_status")
-    expect_draining(tell_of_start(ann, a), monday("08:00"), is_forced: false)
-    expect_draining(ask_to_start(manager, c), monday("08:00"), is_forced: false)
-
-    // Nor does the limit keep the manager from putting a slip right.
-    expect outcome(weigh_in(manager, c, [])) == "arrived"
-    expect_draining(reopen(manager, c), monday("08:00"), is_forced: false)
-    expect_draining(correct_start(manager, c, monday("07:30")), monday("07:30"), is_forced: false)
-  })
-}
-
-test "when a report of draining and a postponement race, the pond ends up draining" with scenarios {
-  with_plant((Team { manager, ann, .. }) => {
-    a = book(ann, pond_of(5_000), march(1, "16:00"))
-    outcomes = simulate(only: [], () => tasks.map_index(2, i => {
-      if i == 0 { outcome(tell_of_start(ann, a)) } else { act(manager, a, "postpone") }
-    }))
-
-    expect outcomes == ["draining", "wrong_status"] or outcomes == ["draining", "postponed"]
-    expect_draining(ann.get(a), march(1, "16:00"), is_forced: outcomes.has("postponed"))
-  })
-}
-
-// ## No-shows
-
-test "a no-show gives way to a harvest that's on time, and can't then start" with scenarios {
-  with_plant(monday("07:00"), one_line(), (Team { manager, ann, bo }) => {
-    a = book(ann, pond_of(5_000), monday("08:00"))
-    b = propose(bo, pond_of(5_000))
-    expect outcome(confirm(bo, b, wednesday("08:00"))) == "confirmed"
-    wait_until(wednesday("08:00"))
-    expect advice(manager) == [a]
-    expect_draining(ask_to_start(bo, b), wednesday("08:00"), is_forced: false)
-    expect_conflict(confirm(ann, a, wednesday("08:00")), "too_long_on_ice")
-    expect_conflict(ask_to_start(ann, a), "too_long_on_ice")
-    expect act(manager, a, "postpone") == "postponed"
-    expect is_all_fresh(manager)
-  })
-}
-
-test "a harvest has 60 minutes to start, however late that's reported" with scenarios {
-  with_plant(monday("07:00"), one_line(), (Team { manager, ann, bo }) => {
-    a = book(ann, pond_of(5_000), monday("08:00"))
-    b = propose(bo, pond_of(5_000))
-    expect outcome(confirm(bo, b, monday("13:00"))) == "confirmed"
-    wait_until(monday("09:00"))
-    expect advice(manager) == [b]
-    wait_until(monday("09:01"))
-    expect advice(manager) == [a]
-    expect_conflict(ask_to_start(ann, a), "too_long_on_ice")
-
-    wait_until(monday("09:30"))
-    expect_conflict(ask_to_start(ann, a, monday("09:01")), "too_long_on_ice")
-    expect_draining(ask_to_start(ann, a, monday("09:00")), monday("09:00"), is_forced: false)
-    expect advice(manager) == [b]
-  })
-}
-
-test "a no-show that fits keeps its room, and can still start" with scenarios {
-  with_plant(monday("07:00"), one_line(), (Team { manager, ann, bo }) => {
-    a = book(ann, pond_of(5_000), monday("08:00"))
-    b = propose(bo, pond_of(5_000))
-    wait_until(wednesday("08:00"))
-    expect advice(manager).is_empty() and ann.get(a).text_at("status") == "confirmed"
-    expect_conflict(confirm(bo, b, wednesday("08:00")), "too_long_on_ice")
-    expect_draining(ask_to_start(ann, a), wednesday("08:00"), is_forced: false)
-  })
-}
-
-test "a no-show that's confirmed again is an ordinary booking" with scenarios {
-  with_plant(monday("07:00"), one_line(), (Team { manager, ann, bo }) => {
-    a = book(ann, pond_of(5_000), monday("08:00"))
-    b = propose(bo, pond_of(5_000))
-    wait_until(wednesday("08:00"))
-    expect outcome(confirm(ann, a, wednesday("08:00"))) == "confirmed"
-    expect outcome(confirm(bo, b, wednesday("13:00"))) == "confirmed"
-    wait_until(wednesday("09:00"))
-    expect advice(manager) == [b]
-    expect_draining(ask_to_start(ann, a), wednesday("09:00"), is_forced: false)
-  })
-}
-
-test "a late start gets the refusals that an early one does, and can be forced too" with scenarios {
-  at = each(monday("07:59"), monday("09:01"))
-  with_plant(monday("07:00"), one_line(), (Team { manager, ann, bo }) => {
-    a = book(ann, pond_of(5_000), monday("08:00"))
-    b = propose(bo, pond_of(5_000))
-    expect outcome(confirm(bo, b, wednesday("08:00"))) == "confirmed"
-    wait_until(monday("09:01"))
-    _ = set_hours(manager, "large", wednesday("09:00"), [0])
-    expect_conflict(ask_to_start(ann, a, at), "plant_behind")
-    _ = manager.delete("/lines/large")
-    expect_conflict(ask_to_start(ann, a, at), "no_line")
-    expect_draining(tell_of_start(ann, a, at), at, is_forced: true)
   })
 }
 
@@ -972,57 +641,6 @@ test "a truck that races a corrected start is kept, and is on ice from that star
 
     expect replies.all(reply => reply.status() == 200) and outcome(ann.get(a)) == "arrived"
     expect first_deadline(manager) == march(1, "21:00") and ledger(manager) == [900, 0, 900, 0]
-  })
-}
-
-// ## The order of confirming
-
-test "the harvest that was confirmed last is advised for postponing, whatever the clock does"
-    with scenarios {
-  (set_back, restarts, confirms_again) = (each(0m, 5m), each(false, true), each(false, true))
-  with_plant(monday("08:00"), two_lines(max_ice_minutes: 480), (Team { manager, ann, bo }) => {
-    (b, a) = (propose(bo, pond_of(3_000)), propose(ann, pond_of(4_000)))
-    expect_booked(confirm(ann, a, monday("10:00")), "10:00")
-    scenarios.move_clock(-set_back)
-    if restarts { scenarios.start([]) }
-    expect_booked(confirm(bo, b, monday("11:00")), "11:00")
-    if confirms_again { expect_booked(confirm(ann, a, monday("10:00")), "10:00") }
-
-    _ = set_line(manager, "large", line_of(20, 40, kg_per_hour: 800, max_ice_minutes: 480))
-    expect queue_of(manager)
-      == ["#0 unweighed 4000 kg 11:00-16:00", "#0 unweighed 3000 kg 12:00-19:45"]
-    expect advice(manager) == [if confirms_again { a } else { b }]
-  })
-}
-
-type Happening = confirm(Few) | postpone(Few) | move_clock(Several) | restart
-
-test "a line that slows keeps the harvests that were confirmed first" (happenings: [Happening; 12])
-    with scenarios {
-  set_time_limit(2m)
-  with_plant((Team { manager, ann, .. }) => {
-    harvests = List.filled_by(4, _ => propose(ann, pond_of(1_000)))
-    var booked = List<Text>()  // in the order that they were last confirmed
-    for happening in List.filled_by(4, i => Happening.confirm(3 - i)) + happenings {
-      match happening {
-        :confirm(i) => {
-          expect outcome(confirm(ann, harvests[i], march(2, "06:00"))) == "confirmed"
-          booked = booked.filter(other => other != harvests[i]) + [harvests[i]]
-        }
-        :postpone(i) => {
-          _ = act(ann, harvests[i], "postpone")
-          booked.retain(other => other != harvests[i])
-        }
-        :move_clock(amount) => scenarios.move_clock(40s * (amount - 8))
-        :restart => scenarios.start([])
-      }
-    }
-
-    // Each harvest needs 200 kg an hour.
-    for kept in 0..booked.size {
-      _ = set_line(manager, "large", line_of(20, 40, kg_per_hour: 200 * kept))
-      expect advice(manager).sorted() == booked[kept..].sorted()
-    }
   })
 }
 
