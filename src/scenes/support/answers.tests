@@ -15,6 +15,7 @@ pub fn expect_conflict(reply: Reply, code: Str) {
   expect reply.status() == 409 and outcome(reply) == code
 }
 
+// It's confirmed for that time on Monday.
 pub fn expect_booked(reply: Reply, clock: Str) {
   expect outcome(reply) == "confirmed" and reply.text_at("start") == monday(clock)
 }
