@@ -39,7 +39,7 @@ fn set_up_buyer(name: Str) -> Customer {
   _ = weigh_in(manager, started, [(30, 10)])
   _ = settle(manager, started, load: 0, kg: 2, "processed")
   _ = settle(manager, started, load: 0, kg: 1, "rejected")
-  _ = correct_load(manager, started, load: 0, 950, processed_kg: 800, rejected_kg: 100)
+  _ = correct_load(manager, started, load: 0, received_kg: 950, processed_kg: 800, rejected_kg: 100)
   Customer {
     people: [buyer],
     staff: [manager],

@@ -2,10 +2,11 @@
 import server/scenarios { as_user, kill, TestClient }
 import /src/main { with_server }
 import /src/model { Few }
-import ./support/calls { set_line, try_log_in }
+import ./support/answers { expect_booked, expect_conflict }
+import ./support/calls { act, confirm, revise, set_line, try_log_in }
 import ./support/dates { monday }
 import ./support/forms { line_of, pond_of }
-import ./support/set_up { add_buyer, book, log_in, Team, two_lines, with_plant }
+import ./support/set_up { add_buyer, book, log_in, one_line, propose, Team, two_lines, with_plant }
 
 with scenarios
 
@@ -32,6 +33,20 @@ test "a disabled buyer is shut out until the manager gives them a new password" 
 
     expect manager.put("/buyers/{id}/password", `{"password":"another secret"}`).status() == 204
     expect try_log_in("ann", "another secret").status() == 200
+  })
+}
+
+test "a disabled buyer's harvest keeps its room until the manager cancels it" {
+  with_plant(monday("08:00"), one_line(max_ice_minutes: 480), (Team { manager, ann, bo }) => {
+    (a, b) = (book(ann, pond_of(7_000), monday("10:00")), propose(bo, pond_of(1)))
+    booked = ann.get(a)
+    expect manager.delete("/buyers/{booked.text_at("buyer_id")}").status() == 204
+    expect manager.get(a).body == booked.body
+    expect_conflict(confirm(bo, b, monday("10:00")), "too_long_on_ice")
+
+    expect act(manager, a, "cancel") == "canceled"
+    expect_booked(confirm(bo, b, monday("10:00")), "10:00")
+    expect act(manager, a, "cancel") == "canceled"
   })
 }
 
@@ -67,6 +82,22 @@ test "a new manager shuts the former one out, and a name that's taken changes no
       expect ann.get(a).body == booked and hoa.get("/buyers").body == buyers
       expect ann.get("/buyers").status() == 403
     }
+  })
+}
+
+test "a former manager's harvest stays as it was, and their name stays taken" {
+  with_plant(monday("08:00"), one_line(max_ice_minutes: 480), (Team { manager, ann, .. }) => {
+    a = book(manager, pond_of(4_000), monday("10:00"))
+    booked = manager.get(a)
+    restart_with_manager("hoa", "hoa password")
+    hoa = log_in("hoa")
+    expect hoa.get(a).body == booked.body and ann.get(a).status() == 404
+
+    revised = revise(hoa, a, pond_of(5_000))
+    expect_booked(revised, "10:00")
+    expect revised.int_at("max_kg") == 5_000
+    expect revised.text_at("buyer_id") == booked.text_at("buyer_id")
+    expect hoa.post("/buyers", `{"name":"manager","password":"another secret"}`).status() == 409
   })
 }
 

@@ -1,11 +1,13 @@
 // Finding a time for a harvest, taking it and giving it up.
 import tasks
 import server/scenarios
-import ./support/answers { offered_starts, outcome }
+import ./support/answers {
+  expect_booked, first_deadline, is_all_fresh, offered_starts, outcome, queue_of,
+}
 import ./support/calls { act, confirm, set_hours, set_line }
-import ./support/dates { march }
+import ./support/dates { march, monday }
 import ./support/forms { all_of, line_of, mix_of, pond_of }
-import ./support/set_up { book, deliver, propose, Team, with_plant }
+import ./support/set_up { book, deliver, one_line, propose, Team, with_plant }
 
 with scenarios
 
@@ -89,6 +91,14 @@ test "a harvest is refused if it would make someone else's load late" {
     ahead = propose(bo, pond_of(1_000))
     expect outcome(confirm(bo, ahead, march(2, "05:01"))) == "too_long_on_ice"
     expect outcome(confirm(bo, ahead, march(2, "05:00"))) == "confirmed"
+  })
+}
+
+test "a time is cut to its minute, and a load that finishes at its deadline is fresh" {
+  with_plant(monday("08:00"), one_line(max_ice_minutes: 480), (Team { manager, ann, .. }) => {
+    expect_booked(confirm(ann, propose(ann, pond_of(7_000)), "2027-03-08T03:00:59Z"), "10:00")
+    expect queue_of(manager) == ["#0 unweighed 7000 kg 11:00-18:00"]
+    expect first_deadline(manager) == monday("18:00") and is_all_fresh(manager)
   })
 }
 

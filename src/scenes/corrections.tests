@@ -11,7 +11,7 @@ import ./support/calls {
 import ./support/dates { march, monday, wait_until }
 import ./support/forms { pond_of }
 import ./support/set_up {
-  book_and_start, deliver, kill_and_restart, propose, Team, two_lines, with_plant,
+  book_and_start, deliver, kill_and_restart, one_line, propose, Team, two_lines, with_plant,
 }
 
 with scenarios
@@ -34,6 +34,26 @@ test "a mistyped or forgotten load can be put right" {
   })
 }
 
+test "a correction puts a finished load back in the queue, or empties it without dropping it" {
+  with_plant(monday("08:00"), one_line(max_ice_minutes: 480), (Team { manager, ann, .. }) => {
+    a = propose(ann, pond_of(1_000))
+    expect act(manager, a, "start") == "draining"
+    expect outcome(weigh_in(manager, a, [(30, 1_000)])) == "arrived"
+    expect settle(manager, a, load: 0, kg: 1_000, "processed").status() == 200
+    expect queue_of(manager).is_empty()
+
+    expect outcome(correct_load(manager, a, load: 0, received_kg: 1_500, processed_kg: 1_000))
+      == "arrived"
+    expect queue_of(manager) == ["#0 weighed 500 kg 08:00-08:30"]
+    expect first_deadline(manager) == monday("16:00")
+    expect ledger(manager) == [1_500, 1_000, 500, 0]
+
+    expect correct_load(manager, a, load: 0, received_kg: 0).text_at("loads.0.arrived")
+      == monday("08:00")
+    expect queue_of(manager).is_empty() and ledger(manager) == [0, 0, 0, 0]
+  })
+}
+
 test "a load that's corrected or added later arrived with its harvest" {
   with_plant(team => {
     manager = team.manager
@@ -44,8 +64,14 @@ test "a load that's corrected or added later arrived with its harvest" {
     wait(10m)
     for (harvest, arrived) in [(weighed, march(1, "16:00")), (empty, march(1, "16:10"))] {
       for number in 0..2 {
-        reply =
-          correct_load(manager, harvest, load: number, 900, processed_kg: 800, rejected_kg: 100)
+        reply = correct_load(
+          manager,
+          harvest,
+          load: number,
+          received_kg: 900,
+          processed_kg: 800,
+          rejected_kg: 100,
+        )
         expect reply.text_at("loads.{number}.arrived") == arrived
       }
     }
@@ -57,10 +83,10 @@ test "what's to come follows corrections, and not what's processed or rejected" 
     a = book_and_start(ann, pond_of(7_000))
     wait_until(monday("09:00"))
     expect_to_come(weigh_in(manager, a, [(30, 20_000)], more_to_come: true), [])
-    expect_to_come(correct_load(manager, a, load: 0, 2_000), [(30, 5_000)])
+    expect_to_come(correct_load(manager, a, load: 0, received_kg: 2_000), [(30, 5_000)])
 
     wait_until(monday("09:30"))
-    reply = correct_load(manager, a, load: 1, 500)
+    reply = correct_load(manager, a, load: 1, received_kg: 500)
     expect reply.text_at("loads.1.arrived") == monday("09:00")
     expect_to_come(reply, [(30, 4_500)])
     expect_to_come(settle(manager, a, load: 1, kg: 500, "rejected"), [(30, 4_500)])
@@ -68,7 +94,8 @@ test "what's to come follows corrections, and not what's processed or rejected" 
 
     // Once it's closed, a load that's added still came with the one before it.
     _ = weigh_in(manager, a, [], more_to_come: false)
-    expect correct_load(manager, a, load: 2, 100).text_at("loads.2.arrived") == monday("09:00")
+    expect correct_load(manager, a, load: 2, received_kg: 100).text_at("loads.2.arrived")
+      == monday("09:00")
   })
 }
 
@@ -78,9 +105,9 @@ test "a forgotten load comes off a forecast only if the load before it does" {
     wait_until(monday("09:00"))
     _ = weigh_in(manager, a, [(30, 2_000)], more_to_come: true)
     _ = forecast(manager, a, [(30, 3_000)])
-    expect_to_come(correct_load(manager, a, load: 1, 500), [(30, 3_000)])
+    expect_to_come(correct_load(manager, a, load: 1, received_kg: 500), [(30, 3_000)])
     expect_to_come(weigh_in(manager, a, [(30, 1_000)], more_to_come: true), [(30, 2_000)])
-    expect_to_come(correct_load(manager, a, load: 3, 500), [(30, 1_500)])
+    expect_to_come(correct_load(manager, a, load: 3, received_kg: 500), [(30, 1_500)])
   })
 }
 
@@ -131,6 +158,21 @@ test "a reopened harvest goes back to its estimate, and takes back its room" {
     for harvest in [a, b] { expect_conflict(reopen(manager, harvest), "wrong_status") }
     expect_conflict(manager.post("{a}/postpone", ""), "wrong_status")
     expect reopen(manager, "/harvests/missing").status() == 404
+  })
+}
+
+test "a harvest that's closed with no loads, and then reopened, has none to correct" {
+  with_plant(monday("08:00"), one_line(max_ice_minutes: 480), (Team { manager, ann, .. }) => {
+    a = propose(ann, pond_of(4_000))
+    expect act(manager, a, "start") == "draining"
+    expect weigh_in(manager, a, []).json_at("loads") == "[]"
+
+    reply = reopen(manager, a)
+    expect not reply.body.contains(`"loads"`) and not reply.body.contains(`"arrived"`)
+    expect_to_come(reply, [(30, 4_000)])
+    expect reply.text_at("due") == monday("09:00")
+    expect_conflict(correct_load(manager, a, load: 0, received_kg: 100), "wrong_status")
+    expect ledger(manager) == [0, 0, 0, 0]
   })
 }
 

@@ -1,6 +1,7 @@
 // Entering and listing estimates.
 import json
 import server/scenarios
+import /src/estimate { Estimate }
 import ./support/forms { pond_of }
 import ./support/set_up { propose, Team, with_plant }
 
@@ -22,6 +23,14 @@ test "a buyer sees only their own harvests, and the manager sees them all" {
   })
 }
 
+test "a page has 1 to 200 harvests" {
+  with_plant((Team { ann, .. }) => {
+    for (limit, status) in [(0, 400), (200, 200), (201, 400)] {
+      expect ann.get("/harvests?limit={limit}").status() == status
+    }
+  })
+}
+
 test "an estimate that makes no sense is refused" {
   with_plant(team => {
     form = json.encode(pond_of(1_000))
@@ -33,6 +42,15 @@ test "an estimate that makes no sense is refused" {
       (`"travel_minutes":60`, `"travel_minutes":-1`),
     ] {
       expect team.ann.post("/harvests", form.replace(good, bad)).status() == 400
+    }
+  })
+}
+
+test "a pond's name has up to 200 characters, and isn't blank" {
+  with_plant((Team { ann, .. }) => {
+    for (pond, status) in [("ệ".repeat(200), 201), ("ệ".repeat(201), 400), (" ".repeat(3), 400)] {
+      form = json.encode(Estimate { ..pond_of(1_000), pond: "NAME" }).replace("NAME", pond)
+      expect ann.post("/harvests", form).status() == status
     }
   })
 }

@@ -25,7 +25,7 @@ test "a forecast replaces what's to come, and earlier loads never come off it" {
     expect forecast(manager, a, [(30, 3_000)]).int_at("max_kg") == 7_000
     expect is_all_fresh(manager)
     expect outcome(confirm(bo, b, monday("13:00"))) == "confirmed"
-    expect_to_come(correct_load(manager, a, load: 0, 1_800), [(30, 3_000)])
+    expect_to_come(correct_load(manager, a, load: 0, received_kg: 1_800), [(30, 3_000)])
     expect_to_come(weigh_in(manager, a, [(30, 1_000)], more_to_come: true), [(30, 2_000)])
   })
 }

@@ -1,7 +1,9 @@
 // Recording that a pond has started draining. corrections.tests has the mending of its time.
 import tasks
 import server/scenarios { wait }
-import ./support/answers { advice, expect_conflict, expect_draining, is_all_fresh, outcome }
+import ./support/answers {
+  advice, expect_bad_request, expect_conflict, expect_draining, is_all_fresh, outcome,
+}
 import ./support/calls {
   act, ask_to_start, confirm, correct_start, reopen, set_hours, set_line, tell_of_start, weigh_in,
 }
@@ -78,6 +80,23 @@ test "a late start gets the refusals that an early one does, and can be forced t
     _ = manager.delete("/lines/large")
     expect_conflict(ask_to_start(ann, a, at), "no_line")
     expect_draining(tell_of_start(ann, a, at), at, is_forced: true)
+  })
+}
+
+test "a start is within the last week, whether it's recorded or corrected" {
+  with_plant(monday("08:00"), one_line(max_ice_minutes: 480), (Team { manager, ann, .. }) => {
+    a = propose(ann, pond_of(1_000))
+    not_this_week = "at has to be within the last week"
+    expect_bad_request(ask_to_start(manager, a, march(1, "07:59")), not_this_week)
+    week_ago = march(1, "08:00")
+    expect_draining(ask_to_start(manager, a, week_ago), week_ago, is_forced: false)
+
+    // Where there's another reason to refuse it as well, that's the one that's given.
+    expect_conflict(ask_to_start(manager, a, monday("08:01")), "wrong_status")
+    expect_bad_request(correct_start(manager, a, monday("08:01")), not_this_week)
+    expect outcome(weigh_in(manager, a, [])) == "arrived"
+    after_close = correct_start(manager, a, monday("08:01"))
+    expect_bad_request(after_close, "at can't be after the harvest was closed")
   })
 }
 

@@ -59,7 +59,7 @@ test "a draining harvest has no loads until a truck brings one" {
       expect_conflict(settle(manager, a, load: 0, kg: 1, fate), "wrong_status")
     }
 
-    expect_conflict(correct_load(manager, a, load: 0, 100), "wrong_status")
+    expect_conflict(correct_load(manager, a, load: 0, received_kg: 100), "wrong_status")
     for loads in [List<(Int, Int)>(), List.filled(11, (30, 10))] {
       expect weigh_in(manager, a, loads, more_to_come: true).status() == 400
     }
@@ -82,10 +82,10 @@ test "a harvest has at most 50 loads, and can still be closed" {
 
     expect_conflict(weigh_in(manager, a, [(30, 10)]), "too_many")
     expect_to_come(manager.get(a), [(30, 6_500)])
-    expect correct_load(manager, a, load: 50, 10).status() == 404
+    expect correct_load(manager, a, load: 50, received_kg: 10).status() == 404
     expect outcome(weigh_in(manager, a, [])) == "arrived"
-    expect correct_load(manager, a, load: 49, 10).status() == 200
-      and correct_load(manager, a, load: 50, 10).status() == 404
+    expect correct_load(manager, a, load: 49, received_kg: 10).status() == 200
+      and correct_load(manager, a, load: 50, received_kg: 10).status() == 404
     expect ledger(manager) == [500, 0, 500, 0]
   })
 }

@@ -15,6 +15,10 @@ pub fn expect_conflict(reply: Reply, code: Str) {
   expect reply.status() == 409 and outcome(reply) == code
 }
 
+pub fn expect_bad_request(reply: Reply, message: Str) {
+  expect reply.status() == 400 and reply.text_at("message") == message
+}
+
 // It's confirmed for that time on Monday.
 pub fn expect_booked(reply: Reply, clock: Str) {
   expect outcome(reply) == "confirmed" and reply.text_at("start") == monday(clock)
