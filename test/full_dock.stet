@@ -5,17 +5,14 @@ import exec
 import json
 import tasks
 import web
-import ./support/built { check, get, log_in, propose, revise, send, start }
+import ./support/built { check, confirm, get, log_in, propose, revise, send, set_line, start }
 
 const harvest_count = 2_000
 
-fn set_line(api: web.Client, number: Int, kg_per_hour: Int) {
-  line = json.object()
-    .put("min_count", (31 - number) * 10 + 1)
-    .put("max_count", (31 - number) * 10 + 10)
-    .put("max_ice_minutes", 7 * 24 * 60)
-    .put("kg_per_hour", List.filled(24, kg_per_hour))
-  _ = send(api, "PUT", "/lines/{number.zero_pad(2)}", line.finish())
+// The last line takes the harvests' sizes.
+fn set_rate(api: web.Client, line: Int, kg_per_hour: Int) {
+  min_count = (31 - line) * 10 + 1
+  set_line(api, line.zero_pad(2), min_count, max_ice_minutes: 7 * 24 * 60, kg_per_hour)
 }
 
 fn ten_loads(kg: Int) -> Text {
@@ -52,15 +49,6 @@ fn bring_all_in(api: web.Client, ids: [Text], from: Int, to: Int) {
   )
 }
 
-fn confirm(api: web.Client, id: Str, number: Int) {
-  _ = send(
-    api,
-    "POST",
-    "/harvests/{id}/confirm",
-    json.object().put("start", Clock.now() + spread(number)).finish(),
-  )
-}
-
 // The harvest is closed by mistake with all of its 50 loads, and has the wrong start.
 fn put_slips_right(api: web.Client, id: Str) {
   _ = send(api, "POST", "/harvests/{id}/arrival", `{"loads":[]}`)
@@ -75,17 +63,17 @@ fn put_slips_right(api: web.Client, id: Str) {
 fn main() {
   var server = start()
   api = log_in("manager")
-  set_line(api, 31, 1_000_000)
+  set_rate(api, 31, 1_000_000)
   ids = List.filled_by(harvest_count, _ => propose(api))
   half = harvest_count / 2
-  for number in half..harvest_count { confirm(api, ids[number], number) }
-  for number in 0..31 { set_line(api, number, 1_000) }
+  for number in half..harvest_count { confirm(api, ids[number], spread(number)) }
+  for number in 0..31 { set_rate(api, number, 1_000) }
 
   // The advice is slowest when there are both many loads and many harvests that can be postponed.
   bring_all_in(api, ids, 0, half)
-  set_line(api, 31, 10_000)
+  set_rate(api, 31, 10_000)
   check(get(api, "/projection").at("should_postpone").items().count() > 0, "nothing was advised")
-  set_line(api, 31, 1_000_000)
+  set_rate(api, 31, 1_000_000)
 
   last = harvest_count - 1
   bring_all_in(api, ids, half, last)
@@ -94,12 +82,12 @@ fn main() {
     "offers are missing",
   )
   began = Clock.monotonic()
-  confirm(api, ids[last], last)
+  confirm(api, ids[last], spread(last))
   Console.print("confirmed in {Clock.monotonic() - began}")
   check(revise(api, ids[last], 2_000) == "confirmed", "a revision that fits was refused")
-  set_line(api, 31, 10_000)
+  set_rate(api, 31, 10_000)
   check(revise(api, ids[last], 3_000) == "plant_behind", "a revision took more room")
-  set_line(api, 31, 1_000_000)
+  set_rate(api, 31, 1_000_000)
   bring_in(api, ids[last], last)
   put_slips_right(api, ids[last])
 

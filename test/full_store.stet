@@ -5,11 +5,12 @@ import exec
 import json
 import tasks
 import web
-import ./support/built { check, large_estimate, log_in, login_form, propose, request_for, send }
+import ./support/built {
+  check, confirm, large_estimate, log_in, login_form, outcome, propose, send, set_line, try_send,
+}
 
 fn status_of(api: web.Client, path: Url, body: Str) -> Int {
-  :response(reply) = api.send(path, request_for("POST", body)) else panic("there was no reply")
-  reply.status
+  try_send(api, "POST", path, body).status
 }
 
 // The key is stored along with the reply, so even a change that adds no row takes more memory.
@@ -30,34 +31,21 @@ fn fill(api: web.Client) {
 
 fn book(api: web.Client) -> Text {
   id = propose(api)
-  _ = send(
-    api,
-    "POST",
-    "/harvests/{id}/confirm",
-    json.object().put("start", Clock.now() + 1h).finish(),
-  )
+  confirm(api, id, from_now: 1h)
   id
 }
 
 // The first reply may not have been kept, but its key has to be.
 fn report_twice(manager: web.Client, method: Str, path: Url, body: Str) {
   _ = send(manager, method, path, body)
-  :response(repeat) = manager.send(path, request_for(method, body)) else panic("there was no reply")
-  check(
-    repeat.status == 200 or json.parse(repeat.body).at("error").text() == "already_done",
-    "a repeat wasn't recognized",
-  )
+  repeat = try_send(manager, method, path, body)
+  check(repeat.status == 200 or outcome(repeat) == "already_done", "a repeat wasn't recognized")
 }
 
 fn main() {
   server = built.start([exec.EnvVar { name: "STET_MEMORY", value: "64M" }])
   manager = log_in("manager")
-  line = json.object()
-    .put("min_count", 1)
-    .put("max_count", 10)
-    .put("max_ice_minutes", 360)
-    .put("kg_per_hour", List.filled(24, 10_000))
-  _ = send(manager, "PUT", "/lines/large", line.finish())
+  set_line(manager, "large", min_count: 1, max_ice_minutes: 360, kg_per_hour: 10_000)
   for name in ["ann", "bo"] { _ = send(manager, "POST", "/buyers", login_form(name)) }
   (ann, bo) = (log_in("ann"), log_in("bo"))
   var booked = List<Text>()

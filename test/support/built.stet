@@ -32,8 +32,19 @@ pub fn log_in(name: Str) -> web.Client {
   api
 }
 
-pub fn request_for(method: Str, body: Str) -> web.Request {
+fn request_for(method: Str, body: Str) -> web.Request {
   web.Request { method, body: :bytes("application/json", body.bytes) }
+}
+
+// Returns the reply, even if it's a refusal.
+pub fn try_send(api: web.Client, method: Str, path: Url, body: Str) -> web.Response {
+  :response(reply) = api.send(path, request_for(method, body)) else panic("there was no reply")
+  reply
+}
+
+// The harvest's status, or the code that the request was refused with.
+pub fn outcome(reply: web.Response) -> Text {
+  json.parse(reply.body).at(if reply.status == 200 { "status" } else { "error" }).text()
 }
 
 // Fails unless the status is 2xx.
@@ -49,6 +60,22 @@ pub fn get(api: web.Client, path: Url) -> json.Doc {
   json.parse(reply.body)
 }
 
+// The line takes ten sizes from `min_count` up, and runs all day at one rate.
+pub fn set_line(
+  api: web.Client,
+  name: Str,
+  min_count: Int,
+  max_ice_minutes: Int,
+  kg_per_hour: Int,
+) {
+  line = json.object()
+    .put("min_count", min_count)
+    .put("max_count", min_count + 9)
+    .put("max_ice_minutes", max_ice_minutes)
+    .put("kg_per_hour", List.filled(24, kg_per_hour))
+  _ = send(api, "PUT", "/lines/{name}", line.finish())
+}
+
 // It has as many sizes as an estimate can, and as long a name.
 pub fn large_estimate(max_kg: Int = 1_000) -> Text {
   sizes = List.filled_by(10, i => "\{\"count_per_kg\":{i + 1},\"percent\":10}").join(",")
@@ -62,13 +89,20 @@ pub fn propose(api: web.Client) -> Text {
   send(api, "POST", "/harvests", large_estimate()).at("id").text()
 }
 
-// Returns the harvest's status, or the code that it was refused with. Prints how long it took.
+pub fn confirmation(from_now: Duration) -> Text {
+  json.object().put("start", Clock.now() + from_now).finish()
+}
+
+pub fn confirm(api: web.Client, id: Str, from_now: Duration) {
+  _ = send(api, "POST", "/harvests/{id}/confirm", confirmation(from_now))
+}
+
+// Returns the `outcome`, and prints how long it took.
 pub fn revise(api: web.Client, id: Str, max_kg: Int) -> Text {
   began = Clock.monotonic()
-  :response(reply) = api.send("/harvests/{id}", request_for("PUT", large_estimate(max_kg)))
-    else panic("there was no reply")
+  reply = try_send(api, "PUT", "/harvests/{id}", large_estimate(max_kg))
   Console.print("a revision got {reply.status} in {Clock.monotonic() - began}")
-  json.parse(reply.body).at(if reply.status == 200 { "status" } else { "error" }).text()
+  outcome(reply)
 }
 
 pub fn check(holds: Bool, what: Literal) {
