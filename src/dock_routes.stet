@@ -3,17 +3,15 @@
 import error
 import json { Json }
 import server/http { Request, Response, Staff }
-import server/saved_state { Edit }
 import server/verbs { Verbs }
 import ./dock
 import ./estimate { max_sizes, PositiveKg }
 import ./forecast { Weight }
-import ./harvest_view { HarvestView }
 import ./line { CountPerKg }
 import ./plant { Kg }
 import ./plant_time
-import ./schedule { size_ranges }
-import ./state { database, State }
+import ./saving { save_dock_report }
+import ./state { database }
 import ./tally { Fate, Tally }
 
 pub fn add_routes(edit router: http.Router<Text>) {
@@ -27,28 +25,15 @@ pub fn add_routes(edit router: http.Router<Text>) {
   router.read("GET /ledger", ledger)
 }
 
-// A store that's filling up may have room for the change and its idempotency key, but not for a
-// long reply as well. The key alone keeps a repeat from counting twice.
-fn record(request: Request, manager: Staff<Text>, change: Edit<State, Response>) -> Response {
-  database.write(request, manager, change) catch error.Error(e) {
-    if e.status != 507 or not e.had_no_effect() { fail e }
-    database.write(request, manager, (state, tx) => {
-      tx.mark_response_secret()  // so that it isn't kept
-      change(edit state, edit tx)
-    })
-  }
-}
-
 type Weights = List<Weight> where it.size <= max_sizes, "can have at most 10 loads"
 
 data WeighIn is Json { loads: Weights, more_to_come: Bool = false }
   where not (more_to_come and loads.is_empty()), "more_to_come needs at least one load"
 
 fn weigh_in(manager: Staff<Text>, request: Request, id: Str, form: WeighIn) -> Response {
-  record(request, manager, (state, tx) => {
+  save_dock_report(request, manager, id, (state, tx) => {
     now = plant_time.minute_of(tx.now)
-    harvest = dock.weigh_in(edit state, id, form.loads, form.more_to_come, now)
-    http.json_of(200, HarvestView(id, harvest, size_ranges(state)))
+    dock.weigh_in(edit state, id, form.loads, form.more_to_come, now)
   })
 }
 
@@ -56,27 +41,22 @@ data News is Json { loads: Weights?, due: Moment? }
   where loads is not none or due is not none, "needs loads, due or both"
 
 fn revise_forecast(manager: Staff<Text>, request: Request, id: Str, news: News) -> Response {
-  record(request, manager, (state, tx) => {
+  save_dock_report(request, manager, id, (state, tx) => {
     due = news.due.map(moment => plant_time.minute_of(moment))
-    harvest = dock.revise_forecast(edit state, id, news.loads, due, plant_time.minute_of(tx.now))
-    http.json_of(200, HarvestView(id, harvest, size_ranges(state)))
+    dock.revise_forecast(edit state, id, news.loads, due, plant_time.minute_of(tx.now))
   })
 }
 
 fn reopen(manager: Staff<Text>, request: Request, id: Str) -> Response {
-  record(request, manager, (state, _) => {
-    harvest = dock.reopen(edit state, id)
-    http.json_of(200, HarvestView(id, harvest, size_ranges(state)))
-  })
+  save_dock_report(request, manager, id, (state, _) => dock.reopen(edit state, id))
 }
 
 data TrueStart is Json { at: Moment }
 
 fn correct_start(manager: Staff<Text>, request: Request, id: Str, form: TrueStart) -> Response {
-  record(request, manager, (state, tx) => {
+  save_dock_report(request, manager, id, (state, tx) => {
     started = plant_time.minute_of(form.at)
-    harvest = dock.correct_start(edit state, id, started, plant_time.minute_of(tx.now))
-    http.json_of(200, HarvestView(id, harvest, size_ranges(state)))
+    dock.correct_start(edit state, id, started, plant_time.minute_of(tx.now))
   })
 }
 
@@ -110,9 +90,8 @@ fn settle(
   amount: Amount,
   fate: Fate,
 ) -> Response {
-  record(request, manager, (state, _) => {
-    harvest = dock.settle(edit state, id, number, amount.kg, fate)
-    http.json_of(200, HarvestView(id, harvest, size_ranges(state)))
+  save_dock_report(request, manager, id, (state, _) => {
+    dock.settle(edit state, id, number, amount.kg, fate)
   })
 }
 
@@ -132,9 +111,8 @@ fn correct_load(
 ) -> Response {
   tally = Tally.of(form.received_kg, form.processed_kg, form.rejected_kg)
     else fail error.bad_request("processed_kg and rejected_kg add up to more than received_kg")
-  record(request, manager, (state, _) => {
-    harvest = dock.correct(edit state, id, number, form.count_per_kg, tally)
-    http.json_of(200, HarvestView(id, harvest, size_ranges(state)))
+  save_dock_report(request, manager, id, (state, _) => {
+    dock.correct(edit state, id, number, form.count_per_kg, tally)
   })
 }
 

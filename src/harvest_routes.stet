@@ -1,8 +1,6 @@
 // The routes that take a harvest from a buyer's estimate to the start of draining.
-import error
 import json { Json }
 import server/http { Created, Reply, Request, Response, SignedIn }
-import server/saved_state { Tx }
 import server/verbs { Verbs }
 import ./access
 import ./booking
@@ -10,8 +8,9 @@ import ./estimate { Estimate }
 import ./harvest { Harvest, Status }
 import ./harvest_view { HarvestView }
 import ./plant_time
+import ./saving { save_plan, save_start }
 import ./schedule { size_ranges }
-import ./state { database, State }
+import ./state { database }
 
 pub fn add_routes(edit router: http.Router<Text>) {
   router.write("POST /harvests", propose)
@@ -54,34 +53,30 @@ fn show(caller: SignedIn<Text>, id: Str) -> HarvestView {
 }
 
 fn revise(caller: SignedIn<Text>, request: Request, id: Str, estimate: Estimate) -> Response {
-  database.write(request, caller, (state, tx) => {
+  save_plan(request, caller, id, (state, tx) => {
     now = plant_time.minute_of(tx.now)
-    harvest = booking.revise(edit state, access.writer_for(tx), id, estimate, now)
-    http.json_of(200, HarvestView(id, harvest, size_ranges(state)))
+    booking.revise(edit state, access.writer_for(tx), id, estimate, now)
   })
 }
 
 data Chosen is Json { start: Moment }
 
 fn confirm(caller: SignedIn<Text>, request: Request, id: Str, chosen: Chosen) -> Response {
-  database.write(request, caller, (state, tx) => {
+  save_plan(request, caller, id, (state, tx) => {
     (start, now) = (plant_time.minute_of(chosen.start), plant_time.minute_of(tx.now))
-    harvest = booking.confirm(edit state, access.writer_for(tx), id, start, now)
-    http.json_of(200, HarvestView(id, harvest, size_ranges(state)))
+    booking.confirm(edit state, access.writer_for(tx), id, start, now)
   })
 }
 
 fn postpone(caller: SignedIn<Text>, request: Request, id: Str) -> Response {
-  database.write(request, caller, (state, tx) => {
-    harvest = booking.postpone(edit state, access.writer_for(tx), id)
-    http.json_of(200, HarvestView(id, harvest, size_ranges(state)))
+  save_plan(request, caller, id, (state, tx) => {
+    booking.postpone(edit state, access.writer_for(tx), id)
   })
 }
 
 fn cancel(caller: SignedIn<Text>, request: Request, id: Str) -> Response {
-  database.write(request, caller, (state, tx) => {
-    harvest = booking.cancel(edit state, access.writer_for(tx), id)
-    http.json_of(200, HarvestView(id, harvest, size_ranges(state)))
+  save_plan(request, caller, id, (state, tx) => {
+    booking.cancel(edit state, access.writer_for(tx), id)
   })
 }
 
@@ -95,23 +90,9 @@ fn start_draining(
   form: http.Later<Started>,
 ) -> Response {
   report = if request.has_body() { form.read() } else { Started {} }
-  database.write(
-    request,
-    caller,
-    (state, tx) => record_start(edit state, edit tx, id, report),
-  ) catch error.Error { status: 507, .. } {
-    // A full store may have room for the start, but not for its idempotency key and a long reply.
-    // It's safe without those, since a harvest can only be started once.
-    database.change(caller, (state, tx) => record_start(edit state, edit tx, id, report))
-  }
-}
-
-fn record_start(edit state: State, edit tx: Tx, id: Str, report: Started) -> Response {
-  // A start that isn't saved leaves the pond open to being postponed.
-  tx.allow_when_full()
-  now = plant_time.minute_of(tx.now)
-  started = plant_time.minute_of(report.at else tx.now)
-  viewer = access.writer_for(tx)
-  harvest = booking.start_draining(edit state, viewer, id, started, report.already_draining, now)
-  http.json_of(200, HarvestView(id, harvest, size_ranges(state)))
+  save_start(request, caller, id, (state, tx) => {
+    (started, now) = (plant_time.minute_of(report.at else tx.now), plant_time.minute_of(tx.now))
+    viewer = access.writer_for(tx)
+    booking.start_draining(edit state, viewer, id, started, report.already_draining, now)
+  })
 }
