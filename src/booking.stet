@@ -9,7 +9,7 @@ import ./harvest { Booking, Harvest, Stage }
 import ./line { longest_ice_minutes }
 import ./plant_time { Minute }
 import ./schedule { Schedule }
-import ./state { State, unfiltered }
+import ./state { changed_only, State, unfiltered }
 import ./freshness
 import ./plant
 
@@ -134,9 +134,7 @@ spec fn changed_stage(
 ) -> Bool {
   was = before.harvests.row(id) else return false
   forced_start = if stage is :draining(_) { harvest.forced_start } else { was.forced_start }
-  identical(after.lines, before.lines)
-    and after.harvests.differs_only_at(before.harvests, id)
-    and identical(after.harvests.row(id), some(harvest))
+  changed_only(before, after, id, harvest)
     and identical(harvest, Harvest { ..was, stage, forced_start })
 }
 
@@ -197,9 +195,7 @@ pub fn revise(
   claim if succeeds {
     (old state.harvests).row(id) is some(was)
       and identical(result, Harvest { ..was, estimate })
-      and identical(state.harvests.row(id), some(result))
-      and state.harvests.differs_only_at(old state.harvests, id)
-      and identical(state.lines, old state.lines)
+      and changed_only(old state, state, id, result)
   }
 
   // However far behind the plant is, a revision makes no load late that was in time.

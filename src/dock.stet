@@ -11,7 +11,7 @@ import ./harvest { Arrival, Harvest, max_loads, WeighedLoad }
 import ./line { CountPerKg, Line, longest_ice_minutes, SizeRange }
 import ./plant_time { Minute }
 import ./schedule
-import ./state { State }
+import ./state { changed_only, State }
 import ./tally { Fate, Tally }
 
 // Adds one truck's loads. Unless there's more to come, that closes the harvest, even with no loads.
@@ -398,13 +398,6 @@ fn edit_loads(
 spec fn load_in(state: State, id: Str, number: Int) -> WeighedLoad? {
   harvest = state.harvests.row(id) else return none
   harvest.weighed().get(number)
-}
-
-// That harvest is now `harvest`, and the lines and the other harvests are as they were.
-spec fn changed_only(before: State, after: State, id: Str, harvest: Harvest) -> Bool {
-  identical(after.lines, before.lines)
-    and after.harvests.differs_only_at(before.harvests, id)
-    and identical(after.harvests.row(id), some(harvest))
 }
 
 // As well as that, the harvest's status, times, forecast and other loads are as they were. Each

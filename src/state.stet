@@ -37,6 +37,13 @@ pub type State {
 
 pub State is store.Tables
 
+// That harvest is now `harvest`, and the lines and the other harvests are as they were.
+pub spec fn changed_only(before: State, after: State, id: Str, harvest: Harvest) -> Bool {
+  identical(after.lines, before.lines)
+    and after.harvests.differs_only_at(before.harvests, id)
+    and identical(after.harvests.row(id), some(harvest))
+}
+
 pub const database = saved_state.Database<State>.new()
 
 pub State is saved_state.Stored {
