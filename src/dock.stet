@@ -320,16 +320,18 @@ pub fn settle(edit state: State, id: Str, number: Size, kg: PositiveKg, fate: Fa
         == before.tally.rejected_kg + if fate == :rejected { kg } else { 0 }
   }
 
-  edit_loads(edit state, id, (loads, _) => {
-    if number >= loads.size { fail error.not_found() }
-    if not loads[number].tally.settle(kg, fate) {
-      fail error.conflict("Only {loads[number].tally.waiting_kg} kg are waiting.", code: "too_much")
-    }
-  })
+  var harvest = find_weighed(state, id)
+  var load = copy harvest.weighed_loads().get(number) else fail error.not_found()
+  if not load.tally.settle(kg, fate) {
+    fail error.conflict("Only {load.tally.waiting_kg} kg are waiting.", code: "too_much")
+  }
+
+  replace_load(edit harvest, number, load)
+  state.harvests.put(id, harvest)
+  harvest
 }
 
-// Mends a mistyped load. The number after the last adds one that was left out, which came with the
-// load before it.
+// Mends a mistyped load. The number after the last adds one that was left out.
 pub fn correct(
   edit state: State,
   id: Str,
@@ -354,45 +356,51 @@ pub fn correct(
       }
   }
 
-  edit_loads(edit state, id, (loads, last_arrived) => {
-    if number > loads.size or number >= max_loads { fail error.not_found() }
-    arrived = loads.get(number)?.arrived else last_arrived
-    load = WeighedLoad { count_per_kg, arrived, tally }
-    if number == loads.size { loads.push(load) } else { loads[number] = load }
-  })
-}
-
-// `change` is also given the time at which a load that it adds arrived.
-fn edit_loads(
-  edit state: State,
-  id: Str,
-  change: fn(edit List<WeighedLoad>, Minute) fails error.Error,
-) -> Harvest {
-  var harvest = error.found(state.harvests.get(id))
-  var loads = copy harvest.weighed_loads()
-  last_arrived = loads.last()?.arrived
-  match harvest.stage {
-    :draining(draining) => {
-      change(edit loads, last_arrived else fail harvest.wrong_status())
-
-      // If the last load came before the forecast, so did one that's added to it.
-      weighed_before = if draining.weighed_before == draining.loads.size {
-        loads.size
-      } else {
-        draining.weighed_before
-      }
-
-      harvest.stage = :draining(Draining { ..draining, loads, weighed_before })
-    }
-    :arrived(arrival) => {
-      change(edit loads, last_arrived else arrival.at)
-      harvest.stage = :arrived(Arrival { ..arrival, loads })
-    }
-    else => fail harvest.wrong_status()
+  var harvest = find_weighed(state, id)
+  if number > harvest.weighed_loads().size or number >= max_loads { fail error.not_found() }
+  match harvest.weighed_loads().get(number) {
+    some(load) => replace_load(edit harvest, number, WeighedLoad { ..load, count_per_kg, tally })
+    none => add_forgotten_load(edit harvest, count_per_kg, tally)
   }
 
   state.harvests.put(id, harvest)
   harvest
+}
+
+// It came with the load before it, or else when the harvest was closed.
+fn add_forgotten_load(edit harvest: Harvest, count_per_kg: CountPerKg, tally: Tally) {
+  match edit harvest.stage {
+    :draining(draining) => {
+      last = draining.loads.size - 1
+      draining.loads.push(WeighedLoad { ..draining.loads[last], count_per_kg, tally })
+
+      // If the last load came before the forecast, so did this one.
+      if last < draining.weighed_before { draining.weighed_before += 1 }
+    }
+    :arrived(arrival) => {
+      arrived = arrival.loads.last()?.arrived else arrival.at
+      arrival.loads.push(WeighedLoad { count_per_kg, arrived, tally })
+    }
+    else => panic("a harvest that has had a weigh-in has started")
+  }
+}
+
+// Fails unless the harvest is closed, or a truck has brought it a load.
+fn find_weighed(state: State, id: Str) -> Harvest {
+  harvest = error.found(state.harvests.get(id))
+  if harvest.stage is not :arrived(_) and harvest.weighed_loads().is_empty() {
+    fail harvest.wrong_status()
+  }
+
+  harvest
+}
+
+fn replace_load(edit harvest: Harvest, number: Size, load: WeighedLoad) {
+  match edit harvest.stage {
+    :draining(draining) => draining.loads[number] = load
+    :arrived(arrival) => arrival.loads[number] = load
+    else => panic("a harvest that has a load has started")
+  }
 }
 
 spec fn load_in(state: State, id: Str, number: Int) -> WeighedLoad? {
