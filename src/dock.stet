@@ -30,37 +30,12 @@ pub fn weigh_in(
       and took_truck(planned, result, weights, more_to_come, now)
   }
 
-  // A truck that brings a line no more than was to come adds nothing to what's planned for it.
   claim if succeeds and (old state.harvests).row(id) is some(planned) {
-    every line: Line {
-      if brings_no_more(weights, planned, schedule.ranges_in(state), line) {
-        is_no_heavier(result, planned, schedule.ranges_in(state), line, now)
+    light_truck_adds_nothing(planned, result, weights, schedule.ranges_in(state), now)
+      and if is_due(planned, now) {
+        lighter_lines_stay_in_time(old state, state, planned, result, now)
+          and lighter_plant_stays_fresh(old state, state, planned, result, now)
       }
-    }
-  }
-
-  // On a line that gets no more than was planned, every load that was in time still is.
-  claim if succeeds and (old state.harvests).row(id) is some(planned) and is_due(planned, now) {
-    every line: Line, lot: Lot {
-      if is_no_heavier(result, planned, schedule.ranges_in(state), line, now)
-          and is_in_time(old state, line, lot, now) {
-        is_in_time(state, line, lot, now)
-      }
-    }
-  }
-
-  // So if that's true of each line, and each size has one, a plant that was fresh stays fresh.
-  claim if succeeds and (old state.harvests).row(id) is some(planned) and is_due(planned, now) {
-    if (every line in schedule.lines_in(state) {
-      is_no_heavier(result, planned, schedule.ranges_in(state), line, now)
-    })
-        and freshness.all_have_lines(
-          schedule.lines_in(state),
-          result.lots(schedule.ranges_in(state), now),
-        )
-        and schedule.is_fresh(old state, now) {
-      schedule.is_fresh(state, now)
-    }
   }
 
   var harvest = error.found(state.harvests.get(id))
@@ -84,30 +59,7 @@ pub fn weigh_in(
   }
 
   state.harvests.put(id, harvest)
-  proof if (old state.harvests).row(id) is some(planned) and is_due(planned, now) {
-    lighter_harvest_delays_nothing(
-      old state,
-      state,
-      id,
-      planned,
-      harvest,
-      weights,
-      more_to_come,
-      now,
-    )
-  }
-
-  proof if (old state.harvests).row(id) is some(planned) {
-    ranges = schedule.ranges_in(state)
-    prove every line: Line {
-      if brings_no_more(weights, planned, ranges, line) {
-        is_no_heavier(harvest, planned, ranges, line, now)
-      }
-    } by {
-      expected_truck_adds_nothing(planned, harvest, weights, more_to_come, ranges, line, now)
-    }
-  }
-
+  proof light_truck_does_no_harm(old state, state, id, harvest, weights, more_to_come, now)
   harvest
 }
 
@@ -135,6 +87,51 @@ spec fn took_truck(
         and load.tally.received_kg == weights[i].kg
         and load.tally.waiting_kg == weights[i].kg
     }
+}
+
+// A truck that brings a line no more than was to come adds nothing to what's planned for it.
+spec fn light_truck_adds_nothing(
+  planned: Harvest,
+  actual: Harvest,
+  weights: [Weight],
+  ranges: [SizeRange],
+  now: Int,
+) -> Bool {
+  every line: Line {
+    if brings_no_more(weights, planned, ranges, line) {
+      is_no_heavier(actual, planned, ranges, line, now)
+    }
+  }
+}
+
+// On a line that gets no more than was planned, every load that was in time still is.
+spec fn lighter_lines_stay_in_time(
+  before: State,
+  after: State,
+  planned: Harvest,
+  actual: Harvest,
+  now: Int,
+) -> Bool {
+  every line: Line, lot: Lot {
+    if is_no_heavier(actual, planned, schedule.ranges_in(after), line, now)
+        and is_in_time(before, line, lot, now) {
+      is_in_time(after, line, lot, now)
+    }
+  }
+}
+
+// So if that's true of each line, and each size has one, a plant that was fresh stays fresh.
+spec fn lighter_plant_stays_fresh(
+  before: State,
+  after: State,
+  planned: Harvest,
+  actual: Harvest,
+  now: Int,
+) -> Bool {
+  (lines, ranges) = (schedule.lines_in(after), schedule.ranges_in(after))
+  is_lighter = (every line in lines { is_no_heavier(actual, planned, ranges, line, now) })
+    and freshness.all_have_lines(lines, actual.lots(ranges, now))
+  not (is_lighter and schedule.is_fresh(before, now)) or schedule.is_fresh(after, now)
 }
 
 // Its truck isn't early. One that is may get ahead of another load, however light it is.

@@ -1,6 +1,43 @@
 // Why a light weigh-in makes nothing late.
 part of dock
 
+proof fn light_truck_does_no_harm(
+  before: State,
+  after: State,
+  id: Str,
+  actual: Harvest,
+  weights: [Weight],
+  more_to_come: Bool,
+  now: Int,
+) {
+  require changed_only(before, after, id, actual)
+  require identical(schedule.others(after, id), schedule.others(before, id))
+  require before.harvests.row(id) is some(planned)
+    and took_truck(planned, actual, weights, more_to_come, now)
+
+  spec ranges = schedule.ranges_in(after)
+  claim if before.harvests.row(id) is some(planned) {
+    light_truck_adds_nothing(planned, actual, weights, ranges, now)
+      and if is_due(planned, now) {
+        lighter_lines_stay_in_time(before, after, planned, actual, now)
+          and lighter_plant_stays_fresh(before, after, planned, actual, now)
+      }
+  }
+
+  planned = before.harvests.row(id) else return
+  if is_due(planned, now) {
+    lighter_harvest_delays_nothing(before, after, id, planned, actual, weights, more_to_come, now)
+  }
+
+  prove every line: Line {
+    if brings_no_more(weights, planned, ranges, line) {
+      is_no_heavier(actual, planned, ranges, line, now)
+    }
+  } by {
+    expected_truck_adds_nothing(planned, actual, weights, more_to_come, ranges, line, now)
+  }
+}
+
 proof fn lighter_harvest_delays_nothing(
   before: State,
   after: State,
@@ -16,24 +53,11 @@ proof fn lighter_harvest_delays_nothing(
   require identical(before.harvests.row(id), some(planned)) and is_due(planned, now)
   require identical(after.harvests.row(id), some(actual))
   require took_truck(planned, actual, weights, more_to_come, now)
-
-  spec ranges = schedule.ranges_in(after)
-  claim every line: Line, lot: Lot {
-    if is_no_heavier(actual, planned, ranges, line, now) and is_in_time(before, line, lot, now) {
-      is_in_time(after, line, lot, now)
-    }
-  }
-
-  claim if (every line in schedule.lines_in(after) {
-    is_no_heavier(actual, planned, ranges, line, now)
-  })
-      and freshness.all_have_lines(schedule.lines_in(after), actual.lots(ranges, now))
-      and schedule.is_fresh(before, now) {
-    schedule.is_fresh(after, now)
-  }
+  claim lighter_lines_stay_in_time(before, after, planned, actual, now)
+  claim lighter_plant_stays_fresh(before, after, planned, actual, now)
 
   :draining(draining) = planned.stage else return
-  lines = schedule.lines_in(after)
+  (lines, ranges) = (schedule.lines_in(after), schedule.ranges_in(after))
   earlier = harvest.waiting_lots(draining.loads, draining.started)
   expected = draining.lots_to_come(planned.estimate, ranges, now)
   instead = lots_after_truck(actual, draining.loads.size, ranges, now)
