@@ -329,7 +329,7 @@ pub fn settle(edit state: State, id: Str, number: Size, kg: PositiveKg, fate: Fa
 }
 
 // Mends a mistyped load. The number after the last adds one that was left out.
-pub fn correct(
+pub fn correct_load(
   edit state: State,
   id: Str,
   number: Size,

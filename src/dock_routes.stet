@@ -112,7 +112,7 @@ fn correct_load(
   tally = Tally.of(form.received_kg, form.processed_kg, form.rejected_kg)
     else fail error.bad_request("processed_kg and rejected_kg add up to more than received_kg")
   save_dock_report(request, manager, id, (state, _) => {
-    dock.correct(edit state, id, number, form.count_per_kg, tally)
+    dock.correct_load(edit state, id, number, form.count_per_kg, tally)
   })
 }
 
