@@ -53,11 +53,11 @@ pub fn offers(state: State, viewer: Viewer, id: Str, starts: [Minute], now: Minu
   }
 
   harvest = access.find(state, viewer, id)
-  if not harvest.can_be_booked() { return Offers { obstacle: :wrong_status } }
+  if not harvest.can_be_booked_or_revised() { return Offers { obstacle: :wrong_status } }
   if is_one_too_many(state, harvest) { return Offers { obstacle: :too_many } }
 
   others = Schedule(state, now, apart_from: id)
-  bookable = starts.filter(start => plant_time.can_be_booked(start, now))
+  bookable = starts.filter(start => plant_time.is_in_booking_window(start, now))
   Offers {
     starts: others.starts_that_fit(harvest.estimate, bookable),
     obstacle: obstacle_in(others, harvest.estimate),
@@ -107,9 +107,9 @@ pub fn confirm(edit state: State, viewer: Viewer, id: Str, start: Minute, now: M
   }
 
   var harvest = access.find(state, viewer, id)
-  if not harvest.can_be_booked() { fail harvest.wrong_status() }
+  if not harvest.can_be_booked_or_revised() { fail harvest.wrong_status() }
   error.check(
-    plant_time.can_be_booked(start, now),
+    plant_time.is_in_booking_window(start, now),
     "start has to be between now and {plant_time.booking_days} days from now",
   )
 
@@ -203,7 +203,7 @@ pub fn revise(
   claim if succeeds and schedule.is_fresh(old state, now) { schedule.is_fresh(state, now) }
 
   var harvest = access.find(state, viewer, id)
-  if not harvest.can_be_booked() { fail harvest.wrong_status() }
+  if not harvest.can_be_booked_or_revised() { fail harvest.wrong_status() }
 
   has_to_fit = harvest.stage is :confirmed(_)
     and not estimate.takes_no_more_room(harvest.estimate, schedule.size_ranges(state))

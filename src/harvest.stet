@@ -100,7 +100,9 @@ pub fn Harvest.start(self) -> Minute? {
 
 pub fn Harvest.has_started(self) -> Bool { @stage is :draining(_) | :arrived(_) }
 
-pub fn Harvest.can_be_booked(self) -> Bool { @stage is :proposed | :confirmed(_) | :postponed }
+pub fn Harvest.can_be_booked_or_revised(self) -> Bool {
+  @stage is :proposed | :confirmed(_) | :postponed
+}
 
 // Whether the plant has to plan for any of its shrimp.
 pub fn Harvest.is_open(self) -> Bool {
@@ -132,7 +134,7 @@ pub spec fn waiting_lots(loads: [WeighedLoad], iced: Int) -> [Lot] {
 }
 
 // `position` is only a label for the loads.
-pub fn Harvest.loads(self, position: Size, ranges: [SizeRange], now: Minute) -> List<Load> {
+pub fn Harvest.planned_loads(self, position: Size, ranges: [SizeRange], now: Minute) -> List<Load> {
   claim plant.lots_of(result) == @lots(ranges, now)
   claim every load in result { load.harvest == position }
 

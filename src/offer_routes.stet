@@ -28,7 +28,7 @@ fn list_offers(caller: SignedIn<Text>, request: Request, id: Str, wanted: Wanted
   // A start in this very minute would be in the past before the buyer could take it.
   from = max(plant_time.minute_of(wanted.from else Moment.epoch()), now + 1)
   error.check(
-    plant_time.can_be_booked(from, now),
+    plant_time.is_in_booking_window(from, now),
     "from can be at most {plant_time.booking_days} days from now",
   )
 
@@ -46,7 +46,7 @@ fn list_offers(caller: SignedIn<Text>, request: Request, id: Str, wanted: Wanted
         arrives: plant_time.format(start + travel_minutes),
       }),
       obstacle: found.obstacle,
-      next: if plant_time.can_be_booked(next, now) { plant_time.format(next) } else { none },
+      next: if plant_time.is_in_booking_window(next, now) { plant_time.format(next) } else { none },
     }
   })
 }

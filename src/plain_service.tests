@@ -25,7 +25,7 @@ pub type Action =
   | forecast(haul: Haul?, half_hours_ahead: Few?)
   | reopen
   | correct_start(half_hours_ago: Several)
-  | correct(number: Few, is_small: Bool, hundreds: Several)
+  | correct_load(number: Few, is_small: Bool, hundreds: Several)
   | settle(is_second: Bool, hundreds: Several, is_rejected: Bool)
   | set_hour(hours_ahead: Few, rate: Few)
   | move_medium(is_small: Bool)  // Size 35 goes to one line or the other.
@@ -264,7 +264,7 @@ pub fn PlainService.after(self, step: Step) -> PlainService? {
         return none
       }
     }
-    :correct(number, is_small, hundreds) => {
+    :correct_load(number, is_small, hundreds) => {
       if number > harvest.loads.size or (harvest.loads.is_empty() and harvest.status != "arrived") {
         return none
       }

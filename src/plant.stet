@@ -148,21 +148,21 @@ pub fn Plant.keeps_fresh(self, loads: [Load]) -> Bool {
 }
 
 // `finishes` is none if the line never gets to the end of it, as far as its capacity is known.
-pub data Forecast { load: Load, finishes: Minute?, deadline: Minute }
+pub data ProjectedLoad { load: Load, finishes: Minute?, deadline: Minute }
 
-pub fn Forecast.is_fresh(self) -> Bool { @finishes is some(finish) and finish <= @deadline }
+pub fn ProjectedLoad.is_fresh(self) -> Bool { @finishes is some(finish) and finish <= @deadline }
 
 // The station's queue, in order.
-pub fn Station.forecast(self, loads: [Load], now: Minute) -> List<Forecast> {
+pub fn Station.project(self, loads: [Load], now: Minute) -> List<ProjectedLoad> {
   claim is_permutation(
-    result.map(forecast => forecast.load),
+    result.map(projected => projected.load),
     loads.filter(load => load.lot().is_for(@line)),
   )
-  claim every forecast in result { loads.has(forecast.load) }
+  claim every projected in result { loads.has(projected.load) }
 
   in_order = @queue_of(loads)
   finishes = queue.finishes(in_order.map(load => @job_for(load, now)))
-  List.filled_by(in_order.size, i => Forecast {
+  List.filled_by(in_order.size, i => ProjectedLoad {
     load: in_order[i],
     finishes: @calendar.minute_when(finishes[i]),
     deadline: @deadline(in_order[i]),

@@ -8,11 +8,11 @@ test "the projection agrees with a minute-by-minute model" (sketch: Sketch) {
   late = model.late_loads(lines, loads, now)
   expect plant.keeps_fresh(loads) == late.is_empty()
 
-  forecasts = plant.stations.flat_map(station => station.forecast(loads, now))
-  expect forecasts.size == loads.count(load => plant.takes(load.count_per_kg))
-  for forecast in forecasts {
-    expect forecast.finishes == finishes.get(forecast.load.number)
-    expect forecast.is_fresh() == not late.has(forecast.load.number)
+  projected_loads = plant.stations.flat_map(station => station.project(loads, now))
+  expect projected_loads.size == loads.count(load => plant.takes(load.count_per_kg))
+  for projected in projected_loads {
+    expect projected.finishes == finishes.get(projected.load.number)
+    expect projected.is_fresh() == not late.has(projected.load.number)
   }
 }
 

@@ -21,7 +21,7 @@ pub spec fn horizon(now: Int) -> Int {
   (now.floor_div(60) + planning_days * 24) * 60
 }
 
-pub fn can_be_booked(start: Minute, now: Minute) -> Bool {
+pub fn is_in_booking_window(start: Minute, now: Minute) -> Bool {
   now <= start <= now + booking_days * 24 * 60
 }
 

@@ -4,7 +4,7 @@ import ./access { Viewer }
 import ./harvest { Harvest, Status }
 import ./harvest_view { HarvestView }
 import ./line { SizeRange }
-import ./plant { Forecast, Load, Plant, Station }
+import ./plant { ProjectedLoad, Load, Plant, Station }
 import ./plant_time { Minute }
 import ./schedule { Schedule }
 import ./state { State }
@@ -39,7 +39,7 @@ pub fn seen_by(state: State, viewer: Viewer, now: Minute) -> Projection {
   claim result.is_all_fresh == schedule.is_fresh(state, now)
 
   // A queue is worked out with everyone's loads, whoever asks.
-  claim before Station.forecast(_, loads, from) {
+  claim before Station.project(_, loads, from) {
     from == now and plant.lots_of(loads) == schedule.stored_lots(state, now)
   }
 
@@ -142,10 +142,10 @@ fn view_of_queue(visible: Visible, station: Station, loads: [Load], now: Minute)
     }
   }
 
-  forecasts = station.forecast(loads, now)
+  projected_loads = station.project(loads, now)
   QueueView {
     line: station.name,
-    loads: forecasts.filter_map(forecast => view_of_forecast(visible, forecast)),
+    loads: projected_loads.filter_map(projected => view_of_projected(visible, projected)),
   }
 }
 
@@ -163,12 +163,12 @@ fn view_of_load(visible: Visible, load: Load) -> LoadView? {
   }
 }
 
-fn view_of_forecast(visible: Visible, forecast: Forecast) -> LoadView? {
-  view = try view_of_load(visible, forecast.load)
+fn view_of_projected(visible: Visible, projected: ProjectedLoad) -> LoadView? {
+  view = try view_of_load(visible, projected.load)
   LoadView {
     ..view,
-    finishes: forecast.finishes.map(minute => plant_time.format(minute)),
-    deadline: plant_time.format(forecast.deadline),
-    is_fresh: forecast.is_fresh(),
+    finishes: projected.finishes.map(minute => plant_time.format(minute)),
+    deadline: plant_time.format(projected.deadline),
+    is_fresh: projected.is_fresh(),
   }
 }

@@ -129,7 +129,9 @@ fn loads_of(harvests: [(Text, Harvest)], ranges: [SizeRange], now: Minute) -> Li
   claim are_labeled(result, harvests, ranges, now)
 
   var loads = List<Load>()
-  for position, (_, harvest) in harvests { loads.append(harvest.loads(position, ranges, now)) }
+  for position, (_, harvest) in harvests {
+    loads.append(harvest.planned_loads(position, ranges, now))
+  }
 
   loads
 }

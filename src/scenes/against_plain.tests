@@ -65,7 +65,7 @@ fn take_step(manager: TestClient, buyer: TestClient, harvest: Str, step: Step, n
 
       return reply.status() == 200
     }
-    :correct(number, is_small, hundreds) => {
+    :correct_load(number, is_small, hundreds) => {
       count_per_kg = if is_small { 50 } else { 30 }
       correct_load(manager, harvest, number, hundreds * 100, count_per_kg: count_per_kg)
     }
