@@ -3,10 +3,9 @@
 import error
 import json { Json }
 import ./access { Viewer }
-import ./draining { Draining }
+import ./draining { check_start_is_recent, Draining }
 import ./estimate { Estimate }
 import ./harvest { Booking, Harvest, Stage }
-import ./line { longest_ice_minutes }
 import ./plant_time { Minute }
 import ./schedule { Schedule }
 import ./state { changed_only, State, unfiltered }
@@ -281,7 +280,7 @@ pub fn start_draining(
 
   var harvest = access.find(state, viewer, id)
   if harvest.has_started() { fail harvest.wrong_status() }
-  error.check(now - longest_ice_minutes <= started <= now, "at has to be within the last week")
+  check_start_is_recent(started, now)
 
   is_forced = not viewer.is_manager and not may_start(state, id, harvest, started, now)
   if is_forced {

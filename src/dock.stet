@@ -3,12 +3,12 @@
 part dock/trucks, dock/forecasts, dock/corrections, dock/ledger, proofs/dock
 
 import error
-import ./draining { Draining }
+import ./draining { check_start_is_recent, Draining }
 import ./estimate { PositiveKg }
 import ./forecast { Weight }
 import ./freshness { Lot }
 import ./harvest { Arrival, Harvest, max_loads, WeighedLoad }
-import ./line { CountPerKg, Line, longest_ice_minutes, SizeRange }
+import ./line { CountPerKg, Line, SizeRange }
 import ./plant_time { Minute }
 import ./schedule
 import ./state { changed_only, State }

@@ -1,4 +1,5 @@
 // A pond that's being drained: what has been weighed so far, and what's still to come.
+import error
 import server/store
 import ./estimate { Estimate }
 import ./forecast { Remainder, Weight }
@@ -22,6 +23,13 @@ pub Draining is store.Row {
 
   // Only the start was stored when a pond came in one truck.
   fn upgrade(take started: Minute) -> Draining { Draining { started } }
+}
+
+// How long ago a start can be, when it's recorded or corrected.
+const oldest_start_minutes = 7 * 24 * 60
+
+pub fn check_start_is_recent(started: Minute, now: Minute) {
+  error.check(now - oldest_start_minutes <= started <= now, "at has to be within the last week")
 }
 
 pub fn Draining.next_due(self, estimate: Estimate) -> Minute {

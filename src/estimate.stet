@@ -2,7 +2,7 @@
 import json { Json }
 import ./forecast { Weight }
 import ./freshness { Lot }
-import ./line { CountPerKg, Line, longest_ice_minutes, SizeRange }
+import ./line { CountPerKg, Line, SizeRange }
 import ./plant { Kg, Load }
 import ./plant_time { Minute }
 
@@ -12,8 +12,10 @@ pub type PondName = Text
 pub type PositiveKg = Kg where it > 0
 pub type Percent = Int where 1 <= it <= 100
 
+const longest_travel_minutes = 7 * 24 * 60
+
 // From the start of draining until the truck is at the dock.
-pub type TravelMinutes = Int where 0 <= it <= longest_ice_minutes
+pub type TravelMinutes = Int where 0 <= it <= longest_travel_minutes
 
 pub const max_sizes = 10
 

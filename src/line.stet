@@ -14,7 +14,7 @@ pub fn SizeRange.has(self, count: CountPerKg) -> Bool { @min_count <= count <= @
 
 pub type KgPerHour = Int where 0 <= it <= 1_000_000
 
-pub const longest_ice_minutes = 7 * 24 * 60
+const longest_ice_minutes = 7 * 24 * 60
 pub type IceMinutes = Int where 1 <= it <= longest_ice_minutes
 
 // The capacity for each hour of the plant's day, from midnight.

@@ -70,7 +70,7 @@ pub fn correct_start(edit state: State, id: Str, started: Minute, now: Minute) -
     else => fail harvest.wrong_status()
   }
 
-  error.check(now - longest_ice_minutes <= started <= now, "at has to be within the last week")
+  check_start_is_recent(started, now)
   error.check(
     harvest.weighed_loads().all(load => started <= load.arrived),
     "at can't be after a load arrived",
