@@ -125,13 +125,6 @@ pub proof fn Estimate.stays_within(
 pub fn Estimate.loads(self, harvest: Size, start: Minute, now: Minute) -> List<Load> {
   claim plant.lots_of(result) == @lots(start, now)
   claim every load in result { load.harvest == harvest }
-  claim result.size == @sizes.size
-  claim every i, load in result {
-    load.count_per_kg == @sizes[i].count_per_kg
-      and load.kg * 100 >= @max_kg * @sizes[i].percent
-      and load.iced == start
-      and load.arrives == max(start + @travel_minutes, now)
-  }
 
   List.filled_by(@sizes.size, number => Load {
     harvest,

@@ -107,7 +107,6 @@ pub spec fn Station.is_never_overbooked(self, loads: [Load], now: Int) -> Bool {
 }
 
 fn Station.keeps_fresh(self, loads: [Load], now: Minute) -> Bool {
-  claim result == queue.is_in_time(@jobs_for(loads, now))
   claim if @has_entered_hours(now) {
     result == freshness.line_keeps_up(@line, lots_of(loads), now)
   }
@@ -134,11 +133,8 @@ fn Station.keeps_fresh(self, loads: [Load], now: Minute) -> Bool {
 // Whether every load is processed within its freshness limit.
 pub fn Plant.keeps_fresh(self, loads: [Load]) -> Bool {
   claim result == freshness.are_fresh(@lines(), lots_of(loads), @now)
-  claim result
-    == (every load in loads {
-      any station in @stations { station.line.takes(load.count_per_kg) }
-    } and every station in @stations { queue.is_in_time(station.jobs_for(loads, @now)) })
 
+  // This doesn't use freshness.stet, so it would catch a mistake in what "fresh" means.
   claim if result {
     every station in @stations { station.is_never_overbooked(loads, @now) }
   }

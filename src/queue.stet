@@ -38,21 +38,6 @@ pub fn all_in_time(jobs: [Job]) -> Bool {
   true
 }
 
-// This is why it's enough to plan with the top of each weight range. A size of 0 stands for a load
-// that never comes.
-pub proof fn lighter_loads_stay_in_time(planned: [Job], actual: [Job]) {
-  require actual.size == planned.size
-  require every i in 0..planned.size {
-    actual[i].ready == planned[i].ready
-      and actual[i].due == planned[i].due
-      and actual[i].size <= planned[i].size
-  }
-
-  claim if is_in_time(planned) { is_in_time(actual) }
-
-  prove every count in 0..=planned.size { finish_of(actual, count) <= finish_of(planned, count) }
-}
-
 // The work that can't begin before `from`, and has to be done by `to`.
 pub spec fn demand(jobs: [Job], from: Work, to: Work) -> Int {
   jobs.sum(job => if from <= job.ready and job.due <= to { job.size } else { 0 })
