@@ -4,7 +4,7 @@ import ./access { Viewer }
 import ./harvest { Harvest, Status }
 import ./harvest_view { HarvestView }
 import ./line { SizeRange }
-import ./plant { ProjectedLoad, Load, Plant, Station }
+import ./plant { Load, Plant, ProjectedLoad, Station }
 import ./plant_time { Minute }
 import ./schedule { Schedule }
 import ./state { State }
