@@ -1,9 +1,10 @@
 # Shrimp Harvest Intake
 
-An HTTP service that books pond harvests by projecting the queues at a processing plant, so that no
-load waits too long on ice. Buyers enter what they expect from a pond, and are offered the times at
-which it fits. The manager enters each line's capacity and the actual weights, and sees which
-unstarted harvests should be postponed. NOTES.md has the finer rules.
+This is an HTTP service for a shrimp processing plant in Vietnam. The plant's buyers each agree on
+pond harvests without seeing what the others have bought, so too much shrimp can reach the plant at
+once and wait too long on ice. The service projects the queue at each processing line, and offers a
+buyer only the times that keep every load fresh. When a pond comes in heavier than expected, it
+shows which of the harvests that haven't started should be postponed.
 
 ## Running it
 
@@ -16,45 +17,83 @@ fill three quarters of `STET_MEMORY` or of the machine's. The largest projection
 allow needs 256 to 512 MB more. Back the data up before an upgrade, since an older release may
 refuse what a newer one has saved.
 
-The first start creates the manager's account. Then, with curl and jq:
-
-```sh
-api=127.0.0.1:8080
-log_in() { curl -s $api/login --json "{\"name\":\"$1\",\"password\":\"a long password\"}" | jq -r .token; }
-
-# The manager enters a line that does 1,000 kg an hour from 06:00 to 22:00, and adds a buyer.
-manager="Authorization: Bearer $(log_in manager)"
-curl -s -H "$manager" -X PUT $api/lines/large --json '{
-  "min_count": 20, "max_count": 60, "max_ice_minutes": 900,
-  "kg_per_hour": [0,0,0,0,0,0, 1000,1000,1000,1000,1000,1000,1000,1000,
-                  1000,1000,1000,1000,1000,1000,1000,1000, 0,0]}'
-curl -s -H "$manager" $api/buyers --json '{"name": "lan", "password": "a long password"}'
-
-# The buyer enters a pond, takes the first time that's offered, and starts draining.
-lan="Authorization: Bearer $(log_in lan)"
-harvest=$api/harvests/$(curl -s -H "$lan" $api/harvests --json '{
-  "pond": "Cà Mau 7", "min_kg": 2000, "max_kg": 3000, "travel_minutes": 120,
-  "sizes": [{"count_per_kg": 30, "percent": 60}, {"count_per_kg": 50, "percent": 40}]}' | jq -r .id)
-curl -s -H "$lan" $harvest/confirm --json "$(curl -s -H "$lan" $harvest/offers | jq '{start: .offers[0].start}')"
-curl -s -H "$lan" -X POST $harvest/start
-
-# The manager weighs in a truck, hears what's left at the pond, and weighs in the last truck.
-curl -s -H "$manager" $harvest/arrival --json '{"loads": [{"count_per_kg": 30, "kg": 1900}], "more_to_come": true}'
-curl -s -H "$manager" $harvest/forecast --json '{"loads": [{"count_per_kg": 50, "kg": 1500}]}'
-curl -s -H "$manager" $harvest/arrival --json '{"loads": [{"count_per_kg": 50, "kg": 1400}]}'
-
-# The manager records some as processed, and looks at the plant.
-curl -s -H "$manager" $harvest/loads/0/processed --json '{"kg": 500}'
-curl -s -H "$manager" $api/projection | jq
-curl -s -H "$manager" $api/ledger
-```
-
 **To replace the manager, or recover from a lost password,** restart with a `MANAGER_NAME` that has
 never been used, and its `MANAGER_PASSWORD`. Every earlier manager's sessions end, and they can't
 log in again. Buyers and harvests are untouched, so reset any buyer's password that the former
 manager knows. A name that's already taken, or none, changes nothing, whatever the password is. Log
 in afterward to be sure: if the new manager can't be added, as when the password is too short or
 there's no memory left to hash it, the service logs why and carries on with the old one.
+
+## An example: a pond comes in heavy
+Start the service as above with no data, which creates the manager's account. Then run these in one
+shell, with curl and jq. Each reply follows a `#>`, and the times in yours will depend on the clock.
+
+The manager enters a line that processes 1,000 kg an hour and allows eight hours on ice, and adds
+two buyers.
+
+```sh
+api=127.0.0.1:8080
+account() { echo "{\"name\": \"$1\", \"password\": \"a long password\"}"; }
+log_in() { curl -s $api/login --json "$(account $1)" | jq -r '"Authorization: Bearer " + .token'; }
+
+manager=$(log_in manager)
+line=$(jq -n '{min_count: 20, max_count: 40, max_ice_minutes: 480, kg_per_hour: [range(24) | 1000]}')
+curl -s -H "$manager" -X PUT $api/lines/large --json "$line" | jq -c '{name, max_ice_minutes}'
+#> {"name":"large","max_ice_minutes":480}
+for name in lan minh; do curl -s -H "$manager" $api/buyers --json "$(account $name)" | jq -c '{name}'; done
+#> {"name":"lan"}
+#> {"name":"minh"}
+lan=$(log_in lan) minh=$(log_in minh)
+```
+
+Each buyer expects up to 3,000 kg from a pond, and confirms the first time that's offered. Both fit,
+and Lan's pond starts draining.
+
+```sh
+enter() {
+  jq -n --arg pond "$2" '{$pond, min_kg: 2000, max_kg: 3000, travel_minutes: 60,
+    sizes: [{count_per_kg: 30, percent: 100}]}' | curl -s -H "$1" $api/harvests --json @- | jq -r .id
+}
+book() {
+  offer=$(curl -s -H "$1" $api/harvests/$2/offers | jq '.offers[0] | {start}')
+  curl -s -H "$1" $api/harvests/$2/confirm --json "$offer" | jq -c '{pond, status, start}'
+}
+
+ca_mau=$(enter "$lan" "Cà Mau 7") bac_lieu=$(enter "$minh" "Bạc Liêu 2")
+book "$lan" $ca_mau
+#> {"pond":"Cà Mau 7","status":"confirmed","start":"2027-01-08T08:00:00+07:00"}
+book "$minh" $bac_lieu
+#> {"pond":"Bạc Liêu 2","status":"confirmed","start":"2027-01-08T08:00:00+07:00"}
+curl -s -H "$lan" -X POST $api/harvests/$ca_mau/start | jq -c '{status, start}'
+#> {"status":"draining","start":"2027-01-08T07:45:00+07:00"}
+```
+
+Lan's pond weighs in at 6,500 kg. It will still be processed in time, but Minh's would now miss its
+deadline, so the projection says to postpone that one.
+
+```sh
+curl -s -H "$manager" $api/harvests/$ca_mau/arrival \
+  --json '{"loads": [{"count_per_kg": 30, "kg": 6500}]}' | jq -c '{status}'
+#> {"status":"arrived"}
+curl -s -H "$manager" $api/projection | jq -c '
+  (.queues[0].loads[] | {pond, kg, finishes, deadline}),
+  {is_all_fresh, should_postpone: [.should_postpone[].pond]}'
+#> {"pond":"Cà Mau 7","kg":6500,"finishes":"2027-01-08T14:15:00+07:00","deadline":"2027-01-08T15:45:00+07:00"}
+#> {"pond":"Bạc Liêu 2","kg":3000,"finishes":"2027-01-08T17:15:00+07:00","deadline":"2027-01-08T16:00:00+07:00"}
+#> {"is_all_fresh":false,"should_postpone":["Bạc Liêu 2"]}
+```
+
+Minh postpones it and books a later time. The ledger follows the shrimp as it's processed.
+
+```sh
+curl -s -H "$minh" -X POST $api/harvests/$bac_lieu/postpone | jq -c '{status}'
+#> {"status":"postponed"}
+book "$minh" $bac_lieu
+#> {"pond":"Bạc Liêu 2","status":"confirmed","start":"2027-01-08T09:30:00+07:00"}
+curl -s -H "$manager" $api/harvests/$ca_mau/loads/0/processed --json '{"kg": 500}' -o /dev/null
+curl -s -H "$manager" $api/ledger | jq -c .
+#> {"received_kg":6500,"processed_kg":500,"waiting_kg":6000,"rejected_kg":0}
+```
 
 ## Routes
 A size is a count of shrimp per kilogram, and a *load* is one size from one harvest.
