@@ -95,32 +95,68 @@ curl -s -H "$manager" $api/ledger | jq -c .
 #> {"received_kg":6500,"processed_kg":500,"waiting_kg":6000,"rejected_kg":0}
 ```
 
-## Routes
-A size is a count of shrimp per kilogram, and a *load* is one size from one harvest.
-`travel_minutes` runs from the start of draining until the truck is at the dock. Times are RFC 3339,
-and replies give them in Vietnam's time. In a query, write a `+` as `%2B`.
-
+## How a harvest is handled
 A harvest goes from `proposed` to `confirmed`, `draining` and `arrived`. Until it's draining, it can
-be `postponed` and confirmed again, or `canceled`. A buyer's start can be refused, so ask before the
-sluice is opened. If it's open already, say so with `already_draining`. The harvest then shows
-`forced_start` if it went out of turn.
+be `canceled`, and a confirmed one can be `postponed` and confirmed again. It's *open* while it's
+confirmed, draining or has kilograms waiting. NOTES.md has the finer rules and the limits.
 
-An estimate can be revised until the harvest starts or is canceled. A confirmed harvest keeps its
-time, so a revision that takes more room is refused unless every load is then fresh, and the old
-figures stay. If the harvest is overdue, that has to hold both if it starts now and if it started at
-its booked time. To *take more room* is to change the travel time, or to add kilograms for a line or
-of a size that has no line.
+A size is a count of shrimp per kilogram, and a *load* is one size from one harvest. A load is
+*fresh* if its last kilogram is projected to be processed by its deadline, which is its line's
+`max_ice_minutes` after draining starts. `travel_minutes` runs from the start of draining until the
+truck is at the dock.
 
-A pond may come in several trucks, and is `draining` until a weigh-in closes it. Meanwhile it shows
-the `loads` so far, what's `to_come` and when that's `due`, and the plan has both. In the
-projection, `is_weighed` tells them apart, and an unweighed load's `number` is its place in the
-forecast or estimate.
+### Booking and postponing
+A harvest can be confirmed for any minute in the next 90 days, whether or not that was offered, if
+every load in the plant is then fresh at the top of its weight range. So while any load is projected
+to be late, nothing is confirmed, not even for another line or for next week. The manager clears
+that by postponing harvests, adding capacity, or recording kilograms as processed or rejected.
+
+The service postpones nothing itself, since someone has to tell the farmer. It lists harvests in
+`should_postpone`, and the manager or the buyer acts on that. A confirmed harvest is *overdue* once
+its time has passed, and is then projected as starting now. After more than 60 minutes it's a
+*no-show*. Harvests keep their times in the order that they were last confirmed, with no-shows last.
+
+### Revising an estimate
+An estimate can be replaced until the harvest starts or is canceled. A confirmed harvest keeps its
+time, so a revision that takes more room, even the manager's, is refused unless every load is then
+fresh, and the old figures stay. If the harvest is overdue, that has to hold both if it starts now
+and if it started at its booked time. To *take more room* is to change the travel time, or to add
+kilograms for a line or of a size that has no line.
+
+### Starting a pond
+A buyer's start can be refused, so ask before the sluice is opened. A start can also be reported up
+to a week afterward, and is judged by its own time.
+- A buyer can always start a confirmed harvest *on time*, which is from the booked time to 60
+  minutes after it. An earlier or a later start is refused unless every load is then fresh.
+- If the sluice is open already, the buyer says so with `already_draining`. The start of a confirmed
+  or postponed harvest is then recorded whatever it does to freshness. The harvest shows
+  `forced_start` just if the start would otherwise have been refused.
+- The manager can start any harvest that hasn't started, even an unbooked or canceled one, and that
+  never counts as forced.
+
+**A start that's on time can still make a load late.** It isn't checked, whatever has been booked or
+revised since the harvest was confirmed. Other bookings take an overdue harvest as starting now, and
+its own revision is checked for now and for its booked time, but for no time between.
+
+### At the dock
+A pond may come in several trucks, and its start has to be recorded before the first is weighed in.
+A weigh-in with `more_to_come` needs a load, and leaves the harvest `draining`, even if nothing is
+left to come. Any other closes the harvest, even with no loads.
+
+A draining harvest shows the `loads` so far, what's `to_come` and when that's `due`. What's to come
+is its *forecast*, less what has been received since that was made. The forecast begins as the
+estimate's top weights, and `due` as the start plus the travel time, and the manager can replace
+either. In the projection, `is_weighed` tells the two kinds of load apart, and an unweighed load's
+`number` is its place in the forecast or estimate.
 
 If a weigh-in closed a harvest by mistake, the manager can *reopen* it. It keeps its start and its
 loads. Its forecast and `due` begin again from its estimate, and all of its loads come off that.
 The manager can also correct the start of a harvest that's `draining` or `arrived`. The new time has
 to be within the last week, and not after any of its loads arrived or it was closed. Deadlines
 follow it, and so does `due`, unless the manager gave one.
+
+## Routes
+Times are RFC 3339, and replies give them in Vietnam's time. In a query, write a `+` as `%2B`.
 
 | For a buyer's own harvests, or the manager | |
 |-|-|
@@ -139,7 +175,7 @@ follow it, and so does `due`, unless the manager gave one.
 |-|-|
 | `PUT /lines/:name`, `DELETE /lines/:name` | A line's sizes, freshness limit and usual 24 hours, from midnight |
 | `PUT /lines/:name/hours` `{from, kg_per_hour: […]}` | Overrides a run of hours, as for a breakdown. A `null` restores the usual hour |
-| `POST /harvests/:id/arrival` `{loads, more_to_come}` | One truck's actual sizes and weights. It closes the harvest unless `more_to_come` is true |
+| `POST /harvests/:id/arrival` `{loads, more_to_come}` | One truck's actual sizes and weights |
 | `POST /harvests/:id/forecast` `{loads, due}` | What's still to come from a draining pond, and when. Either field can be left out |
 | `POST /harvests/:id/reopen` | Makes an `arrived` harvest `draining` again |
 | `PUT /harvests/:id/start` `{at}` | Corrects the time that draining started |
@@ -154,114 +190,51 @@ the `obstacle`s to an offer. A revision can get any of these but `too_many`. Sen
 `idempotency-key` header to make a retry safe, above all when you record kilograms.
 
 ## What's proved, and what's tested
-A load is *fresh* if the plan has it processed by its deadline. That's judged at one moment, with an
-overdue harvest starting then and an overdue truck arriving then. Nothing proves that it stays
-fresh: a delay, a change to a line, or anything that the manager records at the dock can make it
-late. So can a start that's forced, recorded by the manager, or *on time*, which is from the booked
-time to 60 minutes after it. Those starts don't have to fit, whatever has been booked or revised
-since the harvest was confirmed.
+Freshness is judged at one moment, and nothing proves that a load stays fresh. A delay, a change to
+a line, a start that doesn't have to fit, or what the manager records at the dock can make it late.
+The proofs take the server library's word for how it stores and finds rows, and for who's signed in.
 
-**Proved,** taking the server library's word for how it stores and finds rows, and for who is signed
-in. These hold for every route, including any that's added later:
+**These are proved for every route,** including any that's added later.
 - A harvest is confirmed, or revised to take more room while it's confirmed, only if every load is
   then fresh. If it's overdue, every load would also be fresh had it started at its booked time.
 - A buyer's start leaves every load fresh, unless it's on time or is stored with `forced_start`.
-  Neither exception lets the start itself change the estimate.
-- Once a harvest is recorded as draining, it stays draining or arrived, so it's never postponed,
-  booked again or canceled. Its estimate and `forced_start` never change.
-- Kilograms received equal those processed, waiting and rejected, in each load and in the ledger. A
-  weighed load is never dropped and keeps its `arrived`, though a correction can change its figures,
-  even to 0 kg.
-- Only a harvest's buyer or the manager changes it, and only the manager changes a line, a weighed
-  load, a forecast or a harvest that has started.
-- Reopening a harvest or correcting its start changes none of its weighed loads.
+- A harvest that has started is never postponed, booked again or canceled, and its estimate and
+  `forced_start` never change.
+- Kilograms received equal those processed, waiting and rejected. A weighed load can be corrected,
+  even to 0 kg, but is never dropped, and neither a reopening nor a corrected start changes it.
+- Only a harvest's buyer or the manager changes it. Only the manager changes a line, a weighed load,
+  a forecast or a harvest that has started.
 
-The rest are proved of the functions that today's routes call. Reading a request, passing on its
-caller, time and values, and writing the reply are only tested. Where a rule says that a change is
-accepted, a full store can still refuse it.
-- **Freshness.** The check passes exactly when each load has a line that can process it, and all
-  that's ahead of it, by its deadline (src/freshness.stet). It uses the stored hours, and counts
-  each booked or started harvest once: at the top of its range, or once it has started, at the
-  weight still waiting and still to come. When it passes, no line is promised more than its capacity
-  between any arrival and any deadline.
-- **What's to come** (src/forecast.stet). Each load that's received after the forecast comes off its
-  own size first, and then off its line's others in order. So while a harvest is draining, what's to
-  come for a line is exactly its part of the forecast, less what it has received since, or else 0.
-  Until there's a truck or a forecast, a pond is planned just as its estimate was.
-- **Forecasts.** One is recorded exactly when the harvest is draining, and any `due` is from now to
-  a week ahead. Just its loads are then to come, and a field that's left out stays as it was.
-- **Hours.** Setting a run of hours gives a line those, and leaves its other coming hours alone.
-  Saving the changed line is only tested.
-- **Booking.** A harvest is confirmed exactly when it's the caller's to book, its status allows it,
-  its start is within 90 days, it's within the limit on open harvests, and every load is then fresh.
-  It then goes behind every other booking in the order of confirming. A harvest is *open* while it's
-  confirmed, draining or has kilograms waiting.
-- **Revising.** Its buyer or the manager can revise a harvest exactly when it's proposed or
-  postponed, or it's confirmed and either takes no more room or leaves every load fresh, both as
-  it's planned and from its booked time. That stores the estimate as given and changes nothing else,
-  so the harvest keeps its buyer, status, time and place in the order of confirming. The revision
-  itself makes no load late on its line, even in a plant that's behind, and leaves a fresh plant
-  fresh.
-- **Starting.** A start within the last week is recorded, at the time given, in just these cases:
-  - The manager reports it, of any harvest that hasn't started.
-  - Its buyer reports it, of a confirmed harvest, and it's on time or leaves every load fresh.
-  - Otherwise, its buyer says `already_draining`, of a confirmed harvest, or of a postponed one
-    within the limit on open harvests. These starts, and no others, get `forced_start`.
-- **Postponing and canceling.** Its buyer or the manager can postpone any harvest that's confirmed,
-  and cancel any that hasn't started. These and a booking change only that harvest's status, time
-  and place in the order of confirming, and a start only those and its `forced_start`.
-- **Offers.** Of the times that a page looks at, those offered are exactly those that can be
-  confirmed, in that minute and before anything else changes. An `obstacle` means that no time can.
-- **Light loads.** If a truck isn't before `due`, and brings a line no more than was to come for it,
-  its weigh-in makes no load on that line late. If that's so of every line, and each size has one,
-  it leaves a fresh plant fresh.
-- **The dock.** A weigh-in is recorded exactly when the harvest is draining and stays within 50
-  loads. It adds the weights as given, and closes the harvest unless there's more to come. The
-  ledger counts every weighed load once, from the first truck on, and nothing that's to come.
-  Recording kilograms moves just that many, and neither that nor a correction changes another
-  weighed load. Once a harvest has a load or is closed, any of its loads can be corrected, and a
-  forgotten one added, up to its fiftieth.
-- **Reopening.** A harvest is reopened exactly when it has arrived. It keeps its start and its
-  loads, it's due at its start plus its travel time, and what's to come is its estimate's top
-  weights less all of those loads. Nothing else changes.
-- **Correcting a start.** That's recorded exactly when the harvest has started, and the time is
-  within the last week and not after any of its loads arrived or it was closed. Nothing else
-  changes, and all of its shrimp, weighed or to come, is then judged as on ice from that time.
-- **The projection.** `is_all_fresh` is the freshness check's answer, each queue is worked out with
-  each of its line's loads once, whoever asks, and the advice has only harvests that are confirmed
-  and unstarted.
-- **No-shows.** If every load would be fresh without the no-shows, which are the confirmed harvests
-  that are over 60 minutes overdue, then only no-shows are chosen for postponing.
-- **Privacy** (src/privacy.stet). Asking for or acting on another buyer's harvest gets just what it
-  would if there were none. A buyer's list and projection have only their own harvests and loads.
-  A harvest that isn't open makes no difference to a projection, or to another harvest's offers.
+**These are proved of the functions that today's routes call.**
+- The freshness check, which also gives `is_all_fresh`, passes exactly when every load has a line
+  that can process it, and all that's ahead of it, by its deadline. No line is then overbooked.
+- A booking, revision, postponement, cancellation, start or report from the dock is accepted exactly
+  when its rules allow, though a full store can still refuse it. It changes no other harvest.
+- Of the times that a page looks at, those offered are exactly those that can be confirmed just then.
+- The ledger counts each weighed load once. What's to come for a line is its part of the forecast,
+  less what it has received since, or else 0.
+- A revision makes no load late on its line. Nor does a truck that isn't before `due`, and brings
+  that line no more than was to come for it. Loads that were iced together and reach a line together
+  are judged as one here.
+- Only confirmed harvests are advised for postponing, and only no-shows are if every load would be
+  fresh without them.
+- Asking for or acting on another buyer's harvest gets just what it would if there were none. A
+  buyer's list and projection have only their own harvests and loads.
 
-Where a revision or a truck "makes no load late", loads that were iced together and reach a line
-together are judged as one, which is late if any of them is.
-
-**Checked on every change:** no two lines take the same size, the plant has at most 32 lines, and a
-buyer has at most 100,000 harvests. What's proved about light loads, and about a line's kilograms to
+**These are checked on every change:** no two lines take the same size, the plant has at most 32
+lines, and a buyer has at most 100,000 harvests. What's proved about a truck, and about what's to
 come, rests on the first of those.
 
-**Only tested:**
-- Each load's `finishes` and `is_fresh`, and that the advice postpones enough and no more. These are
-  compared with a minute-by-minute model on generated plants.
-- The projection's `is_weighed` and `number`, that what's to come queues behind its harvest's
-  weighed loads of the same minute, and the `due` and `to_come` that a harvest shows.
-- That the advice follows the order of confirming, and that an older release's bookings keep theirs.
-- That no-shows make no difference to the advice about other harvests even when a load would be late
-  without them, and that the projection lists just the harvests that were chosen.
-- That a revised harvest keeps its place in lists, and that a refused revision changes nothing.
-- That a new estimate, and a line's sizes, limit and capacity, are saved as they were entered.
-- The routes themselves. The whole server is compared with a plain version on generated steps, and
-  each route is called as each kind of caller.
-- Which half hours a page of offers looks at, which code a refusal has, that a list or a projection
-  shows all that its caller may see, and that editing a line keeps its special hours.
-- That no reply or refusal gives away the pond or the lowest weight of another buyer's open harvest.
-  A buyer can notice the room that it takes, in their offers, refusals and finishing times. Nothing
-  checks what a reply's timing gives away.
-- That a manager who has been replaced is refused at the login and on every other route.
-- Accounts, requests that race, crashes and disk faults, and the largest plant that the limits
-  allow.
-- That starts, weights, forecasts, reopenings and corrections are saved when the memory is full.
-  Nothing checks that for a full disk.
+**These are only tested.**
+- Each route reads its request, passes on the right caller, time and values, and writes the right
+  reply or refusal. New estimates and lines are saved as they were entered. The whole server is
+  compared with a plain version on generated steps, and each route is called as each kind of caller.
+- Each load's `finishes` and `is_fresh` are right, and the advice postpones enough, no more, and in
+  the right order. These are compared with a minute-by-minute model on generated plants.
+- A list, a projection or a page of offers leaves out nothing that it should show.
+- No reply gives away the pond or the lowest weight of another buyer's open harvest. A buyer can
+  notice the room that it takes, and nothing checks what a reply's timing gives away.
+- Accounts work as described, and a manager who has been replaced is refused everywhere.
+- The service copes with requests that race, crashes, disk faults and the largest plant allowed.
+- Starts and reports from the dock are saved when the memory is full. Nothing checks that for a full
+  disk.

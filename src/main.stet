@@ -1,5 +1,5 @@
 // Books pond harvests for a shrimp plant, so that no load waits too long on ice. NOTES.md lists the
-// rules that must always hold, and README.md says what enforces each.
+// rules that must always hold, and README.md says what's proved and what's only tested.
 
 import cores
 import settings

@@ -1,5 +1,6 @@
-// A plain version of the whole service, written from NOTES.md, and steps to try on both. It keeps a
-// list of harvests, and asks the minute-by-minute model whether their loads are fresh.
+// A plain version of the whole service, written from README.md and NOTES.md, and steps to try on
+// both. It keeps a list of harvests, and asks the minute-by-minute model whether their loads are
+// fresh.
 import ./line { KgPerHour, Line }
 import ./model { Few, Several }
 import ./plant { Load }
