@@ -216,8 +216,8 @@ The proofs take the server library's word for how it stores and finds rows, and 
 - A revision makes no load late on its line. Nor does a truck that isn't before `due`, and brings
   that line no more than was to come for it. Loads that were iced together and reach a line together
   are judged as one here.
-- Only confirmed harvests are advised for postponing, and only no-shows are if every load would be
-  fresh without them.
+- Only confirmed harvests are advised for postponing. If every load would be fresh without the
+  no-shows, only no-shows are chosen.
 - Asking for or acting on another buyer's harvest gets just what it would if there were none. A
   buyer's list and projection have only their own harvests and loads.
 
@@ -231,7 +231,9 @@ come, rests on the first of those.
   compared with a plain version on generated steps, and each route is called as each kind of caller.
 - Each load's `finishes` and `is_fresh` are right, and the advice postpones enough, no more, and in
   the right order. These are compared with a minute-by-minute model on generated plants.
-- A list, a projection or a page of offers leaves out nothing that it should show.
+- A list, a projection or a page of offers leaves out nothing that it should show. The projection
+  lists just the harvests that were chosen, and a harvest shows the `to_come` and `due` that are
+  planned.
 - No reply gives away the pond or the lowest weight of another buyer's open harvest. A buyer can
   notice the room that it takes, and nothing checks what a reply's timing gives away.
 - Accounts work as described, and a manager who has been replaced is refused everywhere.
